@@ -1,0 +1,67 @@
+// Returns the load after readings that are 100 ms apart.
+fn load_after(readings: [i32], expected: [Grams] = []) -> Load {
+  var scale = Scale.new(Settings {}), at_ms: u64 = 0
+  for grams in readings {
+    at_ms += 100
+    scale.read(Reading { at_ms, grams }, expected)
+  }
+
+  scale.load(at_ms)
+}
+
+fn steady(grams: i32) -> List<i32> { List.filled(7, grams) }
+
+test "a weight settles after exactly the settling time" {
+  expect load_after([]) == :silent
+  expect load_after(steady(200)[..6]) == :moving
+  expect load_after(steady(200)) == :settled(200)
+}
+
+test "wobble settles in its middle, and then doesn't change the weight" {
+  wobbling: List<i32> = [199, 201, 200, 199, 201, 200, 201]
+  expect load_after(wobbling) == :settled(200)
+  expect load_after(wobbling + [202, 198]) == :settled(200)
+  expect load_after(wobbling + [each(197, 203)]) == :moving
+}
+
+test "a bump starts the settling time again" {
+  bumped = steady(200) + [900]
+  expect load_after(bumped + steady(200)[..6]) == :moving
+  expect load_after(bumped + steady(200)) == :settled(200)
+}
+
+test "a trembling hand or a slow pour never settles" {
+  expect load_after(List.filled_by(50, i => i32(700 + i % 2 * 3))) == :moving
+  expect load_after(List.filled_by(50, i => i32(100 + i))) == :moving
+}
+
+test "an expected weight is kept only if every reading is near it" {
+  expect load_after(steady(202), [150, 200, 201]) == :settled(200)
+  expect load_after(steady(203), [200]) == :settled(203)
+  expect load_after([203] + steady(202)[..6], [200]) == :settled(202)
+}
+
+test "the ends of the scale's range" {
+  expect load_after(steady(each(-4, 0, 4))) == :empty
+  expect load_after(steady(5)) == :settled(5)
+  expect load_after(steady(15_000)) == :settled(15_000)
+  expect load_after(steady(each(15_001, i32.max_value()))) == :overloaded
+  expect load_after(steady(each(-5, i32.min_value()))) == :below_zero
+}
+
+test "a gap, or a clock that goes backward, unsettles the weight" {
+  var scale = Scale.new(Settings {})
+  for i in 0..7 { scale.read(Reading { at_ms: u64(i * 100), grams: 200 }, []) }
+  expect scale.load(850) == :settled(200)
+
+  at_ms: u64 = each(851, 599)
+  expect scale.load(at_ms) == :silent
+  scale.read(Reading { at_ms, grams: 200 }, [])
+  expect scale.load(at_ms) == :moving
+}
+
+test "many readings in the same instant don't settle" {
+  var scale = Scale.new(Settings {})
+  for _ in 0..100 { scale.read(Reading { at_ms: 5, grams: 200 }, []) }
+  expect scale.load(5) == :moving
+}
