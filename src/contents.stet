@@ -1,0 +1,104 @@
+// Shares a package's weight among its containers and its products.
+
+must only panic explicitly
+
+import ./scale { Grams }
+
+// Products with the same code are the same product.
+pub data Product { code: u64, cents_per_kg: u32 }
+
+pub data Item { product: Product, grams: Grams }
+
+pub type Contents {
+  pub readonly gross: Grams = 0,
+  // The weight of all of the containers.
+  pub readonly tare: Grams = 0,
+  // One for each product that was chosen, even if there's none of it.
+  items: List<Item> = [],
+  // The position in `items` of the product that was chosen last.
+  chosen: Size? = none,
+  pub readonly is_adding_containers: Bool = false,
+}
+  // Every gram on the scale belongs to the containers or to exactly one product.
+  claim @tare + @items.sum(item => item.grams) == @gross
+  claim @tare <= @gross
+  claim if @chosen is some(at) { at < @items.size } else { @items.is_empty() }
+
+pub fn Contents.new() -> Contents { Contents {} }
+
+pub fn Contents.net(self) -> Grams { @gross - @tare }
+
+// Returns the items that a label would list.
+pub fn Contents.sold_items(self) -> List<Item> {
+  claim result.sum(item => item.grams) == @gross - @tare
+  claim every item in result { item.grams > 0 }
+
+  @items.filter(item => item.grams > 0)
+}
+
+pub fn Contents.chosen_item(self) -> Item? { @items[try @chosen] }
+
+// Later changes of weight belong to this product. Choosing it again can correct its price.
+pub fn Contents.choose(edit self, product: Product) {
+  claim @gross == old @gross and @tare == old @tare
+
+  if @items.find_where(item => item.product.code == product.code) is some(at) {
+    @items[at].product = product
+    @chosen = at
+  } else {
+    @chosen = @items.size
+    @items.push(Item { product, grams: 0 })
+  }
+
+  @is_adding_containers = false
+}
+
+// Later changes of weight belong to the containers, or to the chosen product again.
+pub fn Contents.set_adding_containers(edit self, is_adding: Bool) {
+  @is_adding_containers = is_adding
+}
+
+// Follows the scale to a new weight. If more was removed than the chosen product weighed, nothing
+// changes, since a guess at what else went could charge for the wrong product.
+pub fn Contents.weigh(edit self, gross: Grams) {
+  claim @gross == gross or identical(self, old self)
+  claim if gross >= old @gross { @gross == gross }
+
+  // The first load is never charged for, and nor is one that's added as a container.
+  claim if old @gross == 0 { @tare == gross }
+  claim if old @is_adding_containers { @net() == (old self).net() }
+
+  // Food never changes what the containers weigh.
+  claim if old (@net() > 0 and not @is_adding_containers) { @tare == old @tare }
+
+  change = gross - @gross
+  if @chosen is some(at) and not @is_container_change(change) {
+    grams = Grams.of(@items[at].grams + change) else return
+    @items[at].grams = grams
+  } else {
+    @tare = Grams.of(@tare + change) else return
+  }
+
+  @gross = gross
+}
+
+// A package with no food in it can only lose weight from its container, as when a hand that was
+// resting on the tub lets go.
+fn Contents.is_container_change(self, change: Int) -> Bool {
+  @is_adding_containers or @gross == 0 or (change < 0 and @net() == 0)
+}
+
+// Corrects the containers' weight, and gives the difference to the chosen product or takes it from
+// there. Returns false if that's impossible.
+pub fn Contents.set_tare(edit self, tare: Int) -> Bool {
+  claim @gross == old @gross
+  claim if result { @tare == tare } else { identical(self, old self) }
+
+  at = @chosen else return false
+  if not 0 <= tare <= @tare + @items[at].grams { return false }
+
+  @items[at].grams += @tare - tare
+  @tare = tare
+  @is_adding_containers = false
+  true
+}
