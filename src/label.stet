@@ -1,0 +1,69 @@
+// What a label says, and how its prices are worked out.
+
+must only panic explicitly
+
+import ./contents { Contents, Item }
+import ./scale { Grams }
+
+// A package's first label is revision 1, and each replacement has the next number.
+pub data LabelId { package: Size, revision: Size }
+
+pub data Line { item: Item, cents: Int }
+
+pub data Label {
+  id: LabelId,
+  // One for each product, in the order that they were first chosen.
+  lines: List<Line>,
+  // The weight of the containers, which isn't charged for.
+  tare: Grams,
+  net: Grams,
+  total_cents: Int,
+}
+
+// The lines add up to the net weight and to the total, and each is priced to the nearest cent.
+pub spec fn adds_up(label: Label) -> Bool {
+  label.lines.sum(line => line.item.grams) == label.net
+    and label.lines.sum(line => line.cents) == label.total_cents
+    and every line in label.lines {
+      line.item.grams > 0
+        and -500 < line.cents * 1000 - line.item.grams * line.item.product.cents_per_kg <= 500
+    }
+}
+
+// More than any u32 price for a kilogram comes to for a gram. It shows that a total can't overflow.
+const max_cents_per_gram = 5_000_000
+
+pub fn Label.new(id: LabelId, contents: Contents) -> Label {
+  claim adds_up(result)
+  claim result.id == id and result.tare == contents.tare and result.net == contents.net()
+  claim result.lines.map(line => line.item) == contents.sold_items()
+
+  items = contents.sold_items()
+  lines = items.map(item => Line { item, cents: price(item) })
+
+  var total_cents = 0
+  for at, line in lines {
+    invariant 0 <= total_cents <= items[..at].sum(item => item.grams) * max_cents_per_gram
+    invariant total_cents == lines[..at].sum(done => done.cents)
+
+    total_cents += line.cents
+  }
+
+  Label { id, lines, tare: contents.tare, net: contents.net(), total_cents }
+}
+
+fn price(item: Item) -> Int {
+  claim 0 <= result <= item.grams * max_cents_per_gram
+
+  (item.grams * Int(item.product.cents_per_kg) + 500) / 1000
+}
+
+// Whether the label lists exactly these items.
+pub fn Label.lists(self, items: [Item]) -> Bool { @lines.map(line => line.item) == items }
+
+// Whether these items have at least as much of each product as the label charges for, at its price.
+pub fn Label.is_covered_by(self, items: [Item]) -> Bool {
+  @lines.all(line => items.any(item => {
+    item.product == line.item.product and item.grams >= line.item.grams
+  }))
+}
