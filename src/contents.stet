@@ -38,6 +38,8 @@ pub fn Contents.sold_items(self) -> List<Item> {
 
 pub fn Contents.chosen_item(self) -> Item? { @items[try @chosen] }
 
+pub fn Contents.gross_without_chosen(self) -> Grams? { @gross - (try @chosen_item()).grams }
+
 // Later changes of weight belong to this product. Choosing it again can correct its price.
 pub fn Contents.choose(edit self, product: Product) {
   claim @gross == old @gross and @tare == old @tare

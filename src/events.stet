@@ -1,0 +1,60 @@
+// What the counter program sends, and what it gets back.
+
+import ./contents { Product }
+import ./register { Orders }
+import ./scale { Grams }
+
+pub type Event =
+  // The sensor's reading, in grams from its zero.
+  | reading(i32)
+  | key(Key)
+  // Nothing has happened. Send this if the readings stop, so that the prompt can say so.
+  | tick
+
+pub type Key =
+  // What's added or removed from now on is this product.
+  | product(Product)
+  // What's added or removed from now on is a container, such as a lid or a second tub.
+  | container
+  // The containers on the scale weigh this many grams in all. Use it for a tub that was filled
+  // before it was weighed, or with 0 for food that has no container.
+  | container_weighs(Int)
+  // Print a label as soon as the weight has settled, unless the valid one is already right.
+  | print
+  // Void the package's label, as when it's torn.
+  | void_label
+  // Void any label, and start this package again.
+  | cancel
+
+// Why a key was ignored.
+pub type Refusal = not_settled | no_product | impossible_weight | no_label
+
+// What to tell the assistant.
+pub type Prompt =
+  // The sensor has stopped sending readings.
+  | check_sensor
+  // The weight is moving.
+  | wait
+  | overloaded
+  | below_zero
+  | place_container
+  | choose_product
+  // The container key is in force, until a product is chosen or a label is printed.
+  | adding_containers
+  // This many grams have gone, which the chosen product can't account for. Put them back, or
+  // choose what they came from.
+  | too_much_removed(Grams)
+  | add_product
+  // The package has no valid label for what it now holds.
+  | press_print
+  // The package's label is valid and right.
+  | take_package
+
+pub data Reply {
+  orders: Orders,
+  prompt: Prompt,
+  refusal: Refusal?,
+  // The package's weights, as of the last settled weight that was accounted for.
+  tare: Grams,
+  net: Grams,
+}

@@ -1,0 +1,63 @@
+// One package, and what the assistant has asked to have printed for it.
+
+must only panic explicitly
+
+import ./contents { Contents, Item }
+import ./label { Label }
+import ./scale { Grams, Load }
+
+pub data Sale {
+  package: Size,
+  contents: Contents = Contents.new(),
+  // The print key was pressed, and the weight hasn't settled since.
+  is_print_asked: Bool = false,
+  // What the package held when it settled after the print key. Nothing else is ever printed, so a
+  // lid or a hand that comes later isn't charged for.
+  approved: List<Item>? = none,
+}
+
+// Whether the load has settled, and the contents account for all of it.
+pub fn Sale.is_weighed(self, load: Load) -> Bool { load == :settled(@contents.gross) }
+
+// Returns the weights at which a gram of wobble would make a difference, by voiding a label, adding
+// a product to it or changing its price.
+pub fn Sale.expected_weights(self) -> List<Grams> {
+  var weights = List<Grams>()
+  if @approved is some(items) and gross_of(items, @contents.tare) is some(approved) {
+    weights.push(approved)
+  }
+
+  if @contents.gross_without_chosen() is some(without) { weights.push(without) }
+  weights.push(@contents.gross)
+  weights
+}
+
+// Returns none if containers that were added since would make that too heavy for any scale.
+fn gross_of(items: [Item], tare: Grams) -> Grams? {
+  var gross = tare
+  for item in items { gross = try Grams.of(gross + item.grams) }
+  gross
+}
+
+// Whether the assistant has withdrawn this label, or it may charge for something that's gone.
+pub fn Sale.must_void(self, label: Label, load: Load) -> Bool {
+  @approved is none
+    or not label.is_covered_by(@contents.sold_items())
+    or (load is :settled(_) and not @is_weighed(load))
+}
+
+// Answers the print key once the weight has settled. If there's nothing to sell then, the key is
+// forgotten, or it would print for the next slice to land.
+pub fn Sale.approve_if_asked(edit self, load: Load) {
+  if not @is_print_asked or load is not :settled(_) | :empty { return }
+
+  @is_print_asked = false
+  if @is_weighed(load) and @contents.net() > 0 {
+    @approved = @contents.sold_items()
+    @contents.set_adding_containers(false)  // What's removed after printing is food.
+  }
+}
+
+pub fn Sale.is_ready_to_print(self, load: Load) -> Bool {
+  @is_weighed(load) and @contents.net() > 0 and @approved == @contents.sold_items()
+}

@@ -1,0 +1,70 @@
+// Stands in for the counter program in the other tests.
+
+import /deli { Counter, default_settings }
+import /src/contents { Product }
+import /src/events { Event, Key, Refusal, Reply }
+import /src/label { Label }
+
+pub const ham = Product { code: 1, cents_per_kg: 2000 }
+pub const brie = Product { code: 2, cents_per_kg: 3000 }
+
+pub data Bench {
+  counter: Counter = Counter.new(default_settings(), 1) else panic("the defaults are valid"),
+  now_ms: u64 = 0,
+  reply: Reply? = none,
+  log: List<Text> = [],
+}
+
+pub fn Bench.send(edit self, event: Event) {
+  reply = @counter.handle(@now_ms, event)
+  if reply.orders.void_label is some(id) { @log.push("void {id.package}.{id.revision}") }
+  if reply.orders.print_label is some(label) { @log.push(describe(label)) }
+  @reply = reply
+}
+
+// Such as "print 1.2: 100+80 g, tare 12, 440c".
+fn describe(label: Label) -> Text {
+  grams = label.lines.map(line => "{line.item.grams}").join("+")
+  "print {label.id.package}.{label.id.revision}: {grams} g, tare {label.tare}, {label.total_cents}c"
+}
+
+// Sends one reading of each weight, 100 ms apart.
+pub fn Bench.shake(edit self, readings: [i32]) {
+  for grams in readings {
+    @now_ms += 100
+    @send(:reading(grams))
+  }
+}
+
+// Holds each weight for long enough to settle.
+pub fn Bench.hold(edit self, weights: [i32]) {
+  for grams in weights { @shake([grams; 7]) }
+}
+
+pub fn Bench.press(edit self, key: Key) { expect @try_key(key) is none }
+
+pub fn Bench.try_key(edit self, key: Key) -> Refusal? {
+  @send(:key(key))
+  @shown().refusal
+}
+
+pub fn Bench.shown(self) -> Reply { @reply else panic("an event was sent") }
+
+// Returns the orders since the last call.
+pub fn Bench.orders(edit self) -> List<Text> { replace(edit @log, []) }
+
+// Returns a counter with 100 g of ham in a tub of 12 g.
+pub fn with_ham() -> Bench {
+  var bench = Bench {}
+  bench.hold([0, 12])
+  bench.press(:product(ham))
+  bench.hold([112])
+  bench
+}
+
+pub fn with_labelled_ham() -> Bench {
+  var bench = with_ham()
+  bench.press(:print)
+  expect bench.orders() == ["print 1.1: 100 g, tare 12, 200c"]
+  bench
+}
