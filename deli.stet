@@ -11,8 +11,19 @@ import ./src/scale { Grams, Load, Reading, Scale, Settings }
 export fn default_settings() -> Settings { Settings {} }
 
 // The state of one scale and its printer.
-pub type Counter { scale: Scale, register: Register, sale: Sale }
-  claim @register.oldest_open <= @sale.package
+pub type Counter {
+  scale: Scale,
+  register: Register,
+  // The package on the scale, or the one that's about to be.
+  sale: Sale,
+  // The last package that left the scale with a product chosen, in case it comes back.
+  lifted: Sale? = none,
+  newest_package: Size,
+  // Some reading has shown an empty scale since the last settled weight.
+  has_touched_empty: Bool = false,
+}
+  claim @register.oldest_open <= @sale.package <= @newest_package
+  claim if @lifted is some(lifted) { @register.oldest_open <= lifted.package < @sale.package }
 
 // Returns none unless wobble_grams <= empty_grams < capacity_grams <= 1,000,000 and
 // 0 < max_gap_ms < settle_ms. Packages are numbered upward from `first_package`, which has to be
@@ -24,6 +35,7 @@ export fn Counter.new(settings: Settings, first_package: u32) -> Counter? {
     scale: Scale.new(settings),
     register: Register.new(),
     sale: Sale { package: first_package },
+    newest_package: first_package,
   }
 }
 
@@ -49,20 +61,39 @@ export fn Counter.handle(edit self, now_ms: u64, event: Event) -> Reply {
 }
 
 fn Counter.read(edit self, reading: Reading) {
-  @scale.read(reading, @sale.expected_weights())
+  // What lands on an empty scale may be the lifted package, which should weigh what it did before.
+  var expected = @sale.expected_weights()
+  if @sale.contents.gross == 0 and @lifted is some(lifted) { expected.push(lifted.contents.gross) }
+
+  @scale.read(reading, expected)
+  if Int(reading.grams) <= @scale.settings.empty_grams { @has_touched_empty = true }
+
   match @scale.load(reading.at_ms) {
     :empty => @lift_package()
-    :settled(gross) => @sale.contents.weigh(gross)
+    :settled(gross) => @follow_weight(gross)
     :silent | :moving | :overloaded | :below_zero => {}
   }
+}
+
+fn Counter.follow_weight(edit self, gross: Grams) {
+  // A package can be swapped for the next tub too quickly for the empty scale to settle. Taking
+  // that for a removal would void the label of a customer who has left.
+  if @has_touched_empty and gross != @sale.contents.gross { @lift_package() }
+  @has_touched_empty = false
+
+  @sale.contents.weigh(gross)
 }
 
 fn Counter.lift_package(edit self) {
   if @sale.contents.gross == 0 { return }
 
-  package = Size.of(@sale.package + 1) else panic("no counter weighs 2^56 packages")
-  @sale = Sale { package }
-  @register.close_before(package)
+  if @sale.contents.chosen_item() is not none {
+    @lifted = Sale { ..@sale, is_print_asked: false }
+    @register.close_before(@sale.package)
+  }
+
+  @newest_package = Size.of(@newest_package + 1) else panic("no counter weighs 2^56 packages")
+  @sale = Sale { package: @newest_package }
 }
 
 fn Counter.press(edit self, key: Key, load: Load) -> Refusal? {
@@ -74,12 +105,23 @@ fn Counter.press(edit self, key: Key, load: Load) -> Refusal? {
     :container_weighs(tare) => if not @sale.contents.set_tare(tare) { return :impossible_weight }
     :print => @sale.is_print_asked = true
     :void_label => (@sale.approved, @sale.is_print_asked) = (none, false)
-    :cancel => @sale = Sale { package: @sale.package }
+    :same_package => @sale = @lifted.take() else return :no_package
+    :cancel => @cancel()
   }
 
   // The key may explain a weight that couldn't be accounted for.
   if load is :settled(gross) { @sale.contents.weigh(gross) }
   none
+}
+
+fn Counter.cancel(edit self) {
+  if @sale.contents.gross == 0 and @is_package_missing() { @lifted = none }
+  @sale = Sale { package: @sale.package }
+}
+
+// Whether a package has left the scale with no valid label.
+fn Counter.is_package_missing(self) -> Bool {
+  @lifted is some(lifted) and @register.valid_label(lifted.package) is none
 }
 
 fn Counter.refusal(self, key: Key, load: Load) -> Refusal? {
@@ -88,7 +130,8 @@ fn Counter.refusal(self, key: Key, load: Load) -> Refusal? {
   match key {
     // Nobody could say which side of the key a moving weight belongs to.
     :product(_) | :container if contents.gross > 0 and load is not :settled(_) => :not_settled
-    :container_weighs(_) if load is not :settled(_) => :not_settled
+    :container_weighs(_) | :same_package if load is not :settled(_) => :not_settled
+    :same_package if contents.net() > 0 => :sale_under_way
     :container_weighs(_) | :print if not has_product => :no_product
     :void_label if @register.valid_label(@sale.package) is none => :no_label
     else => none
@@ -120,6 +163,7 @@ fn Counter.prompt(self, load: Load) -> Prompt {
     :moving => :wait
     :overloaded => :overloaded
     :below_zero => :below_zero
+    :empty if @is_package_missing() and @sale.contents.chosen_item() is none => :put_package_back
     :empty => :place_container
     :settled(gross) => @package_prompt(gross)
   }
@@ -131,6 +175,14 @@ fn Counter.package_prompt(self, gross: Grams) -> Prompt {
   if contents.is_adding_containers { return :adding_containers }
   if @is_label_right() { return :take_package }
 
-  item = contents.chosen_item() else return :choose_product
+  item = contents.chosen_item() else {
+    return if @may_be_lifted_package(gross) { :same_package_or_product } else { :choose_product }
+  }
+
   if item.grams == 0 { :add_product } else { :press_print }
+}
+
+// Two packages can weigh the same, so this is only grounds for asking.
+fn Counter.may_be_lifted_package(self, gross: Grams) -> Bool {
+  @is_package_missing() or @lifted?.contents.gross == gross
 }

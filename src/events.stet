@@ -23,11 +23,25 @@ pub type Key =
   | print
   // Void the package's label, as when it's torn.
   | void_label
-  // Void any label, and start this package again.
+  // The load on the scale is the package that was lifted off last.
+  | same_package
+  // Void any label, and start this package again. On an empty scale, stop asking for the last one.
   | cancel
 
 // Why a key was ignored.
-pub type Refusal = not_settled | no_product | impossible_weight | no_label
+pub type Refusal =
+  // The key needs a settled load on the scale.
+  | not_settled
+  // No product has been chosen.
+  | no_product
+  // The containers can't weigh that.
+  | impossible_weight
+  // The package has no valid label to void.
+  | no_label
+  // No package was lifted off that could have come back.
+  | no_package
+  // The scale holds food for another sale, which has to be canceled first.
+  | sale_under_way
 
 // What to tell the assistant.
 pub type Prompt =
@@ -38,7 +52,11 @@ pub type Prompt =
   | overloaded
   | below_zero
   | place_container
+  // A package left the scale with no valid label. Put it back, cancel it, or go on to the next.
+  | put_package_back
   | choose_product
+  // If this is the package that was lifted off, press its key. Otherwise choose a product.
+  | same_package_or_product
   // The container key is in force, until a product is chosen or a label is printed.
   | adding_containers
   // This many grams have gone, which the chosen product can't account for. Put them back, or

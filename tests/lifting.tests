@@ -1,0 +1,90 @@
+import ./bench { Bench, brie, ham, with_ham, with_labelled_ham }
+
+test "a tub is weighed, filled at the counter and put back" {
+  var bench = Bench {}
+  bench.hold([12])
+  bench.press(:product(ham))
+  bench.hold([0])
+  expect bench.shown().prompt == :put_package_back
+  bench.hold([262])
+  expect bench.shown().prompt == :same_package_or_product and bench.shown().net == 0
+  bench.press(:same_package)
+  bench.press(:print)
+  expect bench.orders() == ["print 1.1: 250 g, tare 12, 500c"]
+}
+
+test "a labelled package that comes back has its label replaced" {
+  var bench = with_labelled_ham()
+  bench.hold([0, 113])
+  expect bench.shown().prompt == :same_package_or_product
+  bench.press(:same_package)
+  expect bench.orders() == [] and bench.shown().prompt == :take_package
+  bench.hold([92])
+  bench.press(:print)
+  expect bench.orders() == ["void 1.1", "print 1.2: 80 g, tare 12, 160c"]
+}
+
+test "wobble doesn't void the label of a package that comes back" {
+  var bench = with_labelled_ham()
+  bench.hold([0, each(110, 111)])
+  bench.press(:same_package)
+  expect bench.orders() == [] and bench.shown().prompt == :take_package
+}
+
+test "a package that comes back lighter loses its label" {
+  var bench = with_labelled_ham()
+  bench.hold([0, 92])
+  bench.press(:same_package)
+  expect bench.orders() == ["void 1.1"] and bench.shown().net == 80
+}
+
+test "another package of the same weight leaves the first one's label alone" {
+  var bench = with_labelled_ham()
+  bench.hold([0, 112])
+  bench.press(:product(brie))
+  bench.press(:container_weighs(12))
+  bench.press(:print)
+  expect bench.orders() == ["print 2.1: 100 g, tare 12, 300c"]
+  expect bench.try_key(:same_package) == :sale_under_way
+}
+
+test "a quick swap for the next tub is a new sale" {
+  var bench = with_labelled_ham()
+  bench.shake([60, 0, 0])
+  bench.hold([30])
+  expect bench.orders() == [] and bench.shown().tare == 30
+  expect bench.shown().prompt == :choose_product
+}
+
+test "a bump that rebounds through zero isn't a new sale" {
+  var bench = with_ham()
+  bench.shake([900, -200, 300])
+  bench.hold([112, 132])
+  expect bench.shown().net == 120
+}
+
+test "a print key doesn't outlive its package's time on the scale" {
+  var bench = with_ham()
+  bench.shake([90])
+  bench.press(:print)
+  bench.hold([0, 150])
+  bench.press(:same_package)
+  expect bench.orders() == []
+}
+
+test "a lean on the empty scale doesn't forget the last package" {
+  var bench = with_ham()
+  bench.hold([0, 800, 0, 112])
+  bench.press(:same_package)
+  expect bench.shown().net == 100
+}
+
+test "canceling on an empty scale forgets an unlabelled package, and voids nothing" {
+  is_labelled = each(false, true)
+  var bench = if is_labelled { with_labelled_ham() } else { with_ham() }
+  bench.hold([0])
+  bench.press(:cancel)
+  expect bench.orders() == [] and bench.shown().prompt == :place_container
+  bench.hold([112])
+  expect bench.try_key(:same_package) == if is_labelled { none } else { :no_package }
+}
