@@ -3,6 +3,7 @@
 must only panic explicitly
 
 import ./src/events { Event, Key, Prompt, Refusal, Reply }
+import ./src/printer { Printer }
 import ./src/register { Orders, Register }
 import ./src/sale { Sale }
 import ./src/scale { Grams, Load, Reading, Scale, Settings }
@@ -14,6 +15,7 @@ export fn default_settings() -> Settings { Settings {} }
 pub type Counter {
   scale: Scale,
   register: Register,
+  printer: Printer = :ready,
   // The package on the scale, or the one that's about to be.
   sale: Sale,
   // The last package that left the scale with a product chosen, in case it comes back.
@@ -24,6 +26,7 @@ pub type Counter {
 }
   claim @register.oldest_open <= @sale.package <= @newest_package
   claim if @lifted is some(lifted) { @register.oldest_open <= lifted.package < @sale.package }
+  claim if @printer is :printing(id) { @register.oldest_open <= id.package }
 
 // Returns none unless wobble_grams <= empty_grams < capacity_grams <= 1,000,000 and
 // 0 < max_gap_ms < settle_ms. Packages are numbered upward from `first_package`, which has to be
@@ -46,15 +49,18 @@ export fn Counter.handle(edit self, now_ms: u64, event: Event) -> Reply {
   match event {
     :reading(grams) => @read(Reading { at_ms: now_ms, grams })
     :key(key) => refusal = @press(key, @scale.load(now_ms))
-    :tick => {}
+    :printed(id) => @printer.finish(id)
+    :paper_loaded => @printer.reload()
+    :paper_out | :tick => {}
   }
 
   load = @scale.load(now_ms)
-  orders = @review_label(load)
+  orders = if event is :paper_out { @run_out_of_paper() } else { @review_label(load) }
   Reply {
     orders,
     prompt: @prompt(load),
     refusal,
+    is_out_of_paper: @printer is :out_of_paper,
     tare: @sale.contents.tare,
     net: @sale.contents.net(),
   }
@@ -89,7 +95,10 @@ fn Counter.lift_package(edit self) {
 
   if @sale.contents.chosen_item() is not none {
     @lifted = Sale { ..@sale, is_print_asked: false }
-    @register.close_before(@sale.package)
+
+    // A label that's still in the printer may yet have to be voided.
+    oldest = if @printer is :printing(id) { min(id.package, @sale.package) } else { @sale.package }
+    @register.close_before(oldest)
   }
 
   @newest_package = Size.of(@newest_package + 1) else panic("no counter weighs 2^56 packages")
@@ -133,7 +142,7 @@ fn Counter.refusal(self, key: Key, load: Load) -> Refusal? {
     :container_weighs(_) | :same_package if load is not :settled(_) => :not_settled
     :same_package if contents.net() > 0 => :sale_under_way
     :container_weighs(_) | :print if not has_product => :no_product
-    :void_label if @register.valid_label(@sale.package) is none => :no_label
+    :void_label if @sale.approved is none and not @sale.is_print_asked => :no_label
     else => none
   }
 }
@@ -144,13 +153,22 @@ fn Counter.review_label(edit self, load: Load) -> Orders {
   if must_void { @sale.approved = none }
   @sale.approve_if_asked(load)
 
-  if @sale.is_ready_to_print(load) and not @is_label_right() {
-    @register.issue(@sale.package, @sale.contents)
+  if @printer is :ready and @sale.is_ready_to_print(load) and not @is_label_right() {
+    orders = @register.issue(@sale.package, @sale.contents)
+    if orders.print_label is some(label) { @printer = :printing(label.id) }
+    orders
   } else if must_void {
     @register.void(@sale.package)
   } else {
     Orders {}
   }
+}
+
+// Half a label may still scan, so it's voided. Its sale stays approved, and so gets another once
+// there's paper.
+fn Counter.run_out_of_paper(edit self) -> Orders {
+  spoiled = @printer.run_out() else return Orders {}
+  @register.void(spoiled.package)
 }
 
 fn Counter.is_label_right(self) -> Bool {
@@ -173,7 +191,14 @@ fn Counter.package_prompt(self, gross: Grams) -> Prompt {
   contents = @sale.contents
   if gross < contents.gross { return :too_much_removed(contents.gross - gross) }
   if contents.is_adding_containers { return :adding_containers }
-  if @is_label_right() { return :take_package }
+
+  if @is_label_right() {
+    return if @printer is :printing(_) { :printing } else { :take_package }
+  }
+
+  if @sale.is_ready_to_print(:settled(gross)) {
+    return if @printer is :out_of_paper { :load_paper } else { :printing }
+  }
 
   item = contents.chosen_item() else {
     return if @may_be_lifted_package(gross) { :same_package_or_product } else { :choose_product }

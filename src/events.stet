@@ -1,6 +1,7 @@
 // What the counter program sends, and what it gets back.
 
 import ./contents { Product }
+import ./label { LabelId }
 import ./register { Orders }
 import ./scale { Grams }
 
@@ -8,6 +9,12 @@ pub type Event =
   // The sensor's reading, in grams from its zero.
   | reading(i32)
   | key(Key)
+  // This label came out whole. No other is ordered until this event or `paper_out`.
+  | printed(LabelId)
+  // The printer has run out, jammed or stopped answering. Drop any label that it still holds.
+  | paper_out
+  // The printer works again.
+  | paper_loaded
   // Nothing has happened. Send this if the readings stop, so that the prompt can say so.
   | tick
 
@@ -21,7 +28,7 @@ pub type Key =
   | container_weighs(Int)
   // Print a label as soon as the weight has settled, unless the valid one is already right.
   | print
-  // Void the package's label, as when it's torn.
+  // Void the package's label, as when it's torn, or stop waiting to print one.
   | void_label
   // The load on the scale is the package that was lifted off last.
   | same_package
@@ -36,7 +43,7 @@ pub type Refusal =
   | no_product
   // The containers can't weigh that.
   | impossible_weight
-  // The package has no valid label to void.
+  // The package has no valid label, and isn't waiting for one.
   | no_label
   // No package was lifted off that could have come back.
   | no_package
@@ -65,13 +72,18 @@ pub type Prompt =
   | add_product
   // The package has no valid label for what it now holds.
   | press_print
-  // The package's label is valid and right.
+  // The package's label will be printed as soon as there's paper.
+  | load_paper
+  // The package's label is in the printer, or is next.
+  | printing
+  // The package's label is valid and right, and has been printed.
   | take_package
 
 pub data Reply {
   orders: Orders,
   prompt: Prompt,
   refusal: Refusal?,
+  is_out_of_paper: Bool,
   // The package's weights, as of the last settled weight that was accounted for.
   tare: Grams,
   net: Grams,

@@ -13,6 +13,8 @@ pub data Bench {
   now_ms: u64 = 0,
   reply: Reply? = none,
   log: List<Text> = [],
+  // Otherwise each label is reported as printed at once.
+  is_printer_slow: Bool = false,
 }
 
 pub fn Bench.send(edit self, event: Event) {
@@ -20,6 +22,8 @@ pub fn Bench.send(edit self, event: Event) {
   if reply.orders.void_label is some(id) { @log.push("void {id.package}.{id.revision}") }
   if reply.orders.print_label is some(label) { @log.push(describe(label)) }
   @reply = reply
+
+  if not @is_printer_slow and reply.orders.print_label is some(label) { @send(:printed(label.id)) }
 }
 
 // Such as "print 1.2: 100+80 g, tare 12, 440c".

@@ -1,0 +1,89 @@
+import /src/label { LabelId }
+import ./bench { Bench, ham, with_ham, with_labelled_ham }
+
+const first_label = LabelId { package: 1, revision: 1 }
+
+fn with_label_in_printer() -> Bench {
+  var bench = with_ham()
+  bench.is_printer_slow = true
+  bench.press(:print)
+  expect bench.orders() == ["print 1.1: 100 g, tare 12, 200c"] and bench.shown().prompt == :printing
+  bench
+}
+
+test "a half-printed label is voided once, and replaced when there's paper" {
+  var bench = with_label_in_printer()
+  bench.send(:paper_out)
+  bench.send(:paper_out)
+  bench.send(:printed(first_label))
+  expect bench.orders() == ["void 1.1"] and bench.shown().prompt == :load_paper
+  bench.send(:paper_loaded)
+  expect bench.orders() == ["print 1.2: 100 g, tare 12, 200c"]
+}
+
+test "running out after a whole label voids nothing" {
+  var bench = with_labelled_ham()
+  bench.send(:paper_out)
+  expect bench.shown().is_out_of_paper and bench.shown().prompt == :take_package
+  bench.send(:paper_loaded)
+  expect bench.orders() == [] and not bench.shown().is_out_of_paper
+}
+
+test "leaning on the scale to change the roll isn't charged for" {
+  var bench = with_ham()
+  bench.send(:paper_out)
+  bench.press(:print)
+  bench.hold([2000])
+  bench.send(:paper_loaded)
+  expect bench.orders() == []
+  bench.hold([113])
+  expect bench.orders() == ["print 1.1: 100 g, tare 12, 200c"]
+}
+
+test "voiding needs no paper" {
+  var bench = with_labelled_ham()
+  bench.send(:paper_out)
+  bench.hold([92])
+  expect bench.orders() == ["void 1.1"]
+}
+
+test "the void key withdraws a label that's waiting for paper" {
+  var bench = with_ham()
+  bench.send(:paper_out)
+  bench.press(:print)
+  bench.press(:void_label)
+  bench.send(:paper_loaded)
+  expect bench.orders() == [] and bench.shown().prompt == :press_print
+}
+
+test "a package that left before its label failed is asked back" {
+  var bench = with_label_in_printer()
+  bench.hold([0])
+  bench.send(:paper_out)
+  bench.send(:paper_loaded)
+  expect bench.orders() == ["void 1.1"] and bench.shown().prompt == :put_package_back
+  bench.hold([112])
+  bench.press(:same_package)
+  expect bench.orders() == ["print 1.2: 100 g, tare 12, 200c"]
+}
+
+test "a label that's stuck for several sales is still voided" {
+  var bench = with_label_in_printer()
+  for _ in 0..3 {
+    bench.hold([0, 12])
+    bench.press(:product(ham))
+  }
+
+  bench.send(:paper_out)
+  expect bench.orders() == ["void 1.1"]
+}
+
+test "a replacement waits for the label that's in the printer" {
+  var bench = with_label_in_printer()
+  bench.hold([92])
+  bench.press(:print)
+  bench.send(each(:paper_loaded, :printed(LabelId { package: 1, revision: 2 })))
+  expect bench.orders() == ["void 1.1"] and bench.shown().prompt == :printing
+  bench.send(:printed(first_label))
+  expect bench.orders() == ["print 1.2: 80 g, tare 12, 160c"]
+}
