@@ -2,11 +2,13 @@
 
 must only panic explicitly
 
+import ./src/contents { Item }
 import ./src/events { Event, Key, Prompt, Refusal, Reply }
 import ./src/printer { Printer }
 import ./src/register { Orders, Register }
 import ./src/sale { Sale }
 import ./src/scale { Grams, Load, Reading, Scale, Settings }
+import ./src/slices { Slices, slices_to_add }
 
 // Returns settings that suit a 15 kg scale that's read ten times a second.
 export fn default_settings() -> Settings { Settings {} }
@@ -16,6 +18,7 @@ pub type Counter {
   scale: Scale,
   register: Register,
   printer: Printer = :ready,
+  slices: Slices = Slices.new(),
   // The package on the scale, or the one that's about to be.
   sale: Sale,
   // The last package that left the scale with a product chosen, in case it comes back.
@@ -87,7 +90,11 @@ fn Counter.follow_weight(edit self, gross: Grams) {
   if @has_touched_empty and gross != @sale.contents.gross { @lift_package() }
   @has_touched_empty = false
 
+  before = @sale.contents.chosen_item()
   @sale.contents.weigh(gross)
+  if before is some(from) and @sale.contents.chosen_item() is some(to) and to.product.is_sliced {
+    @slices.learn(to.product.code, from.grams, to.grams, @scale.settings.wobble_grams)
+  }
 }
 
 fn Counter.lift_package(edit self) {
@@ -110,6 +117,7 @@ fn Counter.press(edit self, key: Key, load: Load) -> Refusal? {
 
   match key {
     :product(product) => @sale.contents.choose(product)
+    :target(grams) => if not @sale.set_target(grams) { return :impossible_weight }
     :container => @sale.contents.set_adding_containers(true)
     :container_weighs(tare) => if not @sale.contents.set_tare(tare) { return :impossible_weight }
     :print => @sale.is_print_asked = true
@@ -141,7 +149,7 @@ fn Counter.refusal(self, key: Key, load: Load) -> Refusal? {
     :product(_) | :container if contents.gross > 0 and load is not :settled(_) => :not_settled
     :container_weighs(_) | :same_package if load is not :settled(_) => :not_settled
     :same_package if contents.net() > 0 => :sale_under_way
-    :container_weighs(_) | :print if not has_product => :no_product
+    :target(_) | :container_weighs(_) | :print if not has_product => :no_product
     :void_label if @sale.approved is none and not @sale.is_print_asked => :no_label
     else => none
   }
@@ -192,19 +200,39 @@ fn Counter.package_prompt(self, gross: Grams) -> Prompt {
   if gross < contents.gross { return :too_much_removed(contents.gross - gross) }
   if contents.is_adding_containers { return :adding_containers }
 
-  if @is_label_right() {
-    return if @printer is :printing(_) { :printing } else { :take_package }
-  }
-
-  if @sale.is_ready_to_print(:settled(gross)) {
-    return if @printer is :out_of_paper { :load_paper } else { :printing }
-  }
-
   item = contents.chosen_item() else {
     return if @may_be_lifted_package(gross) { :same_package_or_product } else { :choose_product }
   }
 
+  if @target_prompt(item) is some(prompt) { return prompt }
+  if @label_prompt(gross) is some(prompt) { return prompt }
   if item.grams == 0 { :add_product } else { :press_print }
+}
+
+// Returns none if no label has been asked for the package as it is now.
+fn Counter.label_prompt(self, gross: Grams) -> Prompt? {
+  if @is_label_right() {
+    return if @printer is :printing(_) { :printing } else { :take_package }
+  }
+
+  if not @sale.is_ready_to_print(:settled(gross)) { return none }
+  if @printer is :out_of_paper { :load_paper } else { :printing }
+}
+
+// Returns none if the product has no target, or is as near to it as slices can come.
+fn Counter.target_prompt(self, item: Item) -> Prompt? {
+  target = try @sale.targets.get(item.product.code)
+  if item.grams >= target { return none }
+
+  short = target - item.grams
+  if not item.product.is_sliced { return :add_grams(short) }
+
+  slice = @slices.slice_grams(item.product.code) else return :add_grams(short)
+  match slices_to_add(short, slice) {
+    0 => none
+    1 => :one_more_slice
+    count => :add_slices(count)
+  }
 }
 
 // Two packages can weigh the same, so this is only grounds for asking.

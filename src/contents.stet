@@ -5,7 +5,12 @@ must only panic explicitly
 import ./scale { Grams }
 
 // Products with the same code are the same product.
-pub data Product { code: u64, cents_per_kg: u32 }
+pub data Product {
+  code: u64,
+  cents_per_kg: u32,
+  // False for a salad or anything else that's served loose.
+  is_sliced: Bool = true,
+}
 
 pub data Item { product: Product, grams: Grams }
 

@@ -21,6 +21,8 @@ pub type Event =
 pub type Key =
   // What's added or removed from now on is this product.
   | product(Product)
+  // The customer wants this many grams of the chosen product. 0 takes that back.
+  | target(Int)
   // What's added or removed from now on is a container, such as a lid or a second tub.
   | container
   // The containers on the scale weigh this many grams in all. Use it for a tub that was filled
@@ -41,7 +43,7 @@ pub type Refusal =
   | not_settled
   // No product has been chosen.
   | no_product
-  // The containers can't weigh that.
+  // The containers or the target can't weigh that.
   | impossible_weight
   // The package has no valid label, and isn't waiting for one.
   | no_label
@@ -70,6 +72,11 @@ pub type Prompt =
   // choose what they came from.
   | too_much_removed(Grams)
   | add_product
+  // The product is this far short of its target, and is loose or has no known slice yet.
+  | add_grams(Grams)
+  // This many more slices, which is at least 2, would come nearest to the target.
+  | add_slices(Int)
+  | one_more_slice
   // The package has no valid label for what it now holds.
   | press_print
   // The package's label will be printed as soon as there's paper.

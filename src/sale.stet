@@ -9,6 +9,8 @@ import ./scale { Grams, Load }
 pub data Sale {
   package: Size,
   contents: Contents = Contents.new(),
+  // How much of each product the customer asked for, by its code.
+  targets: Map<u64, Grams> = Map(),
   // The print key was pressed, and the weight hasn't settled since.
   is_print_asked: Bool = false,
   // What the package held when it settled after the print key. Nothing else is ever printed, so a
@@ -39,6 +41,13 @@ fn gross_of(items: [Item], tare: Grams) -> Grams? {
   gross
 }
 
+// Sets how much of the chosen product is wanted. Returns false if no scale could weigh that.
+pub fn Sale.set_target(edit self, grams: Int) -> Bool {
+  item = @contents.chosen_item() else return false
+  @targets[item.product.code] = Grams.of(grams) else return false
+  true
+}
+
 // Whether the assistant has withdrawn this label, or it may charge for something that's gone.
 pub fn Sale.must_void(self, label: Label, load: Load) -> Bool {
   @approved is none
@@ -54,6 +63,7 @@ pub fn Sale.approve_if_asked(edit self, load: Load) {
   @is_print_asked = false
   if @is_weighed(load) and @contents.net() > 0 {
     @approved = @contents.sold_items()
+    @targets.clear()  // Otherwise removing a slice would bring a prompt to put one back.
     @contents.set_adding_containers(false)  // What's removed after printing is food.
   }
 }

@@ -1,0 +1,72 @@
+import /src/contents { Product }
+import /src/events { Prompt }
+import ./bench { Bench, brie, ham, with_ham, with_labelled_ham }
+
+// Starts a sale in a tub of 12 g, and returns the prompt at each of these net weights.
+fn Bench.serve(edit self, product: Product, target: Int, nets: [i32]) -> List<Prompt> {
+  @hold([0, 12])
+  @press(:product(product))
+  @press(:target(target))
+
+  var prompts = List<Prompt>()
+  for net in nets {
+    @hold([12 + net])
+    prompts.push(@shown().prompt)
+  }
+
+  prompts
+}
+
+test "slices are suggested once one is learned, and in later sales of that product alone" {
+  var bench = Bench {}
+  expect bench.serve(ham, 105, [20, 40, 60, 80, 100])
+    == [:add_grams(85), :add_grams(65), :add_slices(2), :one_more_slice, :press_print]
+  expect bench.serve(ham, 60, [0]) == [:add_slices(3)]
+  expect bench.serve(brie, 60, [0]) == [:add_grams(60)]
+}
+
+test "steady leans and bumps don't teach a slice" {
+  var bench = Bench {}
+  expect bench.serve(ham, 100, [500, 0, 600, 0, 700, 0]).last() == :add_grams(100)
+  for net in 1..=3 { bench.shake([300, 40, i32(12 + net * 20)]) }
+  expect bench.serve(ham, 100, [0]) == [:add_grams(100)]
+}
+
+test "a loose product is never counted in slices" {
+  olives = Product { code: 3, cents_per_kg: 1200, is_sliced: false }
+  var bench = Bench {}
+  expect bench.serve(olives, 200, [50, 100, 150, 200])
+    == [:add_grams(150), :add_grams(100), :add_grams(50), :press_print]
+}
+
+test "each product in a package keeps its own target" {
+  var bench = with_ham()
+  bench.press(:target(150))
+  bench.press(:product(brie))
+  expect bench.shown().prompt == :add_product
+  bench.press(:product(ham))
+  expect bench.shown().prompt == :add_grams(50)
+  bench.press(:target(0))
+  expect bench.shown().prompt == :press_print
+}
+
+test "a slice that's removed after printing isn't asked for again" {
+  var bench = Bench {}
+  _ = bench.serve(ham, 80, [20, 40, 60, 80])
+  bench.press(:print)
+  bench.hold([72])
+  expect bench.shown().prompt == :press_print
+}
+
+test "a new target after printing is followed" {
+  var bench = with_labelled_ham()
+  bench.press(:target(150))
+  expect bench.shown().prompt == :add_grams(50)
+}
+
+test "a target needs a product and a possible weight" {
+  var bench = Bench {}
+  expect bench.try_key(:target(100)) == :no_product
+  bench.press(:product(ham))
+  expect bench.try_key(:target(each(-1, 1_000_001))) == :impossible_weight
+}
