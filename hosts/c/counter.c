@@ -1,0 +1,171 @@
+// A small counter program. In place of a sensor, keys and a printer, it reads a script from
+// standard input, and shows what the library answers to each line. session.txt is such a script.
+#include "deli.h"
+#include <inttypes.h>
+#include <stdio.h>
+#include <string.h>
+
+#define COUNT(array) (sizeof(array) / sizeof *(array))
+
+// A product's code is its position here.
+static const struct { const char *name; uint32_t cents_per_kg; bool is_sliced; } products[] = {
+  {"ham", 1890, true},
+  {"cheddar", 1450, true},
+  {"olives", 1200, false},
+};
+
+static const struct { const char *name; uint8_t kind; } plain_keys[] = {
+  {"container", deli_Key_container},
+  {"print", deli_Key_print},
+  {"void", deli_Key_void_label},
+  {"same", deli_Key_same_package},
+  {"cancel", deli_Key_cancel},
+};
+
+static const char *const refusals[] = {
+  [deli_Refusal_not_settled] = "wait for the weight to settle",
+  [deli_Refusal_no_product] = "choose a product first",
+  [deli_Refusal_impossible_weight] = "it can't weigh that",
+  [deli_Refusal_no_label] = "there's no label",
+  [deli_Refusal_no_package] = "no package was lifted off",
+  [deli_Refusal_sale_under_way] = "cancel this sale first",
+};
+
+static deli_Counter counter;
+static uint64_t now_ms;
+static deli_Prompt prompt;
+static int64_t net;
+static deli_LabelId last_label;
+
+static void print_label(const deli_Label *label) {
+  printf("  LABEL %" PRId64 ".%" PRId64 ":", label->id.package, label->id.revision);
+  for (size_t i = 0; i < label->lines.size; i++) {
+    const deli_Item *item = &label->lines.data[i].item;
+    printf(" %s %" PRId64 " g,", products[item->product.code].name, item->grams);
+  }
+  printf(" net %" PRId64 " g, tare %" PRId64 " g, $%" PRId64 ".%02" PRId64 "\n", label->net,
+         label->tare, label->total_cents / 100, label->total_cents % 100);
+}
+
+// Every event goes through here, since any of them can bring orders.
+static void forward(deli_Event event) {
+  deli_Reply reply = deli_Counter_handle(&counter, now_ms, &event);
+
+  if (reply.orders.void_label.is_some) {
+    deli_LabelId id = reply.orders.void_label.value;
+    printf("  VOID %" PRId64 ".%" PRId64 "\n", id.package, id.revision);
+  }
+  if (reply.orders.print_label.is_some) {
+    print_label(&reply.orders.print_label.value);
+    last_label = reply.orders.print_label.value.id;
+  }
+  if (reply.refusal.is_some) printf("  Refused: %s\n", refusals[reply.refusal.value]);
+
+  prompt = reply.prompt;
+  net = reply.net;
+  deli_drop_Reply(&reply);
+}
+
+static void press(deli_Key key) { forward((deli_Event){.kind = deli_Event_key, .key = key}); }
+
+static void read_sensor(int32_t grams, int times) {
+  for (int i = 0; i < times; i++) {
+    now_ms += 100;
+    forward((deli_Event){.kind = deli_Event_reading, .reading = grams});
+  }
+}
+
+static void show_prompt(void) {
+  printf("  [%" PRId64 " g] ", net);
+  switch (prompt.kind) {
+  case deli_Prompt_check_sensor: puts("Check the sensor"); break;
+  case deli_Prompt_wait: puts("Wait"); break;
+  case deli_Prompt_overloaded: puts("Too heavy"); break;
+  case deli_Prompt_below_zero: puts("Check the pan"); break;
+  case deli_Prompt_place_container: puts("Place a container"); break;
+  case deli_Prompt_put_package_back: puts("No label: put the package back"); break;
+  case deli_Prompt_choose_product: puts("Choose a product"); break;
+  case deli_Prompt_same_package_or_product: puts("Same package? Or choose a product"); break;
+  case deli_Prompt_adding_containers: puts("Add containers, then choose a product or print"); break;
+  case deli_Prompt_too_much_removed:
+    printf("Put back %" PRId64 " g, or choose what was removed\n", prompt.too_much_removed);
+    break;
+  case deli_Prompt_add_product: puts("Add the product"); break;
+  case deli_Prompt_add_grams: printf("Add %" PRId64 " g\n", prompt.add_grams); break;
+  case deli_Prompt_add_slices: printf("Add %" PRId64 " slices\n", prompt.add_slices); break;
+  case deli_Prompt_one_more_slice: puts("One more slice"); break;
+  case deli_Prompt_press_print: puts("Press print"); break;
+  case deli_Prompt_load_paper: puts("Load paper"); break;
+  case deli_Prompt_printing: puts("Printing"); break;
+  case deli_Prompt_take_package: puts("Take the package"); break;
+  }
+}
+
+static bool run_with_number(const char *word, int32_t grams) {
+  if (!strcmp(word, "hold")) read_sensor(grams, 10);
+  else if (!strcmp(word, "bump")) read_sensor(grams, 1);
+  else if (!strcmp(word, "target")) press((deli_Key){.kind = deli_Key_target, .target = grams});
+  else if (!strcmp(word, "tare"))
+    press((deli_Key){.kind = deli_Key_container_weighs, .container_weighs = grams});
+  else return false;
+  return true;
+}
+
+static bool run_word(const char *word) {
+  for (size_t i = 0; i < COUNT(products); i++) {
+    if (strcmp(word, products[i].name)) continue;
+    deli_Product product = {
+      .code = i, .cents_per_kg = products[i].cents_per_kg, .is_sliced = products[i].is_sliced};
+    press((deli_Key){.kind = deli_Key_product, .product = product});
+    return true;
+  }
+  for (size_t i = 0; i < COUNT(plain_keys); i++) {
+    if (strcmp(word, plain_keys[i].name)) continue;
+    press((deli_Key){.kind = plain_keys[i].kind});
+    return true;
+  }
+
+  if (!strcmp(word, "printed"))
+    forward((deli_Event){.kind = deli_Event_printed, .printed = last_label});
+  else if (!strcmp(word, "paper-out")) forward((deli_Event){.kind = deli_Event_paper_out});
+  else if (!strcmp(word, "paper-loaded")) forward((deli_Event){.kind = deli_Event_paper_loaded});
+  else return false;
+  return true;
+}
+
+// A line is a word, and perhaps a number of up to nine digits.
+static bool run(const char *line) {
+  char word[16], extra;
+  int32_t grams;
+  if (sscanf(line, "%15s %9" SCNd32 " %c", word, &grams, &extra) == 2)
+    return run_with_number(word, grams);
+  return sscanf(line, "%15s %c", word, &extra) == 1 && run_word(word);
+}
+
+int main(void) {
+  deli_Settings settings = deli_default_settings();
+  deli_CounterOrNone made = deli_Counter_new(&settings, 1);
+  if (!made.is_some) {
+    fputs("counter: bad settings\n", stderr);
+    return 1;
+  }
+  counter = made.value;
+
+  int status = 0;
+  char line[256];
+  while (status == 0 && fgets(line, sizeof line, stdin)) {
+    line[strcspn(line, "\r\n")] = 0;
+    puts(line);
+    if (line[0] == 0 || line[0] == '#') continue;
+
+    if (run(line)) {
+      show_prompt();
+    } else {
+      fprintf(stderr, "counter: can't understand \"%s\"\n", line);
+      status = 2;
+    }
+  }
+
+  deli_drop_Counter(&counter);
+  return status;
+}

@@ -1,0 +1,33 @@
+# 100 g of ham and some cheddar, in one tub. "hold" keeps a weight for a second.
+hold 0
+hold 12
+ham
+target 100
+hold 32
+hold 53
+hold 72
+hold 92
+bump 640
+cheddar
+hold 113
+cheddar
+hold 163
+print
+printed
+
+# The customer wants a slice less, and the paper runs out on the new label.
+hold 138
+print
+paper-out
+paper-loaded
+printed
+hold 0
+
+# Olives, in a tub that was filled first. The assistant leans on the scale while pressing print.
+hold 215
+olives
+tare 15
+bump 900
+print
+hold 215
+printed

@@ -1,0 +1,18 @@
+#!/bin/sh
+# Builds the library for C, and runs the callers in hosts/c. It runs in the package's folder.
+set -eu
+
+stet build --lib c deli.stet -o dist/c
+
+compile() {
+  cc -O1 -Wall -Wextra -Werror -fsanitize=address,undefined -fno-sanitize-recover=all \
+    -iquote dist/c "hosts/c/$1.c" dist/c/deli_rt.c dist/c/libdeli.a -pthread -o "dist/$1"
+}
+
+compile counter
+dist/counter < hosts/c/session.txt > dist/session.out
+diff -u hosts/c/session.expected dist/session.out
+
+status=0
+echo "hold heavy" | dist/counter > /dev/null 2>&1 || status=$?
+test "$status" = 2
