@@ -4,10 +4,11 @@ must only panic explicitly
 
 import ./src/contents { Item }
 import ./src/events { Event, Key, Prompt, Refusal, Reply }
+import ./src/label { adds_up }
 import ./src/printer { Printer }
-import ./src/register { Orders, Register }
+import ./src/register { Orders, Register, after_orders, has_one_price_each }
 import ./src/sale { Sale }
-import ./src/scale { Grams, Load, Reading, Scale, Settings }
+import ./src/scale { Grams, Load, Reading, Scale, Settings, has_settled }
 import ./src/slices { Slices, slices_to_add }
 
 // Returns settings that suit a 15 kg scale that's read ten times a second.
@@ -35,6 +36,10 @@ pub type Counter {
 // 0 < max_gap_ms < settle_ms. Packages are numbered upward from `first_package`, which has to be
 // higher than that of any label that this counter has printed before.
 export fn Counter.new(settings: Settings, first_package: u32) -> Counter? {
+  claim (result is not none) == settings.is_valid()
+  claim if result is some(counter) { counter.scale.settings == settings }
+  claim if result is some(counter) { counter.register.till.size == 0 }
+
   if not settings.is_valid() { return none }
 
   Counter {
@@ -48,6 +53,50 @@ export fn Counter.new(settings: Settings, first_package: u32) -> Counter? {
 // Takes in one event, with the time on a clock that doesn't go backward. Carry out the reply's
 // orders after every call, since any event can bring them.
 export fn Counter.handle(edit self, now_ms: u64, event: Event) -> Reply {
+  // A label is for a weight that the latest readings had settled at, with the containers taken off.
+  // Its items add up to its net grams, and its prices to its total.
+  claim if result.orders.print_label is some(label) {
+    has_settled(@scale.recent, label.tare + label.net, now_ms, @scale.settings)
+      and label.id.package == @sale.package
+      and label.tare == @sale.contents.tare
+      and label.net > 0
+      and adds_up(label)
+  }
+
+  claim @scale.settings == old @scale.settings
+  claim if event is :reading(grams) {
+    @scale.recent == old @scale.recent + [Reading { at_ms: now_ms, grams }]
+      or @scale.recent == [Reading { at_ms: now_ms, grams }]
+  } else {
+    @scale.recent == old @scale.recent
+  }
+
+  // The first load on an empty scale is all container.
+  claim if event is :reading(_) and old @sale.contents.gross == 0 { result.net == 0 }
+
+  // A till that follows the orders never has two prices for one package.
+  claim @register.till == after_orders(old @register.till, result.orders)
+  claim has_one_price_each(@register.till)
+
+  // The package's valid label never charges for more of a product than the package holds.
+  claim if event is :paper_out {
+    identical(@sale, old @sale) and result.orders.print_label is none
+  } else if @register.valid_label(@sale.package) is some(label) {
+    every line in label.lines {
+      any item in @sale.contents.sold_items() {
+        item.product == line.item.product and item.grams >= line.item.grams
+      }
+    } and (@scale.load(now_ms) is not :settled(_) or @sale.is_weighed(@scale.load(now_ms)))
+  }
+
+  // A label that the printer didn't finish isn't valid.
+  claim if event is :paper_out and old @printer is :printing(id) { not @register.till.has(id) }
+
+  // Asking for a label gets one, if there's settled food and the printer is ready.
+  claim if event is :key(:print) and old @printer is :ready and old @sale.contents.net() > 0 {
+    if old @sale.is_weighed(@scale.load(now_ms)) { @is_label_right() }
+  }
+
   var refusal: Refusal? = none
   match event {
     :reading(grams) => @read(Reading { at_ms: now_ms, grams })
@@ -157,11 +206,16 @@ fn Counter.refusal(self, key: Key, load: Load) -> Refusal? {
 
 // Voids the package's label if it has become wrong, and issues one if one is due.
 fn Counter.review_label(edit self, load: Load) -> Orders {
+  claim if old (@sale.is_print_asked and @printer is :ready and @sale.contents.net() > 0) {
+    if old @sale.is_weighed(load) { @is_label_right() }
+  }
+
   must_void = @register.valid_label(@sale.package) is some(label) and @sale.must_void(label, load)
   if must_void { @sale.approved = none }
   @sale.approve_if_asked(load)
 
-  if @printer is :ready and @sale.is_ready_to_print(load) and not @is_label_right() {
+  is_due = @sale.is_ready_to_print(load) and (must_void or not @is_label_right())
+  if is_due and @printer is :ready {
     orders = @register.issue(@sale.package, @sale.contents)
     if orders.print_label is some(label) { @printer = :printing(label.id) }
     orders

@@ -51,6 +51,7 @@ pub fn Register.valid_label(self, package: Size) -> read Label? {
 pub fn Register.issue(edit self, package: Size, contents: Contents) -> Orders {
   proved require package >= @oldest_open
   claim @till == after_orders(old @till, result)
+  claim @valid_label(package) is some(label) and label.lists(contents.sold_items())
 
   void_label = @void(package).void_label
   earlier = @latest.get(package)?.label.id.revision else 0
