@@ -25,8 +25,8 @@ pub type Counter {
   // The last package that left the scale with a product chosen, in case it comes back.
   lifted: Sale? = none,
   newest_package: Size,
-  // Some reading has shown an empty scale since the last settled weight.
-  has_touched_empty: Bool = false,
+  // The lowest reading since the last settled weight.
+  lowest: i32? = none,
 }
   claim @register.oldest_open <= @sale.package <= @newest_package
   claim if @lifted is some(lifted) { @register.oldest_open <= lifted.package < @sale.package }
@@ -124,7 +124,7 @@ fn Counter.read(edit self, reading: Reading) {
   if @sale.contents.gross == 0 and @lifted is some(lifted) { expected.push(lifted.contents.gross) }
 
   @scale.read(reading, expected)
-  if Int(reading.grams) <= @scale.settings.empty_grams { @has_touched_empty = true }
+  @lowest = min(@lowest else reading.grams, reading.grams)
 
   match @scale.load(reading.at_ms) {
     :empty => @lift_package()
@@ -134,16 +134,24 @@ fn Counter.read(edit self, reading: Reading) {
 }
 
 fn Counter.follow_weight(edit self, gross: Grams) {
-  // A package can be swapped for the next tub too quickly for the empty scale to settle. Taking
-  // that for a removal would void the label of a customer who has left.
-  if @has_touched_empty and gross != @sale.contents.gross { @lift_package() }
-  @has_touched_empty = false
+  if @was_swapped(gross) { @lift_package() }
+  @lowest = none
 
   before = @sale.contents.chosen_item()
   @sale.contents.weigh(gross)
   if before is some(from) and @sale.contents.chosen_item() is some(to) and to.product.is_sliced {
     @slices.learn(to.product.code, from.grams, to.grams, @scale.settings.wobble_grams)
   }
+}
+
+// A package can be swapped for the next tub too quickly for the empty scale to settle. Taking that
+// for a removal would void the label of a customer who has left. But a bump that comes back to the
+// same weight isn't a swap, and nor is a light container that wobbles into the empty range.
+fn Counter.was_swapped(self, gross: Grams) -> Bool {
+  lowest = Int(@lowest else return false)
+  gross != @sale.contents.gross
+    and lowest <= @scale.settings.empty_grams
+    and lowest < min(gross, @sale.contents.gross) - @scale.settings.wobble_grams
 }
 
 fn Counter.lift_package(edit self) {

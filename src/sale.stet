@@ -24,6 +24,8 @@ pub fn Sale.is_weighed(self, load: Load) -> Bool { load == :settled(@contents.gr
 // Returns the weights at which a gram of wobble would make a difference, by voiding a label, adding
 // a product to it or changing its price.
 pub fn Sale.expected_weights(self) -> List<Grams> {
+  if @contents.is_adding_containers { return [@contents.gross] }  // The food isn't changing.
+
   var weights = List<Grams>()
   if @approved is some(items) and gross_of(items, @contents.tare) is some(approved) {
     weights.push(approved)

@@ -63,6 +63,16 @@ test "a bump that rebounds through zero isn't a new sale" {
   expect bench.shown().net == 120
 }
 
+test "a light container that wobbles into the empty range hasn't been swapped" {
+  var bench = Bench {}
+  bench.hold([5])
+  bench.press(:product(ham))
+  bench.hold([25])
+  bench.press(:print)
+  bench.shake([4, 6, 4, 6, 4, 6, 4])
+  expect bench.orders() == ["print 1.1: 20 g, tare 5, 40c", "void 1.1"]
+}
+
 test "a print key doesn't outlive its package's time on the scale" {
   var bench = with_ham()
   bench.shake([90])

@@ -87,3 +87,12 @@ test "a replacement waits for the label that's in the printer" {
   bench.send(:printed(first_label))
   expect bench.orders() == ["print 1.2: 80 g, tare 12, 160c"]
 }
+
+test "a waiting label is printed for a weight that's within the wobble of the approved one" {
+  var bench = with_ham()
+  bench.send(:paper_out)
+  bench.press(:print)
+  bench.hold([92, 111])
+  bench.send(:paper_loaded)
+  expect bench.orders() == ["print 1.1: 100 g, tare 12, 200c"]
+}

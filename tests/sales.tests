@@ -105,6 +105,13 @@ test "wobble after a lean doesn't become a gram of the next product" {
   expect bench.orders() == ["print 1.1: 100 g, tare 12, 200c"]
 }
 
+test "a lean that weighs about as much as the food doesn't change the containers" {
+  var bench = with_ham()
+  bench.press(:container)
+  bench.hold([213, 112])
+  expect bench.shown().tare == 12
+}
+
 test "a removal that can't be accounted for voids the label, and stops another" {
   var bench = with_labelled_ham()
   bench.press(:product(brie))
