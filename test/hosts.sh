@@ -16,3 +16,6 @@ diff -u hosts/c/session.expected dist/session.out
 status=0
 echo "hold heavy" | dist/counter > /dev/null 2>&1 || status=$?
 test "$status" = 2
+
+compile soak
+dist/soak

@@ -1,0 +1,143 @@
+// Sends the built library a long stream of careless and hostile events, and keeps a till of its own
+// to check the orders against. Then it fills one package to the largest weight and price.
+#include "deli.h"
+#include <stdio.h>
+#include <stdlib.h>
+
+#define CHECK(rule) \
+  do { \
+    if (!(rule)) { \
+      fprintf(stderr, "soak.c:%d: after %ld events: %s\n", __LINE__, events, #rule); \
+      exit(1); \
+    } \
+  } while (0)
+
+static deli_Counter counter;
+static uint64_t now_ms;
+static long events, labels, voids;
+
+// The valid revision of each package, or 0. An event starts at most one package.
+static int32_t *till;
+static deli_LabelId last_label;
+static int64_t last_total;
+
+// The latest readings, which should all be near the weight on a label.
+enum { readings_to_settle = 7 };
+static int32_t readings[readings_to_settle];
+static long reading_count;
+
+static uint32_t below(uint32_t limit) {
+  static uint64_t state = 1;
+  state = state * 6364136223846793005u + 1442695040888963407u;
+  return (uint32_t)(state >> 33) % limit;
+}
+
+static void check_label(const deli_Label *label) {
+  int64_t grams = 0, cents = 0;
+  for (size_t i = 0; i < label->lines.size; i++) {
+    grams += label->lines.data[i].item.grams;
+    cents += label->lines.data[i].cents;
+  }
+  CHECK(grams > 0 && grams == label->net && cents == label->total_cents);
+
+  for (int i = 0; i < readings_to_settle; i++)
+    CHECK(llabs(readings[i] - label->tare - label->net) <= 2);
+}
+
+static void send(deli_Event event) {
+  events++;
+  deli_Reply reply = deli_Counter_handle(&counter, now_ms, &event);
+  if (reply.orders.void_label.is_some) {
+    deli_LabelId id = reply.orders.void_label.value;
+    CHECK(till[id.package] == id.revision);
+    till[id.package] = 0;
+    voids++;
+  }
+  if (reply.orders.print_label.is_some) {
+    const deli_Label *label = &reply.orders.print_label.value;
+    check_label(label);
+    CHECK(till[label->id.package] == 0);
+    till[label->id.package] = (int32_t)label->id.revision;
+    last_label = label->id;
+    last_total = label->total_cents;
+    labels++;
+  }
+  deli_drop_Reply(&reply);
+}
+
+static void press(deli_Key key) { send((deli_Event){.kind = deli_Event_key, .key = key}); }
+
+static void choose(uint64_t code, uint32_t cents_per_kg) {
+  deli_Product product = {.code = code, .cents_per_kg = cents_per_kg, .is_sliced = code % 2};
+  press((deli_Key){.kind = deli_Key_product, .product = product});
+}
+
+static void read_sensor(int32_t grams) {
+  now_ms += 100;
+  readings[reading_count++ % readings_to_settle] = grams;
+  send((deli_Event){.kind = deli_Event_reading, .reading = grams});
+}
+
+static void hold(int32_t grams) {
+  for (int i = 0; i < readings_to_settle; i++) read_sensor(grams);
+}
+
+static void do_something(int32_t *load) {
+  static const int64_t odd[] = {INT64_MIN, -1, 0, 12, 200, 1000001, INT64_MAX};
+  int64_t number = odd[below(sizeof odd / sizeof *odd)];
+
+  switch (below(20)) {
+  case 0: case 1: case 2: *load += (int32_t)below(60); break;
+  case 3: *load -= (int32_t)below(30); break;
+  case 4: if (below(3) == 0) *load = 0; break;
+  case 5: read_sensor(below(2) ? INT32_MAX : INT32_MIN); break;
+  case 6: case 7: choose(below(4), below(9) ? 1999 : UINT32_MAX); break;
+  case 8: press((deli_Key){.kind = deli_Key_target, .target = number}); break;
+  case 9: press((deli_Key){.kind = deli_Key_container_weighs, .container_weighs = number}); break;
+  case 10: press((deli_Key){.kind = below(2) ? deli_Key_container : deli_Key_same_package}); break;
+  case 11: press((deli_Key){.kind = below(2) ? deli_Key_void_label : deli_Key_cancel}); break;
+  case 12: case 13: case 14: press((deli_Key){.kind = deli_Key_print}); break;
+  case 15: case 16: send((deli_Event){.kind = deli_Event_printed, .printed = last_label}); break;
+  case 17: send((deli_Event){.kind = below(4) ? deli_Event_paper_loaded : deli_Event_paper_out}); break;
+  case 18: now_ms = below(2) ? now_ms + 5000 : UINT64_MAX - below(5000); break;
+  default: send((deli_Event){.kind = deli_Event_tick});
+  }
+
+  for (uint32_t left = below(20); left > 0; left--) read_sensor(*load + (int32_t)below(3) - 1);
+}
+
+static void start(uint32_t capacity_grams, long max_events) {
+  deli_Settings settings = deli_default_settings();
+  settings.capacity_grams = capacity_grams;
+  deli_CounterOrNone made = deli_Counter_new(&settings, 0);
+  till = calloc((size_t)max_events, sizeof *till);
+  CHECK(made.is_some && till);
+  counter = made.value;
+  now_ms = 0;
+}
+
+static void stop(void) {
+  deli_drop_Counter(&counter);
+  free(till);
+}
+
+int main(int argc, char **argv) {
+  long wanted = argc > 1 ? atol(argv[1]) : 2000000;
+  start(15000, wanted + 100);
+  for (int32_t load = 0; events < wanted;) do_something(&load);
+  CHECK(labels > wanted / 2000 && voids > wanted / 4000);
+  stop();
+  printf("%ld events, %ld labels, %ld voids\n", events, labels, voids);
+
+  start(1000000, 10000);
+  hold(1000);
+  for (int product = 1; product <= 999; product++) {
+    choose((uint64_t)product, UINT32_MAX);
+    hold(1000 + product * 1000);
+  }
+  press((deli_Key){.kind = deli_Key_print});
+  CHECK(last_total == 999 * (int64_t)UINT32_MAX);
+  hold(999000);
+  CHECK(till[0] == 0);
+  stop();
+}
