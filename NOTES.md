@@ -19,3 +19,26 @@ SPEC.md is a brief, so these are decided here until the owner says otherwise.
 4. A replacement label always voids the earlier one, so one package never has two valid prices.
 5. No label stays valid that charges for more than the package on the scale holds.
 6. A printer that runs out loses no sale, and leaves no half-printed label valid.
+
+## Other rules
+- By default a weight settles when its readings stay within 2 g for 600 ms. The sensor is silent
+  after 250 ms, or if the clock goes backward, and a weight within 4 g of zero is an empty scale.
+- A weight that settles within the wobble of the package's last weight, its approved weight or its
+  weight without the chosen product counts as that weight. So a label can be off by up to the wobble.
+- Everything that's placed before a product is chosen is container. So is any loss from a package
+  that holds no food.
+- The product and container keys are refused while a package's weight is moving. The print key waits.
+- The print key is for the next settled weight. If the printer isn't ready, the label waits, and is
+  printed only while the package holds just that. With nothing to sell, the key is forgotten.
+- Pressing print again does nothing while the valid label is right.
+- Printing ends the container key and clears the targets.
+- If more is removed than the chosen product weighs, any label is voided, and nothing is printed until
+  it's put back or a key explains it.
+- Choosing a product again at another price changes the price of all of it, and voids its label.
+- Canceling voids the label and makes the whole load container. It keeps the package's number.
+- A package has left once the scale settles empty, or dips to empty and settles at another weight.
+  Its label stays valid. Only the last package that had a product chosen can come back.
+- Package numbers have gaps, since every load that leaves the scale uses one.
+- A slice's weight is the median of that product's last five rises, in this and earlier sales. A fall
+  takes back the latest rises that fit in it. If one more slice would be just as far from the target
+  as none, it isn't suggested.

@@ -1,4 +1,97 @@
 # Deli Scale Sequencer
 
 A library for a C counter program. It works out from a scale's readings and an assistant's keys when
-to subtract a container, suggest one more slice, print a label or void one.
+to subtract a container, suggest one more slice, print a label or void one. Your program keeps the
+sensor, the keys, the printer and the clock, and forwards their events.
+
+## Try it
+
+    stet build --lib c deli.stet -o dist/c
+    cc -O2 -iquote dist/c hosts/c/counter.c dist/c/deli_rt.c dist/c/libdeli.a -pthread -o dist/counter
+    dist/counter < hosts/c/session.txt
+
+That small caller reads its events from a script. Here a slice is removed after printing:
+
+    hold 138
+      VOID 1.1
+      [126 g] Press print
+    print
+      LABEL 1.2: ham 101 g, cheddar 25 g, net 126 g, tare 12 g, $2.27
+      [126 g] Printing
+
+To ship, build with `release` in place of `build`.
+
+## Call it
+
+```c
+deli_Settings settings = deli_default_settings();
+deli_CounterOrNone made = deli_Counter_new(&settings, first_package);
+if (!made.is_some) return 1;  // The settings contradict each other.
+deli_Counter *counter = &made.value;
+
+// For each reading, key and report from the printer:
+deli_Event event = {.kind = deli_Event_reading, .reading = grams};
+deli_Reply reply = deli_Counter_handle(counter, now_ms, &event);
+if (reply.orders.void_label.is_some) tell_the_tills(reply.orders.void_label.value);
+if (reply.orders.print_label.is_some) start_printing(&reply.orders.print_label.value);
+show(reply.prompt, reply.refusal, reply.net);
+deli_drop_Reply(&reply);
+
+// At the end:
+deli_drop_Counter(counter);
+```
+
+The generated deli.h describes every event, key, prompt and setting. Your program has to:
+
+- **Send readings all the time,** in grams from the sensor's zero, even when they don't change.
+- **Carry out the orders of every reply,** the void first. A label is valid from its order until
+  it's voided, and its id is a package number and a revision.
+- **Answer each label** with `printed`, or with `paper_out` and later `paper_loaded`.
+- **Keep package numbers apart across restarts.** The library saves nothing, so pass a
+  `first_package` above that of every label so far. A package from before a restart can't be reopened.
+- **Use a counter from one thread at a time.** An event with an unknown `kind`, or a label id that's
+  out of range, aborts the process.
+
+## At the counter
+
+| To | The assistant |
+|-|-|
+| Sell something | places the tub, presses a `product`, adds the food and presses `print` |
+| Be told when to stop | presses `target`. After three slices, the prompts count in slices |
+| Add or remove another product | presses that `product` first |
+| Add a lid or a second tub | presses `container` first |
+| Sell a tub that's already full, or bare food | places it, and presses a `product` and `container_weighs` |
+| Go on with a package that was lifted off | puts it back, and presses `same_package` |
+| Remove a slice after printing | removes it, which voids the label, and presses `print` |
+| Replace a torn label | presses `void_label` and `print` |
+| Carry on when the paper runs out | loads paper, and the label follows by itself |
+
+A scale sees only weight. A hand that's perfectly still weighs like food until it lets go, which then
+voids a label that charged for it. A slice that's removed as the package is lifted goes unseen, and
+a labelled package that comes back without `same_package` is a new package. NOTES.md has the finer rules.
+
+## What's proved
+For any sequence of events:
+
+- A label's net grams plus its tare are within the wobble of every one of the latest readings, which
+  ran without a gap for the settling time and up to the moment of the order.
+- The first load on an empty scale counts as container, and so does a change under the container key.
+  A label's tare is the weight of the containers.
+- A label's item weights add up exactly to its net grams. Each is priced to the nearest cent, and the
+  prices add up to the total.
+- A till that follows the orders never has two valid labels for one package number.
+- The label of the package on the scale never stays valid while it charges for more of a product than
+  the library counts in that package, or while a settled weight is unaccounted for.
+- The label that was in the printer when it ran out isn't valid afterward.
+- The print key leaves the package with a valid label for what it holds, if it has food, its weight
+  is settled and accounted for, and the printer is ready.
+- The number of slices that's worked out from a slice's weight is the one that comes nearest to the target.
+- No sum overflows and no index is out of range.
+
+## What's only tested
+That a steady load does settle; which product a change of weight goes to; telling a lifted or swapped
+package from a bump, and so which package number a load gets; printing again after new paper; that a
+label's id is never reused or voided twice; learning a slice's weight; and the prompts and refusals.
+
+The tests in tests/ include random shifts that are compared with what's really in each tub.
+test/hosts.sh runs the C caller, and sends two million careless events from C under the sanitizers.
