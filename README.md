@@ -75,8 +75,8 @@ For any sequence of events:
 
 - A label's net grams plus its tare are within the wobble of every one of the latest readings, which
   ran without a gap for the settling time and up to the moment of the order.
-- The first load on an empty scale counts as container, and so does a change under the container key.
-  A label's tare is the weight of the containers.
+- The first load on an empty scale counts as container, and a label's tare is all that the library
+  counts as container.
 - A label's item weights add up exactly to its net grams. Each is priced to the nearest cent, and the
   prices add up to the total.
 - A till that follows the orders never has two valid labels for one package number.
@@ -89,7 +89,7 @@ For any sequence of events:
 - No sum overflows and no index is out of range.
 
 ## What's only tested
-That a steady load does settle; which product a change of weight goes to; telling a lifted or swapped
+That a steady load does settle; which product or container a later change goes to; telling a lifted or swapped
 package from a bump, and so which package number a load gets; printing again after new paper; that a
 label's id is never reused or voided twice; learning a slice's weight; and the prompts and refusals.
 

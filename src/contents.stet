@@ -48,6 +48,7 @@ pub fn Contents.gross_without_chosen(self) -> Grams? { @gross - (try @chosen_ite
 // Later changes of weight belong to this product. Choosing it again can correct its price.
 pub fn Contents.choose(edit self, product: Product) {
   claim @gross == old @gross and @tare == old @tare
+  claim @chosen_item() is some(item) and item.product == product
 
   if @items.find_where(item => item.product.code == product.code) is some(at) {
     @items[at].product = product

@@ -43,6 +43,13 @@ pub type Register {
 pub fn Register.new() -> Register { Register {} }
 
 pub fn Register.valid_label(self, package: Size) -> read Label? {
+  // An open package has no label at the till but this one.
+  claim every id in @till {
+    if id.package == package and package >= @oldest_open {
+      result is some(label) and label.id == id
+    }
+  }
+
   issued = try @latest.get(package)
   if issued.is_valid { issued.label } else { none }
 }
