@@ -1,17 +1,5 @@
 # Notes
 
-## Open questions
-SPEC.md is a brief, so these are decided here until the owner says otherwise.
-
-- **Should a replacement print by itself when a slice is removed?** Today the old label is voided
-  at once, and the new one waits for the print key, since more slices may follow.
-- **Should a label be voided when weight is added after printing?** Today it stands until the
-  assistant prints again. The extra may be a lid or an elbow, and the customer isn't overcharged.
-- **How is a container told from food?** Weight can't tell them apart, so the first load on an empty
-  scale is always the container, and the assistant uses a key to say anything else.
-- **How are prices rounded?** Each product's price is rounded to the nearest cent, with a half going
-  up, and the total is the sum of those.
-
 ## Rules that must always hold
 1. A label is issued only for a weight that has settled, and never for a bump or a silent sensor.
 2. The container is subtracted from every label.
@@ -25,6 +13,8 @@ SPEC.md is a brief, so these are decided here until the owner says otherwise.
   after 250 ms, or if the clock goes backward, and a weight within 4 g of zero is an empty scale.
 - A weight that settles within the wobble of the package's last weight, its approved weight or its
   weight without the chosen product counts as that weight. So a label can be off by up to the wobble.
+- Weight can't tell a container from food, so the first load on an empty scale is always the
+  container, and the assistant uses a key to say anything else.
 - Everything that's placed before a product is chosen is container. So is any loss from a package
   that holds no food.
 - The product and container keys are refused while a package's weight is moving. The print key waits.
@@ -32,6 +22,12 @@ SPEC.md is a brief, so these are decided here until the owner says otherwise.
   printed only while the package holds just that. With nothing to sell, the key is forgotten.
 - Pressing print again does nothing while the valid label is right.
 - Printing ends the container key and clears the targets.
+- Removing a slice after printing voids the label at once. The new one waits for the print key,
+  since more slices may follow.
+- A label stands when weight is added after printing, until the assistant prints again. The extra
+  may be a lid or an elbow, and the customer isn't overcharged.
+- Each product's price is rounded to the nearest cent, with a half going up, and the total is the
+  sum of those.
 - If more is removed than the chosen product weighs, any label is voided, and nothing is printed until
   it's put back or a key explains it.
 - Choosing a product again at another price changes the price of all of it, and voids its label.
