@@ -1,0 +1,79 @@
+// Something stays on the pan when a package is lifted off.
+
+import /src/contents { Product }
+import ./bench { Bench }
+
+const ham = Product { code: 1, cents_per_kg: 1890 }
+const cheddar = Product { code: 2, cents_per_kg: 1450 }
+
+// Holds each weight for a second, so that the readings go on after it has settled.
+fn Bench.rest(edit self, weights: [i32]) {
+  for grams in weights { @shake([grams; 10]) }
+}
+
+fn Bench.weights(self) -> (Int, Int) { (@shown().tare, @shown().net) }
+
+// Returns a counter with 100 g of ham in a tub of 12 g, which stands on a sheet of this weight.
+fn with_ham_on(sheet: i32) -> Bench {
+  var bench = Bench {}
+  bench.rest([sheet, sheet + 12])
+  bench.press(:product(ham))
+  bench.rest([sheet + 112])
+  bench
+}
+
+fn with_labelled_ham_on(sheet: i32) -> Bench {
+  var bench = with_ham_on(sheet)
+  bench.press(:print)
+  expect bench.orders() == ["print 1.1: 100 g, tare {sheet + 12}, 189c"]
+  bench
+}
+
+test "a sheet on the pan voids no label, and the next customer pays only for their own food" {
+  var bench = with_labelled_ham_on(6)
+  bench.rest([6, 36])
+  bench.press(:product(cheddar))
+  bench.rest([116])
+  bench.press(:print)
+  bench.rest([6])
+  expect bench.orders() == ["print 2.1: 80 g, tare 36, 116c"]
+}
+
+test "a scrap that a package leaves counts as the next one's container" {
+  var bench = with_labelled_ham_on(0)
+  bench.rest([5])
+  expect bench.weights() == (5, 0) and bench.shown().prompt == :choose_product
+
+  for package in 2..=50 {
+    bench.rest([17])
+    bench.press(:product(ham))
+    bench.rest([117])
+    bench.press(:print)
+    bench.rest([5])
+    expect bench.orders() == ["print {package}.1: 100 g, tare 17, 189c"]
+  }
+}
+
+test "a package has left when the pan is more than the wobble lighter than its tub" {
+  var bench = with_labelled_ham_on(0)
+  bench.rest([9])
+  expect bench.orders() == [] and bench.weights() == (9, 0)
+}
+
+test "a load within the wobble of the tub is the emptied tub" {
+  var bench = with_labelled_ham_on(0)
+  bench.rest([10])
+  expect bench.orders() == ["void 1.1"]
+  expect bench.weights() == (12, 0) and bench.shown().prompt == :add_product
+}
+
+test "a heavy lid that comes off under the container key isn't a package leaving" {
+  var bench = Bench {}
+  bench.rest([0, 12])
+  bench.press(:product(ham))
+  bench.rest([22])
+  bench.press(:container)
+  bench.rest([52, 22])
+  bench.press(:print)
+  expect bench.orders() == ["print 1.1: 10 g, tare 12, 19c"]
+}
