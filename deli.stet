@@ -74,6 +74,16 @@ export fn Counter.handle(edit self, now_ms: u64, event: Event) -> Reply {
   // The first load on an empty scale is all container.
   claim if event is :reading(_) and old @sale.contents.gross == 0 { result.net == 0 }
 
+  // Handing a package over voids nothing, and the next one starts with no food in it.
+  claim if event is :reading(_)
+      and is_handed_over(old @sale, @scale.load(now_ms), @scale.settings) {
+    result.orders.void_label is none
+      and @sale.package > old @sale.package
+      and @sale.contents.chosen_item() is none
+      and result.net == 0
+      and (@scale.load(now_ms) is :empty or @scale.load(now_ms) == :settled(result.tare))
+  }
+
   // A till that follows the orders never has two prices for one package.
   claim @register.till == after_orders(old @register.till, result.orders)
   claim has_one_price_each(@register.till)
@@ -115,6 +125,18 @@ export fn Counter.handle(edit self, now_ms: u64, event: Event) -> Reply {
     is_out_of_paper: @printer is :out_of_paper,
     tare: @sale.contents.tare,
     net: @sale.contents.net(),
+  }
+}
+
+// The package holds food, and the pan has settled empty or clearly lighter than its containers.
+// Under the container key, a load that's enough for the food may be the package without its lid.
+spec fn is_handed_over(sale: Sale, load: Load, settings: Settings) -> Bool {
+  contents = sale.contents
+  contents.net() > 0 and match load {
+    :empty => true
+    :settled(gross) => gross + settings.wobble_grams < contents.tare
+      and not (contents.is_adding_containers and gross >= contents.net())
+    else => false
   }
 }
 

@@ -9,6 +9,7 @@ import /src/scale { Settings }
 type Food = ham | brie | salami
 type Slice = Int where 5 <= it <= 60
 type Tub = Int where 5 <= it <= 40
+type Scrap = Int where 5 <= it <= 20
 
 type Step =
   | add(Food, Slice)
@@ -21,6 +22,7 @@ type Step =
   | tear_label
   | lift_and_put_back
   | next_customer(Tub, Bool)
+  | hand_over_leaving(Scrap, Tub)
   | finish_printing
   | run_out
   | reload
@@ -121,6 +123,7 @@ fn Shift.play(edit self, step: Step) {
       @press(:same_package)
     }
     :next_customer(tub, is_quick) => @begin_sale(@weight(tub), is_quick)
+    :hand_over_leaving(scrap, tub) => @hand_over(@weight(scrap), @weight(tub))
     :finish_printing => if @in_printer.take() is some(id) { @send(:printed(id)) }
     :run_out => {
       @send(:paper_out)
@@ -146,9 +149,26 @@ fn Shift.begin_sale(edit self, tub: Int, is_quick: Bool) {
   // A quick swap for something of the same weight reads just like a bump.
   looks_like_bump = tub == @gross()
   @read(0, if is_quick and not looks_like_bump { 1 } else { 7 })
+  @change_customer(tub)
+}
 
+// The next tub goes on top of the scrap, unless that's one which weight can't tell from the
+// package.
+fn Shift.hand_over(edit self, scrap: Int, tub: Int) {
+  food = @gross() - @tare
+  if food == 0 or scrap >= @tare { return @begin_sale(tub, false) }
+
+  // Under the container key, this would read as a lid coming off.
+  if scrap >= food { @choose(:ham) }
+
+  @change_customer(scrap)
+  @settle()
+  @tare += tub
+}
+
+fn Shift.change_customer(edit self, tare: Int) {
   @earlier.extend(@valid.map(label => label.id))
-  (@tare, @slices, @valid) = (tub, [[], [], []], [])
+  (@tare, @slices, @valid) = (tare, [[], [], []], [])
 }
 
 test "every label is for what's in the tub, and every sale can be finished" (steps: List<Step>) {
