@@ -7,6 +7,9 @@
 4. A replacement label always voids the earlier one, so one package never has two valid prices.
 5. No label stays valid that charges for more than the package on the scale holds.
 6. A printer that runs out loses no sale, and leaves no half-printed label valid.
+7. Handing a package over never voids its label, when the pan then settles clearly lighter than its
+   containers.
+8. The next customer is then charged for nothing of that package, or of what it left on the pan.
 
 ## Other rules
 - By default a weight settles when its readings stay within 2 g for 600 ms. The sensor is silent
@@ -34,6 +37,9 @@
 - Canceling voids the label and makes the whole load container. It keeps the package's number.
 - A package has left once the scale settles empty, or dips to empty and settles at another weight.
   Its label stays valid. Only the last package that had a product chosen can come back.
+- A package that holds food has also left when the weight settles more than the wobble below what its
+  containers weigh, unless the container key is in force and the containers can account for the loss.
+  What remains on the pan is the first load of the next package, so it counts as container.
 - Package numbers have gaps, since every load that leaves the scale uses one.
 - A slice's weight is the median of that product's last five rises, in this and earlier sales. A fall
   takes back the latest rises that fit in it. If one more slice would be just as far from the target

@@ -31,6 +31,9 @@ pub type Counter {
   claim @register.oldest_open <= @sale.package <= @newest_package
   claim if @lifted is some(lifted) { @register.oldest_open <= lifted.package < @sale.package }
   claim if @printer is :printing(id) { @register.oldest_open <= id.package }
+  claim every package: Size {
+    if package > @newest_package { @register.valid_label(package) is none }
+  }
 
 // Returns none unless wobble_grams <= empty_grams < capacity_grams <= 1,000,000 and
 // 0 < max_gap_ms < settle_ms. Packages are numbered upward from `first_package`, which has to be
@@ -156,7 +159,7 @@ fn Counter.read(edit self, reading: Reading) {
 }
 
 fn Counter.follow_weight(edit self, gross: Grams) {
-  if @was_swapped(gross) { @lift_package() }
+  if @was_swapped(gross) or @is_leftover(gross) { @lift_package() }
   @lowest = none
 
   before = @sale.contents.chosen_item()
@@ -174,6 +177,12 @@ fn Counter.was_swapped(self, gross: Grams) -> Bool {
   gross != @sale.contents.gross
     and lowest <= @scale.settings.empty_grams
     and lowest < min(gross, @sale.contents.gross) - @scale.settings.wobble_grams
+}
+
+// Whether the load is something that the package left on the pan, such as a sheet or a scrap.
+fn Counter.is_leftover(self, gross: Grams) -> Bool {
+  @sale.contents.is_too_light(gross, @scale.settings.wobble_grams)
+    and not @sale.contents.is_container_loss(gross)
 }
 
 fn Counter.lift_package(edit self) {

@@ -45,6 +45,16 @@ pub fn Contents.chosen_item(self) -> Item? { @items[try @chosen] }
 
 pub fn Contents.gross_without_chosen(self) -> Grams? { @gross - (try @chosen_item()).grams }
 
+// Whether the package holds food, and even its emptied containers would outweigh this load.
+pub fn Contents.is_too_light(self, gross: Grams, wobble: u32) -> Bool {
+  @net() > 0 and gross < @tare - wobble
+}
+
+// Whether the container key is in force, and the containers can account for a fall to this weight.
+pub fn Contents.is_container_loss(self, gross: Grams) -> Bool {
+  @is_adding_containers and @gross - gross <= @tare
+}
+
 // Later changes of weight belong to this product. Choosing it again can correct its price.
 pub fn Contents.choose(edit self, product: Product) {
   claim @gross == old @gross and @tare == old @tare
@@ -71,6 +81,7 @@ pub fn Contents.set_adding_containers(edit self, is_adding: Bool) {
 pub fn Contents.weigh(edit self, gross: Grams) {
   claim @gross == gross or identical(self, old self)
   claim if gross >= old @gross { @gross == gross }
+  claim @chosen == old @chosen
 
   // The first load is never charged for, and nor is one that's added as a container.
   claim if old @gross == 0 { @tare == gross }

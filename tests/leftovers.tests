@@ -77,3 +77,41 @@ test "a heavy lid that comes off under the container key isn't a package leaving
   bench.press(:print)
   expect bench.orders() == ["print 1.1: 10 g, tare 12, 19c"]
 }
+
+test "the container key explains only a loss that the containers can account for" {
+  (gross, expected) = each((20, (0, 20)), (19, (19, 0)))
+  var bench = Bench {}
+  bench.rest([40])
+  bench.press(:product(ham))
+  bench.rest([60])
+  bench.press(:print)
+  bench.press(:container)
+  bench.rest([i32(gross)])
+  expect bench.orders() == ["print 1.1: 20 g, tare 40, 38c"] and bench.weights() == expected
+}
+
+test "a package with no food hasn't left when it gets lighter" {
+  var bench = Bench {}
+  bench.rest([512])  // A hand rests on the tub at first.
+  bench.press(:product(ham))
+  bench.rest([12, 112])
+  bench.press(:print)
+  expect bench.orders() == ["print 1.1: 100 g, tare 12, 189c"]
+}
+
+test "a dip to the leftover that doesn't settle isn't a handover" {
+  var bench = with_labelled_ham_on(6)
+  bench.shake([6; 6])
+  bench.rest([98])
+  expect bench.orders() == ["void 1.1"] and bench.weights() == (18, 80)
+}
+
+test "a handover takes back none of the slices that were learned" {
+  var bench = Bench {}
+  bench.rest([6, 18])
+  bench.press(:product(ham))
+  bench.rest([38, 58, 78, 6, 18])
+  bench.press(:product(ham))
+  bench.press(:target(20))
+  expect bench.shown().prompt == :one_more_slice
+}
