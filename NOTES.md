@@ -40,6 +40,9 @@
 - A package that holds food has also left when the weight settles more than the wobble below what its
   containers weigh, unless the container key is in force and the containers can account for the loss.
   What remains on the pan is the first load of the next package, so it counts as container.
+- The same-package key is refused, as having no package, if the lifted package holds food and the
+  load is more than the wobble below its containers' weight, even if another sale is under way.
+  Nothing is voided, and the package can still come back.
 - Package numbers have gaps, since every load that leaves the scale uses one.
 - A slice's weight is the median of that product's last five rises, in this and earlier sales. A fall
   takes back the latest rises that fit in it. If one more slice would be just as far from the target

@@ -87,6 +87,23 @@ export fn Counter.handle(edit self, now_ms: u64, event: Event) -> Reply {
       and (@scale.load(now_ms) is :empty or @scale.load(now_ms) == :settled(result.tare))
   }
 
+  // Once a package has left, only the printer can cost it its label, until it's taken back. No load
+  // that's clearly lighter than its containers is taken for it.
+  claim if event is not :paper_out and result.orders.void_label is some(id) {
+    id.package == @sale.package
+  }
+
+  claim if event is :key(:same_package)
+      and old @lifted is some(lifted)
+      and lifted.contents.net() > 0 {
+    if (old @scale).load(now_ms) is :settled(gross)
+        and gross + @scale.settings.wobble_grams < lifted.contents.tare {
+      result.refusal == :no_package
+        and @sale.package == old @sale.package
+        and identical(@lifted, old @lifted)
+    }
+  }
+
   // A till that follows the orders never has two prices for one package.
   claim @register.till == after_orders(old @register.till, result.orders)
   claim has_one_price_each(@register.till)
@@ -236,11 +253,19 @@ fn Counter.refusal(self, key: Key, load: Load) -> Refusal? {
     // Nobody could say which side of the key a moving weight belongs to.
     :product(_) | :container if contents.gross > 0 and load is not :settled(_) => :not_settled
     :container_weighs(_) | :same_package if load is not :settled(_) => :not_settled
+    :same_package if @is_too_light_for_lifted(load) => :no_package
     :same_package if contents.net() > 0 => :sale_under_way
     :target(_) | :container_weighs(_) | :print if not has_product => :no_product
     :void_label if @sale.approved is none and not @sale.is_print_asked => :no_label
     else => none
   }
+}
+
+// Taking a leftover for the lifted package would void the label of a customer who has gone.
+fn Counter.is_too_light_for_lifted(self, load: Load) -> Bool {
+  load is :settled(gross)
+    and @lifted is some(lifted)
+    and lifted.contents.is_too_light(gross, @scale.settings.wobble_grams)
 }
 
 // Voids the package's label if it has become wrong, and issues one if one is due.

@@ -47,7 +47,7 @@ pub type Refusal =
   | impossible_weight
   // The package has no valid label, and isn't waiting for one.
   | no_label
-  // No package was lifted off that could have come back.
+  // No package was lifted off that could have come back, or the load is too light to be it.
   | no_package
   // The scale holds food for another sale, which has to be canceled first.
   | sale_under_way

@@ -115,3 +115,62 @@ test "a handover takes back none of the slices that were learned" {
   bench.press(:target(20))
   expect bench.shown().prompt == :one_more_slice
 }
+
+test "a leftover isn't taken for the package, which can still come back" {
+  var bench = with_labelled_ham_on(6)
+  bench.rest([each(6, 15)])
+  expect bench.try_key(:same_package) == :no_package
+  bench.rest([118])
+  bench.press(:same_package)
+  expect bench.orders() == [] and bench.shown().prompt == :take_package
+}
+
+test "a load that's too light is refused however the package left, and during another sale" {
+  var bench = with_labelled_ham_on(0)
+  bench.rest([0, 5])
+  expect bench.try_key(:same_package) == :no_package
+  bench.press(:product(cheddar))
+  bench.rest([9])
+  expect bench.try_key(:same_package) == :no_package and bench.orders() == []
+}
+
+test "a package can come back emptied" {
+  var bench = with_labelled_ham_on(6)
+  bench.rest([6, each(16, 18)])
+  bench.press(:same_package)
+  expect bench.orders() == ["void 1.1"]
+}
+
+test "a package with no food can come back lighter" {
+  var bench = Bench {}
+  bench.rest([30])
+  bench.press(:product(ham))
+  bench.rest([0, 12])
+  bench.press(:same_package)
+  expect bench.weights() == (12, 0) and bench.shown().prompt == :add_product
+}
+
+test "a package that left a sheet and has no label is asked after" {
+  var bench = with_ham_on(6)
+  bench.rest([6])
+  expect bench.shown().prompt == :same_package_or_product
+  bench.rest([118])
+  bench.press(:same_package)
+  bench.press(:print)
+  expect bench.orders() == ["print 1.1: 100 g, tare 18, 189c"]
+}
+
+test "a package that left a sheet before its label failed gets another when it comes back" {
+  var bench = with_ham_on(6)
+  bench.is_printer_slow = true
+  bench.press(:print)
+  bench.rest([6])
+  expect bench.orders() == ["print 1.1: 100 g, tare 18, 189c"]
+  bench.send(:paper_out)
+  expect bench.orders() == ["void 1.1"]
+  bench.send(:paper_loaded)
+  bench.rest([118])
+  expect bench.orders() == []
+  bench.press(:same_package)
+  expect bench.orders() == ["print 1.2: 100 g, tare 18, 189c"]
+}
