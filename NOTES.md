@@ -40,6 +40,8 @@
 - A package that holds food has also left when the weight settles more than the wobble below what its
   containers weigh, unless the container key is in force and the containers can account for the loss.
   What remains on the pan is the first load of the next package, so it counts as container.
+- A package comes back by the same-package key at its old weight, if the load has settled within the
+  wobble of that, whatever was on the pan in between.
 - The same-package key is refused, as having no package, if the lifted package holds food and the
   load is more than the wobble below its containers' weight, even if another sale is under way.
   Nothing is voided, and the package can still come back.

@@ -130,7 +130,7 @@ export fn Counter.handle(edit self, now_ms: u64, event: Event) -> Reply {
   var refusal: Refusal? = none
   match event {
     :reading(grams) => @read(Reading { at_ms: now_ms, grams })
-    :key(key) => refusal = @press(key, @scale.load(now_ms))
+    :key(key) => refusal = @press(key, now_ms)
     :printed(id) => @printer.finish(id)
     :paper_loaded => @printer.reload()
     :paper_out | :tick => {}
@@ -217,8 +217,8 @@ fn Counter.lift_package(edit self) {
   @sale = Sale { package: @newest_package }
 }
 
-fn Counter.press(edit self, key: Key, load: Load) -> Refusal? {
-  if @refusal(key, load) is some(refusal) { return refusal }
+fn Counter.press(edit self, key: Key, now_ms: u64) -> Refusal? {
+  if @refusal(key, @scale.load(now_ms)) is some(refusal) { return refusal }
 
   match key {
     :product(product) => @sale.contents.choose(product)
@@ -227,12 +227,18 @@ fn Counter.press(edit self, key: Key, load: Load) -> Refusal? {
     :container_weighs(tare) => if not @sale.contents.set_tare(tare) { return :impossible_weight }
     :print => @sale.is_print_asked = true
     :void_label => (@sale.approved, @sale.is_print_asked) = (none, false)
-    :same_package => @sale = @lifted.take() else return :no_package
+    :same_package => {
+      @sale = @lifted.take() else return :no_package
+
+      // A load on top of a leftover wasn't expected to be this package. It could have been the next
+      // customer's, whose weight mustn't be pulled toward this one's.
+      @scale.prefer(@sale.contents.gross)
+    }
     :cancel => @cancel()
   }
 
   // The key may explain a weight that couldn't be accounted for.
-  if load is :settled(gross) { @sale.contents.weigh(gross) }
+  if @scale.load(now_ms) is :settled(gross) { @sale.contents.weigh(gross) }
   none
 }
 
@@ -319,7 +325,7 @@ fn Counter.package_prompt(self, gross: Grams) -> Prompt {
   if contents.is_adding_containers { return :adding_containers }
 
   item = contents.chosen_item() else {
-    return if @may_be_lifted_package(gross) { :same_package_or_product } else { :choose_product }
+    return if @may_be_lifted_package() { :same_package_or_product } else { :choose_product }
   }
 
   if @target_prompt(item) is some(prompt) { return prompt }
@@ -354,6 +360,6 @@ fn Counter.target_prompt(self, item: Item) -> Prompt? {
 }
 
 // Two packages can weigh the same, so this is only grounds for asking.
-fn Counter.may_be_lifted_package(self, gross: Grams) -> Bool {
-  @is_package_missing() or @lifted?.contents.gross == gross
+fn Counter.may_be_lifted_package(self) -> Bool {
+  @is_package_missing() or (@lifted is some(lifted) and @scale.could_weigh(lifted.contents.gross))
 }

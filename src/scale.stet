@@ -98,6 +98,16 @@ pub fn Scale.read(edit self, reading: Reading, expected: [Grams]) {
   }
 }
 
+// Whether the load has settled, with every reading within the wobble of this weight.
+pub fn Scale.could_weigh(self, weight: Grams) -> Bool {
+  @run is some(run) and run.weight is not none and run.fits(weight, @settings.wobble_grams)
+}
+
+// Gives the load this weight if it could have it, for one that's only known after it has settled.
+pub fn Scale.prefer(edit self, weight: Grams) {
+  if @could_weigh(weight) and @run is some(run) { @run = Run { ..run, weight: i32(weight) } }
+}
+
 pub fn Scale.load(self, now_ms: u64) -> Load {
   claim if result is :settled(weight) {
     has_settled(@recent, weight, now_ms, @settings)
@@ -128,9 +138,13 @@ fn Run.is_continued_by(self, reading: Reading, settings: Settings) -> Bool {
   @is_fresh(reading.at_ms, settings) and spread <= settings.wobble_grams
 }
 
+fn Run.fits(self, weight: Grams, wobble: u32) -> Bool {
+  @high - weight <= wobble and weight - @low <= wobble
+}
+
 fn Run.choose_weight(self, expected: [Grams], wobble: u32) -> i32 {
   for weight in expected {
-    if @high - weight <= wobble and weight - @low <= wobble { return i32(weight) }
+    if @fits(weight, wobble) { return i32(weight) }
   }
 
   i32((Int(@low) + @high).floor_div(2))

@@ -174,3 +174,46 @@ test "a package that left a sheet before its label failed gets another when it c
   bench.press(:same_package)
   expect bench.orders() == ["print 1.2: 100 g, tare 18, 189c"]
 }
+
+test "a package comes back onto its sheet at its old weight, and then has its label replaced" {
+  var bench = with_labelled_ham_on(6)
+  bench.rest([6])
+  expect bench.try_key(:same_package) == :no_package
+  bench.rest([each(116, 117, 119, 120)])
+  expect bench.shown().prompt == :same_package_or_product
+  bench.press(:same_package)
+  expect bench.weights() == (18, 100) and bench.shown().prompt == :take_package
+  bench.rest([117])
+  expect bench.orders() == [] and bench.weights() == (18, 100)
+  bench.rest([98])
+  expect bench.orders() == ["void 1.1"]
+  bench.press(:print)
+  expect bench.orders() == ["print 1.2: 80 g, tare 18, 151c"]
+}
+
+test "a package comes back at its old weight after the next sale was begun by mistake" {
+  var bench = with_labelled_ham_on(6)
+  bench.rest([6, 36])
+  bench.press(:product(cheddar))
+  bench.rest([117])
+  bench.press(:cancel)
+  bench.press(:same_package)
+  expect bench.orders() == [] and bench.weights() == (18, 100)
+}
+
+test "a package that comes back onto its sheet lighter than the wobble allows loses its label" {
+  var bench = with_labelled_ham_on(6)
+  bench.rest([6, 115])
+  bench.press(:same_package)
+  expect bench.orders() == ["void 1.1"] and bench.weights() == (18, 97)
+}
+
+test "the next customer's weights aren't pulled toward the lifted package's" {
+  var bench = with_labelled_ham_on(6)
+  tare: i32 = each(36, 120)
+  bench.rest([6, tare])
+  bench.press(:product(cheddar))
+  bench.rest([tare + 80])
+  bench.press(:print)
+  expect bench.orders() == ["print 2.1: 80 g, tare {tare}, 116c"]
+}

@@ -35,6 +35,8 @@ data Shift {
   now_ms: u64 = 0,
   // What's really on the scale.
   tare: Int,
+  // The part of the tare that stays on the pan when the tub is lifted.
+  scrap: Int = 0,
   slices: [List<Int>; 3] = [[], [], []],
   // The valid labels of this customer and of the earlier ones, whatever their numbers say.
   valid: List<Label> = [],
@@ -118,8 +120,8 @@ fn Shift.play(edit self, step: Step) {
     :tear_label => @press(:void_label)
     :lift_and_put_back => {
       @choose(:ham)
-      @read(0, 7)
-      @settle()
+      @read(if @gross() > @tare { i32(@scrap) } else { 0 }, 7)
+      @read(if @is_wobbling { @gross() - 1 } else { @gross() }, 14)
       @press(:same_package)
     }
     :next_customer(tub, is_quick) => @begin_sale(@weight(tub), is_quick)
@@ -163,12 +165,12 @@ fn Shift.hand_over(edit self, scrap: Int, tub: Int) {
 
   @change_customer(scrap)
   @settle()
-  @tare += tub
+  (@scrap, @tare) = (scrap, scrap + tub)
 }
 
 fn Shift.change_customer(edit self, tare: Int) {
   @earlier.extend(@valid.map(label => label.id))
-  (@tare, @slices, @valid) = (tare, [[], [], []], [])
+  (@tare, @scrap, @slices, @valid) = (tare, 0, [[], [], []], [])
 }
 
 test "every label is for what's in the tub, and every sale can be finished" (steps: List<Step>) {
