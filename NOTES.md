@@ -1,5 +1,13 @@
 # Notes
 
+## Open questions
+- **Should `container_weighs` add a leftover to the weight that it's given?** Today it's the weight
+  of all the containers, and a leftover is one of them. So giving just the tub's weight, or 0 for bare
+  food, charges for the leftover, despite rule 8. Adding it would undercharge whoever included it.
+- **Should the container key's exception apply to a package that already has its label?** Today it
+  does. If the key is pressed after printing, and the leftover weighs at least as much as the food,
+  the handover reads as a lid coming off, and the next sale joins that package, despite rules 7 and 8.
+
 ## Rules that must always hold
 1. A label is issued only for a weight that has settled, and never for a bump or a silent sensor.
 2. The container is subtracted from every label.

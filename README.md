@@ -70,6 +70,21 @@ A scale sees only weight. A hand that's perfectly still weighs like food until i
 voids a label that charged for it. A slice that's removed as the package is lifted goes unseen, and
 a labelled package that comes back without `same_package` is a new package. NOTES.md has the finer rules.
 
+### Something left on the pan
+A sheet or a scrap can stay behind when a package is handed over. If the pan settles more than the
+wobble below the package's containers, the package has left, its label stays valid, and the leftover
+counts as container for the next one. Weight can't settle every case:
+
+- A leftover about as heavy as the containers, or heavier, reads as food removed, and voids the label.
+- A swap over a leftover needs a pause to settle, or the next tub is taken for the same package.
+- With a leftover on the pan, the tub goes on before the product key, or it's charged for as food.
+- The weight that's given to `container_weighs` has to include the leftover.
+- While the `container` key is in force, a leftover that weighs at least as much as the food reads as
+  a lid coming off, so the package hasn't left. Printing or choosing a product ends that key.
+- Taking off a heavy lid without the `container` key reads as a handover, if what remains is clearly
+  lighter than the containers were. The label stays valid, even if some food went with the lid, so
+  put the lid back and press `same_package`.
+
 ## What's proved
 For any sequence of events:
 
@@ -82,6 +97,12 @@ For any sequence of events:
 - A till that follows the orders never has two valid labels for one package number.
 - The label of the package on the scale never stays valid while it charges for more of a product than
   the library counts in that package, or while a settled weight is unaccounted for.
+- When a package holds food, and the pan settles empty or more than the wobble below its containers,
+  nothing is voided, and a new package starts with no product and with what remains as its container.
+  The exception is a loss under the container key that the containers can account for.
+- Unless the printer runs out, only the package that the library counts as on the scale can have its
+  label voided. The same-package key never takes back a package that holds food for a load that's
+  more than the wobble below its containers.
 - The label that was in the printer when it ran out isn't valid afterward.
 - The print key leaves the package with a valid label for what it holds, if it has food, its weight
   is settled and accounted for, and the printer is ready.
@@ -89,9 +110,11 @@ For any sequence of events:
 - No sum overflows and no index is out of range.
 
 ## What's only tested
-That a steady load does settle; which product or container a later change goes to; telling a lifted or swapped
-package from a bump, and so which package number a load gets; printing again after new paper; that a
-label's id is never reused or voided twice; learning a slice's weight; and the prompts and refusals.
+That a steady load does settle; which product or container a later change goes to, and so that a
+leftover is still container on the next label; telling every other lift or swap from a bump or a
+removal, and so which package number a load gets; that a package comes back at its old weight;
+printing again after new paper; that a label's id is never reused or voided twice; learning a slice's
+weight; and the prompts and the other refusals.
 
 The tests in tests/ include random shifts that are compared with what's really in each tub.
 test/hosts.sh runs the C caller, and sends two million careless events from C under the sanitizers.
