@@ -18,6 +18,7 @@
 7. Handing a package over never voids its label, when the pan then settles clearly lighter than its
    containers.
 8. The next customer is then charged for nothing of that package, or of what it left on the pan.
+9. A label's id is never used again, and is voided at most once.
 
 ## Other rules
 - By default a weight settles when its readings stay within 2 g for 600 ms. The sensor is silent

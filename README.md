@@ -95,6 +95,8 @@ For any sequence of events:
 - A label's item weights add up exactly to its net grams. Each is priced to the nearest cent, and the
   prices add up to the total.
 - A till that follows the orders never has two valid labels for one package number.
+- No label id is printed twice, or has a package number below `first_package`. A void is always for
+  a label that's valid at the till, so none is voided twice.
 - The label of the package on the scale never stays valid while it charges for more of a product than
   the library counts in that package, or while a settled weight is unaccounted for.
 - When a package holds food, and the pan settles empty or more than the wobble below its containers,
@@ -113,7 +115,7 @@ For any sequence of events:
 That a steady load does settle; which product or container a later change goes to, and so that a
 leftover is still container on the next label; telling every other lift or swap from a bump or a
 removal, and so which package number a load gets; that a package comes back at its old weight;
-printing again after new paper; that a label's id is never reused or voided twice; learning a slice's
+printing again after new paper; learning a slice's
 weight; and the prompts and the other refusals.
 
 The tests in tests/ include random shifts that are compared with what's really in each tub.

@@ -6,7 +6,7 @@ import ./src/contents { Item }
 import ./src/events { Event, Key, Prompt, Refusal, Reply }
 import ./src/label { adds_up }
 import ./src/printer { Printer }
-import ./src/register { Orders, Register, after_orders, has_one_price_each }
+import ./src/register { History, Orders, Register, after_orders, has_one_price_each }
 import ./src/sale { Sale }
 import ./src/scale { Grams, Load, Reading, Scale, Settings, has_settled }
 import ./src/slices { Slices, slices_to_add }
@@ -41,13 +41,17 @@ pub type Counter {
 export fn Counter.new(settings: Settings, first_package: u32) -> Counter? {
   claim (result is not none) == settings.is_valid()
   claim if result is some(counter) { counter.scale.settings == settings }
-  claim if result is some(counter) { counter.register.till.size == 0 }
+  claim if result is some(counter) {
+    counter.register.till.size == 0
+      and counter.register.history == History {}
+      and counter.register.oldest_open == first_package
+  }
 
   if not settings.is_valid() { return none }
 
   Counter {
     scale: Scale.new(settings),
-    register: Register.new(),
+    register: Register.new(first_package),
     sale: Sale { package: first_package },
     newest_package: first_package,
   }
@@ -107,6 +111,18 @@ export fn Counter.handle(edit self, now_ms: u64, event: Event) -> Reply {
   // A till that follows the orders never has two prices for one package.
   claim @register.till == after_orders(old @register.till, result.orders)
   claim has_one_price_each(@register.till)
+
+  // No id is printed twice, or is below `first_package`, where an earlier run may have used it.
+  // A void is always for a label that the till accepts, and is that label's only one.
+  claim @register.history == (old @register.history).after(result.orders)
+  claim @register.oldest_open >= old @register.oldest_open
+  claim if result.orders.print_label is some(label) {
+    not (old @register.history).printed.has(label.id) and label.id.package >= @register.oldest_open
+  }
+
+  claim if result.orders.void_label is some(id) {
+    (old @register.till).has(id) and not (old @register.history).voided.has(id)
+  }
 
   // The package's valid label never charges for more of a product than the package holds.
   claim if event is :paper_out {

@@ -23,15 +23,26 @@ pub spec fn has_one_price_each(till: [LabelId]) -> Bool {
   every id in till { till.count(other => other.package == id.package) == 1 }
 }
 
+// The id of every label that was ever printed, and of every one that was voided.
+pub spec data History { printed: List<LabelId> = [], voided: List<LabelId> = [] }
+
+pub spec fn History.after(self, orders: Orders) -> History {
+  History {
+    printed: if orders.print_label is some(label) { @printed + [label.id] } else { @printed },
+    voided: if orders.void_label is some(id) { @voided + [id] } else { @voided },
+  }
+}
+
 data Issued { label: Label, is_valid: Bool }
 
 pub type Register {
   // The latest label of each package that's still open.
   latest: Map<Size, Issued> = Map(),
   // Packages with lower numbers are closed. They get no more labels, so they can be forgotten.
-  pub readonly oldest_open: Size = 0,
+  pub readonly oldest_open: Size,
   // Every label that was ever issued and hasn't been voided.
   pub readonly till: ProofOnly<List<LabelId>> = proof_only([]),
+  pub readonly history: ProofOnly<History> = proof_only(History {}),
 }
   claim has_one_price_each(@till)
   claim every package, issued in @latest { issued.label.id.package == package }
@@ -39,8 +50,16 @@ pub type Register {
     id.package < @oldest_open
       or (@latest.get(id.package) is some(issued) and issued.is_valid and issued.label.id == id)
   }
+  claim every _, issued in @latest { not issued.is_valid or @till.has(issued.label.id) }
+  claim every id in @till { @history.printed.has(id) and not @history.voided.has(id) }
+  claim every id in @history.voided { @history.printed.has(id) }
+  // An open package's next revision is one that it has never had.
+  claim every id in @history.printed {
+    id.package < @oldest_open
+      or (@latest.get(id.package) is some(issued) and id.revision <= issued.label.id.revision)
+  }
 
-pub fn Register.new() -> Register { Register {} }
+pub fn Register.new(first_package: Size) -> Register { Register { oldest_open: first_package } }
 
 pub fn Register.valid_label(self, package: Size) -> read Label? {
   // An open package has no label at the till but this one.
@@ -58,6 +77,8 @@ pub fn Register.valid_label(self, package: Size) -> read Label? {
 pub fn Register.issue(edit self, package: Size, contents: Contents) -> Orders {
   proved require package >= @oldest_open
   claim @till == after_orders(old @till, result)
+  claim @history == (old @history).after(result)
+  claim result.print_label is some(label) and not (old @history).printed.has(label.id)
   claim @valid_label(package) is some(label) and label.lists(contents.sold_items())
 
   void_label = @void(package).void_label
@@ -67,12 +88,15 @@ pub fn Register.issue(edit self, package: Size, contents: Contents) -> Orders {
 
   @latest[package] = Issued { label, is_valid: true }
   @till = proof_only(@till + [label.id])
+  @history = proof_only(History { ..@history, printed: @history.printed + [label.id] })
   Orders { void_label, print_label: label }
 }
 
 // Voids the package's label, if it has a valid one.
 pub fn Register.void(edit self, package: Size) -> Orders {
   claim @till == after_orders(old @till, result)
+  claim @history == (old @history).after(result)
+  claim if result.void_label is some(id) { (old @till).has(id) }
   claim result.print_label is none and @valid_label(package) is none
 
   edit issued = @latest.get(package) else return Orders {}
@@ -81,6 +105,7 @@ pub fn Register.void(edit self, package: Size) -> Orders {
   issued.is_valid = false
   voided = issued.label.id
   @till = proof_only(@till.filter(id => id != voided))
+  @history = proof_only(History { ..@history, voided: @history.voided + [voided] })
   Orders { void_label: voided }
 }
 

@@ -7,14 +7,14 @@ fn Register.issue_ids(edit self, package: Size) -> (LabelId?, LabelId?) {
 }
 
 test "a replacement voids the earlier label of its own package" {
-  var register = Register.new()
+  var register = Register.new(1)
   expect register.issue_ids(1) == (none, id(1, 1))
   expect register.issue_ids(2) == (none, id(2, 1))
   expect register.issue_ids(1) == (id(1, 1), id(1, 2))
 }
 
 test "a label is voided only once, and its number isn't used again" {
-  var register = Register.new()
+  var register = Register.new(1)
   expect register.void(1) == Orders {}
   _ = register.issue_ids(1)
   expect register.void(1) == Orders { void_label: id(1, 1) }
@@ -23,7 +23,7 @@ test "a label is voided only once, and its number isn't used again" {
 }
 
 test "closed packages are forgotten" {
-  var register = Register.new()
+  var register = Register.new(1)
   for package in 1..=3 { _ = register.issue_ids(package) }
   register.close_before(3)
   expect register.latest.keys() == [3]
