@@ -19,6 +19,7 @@
    containers.
 8. The next customer is then charged for nothing of that package, or of what it left on the pan.
 9. A label's id is never used again, and is voided at most once.
+10. A label's price per kilogram is the one that was last keyed for that product in that package.
 
 ## Other rules
 - By default a weight settles when its readings stay within 2 g for 600 ms. The sensor is silent
@@ -43,6 +44,7 @@
 - If more is removed than the chosen product weighs, any label is voided, and nothing is printed until
   it's put back or a key explains it.
 - Choosing a product again at another price changes the price of all of it, and voids its label.
+  That's only in the package on the scale, so one that comes back keeps its own prices.
 - Canceling voids the label and makes the whole load container. It keeps the package's number.
 - A package has left once the scale settles empty, or dips to empty and settles at another weight.
   Its label stays valid. Only the last package that had a product chosen can come back.

@@ -94,6 +94,8 @@ For any sequence of events:
   counts as container.
 - A label's item weights add up exactly to its net grams. Each is priced to the nearest cent, and the
   prices add up to the total.
+- A label's price per kilogram is the one that was last keyed for that product in that package, both
+  when it's ordered and for as long as it's valid with the package on the scale.
 - A till that follows the orders never has two valid labels for one package number.
 - No label id is printed twice, or has a package number below `first_package`. A void is always for
   a label that's valid at the till, so none is voided twice.

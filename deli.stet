@@ -2,7 +2,7 @@
 
 must only panic explicitly
 
-import ./src/contents { Item }
+import ./src/contents { Item, Product }
 import ./src/events { Event, Key, Prompt, Refusal, Reply }
 import ./src/label { adds_up }
 import ./src/printer { Printer }
@@ -27,6 +27,7 @@ pub type Counter {
   newest_package: Size,
   // The lowest reading since the last settled weight.
   lowest: i32? = none,
+  keyed: ProofOnly<Keyed> = proof_only(SpecMap()),
 }
   claim @register.oldest_open <= @sale.package <= @newest_package
   claim if @lifted is some(lifted) { @register.oldest_open <= lifted.package < @sale.package }
@@ -34,6 +35,15 @@ pub type Counter {
   claim every package: Size {
     if package > @newest_package { @register.valid_label(package) is none }
   }
+  claim is_priced_as_keyed(@sale, @keyed)
+  claim if @lifted is some(lifted) { is_priced_as_keyed(lifted, @keyed) }
+
+// What the latest accepted product key said, by package number and product code.
+type Keyed = SpecMap<(Size, u64), Product>
+
+spec fn is_priced_as_keyed(sale: Sale, keyed: Keyed) -> Bool {
+  every item in sale.contents.items { keyed.get((sale.package, item.product.code)) == item.product }
+}
 
 // Returns none unless wobble_grams <= empty_grams < capacity_grams <= 1,000,000 and
 // 0 < max_gap_ms < settle_ms. Packages are numbered upward from `first_package`, which has to be
@@ -133,6 +143,25 @@ export fn Counter.handle(edit self, now_ms: u64, event: Event) -> Reply {
         item.product == line.item.product and item.grams >= line.item.grams
       }
     } and (@scale.load(now_ms) is not :settled(_) or @sale.is_weighed(@scale.load(now_ms)))
+  }
+
+  // A new label, and any that stays valid for the package on the scale, has the price that was
+  // last keyed for each product in that package.
+  claim @keyed
+    == if event is :key(:product(product)) and result.refusal is none {
+      (old @keyed).with_entry((@sale.package, product.code), product)
+    } else {
+      old @keyed
+    }
+
+  claim if result.orders.print_label is some(label) {
+    @register.valid_label(@sale.package) == label
+  }
+
+  claim if event is not :paper_out and @register.valid_label(@sale.package) is some(label) {
+    every line in label.lines {
+      @keyed.get((@sale.package, line.item.product.code)) == line.item.product
+    }
   }
 
   // A label that the printer didn't finish isn't valid.
@@ -237,7 +266,10 @@ fn Counter.press(edit self, key: Key, now_ms: u64) -> Refusal? {
   if @refusal(key, @scale.load(now_ms)) is some(refusal) { return refusal }
 
   match key {
-    :product(product) => @sale.contents.choose(product)
+    :product(product) => {
+      @sale.contents.choose(product)
+      @keyed = proof_only(@keyed.with_entry((@sale.package, product.code), product))
+    }
     :target(grams) => if not @sale.set_target(grams) { return :impossible_weight }
     :container => @sale.contents.set_adding_containers(true)
     :container_weighs(tare) => if not @sale.contents.set_tare(tare) { return :impossible_weight }

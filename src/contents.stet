@@ -19,7 +19,7 @@ pub type Contents {
   // The weight of all of the containers.
   pub readonly tare: Grams = 0,
   // One for each product that was chosen, even if there's none of it.
-  items: List<Item> = [],
+  pub readonly items: List<Item> = [],
   // The position in `items` of the product that was chosen last.
   chosen: Size? = none,
   pub readonly is_adding_containers: Bool = false,
@@ -28,6 +28,13 @@ pub type Contents {
   claim @tare + @items.sum(item => item.grams) == @gross
   claim @tare <= @gross
   claim if @chosen is some(at) { at < @items.size } else { @items.is_empty() }
+  claim has_distinct_codes(@items)
+
+pub spec fn has_distinct_codes(items: [Item]) -> Bool {
+  every i in 0..items.size {
+    every j in 0..i { items[i].product.code != items[j].product.code }
+  }
+}
 
 pub fn Contents.new() -> Contents { Contents {} }
 

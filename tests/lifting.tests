@@ -1,3 +1,4 @@
+import /src/contents { Product }
 import ./bench { Bench, brie, ham, with_ham, with_labelled_ham }
 
 test "a tub is weighed, filled at the counter and put back" {
@@ -97,4 +98,15 @@ test "canceling on an empty scale forgets an unlabelled package, and voids nothi
   expect bench.orders() == [] and bench.shown().prompt == :place_container
   bench.hold([112])
   expect bench.try_key(:same_package) == if is_labelled { none } else { :no_package }
+}
+
+test "a package keeps its own price when another was keyed while it was away" {
+  var bench = with_labelled_ham()
+  bench.hold([0, 112])
+  bench.press(:product(Product { ..ham, cents_per_kg: 1500 }))
+  bench.press(:same_package)
+  expect bench.orders() == []
+  bench.hold([92])
+  bench.press(:print)
+  expect bench.orders() == ["void 1.1", "print 1.2: 80 g, tare 12, 160c"]
 }
