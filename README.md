@@ -100,7 +100,8 @@ For any sequence of events:
 - No label id is printed twice, or has a package number below `first_package`. A void is always for
   a label that's valid at the till, so none is voided twice.
 - The label of the package on the scale never stays valid while it charges for more of a product than
-  the library counts in that package, or while a settled weight is unaccounted for.
+  the library counts in that package, or while a settled weight is unaccounted for. Nor does it while
+  its net grams plus the containers are more than the wobble above any reading of a settled load.
 - When a package holds food, and the pan settles empty or more than the wobble below its containers,
   nothing is voided, and a new package starts with no product and with what remains as its container.
   The exception is a loss under the container key that the containers can account for.

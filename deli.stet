@@ -80,6 +80,7 @@ export fn Counter.handle(edit self, now_ms: u64, event: Event) -> Reply {
       and adds_up(label)
   }
 
+  claim result.tare == @sale.contents.tare and result.net == @sale.contents.net()
   claim @scale.settings == old @scale.settings
   claim if event is :reading(grams) {
     @scale.recent == old @scale.recent + [Reading { at_ms: now_ms, grams }]
@@ -143,6 +144,15 @@ export fn Counter.handle(edit self, now_ms: u64, event: Event) -> Reply {
         item.product == line.item.product and item.grams >= line.item.grams
       }
     } and (@scale.load(now_ms) is not :settled(_) or @sale.is_weighed(@scale.load(now_ms)))
+  }
+
+  // Whatever the library counts, that label's food and the containers weigh no more than the load.
+  claim if event is not :paper_out and @register.valid_label(@sale.package) is some(label) {
+    if @scale.load(now_ms) is :settled(_) {
+      every reading in @scale.recent {
+        label.net + result.tare <= reading.grams + @scale.settings.wobble_grams
+      }
+    }
   }
 
   // A new label, and any that stays valid for the package on the scale, has the price that was
@@ -324,6 +334,7 @@ fn Counter.is_too_light_for_lifted(self, load: Load) -> Bool {
 
 // Voids the package's label if it has become wrong, and issues one if one is due.
 fn Counter.review_label(edit self, load: Load) -> Orders {
+  claim if result.void_label is some(id) { (old @register.till).has(id) }
   claim if old (@sale.is_print_asked and @printer is :ready and @sale.contents.net() > 0) {
     if old @sale.is_weighed(load) { @is_label_right() }
   }
@@ -347,6 +358,8 @@ fn Counter.review_label(edit self, load: Load) -> Orders {
 // Half a label may still scan, so it's voided. Its sale stays approved, and so gets another once
 // there's paper.
 fn Counter.run_out_of_paper(edit self) -> Orders {
+  claim if result.void_label is some(id) { (old @register.till).has(id) }
+
   spoiled = @printer.run_out() else return Orders {}
   @register.void(spoiled.package)
 }

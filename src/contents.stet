@@ -44,6 +44,7 @@ pub fn Contents.net(self) -> Grams { @gross - @tare }
 pub fn Contents.sold_items(self) -> List<Item> {
   claim result.sum(item => item.grams) == @gross - @tare
   claim every item in result { item.grams > 0 }
+  claim has_distinct_codes(result)
 
   @items.filter(item => item.grams > 0)
 }

@@ -2,7 +2,7 @@
 
 must only panic explicitly
 
-import ./contents { Contents, Item }
+import ./contents { Contents, Item, has_distinct_codes }
 import ./scale { Grams }
 
 // A package's first label is revision 1, and each replacement has the next number.
@@ -30,11 +30,15 @@ pub spec fn adds_up(label: Label) -> Bool {
     }
 }
 
+pub spec fn lists_each_product_once(label: Label) -> Bool {
+  has_distinct_codes(label.lines.map(line => line.item))
+}
+
 // More than any u32 price for a kilogram comes to for a gram. It shows that a total can't overflow.
 const max_cents_per_gram = 5_000_000
 
 pub fn Label.new(id: LabelId, contents: Contents) -> Label {
-  claim adds_up(result)
+  claim adds_up(result) and lists_each_product_once(result)
   claim result.id == id and result.tare == contents.tare and result.net == contents.net()
   claim result.lines.map(line => line.item) == contents.sold_items()
 
@@ -63,7 +67,30 @@ pub fn Label.lists(self, items: [Item]) -> Bool { @lines.map(line => line.item) 
 
 // Whether these items have at least as much of each product as the label charges for, at its price.
 pub fn Label.is_covered_by(self, items: [Item]) -> Bool {
+  claim if result and adds_up(self) and lists_each_product_once(self) {
+    @net <= items.sum(item => item.grams)
+  } by {
+    part_weighs_no_more(@lines.map(line => line.item), items)
+  }
+
   @lines.all(line => items.any(item => {
     item.product == line.item.product and item.grams >= line.item.grams
   }))
+}
+
+spec fn covers(whole: Item, part: Item) -> Bool {
+  whole.product == part.product and whole.grams >= part.grams
+}
+
+proof fn part_weighs_no_more(part: [Item], whole: [Item]) {
+  require has_distinct_codes(part)
+  require every item in part {
+    any other in whole { covers(other, item) }
+  }
+
+  claim part.sum(item => item.grams) <= whole.sum(item => item.grams)
+
+  if part.last() is some(last) and whole.find_where(other => covers(other, last)) is some(at) {
+    part_weighs_no_more(part[..part.size - 1], whole.without(at))
+  }
 }

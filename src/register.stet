@@ -3,7 +3,7 @@
 must only panic explicitly
 
 import ./contents { Contents }
-import ./label { Label, LabelId }
+import ./label { Label, LabelId, adds_up, lists_each_product_once }
 
 // What the counter program has to do, in this order.
 pub data Orders {
@@ -46,6 +46,9 @@ pub type Register {
 }
   claim has_one_price_each(@till)
   claim every package, issued in @latest { issued.label.id.package == package }
+  claim every _, issued in @latest {
+    adds_up(issued.label) and lists_each_product_once(issued.label)
+  }
   claim every id in @till {
     id.package < @oldest_open
       or (@latest.get(id.package) is some(issued) and issued.is_valid and issued.label.id == id)
@@ -78,6 +81,7 @@ pub fn Register.issue(edit self, package: Size, contents: Contents) -> Orders {
   proved require package >= @oldest_open
   claim @till == after_orders(old @till, result)
   claim @history == (old @history).after(result)
+  claim if result.void_label is some(id) { (old @till).has(id) }
   claim result.print_label is some(label) and not (old @history).printed.has(label.id)
   claim @valid_label(package) is some(label) and label.lists(contents.sold_items())
 
