@@ -91,7 +91,14 @@ For any sequence of events:
 - A label's net grams plus its tare are within the wobble of every one of the latest readings, which
   ran without a gap for the settling time and up to the moment of the order.
 - The first load on an empty scale counts as container, and a label's tare is all that the library
-  counts as container.
+  counts as container. Its lines are just the products that the library counts, gram for gram.
+- Every later change of weight goes to the product that was last keyed, and to no other. It goes to the
+  containers instead if no product has been keyed, if the container key is in force, or if it's a loss
+  from a package with no food. Only a product key, `container_weighs`, the print key or a new start ends
+  the container key. A settled weight is always followed, unless more went than its owner had.
+- `container_weighs` sets the tare of a package whose weight is accounted for, and changes no product but
+  the chosen one. On a settled load, that key and the product and container keys are never refused,
+  unless no product is chosen or the weight is impossible.
 - A label's item weights add up exactly to its net grams. Each is priced to the nearest cent, and the
   prices add up to the total.
 - A label's price per kilogram is the one that was last keyed for that product in that package, both
@@ -115,7 +122,7 @@ For any sequence of events:
 - No sum overflows and no index is out of range.
 
 ## What's only tested
-That a steady load does settle; which product or container a later change goes to, and so that a
+That a steady load does settle; that a
 leftover is still container on the next label; telling every other lift or swap from a bump or a
 removal, and so which package number a load gets; that a package comes back at its old weight;
 printing again after new paper; learning a slice's

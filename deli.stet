@@ -9,6 +9,7 @@ import ./src/printer { Printer }
 import ./src/register { History, Orders, Register, after_orders, has_one_price_each }
 import ./src/sale { Sale }
 import ./src/scale { Grams, Load, Reading, Scale, Settings, has_settled }
+import ./src/sharing
 import ./src/slices { Slices, slices_to_add }
 
 // Returns settings that suit a 15 kg scale that's read ten times a second.
@@ -76,6 +77,7 @@ export fn Counter.handle(edit self, now_ms: u64, event: Event) -> Reply {
     has_settled(@scale.recent, label.tare + label.net, now_ms, @scale.settings)
       and label.id.package == @sale.package
       and label.tare == @sale.contents.tare
+      and label.lines.map(line => line.item) == @sale.contents.items.filter(item => item.grams > 0)
       and label.net > 0
       and adds_up(label)
   }
@@ -91,6 +93,53 @@ export fn Counter.handle(edit self, now_ms: u64, event: Event) -> Reply {
 
   // The first load on an empty scale is all container.
   claim if event is :reading(_) and old @sale.contents.gross == 0 { result.net == 0 }
+
+  spec pressed = accepted_key(event, result)
+
+  // The package that this event went on with, as it was beforehand.
+  spec prior = if pressed is some(:same_package) { old @lifted else old @sale } else { old @sale }
+
+  // A new or canceled package has nothing in it but containers. In any other, the product and
+  // container keys stay in force until another key ends them.
+  claim if @has_left(old self) { event is :reading(_) } else { @sale.package == prior.package }
+  claim if @is_new(old self, pressed) {
+    @sale.contents.items.is_empty() and not @sale.contents.is_adding_containers
+  } else {
+    sharing.follows_keys(prior, pressed, @sale.contents)
+  }
+
+  // Every change of weight goes to the containers or to one product, as those keys say.
+  claim if pressed is some(:container_weighs(tare)) {
+    sharing.changes_only_chosen(prior.contents, @sale.contents)
+      and (result.tare == tare or not prior.is_weighed(@scale.load(now_ms)))
+  } else {
+    @is_new(old self, pressed) or sharing.is_shared_out(prior.contents, pressed, @sale.contents)
+  }
+
+  // A package's weight changes only to a settled one, and does whenever the keys account for it.
+  claim @sale.contents.gross == (if @is_new(old self, pressed) { 0 } else { prior.contents.gross })
+    or @sale.is_weighed(@scale.load(now_ms))
+  claim if (event is :reading(_) or pressed is not none)
+      and @scale.load(now_ms) is :settled(gross) {
+    @sale.contents.gross == gross
+      or pressed is some(:container_weighs(_))
+      or not (@is_new(old self, pressed) or sharing.can_account_for(prior.contents, pressed, gross))
+  }
+
+  // The keys that say where weight goes are accepted on a settled load, if they're possible.
+  claim if event is :key(key) and @scale.load(now_ms) is :settled(_) {
+    not sharing.is_possible(old @sale.contents, key) or result.refusal is none
+  }
+
+  // A package is kept as it left, until it's taken back or canceled, or another takes its place.
+  claim if @has_left(old self) and old @sale.contents.chosen_item() is not none {
+    @lifted is some(lifted) and identical(lifted, Sale { ..old @sale, is_print_asked: false })
+  } else if pressed is some(:same_package) {
+    old @lifted is not none and @lifted is none
+  } else {
+    identical(@lifted, old @lifted)
+      or (pressed is some(:cancel) and old @sale.contents.gross == 0 and @lifted is none)
+  }
 
   // Handing a package over voids nothing, and the next one starts with no food in it.
   claim if event is :reading(_)
@@ -203,6 +252,17 @@ export fn Counter.handle(edit self, now_ms: u64, event: Event) -> Reply {
   }
 }
 
+spec fn accepted_key(event: Event, reply: Reply) -> Key? {
+  if event is :key(key) and reply.refusal is none { key } else { none }
+}
+
+// Whether the package that was on the scale has left, and another number has been started.
+spec fn Counter.has_left(self, was: Counter) -> Bool { @sale.package > was.newest_package }
+
+spec fn Counter.is_new(self, was: Counter, pressed: Key?) -> Bool {
+  @has_left(was) or pressed is some(:cancel)
+}
+
 // The package holds food, and the pan has settled empty or clearly lighter than its containers.
 // Under the container key, a load that's enough for the food may be the package without its lid.
 spec fn is_handed_over(sale: Sale, load: Load, settings: Settings) -> Bool {
@@ -216,6 +276,11 @@ spec fn is_handed_over(sale: Sale, load: Load, settings: Settings) -> Bool {
 }
 
 fn Counter.read(edit self, reading: Reading) {
+  claim @has_left(old self) or sharing.is_shared_out(old @sale.contents, none, @sale.contents)
+  claim if @scale.load(reading.at_ms) is :settled(gross) and @sale.contents.gross != gross {
+    not @has_left(old self) and not sharing.can_account_for(old @sale.contents, none, gross)
+  }
+
   // What lands on an empty scale may be the lifted package, which should weigh what it did before.
   var expected = @sale.expected_weights()
   if @sale.contents.gross == 0 and @lifted is some(lifted) { expected.push(lifted.contents.gross) }
@@ -231,6 +296,8 @@ fn Counter.read(edit self, reading: Reading) {
 }
 
 fn Counter.follow_weight(edit self, gross: Grams) {
+  claim @has_left(old self) or sharing.is_shared_out(old @sale.contents, none, @sale.contents)
+
   if @was_swapped(gross) or @is_leftover(gross) { @lift_package() }
   @lowest = none
 
@@ -273,6 +340,20 @@ fn Counter.lift_package(edit self) {
 }
 
 fn Counter.press(edit self, key: Key, now_ms: u64) -> Refusal? {
+  spec prior = if key is :same_package { old @lifted else old @sale } else { old @sale }
+
+  claim if result is not none {
+    identical(self, old self)
+  } else if key is :container_weighs(tare) {
+    sharing.changes_only_chosen(prior.contents, @sale.contents)
+      and (@sale.contents.tare == tare or not prior.is_weighed(@scale.load(now_ms)))
+  } else if key is not :cancel {
+    sharing.is_shared_out(prior.contents, key, @sale.contents)
+      and if @scale.load(now_ms) is :settled(gross) and @sale.contents.gross != gross {
+        not sharing.can_account_for(prior.contents, key, gross)
+      }
+  }
+
   if @refusal(key, @scale.load(now_ms)) is some(refusal) { return refusal }
 
   match key {
@@ -334,6 +415,15 @@ fn Counter.is_too_light_for_lifted(self, load: Load) -> Bool {
 
 // Voids the package's label if it has become wrong, and issues one if one is due.
 fn Counter.review_label(edit self, load: Load) -> Orders {
+  claim @sale.contents.items == old @sale.contents.items
+  claim @sale.contents.tare == old @sale.contents.tare
+    and @sale.contents.gross == old @sale.contents.gross
+  claim if @register.valid_label(@sale.package) is some(label) {
+    label.is_covered_by(@sale.contents.sold_items())
+      and label.net <= @sale.contents.net()
+      and (load is not :settled(_) or @sale.is_weighed(load))
+  }
+
   claim if result.void_label is some(id) { (old @register.till).has(id) }
   claim if old (@sale.is_print_asked and @printer is :ready and @sale.contents.net() > 0) {
     if old @sale.is_weighed(load) { @is_label_right() }

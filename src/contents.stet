@@ -3,6 +3,7 @@
 must only panic explicitly
 
 import ./scale { Grams }
+import ./sharing
 
 // Products with the same code are the same product.
 pub data Product {
@@ -36,6 +37,17 @@ pub spec fn has_distinct_codes(items: [Item]) -> Bool {
   }
 }
 
+pub spec fn grams_of(items: [Item], code: u64) -> Int {
+  items.sum(item => if item.product.code == code { Int(item.grams) } else { 0 })
+}
+
+proof fn one_item_has_it_all(items: [Item], at: Int) {
+  require has_distinct_codes(items), 0 <= at < items.size
+  claim grams_of(items, items[at].product.code) == items[at].grams
+
+  prove grams_of(items.without(at), items[at].product.code) == 0
+}
+
 pub fn Contents.new() -> Contents { Contents {} }
 
 pub fn Contents.net(self) -> Grams { @gross - @tare }
@@ -67,6 +79,7 @@ pub fn Contents.is_container_loss(self, gross: Grams) -> Bool {
 pub fn Contents.choose(edit self, product: Product) {
   claim @gross == old @gross and @tare == old @tare
   claim @chosen_item() is some(item) and item.product == product
+  claim every code: u64 { grams_of(@items, code) == grams_of(old @items, code) }
 
   if @items.find_where(item => item.product.code == product.code) is some(at) {
     @items[at].product = product
@@ -90,6 +103,9 @@ pub fn Contents.weigh(edit self, gross: Grams) {
   claim @gross == gross or identical(self, old self)
   claim if gross >= old @gross { @gross == gross }
   claim @chosen == old @chosen
+  claim @chosen_item()?.product == (old self).chosen_item()?.product
+  claim sharing.is_shared_out(old self, none, self)
+  claim (@gross == gross) == sharing.can_account_for(old self, none, gross)
 
   // The first load is never charged for, and nor is one that's added as a container.
   claim if old @gross == 0 { @tare == gross }
@@ -100,6 +116,7 @@ pub fn Contents.weigh(edit self, gross: Grams) {
 
   change = gross - @gross
   if @chosen is some(at) and not @is_container_change(change) {
+    proof one_item_has_it_all(@items, at)
     grams = Grams.of(@items[at].grams + change) else return
     @items[at].grams = grams
   } else {
@@ -120,6 +137,7 @@ fn Contents.is_container_change(self, change: Int) -> Bool {
 pub fn Contents.set_tare(edit self, tare: Int) -> Bool {
   claim @gross == old @gross
   claim if result { @tare == tare } else { identical(self, old self) }
+  claim sharing.changes_only_chosen(old self, self)
 
   at = @chosen else return false
   if not 0 <= tare <= @tare + @items[at].grams { return false }
