@@ -34,7 +34,8 @@
 - The print key is for the next settled weight. If the printer isn't ready, the label waits, and is
   printed only while the package holds just that. With nothing to sell, the key is forgotten.
 - Pressing print again does nothing while the valid label is right.
-- Printing ends the container key and clears the targets.
+- The print key ends the container key and clears the targets, once the weight that it's for has
+  settled. A label that comes out later does neither, so the printer's timing can't turn a lid into food.
 - Removing a slice after printing voids the label at once. The new one waits for the print key,
   since more slices may follow.
 - A label stands when weight is added after printing, until the assistant prints again. The extra

@@ -80,7 +80,7 @@ counts as container for the next one. Weight can't settle every case:
 - With a leftover on the pan, the tub goes on before the product key, or it's charged for as food.
 - The weight that's given to `container_weighs` has to include the leftover.
 - While the `container` key is in force, a leftover that weighs at least as much as the food reads as
-  a lid coming off, so the package hasn't left. Printing or choosing a product ends that key.
+  a lid coming off, so the package hasn't left. The print key or a product key ends that key.
 - Taking off a heavy lid without the `container` key reads as a handover, if what remains is clearly
   lighter than the containers were. The label stays valid, even if some food went with the lid, so
   put the lid back and press `same_package`.
@@ -115,7 +115,12 @@ For any sequence of events:
 - Unless the printer runs out, only the package that the library counts as on the scale can have its
   label voided. The same-package key never takes back a package that holds food for a load that's
   more than the wobble below its containers.
-- The label that was in the printer when it ran out isn't valid afterward.
+- The label that was in the printer when it ran out isn't valid afterward, and no other is voided. The
+  printer is given one label at a time, and none while it's out of paper.
+- A printer that runs out loses no sale. The print key approves what the package holds at the next settled
+  weight, whatever the printer is doing, and only that is ever printed. The approval outlasts running
+  out, and stays with a lifted package for as long as that can come back. Whenever the printer is
+  ready and the package on the scale has settled with just what was approved, it has a valid label for it.
 - The print key leaves the package with a valid label for what it holds, if it has food, its weight
   is settled and accounted for, and the printer is ready.
 - The number of slices that's worked out from a slice's weight is the one that comes nearest to the target.
@@ -125,7 +130,7 @@ For any sequence of events:
 That a steady load does settle; that a
 leftover is still container on the next label; telling every other lift or swap from a bump or a
 removal, and so which package number a load gets; that a package comes back at its old weight;
-printing again after new paper; learning a slice's
+learning a slice's
 weight; and the prompts and the other refusals.
 
 The tests in tests/ include random shifts that are compared with what's really in each tub.

@@ -6,6 +6,7 @@ import ./src/contents { Item, Product }
 import ./src/events { Event, Key, Prompt, Refusal, Reply }
 import ./src/label { adds_up }
 import ./src/printer { Printer }
+import ./src/printing
 import ./src/register { History, Orders, Register, after_orders, has_one_price_each }
 import ./src/sale { Sale }
 import ./src/scale { Grams, Load, Reading, Scale, Settings, has_settled }
@@ -33,6 +34,9 @@ pub type Counter {
   claim @register.oldest_open <= @sale.package <= @newest_package
   claim if @lifted is some(lifted) { @register.oldest_open <= lifted.package < @sale.package }
   claim if @printer is :printing(id) { @register.oldest_open <= id.package }
+  claim if @printer is :printing(id) and @register.valid_label(id.package) is some(label) {
+    label.id == id
+  }
   claim every package: Size {
     if package > @newest_package { @register.valid_label(package) is none }
   }
@@ -225,6 +229,37 @@ export fn Counter.handle(edit self, now_ms: u64, event: Event) -> Reply {
 
   // A label that the printer didn't finish isn't valid.
   claim if event is :paper_out and old @printer is :printing(id) { not @register.till.has(id) }
+
+  // The printer gets one label at a time, and running out voids no other.
+  claim if result.orders.print_label is some(label) {
+    printing.printer_after(old @printer, event) is :ready and @printer == :printing(label.id)
+  } else {
+    @printer == printing.printer_after(old @printer, event)
+  }
+
+  claim if event is :paper_out and result.orders.void_label is some(id) {
+    old @printer == :printing(id)
+  }
+
+  // The print key approves what the package holds at the next settled weight, whatever the printer
+  // is doing, and that ends the container key. Nothing else approves anything, and an approval
+  // lasts until it's withdrawn, or its label has to be voided.
+  claim if @is_new(old self, pressed) {
+    @sale.approved is none and not @sale.is_print_asked
+  } else if event is not :paper_out {
+    printing.follows_print_key(prior, pressed, @scale.load(now_ms), result.orders, @sale)
+  }
+
+  claim if event is :key(:print) and old @sale.contents.net() > 0 { result.refusal is none }
+
+  // Only what was approved is printed, and it has its label as soon as the printer can take one.
+  claim if result.orders.print_label is some(label) {
+    @sale.approved is some(items) and label.lists(items)
+  }
+
+  claim if @printer is :ready and printing.holds_approved(@sale, @scale.load(now_ms)) {
+    @is_label_right()
+  }
 
   // Asking for a label gets one, if there's settled food and the printer is ready.
   claim if event is :key(:print) and old @printer is :ready and old @sale.contents.net() > 0 {
@@ -425,6 +460,12 @@ fn Counter.review_label(edit self, load: Load) -> Orders {
   }
 
   claim if result.void_label is some(id) { (old @register.till).has(id) }
+  claim printing.follows_print_key(old @sale, none, load, result, @sale)
+  claim if result.print_label is some(label) {
+    @sale.approved is some(items) and label.lists(items)
+  }
+
+  claim if @printer is :ready and printing.holds_approved(@sale, load) { @is_label_right() }
   claim if old (@sale.is_print_asked and @printer is :ready and @sale.contents.net() > 0) {
     if old @sale.is_weighed(load) { @is_label_right() }
   }

@@ -66,7 +66,7 @@ pub type Prompt =
   | choose_product
   // If this is the package that was lifted off, press its key. Otherwise choose a product.
   | same_package_or_product
-  // The container key is in force, until a product is chosen or a label is printed.
+  // The container key is in force, until a product is chosen or the print key is answered.
   | adding_containers
   // This many grams have gone, which the chosen product can't account for. Put them back, or
   // choose what they came from.

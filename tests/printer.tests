@@ -40,6 +40,17 @@ test "leaning on the scale to change the roll isn't charged for" {
   expect bench.orders() == ["print 1.1: 100 g, tare 12, 200c"]
 }
 
+test "a label that waited doesn't end a container key that was pressed after the print key" {
+  var bench = with_ham()
+  bench.send(:paper_out)
+  bench.press(:print)
+  bench.press(:container)
+  bench.send(:paper_loaded)
+  bench.hold([117])
+  bench.press(:print)
+  expect bench.orders() == ["print 1.1: 100 g, tare 12, 200c"] and bench.shown().tare == 17
+}
+
 test "voiding needs no paper" {
   var bench = with_labelled_ham()
   bench.send(:paper_out)

@@ -1,0 +1,51 @@
+// Says when a label is owed, for the claims on `Counter.handle`. Like sharing.stet, it's written
+// from NOTES.md and not from the code.
+
+import ./contents { Item }
+import ./events { Event, Key }
+import ./printer { Printer }
+import ./register { Orders }
+import ./sale { Sale }
+import ./scale { Load }
+
+// What the printer is doing after this event, unless it's given a label.
+pub spec fn printer_after(printer: Printer, event: Event) -> Printer {
+  match event {
+    :paper_out => :out_of_paper
+    :paper_loaded if printer is :out_of_paper => :ready
+    :printed(id) if printer == :printing(id) => :ready
+    else => printer
+  }
+}
+
+pub spec fn food_in(sale: Sale) -> [Item] { sale.contents.items.filter(item => item.grams > 0) }
+
+// The package has food in it, and the load has settled at just the weight that's counted.
+pub spec fn is_sellable(sale: Sale, load: Load) -> Bool {
+  load is :settled(gross) and gross == sale.contents.gross and gross > sale.contents.tare
+}
+
+pub spec fn holds_approved(sale: Sale, load: Load) -> Bool {
+  is_sellable(sale, load) and sale.approved is some(items) and items == food_in(sale)
+}
+
+// `key` is none for a refused key and for any other event.
+pub spec fn follows_print_key(
+  before: Sale,
+  key: Key?,
+  load: Load,
+  orders: Orders,
+  after: Sale,
+) -> Bool {
+  is_asked = key is some(:print) or (before.is_print_asked and key is not some(:void_label))
+  is_at_rest = load is :settled(_) | :empty
+  after.is_print_asked == (is_asked and not is_at_rest)
+    and if is_asked and is_sellable(after, load) {
+      holds_approved(after, load) and not after.contents.is_adding_containers
+    } else if key is some(:void_label)
+        or (orders.void_label is not none and orders.print_label is none) {
+          after.approved is none
+        } else {
+          after.approved == before.approved
+        }
+}
