@@ -109,6 +109,8 @@ For any sequence of events:
 - The label of the package on the scale never stays valid while it charges for more of a product than
   the library counts in that package, or while a settled weight is unaccounted for. Nor does it while
   its net grams plus the containers are more than the wobble above any reading of a settled load.
+- A label is voided only for one of those reasons or a new price, by the void or cancel key, by a
+  replacement that lists something else, or because the printer ran out on it.
 - When a package holds food, and the pan settles empty or more than the wobble below its containers,
   nothing is voided, and a new package starts with no product and with what remains as its container.
   The exception is a loss under the container key that the containers can account for.

@@ -60,6 +60,7 @@ export fn Counter.new(settings: Settings, first_package: u32) -> Counter? {
     counter.register.till.size == 0
       and counter.register.history == History {}
       and counter.register.oldest_open == first_package
+      and counter.are_labels_approved()
   }
 
   if not settings.is_valid() { return none }
@@ -103,11 +104,14 @@ export fn Counter.handle(edit self, now_ms: u64, event: Event) -> Reply {
   // The package that this event went on with, as it was beforehand.
   spec prior = if pressed is some(:same_package) { old @lifted else old @sale } else { old @sale }
 
+  claim event is :reading(_) or not @has_left(old self)
+  claim @keeps_lifted(old self, pressed)
+
   // A new or canceled package has nothing in it but containers. In any other, the product and
   // container keys stay in force until another key ends them.
-  claim if @has_left(old self) { event is :reading(_) } else { @sale.package == prior.package }
+  claim @has_left(old self) or @sale.package == prior.package
   claim if @is_new(old self, pressed) {
-    @sale.contents.items.is_empty() and not @sale.contents.is_adding_containers
+    is_blank(@sale)
   } else {
     sharing.follows_keys(prior, pressed, @sale.contents)
   }
@@ -133,16 +137,6 @@ export fn Counter.handle(edit self, now_ms: u64, event: Event) -> Reply {
   // The keys that say where weight goes are accepted on a settled load, if they're possible.
   claim if event is :key(key) and @scale.load(now_ms) is :settled(_) {
     not sharing.is_possible(old @sale.contents, key) or result.refusal is none
-  }
-
-  // A package is kept as it left, until it's taken back or canceled, or another takes its place.
-  claim if @has_left(old self) and old @sale.contents.chosen_item() is not none {
-    @lifted is some(lifted) and identical(lifted, Sale { ..old @sale, is_print_asked: false })
-  } else if pressed is some(:same_package) {
-    old @lifted is not none and @lifted is none
-  } else {
-    identical(@lifted, old @lifted)
-      or (pressed is some(:cancel) and old @sale.contents.gross == 0 and @lifted is none)
   }
 
   // Handing a package over voids nothing, and the next one starts with no food in it.
@@ -244,9 +238,7 @@ export fn Counter.handle(edit self, now_ms: u64, event: Event) -> Reply {
   // The print key approves what the package holds at the next settled weight, whatever the printer
   // is doing, and that ends the container key. Nothing else approves anything, and an approval
   // lasts until it's withdrawn, or its label has to be voided.
-  claim if @is_new(old self, pressed) {
-    @sale.approved is none and not @sale.is_print_asked
-  } else if event is not :paper_out {
+  claim if event is not :paper_out and not @is_new(old self, pressed) {
     printing.follows_print_key(prior, pressed, @scale.load(now_ms), result.orders, @sale)
   }
 
@@ -259,6 +251,17 @@ export fn Counter.handle(edit self, now_ms: u64, event: Event) -> Reply {
 
   claim if @printer is :ready and printing.holds_approved(@sale, @scale.load(now_ms)) {
     @is_label_right()
+  }
+
+  // Unless the printer spoils it, a label is voided only by a key that withdraws it, because it may
+  // overcharge, or by a replacement that says something else.
+  claim if (old self).are_labels_approved() { @are_labels_approved() }
+  claim if (old self).are_labels_approved()
+      and event is not :paper_out
+      and result.orders.void_label is not none {
+    pressed is some(:void_label | :cancel)
+      or ((old @register).valid_label(@sale.package) is some(label)
+        and printing.is_outdated(label, @sale, @scale.load(now_ms), result.orders))
   }
 
   // Asking for a label gets one, if there's settled food and the printer is ready.
@@ -287,6 +290,15 @@ export fn Counter.handle(edit self, now_ms: u64, event: Event) -> Reply {
   }
 }
 
+// This holds between events. It can't be a claim on the type, since a key withdraws an approval
+// before the label is voided.
+spec fn Counter.are_labels_approved(self) -> Bool {
+  (@register.valid_label(@sale.package) is none or @sale.approved is not none)
+    and if @lifted is some(lifted) {
+      @register.valid_label(lifted.package) is none or lifted.approved is not none
+    }
+}
+
 spec fn accepted_key(event: Event, reply: Reply) -> Key? {
   if event is :key(key) and reply.refusal is none { key } else { none }
 }
@@ -296,6 +308,38 @@ spec fn Counter.has_left(self, was: Counter) -> Bool { @sale.package > was.newes
 
 spec fn Counter.is_new(self, was: Counter, pressed: Key?) -> Bool {
   @has_left(was) or pressed is some(:cancel)
+}
+
+spec fn is_blank(sale: Sale) -> Bool {
+  sale.contents.items.is_empty()
+    and not sale.contents.is_adding_containers
+    and sale.approved is none
+    and not sale.is_print_asked
+}
+
+// A package is kept as it left, until it's taken back or canceled, or another takes its place.
+spec fn Counter.keeps_lifted(self, was: Counter, pressed: Key?) -> Bool {
+  if @has_left(was) and was.sale.contents.chosen_item() is not none {
+    @lifted is some(lifted) and identical(lifted, Sale { ..was.sale, is_print_asked: false })
+  } else if pressed is some(:same_package) {
+    was.lifted is not none and @lifted is none
+  } else {
+    identical(@lifted, was.lifted)
+      or (pressed is some(:cancel) and was.sale.contents.gross == 0 and @lifted is none)
+  }
+}
+
+// Whether the package on the scale is a blank new one, or differs in nothing but its weight.
+spec fn Counter.is_only_weighed(self, was: Counter) -> Bool {
+  @keeps_lifted(was, none)
+    and if @has_left(was) {
+      is_blank(@sale)
+    } else {
+      identical(@sale, Sale { ..was.sale, contents: @sale.contents })
+        and @sale.contents.chosen_item()?.product == was.sale.contents.chosen_item()?.product
+        and @sale.contents.is_adding_containers == was.sale.contents.is_adding_containers
+        and sharing.is_shared_out(was.sale.contents, none, @sale.contents)
+    }
 }
 
 // The package holds food, and the pan has settled empty or clearly lighter than its containers.
@@ -311,7 +355,8 @@ spec fn is_handed_over(sale: Sale, load: Load, settings: Settings) -> Bool {
 }
 
 fn Counter.read(edit self, reading: Reading) {
-  claim @has_left(old self) or sharing.is_shared_out(old @sale.contents, none, @sale.contents)
+  claim @is_only_weighed(old self)
+  claim if (old self).are_labels_approved() { @are_labels_approved() }
   claim if @scale.load(reading.at_ms) is :settled(gross) and @sale.contents.gross != gross {
     not @has_left(old self) and not sharing.can_account_for(old @sale.contents, none, gross)
   }
@@ -331,7 +376,8 @@ fn Counter.read(edit self, reading: Reading) {
 }
 
 fn Counter.follow_weight(edit self, gross: Grams) {
-  claim @has_left(old self) or sharing.is_shared_out(old @sale.contents, none, @sale.contents)
+  claim @is_only_weighed(old self)
+  claim if (old self).are_labels_approved() { @are_labels_approved() }
 
   if @was_swapped(gross) or @is_leftover(gross) { @lift_package() }
   @lowest = none
@@ -376,6 +422,19 @@ fn Counter.lift_package(edit self) {
 
 fn Counter.press(edit self, key: Key, now_ms: u64) -> Refusal? {
   spec prior = if key is :same_package { old @lifted else old @sale } else { old @sale }
+
+  claim if result is none {
+    @keeps_lifted(old self, key)
+      and @sale.package == prior.package
+      and if key is :cancel {
+        is_blank(@sale)
+      } else {
+        sharing.follows_keys(Sale { ..prior, is_print_asked: false }, key, @sale.contents)
+          and @sale.approved == (if key is :void_label { none } else { prior.approved })
+          and @sale.is_print_asked
+            == (key is :print or (prior.is_print_asked and key is not :void_label))
+      }
+  }
 
   claim if result is not none {
     identical(self, old self)
@@ -450,6 +509,18 @@ fn Counter.is_too_light_for_lifted(self, load: Load) -> Bool {
 
 // Voids the package's label if it has become wrong, and issues one if one is due.
 fn Counter.review_label(edit self, load: Load) -> Orders {
+  claim @sale.package == old @sale.package
+  claim @sale.contents.chosen_item() == old @sale.contents.chosen_item()
+  claim if @sale.contents.is_adding_containers {
+    old @sale.contents.is_adding_containers
+  } else {
+    old (@sale.is_print_asked or not @sale.contents.is_adding_containers)
+  }
+
+  claim if @lifted is some(lifted) {
+    @register.valid_label(lifted.package) == (old @register).valid_label(lifted.package)
+  }
+
   claim @sale.contents.items == old @sale.contents.items
   claim @sale.contents.tare == old @sale.contents.tare
     and @sale.contents.gross == old @sale.contents.gross
@@ -463,6 +534,12 @@ fn Counter.review_label(edit self, load: Load) -> Orders {
   claim printing.follows_print_key(old @sale, none, load, result, @sale)
   claim if result.print_label is some(label) {
     @sale.approved is some(items) and label.lists(items)
+  }
+
+  claim @register.valid_label(@sale.package) is none or @sale.approved is not none
+  claim if old @sale.approved is not none and result.void_label is not none {
+    (old @register).valid_label(@sale.package) is some(label)
+      and printing.is_outdated(label, @sale, load, result)
   }
 
   claim if @printer is :ready and printing.holds_approved(@sale, load) { @is_label_right() }

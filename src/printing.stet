@@ -1,8 +1,9 @@
-// Says when a label is owed, for the claims on `Counter.handle`. Like sharing.stet, it's written
-// from NOTES.md and not from the code.
+// Says when a label is owed and when it may be voided, for the claims on `Counter.handle`. Like
+// sharing.stet, it's written from NOTES.md and not from the code.
 
 import ./contents { Item }
 import ./events { Event, Key }
+import ./label { Label }
 import ./printer { Printer }
 import ./register { Orders }
 import ./sale { Sale }
@@ -48,4 +49,18 @@ pub spec fn follows_print_key(
         } else {
           after.approved == before.approved
         }
+}
+
+// The package lacks something that the label charges for, has lost weight that isn't accounted for,
+// or is getting a label that lists something else.
+pub spec fn is_outdated(label: Label, sale: Sale, load: Load, orders: Orders) -> Bool {
+  is_covered = every line in label.lines {
+    any item in food_in(sale) {
+      item.product == line.item.product and item.grams >= line.item.grams
+    }
+  }
+
+  not is_covered
+    or (load is :settled(gross) and gross != sale.contents.gross)
+    or (orders.print_label is not none and label.lines.map(line => line.item) != food_in(sale))
 }
