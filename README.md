@@ -90,6 +90,8 @@ For any sequence of events:
 
 - A label's net grams plus its tare are within the wobble of every one of the latest readings, which
   ran without a gap for the settling time and up to the moment of the order.
+- A reading that repeats one of the latest ones without a gap never starts the settling time again, and
+  once that time is up, the load has settled, or is empty or out of range.
 - The first load on an empty scale counts as container, and a label's tare is all that the library
   counts as container. Its lines are just the products that the library counts, gram for gram.
 - Every later change of weight goes to the product that was last keyed, and to no other. It goes to the
@@ -129,7 +131,7 @@ For any sequence of events:
 - No sum overflows and no index is out of range.
 
 ## What's only tested
-That a steady load does settle; that a
+That a load settles however it wobbles; that a
 leftover is still container on the next label; telling every other lift or swap from a bump or a
 removal, and so which package number a load gets; that a package comes back at its old weight;
 learning a slice's

@@ -9,7 +9,7 @@ import ./src/printer { Printer }
 import ./src/printing
 import ./src/register { History, Orders, Register, after_orders, has_one_price_each }
 import ./src/sale { Sale }
-import ./src/scale { Grams, Load, Reading, Scale, Settings, has_settled }
+import ./src/scale { Grams, Load, Reading, Scale, Settings, has_settled, is_load_of, is_steady }
 import ./src/sharing
 import ./src/slices { Slices, slices_to_add }
 
@@ -95,6 +95,14 @@ export fn Counter.handle(edit self, now_ms: u64, event: Event) -> Reply {
   } else {
     @scale.recent == old @scale.recent
   }
+
+  // A steady load settles, and the load that the other claims speak of is what the readings show.
+  claim if event is :reading(grams)
+      and is_steady(old @scale.recent, Reading { at_ms: now_ms, grams }, @scale.settings) {
+    @scale.recent.size > old @scale.recent.size
+  }
+
+  claim is_load_of(@scale.load(now_ms), @scale.recent, now_ms, @scale.settings)
 
   // The first load on an empty scale is all container.
   claim if event is :reading(_) and old @sale.contents.gross == 0 { result.net == 0 }

@@ -43,7 +43,7 @@ pub type Scale {
   // The readings in `run`.
   pub readonly recent: ProofOnly<List<Reading>> = proof_only([]),
 }
-  claim if @run is some(run) { describes(run, @recent, @settings) }
+  claim if @run is some(run) { describes(run, @recent, @settings) } else { @recent.size == 0 }
 
 spec fn describes(run: Run, readings: [Reading], settings: Settings) -> Bool {
   is_unbroken(readings, settings)
@@ -55,7 +55,8 @@ spec fn describes(run: Run, readings: [Reading], settings: Settings) -> Bool {
       some(weight) => run.end_ms - run.start_ms >= settings.settle_ms
         and run.high - weight <= settings.wobble_grams
         and weight - run.low <= settings.wobble_grams
-      none => run.high - run.low <= settings.wobble_grams
+      none => run.end_ms - run.start_ms < settings.settle_ms
+        and run.high - run.low <= settings.wobble_grams
     }
 }
 
@@ -74,6 +75,36 @@ pub spec fn has_settled(readings: [Reading], weight: Int, now_ms: Int, settings:
     and every reading in readings { (reading.grams - weight).abs() <= settings.wobble_grams }
 }
 
+// Whether the next reading comes without a gap, and repeats one of those before it.
+pub spec fn is_steady(readings: [Reading], next: Reading, settings: Settings) -> Bool {
+  is_current(readings, next.at_ms, settings)
+    and any reading in readings { reading.grams == next.grams }
+}
+
+spec fn is_current(readings: [Reading], now_ms: Int, settings: Settings) -> Bool {
+  readings.size > 0 and 0 <= now_ms - readings[readings.size - 1].at_ms <= settings.max_gap_ms
+}
+
+// What each kind of load says about the latest readings. Once they have lasted for the settling
+// time, the load can't be called moving or silent.
+pub spec fn is_load_of(load: Load, readings: [Reading], now_ms: Int, settings: Settings) -> Bool {
+  empty = Int(settings.empty_grams)
+  wobble = Int(settings.wobble_grams)
+  if not is_current(readings, now_ms, settings) { return load is :silent }
+  if readings[readings.size - 1].at_ms - readings[0].at_ms < settings.settle_ms {
+    return load is :moving
+  }
+
+  match load {
+    :silent | :moving => false
+    :settled(weight) =>
+      has_settled(readings, weight, now_ms, settings) and empty < weight <= settings.capacity_grams
+    :empty => every reading in readings { -empty - wobble <= reading.grams <= empty + wobble }
+    :overloaded => every reading in readings { reading.grams + wobble > settings.capacity_grams }
+    :below_zero => every reading in readings { reading.grams - wobble < -empty }
+  }
+}
+
 pub fn Scale.new(settings: ValidSettings) -> Scale { Scale { settings } }
 
 // Takes in a reading. If the load settles within the wobble of one of the `expected` weights, it's
@@ -81,6 +112,7 @@ pub fn Scale.new(settings: ValidSettings) -> Scale { Scale { settings } }
 pub fn Scale.read(edit self, reading: Reading, expected: [Grams]) {
   // `recent` always holds the latest readings, with none left out.
   claim @recent == old @recent + [reading] or @recent == [reading]
+  claim if is_steady(old @recent, reading, @settings) { @recent == old @recent + [reading] }
   claim @settings == old @settings
 
   Reading { at_ms, grams } = reading
@@ -113,6 +145,8 @@ pub fn Scale.load(self, now_ms: u64) -> Load {
     has_settled(@recent, weight, now_ms, @settings)
       and @settings.empty_grams < weight <= @settings.capacity_grams
   }
+
+  claim is_load_of(result, @recent, now_ms, @settings)
 
   run = @run else return :silent
   if not run.is_fresh(now_ms, @settings) { return :silent }
