@@ -116,6 +116,8 @@ For any sequence of events:
 - When a package holds food, and the pan settles empty or more than the wobble below its containers,
   nothing is voided, and a new package starts with no product and with what remains as its container.
   The exception is a loss under the container key that the containers can account for.
+- A package is taken to have left in no other case, unless the pan settles empty, or a reading dips to
+  empty and the pan then settles at another weight. So removing a slice can't pass for a handover.
 - Unless the printer runs out, only the package that the library counts as on the scale can have its
   label voided. The same-package key never takes back a package that holds food for a load that's
   more than the wobble below its containers.
@@ -132,8 +134,8 @@ For any sequence of events:
 
 ## What's only tested
 That a load settles however it wobbles; that a
-leftover is still container on the next label; telling every other lift or swap from a bump or a
-removal, and so which package number a load gets; that a package comes back at its old weight;
+leftover is still container on the next label; that a quick swap does start
+a new package; that a package comes back at its old weight;
 learning a slice's
 weight; and the prompts and the other refusals.
 

@@ -112,7 +112,14 @@ export fn Counter.handle(edit self, now_ms: u64, event: Event) -> Reply {
   // The package that this event went on with, as it was beforehand.
   spec prior = if pressed is some(:same_package) { old @lifted else old @sale } else { old @sale }
 
-  claim event is :reading(_) or not @has_left(old self)
+  // A package that's taken to have left keeps its label, so a mere removal must never pass for
+  // that.
+  claim if event is :reading(grams) {
+    @leaves_only_if_lifted(old self, grams, @scale.load(now_ms))
+  } else {
+    not @has_left(old self) and @lowest == old @lowest
+  }
+
   claim @keeps_lifted(old self, pressed)
 
   // A new or canceled package has nothing in it but containers. In any other, the product and
@@ -318,6 +325,19 @@ spec fn Counter.is_new(self, was: Counter, pressed: Key?) -> Bool {
   @has_left(was) or pressed is some(:cancel)
 }
 
+// A package leaves only by a handover, on an empty scale, or for another weight after a reading
+// that dipped to empty since the last settled one.
+spec fn Counter.leaves_only_if_lifted(self, was: Counter, grams: i32, load: Load) -> Bool {
+  lowest = min(was.lowest else grams, grams)
+  is_swapped = load is :settled(gross)
+    and gross != was.sale.contents.gross
+    and lowest <= @scale.settings.empty_grams
+  (if load is :settled(_) { @lowest is none } else { @lowest == lowest })
+    and if @has_left(was) {
+      load is :empty or is_swapped or is_handed_over(was.sale, load, @scale.settings)
+    }
+}
+
 spec fn is_blank(sale: Sale) -> Bool {
   sale.contents.items.is_empty()
     and not sale.contents.is_adding_containers
@@ -363,6 +383,7 @@ spec fn is_handed_over(sale: Sale, load: Load, settings: Settings) -> Bool {
 }
 
 fn Counter.read(edit self, reading: Reading) {
+  claim @leaves_only_if_lifted(old self, reading.grams, @scale.load(reading.at_ms))
   claim @is_only_weighed(old self)
   claim if (old self).are_labels_approved() { @are_labels_approved() }
   claim if @scale.load(reading.at_ms) is :settled(gross) and @sale.contents.gross != gross {
