@@ -98,6 +98,8 @@ For any sequence of events:
   containers instead if no product has been keyed, if the container key is in force, or if it's a loss
   from a package with no food. Only a product key, `container_weighs`, the print key or a new start ends
   the container key. A settled weight is always followed, unless more went than its owner had.
+- So a lid or a second tub that follows the container key is never charged for on the next label, and a
+  leftover that has been counted as container is subtracted from every label while it stays on the pan.
 - `container_weighs` sets the tare of a package whose weight is accounted for, and changes no product but
   the chosen one. On a settled load, that key and the product and container keys are never refused,
   unless no product is chosen or the weight is impossible.
@@ -133,8 +135,7 @@ For any sequence of events:
 - No sum overflows and no index is out of range.
 
 ## What's only tested
-That a load settles however it wobbles; that a
-leftover is still container on the next label; that a quick swap does start
+That a load settles however it wobbles; that a quick swap does start
 a new package; that a package comes back at its old weight;
 learning a slice's
 weight; and the prompts and the other refusals.

@@ -2,6 +2,8 @@
 
 must only panic explicitly
 
+part proofs/harm
+
 import ./src/contents { Item, Product }
 import ./src/events { Event, Key, Prompt, Refusal, Reply }
 import ./src/label { adds_up }
@@ -96,6 +98,8 @@ export fn Counter.handle(edit self, now_ms: u64, event: Event) -> Reply {
     @scale.recent == old @scale.recent
   }
 
+  claim event is :reading(_) | :key(:same_package) or identical(@scale, old @scale)
+
   // A steady load settles, and the load that the other claims speak of is what the readings show.
   claim if event is :reading(grams)
       and is_steady(old @scale.recent, Reading { at_ms: now_ms, grams }, @scale.settings) {
@@ -128,7 +132,9 @@ export fn Counter.handle(edit self, now_ms: u64, event: Event) -> Reply {
   claim if @is_new(old self, pressed) {
     is_blank(@sale)
   } else {
-    sharing.follows_keys(prior, pressed, @sale.contents)
+    is_approved =
+      event is not :paper_out and printing.approves(prior, pressed, @scale.load(now_ms), @sale)
+    sharing.follows_keys(prior.contents, pressed, is_approved, @sale.contents)
   }
 
   // Every change of weight goes to the containers or to one product, as those keys say.
@@ -237,7 +243,9 @@ export fn Counter.handle(edit self, now_ms: u64, event: Event) -> Reply {
   }
 
   // A label that the printer didn't finish isn't valid.
-  claim if event is :paper_out and old @printer is :printing(id) { not @register.till.has(id) }
+  claim if event is :paper_out and old @printer is :printing(id) {
+    not @register.till.has(id) and @register.valid_label(id.package) is none
+  }
 
   // The printer gets one label at a time, and running out voids no other.
   claim if result.orders.print_label is some(label) {
@@ -251,8 +259,8 @@ export fn Counter.handle(edit self, now_ms: u64, event: Event) -> Reply {
   }
 
   // The print key approves what the package holds at the next settled weight, whatever the printer
-  // is doing, and that ends the container key. Nothing else approves anything, and an approval
-  // lasts until it's withdrawn, or its label has to be voided.
+  // is doing. Nothing else approves anything, and an approval lasts until it's withdrawn, or the
+  // package's label has to be voided.
   claim if event is not :paper_out and not @is_new(old self, pressed) {
     printing.follows_print_key(prior, pressed, @scale.load(now_ms), result.orders, @sale)
   }
@@ -260,10 +268,7 @@ export fn Counter.handle(edit self, now_ms: u64, event: Event) -> Reply {
   claim if event is :key(:print) and old @sale.contents.net() > 0 { result.refusal is none }
 
   // Only what was approved is printed, and it has its label as soon as the printer can take one.
-  claim if result.orders.print_label is some(label) {
-    @sale.approved is some(items) and label.lists(items)
-  }
-
+  claim result.orders.print_label is none or printing.holds_approved(@sale, @scale.load(now_ms))
   claim if @printer is :ready and printing.holds_approved(@sale, @scale.load(now_ms)) {
     @is_label_right()
   }
@@ -458,7 +463,7 @@ fn Counter.press(edit self, key: Key, now_ms: u64) -> Refusal? {
       and if key is :cancel {
         is_blank(@sale)
       } else {
-        sharing.follows_keys(Sale { ..prior, is_print_asked: false }, key, @sale.contents)
+        sharing.follows_keys(prior.contents, key, false, @sale.contents)
           and @sale.approved == (if key is :void_label { none } else { prior.approved })
           and @sale.is_print_asked
             == (key is :print or (prior.is_print_asked and key is not :void_label))
@@ -540,12 +545,9 @@ fn Counter.is_too_light_for_lifted(self, load: Load) -> Bool {
 fn Counter.review_label(edit self, load: Load) -> Orders {
   claim @sale.package == old @sale.package
   claim @sale.contents.chosen_item() == old @sale.contents.chosen_item()
-  claim if @sale.contents.is_adding_containers {
-    old @sale.contents.is_adding_containers
-  } else {
-    old (@sale.is_print_asked or not @sale.contents.is_adding_containers)
-  }
-
+  claim @sale.contents.is_adding_containers
+    == (old @sale.contents.is_adding_containers
+      and not printing.approves(old @sale, none, load, @sale))
   claim if @lifted is some(lifted) {
     @register.valid_label(lifted.package) == (old @register).valid_label(lifted.package)
   }
@@ -561,9 +563,7 @@ fn Counter.review_label(edit self, load: Load) -> Orders {
 
   claim if result.void_label is some(id) { (old @register.till).has(id) }
   claim printing.follows_print_key(old @sale, none, load, result, @sale)
-  claim if result.print_label is some(label) {
-    @sale.approved is some(items) and label.lists(items)
-  }
+  claim result.print_label is none or printing.holds_approved(@sale, load)
 
   claim @register.valid_label(@sale.package) is none or @sale.approved is not none
   claim if old @sale.approved is not none and result.void_label is not none {

@@ -31,6 +31,14 @@ pub spec fn holds_approved(sale: Sale, load: Load) -> Bool {
 }
 
 // `key` is none for a refused key and for any other event.
+spec fn is_asked(before: Sale, key: Key?) -> Bool {
+  key is some(:print) or (before.is_print_asked and key is not some(:void_label))
+}
+
+pub spec fn approves(before: Sale, key: Key?, load: Load, after: Sale) -> Bool {
+  is_asked(before, key) and is_sellable(after, load)
+}
+
 pub spec fn follows_print_key(
   before: Sale,
   key: Key?,
@@ -38,11 +46,10 @@ pub spec fn follows_print_key(
   orders: Orders,
   after: Sale,
 ) -> Bool {
-  is_asked = key is some(:print) or (before.is_print_asked and key is not some(:void_label))
   is_at_rest = load is :settled(_) | :empty
-  after.is_print_asked == (is_asked and not is_at_rest)
-    and if is_asked and is_sellable(after, load) {
-      holds_approved(after, load) and not after.contents.is_adding_containers
+  after.is_print_asked == (is_asked(before, key) and not is_at_rest)
+    and if approves(before, key, load, after) {
+      holds_approved(after, load)
     } else if key is some(:void_label)
         or (orders.void_label is not none and orders.print_label is none) {
           after.approved is none

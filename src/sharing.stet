@@ -4,7 +4,6 @@
 
 import ./contents { Contents, grams_of }
 import ./events { Key }
-import ./sale { Sale }
 
 spec fn chosen_after(before: Contents, key: Key?) -> u64? {
   if key is some(:product(product)) { product.code } else { before.chosen_item()?.product.code }
@@ -18,12 +17,10 @@ spec fn is_container_key_on_after(before: Contents, key: Key?) -> Bool {
   }
 }
 
-// The print key may end the container key too, once it's answered.
-pub spec fn follows_keys(before: Sale, key: Key?, after: Contents) -> Bool {
-  is_on = is_container_key_on_after(before.contents, key)
-  is_print_asked = key is some(:print) or before.is_print_asked
-  after.chosen_item()?.product.code == chosen_after(before.contents, key)
-    and if after.is_adding_containers { is_on } else { not is_on or is_print_asked }
+// The print key ends the container key too, at the moment that it approves a weight.
+pub spec fn follows_keys(before: Contents, key: Key?, is_approved: Bool, after: Contents) -> Bool {
+  after.chosen_item()?.product.code == chosen_after(before, key)
+    and after.is_adding_containers == (is_container_key_on_after(before, key) and not is_approved)
 }
 
 // Whether this is a key that says where weight goes, and says something that could be true.

@@ -1,0 +1,91 @@
+// What must never happen to a customer, over any number of calls. Each function plays the events
+// that it's given on a counter in any state, and returns false if a reply does the harm. Nothing
+// calls them, and they aren't in the C library.
+
+part of deli
+
+pub data TimedEvent { now_ms: u64, event: Event }
+
+// After the container key, nothing that's put on the scale is on the next label, whenever the print
+// key comes and however late the printer is. Only a key that says it's food can change that.
+pub fn never_charges_for_a_lid(edit counter: Counter, now_ms: u64, later: [TimedEvent]) -> Bool {
+  claim result
+
+  if counter.sale.is_print_asked { return true }
+  keyed = counter.handle(now_ms, :key(:container))
+  if keyed.refusal is not none { return true }
+
+  var has_pressed_print = false
+  for next in later {
+    invariant has_pressed_print or not counter.sale.is_print_asked
+    invariant sells_at_most(counter.sale, keyed.net, has_pressed_print)
+
+    if next.event is :key(:product(_) | :container_weighs(_) | :same_package) { break }
+    if next.event is :key(:print) and replace(edit has_pressed_print, true) { break }
+
+    reply = counter.handle(next.now_ms, next.event)
+    if reply.orders.print_label is some(label) and label.net > keyed.net { return false }
+  }
+
+  true
+}
+
+spec fn sells_at_most(sale: Sale, net: Int, has_pressed_print: Bool) -> Bool {
+  if sale.contents.items.is_empty() { return true }
+  if sale.contents.is_adding_containers and sale.contents.net() <= net { return true }
+  has_pressed_print
+    and not sale.is_print_asked
+    and if sale.approved is some(items) { items.sum(item => item.grams) <= net }
+}
+
+// A leftover that has been counted as container is subtracted from every label, in this sale and
+// the next ones, while it stays on the pan. Only a key that says what the containers are can change
+// that.
+pub fn never_charges_for_a_leftover(
+  edit counter: Counter,
+  now_ms: u64,
+  leftover: i32,
+  later: [TimedEvent],
+) -> Bool {
+  claim result
+
+  least = Int(leftover) - counter.scale.settings.wobble_grams
+  alone = counter.handle(now_ms, :reading(leftover))
+  if alone.tare < least or counter.sale.contents.is_adding_containers { return true }
+
+  for next in later {
+    invariant least == leftover - counter.scale.settings.wobble_grams
+    invariant counter.scale.recent.last() is some(latest) and latest.grams >= leftover
+    invariant not counter.sale.contents.is_adding_containers
+    invariant counter.sale.contents.tare >= least or counter.sale.contents.gross == 0
+
+    if next.event is :key(:container | :container_weighs(_) | :same_package) { break }
+    if next.event is :reading(grams) and grams < leftover { break }
+
+    reply = counter.handle(next.now_ms, next.event)
+    if reply.orders.print_label is some(label) and label.tare < least { return false }
+  }
+
+  true
+}
+
+// If the paper runs out on a label, loading more prints another for the same food.
+pub fn replaces_a_spoiled_label(edit counter: Counter, now_ms: u64, event: Event) -> Bool {
+  claim result
+
+  spoiled = counter.handle(now_ms, event).orders.print_label else return true
+  out = counter.handle(now_ms, :paper_out)
+  prove out.orders.void_label == spoiled.id
+  prove printing.holds_approved(counter.sale, counter.scale.load(now_ms))
+  prove counter.register.valid_label(counter.sale.package) is none
+  spec food = printing.food_in(counter.sale)
+  prove spoiled.lines.map(line => line.item) == food
+  loaded = counter.handle(now_ms, :paper_loaded)
+  prove printing.food_in(counter.sale) == food
+  prove printing.holds_approved(counter.sale, counter.scale.load(now_ms))
+  prove loaded.orders.print_label is not none
+  out.orders.void_label == spoiled.id
+    and loaded.orders.print_label is some(label)
+    and label.id != spoiled.id
+    and label.lists(spoiled.lines.map(line => line.item))
+}
