@@ -2,7 +2,7 @@
 
 import /deli { Counter }
 import /src/contents { Product }
-import /src/events { Event, Key }
+import /src/events { Event, Key, Refusal }
 import /src/label { Label, LabelId }
 import /src/scale { Settings }
 
@@ -15,6 +15,8 @@ type Step =
   | add(Food, Slice)
   | remove(Food)
   | add_lid(Tub)
+  | change_price(Food, u32)
+  | cancel
   | bump(i16)
   | lean(u8)
   | print
@@ -22,10 +24,16 @@ type Step =
   | tear_label
   | lift_and_put_back
   | next_customer(Tub, Bool)
+  | next_is_full(Tub?, Food, Slice)
   | hand_over_leaving(Scrap, Tub)
   | finish_printing
   | run_out
   | reload
+  // The rest are the assistant's mistakes.
+  | press_wrong_key(Food?)
+  | press_too_soon(Food?)
+  | add_lid_without_key(Food, Tub, Bool)
+  | remove_without_key(Food)
 
 data Shift {
   counter: Counter,
@@ -38,6 +46,14 @@ data Shift {
   // The part of the tare that stays on the pan when the tub is lifted.
   scrap: Int = 0,
   slices: [List<Int>; 3] = [[], [], []],
+  prices: [u32; 3] = [1999, 3250, 875],
+  // The keys that the assistant knows to be in force, and so doesn't press again.
+  chosen: Food? = none,
+  is_container_key_on: Bool = false,
+  // The print key was pressed, and the food and its prices haven't changed since.
+  is_label_owed: Bool = false,
+  // A lid that the library has been led to take for some of the chosen food.
+  mistaken: Int = 0,
   // The valid labels of this customer and of the earlier ones, whatever their numbers say.
   valid: List<Label> = [],
   earlier: List<LabelId> = [],
@@ -48,16 +64,28 @@ data Shift {
 
 fn Shift.gross(self) -> i32 { i32(@tare + @slices.sum(slices => slices.sum())) }
 
-fn Shift.grams_of(self, product: Product) -> Int { @slices[Int(product.code)].sum() }
+fn Shift.net(self) -> Int { @gross() - @tare }
 
-fn Shift.is_exact(self, label: Label) -> Bool {
-  label.net == @gross() - @tare
-    and label.lines.all(line => line.item.grams == @grams_of(line.item.product))
+fn Shift.grams_of(self, product: Product) -> Int {
+  is_chosen = @chosen is some(food) and Int(food) == product.code
+  @slices[Int(product.code)].sum() + if is_chosen { @mistaken } else { 0 }
 }
 
-fn Shift.send(edit self, event: Event) {
+fn Shift.price_of(self, product: Product) -> u32 { @prices[Int(product.code)] }
+
+fn Shift.is_exact(self, label: Label) -> Bool {
+  products = label.lines.map(line => line.item.product)
+  label.net == @net() + @mistaken
+    and label.lines.all(line => line.item.grams == @grams_of(line.item.product))
+    and products.all(product => product.cents_per_kg == @price_of(product))
+    and label.total_cents
+      == products.sum(product => (@grams_of(product) * @price_of(product) + 500) / 1000)
+}
+
+fn Shift.send(edit self, event: Event, refusal: Refusal? = none) {
   reply = @counter.handle(@now_ms, event)
-  expect reply.refusal is none or event == :key(:void_label) or event == :key(:print)
+  expect reply.refusal == refusal or event == :key(:void_label) or event == :key(:print)
+  if event is :tick { expect (reply.tare, reply.net) == (@tare, @net()) }
 
   if reply.orders.void_label is some(id) {
     // An earlier customer's label is voided only if the printer spoiled it.
@@ -70,7 +98,7 @@ fn Shift.send(edit self, event: Event) {
   if reply.orders.print_label is some(label) {
     expect @valid.is_empty() and not @ever_printed.has(label.id)
     expect @has_paper and @in_printer is none
-    expect @is_exact(label) and label.tare == @tare
+    expect @is_exact(label) and label.tare == @tare - @mistaken
     @valid.push(label)
     @ever_printed.push(label.id)
     @in_printer = label.id
@@ -92,8 +120,24 @@ fn Shift.weight(self, grams: Int) -> Int {
 
 fn Shift.settle(edit self) { @read(@gross(), 14) }
 
+// Returns the food's key, or the container key for none.
+fn Shift.key_for(self, food: Food?) -> Key {
+  code = Int(food else return :container)
+  :product(Product { code: u64(code), cents_per_kg: @prices[code] })
+}
+
+fn Shift.press_for(edit self, food: Food?) {
+  @press(@key_for(food))
+  (@chosen, @is_container_key_on) = (food else @chosen, food is none)
+}
+
 fn Shift.choose(edit self, food: Food) {
-  @press(:product(Product { code: u64(Int(food)), cents_per_kg: 1999 }))
+  if @chosen != food or @is_container_key_on { @press_for(food) }
+}
+
+fn Shift.print(edit self) {
+  @press(:print)
+  if @net() + @mistaken > 0 { (@is_label_owed, @is_container_key_on) = (true, false) }
 }
 
 fn Shift.play(edit self, step: Step) {
@@ -101,30 +145,46 @@ fn Shift.play(edit self, step: Step) {
     :add(food, slice) => {
       @choose(food)
       @slices[Int(food)].push(@weight(slice))
+      @is_label_owed = false
     }
     :remove(food) => {
       @choose(food)
-      _ = @slices[Int(food)].pop()
+      @remove(food)
     }
     :add_lid(lid) => {
-      @press(:container)
+      if not @is_container_key_on { @press_for(none) }
       @tare += @weight(lid)
+    }
+    :change_price(food, price) => {
+      (@prices[Int(food)], @is_label_owed) = (price, false)
+      @press_for(food)
+    }
+    :cancel => {
+      @press(:cancel)
+      expect @valid.is_empty()
+      (@tare, @slices) = (@gross(), [[], [], []])
+      @forget_keys()
     }
     :bump(force) => @read(@gross() + force, 2)
     :lean(force) => @read(@gross() + 100 + force, 10)
-    :print => @press(:print)
+    :print => @print()
     :print_while_bumping => {
       @read(@gross() + 500, 1)
-      @press(:print)
+      @print()
     }
-    :tear_label => @press(:void_label)
+    :tear_label => {
+      @press(:void_label)
+      expect @valid.is_empty()
+      @is_label_owed = false
+    }
     :lift_and_put_back => {
-      @choose(:ham)
+      @choose(@chosen else :ham)
       @read(if @gross() > @tare { i32(@scrap) } else { 0 }, 7)
       @read(if @is_wobbling { @gross() - 1 } else { @gross() }, 14)
       @press(:same_package)
     }
     :next_customer(tub, is_quick) => @begin_sale(@weight(tub), is_quick)
+    :next_is_full(tub, food, grams) => @sell_full(@weight(tub else 0), food, @weight(grams))
     :hand_over_leaving(scrap, tub) => @hand_over(@weight(scrap), @weight(tub))
     :finish_printing => if @in_printer.take() is some(id) { @send(:printed(id)) }
     :run_out => {
@@ -139,12 +199,71 @@ fn Shift.play(edit self, step: Step) {
       @has_paper = true
       @send(:paper_loaded)
     }
+    :press_wrong_key(food) => @press_for(food)
+    :press_too_soon(food) => {
+      @read(@gross() + 500, 1)
+      @send(:key(@key_for(food)), :not_settled)
+    }
+    :add_lid_without_key(food, lid, is_printed) => @mistake_lid_for(food, @weight(lid), is_printed)
+    :remove_without_key(food) => @remove_without_key(food)
   }
 
   @settle()
-  expect @valid.all(
-    label => label.lines.all(line => line.item.grams <= @grams_of(line.item.product))
-  )
+  @send(:tick)
+  expect @valid.all(label => label.lines.all(line => {
+    product = line.item.product
+    line.item.grams <= @grams_of(product) and product.cents_per_kg == @price_of(product)
+  }))
+
+  if @is_label_owed and @has_paper and @in_printer is none {
+    expect @valid is [label] and @is_exact(label)
+  }
+}
+
+fn Shift.remove(edit self, food: Food) {
+  _ = @slices[Int(food)].pop()
+  @is_label_owed = false
+
+  // Taking the last of some bare food is just like handing it over.
+  if @gross() == 0 { @begin_sale(15, false) }
+}
+
+// The lid counts as food, and may even be printed as food, until `container_weighs` corrects it.
+fn Shift.mistake_lid_for(edit self, food: Food, lid: Int, is_printed: Bool) {
+  @choose(food)
+  (@tare, @mistaken) = (@tare + lid, lid)
+  @settle()
+  if is_printed {
+    @print()
+    @is_label_owed = false
+  }
+
+  @mistaken = 0
+  @press(:container_weighs(@tare))
+}
+
+// The key comes after the slice has gone. That's only put right if the chosen food can't account
+// for the loss, so that's the only case that's played.
+fn Shift.remove_without_key(edit self, food: Food) {
+  slice = @slices[Int(food)].last() else return
+  chosen = @chosen else return
+  @choose(chosen)
+  if slice == @gross() { return @remove(food) }
+
+  if slice > @slices[Int(chosen)].sum() {
+    @read(i32(@gross() - slice), 14)
+    expect @valid.is_empty()
+    @remove(food)
+    @press_for(food)
+  }
+}
+
+fn Shift.sell_full(edit self, tub: Int, food: Food, grams: Int) {
+  @begin_sale(tub + grams, false)
+  @settle()
+  @choose(food)
+  (@tare, @slices[Int(food)]) = (tub, [grams])
+  @press(:container_weighs(tub))
 }
 
 fn Shift.begin_sale(edit self, tub: Int, is_quick: Bool) {
@@ -157,7 +276,7 @@ fn Shift.begin_sale(edit self, tub: Int, is_quick: Bool) {
 // The next tub goes on top of the scrap, unless that's one which weight can't tell from the
 // package.
 fn Shift.hand_over(edit self, scrap: Int, tub: Int) {
-  food = @gross() - @tare
+  food = @net()
   if food == 0 or scrap >= @tare { return @begin_sale(tub, false) }
 
   // Under the container key, this would read as a lid coming off.
@@ -171,6 +290,11 @@ fn Shift.hand_over(edit self, scrap: Int, tub: Int) {
 fn Shift.change_customer(edit self, tare: Int) {
   @earlier.extend(@valid.map(label => label.id))
   (@tare, @scrap, @slices, @valid) = (tare, 0, [[], [], []], [])
+  @forget_keys()
+}
+
+fn Shift.forget_keys(edit self) {
+  (@chosen, @is_container_key_on, @is_label_owed) = (none, false, false)
 }
 
 test "every label is for what's in the tub, and every sale can be finished" (steps: List<Step>) {
