@@ -131,6 +131,8 @@ For any sequence of events:
   ready and the package on the scale has settled with just what was approved, it has a valid label for it.
 - The print key leaves the package with a valid label for what it holds, if it has food, its weight
   is settled and accounted for, and the printer is ready.
+- The `take_package` prompt comes only when a valid label for what the settled package holds is out of the
+  printer. An empty scale with no product chosen asks for the lifted package just if that has no label.
 - The number of slices that's worked out from a slice's weight is the one that comes nearest to the target.
 - No sum overflows and no index is out of range.
 
@@ -138,7 +140,7 @@ For any sequence of events:
 That a load settles however it wobbles; that a quick swap does start
 a new package; that a package comes back at its old weight;
 learning a slice's
-weight; and the prompts and the other refusals.
+weight; and the other prompts and refusals.
 
 The tests in tests/ include random shifts that are compared with what's really in each tub.
 test/hosts.sh runs the C caller, and sends two million careless events from C under the sanitizers.

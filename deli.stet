@@ -289,6 +289,18 @@ export fn Counter.handle(edit self, now_ms: u64, event: Event) -> Reply {
     if old @sale.is_weighed(@scale.load(now_ms)) { @is_label_right() }
   }
 
+  // The assistant is told to hand a package over only once a label for just what it holds is out of
+  // the printer, and is asked for one that left without a label.
+  claim if result.prompt is :take_package {
+    @scale.load(now_ms) is :settled(_) and @is_label_right() and @printer is not :printing(_)
+  }
+
+  claim if @scale.load(now_ms) is :empty
+      and @sale.contents.items.is_empty()
+      and @lifted is some(lifted) {
+    (result.prompt is :put_package_back) == (@register.valid_label(lifted.package) is none)
+  }
+
   var refusal: Refusal? = none
   match event {
     :reading(grams) => @read(Reading { at_ms: now_ms, grams })
@@ -606,6 +618,10 @@ fn Counter.is_label_right(self) -> Bool {
 }
 
 fn Counter.prompt(self, load: Load) -> Prompt {
+  claim if result is :take_package {
+    load is :settled(_) and @is_label_right() and @printer is not :printing(_)
+  }
+
   match load {
     :silent => :check_sensor
     :moving => :wait
