@@ -39,6 +39,17 @@ test "a package that comes back lighter loses its label" {
   expect bench.orders() == ["void 1.1"] and bench.shown().net == 80
 }
 
+test "a load that's still moving can't be taken back, or have its container given" {
+  var bench = with_labelled_ham()
+  bench.hold([0])
+  bench.press(:product(brie))
+  bench.shake([92])
+  expect bench.try_key(each(:same_package, :container_weighs(0))) == :not_settled
+  bench.hold([112])
+  bench.press(:same_package)
+  expect bench.orders() == [] and bench.shown().prompt == :take_package
+}
+
 test "another package of the same weight leaves the first one's label alone" {
   var bench = with_labelled_ham()
   bench.hold([0, 112])
