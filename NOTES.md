@@ -7,6 +7,10 @@
 - **Should the container key's exception apply to a package that already has its label?** Today it
   does. If the key is pressed after printing, and the leftover weighs at least as much as the food,
   the handover reads as a lid coming off, and the next sale joins that package, despite rules 7 and 8.
+- **Should a tub with no food be able to leave while something stays on the pan?** Today it can't, since
+  that weighs just like a hand letting go of the tub. So if a product is chosen, and the tub is lifted
+  off a leftover to be filled, it comes back as food and is charged for, despite rule 2. The
+  same-package key is refused then, and only `container_weighs` puts it right.
 
 ## Rules that must always hold
 1. A label is issued only for a weight that has settled, and never for a bump or a silent sensor.

@@ -78,6 +78,8 @@ counts as container for the next one. Weight can't settle every case:
 - A leftover about as heavy as the containers, or heavier, reads as food removed, and voids the label.
 - A swap over a leftover needs a pause to settle, or the next tub is taken for the same package.
 - With a leftover on the pan, the tub goes on before the product key, or it's charged for as food.
+- So is a tub that's lifted off a leftover after the product key, while it's still empty, and put back.
+  `same_package` is refused then, so press `container_weighs`.
 - The weight that's given to `container_weighs` has to include the leftover.
 - While the `container` key is in force, a leftover that weighs at least as much as the food reads as
   a lid coming off, so the package hasn't left. The print key or a product key ends that key.

@@ -217,3 +217,15 @@ test "the next customer's weights aren't pulled toward the lifted package's" {
   bench.press(:print)
   expect bench.orders() == ["print 2.1: 80 g, tare {tare}, 116c"]
 }
+
+// An open question in NOTES.md. Weight can't tell this from a hand that lets go, and then food.
+test "an empty tub that's lifted off a sheet comes back as food, until its weight is given" {
+  var bench = Bench {}
+  bench.rest([6, 18])
+  bench.press(:product(ham))
+  bench.rest([6, 118])
+  expect bench.weights() == (6, 112) and bench.try_key(:same_package) == :sale_under_way
+  bench.press(:container_weighs(18))
+  bench.press(:print)
+  expect bench.orders() == ["print 1.1: 100 g, tare 18, 189c"]
+}

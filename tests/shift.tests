@@ -179,6 +179,8 @@ fn Shift.play(edit self, step: Step) {
     }
     :lift_and_put_back => {
       @choose(@chosen else :ham)
+
+      // A tub with no food can't be seen to leave a scrap (NOTES.md), so the scrap goes with it.
       @read(if @gross() > @tare { i32(@scrap) } else { 0 }, 7)
       @read(if @is_wobbling { @gross() - 1 } else { @gross() }, 14)
       @press(:same_package)
