@@ -41,13 +41,6 @@ pub spec fn grams_of(items: [Item], code: u64) -> Int {
   items.sum(item => if item.product.code == code { Int(item.grams) } else { 0 })
 }
 
-proof fn one_item_has_it_all(items: [Item], at: Int) {
-  require has_distinct_codes(items), 0 <= at < items.size
-  claim grams_of(items, items[at].product.code) == items[at].grams
-
-  prove grams_of(items.without(at), items[at].product.code) == 0
-}
-
 pub fn Contents.new() -> Contents { Contents {} }
 
 pub fn Contents.net(self) -> Grams { @gross - @tare }
@@ -116,7 +109,6 @@ pub fn Contents.weigh(edit self, gross: Grams) {
 
   change = gross - @gross
   if @chosen is some(at) and not @is_container_change(change) {
-    proof one_item_has_it_all(@items, at)
     grams = Grams.of(@items[at].grams + change) else return
     @items[at].grams = grams
   } else {
