@@ -89,7 +89,7 @@ export fn Counter.handle(edit self, now_ms: u64, event: Event) -> Reply {
       and adds_up(label)
   }
 
-  claim result.tare == @sale.contents.tare and result.net == @sale.contents.net()
+  claim result.tare == @sale.contents.tare and result.net == @sale.contents.gross - result.tare
   claim @scale.settings == old @scale.settings
   claim if event is :reading(grams) {
     @scale.recent == old @scale.recent + [Reading { at_ms: now_ms, grams }]
@@ -614,6 +614,13 @@ fn Counter.run_out_of_paper(edit self) -> Orders {
 }
 
 fn Counter.is_label_right(self) -> Bool {
+  // The claims about an owed label call this too, so they'd be empty if it said yes too easily.
+  claim if result {
+    @register.valid_label(@sale.package) is some(label)
+      and @register.till.has(label.id)
+      and label.lines.map(line => line.item) == printing.food_in(@sale)
+  }
+
   @register.valid_label(@sale.package) is some(label) and label.lists(@sale.contents.sold_items())
 }
 

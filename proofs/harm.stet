@@ -43,15 +43,16 @@ spec fn sells_at_most(sale: Sale, net: Int, has_pressed_print: Bool) -> Bool {
 // that.
 pub fn never_charges_for_a_leftover(
   edit counter: Counter,
-  now_ms: u64,
-  leftover: i32,
+  leftover: Grams,
+  first: Reading,
   later: [TimedEvent],
 ) -> Bool {
   claim result
 
+  if first.grams < leftover { return true }
   least = Int(leftover) - counter.scale.settings.wobble_grams
-  alone = counter.handle(now_ms, :reading(leftover))
-  if alone.tare < least or counter.sale.contents.is_adding_containers { return true }
+  counted = counter.handle(first.at_ms, :reading(first.grams))
+  if counted.tare < least or counter.sale.contents.is_adding_containers { return true }
 
   for next in later {
     invariant least == leftover - counter.scale.settings.wobble_grams
@@ -75,15 +76,18 @@ pub fn replaces_a_spoiled_label(edit counter: Counter, now_ms: u64, event: Event
 
   spoiled = counter.handle(now_ms, event).orders.print_label else return true
   out = counter.handle(now_ms, :paper_out)
-  prove out.orders.void_label == spoiled.id
+
+  // The package still holds what was approved, and has no label, so one is owed.
   prove printing.holds_approved(counter.sale, counter.scale.load(now_ms))
   prove counter.register.valid_label(counter.sale.package) is none
   spec food = printing.food_in(counter.sale)
   prove spoiled.lines.map(line => line.item) == food
+
   loaded = counter.handle(now_ms, :paper_loaded)
   prove printing.food_in(counter.sale) == food
   prove printing.holds_approved(counter.sale, counter.scale.load(now_ms))
   prove loaded.orders.print_label is not none
+
   out.orders.void_label == spoiled.id
     and loaded.orders.print_label is some(label)
     and label.id != spoiled.id
