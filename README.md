@@ -88,61 +88,88 @@ counts as container for the next one. Weight can't settle every case:
   put the lid back and press `same_package`.
 
 ## What's proved
-For any sequence of events:
+These hold for any sequence of events. They're claimed on `Counter.handle` in deli.stet, and the ones
+that span several calls are in proofs/harm.stet.
 
+**Weighing**
 - A label's net grams plus its tare are within the wobble of every one of the latest readings, which
   ran without a gap for the settling time and up to the moment of the order.
-- A reading that repeats one of the latest ones without a gap never starts the settling time again, and
-  once that time is up, the load has settled, or is empty or out of range.
-- The first load on an empty scale counts as container, and a label's tare is all that the library
-  counts as container. Its lines are just the products that the library counts, gram for gram.
-- Every later change of weight goes to the product that was last keyed, and to no other. It goes to the
-  containers instead if no product has been keyed, if the container key is in force, or if it's a loss
-  from a package with no food. Only a product key, `container_weighs`, the print key or a new start ends
-  the container key. A settled weight is always followed, unless more went than its owner had.
-- So a lid or a second tub that follows the container key is never charged for on the next label, and a
-  leftover that has been counted as container is subtracted from every label while it stays on the pan.
-- `container_weighs` sets the tare of a package whose weight is accounted for, and changes no product but
-  the chosen one. On a settled load, that key and the product and container keys are never refused,
-  unless no product is chosen or the weight is impossible.
+- A reading that repeats one of the latest ones without a gap never starts the settling time again.
+  Once that time is up, the load has settled, or is empty or out of range.
+
+**Containers**
+- The first load on an empty scale counts as container.
+- Every later change of weight goes to the product that was last keyed, and to no other. It goes to
+  the containers instead if no product has been keyed, if the container key is in force, or if it's a
+  loss from a package with no food. A settled weight is followed unless more went than they weighed.
+- The container key stays in force for its package until a product key, `container_weighs` or
+  `cancel`, or until the print key approves a weight.
+- `container_weighs` sets the tare of a package whose weight is accounted for, and changes no product
+  but the chosen one.
+- On a settled load, the product and container keys are never refused. Nor is `container_weighs`, if a
+  product is chosen and the weight is possible.
+- A label has just the tare and the products that were counted in that way, gram for gram.
+- A lid or a second tub that follows the container key adds nothing to the label that the next print
+  key brings. A leftover that was counted as container is in the tare of every label while it stays on
+  the pan, to within the wobble. Both hold until a key says otherwise: `container_weighs`,
+  `same_package`, and a product key for the lid or the container key for the leftover.
+
+**Prices**
 - A label's item weights add up exactly to its net grams. Each is priced to the nearest cent, and the
   prices add up to the total.
 - A label's price per kilogram is the one that was last keyed for that product in that package, both
   when it's ordered and for as long as it's valid with the package on the scale.
+
+**Valid labels**
 - A till that follows the orders never has two valid labels for one package number.
-- No label id is printed twice, or has a package number below `first_package`. A void is always for
-  a label that's valid at the till, so none is voided twice.
+- No label id is printed twice, or has a package number below `first_package`. A void is always for a
+  label that's valid at the till, so none is voided twice.
 - The label of the package on the scale never stays valid while it charges for more of a product than
-  the library counts in that package, or while a settled weight is unaccounted for. Nor does it while
-  its net grams plus the containers are more than the wobble above any reading of a settled load.
+  was counted, or while a settled weight is unaccounted for. Nor does it while its net grams plus the
+  containers are more than the wobble above any reading of a settled load.
 - A label is voided only for one of those reasons or a new price, by the void or cancel key, by a
   replacement that lists something else, or because the printer ran out on it.
+
+**Handing over**
 - When a package holds food, and the pan settles empty or more than the wobble below its containers,
   nothing is voided, and a new package starts with no product and with what remains as its container.
   The exception is a loss under the container key that the containers can account for.
-- A package is taken to have left in no other case, unless the pan settles empty, or a reading dips to
-  empty and the pan then settles at another weight. So removing a slice can't pass for a handover.
+- Otherwise a package is only ever taken to have left if the pan settles empty, or if a reading dips to
+  empty and the pan then settles at another weight.
 - Unless the printer runs out, only the package that the library counts as on the scale can have its
   label voided. The same-package key never takes back a package that holds food for a load that's
   more than the wobble below its containers.
-- The label that was in the printer when it ran out isn't valid afterward, and no other is voided. The
-  printer is given one label at a time, and none while it's out of paper.
-- A printer that runs out loses no sale. The print key approves what the package holds at the next settled
-  weight, whatever the printer is doing, and only that is ever printed. The approval outlasts running
-  out, and stays with a lifted package for as long as that can come back. Whenever the printer is
-  ready and the package on the scale has settled with just what was approved, it has a valid label for it.
-- The print key leaves the package with a valid label for what it holds, if it has food, its weight
-  is settled and accounted for, and the printer is ready.
-- The `take_package` prompt comes only when a valid label for what the settled package holds is out of the
-  printer. An empty scale with no product chosen asks for the lifted package just if that has no label.
+
+**The printer**
+- It's given one label at a time, and none while it's out of paper. The label that was in it when it
+  ran out isn't valid afterward, and no other is voided.
+- Running out loses no sale. The print key approves the food that the package holds at the next settled
+  weight, if that's accounted for, whatever the printer is doing. Nothing else is ever printed. The
+  approval outlasts running out, and stays with a lifted package for as long as that can come back.
+- Whenever the printer is ready, and the package on the scale has settled with just what was approved,
+  it has a valid label for that. So the print key, or new paper, brings the label at once.
+
+**The rest**
+- The `take_package` prompt comes only when a valid label for what the settled package holds is out of
+  the printer. An empty scale with no product chosen asks for the lifted package if it has no label.
 - The number of slices that's worked out from a slice's weight is the one that comes nearest to the target.
-- No sum overflows and no index is out of range.
+- No sum overflows and no index is out of range. The counts of packages and revisions are checked at
+  run time instead, and abort at 2^56.
+
+### Where the proofs stop
+They speak of readings and keys, and not of what's really on the pan. A lid that goes on without its
+key is food to them, and a package that comes back without its key is another package. "Something left
+on the pan" has the other such cases. Only the last lifted package is kept, so one that's waiting for
+paper has to come back before another leaves with a product chosen. Your program has to carry out the
+orders, and to choose `first_package`.
 
 ## What's only tested
-That a load settles however it wobbles; that a quick swap does start
-a new package; that a package comes back at its old weight;
-learning a slice's
-weight; and the other prompts and refusals.
+- That a load settles while it wobbles, and which weight within the wobble it's given.
+- That a quick swap does start a new package, and so does lifting off a tub that has no food.
+- That the same-package key is accepted, and the package comes back at its old weight.
+- Targets, learning a slice's weight, and the other prompts and refusals.
+- The C interface.
 
-The tests in tests/ include random shifts that are compared with what's really in each tub.
-test/hosts.sh runs the C caller, and sends two million careless events from C under the sanitizers.
+tests/shift.tests plays random shifts, with changes of price and an assistant's mistakes, and compares
+them with what's really in each tub. tests/careless.tests presses any key at any time. test/hosts.sh
+runs the C caller, and sends two million careless events from C under the sanitizers.
