@@ -121,3 +121,35 @@ test "a package keeps its own price when another was keyed while it was away" {
   bench.press(:print)
   expect bench.orders() == ["void 1.1", "print 1.2: 80 g, tare 12, 160c"]
 }
+
+test "a product that's keyed and added while the package is off the scale is sold as itself" {
+  is_keyed_on_return = each(false, true)
+  var bench = with_ham()
+  bench.hold([0])
+  if is_keyed_on_return { bench.hold([192]) }
+  bench.press(:product(brie))
+  bench.hold([192])
+  bench.press(:same_package)
+  bench.press(:print)
+  expect bench.orders() == ["print 1.1: 100+80 g, tare 12, 440c"]
+}
+
+test "a lid that's keyed and added while the package is off the scale isn't charged for" {
+  var bench = with_ham()
+  bench.hold([0])
+  bench.press(:container)
+  bench.hold([117])
+  bench.press(:same_package)
+  bench.press(:print)
+  expect bench.orders() == ["print 1.1: 100 g, tare 17, 200c"]
+}
+
+test "a target that's keyed while the package is off the scale is followed" {
+  var bench = with_ham()
+  bench.hold([0])
+  bench.press(:product(ham))
+  bench.press(:target(150))
+  bench.hold([132])
+  bench.press(:same_package)
+  expect bench.shown().prompt == :add_grams(30)
+}
