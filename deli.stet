@@ -115,6 +115,7 @@ export fn Counter.handle(edit self, now_ms: u64, event: Event) -> Reply {
 
   // The package that this event went on with, as it was beforehand.
   spec prior = if pressed is some(:same_package) { old @lifted else old @sale } else { old @sale }
+  spec keys = sharing.keys_after(prior.contents, old @sale.contents, pressed)
 
   // A package that's taken to have left keeps its label, so a mere removal must never pass for
   // that.
@@ -134,7 +135,7 @@ export fn Counter.handle(edit self, now_ms: u64, event: Event) -> Reply {
   } else {
     is_approved =
       event is not :paper_out and printing.approves(prior, pressed, @scale.load(now_ms), @sale)
-    sharing.follows_keys(prior.contents, pressed, is_approved, @sale.contents)
+    sharing.follows_keys(keys, is_approved, @sale.contents)
   }
 
   // Every change of weight goes to the containers or to one product, as those keys say.
@@ -142,7 +143,7 @@ export fn Counter.handle(edit self, now_ms: u64, event: Event) -> Reply {
     sharing.changes_only_chosen(prior.contents, @sale.contents)
       and (result.tare == tare or not prior.is_weighed(@scale.load(now_ms)))
   } else {
-    @is_new(old self, pressed) or sharing.is_shared_out(prior.contents, pressed, @sale.contents)
+    @is_new(old self, pressed) or sharing.is_shared_out(prior.contents, keys, @sale.contents)
   }
 
   // A package's weight changes only to a settled one, and does whenever the keys account for it.
@@ -152,7 +153,7 @@ export fn Counter.handle(edit self, now_ms: u64, event: Event) -> Reply {
       and @scale.load(now_ms) is :settled(gross) {
     @sale.contents.gross == gross
       or pressed is some(:container_weighs(_))
-      or not (@is_new(old self, pressed) or sharing.can_account_for(prior.contents, pressed, gross))
+      or not (@is_new(old self, pressed) or sharing.can_account_for(prior.contents, keys, gross))
   }
 
   // The keys that say where weight goes are accepted on a settled load, if they're possible.
@@ -383,7 +384,7 @@ spec fn Counter.is_only_weighed(self, was: Counter) -> Bool {
       identical(@sale, Sale { ..was.sale, contents: @sale.contents })
         and @sale.contents.chosen_item()?.product == was.sale.contents.chosen_item()?.product
         and @sale.contents.is_adding_containers == was.sale.contents.is_adding_containers
-        and sharing.is_shared_out(was.sale.contents, none, @sale.contents)
+        and sharing.is_shared_out(was.sale.contents, sharing.keys_in(was.sale.contents), @sale.contents)
     }
 }
 
@@ -404,7 +405,7 @@ fn Counter.read(edit self, reading: Reading) {
   claim @is_only_weighed(old self)
   claim if (old self).are_labels_approved() { @are_labels_approved() }
   claim if @scale.load(reading.at_ms) is :settled(gross) and @sale.contents.gross != gross {
-    not @has_left(old self) and not sharing.can_account_for(old @sale.contents, none, gross)
+    not @has_left(old self) and not sharing.can_account_for(old @sale.contents, sharing.keys_in(old @sale.contents), gross)
   }
 
   // What lands on an empty scale may be the lifted package, which should weigh what it did before.
@@ -468,6 +469,7 @@ fn Counter.lift_package(edit self) {
 
 fn Counter.press(edit self, key: Key, now_ms: u64) -> Refusal? {
   spec prior = if key is :same_package { old @lifted else old @sale } else { old @sale }
+  spec keys = sharing.keys_after(prior.contents, old @sale.contents, key)
 
   claim if result is none {
     @keeps_lifted(old self, key)
@@ -475,7 +477,7 @@ fn Counter.press(edit self, key: Key, now_ms: u64) -> Refusal? {
       and if key is :cancel {
         is_blank(@sale)
       } else {
-        sharing.follows_keys(prior.contents, key, false, @sale.contents)
+        sharing.follows_keys(keys, false, @sale.contents)
           and @sale.approved == (if key is :void_label { none } else { prior.approved })
           and @sale.is_print_asked
             == (key is :print or (prior.is_print_asked and key is not :void_label))
@@ -488,9 +490,9 @@ fn Counter.press(edit self, key: Key, now_ms: u64) -> Refusal? {
     sharing.changes_only_chosen(prior.contents, @sale.contents)
       and (@sale.contents.tare == tare or not prior.is_weighed(@scale.load(now_ms)))
   } else if key is not :cancel {
-    sharing.is_shared_out(prior.contents, key, @sale.contents)
+    sharing.is_shared_out(prior.contents, keys, @sale.contents)
       and if @scale.load(now_ms) is :settled(gross) and @sale.contents.gross != gross {
-        not sharing.can_account_for(prior.contents, key, gross)
+        not sharing.can_account_for(prior.contents, keys, gross)
       }
   }
 

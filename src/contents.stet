@@ -97,8 +97,8 @@ pub fn Contents.weigh(edit self, gross: Grams) {
   claim if gross >= old @gross { @gross == gross }
   claim @chosen == old @chosen
   claim @chosen_item()?.product == (old self).chosen_item()?.product
-  claim sharing.is_shared_out(old self, none, self)
-  claim (@gross == gross) == sharing.can_account_for(old self, none, gross)
+  claim sharing.is_shared_out(old self, sharing.keys_in(old self), self)
+  claim (@gross == gross) == sharing.can_account_for(old self, sharing.keys_in(old self), gross)
 
   // The first load is never charged for, and nor is one that's added as a container.
   claim if old @gross == 0 { @tare == gross }

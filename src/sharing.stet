@@ -5,22 +5,35 @@
 import ./contents { Contents, grams_of }
 import ./events { Key }
 
-spec fn chosen_after(before: Contents, key: Key?) -> u64? {
-  if key is some(:product(product)) { product.code } else { before.chosen_item()?.product.code }
+// The code of the product that was keyed last, and whether the container key has come since.
+pub spec data KeysInForce { product: u64?, is_container_on: Bool }
+
+pub spec fn keys_in(contents: Contents) -> KeysInForce {
+  KeysInForce {
+    product: contents.chosen_item()?.product.code,
+    is_container_on: contents.is_adding_containers,
+  }
 }
 
-spec fn is_container_key_on_after(before: Contents, key: Key?) -> Bool {
+// `before` is the package that the key goes on with, and `on_scale` is the one that was on the
+// scale. They differ for the same-package key, where the keys in `on_scale` are the later ones.
+pub spec fn keys_after(before: Contents, on_scale: Contents, key: Key?) -> KeysInForce {
+  keys = keys_in(before)
   match key {
-    some(:container) => true
-    some(:product(_)) | some(:container_weighs(_)) => false
-    else => before.is_adding_containers
+    some(:product(product)) => KeysInForce { product: product.code, is_container_on: false }
+    some(:container) => KeysInForce { ..keys, is_container_on: true }
+    some(:container_weighs(_)) => KeysInForce { ..keys, is_container_on: false }
+    some(:same_package) if on_scale.chosen_item() is not none => keys_in(on_scale)
+    some(:same_package) if on_scale.is_adding_containers =>
+      KeysInForce { ..keys, is_container_on: true }
+    else => keys
   }
 }
 
 // The print key ends the container key too, at the moment that it approves a weight.
-pub spec fn follows_keys(before: Contents, key: Key?, is_approved: Bool, after: Contents) -> Bool {
-  after.chosen_item()?.product.code == chosen_after(before, key)
-    and after.is_adding_containers == (is_container_key_on_after(before, key) and not is_approved)
+pub spec fn follows_keys(keys: KeysInForce, is_approved: Bool, after: Contents) -> Bool {
+  after.chosen_item()?.product.code == keys.product
+    and after.is_adding_containers == (keys.is_container_on and not is_approved)
 }
 
 // Whether this is a key that says where weight goes, and says something that could be true.
@@ -34,17 +47,17 @@ pub spec fn is_possible(before: Contents, key: Key) -> Bool {
 }
 
 // The product that a change to this weight belongs to, or none if it belongs to the containers.
-spec fn owner(before: Contents, key: Key?, gross: Int) -> u64? {
+spec fn owner(before: Contents, keys: KeysInForce, gross: Int) -> u64? {
   is_first_load = before.gross == 0
   is_loss_without_food = gross < before.gross and before.gross == before.tare
-  if is_container_key_on_after(before, key) or is_first_load or is_loss_without_food { return none }
-  chosen_after(before, key)
+  if keys.is_container_on or is_first_load or is_loss_without_food { return none }
+  keys.product
 }
 
 // The whole change went to its owner, and nothing else changed its weight.
-pub spec fn is_shared_out(before: Contents, key: Key?, after: Contents) -> Bool {
+pub spec fn is_shared_out(before: Contents, keys: KeysInForce, after: Contents) -> Bool {
   change = after.gross - before.gross
-  changed = owner(before, key, after.gross)
+  changed = owner(before, keys, after.gross)
   after.tare == before.tare + (if changed is none { change } else { 0 }) and every code: u64 {
     grams_of(after.items, code)
       == grams_of(before.items, code) + (if changed == code { change } else { 0 })
@@ -52,8 +65,8 @@ pub spec fn is_shared_out(before: Contents, key: Key?, after: Contents) -> Bool 
 }
 
 // Whether the owner of a change to this weight has enough to lose.
-pub spec fn can_account_for(before: Contents, key: Key?, gross: Int) -> Bool {
-  held = if owner(before, key, gross) is some(code) {
+pub spec fn can_account_for(before: Contents, keys: KeysInForce, gross: Int) -> Bool {
+  held = if owner(before, keys, gross) is some(code) {
     grams_of(before.items, code)
   } else {
     before.tare
@@ -64,7 +77,7 @@ pub spec fn can_account_for(before: Contents, key: Key?, gross: Int) -> Bool {
 
 pub spec fn changes_only_chosen(before: Contents, after: Contents) -> Bool {
   every code: u64 {
-    chosen_after(before, none) == code
+    keys_in(before).product == code
       or grams_of(after.items, code) == grams_of(before.items, code)
   }
 }

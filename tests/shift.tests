@@ -23,6 +23,8 @@ type Step =
   | print_while_bumping
   | tear_label
   | lift_and_put_back
+  | add_while_lifted(Food?, Slice, Bool)
+  | remove_while_lifted(Food, Bool)
   | next_customer(Tub, Bool)
   | next_is_full(Tub?, Food, Slice)
   | hand_over_leaving(Scrap, Tub)
@@ -178,13 +180,13 @@ fn Shift.play(edit self, step: Step) {
       @is_label_owed = false
     }
     :lift_and_put_back => {
-      @choose(@chosen else :ham)
-
-      // A tub with no food can't be seen to leave a scrap (NOTES.md), so the scrap goes with it.
-      @read(if @gross() > @tare { i32(@scrap) } else { 0 }, 7)
+      @lift()
       @read(if @is_wobbling { @gross() - 1 } else { @gross() }, 14)
       @press(:same_package)
     }
+    :add_while_lifted(food, grams, is_keyed_early) =>
+      @add_while_lifted(food, @weight(grams), is_keyed_early)
+    :remove_while_lifted(food, is_keyed_early) => @remove_while_lifted(food, is_keyed_early)
     :next_customer(tub, is_quick) => @begin_sale(@weight(tub), is_quick)
     :next_is_full(tub, food, grams) => @sell_full(@weight(tub else 0), food, @weight(grams))
     :hand_over_leaving(scrap, tub) => @hand_over(@weight(scrap), @weight(tub))
@@ -228,6 +230,44 @@ fn Shift.remove(edit self, food: Food) {
 
   // Taking the last of some bare food is just like handing it over.
   if @gross() == 0 { @begin_sale(15, false) }
+}
+
+fn Shift.lift(edit self) {
+  @choose(@chosen else :ham)
+
+  // A tub with no food can't be seen to leave a scrap (NOTES.md), so the scrap goes with it.
+  @read(if @gross() > @tare { i32(@scrap) } else { 0 }, 7)
+}
+
+// Adds a slice of the food, or a lid for none.
+fn Shift.add_while_lifted(edit self, food: Food?, grams: Int, is_keyed_early: Bool) {
+  @lift()
+  if food is some(added) {
+    @slices[Int(added)].push(grams)
+    @is_label_owed = false
+  } else {
+    @tare += grams
+  }
+
+  @put_back_with_key(food, is_keyed_early)
+}
+
+fn Shift.remove_while_lifted(edit self, food: Food, is_keyed_early: Bool) {
+  // With the last of some bare food gone, there would be nothing to put back.
+  if @slices[Int(food)].last() == Int(@gross()) { return @play(:remove(food)) }
+
+  @lift()
+  _ = @slices[Int(food)].pop()
+  @is_label_owed = false
+  @put_back_with_key(food, is_keyed_early)
+}
+
+// With a scrap on the pan, the tub has to go on before the product key (README.md).
+fn Shift.put_back_with_key(edit self, food: Food?, is_keyed_early: Bool) {
+  if not is_keyed_early or (@scrap > 0 and food is not none) { @settle() }
+  @press_for(food)
+  @settle()
+  @press(:same_package)
 }
 
 // The lid counts as food, and may even be printed as food, until `container_weighs` corrects it.
