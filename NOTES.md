@@ -58,6 +58,8 @@
   What remains on the pan is the first load of the next package, so it counts as container.
 - A package comes back by the same-package key at its old weight, if the load has settled within the
   wobble of that, whatever was on the pan in between.
+- The product, container and target keys that were pressed while a package was away count for it
+  when it comes back, as if they came before its change of weight. `cancel` clears them.
 - The same-package key is refused, as having no package, if the lifted package holds food and the
   load is more than the wobble below its containers' weight, even if another sale is under way.
   Nothing is voided, and the package can still come back.

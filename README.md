@@ -62,6 +62,7 @@ The generated deli.h describes every event, key, prompt and setting. Your progra
 | Add a lid or a second tub | presses `container` first |
 | Sell a tub that's already full, or bare food | places it, and presses a `product` and `container_weighs` |
 | Go on with a package that was lifted off | puts it back, and presses `same_package` |
+| Add another product or a lid while it's off | presses that `product` or `container` before `same_package` |
 | Remove a slice after printing | removes it, which voids the label, and presses `print` |
 | Replace a torn label | presses `void_label` and `print` |
 | Carry on when the paper runs out | loads paper, and the label follows by itself |
@@ -102,6 +103,7 @@ that span several calls are in proofs/harm.stet.
 - Every later change of weight goes to the product that was last keyed, and to no other. It goes to
   the containers instead if no product has been keyed, if the container key is in force, or if it's a
   loss from a package with no food. A settled weight is followed unless more went than they weighed.
+  For a package that's taken back, the keys that were pressed while it was away count too.
 - The container key stays in force for its package until a product key, `container_weighs` or
   `cancel`, or until the print key approves a weight.
 - `container_weighs` sets the tare of a package whose weight is accounted for, and changes no product

@@ -226,13 +226,7 @@ export fn Counter.handle(edit self, now_ms: u64, event: Event) -> Reply {
 
   // A new label, and any that stays valid for the package on the scale, has the price that was
   // last keyed for each product in that package.
-  claim @keyed
-    == if event is :key(:product(product)) and result.refusal is none {
-      (old @keyed).with_entry((@sale.package, product.code), product)
-    } else {
-      old @keyed
-    }
-
+  claim @keyed == (old self).keyed_after(pressed, prior)
   claim if result.orders.print_label is some(label) {
     @register.valid_label(@sale.package) == label
   }
@@ -336,6 +330,20 @@ spec fn accepted_key(event: Event, reply: Reply) -> Key? {
   if event is :key(key) and reply.refusal is none { key } else { none }
 }
 
+// A product key that was pressed while a package was away counts for it once it's taken back, but
+// changes none of its prices.
+spec fn Counter.keyed_after(self, pressed: Key?, prior: Sale) -> Keyed {
+  product = match pressed {
+    some(:product(chosen)) => chosen
+    some(:same_package) if @sale.contents.chosen_item() is some(latest) =>
+      prior.contents.items.first_where(item => item.product.code == latest.product.code)?.product
+        else latest.product
+    else => return @keyed
+  }
+
+  @keyed.with_entry((prior.package, product.code), product)
+}
+
 // Whether the package that was on the scale has left, and another number has been started.
 spec fn Counter.has_left(self, was: Counter) -> Bool { @sale.package > was.newest_package }
 
@@ -377,6 +385,7 @@ spec fn Counter.keeps_lifted(self, was: Counter, pressed: Key?) -> Bool {
 
 // Whether the package on the scale is a blank new one, or differs in nothing but its weight.
 spec fn Counter.is_only_weighed(self, was: Counter) -> Bool {
+  keys = sharing.keys_in(was.sale.contents)
   @keeps_lifted(was, none)
     and if @has_left(was) {
       is_blank(@sale)
@@ -384,7 +393,7 @@ spec fn Counter.is_only_weighed(self, was: Counter) -> Bool {
       identical(@sale, Sale { ..was.sale, contents: @sale.contents })
         and @sale.contents.chosen_item()?.product == was.sale.contents.chosen_item()?.product
         and @sale.contents.is_adding_containers == was.sale.contents.is_adding_containers
-        and sharing.is_shared_out(was.sale.contents, sharing.keys_in(was.sale.contents), @sale.contents)
+        and sharing.is_shared_out(was.sale.contents, keys, @sale.contents)
     }
 }
 
@@ -401,11 +410,13 @@ spec fn is_handed_over(sale: Sale, load: Load, settings: Settings) -> Bool {
 }
 
 fn Counter.read(edit self, reading: Reading) {
+  spec keys = sharing.keys_in(old @sale.contents)
+
   claim @leaves_only_if_lifted(old self, reading.grams, @scale.load(reading.at_ms))
   claim @is_only_weighed(old self)
   claim if (old self).are_labels_approved() { @are_labels_approved() }
   claim if @scale.load(reading.at_ms) is :settled(gross) and @sale.contents.gross != gross {
-    not @has_left(old self) and not sharing.can_account_for(old @sale.contents, sharing.keys_in(old @sale.contents), gross)
+    not @has_left(old self) and not sharing.can_account_for(old @sale.contents, keys, gross)
   }
 
   // What lands on an empty scale may be the lifted package, which should weigh what it did before.
@@ -484,6 +495,7 @@ fn Counter.press(edit self, key: Key, now_ms: u64) -> Refusal? {
       }
   }
 
+  claim if result is none { @keyed == (old self).keyed_after(key, prior) }
   claim if result is not none {
     identical(self, old self)
   } else if key is :container_weighs(tare) {
@@ -499,17 +511,16 @@ fn Counter.press(edit self, key: Key, now_ms: u64) -> Refusal? {
   if @refusal(key, @scale.load(now_ms)) is some(refusal) { return refusal }
 
   match key {
-    :product(product) => {
-      @sale.contents.choose(product)
-      @keyed = proof_only(@keyed.with_entry((@sale.package, product.code), product))
-    }
+    :product(product) => @choose(product)
     :target(grams) => if not @sale.set_target(grams) { return :impossible_weight }
     :container => @sale.contents.set_adding_containers(true)
     :container_weighs(tare) => if not @sale.contents.set_tare(tare) { return :impossible_weight }
     :print => @sale.is_print_asked = true
     :void_label => (@sale.approved, @sale.is_print_asked) = (none, false)
     :same_package => {
-      @sale = @lifted.take() else return :no_package
+      lifted = @lifted.take() else return :no_package
+      meanwhile = replace(edit @sale, lifted)
+      @repeat_keys(meanwhile)
 
       // A load on top of a leftover wasn't expected to be this package. It could have been the next
       // customer's, whose weight mustn't be pulled toward this one's.
@@ -521,6 +532,22 @@ fn Counter.press(edit self, key: Key, now_ms: u64) -> Refusal? {
   // The key may explain a weight that couldn't be accounted for.
   if @scale.load(now_ms) is :settled(gross) { @sale.contents.weigh(gross) }
   none
+}
+
+fn Counter.choose(edit self, product: Product) {
+  @sale.contents.choose(product)
+  @keyed = proof_only(@keyed.with_entry((@sale.package, product.code), product))
+}
+
+// Gives a package that has come back the keys that were pressed while it was away, since they say
+// what was added or removed there. A product that it already has keeps its price.
+fn Counter.repeat_keys(edit self, meanwhile: Sale) {
+  if meanwhile.contents.chosen_item() is some(item) {
+    @choose(@sale.contents.product_with(item.product.code) else item.product)
+  }
+
+  if meanwhile.contents.is_adding_containers { @sale.contents.set_adding_containers(true) }
+  for code, grams in meanwhile.targets { @sale.targets[code] = grams }
 }
 
 fn Counter.cancel(edit self) {

@@ -56,6 +56,10 @@ pub fn Contents.sold_items(self) -> List<Item> {
 
 pub fn Contents.chosen_item(self) -> Item? { @items[try @chosen] }
 
+pub fn Contents.product_with(self, code: u64) -> Product? {
+  @items.first_where(item => item.product.code == code)?.product
+}
+
 pub fn Contents.gross_without_chosen(self) -> Grams? { @gross - (try @chosen_item()).grams }
 
 // Whether the package holds food, and even its emptied containers would outweigh this load.

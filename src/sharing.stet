@@ -24,8 +24,10 @@ pub spec fn keys_after(before: Contents, on_scale: Contents, key: Key?) -> KeysI
     some(:container) => KeysInForce { ..keys, is_container_on: true }
     some(:container_weighs(_)) => KeysInForce { ..keys, is_container_on: false }
     some(:same_package) if on_scale.chosen_item() is not none => keys_in(on_scale)
-    some(:same_package) if on_scale.is_adding_containers =>
-      KeysInForce { ..keys, is_container_on: true }
+    some(:same_package) if on_scale.is_adding_containers => KeysInForce {
+      ..keys,
+      is_container_on: true,
+    }
     else => keys
   }
 }
@@ -77,7 +79,6 @@ pub spec fn can_account_for(before: Contents, keys: KeysInForce, gross: Int) -> 
 
 pub spec fn changes_only_chosen(before: Contents, after: Contents) -> Bool {
   every code: u64 {
-    keys_in(before).product == code
-      or grams_of(after.items, code) == grams_of(before.items, code)
+    keys_in(before).product == code or grams_of(after.items, code) == grams_of(before.items, code)
   }
 }

@@ -153,3 +153,14 @@ test "a target that's keyed while the package is off the scale is followed" {
   bench.press(:same_package)
   expect bench.shown().prompt == :add_grams(30)
 }
+
+test "canceling clears a key that was meant for the next customer" {
+  var bench = with_labelled_ham()
+  bench.hold([0])
+  bench.press(:product(brie))
+  bench.hold([132])
+  bench.press(:cancel)
+  bench.press(:same_package)
+  bench.press(:print)
+  expect bench.orders() == ["void 1.1", "print 1.2: 120 g, tare 12, 240c"]
+}
