@@ -1,5 +1,5 @@
 import /src/label { LabelId }
-import ./bench { Bench, ham, with_ham, with_labelled_ham }
+import ./bench { Bench, brie, ham, with_ham, with_labelled_ham }
 
 const first_label = LabelId { package: 1, revision: 1 }
 
@@ -106,4 +106,37 @@ test "a waiting label is printed for a weight that's within the wobble of the ap
   bench.hold([92, 111])
   bench.send(:paper_loaded)
   expect bench.orders() == ["print 1.1: 100 g, tare 12, 200c"]
+}
+
+test "a hand that weighs as much as a removed slice doesn't bring the label that was waiting" {
+  var bench = with_ham()
+  bench.send(:paper_out)
+  bench.press(:print)
+  bench.hold([92])
+  bench.send(:paper_loaded)
+  bench.hold([each(110, 112)])
+  expect bench.orders() == [] and bench.shown().prompt == :press_print
+}
+
+test "a lid that weighs as much as a removed slice doesn't bring the replacement that was waiting" {
+  var bench = with_labelled_ham()
+  bench.send(:paper_out)
+  bench.hold([122])
+  bench.press(:print)
+  bench.hold([112])
+  bench.send(:paper_loaded)
+  expect bench.shown().prompt == :take_package
+  bench.hold([122])
+  expect bench.orders() == []
+}
+
+test "a loss that isn't accounted for withdraws the label that was waiting" {
+  var bench = with_ham()
+  bench.send(:paper_out)
+  bench.press(:print)
+  bench.press(:product(brie))
+  bench.hold([92])
+  bench.send(:paper_loaded)
+  bench.hold([112])
+  expect bench.orders() == []
 }
