@@ -254,10 +254,15 @@ export fn Counter.handle(edit self, now_ms: u64, event: Event) -> Reply {
   }
 
   // The print key approves what the package holds at the next settled weight, whatever the printer
-  // is doing. Nothing else approves anything, and an approval lasts until it's withdrawn, or the
-  // package's label has to be voided.
+  // is doing. Nothing else approves anything, and an approval lasts until it's withdrawn, the
+  // package's label has to be voided, or some of the food may have gone.
   claim if event is not :paper_out and not @is_new(old self, pressed) {
-    printing.follows_print_key(prior, pressed, @scale.load(now_ms), result.orders, @sale)
+    printing.follows_print_key(prior, pressed, @scale.load(now_ms), result.orders, @sale, @register)
+  }
+
+  // No label waits for food that has gone, since a hand or a lid could make up its weight.
+  claim if event is not :paper_out and @sale.approved is some(items) {
+    not printing.may_lack(@sale, items, @scale.load(now_ms))
   }
 
   claim if event is :key(:print) and old @sale.contents.net() > 0 { result.refusal is none }
@@ -603,7 +608,8 @@ fn Counter.review_label(edit self, load: Load) -> Orders {
   }
 
   claim if result.void_label is some(id) { (old @register.till).has(id) }
-  claim printing.follows_print_key(old @sale, none, load, result, @sale)
+  claim printing.follows_print_key(old @sale, none, load, result, @sale, @register)
+  claim if @sale.approved is some(items) { not printing.may_lack(@sale, items, load) }
   claim result.print_label is none or printing.holds_approved(@sale, load)
 
   claim @register.valid_label(@sale.package) is none or @sale.approved is not none

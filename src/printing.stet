@@ -5,7 +5,7 @@ import ./contents { Item }
 import ./events { Event, Key }
 import ./label { Label }
 import ./printer { Printer }
-import ./register { Orders }
+import ./register { Orders, Register }
 import ./sale { Sale }
 import ./scale { Load }
 
@@ -45,6 +45,7 @@ pub spec fn follows_print_key(
   load: Load,
   orders: Orders,
   after: Sale,
+  register: Register,
 ) -> Bool {
   is_at_rest = load is :settled(_) | :empty
   after.is_print_asked == (is_asked(before, key) and not is_at_rest)
@@ -53,21 +54,34 @@ pub spec fn follows_print_key(
     } else if key is some(:void_label)
         or (orders.void_label is not none and orders.print_label is none) {
           after.approved is none
+        } else if before.approved is some(items) and may_lack(after, items, load) {
+          waits_for_nothing(after, register)
         } else {
           after.approved == before.approved
         }
 }
 
-// The package lacks something that the label charges for, has lost weight that isn't accounted for,
-// or is getting a label that lists something else.
-pub spec fn is_outdated(label: Label, sale: Sale, load: Load, orders: Orders) -> Bool {
-  is_covered = every line in label.lines {
-    any item in food_in(sale) {
-      item.product == line.item.product and item.grams >= line.item.grams
-    }
+// Nothing is approved but what the package's valid label already lists.
+pub spec fn waits_for_nothing(sale: Sale, register: Register) -> Bool {
+  if register.valid_label(sale.package) is some(label) {
+    sale.approved is some(items) and items == label.lines.map(line => line.item)
+  } else {
+    sale.approved is none
+  }
+}
+
+// The package lacks some of these items at these prices, or has lost weight that isn't accounted for.
+pub spec fn may_lack(sale: Sale, items: [Item], load: Load) -> Bool {
+  is_covered = every item in items {
+    any held in food_in(sale) { held.product == item.product and held.grams >= item.grams }
   }
 
-  not is_covered
-    or (load is :settled(gross) and gross != sale.contents.gross)
-    or (orders.print_label is not none and label.lines.map(line => line.item) != food_in(sale))
+  not is_covered or (load is :settled(gross) and gross != sale.contents.gross)
+}
+
+// The package may lack something that the label charges for, or is getting one that lists something
+// else.
+pub spec fn is_outdated(label: Label, sale: Sale, load: Load, orders: Orders) -> Bool {
+  items = label.lines.map(line => line.item)
+  may_lack(sale, items, load) or (orders.print_label is not none and items != food_in(sale))
 }
