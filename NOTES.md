@@ -37,6 +37,7 @@
 - The product and container keys are refused while a package's weight is moving. The print key waits.
 - The print key is for the next settled weight. If the printer isn't ready, the label waits, and is
   printed only while the package holds just that. With nothing to sell, the key is forgotten.
+- Whatever would void a label also withdraws one that's waiting, and the print key is needed again.
 - Pressing print again does nothing while the valid label is right.
 - The print key ends the container key and clears the targets, once the weight that it's for has
   settled. A label that comes out later does neither, so the printer's timing can't turn a lid into food.

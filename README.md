@@ -148,6 +148,7 @@ that span several calls are in proofs/harm.stet.
 - Running out loses no sale. The print key approves the food that the package holds at the next settled
   weight, if that's accounted for, whatever the printer is doing. Nothing else is ever printed. The
   approval outlasts running out, and stays with a lifted package for as long as that can come back.
+- No label waits for food that has gone, for an old price, or while a settled weight is unaccounted for.
 - Whenever the printer is ready, and the package on the scale has settled with just what was approved,
   it has a valid label for that. So the print key, or new paper, brings the label at once.
 

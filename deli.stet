@@ -215,6 +215,13 @@ export fn Counter.handle(edit self, now_ms: u64, event: Event) -> Reply {
     } and (@scale.load(now_ms) is not :settled(_) or @sale.is_weighed(@scale.load(now_ms)))
   }
 
+  // It's the one that the package already had, unless it has just been ordered.
+  claim if @register.valid_label(@sale.package) is some(label) {
+    (result.orders.print_label == label or (old @register).valid_label(@sale.package) == label)
+      and adds_up(label)
+      and (event is :paper_out or label.net <= result.net)
+  }
+
   // Whatever the library counts, that label's food and the containers weigh no more than the load.
   claim if event is not :paper_out and @register.valid_label(@sale.package) is some(label) {
     if @scale.load(now_ms) is :settled(_) {
@@ -607,6 +614,10 @@ fn Counter.review_label(edit self, load: Load) -> Orders {
       and (load is not :settled(_) or @sale.is_weighed(load))
   }
 
+  claim if @register.valid_label(@sale.package) is some(label) {
+    result.print_label == label or (old @register).valid_label(@sale.package) == label
+  }
+
   claim if result.void_label is some(id) { (old @register.till).has(id) }
   claim printing.follows_print_key(old @sale, none, load, result, @sale, @register)
   claim if @sale.approved is some(items) { not printing.may_lack(@sale, items, load) }
@@ -624,7 +635,12 @@ fn Counter.review_label(edit self, load: Load) -> Orders {
   }
 
   must_void = @register.valid_label(@sale.package) is some(label) and @sale.must_void(label, load)
-  if must_void { @sale.approved = none }
+  if must_void {
+    @sale.approved = none
+  } else if @sale.may_lack_approved(load) {
+    @sale.stop_waiting(@register.valid_label(@sale.package))
+  }
+
   @sale.approve_if_asked(load)
 
   is_due = @sale.is_ready_to_print(load) and (must_void or not @is_label_right())

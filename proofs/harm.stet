@@ -19,11 +19,16 @@ pub fn never_charges_for_a_lid(edit counter: Counter, now_ms: u64, later: [Timed
   for next in later {
     invariant has_pressed_print or not counter.sale.is_print_asked
     invariant sells_at_most(counter.sale, keyed.net, has_pressed_print)
+    invariant if counter.register.valid_label(counter.sale.package) is some(label) {
+      label.net <= keyed.net
+    }
 
     if next.event is :key(:product(_) | :container_weighs(_) | :same_package) { break }
     if next.event is :key(:print) and replace(edit has_pressed_print, true) { break }
 
     reply = counter.handle(next.now_ms, next.event)
+    prove sells_at_most(counter.sale, keyed.net, has_pressed_print)
+    prove printing.food_in(counter.sale).sum(item => item.grams) == counter.sale.contents.net()
     if reply.orders.print_label is some(label) and label.net > keyed.net { return false }
   }
 

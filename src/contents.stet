@@ -15,6 +15,11 @@ pub data Product {
 
 pub data Item { product: Product, grams: Grams }
 
+// Whether these items have at least as much of this product, at this price.
+pub fn Item.is_covered_by(self, items: [Item]) -> Bool {
+  items.any(item => item.product == @product and item.grams >= @grams)
+}
+
 pub type Contents {
   pub readonly gross: Grams = 0,
   // The weight of all of the containers.

@@ -62,8 +62,10 @@ fn price(item: Item) -> Int {
   (item.grams * Int(item.product.cents_per_kg) + 500) / 1000
 }
 
+pub fn Label.items(self) -> List<Item> { @lines.map(line => line.item) }
+
 // Whether the label lists exactly these items.
-pub fn Label.lists(self, items: [Item]) -> Bool { @lines.map(line => line.item) == items }
+pub fn Label.lists(self, items: [Item]) -> Bool { @items() == items }
 
 // Whether these items have at least as much of each product as the label charges for, at its price.
 pub fn Label.is_covered_by(self, items: [Item]) -> Bool {
@@ -73,9 +75,7 @@ pub fn Label.is_covered_by(self, items: [Item]) -> Bool {
     part_weighs_no_more(@lines.map(line => line.item), items)
   }
 
-  @lines.all(line => items.any(item => {
-    item.product == line.item.product and item.grams >= line.item.grams
-  }))
+  @lines.all(line => line.item.is_covered_by(items))
 }
 
 spec fn covers(whole: Item, part: Item) -> Bool {

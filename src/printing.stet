@@ -70,7 +70,8 @@ pub spec fn waits_for_nothing(sale: Sale, register: Register) -> Bool {
   }
 }
 
-// The package lacks some of these items at these prices, or has lost weight that isn't accounted for.
+// The package lacks some of these items at these prices, or has lost weight that isn't accounted
+// for.
 pub spec fn may_lack(sale: Sale, items: [Item], load: Load) -> Bool {
   is_covered = every item in items {
     any held in food_in(sale) { held.product == item.product and held.grams >= item.grams }

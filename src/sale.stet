@@ -52,10 +52,21 @@ pub fn Sale.set_target(edit self, grams: Int) -> Bool {
 
 // Whether the assistant has withdrawn this label, or it may charge for something that's gone.
 pub fn Sale.must_void(self, label: Label, load: Load) -> Bool {
-  @approved is none
-    or not label.is_covered_by(@contents.sold_items())
-    or (load is :settled(_) and not @is_weighed(load))
+  @approved is none or not label.is_covered_by(@contents.sold_items()) or @is_short(load)
 }
+
+// Whether some of what was approved may have gone, or has another price now.
+pub fn Sale.may_lack_approved(self, load: Load) -> Bool {
+  approved = @approved else return false
+  held = @contents.sold_items()
+  not approved.all(item => item.is_covered_by(held)) or @is_short(load)
+}
+
+// Whether the load has settled after a loss that the contents can't account for.
+fn Sale.is_short(self, load: Load) -> Bool { load is :settled(_) and not @is_weighed(load) }
+
+// Stops waiting for a label. The one that the package already has, if any, still stands.
+pub fn Sale.stop_waiting(edit self, valid: read Label?) { @approved = valid?.items() }
 
 // Answers the print key once the weight has settled. If there's nothing to sell then, the key is
 // forgotten, or it would print for the next slice to land.

@@ -103,7 +103,7 @@ test "a waiting label is printed for a weight that's within the wobble of the ap
   var bench = with_ham()
   bench.send(:paper_out)
   bench.press(:print)
-  bench.hold([92, 111])
+  bench.hold([800, 111])
   bench.send(:paper_loaded)
   expect bench.orders() == ["print 1.1: 100 g, tare 12, 200c"]
 }
