@@ -140,3 +140,42 @@ test "a loss that isn't accounted for withdraws the label that was waiting" {
   bench.hold([112])
   expect bench.orders() == []
 }
+
+// Returns a counter with an empty scale. The package that left has a label for its ham, and the one
+// that lists its brie too is waiting for paper.
+fn with_replacement_left_waiting() -> Bench {
+  var bench = with_labelled_ham()
+  bench.send(:paper_out)
+  bench.press(:product(brie))
+  bench.hold([312])
+  bench.press(:print)
+  bench.hold([0])
+  bench
+}
+
+test "a package that left while its replacement was waiting is asked back" {
+  var bench = with_replacement_left_waiting()
+  bench.send(:paper_loaded)
+  expect bench.shown().prompt == :put_package_back
+  bench.hold([312])
+  bench.press(:same_package)
+  expect bench.orders() == ["void 1.1", "print 1.2: 100+200 g, tare 12, 800c"]
+  bench.hold([0])
+  expect bench.shown().prompt == :place_container
+}
+
+test "a package whose replacement is waiting is asked after at any weight" {
+  var bench = with_replacement_left_waiting()
+  bench.hold([292])
+  expect bench.shown().prompt == :same_package_or_product
+}
+
+test "canceling stops asking for a replacement, and the package can still come back" {
+  var bench = with_replacement_left_waiting()
+  bench.press(:cancel)
+  expect bench.shown().prompt == :place_container
+  bench.send(:paper_loaded)
+  bench.hold([312])
+  bench.press(:same_package)
+  expect bench.orders() == [] and bench.shown().prompt == :press_print
+}
