@@ -297,7 +297,8 @@ export fn Counter.handle(edit self, now_ms: u64, event: Event) -> Reply {
   }
 
   // The assistant is told to hand a package over only once a label for just what it holds is out of
-  // the printer, and is asked for one that left without a label.
+  // the printer, and is asked for one that left without a label, or without the one that's
+  // approved.
   claim if result.prompt is :take_package {
     @scale.load(now_ms) is :settled(_) and @is_label_right() and @printer is not :printing(_)
   }
@@ -305,7 +306,9 @@ export fn Counter.handle(edit self, now_ms: u64, event: Event) -> Reply {
   claim if @scale.load(now_ms) is :empty
       and @sale.contents.items.is_empty()
       and @lifted is some(lifted) {
-    (result.prompt is :put_package_back) == (@register.valid_label(lifted.package) is none)
+    (result.prompt is :put_package_back)
+      == (@register.valid_label(lifted.package) is none
+        or not printing.waits_for_nothing(lifted, @register))
   }
 
   var refusal: Refusal? = none
@@ -383,7 +386,8 @@ spec fn is_blank(sale: Sale) -> Bool {
     and not sale.is_print_asked
 }
 
-// A package is kept as it left, until it's taken back or canceled, or another takes its place.
+// A package is kept as it left, until it's taken back or canceled, or another takes its place. One
+// with a valid label outlasts the cancel key, or it could only be sold again under a second label.
 spec fn Counter.keeps_lifted(self, was: Counter, pressed: Key?) -> Bool {
   if @has_left(was) and was.sale.contents.chosen_item() is not none {
     @lifted is some(lifted) and identical(lifted, Sale { ..was.sale, is_print_asked: false })
@@ -391,8 +395,17 @@ spec fn Counter.keeps_lifted(self, was: Counter, pressed: Key?) -> Bool {
     was.lifted is not none and @lifted is none
   } else {
     identical(@lifted, was.lifted)
-      or (pressed is some(:cancel) and was.sale.contents.gross == 0 and @lifted is none)
+      or (pressed is some(:cancel) and was.sale.contents.gross == 0 and @cancels_lifted(was))
   }
+}
+
+spec fn Counter.cancels_lifted(self, was: Counter) -> Bool {
+  before = was.lifted else return false
+  if was.register.valid_label(before.package) is none { return @lifted is none }
+
+  @lifted is some(lifted)
+    and identical(lifted, Sale { ..before, approved: lifted.approved })
+    and printing.waits_for_nothing(lifted, was.register)
 }
 
 // Whether the package on the scale is a blank new one, or differs in nothing but its weight.
