@@ -52,6 +52,7 @@
 - Choosing a product again at another price changes the price of all of it, and voids its label.
   That's only in the package on the scale, so one that comes back keeps its own prices.
 - Canceling voids the label and makes the whole load container. It keeps the package's number.
+  On an empty scale, it forgets a lifted package with no label, or withdraws a waiting replacement.
 - A package has left once the scale settles empty, or dips to empty and settles at another weight.
   Its label stays valid. Only the last package that had a product chosen can come back.
 - A package that holds food has also left when the weight settles more than the wobble below what its

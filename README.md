@@ -154,7 +154,8 @@ that span several calls are in proofs/harm.stet.
 
 **The rest**
 - The `take_package` prompt comes only when a valid label for what the settled package holds is out of
-  the printer. An empty scale with no product chosen asks for the lifted package if it has no label.
+  the printer. An empty scale with no product chosen asks for the lifted package if it has no label,
+  or if a replacement is waiting.
 - The number of slices that's worked out from a slice's weight is the one that comes nearest to the target.
 - No sum overflows and no index is out of range. The counts of packages and revisions are checked at
   run time instead, and abort at 2^56.

@@ -576,13 +576,21 @@ fn Counter.repeat_keys(edit self, meanwhile: Sale) {
 }
 
 fn Counter.cancel(edit self) {
-  if @sale.contents.gross == 0 and @is_package_missing() { @lifted = none }
+  if @sale.contents.gross == 0 and edit @lifted is some(lifted) {
+    lifted.stop_waiting(@register.valid_label(lifted.package))
+
+    // A package with a valid label is kept, so that it can come back without getting a second one.
+    if lifted.approved is none { @lifted = none }
+  }
+
   @sale = Sale { package: @sale.package }
 }
 
-// Whether a package has left the scale with no valid label.
+// Whether a package has left the scale with no valid label, or while a replacement was waiting.
 fn Counter.is_package_missing(self) -> Bool {
-  @lifted is some(lifted) and @register.valid_label(lifted.package) is none
+  lifted = @lifted else return false
+  label = @register.valid_label(lifted.package) else return true
+  lifted.approved != label.items()
 }
 
 fn Counter.refusal(self, key: Key, load: Load) -> Refusal? {

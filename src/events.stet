@@ -62,7 +62,8 @@ pub type Prompt =
   | overloaded
   | below_zero
   | place_container
-  // A package left the scale with no valid label. Put it back, cancel it, or go on to the next.
+  // A package left the scale with no valid label, or while a replacement was waiting. Put it back,
+  // cancel it, or go on to the next.
   | put_package_back
   | choose_product
   // If this is the package that was lifted off, press its key. Otherwise choose a product.

@@ -83,7 +83,7 @@ static void show_prompt(void) {
   case deli_Prompt_overloaded: puts("Too heavy"); break;
   case deli_Prompt_below_zero: puts("Check the pan"); break;
   case deli_Prompt_place_container: puts("Place a container"); break;
-  case deli_Prompt_put_package_back: puts("No label: put the package back"); break;
+  case deli_Prompt_put_package_back: puts("Put the package back for its label"); break;
   case deli_Prompt_choose_product: puts("Choose a product"); break;
   case deli_Prompt_same_package_or_product: puts("Same package? Or choose a product"); break;
   case deli_Prompt_adding_containers: puts("Add containers, then choose a product or print"); break;
