@@ -164,3 +164,22 @@ test "canceling clears a key that was meant for the next customer" {
   bench.press(:print)
   expect bench.orders() == ["void 1.1", "print 1.2: 120 g, tare 12, 240c"]
 }
+
+test "the next customer's full tub isn't given the weight of the package that left" {
+  var bench = with_labelled_ham()
+  bench.hold([0, 110])
+  bench.press(:product(ham))
+  bench.press(:container_weighs(12))
+  bench.press(:print)
+  expect bench.orders() == ["print 2.1: 98 g, tare 12, 196c"]
+}
+
+test "a tub that's swapped in quickly isn't given the weight of the last one" {
+  var bench = with_labelled_ham()
+  bench.shake([0])
+  bench.hold([14])
+  bench.press(:product(ham))
+  bench.hold([114])
+  bench.press(:print)
+  expect bench.orders() == ["print 2.1: 100 g, tare 14, 200c"]
+}
