@@ -88,20 +88,28 @@ fn Shop.play(edit self, step: Step) {
 
 test "whatever went before, the next customer gets the right label and costs nobody theirs" (
   steps: List<Step>,
+  offset: Wobble,
 ) {
   var shop = Shop {}
   for step in steps { shop.play(step) }
 
-  shop.read(0, 7)
+  // The next tub may weigh nearly what the last package did, full or empty.
+  last = shop.send(:tick)
+  gross = last.tare + last.net
+  tub = max(each(100, gross, last.tare) + offset, 5)
+
+  // A quick swap for something within the wobble of the same weight reads just like a bump.
+  is_quick = each(false, true) and (tub - gross).abs() > 2
+  shop.read(0, if is_quick { 1 } else { 7 })
   earlier = shop.valid
   shop.play(:reload)
   shop.play(:finish_printing)
-  shop.read(100, 7)
+  shop.read(tub, 7)
   shop.play(:product(0, 2))
-  shop.read(350, 7)
+  shop.read(tub + 250, 7)
   shop.play(:print)
 
   label = shop.valid.last() else panic("the sale has no label")
-  expect (label.tare, label.net, label.total_cents) == (100, 250, 500)
+  expect (label.tare, label.net, label.total_cents) == (tub, 250, 500)
   expect shop.valid == earlier + [label]
 }
