@@ -30,6 +30,7 @@
   after 250 ms, or if the clock goes backward, and a weight within 4 g of zero is an empty scale.
 - A weight that settles within the wobble of the package's last weight, its approved weight or its
   weight without the chosen product counts as that weight. So a label can be off by up to the wobble.
+  A new package's first load is weighed as it reads, whatever the last package weighed.
 - Weight can't tell a container from food, so the first load on an empty scale is always the
   container, and the assistant uses a key to say anything else.
 - Everything that's placed before a product is chosen is container. So is any loss from a package

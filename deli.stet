@@ -439,17 +439,25 @@ fn Counter.read(edit self, reading: Reading) {
 
   claim @leaves_only_if_lifted(old self, reading.grams, @scale.load(reading.at_ms))
   claim @is_only_weighed(old self)
+  claim @register.valid_label(@sale.package) == (old @register).valid_label(@sale.package)
   claim if (old self).are_labels_approved() { @are_labels_approved() }
   claim if @scale.load(reading.at_ms) is :settled(gross) and @sale.contents.gross != gross {
     not @has_left(old self) and not sharing.can_account_for(old @sale.contents, keys, gross)
   }
 
-  // What lands on an empty scale may be the lifted package, which should weigh what it did before.
-  var expected = @sale.expected_weights()
-  if @sale.contents.gross == 0 and @lifted is some(lifted) { expected.push(lifted.contents.gross) }
-
-  @scale.read(reading, expected)
   @lowest = min(@lowest else reading.grams, reading.grams)
+
+  // After a swap the load is the next customer's, and mustn't be pulled toward this one's weights.
+  expected = @sale.expected_weights().filter(gross => not @was_swapped(gross))
+  @scale.read(reading, expected)
+
+  // A very light tub can read as an empty scale when it comes back, and then couldn't be taken
+  // back.
+  if @scale.load(reading.at_ms) is :empty
+      and @sale.contents.gross == 0
+      and @lifted is some(lifted) {
+    @scale.prefer(lifted.contents.gross)
+  }
 
   match @scale.load(reading.at_ms) {
     :empty => @lift_package()
@@ -547,8 +555,7 @@ fn Counter.press(edit self, key: Key, now_ms: u64) -> Refusal? {
       meanwhile = replace(edit @sale, lifted)
       @repeat_keys(meanwhile)
 
-      // A load on top of a leftover wasn't expected to be this package. It could have been the next
-      // customer's, whose weight mustn't be pulled toward this one's.
+      // Until this key the load could have been the next customer's, so it was weighed as it read.
       @scale.prefer(@sale.contents.gross)
     }
     :cancel => @cancel()

@@ -85,6 +85,15 @@ test "a light container that wobbles into the empty range hasn't been swapped" {
   expect bench.orders() == ["print 1.1: 20 g, tare 5, 40c", "void 1.1"]
 }
 
+test "a light container can come back reading within the empty range" {
+  var bench = Bench {}
+  bench.hold([5])
+  bench.press(:product(ham))
+  bench.hold([0, 4])
+  bench.press(:same_package)
+  expect bench.shown().tare == 5 and bench.shown().prompt == :add_product
+}
+
 test "a print key doesn't outlive its package's time on the scale" {
   var bench = with_ham()
   bench.shake([90])
