@@ -70,3 +70,10 @@ test "a target needs a product and a possible weight" {
   bench.press(:product(ham))
   expect bench.try_key(:target(each(-1, 1_000_001))) == :impossible_weight
 }
+
+test "a lean that eases off in stages doesn't teach a slice" {
+  var bench = Bench {}
+  expect bench.serve(ham, 200, [20, 40, 60, 80, 100]).last() == :add_slices(5)
+  for _ in 0..3 { bench.hold([612, 400, 112]) }
+  expect bench.shown().prompt == :add_slices(5)
+}
