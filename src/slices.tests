@@ -22,6 +22,20 @@ test "leans are taken back" {
   expect learned([20, 40, 60, 560, 590, 61, 700, 60]) == 20
 }
 
+type Force = Int where 0 <= it <= 1000
+
+test "no lean teaches a slice, however it comes and goes" (leans: List<List<Force>>) {
+  var weights: List<Grams> = [20, 40, 60, 80, 100]
+  for lean in leans {
+    for force in lean { weights.push(100 + force) }
+    weights.push(100)
+  }
+
+  // One that rises many times can push the real slices out of the latest five.
+  expect learned(weights) is none | some(20)
+  expect learned(weights + [120, 140, 160]) == 20
+}
+
 test "a new thickness takes over after three slices" {
   thin: List<Grams> = [10, 20, 30, 40, 50, 60]
   expect learned(thin + [90, 120]) == 10
