@@ -67,6 +67,6 @@
   load is more than the wobble below its containers' weight, even if another sale is under way.
   Nothing is voided, and the package can still come back.
 - Package numbers have gaps, since every load that leaves the scale uses one.
-- A slice's weight is the median of that product's last five rises, in this and earlier sales. A fall
-  takes back the latest rises that fit in it. If one more slice would be just as far from the target
-  as none, it isn't suggested.
+- A slice's weight is the median of that product's last five rises, in this and earlier sales. Falls
+  take back the latest rises, each once all of it has gone. If one more slice would be just as far
+  from the target as none, it isn't suggested.

@@ -10,24 +10,32 @@ pub type SliceGrams = Grams where it > 0
 const steps_kept = 5
 const steps_needed = 3
 
+// A rise in weight, and how much of it no fall has taken back.
+data Step { grams: SliceGrams, left: Grams }
+
 // The latest rises in each product's weight, by its code and oldest first.
-pub type Slices { steps: Map<u64, List<SliceGrams>> = Map() }
+pub type Slices { steps: Map<u64, List<Step>> = Map() }
 
 pub fn Slices.new() -> Slices { Slices {} }
 
-// Notes that a product's weight has settled at a new value. A fall takes back the latest rises that
-// fit in it, since those were a hand on the scale, or slices that weren't wanted.
+// Notes that a product's weight has settled at a new value. Falls take back the latest rises, at
+// once or in stages, since those were a hand on the scale, or slices that weren't wanted.
 pub fn Slices.learn(edit self, code: u64, from: Grams, to: Grams, wobble: u32) {
   edit steps = @steps.get_or_insert(code, [])
   if to > from {
-    steps.push(to - from)
+    steps.push(Step { grams: to - from, left: to - from })
     if steps.size > steps_kept { _ = steps.remove(0) }
     return
   }
 
   var fall = from - to
-  while fall > 0 and steps.last() is some(step) and step <= fall + wobble {
-    fall -= step
+  while fall > 0 and edit steps.last() is some(step) {
+    if step.left > fall + wobble {
+      step.left -= fall
+      return
+    }
+
+    fall -= step.left
     _ = steps.pop()
   }
 }
@@ -37,7 +45,7 @@ pub fn Slices.slice_grams(self, code: u64) -> SliceGrams? {
   if steps.size < steps_needed { return none }
 
   // Of two middle steps, the lighter is the likelier to be a single slice.
-  steps.sorted()[(steps.size - 1) / 2]
+  steps.map(step => step.grams).sorted()[(steps.size - 1) / 2]
 }
 
 // Returns how many slices to add when the order is `short` grams away. A tie goes to the lighter
