@@ -17,5 +17,9 @@ status=0
 echo "hold heavy" | dist/counter > /dev/null 2>&1 || status=$?
 test "$status" = 2
 
+# No part of a long comment is run as a command.
+printf '#%300s\n' cancel > dist/comment.txt
+dist/counter < dist/comment.txt | diff -u dist/comment.txt -
+
 compile soak
 dist/soak
