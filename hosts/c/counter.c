@@ -3,6 +3,7 @@
 #include "deli.h"
 #include <inttypes.h>
 #include <stdio.h>
+#include <stdlib.h>
 #include <string.h>
 
 #define COUNT(array) (sizeof(array) / sizeof *(array))
@@ -152,8 +153,9 @@ int main(void) {
   counter = made.value;
 
   int status = 0;
-  char line[256];
-  while (status == 0 && fgets(line, sizeof line, stdin)) {
+  char *line = NULL;
+  size_t capacity = 0;
+  while (status == 0 && getline(&line, &capacity, stdin) >= 0) {
     line[strcspn(line, "\r\n")] = 0;
     puts(line);
     if (line[0] == 0 || line[0] == '#') continue;
@@ -166,6 +168,7 @@ int main(void) {
     }
   }
 
+  free(line);
   deli_drop_Counter(&counter);
   return status;
 }
