@@ -28,7 +28,7 @@ static const char *const refusals[] = {
   [deli_Refusal_no_product] = "choose a product first",
   [deli_Refusal_impossible_weight] = "it can't weigh that",
   [deli_Refusal_no_label] = "there's no label",
-  [deli_Refusal_no_package] = "no package was lifted off",
+  [deli_Refusal_no_package] = "no package that was lifted off could be this one",
   [deli_Refusal_sale_under_way] = "cancel this sale first",
 };
 
