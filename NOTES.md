@@ -1,6 +1,28 @@
 # Notes
 
 ## Open questions
+The numbers in these are settled weights in grams.
+
+- **Should a hand that lets go of a lid be able to read as a handover?** Today it can, by the rule for
+  leftovers, and so can a heavy lid that comes off. With 12, ham, 112, container, 617 (a hand on the
+  lid), print and 117, the package has "left". A slice that's removed then voids nothing, the void and
+  same-package keys are refused, and selling it again gives it two valid labels, despite rules 4 and 5.
+  The alternative is that a load no lighter than the food and its first container is never a leftover.
+- **Should a package that comes back lighter be asked about?** Today a labelled one is only asked about
+  at its old weight. With 12, ham, 112, print, 0 and 92, the prompt asks for a product, and following
+  it gives the package two valid labels. A bump that rebounds through zero as a slice is removed does
+  the same. Asking about every load that's heavy enough would ask on most sales.
+- **Should a package outlast a silent sensor?** Today it does, however long the silence. If the next
+  tub goes on meanwhile, the last customer's label is voided, and the next one pays for part of their
+  tub as that food. Ending the package would instead need the same-package key after each dropout.
+- **Should more food be able to make up a loss that wasn't explained?** Today any rise counts as putting
+  it back. With 12, ham, 112, brie, 92 (ham removed) and 142, the label has 100 g of ham and 30 g of
+  brie, for 80 g and 50 g. The alternative is to print nothing until the old weight or a key comes.
+- **Should a price that's keyed while a package is away count for it?** Today it doesn't if the package
+  already has that product, though the key does choose it. So a correction made then is lost.
+- **Should more than one lifted package be kept?** Today one that's waiting for paper is forgotten once
+  the next leaves with a product chosen, even as an empty tub, despite rule 6. The same-package key
+  would need a way to say which.
 - **Should `container_weighs` add a leftover to the weight that it's given?** Today it's the weight
   of all the containers, and a leftover is one of them. So giving just the tub's weight, or 0 for bare
   food, charges for the leftover, despite rule 8. Adding it would undercharge whoever included it.
@@ -49,7 +71,7 @@
 - Each product's price is rounded to the nearest cent, with a half going up, and the total is the
   sum of those.
 - If more is removed than the chosen product weighs, any label is voided, and nothing is printed until
-  it's put back or a key explains it.
+  enough weight is back or a key explains it.
 - Choosing a product again at another price changes the price of all of it, and voids its label.
   That's only in the package on the scale, so one that comes back keeps its own prices.
 - Canceling voids the label and makes the whole load container. It keeps the package's number.

@@ -69,7 +69,8 @@ The generated deli.h describes every event, key, prompt and setting. Your progra
 
 A scale sees only weight. A hand that's perfectly still weighs like food until it lets go, which then
 voids a label that charged for it. A slice that's removed as the package is lifted goes unseen, and
-a labelled package that comes back without `same_package` is a new package. NOTES.md has the finer rules.
+a labelled package that comes back without `same_package` is a new package. A swap while the sensor
+is silent goes unseen too, so the next tub is taken for the same package. NOTES.md has the finer rules.
 
 ### Something left on the pan
 A sheet or a scrap can stay behind when a package is handed over. If the pan settles more than the
@@ -77,8 +78,10 @@ wobble below the package's containers, the package has left, its label stays val
 counts as container for the next one. Weight can't settle every case:
 
 - A leftover about as heavy as the containers, or heavier, reads as food removed, and voids the label.
+  Under a container of 5 or 6 g, so can crumbs that would otherwise count as an empty scale.
 - A swap over a leftover needs a pause to settle, or the next tub is taken for the same package.
 - With a leftover on the pan, the tub goes on before the product key, or it's charged for as food.
+  A package that's coming back goes on before that key too.
 - So is a tub that's lifted off a leftover after the product key, while it's still empty, and put back.
   `same_package` is refused then, so press `container_weighs`.
 - The weight that's given to `container_weighs` has to include the leftover.
@@ -87,6 +90,8 @@ counts as container for the next one. Weight can't settle every case:
 - Taking off a heavy lid without the `container` key reads as a handover, if what remains is clearly
   lighter than the containers were. The label stays valid, even if some food went with the lid, so
   put the lid back and press `same_package`.
+- So does letting go of a lid, if the print key came while a steady hand was counted as container.
+  That package can't be taken back, or have its label voided, so let go before printing.
 
 ## What's proved
 These hold for any sequence of events. They're claimed on `Counter.handle` in deli.stet, and the ones
@@ -169,6 +174,7 @@ orders, and to choose `first_package`.
 
 ## What's only tested
 - That a load settles while it wobbles, and which weight within the wobble it's given.
+- That a new package's first load is weighed as it reads, whatever the last package weighed.
 - That a quick swap does start a new package, and so does lifting off a tub that has no food.
 - That the same-package key is accepted, and the package comes back at its old weight.
 - Targets, learning a slice's weight, and the other prompts and refusals.
