@@ -27,6 +27,12 @@ pub fn never_charges_for_a_lid(edit counter: Counter, now_ms: u64, later: [Timed
     if next.event is :key(:print) and replace(edit has_pressed_print, true) { break }
 
     reply = counter.handle(next.now_ms, next.event)
+
+    // This covers a withdrawn replacement, whose approval falls back to the valid label.
+    prove if counter.register.valid_label(counter.sale.package) is some(label) {
+      label.lines.map(line => line.item).sum(item => item.grams) == label.net
+    }
+
     prove sells_at_most(counter.sale, keyed.net, has_pressed_print)
     prove printing.food_in(counter.sale).sum(item => item.grams) == counter.sale.contents.net()
     if reply.orders.print_label is some(label) and label.net > keyed.net { return false }
@@ -91,7 +97,6 @@ pub fn replaces_a_spoiled_label(edit counter: Counter, now_ms: u64, event: Event
   loaded = counter.handle(now_ms, :paper_loaded)
   prove printing.food_in(counter.sale) == food
   prove printing.holds_approved(counter.sale, counter.scale.load(now_ms))
-  prove loaded.orders.print_label is not none
 
   out.orders.void_label == spoiled.id
     and loaded.orders.print_label is some(label)
