@@ -81,9 +81,9 @@ counts as container for the next one. Weight can't settle every case:
   Under a container of 5 or 6 g, so can crumbs that would otherwise count as an empty scale.
 - A swap over a leftover needs a pause to settle, or the next tub is taken for the same package.
 - With a leftover on the pan, the tub goes on before the product key, or it's charged for as food.
-  A package that's coming back goes on before that key too.
 - So is a tub that's lifted off a leftover after the product key, while it's still empty, and put back.
   `same_package` is refused then, so press `container_weighs`.
+- A package that comes back onto a leftover goes on before the product key too.
 - The weight that's given to `container_weighs` has to include the leftover.
 - While the `container` key is in force, a leftover that weighs at least as much as the food reads as
   a lid coming off, so the package hasn't left. The print key or a product key ends that key.
