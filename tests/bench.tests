@@ -45,6 +45,11 @@ pub fn Bench.hold(edit self, weights: [i32]) {
   for grams in weights { @shake([grams; 7]) }
 }
 
+// Holds each weight for a second, so that the readings go on after it has settled.
+pub fn Bench.rest(edit self, weights: [i32]) {
+  for grams in weights { @shake([grams; 10]) }
+}
+
 pub fn Bench.press(edit self, key: Key) { expect @try_key(key) is none }
 
 pub fn Bench.try_key(edit self, key: Key) -> Refusal? {
@@ -53,6 +58,8 @@ pub fn Bench.try_key(edit self, key: Key) -> Refusal? {
 }
 
 pub fn Bench.shown(self) -> Reply { @reply else panic("an event was sent") }
+
+pub fn Bench.weights(self) -> (Int, Int) { (@shown().tare, @shown().net) }
 
 // Returns the orders since the last call.
 pub fn Bench.orders(edit self) -> List<Text> { replace(edit @log, []) }

@@ -6,13 +6,6 @@ import ./bench { Bench }
 const ham = Product { code: 1, cents_per_kg: 1890 }
 const cheddar = Product { code: 2, cents_per_kg: 1450 }
 
-// Holds each weight for a second, so that the readings go on after it has settled.
-fn Bench.rest(edit self, weights: [i32]) {
-  for grams in weights { @shake([grams; 10]) }
-}
-
-fn Bench.weights(self) -> (Int, Int) { (@shown().tare, @shown().net) }
-
 // Returns a counter with 100 g of ham in a tub of 12 g, which stands on a sheet of this weight.
 fn with_ham_on(sheet: i32) -> Bench {
   var bench = Bench {}
