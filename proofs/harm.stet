@@ -81,6 +81,36 @@ pub fn never_charges_for_a_leftover(
   true
 }
 
+// Once too much has been removed from a package, no weight above its old one brings a label or
+// changes what's counted. That takes a key, or a weight that's no more than the old one.
+pub fn never_hides_a_loss(edit counter: Counter, first: Reading, later: [TimedEvent]) -> Bool {
+  claim result
+
+  short = counter.handle(first.at_ms, :reading(first.grams))
+  if short.prompt is not :too_much_removed(_) { return true }
+
+  package = counter.sale.package
+  for next in later {
+    if next.event is :key(:product(_) | :container | :container_weighs(_)) { break }
+    if next.event is :key(:same_package | :cancel) { break }
+
+    reply = counter.handle(next.now_ms, next.event)
+    if counter.sale.package != package { break }
+
+    load = counter.scale.load(next.now_ms)
+    if load is :settled(gross)
+        and gross <= short.tare + short.net
+        and counter.sale.is_weighed(load) {
+      break
+    }
+
+    if reply.orders.print_label is not none { return false }
+    if reply.tare != short.tare or reply.net != short.net { return false }
+  }
+
+  true
+}
+
 // If the paper runs out on a label, loading more prints another for the same food.
 pub fn replaces_a_spoiled_label(edit counter: Counter, now_ms: u64, event: Event) -> Bool {
   claim result

@@ -36,6 +36,7 @@ type Step =
   | press_too_soon(Food?)
   | add_lid_without_key(Food, Tub, Bool)
   | remove_without_key(Food)
+  | replace_without_key(Food, Food?, Slice, Bool)
 
 data Shift {
   counter: Counter,
@@ -210,6 +211,8 @@ fn Shift.play(edit self, step: Step) {
     }
     :add_lid_without_key(food, lid, is_printed) => @mistake_lid_for(food, @weight(lid), is_printed)
     :remove_without_key(food) => @remove_without_key(food)
+    :replace_without_key(food, added, extra, is_lifted) =>
+      @replace_without_key(food, added, @weight(extra), is_lifted)
   }
 
   @settle()
@@ -298,6 +301,26 @@ fn Shift.remove_without_key(edit self, food: Food) {
     @remove(food)
     @press_for(food)
   }
+}
+
+// All of a food comes out, and more than its weight of another goes in, or of lids for none. Only
+// the new one was keyed. As above, that's played only if it can't account for the loss.
+fn Shift.replace_without_key(edit self, food: Food, added: Food?, extra: Int, is_lifted: Bool) {
+  lost = @slices[Int(food)].sum()
+  held = if added is some(other) { @slices[Int(other)].sum() } else { @tare }
+  if lost <= held or lost == @gross() { return }
+
+  @press_for(added)
+  (@slices[Int(food)], @is_label_owed) = ([], false)
+  @settle()
+  if is_lifted { @read(0, 7) }
+  if added is some(other) { @slices[Int(other)].push(lost + extra) } else { @tare += lost + extra }
+  @settle()
+  if is_lifted { @press(:same_package) }
+
+  @press(:print)
+  expect @valid.is_empty()
+  @press_for(food)
 }
 
 fn Shift.sell_full(edit self, tub: Int, food: Food, grams: Int) {
