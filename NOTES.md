@@ -15,9 +15,11 @@ The numbers in these are settled weights in grams.
 - **Should a package outlast a silent sensor?** Today it does, however long the silence. If the next
   tub goes on meanwhile, the last customer's label is voided, and the next one pays for part of their
   tub as that food. Ending the package would instead need the same-package key after each dropout.
-- **Should more food be able to make up a loss that wasn't explained?** Today any rise counts as putting
-  it back. With 12, ham, 112, brie, 92 (ham removed) and 142, the label has 100 g of ham and 30 g of
-  brie, for 80 g and 50 g. The alternative is to print nothing until the old weight or a key comes.
+- **Should a key count that's pressed while a package is away, if it left above an unexplained loss?**
+  Today the product or container key doesn't, if the package also comes back above its old weight. With
+  12, ham, 112, cheddar, 12, 132, 0, ham, 132 and the same-package key, cheddar is still in force, and the
+  prompt asks about the loss again. If the key counted, answering `ham` would sell the cheddar as ham.
+  The cost is that anything else that was added while it was away is sold as cheddar.
 - **Should a price that's keyed while a package is away count for it?** Today it doesn't if the package
   already has that product, though the key does choose it. So a correction made then is lost.
 - **Should more than one lifted package be kept?** Today one that's waiting for paper is forgotten once
@@ -46,6 +48,7 @@ The numbers in these are settled weights in grams.
 8. The next customer is then charged for nothing of that package, or of what it left on the pan.
 9. A label's id is never used again, and is voided at most once.
 10. A label's price per kilogram is the one that was last keyed for that product in that package.
+11. Going above the old weight never hides an unexplained loss.
 
 ## Other rules
 - By default a weight settles when its readings stay within 2 g for 600 ms. The sensor is silent
@@ -71,7 +74,14 @@ The numbers in these are settled weights in grams.
 - Each product's price is rounded to the nearest cent, with a half going up, and the total is the
   sum of those.
 - If more is removed than the chosen product weighs, any label is voided, and nothing is printed until
-  enough weight is back or a key explains it.
+  enough weight is back, up to the package's old weight, or a key explains it.
+- Above the old weight the loss stands, and the prompt gives it from the old weight down to the lowest
+  that has settled since. A product or container key then gives the rise since that lowest weight to
+  what was in force before the key, and takes the loss from what it names. If that weighs too little,
+  counting any rise that it has just had, the key is refused as an impossible weight.
+  `container_weighs` is always refused that way there.
+- An unexplained loss stays with a lifted package. If it comes back above its old weight, only a key
+  that's pressed after the same-package key explains the loss.
 - Choosing a product again at another price changes the price of all of it, and voids its label.
   That's only in the package on the scale, so one that comes back keeps its own prices.
 - Canceling voids the label and makes the whole load container. It keeps the package's number.
@@ -84,7 +94,8 @@ The numbers in these are settled weights in grams.
 - A package comes back by the same-package key at its old weight, if the load has settled within the
   wobble of that, whatever was on the pan in between.
 - The product, container and target keys that were pressed while a package was away count for it
-  when it comes back, as if they came before its change of weight. `cancel` clears them.
+  when it comes back, as if they came before its change of weight, except as in the open question
+  about a loss. `cancel` clears them.
 - The same-package key is refused, as having no package, if the lifted package holds food and the
   load is more than the wobble below its containers' weight, even if another sale is under way.
   Nothing is voided, and the package can still come back.

@@ -59,6 +59,7 @@ The generated deli.h describes every event, key, prompt and setting. Your progra
 | Sell something | places the tub, presses a `product`, adds the food and presses `print` |
 | Be told when to stop | presses `target`. After three slices, the prompts count in slices |
 | Add or remove another product | presses that `product` first |
+| Answer "too much removed" | puts it back, or presses the `product` that it was, or `container` |
 | Add a lid or a second tub | presses `container` first |
 | Sell a tub that's already full, or bare food | places it, and presses a `product` and `container_weighs` |
 | Go on with a package that was lifted off | puts it back, and presses `same_package` |
@@ -71,6 +72,9 @@ A scale sees only weight. A hand that's perfectly still weighs like food until i
 voids a label that charged for it. A slice that's removed as the package is lifted goes unseen, and
 a labelled package that comes back without `same_package` is a new package. A swap while the sensor
 is silent goes unseen too, so the next tub is taken for the same package. NOTES.md has the finer rules.
+
+After too much has been removed, new food of just the missing weight reads as the old food put back,
+and is sold as that. So answer the prompt before adding anything, and before lifting the package.
 
 ### Something left on the pan
 A sheet or a scrap can stay behind when a package is handed over. If the pan settles more than the
@@ -108,13 +112,18 @@ that span several calls are in proofs/harm.stet.
 - Every later change of weight goes to the product that was last keyed, and to no other. It goes to
   the containers instead if no product has been keyed, if the container key is in force, or if it's a
   loss from a package with no food. A settled weight is followed unless more went than they weighed.
-  For a package that's taken back, the keys that were pressed while it was away count too.
+  For a package that's taken back, the keys that were pressed while it was away count too, unless it
+  both left and came back above an unexplained loss.
+- While a loss is unexplained, no weight above the old one is followed or brings a label, and the prompt
+  gives the loss down to the lowest settled weight. A product or container key there gives the rise to
+  what was in force and takes the loss from what it names. The loss stays with a lifted package.
 - The container key stays in force for its package until a product key, `container_weighs` or
   `cancel`, or until the print key approves a weight.
 - `container_weighs` sets the tare of a package whose weight is accounted for, and changes no product
   but the chosen one.
-- On a settled load, the product and container keys are never refused. Nor is `container_weighs`, if a
-  product is chosen and the weight is possible.
+- On a settled load, the product and container keys are refused only above an unexplained loss, when
+  what they name weighs too little. `container_weighs` is always refused there, and elsewhere never is
+  if a product is chosen and the weight is possible.
 - A label has just the tare and the products that were counted in that way, gram for gram.
 - A lid or a second tub that follows the container key adds nothing to the label that the next print
   key brings. A leftover that was counted as container is in the tare of every label while it stays on

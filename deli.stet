@@ -115,7 +115,6 @@ export fn Counter.handle(edit self, now_ms: u64, event: Event) -> Reply {
 
   // The package that this event went on with, as it was beforehand.
   spec prior = if pressed is some(:same_package) { old @lifted else old @sale } else { old @sale }
-  spec keys = sharing.keys_after(prior.contents, old @sale.contents, pressed)
 
   // A package that's taken to have left keeps its label, so a mere removal must never pass for
   // that.
@@ -135,15 +134,24 @@ export fn Counter.handle(edit self, now_ms: u64, event: Event) -> Reply {
   } else {
     is_approved =
       event is not :paper_out and printing.approves(prior, pressed, @scale.load(now_ms), @sale)
-    sharing.follows_keys(keys, is_approved, @sale.contents)
+    sharing.follows_keys(@keys_after(old self, pressed, now_ms), is_approved, @sale.contents)
   }
 
-  // Every change of weight goes to the containers or to one product, as those keys say.
+  // Every change of weight goes to the containers or to one product, as those keys say. Above a
+  // loss, a key names what it came from, and the rise since then goes to what was in force before.
   claim if pressed is some(:container_weighs(tare)) {
     sharing.changes_only_chosen(prior.contents, @sale.contents)
       and (result.tare == tare or not prior.is_weighed(@scale.load(now_ms)))
+  } else if sharing.explains_loss(prior.contents, pressed, @scale.load(now_ms)) {
+    @sale.is_weighed(@scale.load(now_ms))
+      and sharing.is_loss_explained(prior.contents, sharing.named_by(pressed), @sale.contents)
   } else {
-    @is_new(old self, pressed) or sharing.is_shared_out(prior.contents, keys, @sale.contents)
+    @is_new(old self, pressed)
+      or sharing.is_shared_out(
+        prior.contents,
+        @keys_after(old self, pressed, now_ms),
+        @sale.contents,
+      )
   }
 
   // A package's weight changes only to a settled one, and does whenever the keys account for it.
@@ -151,14 +159,39 @@ export fn Counter.handle(edit self, now_ms: u64, event: Event) -> Reply {
     or @sale.is_weighed(@scale.load(now_ms))
   claim if (event is :reading(_) or pressed is not none)
       and @scale.load(now_ms) is :settled(gross) {
+    keys = @keys_after(old self, pressed, now_ms)
     @sale.contents.gross == gross
       or pressed is some(:container_weighs(_))
       or not (@is_new(old self, pressed) or sharing.can_account_for(prior.contents, keys, gross))
   }
 
-  // The keys that say where weight goes are accepted on a settled load, if they're possible.
-  claim if event is :key(key) and @scale.load(now_ms) is :settled(_) {
-    not sharing.is_possible(old @sale.contents, key) or result.refusal is none
+  // Any other settled weight is a loss. That's remembered, and the prompt gives its size.
+  claim if (event is :reading(_) or pressed is not none)
+      and @scale.load(now_ms) is :settled(gross) {
+    sharing.notes_loss(prior.contents, gross, @sale.contents)
+  } else {
+    @sale.contents.loss == if @is_new(old self, pressed) { none } else { prior.contents.loss }
+  }
+
+  claim if @scale.load(now_ms) is :settled(gross) and gross < @sale.contents.gross {
+    result.prompt is :too_much_removed(grams) and grams == @sale.contents.gross - gross
+  } else if @scale.load(now_ms) is :settled(_) and @sale.contents.loss is some(loss) {
+    result.prompt is :too_much_removed(grams) and grams == @sale.contents.gross - loss.lowest
+  } else {
+    result.prompt is not :too_much_removed(_)
+  }
+
+  // The keys that say where weight goes are accepted on a settled load, if they're possible. Above
+  // a loss, any other is refused as an impossible weight.
+  claim if event is :key(key) and @scale.load(now_ms) is :settled(gross) {
+    not sharing.is_possible(old @sale.contents, key, gross) or result.refusal is none
+  }
+
+  claim if event is :key(key)
+      and key is :product(_) | :container | :container_weighs(_)
+      and @scale.load(now_ms) is :settled(gross)
+      and sharing.is_above_loss(old @sale.contents, :settled(gross)) {
+    sharing.is_possible(old @sale.contents, key, gross) or result.refusal == :impossible_weight
   }
 
   // Handing a package over voids nothing, and the next one starts with no food in it.
@@ -345,6 +378,11 @@ spec fn accepted_key(event: Event, reply: Reply) -> Key? {
   if event is :key(key) and reply.refusal is none { key } else { none }
 }
 
+spec fn Counter.keys_after(self, was: Counter, pressed: Key?, now_ms: u64) -> sharing.KeysInForce {
+  prior = if pressed is some(:same_package) { was.lifted else was.sale } else { was.sale }
+  sharing.keys_after(prior.contents, was.sale.contents, pressed, @scale.load(now_ms))
+}
+
 // A product key that was pressed while a package was away counts for it once it's taken back, but
 // changes none of its prices.
 spec fn Counter.keyed_after(self, pressed: Key?, prior: Sale) -> Keyed {
@@ -513,7 +551,6 @@ fn Counter.lift_package(edit self) {
 
 fn Counter.press(edit self, key: Key, now_ms: u64) -> Refusal? {
   spec prior = if key is :same_package { old @lifted else old @sale } else { old @sale }
-  spec keys = sharing.keys_after(prior.contents, old @sale.contents, key)
 
   claim if result is none {
     @keeps_lifted(old self, key)
@@ -521,7 +558,7 @@ fn Counter.press(edit self, key: Key, now_ms: u64) -> Refusal? {
       and if key is :cancel {
         is_blank(@sale)
       } else {
-        sharing.follows_keys(keys, false, @sale.contents)
+        sharing.follows_keys(@keys_after(old self, key, now_ms), false, @sale.contents)
           and @sale.approved == (if key is :void_label { none } else { prior.approved })
           and @sale.is_print_asked
             == (key is :print or (prior.is_print_asked and key is not :void_label))
@@ -534,14 +571,20 @@ fn Counter.press(edit self, key: Key, now_ms: u64) -> Refusal? {
   } else if key is :container_weighs(tare) {
     sharing.changes_only_chosen(prior.contents, @sale.contents)
       and (@sale.contents.tare == tare or not prior.is_weighed(@scale.load(now_ms)))
+  } else if sharing.explains_loss(prior.contents, key, @scale.load(now_ms)) {
+    @sale.is_weighed(@scale.load(now_ms))
+      and sharing.is_loss_explained(prior.contents, sharing.named_by(key), @sale.contents)
   } else if key is not :cancel {
+    keys = @keys_after(old self, key, now_ms)
     sharing.is_shared_out(prior.contents, keys, @sale.contents)
       and if @scale.load(now_ms) is :settled(gross) and @sale.contents.gross != gross {
         not sharing.can_account_for(prior.contents, keys, gross)
       }
   }
 
-  if @refusal(key, @scale.load(now_ms)) is some(refusal) { return refusal }
+  load = @scale.load(now_ms)
+  if not @explain_hidden_loss(key, load) { return :impossible_weight }
+  if @refusal(key, load) is some(refusal) { return refusal }
 
   match key {
     :product(product) => @choose(product)
@@ -553,10 +596,10 @@ fn Counter.press(edit self, key: Key, now_ms: u64) -> Refusal? {
     :same_package => {
       lifted = @lifted.take() else return :no_package
       meanwhile = replace(edit @sale, lifted)
-      @repeat_keys(meanwhile)
 
       // Until this key the load could have been the next customer's, so it was weighed as it read.
       @scale.prefer(@sale.contents.gross)
+      @repeat_keys(meanwhile, @scale.load(now_ms))
     }
     :cancel => @cancel()
   }
@@ -566,6 +609,20 @@ fn Counter.press(edit self, key: Key, now_ms: u64) -> Refusal? {
   none
 }
 
+// Above the package's old weight, a key that says where weight goes has to explain any loss first.
+// Returns false if it can't.
+fn Counter.explain_hidden_loss(edit self, key: Key, load: Load) -> Bool {
+  :settled(gross) = load else return true
+  if not @sale.contents.would_hide_loss(gross) { return true }
+
+  match key {
+    :product(product) => @sale.contents.explain_loss(product.code, gross)
+    :container => @sale.contents.explain_loss(none, gross)
+    :container_weighs(_) => false
+    :target(_) | :print | :void_label | :same_package | :cancel => true
+  }
+}
+
 fn Counter.choose(edit self, product: Product) {
   @sale.contents.choose(product)
   @keyed = proof_only(@keyed.with_entry((@sale.package, product.code), product))
@@ -573,13 +630,22 @@ fn Counter.choose(edit self, product: Product) {
 
 // Gives a package that has come back the keys that were pressed while it was away, since they say
 // what was added or removed there. A product that it already has keeps its price.
-fn Counter.repeat_keys(edit self, meanwhile: Sale) {
+fn Counter.repeat_keys(edit self, meanwhile: Sale, load: Load) {
+  for code, grams in meanwhile.targets { @sale.targets[code] = grams }
+
+  // What was added after a loss, and before the package left, belongs to the keys in force then.
+  if @sale.contents.loss is some(loss)
+      and @sale.contents.would_hide_loss(loss.latest)
+      and load is :settled(gross)
+      and @sale.contents.would_hide_loss(gross) {
+    return
+  }
+
   if meanwhile.contents.chosen_item() is some(item) {
     @choose(@sale.contents.product_with(item.product.code) else item.product)
   }
 
   if meanwhile.contents.is_adding_containers { @sale.contents.set_adding_containers(true) }
-  for code, grams in meanwhile.targets { @sale.targets[code] = grams }
 }
 
 fn Counter.cancel(edit self) {
@@ -722,6 +788,7 @@ fn Counter.prompt(self, load: Load) -> Prompt {
 fn Counter.package_prompt(self, gross: Grams) -> Prompt {
   contents = @sale.contents
   if gross < contents.gross { return :too_much_removed(contents.gross - gross) }
+  if contents.loss is some(loss) { return :too_much_removed(contents.gross - loss.lowest) }
   if contents.is_adding_containers { return :adding_containers }
 
   item = contents.chosen_item() else {

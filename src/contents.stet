@@ -20,7 +20,11 @@ pub fn Item.is_covered_by(self, items: [Item]) -> Bool {
   items.any(item => item.product == @product and item.grams >= @grams)
 }
 
+// The weights that have settled since more was removed than the keys could account for.
+pub data Loss { lowest: Grams, latest: Grams }
+
 pub type Contents {
+  // The last weight that was accounted for.
   pub readonly gross: Grams = 0,
   // The weight of all of the containers.
   pub readonly tare: Grams = 0,
@@ -29,12 +33,14 @@ pub type Contents {
   // The position in `items` of the product that was chosen last.
   chosen: Size? = none,
   pub readonly is_adding_containers: Bool = false,
+  pub readonly loss: Loss? = none,
 }
   // Every gram on the scale belongs to the containers or to exactly one product.
   claim @tare + @items.sum(item => item.grams) == @gross
   claim @tare <= @gross
   claim if @chosen is some(at) { at < @items.size } else { @items.is_empty() }
   claim has_distinct_codes(@items)
+  claim if @loss is some(loss) { loss.lowest < @gross }
 
 pub spec fn has_distinct_codes(items: [Item]) -> Bool {
   every i in 0..items.size {
@@ -77,6 +83,9 @@ pub fn Contents.is_container_loss(self, gross: Grams) -> Bool {
   @is_adding_containers and @gross - gross <= @tare
 }
 
+// Whether following the scale to this weight would cover up a loss that hasn't been explained.
+pub fn Contents.would_hide_loss(self, gross: Grams) -> Bool { @loss is not none and gross > @gross }
+
 // Later changes of weight belong to this product. Choosing it again can correct its price.
 pub fn Contents.choose(edit self, product: Product) {
   claim @gross == old @gross and @tare == old @tare
@@ -99,11 +108,12 @@ pub fn Contents.set_adding_containers(edit self, is_adding: Bool) {
   @is_adding_containers = is_adding
 }
 
-// Follows the scale to a new weight. If more was removed than the chosen product weighed, nothing
-// changes, since a guess at what else went could charge for the wrong product.
+// Follows the scale to a new weight. If more was removed than the chosen product weighed, the loss
+// is only noted, since a guess at what else went could charge for the wrong product.
 pub fn Contents.weigh(edit self, gross: Grams) {
-  claim @gross == gross or identical(self, old self)
-  claim if gross >= old @gross { @gross == gross }
+  claim @gross == gross or identical(self, Contents { ..old self, loss: @loss })
+  claim sharing.notes_loss(old self, gross, self)
+  claim if gross >= old @gross and old @loss is none { @gross == gross }
   claim @chosen == old @chosen
   claim @chosen_item()?.product == (old self).chosen_item()?.product
   claim sharing.is_shared_out(old self, sharing.keys_in(old self), self)
@@ -116,15 +126,48 @@ pub fn Contents.weigh(edit self, gross: Grams) {
   // Food never changes what the containers weigh.
   claim if old (@net() > 0 and not @is_adding_containers) { @tare == old @tare }
 
-  change = gross - @gross
-  if @chosen is some(at) and not @is_container_change(change) {
-    grams = Grams.of(@items[at].grams + change) else return
-    @items[at].grams = grams
+  owner = if @is_container_change(gross - @gross) { none } else { @chosen }
+  if @would_hide_loss(gross) or not @give_change(owner, gross) {
+    @loss = Loss { lowest: min(@loss?.lowest else gross, gross), latest: gross }
+  }
+}
+
+// Follows the scale to a weight that would hide a loss, by taking the loss from the product with
+// this code, or from the containers for none. The rise since then goes where the keys in force say.
+// Returns false if what's named weighs too little.
+pub fn Contents.explain_loss(edit self, code: u64?, gross: Grams) -> Bool {
+  proved require @would_hide_loss(gross)
+  claim result == sharing.can_explain_loss(old self, code, gross)
+  claim if result {
+    @gross == gross and @loss is none and sharing.is_loss_explained(old self, code, self)
   } else {
-    @tare = Grams.of(@tare + change) else return
+    identical(self, old self)
   }
 
-  @gross = gross
+  loss = @loss else return false
+  source = @items.find_where(item => item.product.code == code)
+  if code is not none and source is none { return false }
+
+  // What had the rise can always afford the loss, which is smaller.
+  owner = if @is_adding_containers { none } else { @chosen }
+  if source != owner and not @give_change(source, loss.lowest) { return false }
+  @give_change(owner, gross)
+}
+
+// Gives the whole change to the item at this position, or to the containers for none. Returns false
+// if that weighs too little.
+fn Contents.give_change(edit self, owner: Size?, gross: Grams) -> Bool {
+  proved require if owner is some(at) { at < @items.size }
+
+  change = gross - @gross
+  if owner is some(at) {
+    @items[at].grams = Grams.of(@items[at].grams + change) else return false
+  } else {
+    @tare = Grams.of(@tare + change) else return false
+  }
+
+  (@gross, @loss) = (gross, none)
+  true
 }
 
 // A package with no food in it can only lose weight from its container, as when a hand that was

@@ -52,7 +52,7 @@ test "a lid is subtracted, and a lean on it is undone" {
 test "removing more than the chosen product waits to be explained" {
   var contents = ham_and_brie()
   contents.weigh(111)
-  expect contents == ham_and_brie()
+  expect contents == Contents { ..ham_and_brie(), loss: Loss { lowest: 111, latest: 111 } }
 
   contents.choose(ham)
   contents.weigh(111)

@@ -44,7 +44,7 @@ pub type Refusal =
   | not_settled
   // No product has been chosen.
   | no_product
-  // The containers or the target can't weigh that.
+  // The containers or the target can't weigh that, or the key can't explain what was removed.
   | impossible_weight
   // The package has no valid label, and isn't waiting for one.
   | no_label
@@ -71,7 +71,8 @@ pub type Prompt =
   // The container key is in force, until a product is chosen or the print key is answered.
   | adding_containers
   // This many grams have gone, which the chosen product can't account for. Put them back, or
-  // choose what they came from.
+  // choose what they came from. If the load is now above the reply's tare plus net, something else
+  // has been added, so only choose.
   | too_much_removed(Grams)
   | add_product
   // The product is this far short of its target, and is loose or has no known slice yet.

@@ -4,6 +4,7 @@
 
 import ./contents { Contents, grams_of }
 import ./events { Key }
+import ./scale { Load }
 
 // The code of the product that was keyed last, and whether the container key has come since.
 pub spec data KeysInForce { product: u64?, is_container_on: Bool }
@@ -17,12 +18,13 @@ pub spec fn keys_in(contents: Contents) -> KeysInForce {
 
 // `before` is the package that the key goes on with, and `on_scale` is the one that was on the
 // scale. They differ for the same-package key, where the keys in `on_scale` are the later ones.
-pub spec fn keys_after(before: Contents, on_scale: Contents, key: Key?) -> KeysInForce {
+pub spec fn keys_after(before: Contents, on_scale: Contents, key: Key?, load: Load) -> KeysInForce {
   keys = keys_in(before)
   match key {
     some(:product(product)) => KeysInForce { product: product.code, is_container_on: false }
     some(:container) => KeysInForce { ..keys, is_container_on: true }
     some(:container_weighs(_)) => KeysInForce { ..keys, is_container_on: false }
+    some(:same_package) if is_above_loss(before, load) and left_above_loss(before) => keys
     some(:same_package) if on_scale.chosen_item() is not none => keys_in(on_scale)
     some(:same_package) if on_scale.is_adding_containers => KeysInForce {
       ..keys,
@@ -38,12 +40,31 @@ pub spec fn follows_keys(keys: KeysInForce, is_approved: Bool, after: Contents) 
     and after.is_adding_containers == (keys.is_container_on and not is_approved)
 }
 
+// A loss is unexplained, and the load has settled above the package's old weight.
+pub spec fn is_above_loss(before: Contents, load: Load) -> Bool {
+  before.loss is not none and load is :settled(gross) and gross > before.gross
+}
+
+spec fn left_above_loss(lifted: Contents) -> Bool {
+  lifted.loss is some(loss) and loss.latest > lifted.gross
+}
+
+// Whether this key has to say where a loss came from, and what it names.
+pub spec fn explains_loss(before: Contents, key: Key?, load: Load) -> Bool {
+  is_above_loss(before, load) and key is some(:product(_) | :container)
+}
+
+pub spec fn named_by(key: Key?) -> u64? {
+  if key is some(:product(product)) { product.code } else { none }
+}
+
 // Whether this is a key that says where weight goes, and says something that could be true.
-pub spec fn is_possible(before: Contents, key: Key) -> Bool {
+pub spec fn is_possible(before: Contents, key: Key, gross: Int) -> Bool {
+  is_above = before.loss is not none and gross > before.gross
   match key {
-    :product(_) | :container => true
+    :product(_) | :container => not is_above or can_explain_loss(before, named_by(key), gross)
     :container_weighs(tare) =>
-      before.chosen_item() is some(item) and 0 <= tare <= before.tare + item.grams
+      not is_above and before.chosen_item() is some(item) and 0 <= tare <= before.tare + item.grams
     else => false
   }
 }
@@ -66,15 +87,44 @@ pub spec fn is_shared_out(before: Contents, keys: KeysInForce, after: Contents) 
   }
 }
 
-// Whether the owner of a change to this weight has enough to lose.
-pub spec fn can_account_for(before: Contents, keys: KeysInForce, gross: Int) -> Bool {
-  held = if owner(before, keys, gross) is some(code) {
-    grams_of(before.items, code)
-  } else {
-    before.tare
-  }
+// What a product weighs, or the containers for none.
+spec fn weight_of(contents: Contents, part: u64?) -> Int {
+  if part is some(code) { grams_of(contents.items, code) } else { contents.tare }
+}
 
-  before.gross - gross <= held
+// Whether the owner of a change to this weight has enough to lose, and no loss would be hidden.
+pub spec fn can_account_for(before: Contents, keys: KeysInForce, gross: Int) -> Bool {
+  before.gross - gross <= weight_of(before, owner(before, keys, gross))
+    and (before.loss is none or gross <= before.gross)
+}
+
+// A loss lasts until a settled weight is accounted for, and reaches down to the lowest since.
+pub spec fn notes_loss(before: Contents, gross: Int, after: Contents) -> Bool {
+  if after.gross == gross { return after.loss is none }
+
+  after.loss is some(loss)
+    and loss.latest == gross
+    and loss.lowest == if before.loss is some(was) { min(was.lowest, gross) } else { gross }
+}
+
+// What a part weighs once the rise since the lowest weight has gone to what was in force, and the
+// loss has been taken from `named`.
+spec fn explained_weight(before: Contents, named: u64?, gross: Int, part: u64?) -> Int {
+  lowest = before.loss?.lowest else before.gross
+  in_force = if before.is_adding_containers { none } else { keys_in(before).product }
+  weight_of(before, part)
+    + (if part == in_force { gross - lowest } else { 0 })
+    - (if part == named { before.gross - lowest } else { 0 })
+}
+
+pub spec fn can_explain_loss(before: Contents, named: u64?, gross: Int) -> Bool {
+  explained_weight(before, named, gross, named) >= 0
+}
+
+pub spec fn is_loss_explained(before: Contents, named: u64?, after: Contents) -> Bool {
+  after.tare == explained_weight(before, named, after.gross, none) and every code: u64 {
+    grams_of(after.items, code) == explained_weight(before, named, after.gross, code)
+  }
 }
 
 pub spec fn changes_only_chosen(before: Contents, after: Contents) -> Bool {

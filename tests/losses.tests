@@ -1,6 +1,7 @@
 // More is removed than the keys account for, and then something else is added.
 
 import /src/contents { Product }
+import /src/events { Key }
 import ./bench { Bench }
 
 const ham = Product { code: 1, cents_per_kg: 1890 }
@@ -51,4 +52,92 @@ test "a slice that's put back needs no key" {
   var bench = with_cheddar_keyed([92, 112, 142])
   bench.press(:print)
   expect bench.orders() == ["print 1.1: 100+30 g, tare 12, 233c"]
+}
+
+test "the loss reaches down to the lowest weight that has settled, and not to a bump" {
+  var bench = with_cheddar_keyed([92, 142, 72, 102])
+  bench.shake([30])
+  bench.rest([152])
+  expect bench.shown().prompt == :too_much_removed(40)
+  bench.press(:product(ham))
+  bench.press(:print)
+  expect bench.orders() == ["print 1.1: 60+80 g, tare 12, 229c"]
+}
+
+test "wobble above the old weight is still the slice put back" {
+  var bench = with_cheddar_keyed([92, each(113, 114)])
+  bench.press(:print)
+  expect bench.orders() == ["print 1.1: 100 g, tare 12, 189c"]
+}
+
+test "a hand above the old weight leaves the loss as it was" {
+  var bench = with_cheddar_keyed([92, 800, 92])
+  bench.press(:product(ham))
+  bench.press(:print)
+  expect bench.orders() == ["print 1.1: 80 g, tare 12, 151c"]
+}
+
+test "the container key takes a loss from the containers, if they weigh enough" {
+  var bench = with_cheddar_keyed([100, 142])
+  bench.press(:container)
+  expect bench.weights() == (0, 142) and bench.shown().prompt == :adding_containers
+
+  bench = with_cheddar_keyed([99, 142])
+  expect bench.try_key(:container) == :impossible_weight
+}
+
+test "a lid that goes on above a loss is container" {
+  var bench = with_cheddar_keyed([])
+  bench.press(:container)
+  bench.rest([92, 122])
+  bench.press(:product(ham))
+  bench.press(:print)
+  expect bench.orders() == ["print 1.1: 80 g, tare 42, 151c"]
+}
+
+test "a key that's refused above a loss changes nothing" {
+  var bench = with_cheddar_keyed([92, 142])
+  key: Key = each(:container_weighs(12), :container_weighs(0), :container, :product(olives))
+  expect bench.try_key(key) == :impossible_weight
+  expect bench.shown().prompt == :too_much_removed(20)
+  bench.press(:product(ham))
+  bench.press(:print)
+  expect bench.orders() == ["print 1.1: 80+50 g, tare 12, 224c"]
+}
+
+test "canceling ends a loss" {
+  var bench = with_cheddar_keyed([92, 142])
+  bench.press(:cancel)
+  expect bench.weights() == (142, 0) and bench.shown().prompt == :choose_product
+}
+
+test "a loss stays with a lifted package, and what's added meanwhile follows its key" {
+  var bench = with_cheddar_keyed([92, 0])
+  bench.press(:product(olives))
+  bench.rest([142])
+  bench.press(:same_package)
+  bench.press(:print)
+  expect bench.orders() == [] and bench.shown().prompt == :too_much_removed(20)
+  bench.press(:product(ham))
+  bench.press(:print)
+  expect bench.orders() == ["print 1.1: 80+50 g, tare 12, 211c"]
+}
+
+test "a key that's pressed while the package is away can't turn its cheddar into ham" {
+  var bench = with_cheddar_keyed([12, 132, 0])
+  bench.press(each(:product(ham), :product(cheddar), :container))
+  bench.rest([132])
+  bench.press(:same_package)
+  expect bench.shown().prompt == :too_much_removed(100)
+  bench.press(:product(ham))
+  bench.press(:print)
+  expect bench.orders() == ["print 1.1: 120 g, tare 12, 174c"]
+}
+
+test "a package that comes back below its old weight follows the keys, whatever it left at" {
+  var bench = with_cheddar_keyed([92, 142, 0])
+  bench.press(:product(ham))
+  bench.rest([92])
+  bench.press(:same_package)
+  expect bench.weights() == (12, 80) and bench.shown().prompt == :press_print
 }

@@ -35,7 +35,7 @@ static const char *const refusals[] = {
 static deli_Counter counter;
 static uint64_t now_ms;
 static deli_Prompt prompt;
-static int64_t net;
+static int64_t net, tare, last_reading;
 static deli_LabelId last_label;
 
 static void print_label(const deli_Label *label) {
@@ -64,12 +64,14 @@ static void forward(deli_Event event) {
 
   prompt = reply.prompt;
   net = reply.net;
+  tare = reply.tare;
   deli_drop_Reply(&reply);
 }
 
 static void press(deli_Key key) { forward((deli_Event){.kind = deli_Event_key, .key = key}); }
 
 static void read_sensor(int32_t grams, int times) {
+  last_reading = grams;
   for (int i = 0; i < times; i++) {
     now_ms += 100;
     forward((deli_Event){.kind = deli_Event_reading, .reading = grams});
@@ -89,7 +91,10 @@ static void show_prompt(void) {
   case deli_Prompt_same_package_or_product: puts("Same package? Or choose a product"); break;
   case deli_Prompt_adding_containers: puts("Add containers, then choose a product or print"); break;
   case deli_Prompt_too_much_removed:
-    printf("Put back %" PRId64 " g, or choose what was removed\n", prompt.too_much_removed);
+    if (last_reading > tare + net)
+      printf("Choose what %" PRId64 " g was removed from\n", prompt.too_much_removed);
+    else
+      printf("Put back %" PRId64 " g, or choose what was removed\n", prompt.too_much_removed);
     break;
   case deli_Prompt_add_product: puts("Add the product"); break;
   case deli_Prompt_add_grams: printf("Add %" PRId64 " g\n", prompt.add_grams); break;

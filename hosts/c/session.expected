@@ -66,3 +66,27 @@ hold 215
   [200 g] Printing
 printed
   [200 g] Take the package
+
+# The customer wants cheddar instead, and the ham comes out after the cheddar key.
+hold 0
+  [0 g] Place a container
+hold 12
+  [0 g] Choose a product
+ham
+  [0 g] Add the product
+hold 112
+  [100 g] Press print
+cheddar
+  [100 g] Add the product
+hold 12
+  [100 g] Put back 100 g, or choose what was removed
+hold 132
+  [100 g] Choose what 100 g was removed from
+olives
+  Refused: it can't weigh that
+  [100 g] Choose what 100 g was removed from
+ham
+  [120 g] Add the product
+print
+  LABEL 3.1: cheddar 120 g, net 120 g, tare 12 g, $1.74
+  [120 g] Printing

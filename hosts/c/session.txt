@@ -31,3 +31,15 @@ bump 900
 print
 hold 215
 printed
+
+# The customer wants cheddar instead, and the ham comes out after the cheddar key.
+hold 0
+hold 12
+ham
+hold 112
+cheddar
+hold 12
+hold 132
+olives
+ham
+print
