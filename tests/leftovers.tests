@@ -222,3 +222,42 @@ test "an empty tub that's lifted off a sheet comes back as food, until its weigh
   bench.press(:print)
   expect bench.orders() == ["print 1.1: 100 g, tare 18, 189c"]
 }
+
+// Returns a counter whose label was printed while a hand of 500 g rested on a lid of 5 g.
+fn with_hand_on_lid() -> Bench {
+  var bench = with_ham_on(0)
+  bench.press(:container)
+  bench.rest([617])
+  bench.press(:print)
+  expect bench.orders() == ["print 1.1: 100 g, tare 517, 189c"]
+  bench
+}
+
+test "letting go of a lid after printing isn't a handover" {
+  var bench = with_hand_on_lid()
+  bench.rest([117])
+  expect bench.orders() == ["void 1.1"] and bench.shown().prompt == :too_much_removed(500)
+  bench.press(:container)
+  bench.press(:print)
+  expect bench.orders() == ["print 1.2: 100 g, tare 17, 189c"]
+}
+
+test "a load within the wobble of the food and its lightest containers is still the package" {
+  var bench = with_hand_on_lid()
+  bench.rest([110])
+  expect bench.orders() == ["void 1.1"] and bench.shown().prompt == :too_much_removed(507)
+}
+
+test "a load that's clearly lighter than the food and its lightest containers is a leftover" {
+  var bench = with_hand_on_lid()
+  bench.rest([109])
+  expect bench.orders() == [] and bench.weights() == (109, 0)
+  expect bench.shown().prompt == :choose_product
+}
+
+test "a package can come back without the hand that was on its lid" {
+  var bench = with_hand_on_lid()
+  bench.rest([0, 117])
+  bench.press(:same_package)
+  expect bench.orders() == ["void 1.1"] and bench.shown().prompt == :too_much_removed(500)
+}
