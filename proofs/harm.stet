@@ -81,6 +81,33 @@ pub fn never_charges_for_a_leftover(
   true
 }
 
+// A package that hasn't been lifted stays on the scale while the load is enough for its food and
+// for the containers that it had at any moment when it held food.
+pub fn never_takes_a_package_for_a_leftover(edit counter: Counter, later: [TimedEvent]) -> Bool {
+  claim result
+
+  if counter.sale.contents.net() == 0 { return true }
+
+  (package, containers) = (counter.sale.package, counter.sale.contents.tare)
+  for next in later {
+    settings = counter.scale.settings
+    if next.event is :key(:same_package | :cancel) { break }
+    if next.event is :reading(grams)
+        and min(counter.lowest else grams, grams) <= settings.empty_grams {
+      break
+    }
+
+    food = counter.sale.contents.net()
+    _ = counter.handle(next.now_ms, next.event)
+    if counter.sale.package != package {
+      :settled(gross) = counter.scale.load(next.now_ms) else break
+      return gross + settings.wobble_grams < food + containers
+    }
+  }
+
+  true
+}
+
 // Once too much has been removed from a package, no weight above its old one brings a label or
 // changes what's counted. That takes a key, or a weight that's no more than the old one.
 pub fn never_hides_a_loss(edit counter: Counter, first: Reading, later: [TimedEvent]) -> Bool {

@@ -35,6 +35,7 @@ type Step =
   | press_wrong_key(Food?)
   | press_too_soon(Food?)
   | add_lid_without_key(Food, Tub, Bool)
+  | print_with_hand_on_lid(u8, Bool)
   | remove_without_key(Food)
   | replace_without_key(Food, Food?, Slice, Bool)
 
@@ -210,6 +211,8 @@ fn Shift.play(edit self, step: Step) {
       @send(:key(@key_for(food)), :not_settled)
     }
     :add_lid_without_key(food, lid, is_printed) => @mistake_lid_for(food, @weight(lid), is_printed)
+    :print_with_hand_on_lid(force, is_lifted) =>
+      @print_with_hand_on_lid(@weight(@net() + 5 + force), is_lifted)
     :remove_without_key(food) => @remove_without_key(food)
     :replace_without_key(food, added, extra, is_lifted) =>
       @replace_without_key(food, added, @weight(extra), is_lifted)
@@ -285,6 +288,23 @@ fn Shift.mistake_lid_for(edit self, food: Food, lid: Int, is_printed: Bool) {
 
   @mistaken = 0
   @press(:container_weighs(@tare))
+}
+
+// The hand counts as container. It outweighs the food, so letting go can't read as food removed.
+fn Shift.print_with_hand_on_lid(edit self, hand: Int, is_lifted: Bool) {
+  if @net() == 0 { return }
+
+  @press_for(none)
+  @tare += hand
+  @settle()
+  @print()
+  (@tare, @is_label_owed) = (@tare - hand, false)
+  if is_lifted { @read(0, 7) }
+  @settle()
+  if is_lifted { @press(:same_package) }
+
+  expect @valid.is_empty()
+  @press_for(none)
 }
 
 // The key comes after the slice has gone. That's only put right if the chosen food can't account
