@@ -3,11 +3,6 @@
 ## Open questions
 The numbers in these are settled weights in grams.
 
-- **Should a hand that lets go of a lid be able to read as a handover?** Today it can, by the rule for
-  leftovers, and so can a heavy lid that comes off. With 12, ham, 112, container, 617 (a hand on the
-  lid), print and 117, the package has "left". A slice that's removed then voids nothing, the void and
-  same-package keys are refused, and selling it again gives it two valid labels, despite rules 4 and 5.
-  The alternative is that a load no lighter than the food and its first container is never a leftover.
 - **Should a package that comes back lighter be asked about?** Today a labelled one is only asked about
   at its old weight. With 12, ham, 112, print, 0 and 92, the prompt asks for a product, and following
   it gives the package two valid labels. A bump that rebounds through zero as a slice is removed does
@@ -43,12 +38,14 @@ The numbers in these are settled weights in grams.
 4. A replacement label always voids the earlier one, so one package never has two valid prices.
 5. No label stays valid that charges for more than the package on the scale holds.
 6. A printer that runs out loses no sale, and leaves no half-printed label valid.
-7. Handing a package over never voids its label, when the pan then settles clearly lighter than its
-   containers.
+7. Handing a package over never voids its label, when the pan then settles empty, or more than the wobble
+   below both its containers and its food plus its lightest containers.
 8. The next customer is then charged for nothing of that package, or of what it left on the pan.
 9. A label's id is never used again, and is voided at most once.
 10. A label's price per kilogram is the one that was last keyed for that product in that package.
 11. Going above the old weight never hides an unexplained loss.
+12. A package whose food and lightest containers could all still be on the pan is never taken for a
+    leftover.
 
 ## Other rules
 - By default a weight settles when its readings stay within 2 g for 600 ms. The sensor is silent
@@ -88,8 +85,10 @@ The numbers in these are settled weights in grams.
   On an empty scale, it forgets a lifted package with no label, or withdraws a waiting replacement.
 - A package has left once the scale settles empty, or dips to empty and settles at another weight.
   Its label stays valid. Only the last package that had a product chosen can come back.
-- A package that holds food has also left when the weight settles more than the wobble below what its
-  containers weigh, unless the container key is in force and the containers can account for the loss.
+- A package's lightest containers are the least that they have weighed while it held food, since it was
+  begun or canceled. A hand that rests long enough to count as food is food for this too.
+- A package that holds food has also left when the weight settles as low as rule 7 says, unless the
+  container key is in force and the containers can account for the loss. Any other fall is a removal.
   What remains on the pan is the first load of the next package, so it counts as container.
 - A package comes back by the same-package key at its old weight, if the load has settled within the
   wobble of that, whatever was on the pan in between.
@@ -97,7 +96,7 @@ The numbers in these are settled weights in grams.
   when it comes back, as if they came before its change of weight, except as in the open question
   about a loss. `cancel` clears them.
 - The same-package key is refused, as having no package, if the lifted package holds food and the
-  load is more than the wobble below its containers' weight, even if another sale is under way.
+  load is as low as rule 7 says, even if another sale is under way.
   Nothing is voided, and the package can still come back.
 - Package numbers have gaps, since every load that leaves the scale uses one.
 - A slice's weight is the median of that product's last five rises, in this and earlier sales. Falls

@@ -77,11 +77,12 @@ After too much has been removed, new food of just the missing weight reads as th
 and is sold as that. So answer the prompt before adding anything, and before lifting the package.
 
 ### Something left on the pan
-A sheet or a scrap can stay behind when a package is handed over. If the pan settles more than the
-wobble below the package's containers, the package has left, its label stays valid, and the leftover
-counts as container for the next one. Weight can't settle every case:
+A sheet or a scrap can stay behind when a package is handed over. It's a leftover if the pan settles
+more than the wobble below the package's containers, and also more than the wobble below its food plus
+the least that its containers have weighed while it held food. Then the package has left, its label
+stays valid, and the leftover counts as container for the next one. Weight can't settle every case:
 
-- A leftover about as heavy as the containers, or heavier, reads as food removed, and voids the label.
+- Anything heavier than that reads as a removal, and voids the label.
   Under a container of 5 or 6 g, so can crumbs that would otherwise count as an empty scale.
 - A swap over a leftover needs a pause to settle, or the next tub is taken for the same package.
 - With a leftover on the pan, the tub goes on before the product key, or it's charged for as food.
@@ -91,11 +92,11 @@ counts as container for the next one. Weight can't settle every case:
 - The weight that's given to `container_weighs` has to include the leftover.
 - While the `container` key is in force, a leftover that weighs at least as much as the food reads as
   a lid coming off, so the package hasn't left. The print key or a product key ends that key.
-- Taking off a heavy lid without the `container` key reads as a handover, if what remains is clearly
-  lighter than the containers were. The label stays valid, even if some food went with the lid, so
-  put the lid back and press `same_package`.
-- So does letting go of a lid, if the print key came while a steady hand was counted as container.
-  That package can't be taken back, or have its label voided, so let go before printing.
+- Taking off a heavy lid without the `container` key reads as a handover if food goes with it, and what
+  remains is light enough. The label stays valid, so put the lid back and press `same_package`.
+- A steady hand counts as container under the `container` key. If it lets go after printing, that can
+  read as food removed. The label is voided, and the next one would charge too little. So let go before
+  printing, or put it right with `container_weighs`, or with `container` if too much was removed.
 
 ## What's proved
 These hold for any sequence of events. They're claimed on `Counter.handle` in deli.stet, and the ones
@@ -147,14 +148,15 @@ that span several calls are in proofs/harm.stet.
   replacement that lists something else, or because the printer ran out on it.
 
 **Handing over**
-- When a package holds food, and the pan settles empty or more than the wobble below its containers,
+- When a package holds food, and the pan settles empty or light enough to be a leftover,
   nothing is voided, and a new package starts with no product and with what remains as its container.
   The exception is a loss under the container key that the containers can account for.
 - Otherwise a package is only ever taken to have left if the pan settles empty, or if a reading dips to
-  empty and the pan then settles at another weight.
+  empty and the pan then settles at another weight. So it's never taken for a leftover while the load is
+  enough for its food and its lightest containers.
 - Unless the printer runs out, only the package that the library counts as on the scale can have its
   label voided. The same-package key never takes back a package that holds food for a load that's
-  more than the wobble below its containers.
+  light enough to be its leftover. It accepts any other settled load, unless another sale has food.
 
 **The printer**
 - It's given one label at a time, and none while it's out of paper. The label that was in it when it
@@ -185,7 +187,7 @@ orders, and to choose `first_package`.
 - That a load settles while it wobbles, and which weight within the wobble it's given.
 - That a new package's first load is weighed as it reads, whatever the last package weighed.
 - That a quick swap does start a new package, and so does lifting off a tub that has no food.
-- That the same-package key is accepted, and the package comes back at its old weight.
+- That a package comes back at its old weight.
 - Targets, learning a slice's weight, and the other prompts and refusals.
 - The C interface.
 

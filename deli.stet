@@ -194,6 +194,9 @@ export fn Counter.handle(edit self, now_ms: u64, event: Event) -> Reply {
     sharing.is_possible(old @sale.contents, key, gross) or result.refusal == :impossible_weight
   }
 
+  claim @is_new(old self, pressed)
+    or sharing.notes_lightest_tare(prior.contents, pressed, @sale.contents)
+
   // Handing a package over voids nothing, and the next one starts with no food in it.
   claim if event is :reading(_)
       and is_handed_over(old @sale, @scale.load(now_ms), @scale.settings) {
@@ -205,19 +208,20 @@ export fn Counter.handle(edit self, now_ms: u64, event: Event) -> Reply {
   }
 
   // Once a package has left, only the printer can cost it its label, until it's taken back. No load
-  // that's clearly lighter than its containers is taken for it.
+  // that would be a leftover is taken for it, and no other is refused as too light.
   claim if event is not :paper_out and result.orders.void_label is some(id) {
     id.package == @sale.package
   }
 
   claim if event is :key(:same_package)
       and old @lifted is some(lifted)
-      and lifted.contents.net() > 0 {
-    if (old @scale).load(now_ms) is :settled(gross)
-        and gross + @scale.settings.wobble_grams < lifted.contents.tare {
+      and (old @scale).load(now_ms) is :settled(gross) {
+    if sharing.is_too_light(lifted.contents, gross, @scale.settings.wobble_grams) {
       result.refusal == :no_package
         and @sale.package == old @sale.package
         and identical(@lifted, old @lifted)
+    } else {
+      result.refusal is none or old @sale.contents.net() > 0
     }
   }
 
@@ -457,16 +461,17 @@ spec fn Counter.is_only_weighed(self, was: Counter) -> Bool {
         and @sale.contents.chosen_item()?.product == was.sale.contents.chosen_item()?.product
         and @sale.contents.is_adding_containers == was.sale.contents.is_adding_containers
         and sharing.is_shared_out(was.sale.contents, keys, @sale.contents)
+        and sharing.notes_lightest_tare(was.sale.contents, none, @sale.contents)
     }
 }
 
-// The package holds food, and the pan has settled empty or clearly lighter than its containers.
+// The package holds food, and the pan has settled empty or too light to be the package.
 // Under the container key, a load that's enough for the food may be the package without its lid.
 spec fn is_handed_over(sale: Sale, load: Load, settings: Settings) -> Bool {
   contents = sale.contents
   contents.net() > 0 and match load {
     :empty => true
-    :settled(gross) => gross + settings.wobble_grams < contents.tare
+    :settled(gross) => sharing.is_too_light(contents, gross, settings.wobble_grams)
       and not (contents.is_adding_containers and gross >= contents.net())
     else => false
   }

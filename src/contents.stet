@@ -2,7 +2,7 @@
 
 must only panic explicitly
 
-import ./scale { Grams }
+import ./scale { Grams, max_grams }
 import ./sharing
 
 // Products with the same code are the same product.
@@ -28,6 +28,8 @@ pub type Contents {
   pub readonly gross: Grams = 0,
   // The weight of all of the containers.
   pub readonly tare: Grams = 0,
+  // The least that they have weighed while the package held food.
+  pub readonly lightest_tare: Grams = max_grams,
   // One for each product that was chosen, even if there's none of it.
   pub readonly items: List<Item> = [],
   // The position in `items` of the product that was chosen last.
@@ -38,6 +40,7 @@ pub type Contents {
   // Every gram on the scale belongs to the containers or to exactly one product.
   claim @tare + @items.sum(item => item.grams) == @gross
   claim @tare <= @gross
+  claim if @tare < @gross { @lightest_tare <= @tare }
   claim if @chosen is some(at) { at < @items.size } else { @items.is_empty() }
   claim has_distinct_codes(@items)
   claim if @loss is some(loss) { loss.lowest < @gross }
@@ -73,9 +76,10 @@ pub fn Contents.product_with(self, code: u64) -> Product? {
 
 pub fn Contents.gross_without_chosen(self) -> Grams? { @gross - (try @chosen_item()).grams }
 
-// Whether the package holds food, and even its emptied containers would outweigh this load.
+// Whether the package holds food, and this load is too light to be either its emptied containers,
+// or its food without a lid or a hand that was counted as container.
 pub fn Contents.is_too_light(self, gross: Grams, wobble: u32) -> Bool {
-  @net() > 0 and gross < @tare - wobble
+  @net() > 0 and gross < min(@tare, @net() + @lightest_tare) - wobble
 }
 
 // Whether the container key is in force, and the containers can account for a fall to this weight.
@@ -113,6 +117,7 @@ pub fn Contents.set_adding_containers(edit self, is_adding: Bool) {
 pub fn Contents.weigh(edit self, gross: Grams) {
   claim @gross == gross or identical(self, Contents { ..old self, loss: @loss })
   claim sharing.notes_loss(old self, gross, self)
+  claim sharing.notes_lightest_tare(old self, none, self)
   claim if gross >= old @gross and old @loss is none { @gross == gross }
   claim @chosen == old @chosen
   claim @chosen_item()?.product == (old self).chosen_item()?.product
@@ -167,6 +172,7 @@ fn Contents.give_change(edit self, owner: Size?, gross: Grams) -> Bool {
   }
 
   (@gross, @loss) = (gross, none)
+  if @tare < @gross { @lightest_tare = min(@lightest_tare, @tare) }
   true
 }
 
@@ -188,6 +194,7 @@ pub fn Contents.set_tare(edit self, tare: Int) -> Bool {
 
   @items[at].grams += @tare - tare
   @tare = tare
+  if @tare < @gross { @lightest_tare = min(@lightest_tare, @tare) }
   @is_adding_containers = false
   true
 }

@@ -107,6 +107,21 @@ pub spec fn notes_loss(before: Contents, gross: Int, after: Contents) -> Bool {
     and loss.lowest == if before.loss is some(was) { min(was.lowest, gross) } else { gross }
 }
 
+// The containers count toward their lightest weight only while the package holds food. It may do
+// so for just a moment, between `container_weighs` and a loss that the key explains.
+pub spec fn notes_lightest_tare(before: Contents, key: Key?, after: Contents) -> Bool {
+  is_noted = after.lightest_tare == min(before.lightest_tare, after.tare)
+  if after.gross > after.tare { return is_noted }
+  after.lightest_tare == before.lightest_tare or (key is some(:container_weighs(_)) and is_noted)
+}
+
+// The package holds food, and the load is clearly lighter than its containers, and than its food
+// with the lightest containers that it has had.
+pub spec fn is_too_light(contents: Contents, gross: Int, wobble: Int) -> Bool {
+  food = contents.gross - contents.tare
+  food > 0 and gross + wobble < contents.tare and gross + wobble < food + contents.lightest_tare
+}
+
 // What a part weighs once the rise since the lowest weight has gone to what was in force, and the
 // loss has been taken from `named`.
 spec fn explained_weight(before: Contents, named: u64?, gross: Int, part: u64?) -> Int {

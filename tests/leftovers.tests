@@ -261,3 +261,42 @@ test "a package can come back without the hand that was on its lid" {
   bench.press(:same_package)
   expect bench.orders() == ["void 1.1"] and bench.shown().prompt == :too_much_removed(500)
 }
+
+test "a package can't come back clearly lighter than its food and its lightest containers" {
+  var bench = with_hand_on_lid()
+  bench.rest([0, 109])
+  expect bench.try_key(:same_package) == :no_package and bench.orders() == []
+}
+
+test "containers that were corrected downward count at their lighter weight" {
+  var bench = Bench {}
+  bench.rest([40])
+  bench.press(:product(ham))
+  bench.rest([60])
+  bench.press(:container_weighs(12))
+  bench.press(:container)
+  bench.rest([560])
+  bench.press(:print)
+  bench.rest([58])
+  expect bench.orders() == ["print 1.1: 48 g, tare 512, 91c", "void 1.1"]
+}
+
+test "what the containers weighed before there was food doesn't count" {
+  var bench = with_labelled_ham_on(0)
+  bench.rest([0, 6, 46])
+  bench.press(:product(ham))
+  bench.rest([56])
+  bench.press(:print)
+  bench.rest([20])
+  expect bench.orders() == ["print 2.1: 10 g, tare 46, 19c"] and bench.weights() == (20, 0)
+}
+
+test "a hand that's lighter than the food reads as food removed when it lets go" {
+  var bench = with_ham_on(0)
+  bench.press(:container)
+  bench.rest([167])
+  bench.press(:print)
+  bench.rest([117])
+  expect bench.orders() == ["print 1.1: 100 g, tare 67, 189c", "void 1.1"]
+  expect bench.weights() == (67, 50)
+}

@@ -49,6 +49,8 @@ data Shift {
   tare: Int,
   // The part of the tare that stays on the pan when the tub is lifted.
   scrap: Int = 0,
+  // The least that the tare has been with food in the tub, or a hand or a lid that passed for food.
+  lightest_tare: Int? = none,
   slices: [List<Int>; 3] = [[], [], []],
   prices: [u32; 3] = [1999, 3250, 875],
   // The keys that the assistant knows to be in force, and so doesn't press again.
@@ -122,7 +124,20 @@ fn Shift.weight(self, grams: Int) -> Int {
   if @is_wobbling { grams.round_up(5) } else { grams }
 }
 
-fn Shift.settle(edit self) { @read(@gross(), 14) }
+fn Shift.settle(edit self) {
+  @read(@gross(), 14)
+  if @net() + @mistaken > 0 { @note_tare() }
+}
+
+fn Shift.note_tare(edit self) {
+  tare = @tare - @mistaken
+  @lightest_tare = min(@lightest_tare else tare, tare)
+}
+
+// Whether weight can tell this scrap from the package.
+fn Shift.could_leave(self, scrap: Int) -> Bool {
+  @net() > 0 and scrap < @tare and scrap < @net() + (@lightest_tare else @tare)
+}
 
 // Returns the food's key, or the container key for none.
 fn Shift.key_for(self, food: Food?) -> Key {
@@ -166,11 +181,14 @@ fn Shift.play(edit self, step: Step) {
     :cancel => {
       @press(:cancel)
       expect @valid.is_empty()
-      (@tare, @slices) = (@gross(), [[], [], []])
+      (@tare, @lightest_tare, @slices) = (@gross(), none, [[], [], []])
       @forget_keys()
     }
     :bump(force) => @read(@gross() + force, 2)
-    :lean(force) => @read(@gross() + 100 + force, 10)
+    :lean(force) => {
+      @read(@gross() + 100 + force, 10)
+      if @chosen is not none and not @is_container_key_on { @note_tare() }
+    }
     :print => @print()
     :print_while_bumping => {
       @read(@gross() + 500, 1)
@@ -241,8 +259,8 @@ fn Shift.remove(edit self, food: Food) {
 fn Shift.lift(edit self) {
   @choose(@chosen else :ham)
 
-  // A tub with no food can't be seen to leave a scrap (NOTES.md), so the scrap goes with it.
-  @read(if @gross() > @tare { i32(@scrap) } else { 0 }, 7)
+  // A scrap that the tub can't be seen to leave (NOTES.md) goes with it.
+  @read(if @could_leave(@scrap) { i32(@scrap) } else { 0 }, 7)
 }
 
 // Adds a slice of the food, or a lid for none.
@@ -361,11 +379,10 @@ fn Shift.begin_sale(edit self, tub: Int, is_quick: Bool) {
 // The next tub goes on top of the scrap, unless that's one which weight can't tell from the
 // package.
 fn Shift.hand_over(edit self, scrap: Int, tub: Int) {
-  food = @net()
-  if food == 0 or scrap >= @tare { return @begin_sale(tub, false) }
+  if not @could_leave(scrap) { return @begin_sale(tub, false) }
 
   // Under the container key, this would read as a lid coming off.
-  if scrap >= food { @choose(:ham) }
+  if scrap >= @net() { @choose(:ham) }
 
   @change_customer(scrap)
   @settle()
@@ -374,7 +391,7 @@ fn Shift.hand_over(edit self, scrap: Int, tub: Int) {
 
 fn Shift.change_customer(edit self, tare: Int) {
   @earlier.extend(@valid.map(label => label.id))
-  (@tare, @scrap, @slices, @valid) = (tare, 0, [[], [], []], [])
+  (@tare, @scrap, @lightest_tare, @slices, @valid) = (tare, 0, none, [[], [], []], [])
   @forget_keys()
 }
 
