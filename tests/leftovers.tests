@@ -300,3 +300,17 @@ test "a hand that's lighter than the food reads as food removed when it lets go"
   expect bench.orders() == ["print 1.1: 100 g, tare 67, 189c", "void 1.1"]
   expect bench.weights() == (67, 50)
 }
+
+test "the container key after printing doesn't join the next customer's sale to this one" {
+  var bench = Bench {}
+  bench.rest([0, 40])
+  bench.press(:product(ham))
+  bench.rest([55])
+  bench.press(:print)
+  bench.press(:container)
+  bench.rest([20, 50])
+  bench.press(:product(cheddar))
+  bench.rest([130])
+  bench.press(:print)
+  expect bench.orders() == ["print 1.1: 15 g, tare 40, 28c", "print 2.1: 80 g, tare 50, 116c"]
+}
