@@ -207,6 +207,17 @@ export fn Counter.handle(edit self, now_ms: u64, event: Event) -> Reply {
       and (@scale.load(now_ms) is :empty or @scale.load(now_ms) == :settled(result.tare))
   }
 
+  // Whatever keys are in force, a package whose label is valid or waiting is never kept on the
+  // scale by a leftover, so the next customer's food can't join it.
+  claim if event is :reading(_)
+      and @scale.load(now_ms) is :settled(gross)
+      and sharing.is_too_light(old @sale.contents, gross, @scale.settings.wobble_grams) {
+    has_label = (old @register).valid_label(old @sale.package) is not none
+    if old @sale.approved is not none or (has_label and (old self).are_labels_approved()) {
+      @has_left(old self) and result.orders.void_label is none
+    }
+  }
+
   // Once a package has left, only the printer can cost it its label, until it's taken back. No load
   // that would be a leftover is taken for it, and no other is refused as too light.
   claim if event is not :paper_out and result.orders.void_label is some(id) {

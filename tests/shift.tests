@@ -27,7 +27,7 @@ type Step =
   | remove_while_lifted(Food, Bool)
   | next_customer(Tub, Bool)
   | next_is_full(Tub?, Food, Slice)
-  | hand_over_leaving(Scrap, Tub)
+  | hand_over_leaving(Scrap, Tub, Bool)
   | finish_printing
   | run_out
   | reload
@@ -209,7 +209,10 @@ fn Shift.play(edit self, step: Step) {
     :remove_while_lifted(food, is_keyed_early) => @remove_while_lifted(food, is_keyed_early)
     :next_customer(tub, is_quick) => @begin_sale(@weight(tub), is_quick)
     :next_is_full(tub, food, grams) => @sell_full(@weight(tub else 0), food, @weight(grams))
-    :hand_over_leaving(scrap, tub) => @hand_over(@weight(scrap), @weight(tub))
+    :hand_over_leaving(scrap, tub, is_container_keyed) => {
+      if is_container_keyed { @press_for(none) }
+      @hand_over(@weight(scrap), @weight(tub))
+    }
     :finish_printing => if @in_printer.take() is some(id) { @send(:printed(id)) }
     :run_out => {
       @send(:paper_out)
@@ -381,8 +384,8 @@ fn Shift.begin_sale(edit self, tub: Int, is_quick: Bool) {
 fn Shift.hand_over(edit self, scrap: Int, tub: Int) {
   if not @could_leave(scrap) { return @begin_sale(tub, false) }
 
-  // Under the container key, this would read as a lid coming off.
-  if scrap >= @net() { @choose(:ham) }
+  // Under the container key, this would read as a lid coming off a package that has no label.
+  if scrap >= @net() and @valid.is_empty() and not @is_label_owed { @choose(:ham) }
 
   @change_customer(scrap)
   @settle()
