@@ -23,9 +23,6 @@ The numbers in these are settled weights in grams.
 - **Should `container_weighs` add a leftover to the weight that it's given?** Today it's the weight
   of all the containers, and a leftover is one of them. So giving just the tub's weight, or 0 for bare
   food, charges for the leftover, despite rule 8. Adding it would undercharge whoever included it.
-- **Should the container key's exception apply to a package that already has its label?** Today it
-  does. If the key is pressed after printing, and the leftover weighs at least as much as the food,
-  the handover reads as a lid coming off, and the next sale joins that package, despite rules 7 and 8.
 - **Should a tub with no food be able to leave while something stays on the pan?** Today it can't, since
   that weighs just like a hand letting go of the tub. So if a product is chosen, and the tub is lifted
   off a leftover to be filled, it comes back as food and is charged for, despite rule 2. The
@@ -87,8 +84,9 @@ The numbers in these are settled weights in grams.
   Its label stays valid. Only the last package that had a product chosen can come back.
 - A package's lightest containers are the least that they have weighed while it held food, since it was
   begun or canceled. A hand that rests long enough to count as food is food for this too.
-- A package that holds food has also left when the weight settles as low as rule 7 says, unless the
-  container key is in force and the containers can account for the loss. Any other fall is a removal.
+- A package that holds food has also left when the weight settles as low as rule 7 says. Any other fall
+  is a removal. So is one that the containers can account for under the container key, if the package
+  has no label, valid or waiting. A print key that's still waiting for a settled weight isn't a label.
   What remains on the pan is the first load of the next package, so it counts as container.
 - A package comes back by the same-package key at its old weight, if the load has settled within the
   wobble of that, whatever was on the pan in between.

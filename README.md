@@ -90,8 +90,8 @@ stays valid, and the leftover counts as container for the next one. Weight can't
   `same_package` is refused then, so press `container_weighs`.
 - A package that comes back onto a leftover goes on before the product key too.
 - The weight that's given to `container_weighs` has to include the leftover.
-- While the `container` key is in force, a leftover that weighs at least as much as the food reads as
-  a lid coming off, so the package hasn't left. The print key or a product key ends that key.
+- While the `container` key is in force and the package has no label, valid or waiting, a leftover that
+  weighs at least as much as the food reads as a lid coming off, so the package hasn't left.
 - Taking off a heavy lid without the `container` key reads as a handover if food goes with it, and what
   remains is light enough. The label stays valid, so put the lid back and press `same_package`.
 - A steady hand counts as container under the `container` key. If it lets go after printing, that can
@@ -150,7 +150,8 @@ that span several calls are in proofs/harm.stet.
 **Handing over**
 - When a package holds food, and the pan settles empty or light enough to be a leftover,
   nothing is voided, and a new package starts with no product and with what remains as its container.
-  The exception is a loss under the container key that the containers can account for.
+  The exception is a loss under the container key that the containers can account for, from a package
+  with no label, valid or waiting.
 - Otherwise a package is only ever taken to have left if the pan settles empty, or if a reading dips to
   empty and the pan then settles at another weight. So it's never taken for a leftover while the load is
   enough for its food and its lightest containers.

@@ -477,13 +477,14 @@ spec fn Counter.is_only_weighed(self, was: Counter) -> Bool {
 }
 
 // The package holds food, and the pan has settled empty or too light to be the package.
-// Under the container key, a load that's enough for the food may be the package without its lid.
+// Until it has a label, valid or waiting, a load that's enough for the food may be the package
+// without a lid that came off under the container key.
 spec fn is_handed_over(sale: Sale, load: Load, settings: Settings) -> Bool {
   contents = sale.contents
   contents.net() > 0 and match load {
     :empty => true
     :settled(gross) => sharing.is_too_light(contents, gross, settings.wobble_grams)
-      and not (contents.is_adding_containers and gross >= contents.net())
+      and not (sale.approved is none and contents.is_adding_containers and gross >= contents.net())
     else => false
   }
 }
@@ -544,10 +545,11 @@ fn Counter.was_swapped(self, gross: Grams) -> Bool {
     and lowest < min(gross, @sale.contents.gross) - @scale.settings.wobble_grams
 }
 
-// Whether the load is something that the package left on the pan, such as a sheet or a scrap.
+// Whether the load is something that the package left on the pan, such as a sheet or a scrap. The
+// container key can explain it only until the package has a label, valid or waiting.
 fn Counter.is_leftover(self, gross: Grams) -> Bool {
   @sale.contents.is_too_light(gross, @scale.settings.wobble_grams)
-    and not @sale.contents.is_container_loss(gross)
+    and not (@sale.approved is none and @sale.contents.is_container_loss(gross))
 }
 
 fn Counter.lift_package(edit self) {

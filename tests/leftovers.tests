@@ -77,10 +77,9 @@ test "the container key explains only a loss that the containers can account for
   bench.rest([40])
   bench.press(:product(ham))
   bench.rest([60])
-  bench.press(:print)
   bench.press(:container)
   bench.rest([i32(gross)])
-  expect bench.orders() == ["print 1.1: 20 g, tare 40, 38c"] and bench.weights() == expected
+  expect bench.orders() == [] and bench.weights() == expected
 }
 
 test "a package with no food hasn't left when it gets lighter" {
@@ -313,4 +312,51 @@ test "the container key after printing doesn't join the next customer's sale to 
   bench.rest([130])
   bench.press(:print)
   expect bench.orders() == ["print 1.1: 15 g, tare 40, 28c", "print 2.1: 80 g, tare 50, 116c"]
+}
+
+// Returns a counter with 20 g of ham in a tub of 40 g, and the print key pressed.
+fn with_light_ham_approved(has_paper: Bool) -> Bench {
+  var bench = Bench {}
+  if not has_paper { bench.send(:paper_out) }
+  bench.rest([40])
+  bench.press(:product(ham))
+  bench.rest([60])
+  bench.press(:print)
+  expect bench.orders() == if has_paper { ["print 1.1: 20 g, tare 40, 38c"] } else { [] }
+  bench
+}
+
+test "the container key explains no leftover of a package whose label is valid or waiting" {
+  var bench = with_light_ham_approved(each(true, false))
+  gross: i32 = each(19, 20, 37)
+  bench.press(:container)
+  bench.rest([gross])
+  expect bench.orders() == [] and bench.weights() == (Int(gross), 0)
+}
+
+test "the container key explains a loss again once the label is withdrawn" {
+  var bench = with_light_ham_approved(each(true, false))
+  bench.press(:void_label)
+  bench.press(:container)
+  bench.rest([20])
+  expect bench.weights() == (0, 20)
+}
+
+test "a print key that's waiting for the weight to settle isn't a label yet" {
+  var bench = Bench {}
+  bench.rest([40])
+  bench.press(:product(ham))
+  bench.rest([55])
+  bench.press(:container)
+  bench.shake([30])
+  bench.press(:print)
+  bench.rest([20])
+  expect bench.orders() == ["print 1.1: 15 g, tare 5, 28c"]
+}
+
+test "a heavy lid can come off a labelled package under the container key" {
+  var bench = with_hand_on_lid()
+  bench.press(:container)
+  bench.rest([112])
+  expect bench.orders() == [] and bench.weights() == (12, 100)
 }
