@@ -120,15 +120,32 @@ test "canceling on an empty scale forgets an unlabelled package, and voids nothi
   expect bench.try_key(:same_package) == if is_labelled { none } else { :no_package }
 }
 
-test "a package keeps its own price when another was keyed while it was away" {
+test "a package takes a price that was keyed while it was away" {
   var bench = with_labelled_ham()
   bench.hold([0, 112])
   bench.press(:product(Product { ..ham, cents_per_kg: 1500 }))
   bench.press(:same_package)
-  expect bench.orders() == []
+  expect bench.orders() == ["void 1.1"]
   bench.hold([92])
   bench.press(:print)
-  expect bench.orders() == ["void 1.1", "print 1.2: 80 g, tare 12, 160c"]
+  expect bench.orders() == ["print 1.2: 80 g, tare 12, 120c"]
+}
+
+test "a price that's corrected off the scale counts, though another product is chosen afterward" {
+  var bench = Bench {}
+  bench.rest([0, 12])
+  bench.press(:product(Product { code: 1, cents_per_kg: 1890 }))
+  bench.rest([112])
+  bench.press(:print)
+  bench.rest([0])
+  bench.press(:product(Product { code: 1, cents_per_kg: 990 }))
+  bench.press(:product(Product { code: 2, cents_per_kg: 1450 }))
+  bench.rest([162])
+  expect bench.orders() == ["print 1.1: 100 g, tare 12, 189c"]
+  bench.press(:same_package)
+  expect bench.orders() == ["void 1.1"]
+  bench.press(:print)
+  expect bench.orders() == ["print 1.2: 100+50 g, tare 12, 172c"]
 }
 
 test "a product that's keyed and added while the package is off the scale is sold as itself" {
