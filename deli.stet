@@ -31,7 +31,7 @@ pub type Counter {
   newest_package: Size,
   // The lowest reading since the last settled weight.
   lowest: i32? = none,
-  keyed: ProofOnly<Keyed> = proof_only(SpecMap()),
+  keyed: ProofOnly<Keyed> = proof_only(Keyed {}),
 }
   claim @register.oldest_open <= @sale.package <= @newest_package
   claim if @lifted is some(lifted) { @register.oldest_open <= lifted.package < @sale.package }
@@ -42,14 +42,28 @@ pub type Counter {
   claim every package: Size {
     if package > @newest_package { @register.valid_label(package) is none }
   }
-  claim is_priced_as_keyed(@sale, @keyed)
-  claim if @lifted is some(lifted) { is_priced_as_keyed(lifted, @keyed) }
+  claim is_priced_as_keyed(@sale, @keyed.latest)
+  claim if @lifted is some(lifted) {
+    is_priced_as_keyed(lifted, @keyed.when_lifted) and @keyed.has_later_keys_in(@sale)
+  }
 
-// What the latest accepted product key said, by package number and product code.
-type Keyed = SpecMap<(Size, u64), Product>
+// What the latest accepted product key said for each code, on the scale or off it, and the same as
+// of when the last package was lifted.
+spec data Keyed {
+  latest: SpecMap<u64, Product> = SpecMap(),
+  when_lifted: SpecMap<u64, Product> = SpecMap(),
+}
 
-spec fn is_priced_as_keyed(sale: Sale, keyed: Keyed) -> Bool {
-  every item in sale.contents.items { keyed.get((sale.package, item.product.code)) == item.product }
+spec fn is_priced_as_keyed(sale: Sale, keyed: SpecMap<u64, Product>) -> Bool {
+  every item in sale.contents.items { keyed.get(item.product.code) == item.product }
+}
+
+// Every product that has been keyed since the last package was lifted is in this sale.
+spec fn Keyed.has_later_keys_in(self, sale: Sale) -> Bool {
+  every code: u64 {
+    @latest.get(code) == @when_lifted.get(code)
+      or any item in sale.contents.items { item.product.code == code }
+  }
 }
 
 // Returns none unless wobble_grams <= empty_grams < capacity_grams <= 1,000,000 and
@@ -280,15 +294,15 @@ export fn Counter.handle(edit self, now_ms: u64, event: Event) -> Reply {
   }
 
   // A new label, and any that stays valid for the package on the scale, has the price that was
-  // last keyed for each product in that package.
-  claim @keyed == (old self).keyed_after(pressed, prior)
+  // last keyed for each product, on the scale or off it.
+  claim @follows_product_keys(old self, pressed)
   claim if result.orders.print_label is some(label) {
     @register.valid_label(@sale.package) == label
   }
 
   claim if event is not :paper_out and @register.valid_label(@sale.package) is some(label) {
     every line in label.lines {
-      @keyed.get((@sale.package, line.item.product.code)) == line.item.product
+      @keyed.latest.get(line.item.product.code) == line.item.product
     }
   }
 
@@ -398,18 +412,17 @@ spec fn Counter.keys_after(self, was: Counter, pressed: Key?, now_ms: u64) -> sh
   sharing.keys_after(prior.contents, was.sale.contents, pressed, @scale.load(now_ms))
 }
 
-// A product key that was pressed while a package was away counts for it once it's taken back, but
-// changes none of its prices.
-spec fn Counter.keyed_after(self, pressed: Key?, prior: Sale) -> Keyed {
-  product = match pressed {
-    some(:product(chosen)) => chosen
-    some(:same_package) if @sale.contents.chosen_item() is some(latest) =>
-      prior.contents.items.first_where(item => item.product.code == latest.product.code)?.product
-        else latest.product
-    else => return @keyed
+// Every product key counts, until `cancel` clears those that came after the last package was
+// lifted.
+spec fn Counter.follows_product_keys(self, was: Counter, pressed: Key?) -> Bool {
+  latest = match pressed {
+    some(:product(product)) => was.keyed.latest.with_entry(product.code, product)
+    some(:cancel) => was.keyed.when_lifted
+    else => was.keyed.latest
   }
 
-  @keyed.with_entry((prior.package, product.code), product)
+  is_lifted = @has_left(was) and was.sale.contents.chosen_item() is not none
+  @keyed == Keyed { latest, when_lifted: if is_lifted { latest } else { was.keyed.when_lifted } }
 }
 
 // Whether the package that was on the scale has left, and another number has been started.
@@ -465,6 +478,7 @@ spec fn Counter.cancels_lifted(self, was: Counter) -> Bool {
 spec fn Counter.is_only_weighed(self, was: Counter) -> Bool {
   keys = sharing.keys_in(was.sale.contents)
   @keeps_lifted(was, none)
+    and @follows_product_keys(was, none)
     and if @has_left(was) {
       is_blank(@sale)
     } else {
@@ -557,6 +571,7 @@ fn Counter.lift_package(edit self) {
 
   if @sale.contents.chosen_item() is not none {
     @lifted = Sale { ..@sale, is_print_asked: false }
+    @keyed = proof_only(Keyed { ..@keyed, when_lifted: @keyed.latest })
 
     // A label that's still in the printer may yet have to be voided.
     oldest = if @printer is :printing(id) { min(id.package, @sale.package) } else { @sale.package }
@@ -583,7 +598,7 @@ fn Counter.press(edit self, key: Key, now_ms: u64) -> Refusal? {
       }
   }
 
-  claim if result is none { @keyed == (old self).keyed_after(key, prior) }
+  claim if result is none { @follows_product_keys(old self, key) }
   claim if result is not none {
     identical(self, old self)
   } else if key is :container_weighs(tare) {
@@ -617,7 +632,7 @@ fn Counter.press(edit self, key: Key, now_ms: u64) -> Refusal? {
 
       // Until this key the load could have been the next customer's, so it was weighed as it read.
       @scale.prefer(@sale.contents.gross)
-      @repeat_keys(meanwhile, @scale.load(now_ms))
+      @sale.repeat_keys(meanwhile, @scale.load(now_ms))
     }
     :cancel => @cancel()
   }
@@ -643,27 +658,7 @@ fn Counter.explain_hidden_loss(edit self, key: Key, load: Load) -> Bool {
 
 fn Counter.choose(edit self, product: Product) {
   @sale.contents.choose(product)
-  @keyed = proof_only(@keyed.with_entry((@sale.package, product.code), product))
-}
-
-// Gives a package that has come back the keys that were pressed while it was away, since they say
-// what was added or removed there. A product that it already has keeps its price.
-fn Counter.repeat_keys(edit self, meanwhile: Sale, load: Load) {
-  for code, grams in meanwhile.targets { @sale.targets[code] = grams }
-
-  // What was added after a loss, and before the package left, belongs to the keys in force then.
-  if @sale.contents.loss is some(loss)
-      and @sale.contents.would_hide_loss(loss.latest)
-      and load is :settled(gross)
-      and @sale.contents.would_hide_loss(gross) {
-    return
-  }
-
-  if meanwhile.contents.chosen_item() is some(item) {
-    @choose(@sale.contents.product_with(item.product.code) else item.product)
-  }
-
-  if meanwhile.contents.is_adding_containers { @sale.contents.set_adding_containers(true) }
+  @keyed = proof_only(Keyed { ..@keyed, latest: @keyed.latest.with_entry(product.code, product) })
 }
 
 fn Counter.cancel(edit self) {
@@ -675,6 +670,7 @@ fn Counter.cancel(edit self) {
   }
 
   @sale = Sale { package: @sale.package }
+  @keyed = proof_only(Keyed { ..@keyed, latest: @keyed.when_lifted })
 }
 
 // Whether a package has left the scale with no valid label, or while a replacement was waiting.

@@ -50,6 +50,26 @@ pub fn Sale.set_target(edit self, grams: Int) -> Bool {
   true
 }
 
+// Gives a package that has come back the keys that were pressed while it was away, since they say
+// what was added or removed there. A product that it already has keeps its price.
+pub fn Sale.repeat_keys(edit self, meanwhile: Sale, load: Load) {
+  for code, grams in meanwhile.targets { @targets[code] = grams }
+
+  // What was added after a loss, and before the package left, belongs to the keys in force then.
+  if @contents.loss is some(loss)
+      and @contents.would_hide_loss(loss.latest)
+      and load is :settled(gross)
+      and @contents.would_hide_loss(gross) {
+    return
+  }
+
+  if meanwhile.contents.chosen_item() is some(item) {
+    @contents.choose(@contents.product_with(item.product.code) else item.product)
+  }
+
+  if meanwhile.contents.is_adding_containers { @contents.set_adding_containers(true) }
+}
+
 // Whether the assistant has withdrawn this label, or it may charge for something that's gone.
 pub fn Sale.must_void(self, label: Label, load: Load) -> Bool {
   @approved is none or not label.is_covered_by(@contents.sold_items()) or @is_short(load)

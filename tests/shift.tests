@@ -25,6 +25,7 @@ type Step =
   | lift_and_put_back
   | add_while_lifted(Food?, Slice, Bool)
   | remove_while_lifted(Food, Bool)
+  | change_price_while_lifted(Food, u32, Food?)
   | next_customer(Tub, Bool)
   | next_is_full(Tub?, Food, Slice)
   | hand_over_leaving(Scrap, Tub, Bool)
@@ -207,6 +208,13 @@ fn Shift.play(edit self, step: Step) {
     :add_while_lifted(food, grams, is_keyed_early) =>
       @add_while_lifted(food, @weight(grams), is_keyed_early)
     :remove_while_lifted(food, is_keyed_early) => @remove_while_lifted(food, is_keyed_early)
+    :change_price_while_lifted(food, price, next) => {
+      @choose(@chosen else :ham)
+      @read(0, 7)
+      (@prices[Int(food)], @is_label_owed) = (price, false)
+      @press_for(food)
+      @put_back_with_key(next, true)
+    }
     :next_customer(tub, is_quick) => @begin_sale(@weight(tub), is_quick)
     :next_is_full(tub, food, grams) => @sell_full(@weight(tub else 0), food, @weight(grams))
     :hand_over_leaving(scrap, tub, is_container_keyed) => {
