@@ -11,12 +11,10 @@ The numbers in these are settled weights in grams.
   tub goes on meanwhile, the last customer's label is voided, and the next one pays for part of their
   tub as that food. Ending the package would instead need the same-package key after each dropout.
 - **Should a key count that's pressed while a package is away, if it left above an unexplained loss?**
-  Today the product or container key doesn't, if the package also comes back above its old weight. With
-  12, ham, 112, cheddar, 12, 132, 0, ham, 132 and the same-package key, cheddar is still in force, and the
-  prompt asks about the loss again. If the key counted, answering `ham` would sell the cheddar as ham.
+  Today only its price or target does, if the package also comes back above its old weight. With 12,
+  ham, 112, cheddar, 12, 132, 0, ham, 132 and the same-package key, cheddar is still in force, and the
+  prompt asks about the loss again. If ham were in force, answering `ham` would sell the cheddar as ham.
   The cost is that anything else that was added while it was away is sold as cheddar.
-- **Should a price that's keyed while a package is away count for it?** Today it doesn't if the package
-  already has that product, though the key does choose it. So a correction made then is lost.
 - **Should more than one lifted package be kept?** Today one that's waiting for paper is forgotten once
   the next leaves with a product chosen, even as an empty tub, despite rule 6. The same-package key
   would need a way to say which.
@@ -39,7 +37,8 @@ The numbers in these are settled weights in grams.
    below both its containers and its food plus its lightest containers.
 8. The next customer is then charged for nothing of that package, or of what it left on the pan.
 9. A label's id is never used again, and is voided at most once.
-10. A label's price per kilogram is the one that was last keyed for that product in that package.
+10. A label's price per kilogram is the one that was last keyed for that product in that package, on
+    the scale or off it.
 11. Going above the old weight never hides an unexplained loss.
 12. A package whose food and lightest containers could all still be on the pan is never taken for a
     leftover.
@@ -77,7 +76,8 @@ The numbers in these are settled weights in grams.
 - An unexplained loss stays with a lifted package. If it comes back above its old weight, only a key
   that's pressed after the same-package key explains the loss.
 - Choosing a product again at another price changes the price of all of it, and voids its label.
-  That's only in the package on the scale, so one that comes back keeps its own prices.
+  A package that comes back takes the last price that was keyed for each of its products while it was
+  away, even if another product was chosen afterward, and a changed one voids its label then.
 - Canceling voids the label and makes the whole load container. It keeps the package's number.
   On an empty scale, it forgets a lifted package with no label, or withdraws a waiting replacement.
 - A package has left once the scale settles empty, or dips to empty and settles at another weight.

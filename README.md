@@ -64,6 +64,7 @@ The generated deli.h describes every event, key, prompt and setting. Your progra
 | Sell a tub that's already full, or bare food | places it, and presses a `product` and `container_weighs` |
 | Go on with a package that was lifted off | puts it back, and presses `same_package` |
 | Add another product or a lid while it's off | presses that `product` or `container` before `same_package` |
+| Correct a price | presses that `product` at the new price, before `same_package` if it's off |
 | Remove a slice after printing | removes it, which voids the label, and presses `print` |
 | Replace a torn label | presses `void_label` and `print` |
 | Carry on when the paper runs out | loads paper, and the label follows by itself |
@@ -134,8 +135,9 @@ that span several calls are in proofs/harm.stet.
 **Prices**
 - A label's item weights add up exactly to its net grams. Each is priced to the nearest cent, and the
   prices add up to the total.
-- A label's price per kilogram is the one that was last keyed for that product in that package, both
-  when it's ordered and for as long as it's valid with the package on the scale.
+- A label's price per kilogram is the one that was last keyed for that product, on the scale or off it,
+  both when it's ordered and for as long as it's valid with the package on the scale. Keys that `cancel`
+  has cleared don't count.
 
 **Valid labels**
 - A till that follows the orders never has two valid labels for one package number.

@@ -70,7 +70,7 @@ pub fn Contents.sold_items(self) -> List<Item> {
 
 pub fn Contents.chosen_item(self) -> Item? { @items[try @chosen] }
 
-pub fn Contents.product_with(self, code: u64) -> Product? {
+fn Contents.product_with(self, code: u64) -> Product? {
   @items.first_where(item => item.product.code == code)?.product
 }
 
@@ -105,6 +105,14 @@ pub fn Contents.choose(edit self, product: Product) {
   }
 
   @is_adding_containers = false
+}
+
+// Gives each product the price that it has in `later`, if it's there.
+pub fn Contents.take_prices(edit self, later: Contents) {
+  @items = @items.map(item => Item {
+    ..item,
+    product: later.product_with(item.product.code) else item.product,
+  })
 }
 
 // Later changes of weight belong to the containers, or to the chosen product again.

@@ -33,7 +33,7 @@ pub type Key =
   // Void the package's label, as when it's torn, or stop waiting to print one.
   | void_label
   // The load on the scale is the package that was lifted off last. The product, container and
-  // target keys that were pressed meanwhile count for it, so press those first.
+  // target keys that were pressed meanwhile count for it, with their prices, so press those first.
   | same_package
   // Void any label, and start this package again. On an empty scale, stop asking for the last one.
   | cancel

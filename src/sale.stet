@@ -51,8 +51,9 @@ pub fn Sale.set_target(edit self, grams: Int) -> Bool {
 }
 
 // Gives a package that has come back the keys that were pressed while it was away, since they say
-// what was added or removed there. A product that it already has keeps its price.
+// what was added or removed there, and may correct a price.
 pub fn Sale.repeat_keys(edit self, meanwhile: Sale, load: Load) {
+  @contents.take_prices(meanwhile.contents)
   for code, grams in meanwhile.targets { @targets[code] = grams }
 
   // What was added after a loss, and before the package left, belongs to the keys in force then.
@@ -63,10 +64,7 @@ pub fn Sale.repeat_keys(edit self, meanwhile: Sale, load: Load) {
     return
   }
 
-  if meanwhile.contents.chosen_item() is some(item) {
-    @contents.choose(@contents.product_with(item.product.code) else item.product)
-  }
-
+  if meanwhile.contents.chosen_item() is some(item) { @contents.choose(item.product) }
   if meanwhile.contents.is_adding_containers { @contents.set_adding_containers(true) }
 }
 

@@ -148,6 +148,42 @@ test "a price that's corrected off the scale counts, though another product is c
   expect bench.orders() == ["print 1.2: 100+50 g, tare 12, 172c"]
 }
 
+test "only the last price that was keyed while the package was away counts" {
+  var bench = with_labelled_ham()
+  bench.hold([0])
+  bench.press(:product(Product { ..ham, cents_per_kg: 1500 }))
+  bench.press(:product(ham))
+  bench.press(:product(brie))
+  bench.hold([112])
+  bench.press(:same_package)
+  bench.press(:print)
+  expect bench.orders() == [] and bench.shown().prompt == :take_package
+}
+
+test "a price that's changed off the scale withdraws a waiting label" {
+  var bench = with_ham()
+  bench.send(:paper_out)
+  bench.press(:print)
+  bench.hold([0])
+  bench.press(:product(Product { ..ham, cents_per_kg: 1500 }))
+  bench.send(:paper_loaded)
+  bench.hold([112])
+  bench.press(:same_package)
+  expect bench.orders() == [] and bench.shown().prompt == :press_print
+  bench.press(:print)
+  expect bench.orders() == ["print 1.1: 100 g, tare 12, 150c"]
+}
+
+test "canceling clears a price that was meant for the next customer" {
+  var bench = with_labelled_ham()
+  bench.hold([0])
+  bench.press(:product(Product { ..ham, cents_per_kg: 1500 }))
+  bench.press(:cancel)
+  bench.hold([112])
+  bench.press(:same_package)
+  expect bench.orders() == [] and bench.shown().prompt == :take_package
+}
+
 test "a product that's keyed and added while the package is off the scale is sold as itself" {
   is_keyed_on_return = each(false, true)
   var bench = with_ham()

@@ -141,3 +141,13 @@ test "a package that comes back below its old weight follows the keys, whatever 
   bench.press(:same_package)
   expect bench.weights() == (12, 80) and bench.shown().prompt == :press_print
 }
+
+test "a price that's keyed off the scale counts for a package that left above a loss" {
+  var bench = with_cheddar_keyed([92, 142, 0])
+  bench.press(:product(Product { ..cheddar, cents_per_kg: 1000 }))
+  bench.rest([142])
+  bench.press(:same_package)
+  bench.press(:product(ham))
+  bench.press(:print)
+  expect bench.orders() == ["print 1.1: 80+50 g, tare 12, 201c"]
+}
