@@ -3,39 +3,25 @@
 ## Open questions
 The numbers in these are settled weights in grams.
 
-- **Should a package that comes back lighter be asked about?** Today a labelled one is only asked about
-  at its old weight. With 12, ham, 112, print, 0 and 92, the prompt asks for a product, and following
-  it gives the package two valid labels. A bump that rebounds through zero as a slice is removed does
-  the same. Asking about every load that's heavy enough would ask on most sales.
-- **Should a package outlast a silent sensor?** Today it does, however long the silence. If the next
-  tub goes on meanwhile, the last customer's label is voided, and the next one pays for part of their
-  tub as that food. Ending the package would instead need the same-package key after each dropout.
 - **Should a key count that's pressed while a package is away, if it left above an unexplained loss?**
   Today only its price or target does, if the package also comes back above its old weight. With 12,
   ham, 112, cheddar, 12, 132, 0, ham, 132 and the same-package key, cheddar is still in force, and the
   prompt asks about the loss again. If ham were in force, answering `ham` would sell the cheddar as ham.
   The cost is that anything else that was added while it was away is sold as cheddar.
-- **Should more than one lifted package be kept?** Today one that's waiting for paper is forgotten once
-  the next leaves with a product chosen, even as an empty tub, despite rule 6. The same-package key
-  would need a way to say which.
-- **Should `container_weighs` add a leftover to the weight that it's given?** Today it's the weight
-  of all the containers, and a leftover is one of them. So giving just the tub's weight, or 0 for bare
-  food, charges for the leftover, despite rule 8. Adding it would undercharge whoever included it.
-- **Should a tub with no food be able to leave while something stays on the pan?** Today it can't, since
-  that weighs just like a hand letting go of the tub. So if a product is chosen, and the tub is lifted
-  off a leftover to be filled, it comes back as food and is charged for, despite rule 2. The
-  same-package key is refused then, and only `container_weighs` puts it right.
 
 ## Rules that must always hold
 1. A label is issued only for a weight that has settled, and never for a bump or a silent sensor.
-2. The container is subtracted from every label.
+2. The container is subtracted from every label. That stops at a tub with no food that's lifted off
+   while something stays on the pan, which comes back as food until `container_weighs` corrects it.
 3. A package's item weights add up exactly to its net grams.
 4. A replacement label always voids the earlier one, so one package never has two valid prices.
 5. No label stays valid that charges for more than the package on the scale holds.
-6. A printer that runs out loses no sale, and leaves no half-printed label valid.
+6. A printer that runs out loses no sale, and leaves no half-printed label valid. That stops at a lifted
+   package that's waiting for paper when the next one leaves with a product chosen.
 7. Handing a package over never voids its label, when the pan then settles empty, or more than the wobble
    below both its containers and its food plus its lightest containers.
-8. The next customer is then charged for nothing of that package, or of what it left on the pan.
+8. The next customer is then charged for nothing of that package, or of what it left on the pan. That
+   stops at a swap while the sensor is silent, and at a `container_weighs` that leaves the leftover out.
 9. A label's id is never used again, and is voided at most once.
 10. A label's price per kilogram is the one that was last keyed for that product in that package, on
     the scale or off it.
@@ -81,7 +67,14 @@ The numbers in these are settled weights in grams.
 - Canceling voids the label and makes the whole load container. It keeps the package's number.
   On an empty scale, it forgets a lifted package with no label, or withdraws a waiting replacement.
 - A package has left once the scale settles empty, or dips to empty and settles at another weight.
-  Its label stays valid. Only the last package that had a product chosen can come back.
+  Its label stays valid.
+- One lifted package is kept, which is the last that left with a product chosen, even as an empty tub.
+- A package outlasts a silent sensor, however long the silence. The next settled weight is its weight.
+- A tub with no food can't leave while something stays on the pan, since that weighs just like a hand
+  letting go of it.
+- `container_weighs` is the weight of all the containers, with any leftover.
+- A labelled package is asked about only at its old weight, unless a replacement is waiting. One that
+  comes back lighter isn't asked about, and is a new package unless the same-package key is pressed.
 - A package's lightest containers are the least that they have weighed while it held food, since it was
   begun or canceled. A hand that rests long enough to count as food is food for this too.
 - A package that holds food has also left when the weight settles as low as rule 7 says. Any other fall

@@ -71,8 +71,9 @@ The generated deli.h describes every event, key, prompt and setting. Your progra
 
 A scale sees only weight. A hand that's perfectly still weighs like food until it lets go, which then
 voids a label that charged for it. A slice that's removed as the package is lifted goes unseen, and
-a labelled package that comes back without `same_package` is a new package. A swap while the sensor
-is silent goes unseen too, so the next tub is taken for the same package. NOTES.md has the finer rules.
+a labelled package that comes back without `same_package` is a new package. If it comes back lighter,
+the prompt doesn't ask about it. A swap while the sensor is silent goes unseen too, so the next tub is
+taken for the same package. NOTES.md has the finer rules.
 
 After too much has been removed, new food of just the missing weight reads as the old food put back,
 and is sold as that. So answer the prompt before adding anything, and before lifting the package.

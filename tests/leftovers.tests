@@ -210,7 +210,7 @@ test "the next customer's weights aren't pulled toward the lifted package's" {
   expect bench.orders() == ["print 2.1: 80 g, tare {tare}, 116c"]
 }
 
-// An open question in NOTES.md. Weight can't tell this from a hand that lets go, and then food.
+// Weight can't tell this from a hand that lets go, and then food.
 test "an empty tub that's lifted off a sheet comes back as food, until its weight is given" {
   var bench = Bench {}
   bench.rest([6, 18])
@@ -220,6 +220,16 @@ test "an empty tub that's lifted off a sheet comes back as food, until its weigh
   bench.press(:container_weighs(18))
   bench.press(:print)
   expect bench.orders() == ["print 1.1: 100 g, tare 18, 189c"]
+}
+
+test "the weight that's given for the containers includes a leftover" {
+  (containers, label) = each((18, "100 g, tare 18, 189c"), (12, "106 g, tare 12, 200c"))
+  var bench = Bench {}
+  bench.rest([6, 118])
+  bench.press(:product(ham))
+  bench.press(:container_weighs(containers))
+  bench.press(:print)
+  expect bench.orders() == ["print 1.1: {label}"]
 }
 
 // Returns a counter whose label was printed while a hand of 500 g rested on a lid of 5 g.

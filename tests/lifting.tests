@@ -39,6 +39,31 @@ test "a package that comes back lighter loses its label" {
   expect bench.orders() == ["void 1.1"] and bench.shown().net == 80
 }
 
+test "a labelled package that comes back lighter isn't asked about" {
+  var bench = with_labelled_ham()
+  bench.hold([0, 92])
+  expect bench.orders() == [] and bench.shown().prompt == :choose_product
+}
+
+test "a package outlasts a silent sensor" {
+  var bench = with_labelled_ham()
+  bench.now_ms += 3_600_000
+  bench.hold([92])
+  expect bench.orders() == ["void 1.1"] and bench.weights() == (12, 80)
+}
+
+test "only the last lifted package is kept, even if that's an empty tub" {
+  var bench = with_ham()
+  bench.send(:paper_out)
+  bench.press(:print)
+  bench.hold([0, 30])
+  bench.press(:product(brie))
+  bench.hold([0, 112])
+  bench.send(:paper_loaded)
+  bench.press(:same_package)
+  expect bench.orders() == [] and bench.weights() == (30, 82)
+}
+
 test "a load that's still moving can't be taken back, or have its container given" {
   var bench = with_labelled_ham()
   bench.hold([0])
