@@ -179,12 +179,15 @@ export fn Counter.handle(edit self, now_ms: u64, event: Event) -> Reply {
       or not (@is_new(old self, pressed) or sharing.can_account_for(prior.contents, keys, gross))
   }
 
-  // Any other settled weight is a loss. That's remembered, and the prompt gives its size.
-  claim if (event is :reading(_) or pressed is not none)
-      and @scale.load(now_ms) is :settled(gross) {
-    sharing.notes_loss(prior.contents, gross, @sale.contents)
+  // Going above the old weight never makes up a loss, unless a key explains it.
+  claim @is_new(old self, pressed) or sharing.hides_no_loss(prior.contents, pressed, @sale.contents)
+
+  // A settled weight that isn't followed is a loss. That's remembered, and the prompt gives its
+  // size.
+  claim if event is :reading(_) or pressed is not none {
+    @notes_loss(prior, @is_new(old self, pressed), @scale.load(now_ms))
   } else {
-    @sale.contents.loss == if @is_new(old self, pressed) { none } else { prior.contents.loss }
+    @sale.contents.loss == prior.contents.loss
   }
 
   claim if @scale.load(now_ms) is :settled(gross) and gross < @sale.contents.gross {
@@ -208,6 +211,7 @@ export fn Counter.handle(edit self, now_ms: u64, event: Event) -> Reply {
     sharing.is_possible(old @sale.contents, key, gross) or result.refusal == :impossible_weight
   }
 
+  // The test for a leftover uses the least that the containers have weighed with food in them.
   claim @is_new(old self, pressed)
     or sharing.notes_lightest_tare(prior.contents, pressed, @sale.contents)
 
@@ -474,6 +478,15 @@ spec fn Counter.cancels_lifted(self, was: Counter) -> Bool {
     and printing.waits_for_nothing(lifted, was.register)
 }
 
+spec fn Counter.notes_loss(self, prior: Sale, is_new: Bool, load: Load) -> Bool {
+  if is_new { return @sale.contents.loss is none }
+  if load is :settled(gross) {
+    sharing.notes_loss(prior.contents, gross, @sale.contents)
+  } else {
+    @sale.contents.loss == prior.contents.loss
+  }
+}
+
 // Whether the package on the scale is a blank new one, or differs in nothing but its weight.
 spec fn Counter.is_only_weighed(self, was: Counter) -> Bool {
   keys = sharing.keys_in(was.sale.contents)
@@ -486,6 +499,7 @@ spec fn Counter.is_only_weighed(self, was: Counter) -> Bool {
         and @sale.contents.chosen_item()?.product == was.sale.contents.chosen_item()?.product
         and @sale.contents.is_adding_containers == was.sale.contents.is_adding_containers
         and sharing.is_shared_out(was.sale.contents, keys, @sale.contents)
+        and sharing.hides_no_loss(was.sale.contents, none, @sale.contents)
         and sharing.notes_lightest_tare(was.sale.contents, none, @sale.contents)
     }
 }
@@ -508,6 +522,7 @@ fn Counter.read(edit self, reading: Reading) {
 
   claim @leaves_only_if_lifted(old self, reading.grams, @scale.load(reading.at_ms))
   claim @is_only_weighed(old self)
+  claim @notes_loss(old @sale, @has_left(old self), @scale.load(reading.at_ms))
   claim @register.valid_label(@sale.package) == (old @register).valid_label(@sale.package)
   claim if (old self).are_labels_approved() { @are_labels_approved() }
   claim if @scale.load(reading.at_ms) is :settled(gross) and @sale.contents.gross != gross {
@@ -537,6 +552,7 @@ fn Counter.read(edit self, reading: Reading) {
 
 fn Counter.follow_weight(edit self, gross: Grams) {
   claim @is_only_weighed(old self)
+  claim @notes_loss(old @sale, @has_left(old self), :settled(gross))
   claim if (old self).are_labels_approved() { @are_labels_approved() }
 
   if @was_swapped(gross) or @is_leftover(gross) { @lift_package() }
@@ -599,6 +615,12 @@ fn Counter.press(edit self, key: Key, now_ms: u64) -> Refusal? {
   }
 
   claim if result is none { @follows_product_keys(old self, key) }
+  claim if result is none { @notes_loss(prior, key is :cancel, @scale.load(now_ms)) }
+  claim if result is none and key is not :cancel {
+    sharing.hides_no_loss(prior.contents, key, @sale.contents)
+      and sharing.notes_lightest_tare(prior.contents, key, @sale.contents)
+  }
+
   claim if result is not none {
     identical(self, old self)
   } else if key is :container_weighs(tare) {
@@ -714,6 +736,7 @@ fn Counter.review_label(edit self, load: Load) -> Orders {
   }
 
   claim @sale.contents.items == old @sale.contents.items
+  claim @sale.contents.loss == old @sale.contents.loss
   claim @sale.contents.tare == old @sale.contents.tare
     and @sale.contents.gross == old @sale.contents.gross
   claim if @register.valid_label(@sale.package) is some(label) {

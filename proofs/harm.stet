@@ -90,6 +90,8 @@ pub fn never_takes_a_package_for_a_leftover(edit counter: Counter, later: [Timed
 
   (package, containers) = (counter.sale.package, counter.sale.contents.tare)
   for next in later {
+    invariant counter.sale.package == package and counter.sale.contents.lightest_tare <= containers
+
     settings = counter.scale.settings
     if next.event is :key(:same_package | :cancel) { break }
     if next.event is :reading(grams)
@@ -118,6 +120,9 @@ pub fn never_hides_a_loss(edit counter: Counter, first: Reading, later: [TimedEv
 
   package = counter.sale.package
   for next in later {
+    invariant counter.sale.package == package and counter.sale.contents.loss is not none
+    invariant counter.sale.contents.tare == short.tare and counter.sale.contents.net() == short.net
+
     if next.event is :key(:product(_) | :container | :container_weighs(_)) { break }
     if next.event is :key(:same_package | :cancel) { break }
 

@@ -109,6 +109,10 @@ pub fn Contents.choose(edit self, product: Product) {
 
 // Gives each product the price that it has in `later`, if it's there.
 pub fn Contents.take_prices(edit self, later: Contents) {
+  claim identical(self, Contents { ..old self, items: @items })
+  claim @chosen_item()?.product.code == (old self).chosen_item()?.product.code
+  claim every code: u64 { grams_of(@items, code) == grams_of(old @items, code) }
+
   @items = @items.map(item => Item {
     ..item,
     product: later.product_with(item.product.code) else item.product,

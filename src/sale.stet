@@ -2,7 +2,7 @@
 
 must only panic explicitly
 
-import ./contents { Contents, Item }
+import ./contents { Contents, Item, grams_of }
 import ./label { Label }
 import ./scale { Grams, Load }
 
@@ -53,6 +53,10 @@ pub fn Sale.set_target(edit self, grams: Int) -> Bool {
 // Gives a package that has come back the keys that were pressed while it was away, since they say
 // what was added or removed there, and may correct a price.
 pub fn Sale.repeat_keys(edit self, meanwhile: Sale, load: Load) {
+  claim every code: u64 {
+    grams_of(@contents.items, code) == grams_of(old @contents.items, code)
+  }
+
   @contents.take_prices(meanwhile.contents)
   for code, grams in meanwhile.targets { @targets[code] = grams }
 

@@ -98,6 +98,10 @@ pub spec fn can_account_for(before: Contents, keys: KeysInForce, gross: Int) -> 
     and (before.loss is none or gross <= before.gross)
 }
 
+pub spec fn hides_no_loss(before: Contents, key: Key?, after: Contents) -> Bool {
+  before.loss is none or after.gross <= before.gross or key is some(:product(_) | :container)
+}
+
 // A loss lasts until a settled weight is accounted for, and reaches down to the lowest since.
 pub spec fn notes_loss(before: Contents, gross: Int, after: Contents) -> Bool {
   if after.gross == gross { return after.loss is none }
