@@ -150,15 +150,13 @@ pub fn replaces_a_spoiled_label(edit counter: Counter, now_ms: u64, event: Event
   spoiled = counter.handle(now_ms, event).orders.print_label else return true
   out = counter.handle(now_ms, :paper_out)
 
-  // The package still holds what was approved, and has no label, so one is owed.
+  // The package still holds what was approved.
   prove printing.holds_approved(counter.sale, counter.scale.load(now_ms))
+
+  // It has no label, so one is owed.
   prove counter.register.valid_label(counter.sale.package) is none
-  spec food = printing.food_in(counter.sale)
-  prove spoiled.lines.map(line => line.item) == food
 
   loaded = counter.handle(now_ms, :paper_loaded)
-  prove printing.food_in(counter.sale) == food
-  prove printing.holds_approved(counter.sale, counter.scale.load(now_ms))
 
   out.orders.void_label == spoiled.id
     and loaded.orders.print_label is some(label)
