@@ -1,5 +1,6 @@
 // Sends the built library a long stream of careless and hostile events, and keeps a till of its own
-// to check the orders against. Then it fills one package to the largest weight and price.
+// to check the orders against. Then it fills one package to the largest weight and price,
+// and takes it through a loss and a change of every price.
 #include "deli.h"
 #include <stdio.h>
 #include <stdlib.h>
@@ -139,5 +140,18 @@ int main(int argc, char **argv) {
   CHECK(last_total == 999 * (int64_t)UINT32_MAX);
   hold(999000);
   CHECK(till[0] == 0);
+
+  // The first product comes out, and the last one fills the scale again while the tub is off it.
+  hold(998000);
+  hold(0);
+  for (int product = 1; product <= 999; product++) choose((uint64_t)product, 1000);
+  hold(1000000);
+  press((deli_Key){.kind = deli_Key_same_package});
+  press((deli_Key){.kind = deli_Key_print});
+  CHECK(till[0] == 0);
+  choose(1, 2000);
+  press((deli_Key){.kind = deli_Key_print});
+  send((deli_Event){.kind = deli_Event_printed, .printed = last_label});
+  CHECK(till[0] == 2 && last_total == 999000);
   stop();
 }
