@@ -66,8 +66,8 @@ The numbers in these are settled weights in grams.
   away, even if another product was chosen afterward, and a changed one voids its label then.
 - Canceling voids the label and makes the whole load container. It keeps the package's number.
   On an empty scale, it forgets a lifted package with no label, or withdraws a waiting replacement.
-- A package has left once the scale settles empty, or dips to empty and settles at another weight.
-  Its label stays valid.
+- A package has left once the scale settles empty, or dips to empty and settles at any weight but the
+  last that was accounted for. Its label stays valid.
 - One lifted package is kept, which is the last that left with a product chosen, even as an empty tub.
 - A package outlasts a silent sensor, however long the silence. The next settled weight is its weight.
 - A tub with no food can't leave while something stays on the pan, since that weighs just like a hand
@@ -77,18 +77,18 @@ The numbers in these are settled weights in grams.
   comes back lighter isn't asked about, and is a new package unless the same-package key is pressed.
 - A package's lightest containers are the least that they have weighed while it held food, since it was
   begun or canceled. A hand that rests long enough to count as food is food for this too.
-- A package that holds food has also left when the weight settles as low as rule 7 says. Any other fall
-  is a removal. So is one that the containers can account for under the container key, if the package
-  has no label, valid or waiting. A print key that's still waiting for a settled weight isn't a label.
-  What remains on the pan is the first load of the next package, so it counts as container.
+- A package that holds food has also left when the weight settles as low as rule 7 says. What remains on
+  the pan is the first load of the next package, so it counts as container. Any lesser fall is a removal.
+- Under the container key, a load is no leftover if the containers can account for the fall and the
+  package has no label, valid or waiting. A print key that's waiting for a settled weight isn't a label.
 - A package comes back by the same-package key at its old weight, if the load has settled within the
   wobble of that, whatever was on the pan in between.
 - The product, container and target keys that were pressed while a package was away count for it
   when it comes back, as if they came before its change of weight, except as in the open question
   about a loss. `cancel` clears them.
 - The same-package key is refused, as having no package, if the lifted package holds food and the
-  load is as low as rule 7 says, even if another sale is under way.
-  Nothing is voided, and the package can still come back.
+  load is as low as rule 7 says, even if another sale is under way. Nothing is voided, and the package
+  can still come back.
 - Package numbers have gaps, since every load that leaves the scale uses one.
 - A slice's weight is the median of that product's last five rises, in this and earlier sales. Falls
   take back the latest rises, each once all of it has gone. If one more slice would be just as far

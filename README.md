@@ -84,8 +84,8 @@ more than the wobble below the package's containers, and also more than the wobb
 the least that its containers have weighed while it held food. Then the package has left, its label
 stays valid, and the leftover counts as container for the next one. Weight can't settle every case:
 
-- Anything heavier than that reads as a removal, and voids the label.
-  Under a container of 5 or 6 g, so can crumbs that would otherwise count as an empty scale.
+- Anything heavier than that reads as a removal, which can void the label. Under a container of 5 or 6 g,
+  so can crumbs that would otherwise count as an empty scale.
 - A swap over a leftover needs a pause to settle, or the next tub is taken for the same package.
 - With a leftover on the pan, the tub goes on before the product key, or it's charged for as food.
 - So is a tub that's lifted off a leftover after the product key, while it's still empty, and put back.
@@ -94,8 +94,9 @@ stays valid, and the leftover counts as container for the next one. Weight can't
 - The weight that's given to `container_weighs` has to include the leftover.
 - While the `container` key is in force and the package has no label, valid or waiting, a leftover that
   weighs at least as much as the food reads as a lid coming off, so the package hasn't left.
-- Taking off a heavy lid without the `container` key reads as a handover if food goes with it, and what
-  remains is light enough. The label stays valid, so put the lid back and press `same_package`.
+- Taking off a heavy container reads as a handover if what remains is light enough, as when food goes
+  with it, or it was there before the food. The `container` key prevents that only until there's a label.
+  The label stays valid, so put the container back and press `same_package`.
 - A steady hand counts as container under the `container` key. If it lets go after printing, that can
   read as food removed. The label is voided, and the next one would charge too little. So let go before
   printing, or put it right with `container_weighs`, or with `container` if too much was removed.
@@ -114,9 +115,9 @@ that span several calls are in proofs/harm.stet.
 - The first load on an empty scale counts as container.
 - Every later change of weight goes to the product that was last keyed, and to no other. It goes to
   the containers instead if no product has been keyed, if the container key is in force, or if it's a
-  loss from a package with no food. A settled weight is followed unless more went than they weighed.
-  For a package that's taken back, the keys that were pressed while it was away count too, unless it
-  both left and came back above an unexplained loss.
+  loss from a package with no food. A settled weight is followed unless more went than they weighed, or
+  it would hide an unexplained loss. For a package that's taken back, the keys that were pressed while it
+  was away count too, unless it has such a loss and both left and came back above its old weight.
 - While a loss is unexplained, no weight above the old one is followed or brings a label, and the prompt
   gives the loss down to the lowest settled weight. A product or container key there gives the rise to
   what was in force and takes the loss from what it names. The loss stays with a lifted package.
@@ -151,16 +152,17 @@ that span several calls are in proofs/harm.stet.
   replacement that lists something else, or because the printer ran out on it.
 
 **Handing over**
-- When a package holds food, and the pan settles empty or light enough to be a leftover,
-  nothing is voided, and a new package starts with no product and with what remains as its container.
-  The exception is a loss under the container key that the containers can account for, from a package
-  with no label, valid or waiting.
+- When a package holds food, and the pan settles empty or light enough to be a leftover, nothing is
+  voided, and a new package starts with no product and with what remains as its container. The exception
+  is a loss under the container key that the containers can account for, from a package with no label,
+  valid or waiting.
 - Otherwise a package is only ever taken to have left if the pan settles empty, or if a reading dips to
   empty and the pan then settles at another weight. So it's never taken for a leftover while the load is
   enough for its food and its lightest containers.
 - Unless the printer runs out, only the package that the library counts as on the scale can have its
   label voided. The same-package key never takes back a package that holds food for a load that's
-  light enough to be its leftover. It accepts any other settled load, unless another sale has food.
+  light enough to be its leftover. It takes a package back at any other settled load, unless another sale
+  has food.
 
 **The printer**
 - It's given one label at a time, and none while it's out of paper. The label that was in it when it
