@@ -3,31 +3,34 @@
 ## Open questions
 The numbers in these are settled weights in grams.
 
-- **Should a key count that's pressed while a package is away, if it left above an unexplained loss?**
-  Today only its price or target does, if the package also comes back above its old weight. With 12,
-  ham, 112, cheddar, 12, 132, 0, ham, 132 and the same-package key, cheddar is still in force, and the
-  prompt asks about the loss again. If ham were in force, answering `ham` would sell the cheddar as ham.
-  The cost is that anything else that was added while it was away is sold as cheddar.
+- **Should `cancel` on an empty scale spare an owed package, if a product has been keyed since it left?**
+  Today it doesn't, since `cancel` still speaks of the last package to leave. With the paper out, 12, ham,
+  112, print, 0, cheddar and cancel clears the cheddar key, and also forgets the ham and its waiting label.
+  If the key was meant only for the next customer, that goes against rule 13.
+- **Should the prompt ask for the last package to leave, once it has been voided by number?** Today it
+  does, as for any that has no valid label. `cancel` stops that, and forgets the package.
 
 ## Rules that must always hold
 1. A label is issued only for a weight that has settled, and never for a bump or a silent sensor.
 2. The container is subtracted from every label. That stops at a tub with no food that's lifted off
    while something stays on the pan, which comes back as food until `container_weighs` corrects it.
 3. A package's item weights add up exactly to its net grams.
-4. A replacement label always voids the earlier one, so one package never has two valid prices.
+4. A replacement label always voids the earlier one, so one package never has two valid prices,
+   however often and in whatever order packages come back.
 5. No label stays valid that charges for more than the package on the scale holds.
-6. A printer that runs out loses no sale, and leaves no half-printed label valid. That stops at a lifted
-   package that's waiting for paper when the next one leaves with a product chosen.
+6. A printer that runs out loses no sale, and leaves no half-printed label valid. That stops at the 50
+   kept packages: one that's forgotten loses the label that it was waiting for.
 7. Handing a package over never voids its label, when the pan then settles empty, or more than the wobble
    below both its containers and its food plus its lightest containers.
 8. The next customer is then charged for nothing of that package, or of what it left on the pan. That
    stops at a swap while the sensor is silent, and at a `container_weighs` that leaves the leftover out.
 9. A label's id is never used again, and is voided at most once.
 10. A label's price per kilogram is the one that was last keyed for that product in that package, on
-    the scale or off it.
+    the scale or off it. Off it, only the keys since a load last left the scale count.
 11. Going above the old weight never hides an unexplained loss.
 12. A package whose food and lightest containers could all still be on the pan is never taken for a
     leftover.
+13. Nothing that's keyed or weighed for another sale changes a kept package, its prices or its label.
 
 ## Other rules
 - By default a weight settles when its readings stay within 2 g for 600 ms. The sensor is silent
@@ -60,35 +63,60 @@ The numbers in these are settled weights in grams.
   counting any rise that it has just had, the key is refused as an impossible weight.
   `container_weighs` is always refused that way there.
 - An unexplained loss stays with a lifted package. If it comes back above its old weight, only a key
-  that's pressed after the same-package key explains the loss.
+  that's pressed after the same-package or recall key explains the loss. If it also left above that
+  weight, a product or container key that was pressed while it was away isn't put in force, though
+  its price or target counts.
 - Choosing a product again at another price changes the price of all of it, and voids its label.
-  A package that comes back takes the last price that was keyed for each of its products while it was
-  away, even if another product was chosen afterward, and a changed one voids its label then.
+  A package that comes back takes the last price that was keyed for each of its products since a load
+  last left, even if another product was chosen afterward, and a changed one voids its label then.
 - Canceling voids the label and makes the whole load container. It keeps the package's number.
-  On an empty scale, it forgets a lifted package with no label, or withdraws a waiting replacement.
+  On an empty scale, it forgets the last package to leave if that has no label, or withdraws its
+  waiting replacement.
 - A package has left once the scale settles empty, or dips to empty and settles at any weight but the
   last that was accounted for. Its label stays valid.
-- One lifted package is kept, which is the last that left with a product chosen, even as an empty tub.
+- The last 50 packages that left with a product chosen and haven't come back are kept, even empty tubs.
+  When a 51st leaves, the one that left earliest is forgotten, and its label stays valid.
+- The same-package key, `cancel` and the prompts that ask about a lifted package speak of the last to
+  leave with a product chosen. Once that's back or forgotten, they don't move on to an earlier one.
 - A package outlasts a silent sensor, however long the silence. The next settled weight is its weight.
 - A tub with no food can't leave while something stays on the pan, since that weighs just like a hand
   letting go of it.
 - `container_weighs` is the weight of all the containers, with any leftover.
 - A labelled package is asked about only at its old weight, unless a replacement is waiting. One that
-  comes back lighter isn't asked about, and is a new package unless the same-package key is pressed.
+  comes back lighter isn't asked about, and is a new package unless a key brings it back.
 - A package's lightest containers are the least that they have weighed while it held food, since it was
   begun or canceled. A hand that rests long enough to count as food is food for this too.
 - A package that holds food has also left when the weight settles as low as rule 7 says. What remains on
   the pan is the first load of the next package, so it counts as container. Any lesser fall is a removal.
 - Under the container key, a load is no leftover if the containers can account for the fall and the
   package has no label, valid or waiting. A print key that's waiting for a settled weight isn't a label.
-- A package comes back by the same-package key at its old weight, if the load has settled within the
-  wobble of that, whatever was on the pan in between.
-- The product, container and target keys that were pressed while a package was away count for it
-  when it comes back, as if they came before its change of weight, except as in the open question
-  about a loss. `cancel` clears them.
+- A package comes back at its old weight, which is its tare plus net, if the load has settled with every
+  reading within the wobble of that, whatever was on the pan in between. It keeps its number, and its
+  revisions go on.
+- The product, container and target keys that were pressed since a load last left the scale count for a
+  package that comes back, as if they came before its change of weight, except as above for a loss.
+  `cancel` clears them.
 - The same-package key is refused, as having no package, if the lifted package holds food and the
   load is as low as rule 7 says, even if another sale is under way. Nothing is voided, and the package
   can still come back.
+- The recall key is refused, and changes nothing, for the first of these that applies:
+  1. There's no settled load: not settled.
+  2. The number isn't a kept package's, or the load is as low as rule 7 says: no package.
+  3. The scale holds food for another sale, or a package that either key brought back, even an emptied
+     one, that hasn't been canceled: sale under way.
+  4. It isn't confirmed, and the load hasn't settled within the wobble of the old weight. The refusal
+     gives that weight.
+- The same-package key is refused as a sale under way too, while the scale holds a recalled package.
+- A tub so light that it comes back reading as an empty scale is noticed only if it was the last to leave.
+- Voiding by number voids a kept package's valid label and withdraws any that's waiting, whatever the
+  scale and printer are doing. The package stays kept. It's refused as no package for any other number,
+  even the one on the scale, and as no label if there's nothing to void or withdraw.
+- A kept package is owed a label if one is waiting for it, which includes one that the printer spoiled
+  after it left, but not one that's still in the printer. It's printed only once the package is back.
+- An empty scale with no product chosen asks for a package back whenever one is owed and there's paper.
+- Where the prompt would ask for a product or for the same package, it offers to recall an owed package
+  whose old weight the load is within the wobble of, with or without paper. If several match, it gives
+  no number. If the only match is the last to leave, it asks for the same package.
 - Package numbers have gaps, since every load that leaves the scale uses one.
 - A slice's weight is the median of that product's last five rises, in this and earlier sales. Falls
   take back the latest rises, each once all of it has gone. If one more slice would be just as far
