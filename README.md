@@ -14,10 +14,10 @@ That small caller reads its events from a script. Here a slice is removed after 
 
     hold 138
       VOID 1.1
-      [126 g] Press print
+      [#1, 126 g] Press print
     print
       LABEL 1.2: ham 101 g, cheddar 25 g, net 126 g, tare 12 g, $2.27
-      [126 g] Printing
+      [#1, 126 g] Printing
 
 To ship, build with `release` in place of `build`.
 
@@ -34,7 +34,7 @@ deli_Event event = {.kind = deli_Event_reading, .reading = grams};
 deli_Reply reply = deli_Counter_handle(counter, now_ms, &event);
 if (reply.orders.void_label.is_some) tell_the_tills(reply.orders.void_label.value);
 if (reply.orders.print_label.is_some) start_printing(&reply.orders.print_label.value);
-show(reply.prompt, reply.refusal, reply.net);
+show(reply.prompt, reply.refusal, reply.package, reply.net);
 deli_drop_Reply(&reply);
 
 // At the end:

@@ -103,6 +103,7 @@ export fn Counter.handle(edit self, now_ms: u64, event: Event) -> Reply {
       and adds_up(label)
   }
 
+  claim result.package == @sale.package
   claim result.tare == @sale.contents.tare and result.net == @sale.contents.gross - result.tare
   claim @scale.settings == old @scale.settings
   claim if event is :reading(grams) {
@@ -393,6 +394,7 @@ export fn Counter.handle(edit self, now_ms: u64, event: Event) -> Reply {
     prompt: @prompt(load),
     refusal,
     is_out_of_paper: @printer is :out_of_paper,
+    package: @sale.package,
     tare: @sale.contents.tare,
     net: @sale.contents.net(),
   }

@@ -94,6 +94,8 @@ pub data Reply {
   prompt: Prompt,
   refusal: Refusal?,
   is_out_of_paper: Bool,
+  // The number of the package that's on the scale, or is about to be. Write it on the tub.
+  package: Size,
   // The package's weights, as of the last settled weight that was accounted for.
   tare: Grams,
   net: Grams,

@@ -270,3 +270,14 @@ test "a tub that's swapped in quickly isn't given the weight of the last one" {
   bench.press(:print)
   expect bench.orders() == ["print 2.1: 100 g, tare 14, 200c"]
 }
+
+test "every reply gives the number of the package on the scale" {
+  var bench = with_labelled_ham()
+  expect bench.shown().package == 1
+  bench.hold([0, 112])
+  expect bench.shown().package == 2
+  bench.press(:same_package)
+  expect bench.shown().package == 1
+  bench.hold([0])
+  expect bench.shown().package == 3
+}

@@ -35,7 +35,7 @@ static const char *const refusals[] = {
 static deli_Counter counter;
 static uint64_t now_ms;
 static deli_Prompt prompt;
-static int64_t net, tare, last_reading;
+static int64_t package, net, tare, last_reading;
 static deli_LabelId last_label;
 
 static void print_label(const deli_Label *label) {
@@ -63,6 +63,7 @@ static void forward(deli_Event event) {
   if (reply.refusal.is_some) printf("  Refused: %s\n", refusals[reply.refusal.value]);
 
   prompt = reply.prompt;
+  package = reply.package;
   net = reply.net;
   tare = reply.tare;
   deli_drop_Reply(&reply);
@@ -79,7 +80,7 @@ static void read_sensor(int32_t grams, int times) {
 }
 
 static void show_prompt(void) {
-  printf("  [%" PRId64 " g] ", net);
+  printf("  [#%" PRId64 ", %" PRId64 " g] ", package, net);
   switch (prompt.kind) {
   case deli_Prompt_check_sensor: puts("Check the sensor"); break;
   case deli_Prompt_wait: puts("Wait"); break;

@@ -1,92 +1,92 @@
 # 100 g of ham and some cheddar, in one tub. "hold" keeps a weight for a second.
 hold 0
-  [0 g] Place a container
+  [#1, 0 g] Place a container
 hold 12
-  [0 g] Choose a product
+  [#1, 0 g] Choose a product
 ham
-  [0 g] Add the product
+  [#1, 0 g] Add the product
 target 100
-  [0 g] Add 100 g
+  [#1, 0 g] Add 100 g
 hold 32
-  [20 g] Add 80 g
+  [#1, 20 g] Add 80 g
 hold 53
-  [41 g] Add 59 g
+  [#1, 41 g] Add 59 g
 hold 72
-  [60 g] Add 2 slices
+  [#1, 60 g] Add 2 slices
 hold 92
-  [80 g] One more slice
+  [#1, 80 g] One more slice
 bump 640
-  [80 g] Wait
+  [#1, 80 g] Wait
 cheddar
   Refused: wait for the weight to settle
-  [80 g] Wait
+  [#1, 80 g] Wait
 hold 113
-  [101 g] Press print
+  [#1, 101 g] Press print
 cheddar
-  [101 g] Add the product
+  [#1, 101 g] Add the product
 hold 163
-  [151 g] Press print
+  [#1, 151 g] Press print
 print
   LABEL 1.1: ham 101 g, cheddar 50 g, net 151 g, tare 12 g, $2.64
-  [151 g] Printing
+  [#1, 151 g] Printing
 printed
-  [151 g] Take the package
+  [#1, 151 g] Take the package
 
 # The customer wants a slice less, and the paper runs out on the new label.
 hold 138
   VOID 1.1
-  [126 g] Press print
+  [#1, 126 g] Press print
 print
   LABEL 1.2: ham 101 g, cheddar 25 g, net 126 g, tare 12 g, $2.27
-  [126 g] Printing
+  [#1, 126 g] Printing
 paper-out
   VOID 1.2
-  [126 g] Load paper
+  [#1, 126 g] Load paper
 paper-loaded
   LABEL 1.3: ham 101 g, cheddar 25 g, net 126 g, tare 12 g, $2.27
-  [126 g] Printing
+  [#1, 126 g] Printing
 printed
-  [126 g] Take the package
+  [#1, 126 g] Take the package
 hold 0
-  [0 g] Place a container
+  [#2, 0 g] Place a container
 
 # Olives, in a tub that was filled first. The assistant leans on the scale while pressing print.
 hold 215
-  [0 g] Choose a product
+  [#2, 0 g] Choose a product
 olives
-  [0 g] Add the product
+  [#2, 0 g] Add the product
 tare 15
-  [200 g] Press print
+  [#2, 200 g] Press print
 bump 900
-  [200 g] Wait
+  [#2, 200 g] Wait
 print
-  [200 g] Wait
+  [#2, 200 g] Wait
 hold 215
   LABEL 2.1: olives 200 g, net 200 g, tare 15 g, $2.40
-  [200 g] Printing
+  [#2, 200 g] Printing
 printed
-  [200 g] Take the package
+  [#2, 200 g] Take the package
 
 # The customer wants cheddar instead, and the ham comes out after the cheddar key.
 hold 0
-  [0 g] Place a container
+  [#3, 0 g] Place a container
 hold 12
-  [0 g] Choose a product
+  [#3, 0 g] Choose a product
 ham
-  [0 g] Add the product
+  [#3, 0 g] Add the product
 hold 112
-  [100 g] Press print
+  [#3, 100 g] Press print
 cheddar
-  [100 g] Add the product
+  [#3, 100 g] Add the product
 hold 12
-  [100 g] Put back 100 g, or choose what was removed
+  [#3, 100 g] Put back 100 g, or choose what was removed
 hold 132
-  [100 g] Choose what 100 g was removed from
+  [#3, 100 g] Choose what 100 g was removed from
 olives
   Refused: it can't weigh that
-  [100 g] Choose what 100 g was removed from
+  [#3, 100 g] Choose what 100 g was removed from
 ham
-  [120 g] Add the product
+  [#3, 120 g] Add the product
 print
   LABEL 3.1: cheddar 120 g, net 120 g, tare 12 g, $1.74
-  [120 g] Printing
+  [#3, 120 g] Printing
