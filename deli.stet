@@ -6,6 +6,8 @@ part proofs/harm
 
 import ./src/contents { Item, Product }
 import ./src/events { Event, Key, Prompt, Refusal, Reply }
+import ./src/keeping
+import ./src/kept { Kept }
 import ./src/label { adds_up }
 import ./src/printer { Printer }
 import ./src/printing
@@ -26,43 +28,56 @@ pub type Counter {
   slices: Slices = Slices.new(),
   // The package on the scale, or the one that's about to be.
   sale: Sale,
-  // The last package that left the scale with a product chosen, in case it comes back.
-  lifted: Sale? = none,
+  // The latest packages that left the scale with a product chosen, in case they come back.
+  kept: Kept = Kept.new(),
   newest_package: Size,
   // The lowest reading since the last settled weight.
   lowest: i32? = none,
   keyed: ProofOnly<Keyed> = proof_only(Keyed {}),
 }
-  claim @register.oldest_open <= @sale.package <= @newest_package
-  claim if @lifted is some(lifted) { @register.oldest_open <= lifted.package < @sale.package }
-  claim if @printer is :printing(id) { @register.oldest_open <= id.package }
+  claim @register.numbers.first <= @register.numbers.newest <= @newest_package
+  claim @register.is_open(@sale.package) and @sale.package <= @newest_package
+  claim every package, _ in @kept.sales {
+    @register.is_open(package) and package <= @newest_package and package != @sale.package
+  }
+  claim if @printer is :printing(id) { @register.is_open(id.package) }
   claim if @printer is :printing(id) and @register.valid_label(id.package) is some(label) {
     label.id == id
   }
   claim every package: Size {
     if package > @newest_package { @register.valid_label(package) is none }
   }
-  claim is_priced_as_keyed(@sale, @keyed.latest)
-  claim if @lifted is some(lifted) {
-    is_priced_as_keyed(lifted, @keyed.when_lifted) and @keyed.has_later_keys_in(@sale)
-  }
+  claim is_priced_as_keyed(@sale, @keyed.on_scale)
+  claim every package, sale in @kept.sales { is_priced_as_keyed(sale, @keyed.when_left(package)) }
+  claim @kept.last() is none or has_every_key(@sale, @keyed.on_scale)
 
-// What the latest accepted product key said for each code, on the scale or off it, and the same as
-// of when the last package was lifted.
+// What the latest accepted product key said for each code, for the package on the scale and for
+// each one that has left.
 spec data Keyed {
-  latest: SpecMap<u64, Product> = SpecMap(),
-  when_lifted: SpecMap<u64, Product> = SpecMap(),
+  on_scale: SpecMap<u64, Product> = SpecMap(),
+  left: SpecMap<Int, SpecMap<u64, Product>> = SpecMap(),
+}
+
+spec fn Keyed.when_left(self, package: Int) -> SpecMap<u64, Product> {
+  @left.get(package) else SpecMap()
+}
+
+spec fn Keyed.after_leaving(self, package: Int) -> Keyed {
+  Keyed { left: @left.with_entry(package, @on_scale) }
+}
+
+// The keys since a load last left come after those that the package left with.
+spec fn Keyed.after_return(self, package: Int) -> Keyed {
+  Keyed { ..self, on_scale: @when_left(package).union(@on_scale) }
 }
 
 spec fn is_priced_as_keyed(sale: Sale, keyed: SpecMap<u64, Product>) -> Bool {
   every item in sale.contents.items { keyed.get(item.product.code) == item.product }
 }
 
-// Every product that has been keyed since the last package was lifted is in this sale.
-spec fn Keyed.has_later_keys_in(self, sale: Sale) -> Bool {
+spec fn has_every_key(sale: Sale, keyed: SpecMap<u64, Product>) -> Bool {
   every code: u64 {
-    @latest.get(code) == @when_lifted.get(code)
-      or any item in sale.contents.items { item.product.code == code }
+    not keyed.has(code) or any item in sale.contents.items { item.product.code == code }
   }
 }
 
@@ -75,7 +90,8 @@ export fn Counter.new(settings: Settings, first_package: u32) -> Counter? {
   claim if result is some(counter) {
     counter.register.till.size == 0
       and counter.register.history == History {}
-      and counter.register.oldest_open == first_package
+      and counter.register.numbers.first == first_package
+      and counter.kept.sales.is_empty()
       and counter.are_labels_approved()
   }
 
@@ -129,7 +145,7 @@ export fn Counter.handle(edit self, now_ms: u64, event: Event) -> Reply {
   spec pressed = accepted_key(event, result)
 
   // The package that this event went on with, as it was beforehand.
-  spec prior = if pressed is some(:same_package) { old @lifted else old @sale } else { old @sale }
+  spec prior = (old self).goes_on_with(pressed)
 
   // A package that's taken to have left keeps its label, so a mere removal must never pass for
   // that.
@@ -139,7 +155,10 @@ export fn Counter.handle(edit self, now_ms: u64, event: Event) -> Reply {
     not @has_left(old self) and @lowest == old @lowest
   }
 
-  claim @keeps_lifted(old self, pressed)
+  // A package that's away stays just as it left, and so does its label unless the printer spoils
+  // it.
+  claim @keeps_packages(old self, pressed)
+  claim event is :paper_out or @keeps_labels(old self)
 
   // A new or canceled package has nothing in it but containers. In any other, the product and
   // container keys stay in force until another key ends them.
@@ -244,12 +263,12 @@ export fn Counter.handle(edit self, now_ms: u64, event: Event) -> Reply {
   }
 
   claim if event is :key(:same_package)
-      and old @lifted is some(lifted)
+      and (old @kept).last() is some(lifted)
       and (old @scale).load(now_ms) is :settled(gross) {
     if sharing.is_too_light(lifted.contents, gross, @scale.settings.wobble_grams) {
       result.refusal == :no_package
         and @sale.package == old @sale.package
-        and identical(@lifted, old @lifted)
+        and identical(@kept, old @kept)
     } else {
       result.refusal is none or old @sale.contents.net() > 0
     }
@@ -262,9 +281,10 @@ export fn Counter.handle(edit self, now_ms: u64, event: Event) -> Reply {
   // No id is printed twice, or is below `first_package`, where an earlier run may have used it.
   // A void is always for a label that the till accepts, and is that label's only one.
   claim @register.history == (old @register.history).after(result.orders)
-  claim @register.oldest_open >= old @register.oldest_open
+  claim @register.numbers.first == old @register.numbers.first
   claim if result.orders.print_label is some(label) {
-    not (old @register.history).printed.has(label.id) and label.id.package >= @register.oldest_open
+    not (old @register.history).printed.has(label.id)
+      and label.id.package >= @register.numbers.first
   }
 
   claim if result.orders.void_label is some(id) {
@@ -307,7 +327,7 @@ export fn Counter.handle(edit self, now_ms: u64, event: Event) -> Reply {
 
   claim if event is not :paper_out and @register.valid_label(@sale.package) is some(label) {
     every line in label.lines {
-      @keyed.latest.get(line.item.product.code) == line.item.product
+      @keyed.on_scale.get(line.item.product.code) == line.item.product
     }
   }
 
@@ -372,7 +392,7 @@ export fn Counter.handle(edit self, now_ms: u64, event: Event) -> Reply {
 
   claim if @scale.load(now_ms) is :empty
       and @sale.contents.items.is_empty()
-      and @lifted is some(lifted) {
+      and @kept.last() is some(lifted) {
     (result.prompt is :put_package_back)
       == (@register.valid_label(lifted.package) is none
         or not printing.waits_for_nothing(lifted, @register))
@@ -404,8 +424,8 @@ export fn Counter.handle(edit self, now_ms: u64, event: Event) -> Reply {
 // before the label is voided.
 spec fn Counter.are_labels_approved(self) -> Bool {
   (@register.valid_label(@sale.package) is none or @sale.approved is not none)
-    and if @lifted is some(lifted) {
-      @register.valid_label(lifted.package) is none or lifted.approved is not none
+    and every _, sale in @kept.sales {
+      @register.valid_label(sale.package) is none or sale.approved is not none
     }
 }
 
@@ -413,22 +433,38 @@ spec fn accepted_key(event: Event, reply: Reply) -> Key? {
   if event is :key(key) and reply.refusal is none { key } else { none }
 }
 
+// The kept package that this key asks for.
+spec fn Counter.called_back(self, key: Key?) -> Sale? {
+  if key is some(:same_package) { @kept.sales.get(try @kept.last_left) } else { none }
+}
+
+spec fn Counter.goes_on_with(self, key: Key?) -> Sale { @called_back(key) else @sale }
+
 spec fn Counter.keys_after(self, was: Counter, pressed: Key?, now_ms: u64) -> sharing.KeysInForce {
-  prior = if pressed is some(:same_package) { was.lifted else was.sale } else { was.sale }
+  prior = was.goes_on_with(pressed)
   sharing.keys_after(prior.contents, was.sale.contents, pressed, @scale.load(now_ms))
 }
 
-// Every product key counts, until `cancel` clears those that came after the last package was
-// lifted.
+// A product key counts for the package on the scale, and for one that comes back before another
+// load leaves, until `cancel` clears it. It counts for no other.
 spec fn Counter.follows_product_keys(self, was: Counter, pressed: Key?) -> Bool {
-  latest = match pressed {
-    some(:product(product)) => was.keyed.latest.with_entry(product.code, product)
-    some(:cancel) => was.keyed.when_lifted
-    else => was.keyed.latest
+  keyed = was.keyed
+  if @has_left(was) {
+    return identical(@keyed, keyed.after_leaving(was.sale.package))
   }
 
-  is_lifted = @has_left(was) and was.sale.contents.chosen_item() is not none
-  @keyed == Keyed { latest, when_lifted: if is_lifted { latest } else { was.keyed.when_lifted } }
+  if was.called_back(pressed) is some(back) {
+    return identical(@keyed, keyed.after_return(back.package))
+  }
+
+  identical(@keyed, match pressed {
+    some(:product(product)) => Keyed {
+      ..keyed,
+      on_scale: keyed.on_scale.with_entry(product.code, product),
+    }
+    some(:cancel) => Keyed { left: keyed.left }
+    else => keyed
+  })
 }
 
 // Whether the package that was on the scale has left, and another number has been started.
@@ -458,26 +494,23 @@ spec fn is_blank(sale: Sale) -> Bool {
     and not sale.is_print_asked
 }
 
-// A package is kept as it left, until it's taken back or canceled, or another takes its place. One
-// with a valid label outlasts the cancel key, or it could only be sold again under a second label.
-spec fn Counter.keeps_lifted(self, was: Counter, pressed: Key?) -> Bool {
+// A package is kept as it left, until it's taken back or canceled, or is the earliest of 51.
+spec fn Counter.keeps_packages(self, was: Counter, pressed: Key?) -> Bool {
   if @has_left(was) and was.sale.contents.chosen_item() is not none {
-    @lifted is some(lifted) and identical(lifted, Sale { ..was.sale, is_print_asked: false })
-  } else if pressed is some(:same_package) {
-    was.lifted is not none and @lifted is none
+    keeping.is_added(was.kept, Sale { ..was.sale, is_print_asked: false }, @kept)
+  } else if was.called_back(pressed) is some(back) {
+    keeping.is_removed(was.kept, back.package, @kept)
+  } else if pressed is some(:cancel) and was.sale.contents.gross == 0 {
+    keeping.is_last_canceled(was.kept, was.register, @kept)
   } else {
-    identical(@lifted, was.lifted)
-      or (pressed is some(:cancel) and was.sale.contents.gross == 0 and @cancels_lifted(was))
+    pressed is not some(:same_package) and identical(@kept, was.kept)
   }
 }
 
-spec fn Counter.cancels_lifted(self, was: Counter) -> Bool {
-  before = was.lifted else return false
-  if was.register.valid_label(before.package) is none { return @lifted is none }
-
-  @lifted is some(lifted)
-    and identical(lifted, Sale { ..before, approved: lifted.approved })
-    and printing.waits_for_nothing(lifted, was.register)
+spec fn Counter.keeps_labels(self, was: Counter) -> Bool {
+  every _, sale in @kept.sales {
+    @register.valid_label(sale.package) == was.register.valid_label(sale.package)
+  }
 }
 
 spec fn Counter.notes_loss(self, prior: Sale, is_new: Bool, load: Load) -> Bool {
@@ -492,7 +525,8 @@ spec fn Counter.notes_loss(self, prior: Sale, is_new: Bool, load: Load) -> Bool 
 // Whether the package on the scale is a blank new one, or differs in nothing but its weight.
 spec fn Counter.is_only_weighed(self, was: Counter) -> Bool {
   keys = sharing.keys_in(was.sale.contents)
-  @keeps_lifted(was, none)
+  @keeps_packages(was, none)
+    and @keeps_labels(was)
     and @follows_product_keys(was, none)
     and if @has_left(was) {
       is_blank(@sale)
@@ -541,7 +575,7 @@ fn Counter.read(edit self, reading: Reading) {
   // back.
   if @scale.load(reading.at_ms) is :empty
       and @sale.contents.gross == 0
-      and @lifted is some(lifted) {
+      and @kept.last() is some(lifted) {
     @scale.prefer(lifted.contents.gross)
   }
 
@@ -587,24 +621,24 @@ fn Counter.is_leftover(self, gross: Grams) -> Bool {
 fn Counter.lift_package(edit self) {
   if @sale.contents.gross == 0 { return }
 
-  if @sale.contents.chosen_item() is not none {
-    @lifted = Sale { ..@sale, is_print_asked: false }
-    @keyed = proof_only(Keyed { ..@keyed, when_lifted: @keyed.latest })
-
-    // A label that's still in the printer may yet have to be voided.
-    oldest = if @printer is :printing(id) { min(id.package, @sale.package) } else { @sale.package }
-    @register.close_before(oldest)
-  }
-
   @newest_package = Size.of(@newest_package + 1) else panic("no counter weighs 2^56 packages")
-  @sale = Sale { package: @newest_package }
+  @keyed = proof_only(@keyed.after_leaving(@sale.package))
+  left = replace(edit @sale, Sale { package: @newest_package })
+  if left.contents.chosen_item() is none { return }
+
+  @kept.add(Sale { ..left, is_print_asked: false })
+
+  // A label that's still in the printer may yet have to be voided.
+  var spared = @kept.sales.keys()
+  if @printer is :printing(id) { spared.push(id.package) }
+  @register.close_before(@newest_package, spared)
 }
 
 fn Counter.press(edit self, key: Key, now_ms: u64) -> Refusal? {
-  spec prior = if key is :same_package { old @lifted else old @sale } else { old @sale }
+  spec prior = (old self).goes_on_with(key)
 
   claim if result is none {
-    @keeps_lifted(old self, key)
+    @keeps_packages(old self, key)
       and @sale.package == prior.package
       and if key is :cancel {
         is_blank(@sale)
@@ -650,14 +684,7 @@ fn Counter.press(edit self, key: Key, now_ms: u64) -> Refusal? {
     :container_weighs(tare) => if not @sale.contents.set_tare(tare) { return :impossible_weight }
     :print => @sale.is_print_asked = true
     :void_label => (@sale.approved, @sale.is_print_asked) = (none, false)
-    :same_package => {
-      lifted = @lifted.take() else return :no_package
-      meanwhile = replace(edit @sale, lifted)
-
-      // Until this key the load could have been the next customer's, so it was weighed as it read.
-      @scale.prefer(@sale.contents.gross)
-      @sale.repeat_keys(meanwhile, @scale.load(now_ms))
-    }
+    :same_package => if not @bring_back(@kept.last_left, now_ms) { return :no_package }
     :cancel => @cancel()
   }
 
@@ -682,24 +709,41 @@ fn Counter.explain_hidden_loss(edit self, key: Key, load: Load) -> Bool {
 
 fn Counter.choose(edit self, product: Product) {
   @sale.contents.choose(product)
-  @keyed = proof_only(Keyed { ..@keyed, latest: @keyed.latest.with_entry(product.code, product) })
+  @keyed =
+    proof_only(Keyed { ..@keyed, on_scale: @keyed.on_scale.with_entry(product.code, product) })
+}
+
+// Makes a kept package the one on the scale. Returns false if none has this number.
+fn Counter.bring_back(edit self, number: Int?, now_ms: u64) -> Bool {
+  package = number else return false
+  sale = @kept.sales.get(package) else return false
+  meanwhile = replace(edit @sale, sale)
+  @kept.forget(package)
+  @keyed = proof_only(@keyed.after_return(package))
+
+  // Until this key the load could have been the next customer's, so it was weighed as it read.
+  @scale.prefer(@sale.contents.gross)
+  @sale.repeat_keys(meanwhile, @scale.load(now_ms))
+  true
 }
 
 fn Counter.cancel(edit self) {
-  if @sale.contents.gross == 0 and edit @lifted is some(lifted) {
-    lifted.stop_waiting(@register.valid_label(lifted.package))
-
+  if @sale.contents.gross == 0 and @kept.last()?.package is some(last) {
     // A package with a valid label is kept, so that it can come back without getting a second one.
-    if lifted.approved is none { @lifted = none }
+    if @register.valid_label(last) is some(label) {
+      @kept.stop_waiting(last, label)
+    } else {
+      @kept.forget(last)
+    }
   }
 
   @sale = Sale { package: @sale.package }
-  @keyed = proof_only(Keyed { ..@keyed, latest: @keyed.when_lifted })
+  @keyed = proof_only(Keyed { left: @keyed.left })
 }
 
-// Whether a package has left the scale with no valid label, or while a replacement was waiting.
+// Whether the last package to leave has no valid label, or is waiting for a replacement.
 fn Counter.is_package_missing(self) -> Bool {
-  lifted = @lifted else return false
+  lifted = @kept.last() else return false
   label = @register.valid_label(lifted.package) else return true
   lifted.approved != label.items()
 }
@@ -722,7 +766,7 @@ fn Counter.refusal(self, key: Key, load: Load) -> Refusal? {
 // Taking a leftover for the lifted package would void the label of a customer who has gone.
 fn Counter.is_too_light_for_lifted(self, load: Load) -> Bool {
   load is :settled(gross)
-    and @lifted is some(lifted)
+    and @kept.last() is some(lifted)
     and lifted.contents.is_too_light(gross, @scale.settings.wobble_grams)
 }
 
@@ -733,10 +777,7 @@ fn Counter.review_label(edit self, load: Load) -> Orders {
   claim @sale.contents.is_adding_containers
     == (old @sale.contents.is_adding_containers
       and not printing.approves(old @sale, none, load, @sale))
-  claim if @lifted is some(lifted) {
-    @register.valid_label(lifted.package) == (old @register).valid_label(lifted.package)
-  }
-
+  claim @keeps_labels(old self)
   claim @sale.contents.items == old @sale.contents.items
   claim @sale.contents.loss == old @sale.contents.loss
   claim @sale.contents.tare == old @sale.contents.tare
@@ -867,5 +908,6 @@ fn Counter.target_prompt(self, item: Item) -> Prompt? {
 
 // Two packages can weigh the same, so this is only grounds for asking.
 fn Counter.may_be_lifted_package(self) -> Bool {
-  @is_package_missing() or (@lifted is some(lifted) and @scale.could_weigh(lifted.contents.gross))
+  @is_package_missing()
+    or (@kept.last() is some(lifted) and @scale.could_weigh(lifted.contents.gross))
 }

@@ -33,13 +33,20 @@ pub spec fn History.after(self, orders: Orders) -> History {
   }
 }
 
+// Packages below `newest` are closed, unless they were spared. They get no more labels, so they can
+// be forgotten.
+pub spec data Numbers { first: Size, newest: Size, spared: List<Int> = [] }
+
+pub spec fn Register.is_open(self, package: Int) -> Bool {
+  package >= @numbers.first and (package >= @numbers.newest or @numbers.spared.has(package))
+}
+
 data Issued { label: Label, is_valid: Bool }
 
 pub type Register {
   // The latest label of each package that's still open.
   latest: Map<Size, Issued> = Map(),
-  // Packages with lower numbers are closed. They get no more labels, so they can be forgotten.
-  pub readonly oldest_open: Size,
+  pub readonly numbers: ProofOnly<Numbers>,
   // Every label that was ever issued and hasn't been voided.
   pub readonly till: ProofOnly<List<LabelId>> = proof_only([]),
   pub readonly history: ProofOnly<History> = proof_only(History {}),
@@ -50,7 +57,7 @@ pub type Register {
     adds_up(issued.label) and lists_each_product_once(issued.label)
   }
   claim every id in @till {
-    id.package < @oldest_open
+    not @is_open(id.package)
       or (@latest.get(id.package) is some(issued) and issued.is_valid and issued.label.id == id)
   }
   claim every _, issued in @latest { not issued.is_valid or @till.has(issued.label.id) }
@@ -58,18 +65,18 @@ pub type Register {
   claim every id in @history.voided { @history.printed.has(id) }
   // An open package's next revision is one that it has never had.
   claim every id in @history.printed {
-    id.package < @oldest_open
+    not @is_open(id.package)
       or (@latest.get(id.package) is some(issued) and id.revision <= issued.label.id.revision)
   }
 
-pub fn Register.new(first_package: Size) -> Register { Register { oldest_open: first_package } }
+pub fn Register.new(first_package: Size) -> Register {
+  Register { numbers: proof_only(Numbers { first: first_package, newest: first_package }) }
+}
 
 pub fn Register.valid_label(self, package: Size) -> read Label? {
   // An open package has no label at the till but this one.
   claim every id in @till {
-    if id.package == package and package >= @oldest_open {
-      result is some(label) and label.id == id
-    }
+    if id.package == package and @is_open(package) { result is some(label) and label.id == id }
   }
 
   issued = try @latest.get(package)
@@ -78,7 +85,7 @@ pub fn Register.valid_label(self, package: Size) -> read Label? {
 
 // Issues a label, and voids the one that it replaces.
 pub fn Register.issue(edit self, package: Size, contents: Contents) -> Orders {
-  proved require package >= @oldest_open
+  proved require @is_open(package)
   claim @till == after_orders(old @till, result)
   claim @history == (old @history).after(result)
   claim if result.void_label is some(id) { (old @till).has(id) }
@@ -113,10 +120,10 @@ pub fn Register.void(edit self, package: Size) -> Orders {
   Orders { void_label: voided }
 }
 
-// Closes the packages with lower numbers. Their labels stay valid.
-pub fn Register.close_before(edit self, package: Size) {
-  proved require package >= @oldest_open
+// Closes the packages with lower numbers, except the spared ones. Their labels stay valid.
+pub fn Register.close_before(edit self, package: Size, spared: [Int]) {
+  proved require package >= @numbers.newest, every number in spared { @is_open(number) }
 
-  @oldest_open = package
-  @latest.retain((number, _) => number >= package)
+  @numbers = proof_only(Numbers { ..@numbers, newest: package, spared })
+  @latest.retain((number, _) => number >= package or spared.has(number))
 }

@@ -24,7 +24,8 @@ test "a label is voided only once, and its number isn't used again" {
 
 test "closed packages are forgotten" {
   var register = Register.new(1)
-  for package in 1..=3 { _ = register.issue_ids(package) }
-  register.close_before(3)
-  expect register.latest.keys() == [3]
+  for package in 1..=4 { _ = register.issue_ids(package) }
+  register.close_before(4, [2])
+  expect register.latest.keys() == [2, 4]
+  expect register.issue_ids(2) == (id(2, 1), id(2, 2))
 }

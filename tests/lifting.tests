@@ -52,7 +52,7 @@ test "a package outlasts a silent sensor" {
   expect bench.orders() == ["void 1.1"] and bench.weights() == (12, 80)
 }
 
-test "only the last lifted package is kept, even if that's an empty tub" {
+test "the same package is the last to leave, even if that's an empty tub" {
   var bench = with_ham()
   bench.send(:paper_out)
   bench.press(:print)
