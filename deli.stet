@@ -5,14 +5,14 @@ must only panic explicitly
 part proofs/harm
 
 import ./src/contents { Item, Product }
-import ./src/events { Event, Key, Prompt, Refusal, Reply }
+import ./src/events { Event, Key, Prompt, Recall, Refusal, Reply }
 import ./src/keeping
 import ./src/kept { Kept }
 import ./src/label { adds_up }
 import ./src/printer { Printer }
 import ./src/printing
 import ./src/register { History, Orders, Register, after_orders, has_one_price_each }
-import ./src/sale { Sale }
+import ./src/sale { CameBack, Sale }
 import ./src/scale { Grams, Load, Reading, Scale, Settings, has_settled, is_load_of, is_steady }
 import ./src/sharing
 import ./src/slices { Slices, slices_to_add }
@@ -49,7 +49,8 @@ pub type Counter {
   }
   claim is_priced_as_keyed(@sale, @keyed.on_scale)
   claim every package, sale in @kept.sales { is_priced_as_keyed(sale, @keyed.when_left(package)) }
-  claim @kept.last() is none or has_every_key(@sale, @keyed.on_scale)
+  claim @sale.came_back is not none or has_every_key(@sale, @keyed.on_scale)
+  claim @sale.came_back is not some(:as_same_package) or @kept.last() is none
 
 // What the latest accepted product key said for each code, for the package on the scale and for
 // each one that has left.
@@ -129,7 +130,7 @@ export fn Counter.handle(edit self, now_ms: u64, event: Event) -> Reply {
     @scale.recent == old @scale.recent
   }
 
-  claim event is :reading(_) | :key(:same_package) or identical(@scale, old @scale)
+  claim event is :reading(_) | :key(:same_package | :recall(_)) or identical(@scale, old @scale)
 
   // A steady load settles, and the load that the other claims speak of is what the readings show.
   claim if event is :reading(grams)
@@ -270,9 +271,17 @@ export fn Counter.handle(edit self, now_ms: u64, event: Event) -> Reply {
         and @sale.package == old @sale.package
         and identical(@kept, old @kept)
     } else {
-      result.refusal is none or old @sale.contents.net() > 0
+      (result.refusal is none)
+        == old (@sale.contents.net() == 0 and @sale.came_back is not some(:by_recall))
     }
   }
+
+  claim if event is :key(:recall(recall)) {
+    result.refusal == keeping.recall_refusal(old @kept, old @sale, old @scale, recall, now_ms)
+  }
+
+  claim @sale.came_back
+    == if @is_new(old self, pressed) { none } else { keeping.came_back_after(old @sale, pressed) }
 
   // A till that follows the orders never has two prices for one package.
   claim @register.till == after_orders(old @register.till, result.orders)
@@ -435,7 +444,11 @@ spec fn accepted_key(event: Event, reply: Reply) -> Key? {
 
 // The kept package that this key asks for.
 spec fn Counter.called_back(self, key: Key?) -> Sale? {
-  if key is some(:same_package) { @kept.sales.get(try @kept.last_left) } else { none }
+  match key {
+    some(:same_package) => @kept.sales.get(try @kept.last_left)
+    some(:recall(recall)) => @kept.sales.get(recall.package)
+    else => none
+  }
 }
 
 spec fn Counter.goes_on_with(self, key: Key?) -> Sale { @called_back(key) else @sale }
@@ -503,7 +516,7 @@ spec fn Counter.keeps_packages(self, was: Counter, pressed: Key?) -> Bool {
   } else if pressed is some(:cancel) and was.sale.contents.gross == 0 {
     keeping.is_last_canceled(was.kept, was.register, @kept)
   } else {
-    pressed is not some(:same_package) and identical(@kept, was.kept)
+    pressed is not some(:same_package | :recall(_)) and identical(@kept, was.kept)
   }
 }
 
@@ -684,7 +697,10 @@ fn Counter.press(edit self, key: Key, now_ms: u64) -> Refusal? {
     :container_weighs(tare) => if not @sale.contents.set_tare(tare) { return :impossible_weight }
     :print => @sale.is_print_asked = true
     :void_label => (@sale.approved, @sale.is_print_asked) = (none, false)
-    :same_package => if not @bring_back(@kept.last_left, now_ms) { return :no_package }
+    :same_package => if not @bring_back(@kept.last_left, :as_same_package, now_ms) {
+      return :no_package
+    }
+    :recall(recall) => if not @bring_back(recall.package, :by_recall, now_ms) { return :no_package }
     :cancel => @cancel()
   }
 
@@ -703,7 +719,7 @@ fn Counter.explain_hidden_loss(edit self, key: Key, load: Load) -> Bool {
     :product(product) => @sale.contents.explain_loss(product.code, gross)
     :container => @sale.contents.explain_loss(none, gross)
     :container_weighs(_) => false
-    :target(_) | :print | :void_label | :same_package | :cancel => true
+    :target(_) | :print | :void_label | :same_package | :recall(_) | :cancel => true
   }
 }
 
@@ -714,10 +730,10 @@ fn Counter.choose(edit self, product: Product) {
 }
 
 // Makes a kept package the one on the scale. Returns false if none has this number.
-fn Counter.bring_back(edit self, number: Int?, now_ms: u64) -> Bool {
+fn Counter.bring_back(edit self, number: Int?, how: CameBack, now_ms: u64) -> Bool {
   package = number else return false
   sale = @kept.sales.get(package) else return false
-  meanwhile = replace(edit @sale, sale)
+  meanwhile = replace(edit @sale, Sale { ..sale, came_back: how })
   @kept.forget(package)
   @keyed = proof_only(@keyed.after_return(package))
 
@@ -756,11 +772,23 @@ fn Counter.refusal(self, key: Key, load: Load) -> Refusal? {
     :product(_) | :container if contents.gross > 0 and load is not :settled(_) => :not_settled
     :container_weighs(_) | :same_package if load is not :settled(_) => :not_settled
     :same_package if @is_too_light_for_lifted(load) => :no_package
-    :same_package if contents.net() > 0 => :sale_under_way
+    :same_package if contents.net() > 0 or @sale.came_back is some(:by_recall) => :sale_under_way
+    :recall(recall) => @recall_refusal(recall, load)
     :target(_) | :container_weighs(_) | :print if not has_product => :no_product
     :void_label if @sale.approved is none and not @sale.is_print_asked => :no_label
     else => none
   }
+}
+
+fn Counter.recall_refusal(self, recall: Recall, load: Load) -> Refusal? {
+  :settled(gross) = load else return :not_settled
+  sale = @kept.sales.get(recall.package) else return :no_package
+  if sale.contents.is_too_light(gross, @scale.settings.wobble_grams) { return :no_package }
+
+  // Even emptied, a package that came back would be lost, and its prices taken for keys.
+  if @sale.contents.net() > 0 or @sale.came_back is not none { return :sale_under_way }
+  if recall.is_confirmed or @scale.could_weigh(sale.contents.gross) { return none }
+  :not_old_weight(sale.contents.gross)
 }
 
 // Taking a leftover for the lifted package would void the label of a customer who has gone.

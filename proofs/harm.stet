@@ -23,7 +23,7 @@ pub fn never_charges_for_a_lid(edit counter: Counter, now_ms: u64, later: [Timed
       label.net <= keyed.net
     }
 
-    if next.event is :key(:product(_) | :container_weighs(_) | :same_package) { break }
+    if next.event is :key(:product(_) | :container_weighs(_) | :same_package | :recall(_)) { break }
     if next.event is :key(:print) and replace(edit has_pressed_print, true) { break }
 
     reply = counter.handle(next.now_ms, next.event)
@@ -71,7 +71,7 @@ pub fn never_charges_for_a_leftover(
     invariant not counter.sale.contents.is_adding_containers
     invariant counter.sale.contents.tare >= least or counter.sale.contents.gross == 0
 
-    if next.event is :key(:container | :container_weighs(_) | :same_package) { break }
+    if next.event is :key(:container | :container_weighs(_) | :same_package | :recall(_)) { break }
     if next.event is :reading(grams) and grams < leftover { break }
 
     reply = counter.handle(next.now_ms, next.event)
@@ -93,7 +93,7 @@ pub fn never_takes_a_package_for_a_leftover(edit counter: Counter, later: [Timed
     invariant counter.sale.package == package and counter.sale.contents.lightest_tare <= containers
 
     settings = counter.scale.settings
-    if next.event is :key(:same_package | :cancel) { break }
+    if next.event is :key(:same_package | :recall(_) | :cancel) { break }
     if next.event is :reading(grams)
         and min(counter.lowest else grams, grams) <= settings.empty_grams {
       break
@@ -124,7 +124,7 @@ pub fn never_hides_a_loss(edit counter: Counter, first: Reading, later: [TimedEv
     invariant counter.sale.contents.tare == short.tare and counter.sale.contents.net() == short.net
 
     if next.event is :key(:product(_) | :container | :container_weighs(_)) { break }
-    if next.event is :key(:same_package | :cancel) { break }
+    if next.event is :key(:same_package | :recall(_) | :cancel) { break }
 
     reply = counter.handle(next.now_ms, next.event)
     if counter.sale.package != package { break }

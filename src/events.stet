@@ -33,10 +33,18 @@ pub type Key =
   // Void the package's label, as when it's torn, or stop waiting to print one.
   | void_label
   // The load on the scale is the package that was lifted off last. The product, container and
-  // target keys that were pressed meanwhile count for it, with their prices, so press those first.
+  // target keys since a load last left count for it, with their prices, so press those first.
   | same_package
   // Void any label, and start this package again. On an empty scale, stop asking for the last one.
   | cancel
+  // The load on the scale is this kept package, which comes back just as by `same_package`.
+  | recall(Recall)
+
+pub data Recall {
+  package: Int,
+  // The assistant has checked the number, so the package needn't be at its old weight.
+  is_confirmed: Bool = false,
+}
 
 // Why a key was ignored.
 pub type Refusal =
@@ -48,10 +56,13 @@ pub type Refusal =
   | impossible_weight
   // The package has no valid label, and isn't waiting for one.
   | no_label
-  // No package was lifted off that could have come back, or the load is too light to be it.
+  // No such package is kept, or the load is too light to be it.
   | no_package
-  // The scale holds food for another sale, which has to be canceled first.
+  // The scale holds food for another sale, or a package that has been brought back. Lift that off
+  // or cancel it first.
   | sale_under_way
+  // The package left at this weight, and the load has another. Check the number, and confirm it.
+  | not_old_weight(Grams)
 
 // What to tell the assistant.
 pub type Prompt =

@@ -1,10 +1,13 @@
-// Says which packages are kept, for the claims on `Counter.handle`. Like sharing.stet, it's written
-// from NOTES.md and not from the code.
+// Says which packages are kept and when they come back, for the claims on `Counter.handle`. Like
+// sharing.stet, it's written from NOTES.md and not from the code.
 
+import ./events { Key, Recall, Refusal }
 import ./kept { Kept }
 import ./printing
 import ./register { Register }
-import ./sale { Sale }
+import ./sale { CameBack, Sale }
+import ./scale { Scale, has_settled }
+import ./sharing
 
 // This package is now the last to leave. The one that left earliest goes only if there were 50.
 pub spec fn is_added(before: Kept, sale: Sale, after: Kept) -> Bool {
@@ -54,4 +57,37 @@ pub spec fn is_last_canceled(before: Kept, register: Register, after: Kept) -> B
   is_only_approval_changed(before, package, after)
     and after.sales.get(package) is some(sale)
     and printing.waits_for_nothing(sale, register)
+}
+
+// `key` is none for a refused key and for any other event.
+pub spec fn came_back_after(before: Sale, key: Key?) -> CameBack? {
+  match key {
+    some(:same_package) => :as_same_package
+    some(:recall(_)) => :by_recall
+    else => before.came_back
+  }
+}
+
+pub spec fn is_at_old_weight(sale: Sale, scale: Scale, now_ms: u64) -> Bool {
+  has_settled(scale.recent, sale.contents.gross, now_ms, scale.settings)
+}
+
+pub spec fn recall_refusal(
+  kept: Kept,
+  on_scale: Sale,
+  scale: Scale,
+  recall: Recall,
+  now_ms: u64,
+) -> Refusal? {
+  :settled(gross) = scale.load(now_ms) else return :not_settled
+  sale = kept.sales.get(recall.package) else return :no_package
+  if sharing.is_too_light(sale.contents, gross, scale.settings.wobble_grams) {
+    :no_package
+  } else if on_scale.contents.gross > on_scale.contents.tare or on_scale.came_back is not none {
+    :sale_under_way
+  } else if not recall.is_confirmed and not is_at_old_weight(sale, scale, now_ms) {
+    :not_old_weight(sale.contents.gross)
+  } else {
+    none
+  }
 }

@@ -6,6 +6,8 @@ import ./contents { Contents, Item, grams_of }
 import ./label { Label }
 import ./scale { Grams, Load }
 
+pub type CameBack = as_same_package | by_recall
+
 pub data Sale {
   package: Size,
   contents: Contents = Contents.new(),
@@ -16,6 +18,8 @@ pub data Sale {
   // What the package held when it settled after the print key. Nothing else is ever printed, so a
   // lid or a hand that comes later isn't charged for.
   approved: List<Item>? = none,
+  // How the package was last brought back, unless it has been canceled since.
+  came_back: CameBack? = none,
 }
 
 // Whether the load has settled, and the contents account for all of it.

@@ -17,16 +17,17 @@ pub spec fn keys_in(contents: Contents) -> KeysInForce {
 }
 
 // `before` is the package that the key goes on with, and `on_scale` is the one that was on the
-// scale. They differ for the same-package key, where the keys in `on_scale` are the later ones.
+// scale. They differ for one that comes back, where the keys in `on_scale` are the later ones.
 pub spec fn keys_after(before: Contents, on_scale: Contents, key: Key?, load: Load) -> KeysInForce {
   keys = keys_in(before)
   match key {
     some(:product(product)) => KeysInForce { product: product.code, is_container_on: false }
     some(:container) => KeysInForce { ..keys, is_container_on: true }
     some(:container_weighs(_)) => KeysInForce { ..keys, is_container_on: false }
-    some(:same_package) if is_above_loss(before, load) and left_above_loss(before) => keys
-    some(:same_package) if on_scale.chosen_item() is not none => keys_in(on_scale)
-    some(:same_package) if on_scale.is_adding_containers => KeysInForce {
+    some(:same_package | :recall(_)) if is_above_loss(before, load) and left_above_loss(before) =>
+      keys
+    some(:same_package | :recall(_)) if on_scale.chosen_item() is not none => keys_in(on_scale)
+    some(:same_package | :recall(_)) if on_scale.is_adding_containers => KeysInForce {
       ..keys,
       is_container_on: true,
     }

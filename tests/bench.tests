@@ -2,11 +2,14 @@
 
 import /deli { Counter, default_settings }
 import /src/contents { Product }
-import /src/events { Event, Key, Refusal, Reply }
+import /src/events { Event, Key, Recall, Refusal, Reply }
 import /src/label { Label }
 
 pub const ham = Product { code: 1, cents_per_kg: 2000 }
 pub const brie = Product { code: 2, cents_per_kg: 3000 }
+
+pub fn recall(package: Int) -> Key { :recall(Recall { package }) }
+pub fn confirm(package: Int) -> Key { :recall(Recall { package, is_confirmed: true }) }
 
 pub data Bench {
   counter: Counter = Counter.new(default_settings(), 1) else panic("the defaults are valid"),

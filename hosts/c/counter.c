@@ -28,8 +28,9 @@ static const char *const refusals[] = {
   [deli_Refusal_no_product] = "choose a product first",
   [deli_Refusal_impossible_weight] = "it can't weigh that",
   [deli_Refusal_no_label] = "there's no label",
-  [deli_Refusal_no_package] = "no package that was lifted off could be this one",
+  [deli_Refusal_no_package] = "no kept package could be this one",
   [deli_Refusal_sale_under_way] = "cancel this sale first",
+  [deli_Refusal_not_old_weight] = "check the number and confirm it",
 };
 
 static deli_Counter counter;
@@ -48,6 +49,13 @@ static void print_label(const deli_Label *label) {
          label->tare, label->total_cents / 100, label->total_cents % 100);
 }
 
+static void show_refusal(deli_Refusal refusal) {
+  printf("  Refused: %s", refusals[refusal.kind]);
+  if (refusal.kind == deli_Refusal_not_old_weight)
+    printf(", since that package weighed %" PRId64 " g", refusal.not_old_weight);
+  putchar('\n');
+}
+
 // Every event goes through here, since any of them can bring orders.
 static void forward(deli_Event event) {
   deli_Reply reply = deli_Counter_handle(&counter, now_ms, &event);
@@ -60,7 +68,7 @@ static void forward(deli_Event event) {
     print_label(&reply.orders.print_label.value);
     last_label = reply.orders.print_label.value.id;
   }
-  if (reply.refusal.is_some) printf("  Refused: %s\n", refusals[reply.refusal.value]);
+  if (reply.refusal.is_some) show_refusal(reply.refusal.value);
 
   prompt = reply.prompt;
   package = reply.package;
@@ -70,6 +78,11 @@ static void forward(deli_Event event) {
 }
 
 static void press(deli_Key key) { forward((deli_Event){.kind = deli_Event_key, .key = key}); }
+
+static void recall(int64_t number, bool is_confirmed) {
+  deli_Recall wanted = {.package = number, .is_confirmed = is_confirmed};
+  press((deli_Key){.kind = deli_Key_recall, .recall = wanted});
+}
 
 static void read_sensor(int32_t grams, int times) {
   last_reading = grams;
@@ -108,12 +121,14 @@ static void show_prompt(void) {
   }
 }
 
-static bool run_with_number(const char *word, int32_t grams) {
-  if (!strcmp(word, "hold")) read_sensor(grams, 10);
-  else if (!strcmp(word, "bump")) read_sensor(grams, 1);
-  else if (!strcmp(word, "target")) press((deli_Key){.kind = deli_Key_target, .target = grams});
+static bool run_with_number(const char *word, int32_t number) {
+  if (!strcmp(word, "hold")) read_sensor(number, 10);
+  else if (!strcmp(word, "bump")) read_sensor(number, 1);
+  else if (!strcmp(word, "target")) press((deli_Key){.kind = deli_Key_target, .target = number});
   else if (!strcmp(word, "tare"))
-    press((deli_Key){.kind = deli_Key_container_weighs, .container_weighs = grams});
+    press((deli_Key){.kind = deli_Key_container_weighs, .container_weighs = number});
+  else if (!strcmp(word, "recall")) recall(number, false);
+  else if (!strcmp(word, "confirm")) recall(number, true);
   else return false;
   return true;
 }
@@ -143,9 +158,9 @@ static bool run_word(const char *word) {
 // A line is a word, and perhaps a number of up to nine digits.
 static bool run(const char *line) {
   char word[16], extra;
-  int32_t grams;
-  if (sscanf(line, "%15s %9" SCNd32 " %c", word, &grams, &extra) == 2)
-    return run_with_number(word, grams);
+  int32_t number;
+  if (sscanf(line, "%15s %9" SCNd32 " %c", word, &number, &extra) == 2)
+    return run_with_number(word, number);
   return sscanf(line, "%15s %c", word, &extra) == 1 && run_word(word);
 }
 

@@ -90,3 +90,22 @@ ham
 print
   LABEL 3.1: cheddar 120 g, net 120 g, tare 12 g, $1.74
   [#3, 120 g] Printing
+printed
+  [#3, 120 g] Take the package
+
+# The olives come back with 50 g less. "confirm" is a recall whose number has been checked.
+hold 0
+  [#4, 0 g] Place a container
+hold 165
+  [#4, 0 g] Choose a product
+recall 2
+  Refused: check the number and confirm it, since that package weighed 215 g
+  [#4, 0 g] Choose a product
+confirm 2
+  VOID 2.1
+  [#2, 150 g] Press print
+print
+  LABEL 2.2: olives 150 g, net 150 g, tare 15 g, $1.80
+  [#2, 150 g] Printing
+printed
+  [#2, 150 g] Take the package

@@ -43,3 +43,12 @@ hold 132
 olives
 ham
 print
+printed
+
+# The olives come back with 50 g less. "confirm" is a recall whose number has been checked.
+hold 0
+hold 165
+recall 2
+confirm 2
+print
+printed

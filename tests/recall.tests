@@ -1,0 +1,172 @@
+// Any of the last 50 packages can be named by its number.
+
+import /src/contents { Product }
+import ./bench { Bench, confirm, recall }
+
+const ham = Product { code: 1, cents_per_kg: 1890 }
+const cheap_ham = Product { code: 1, cents_per_kg: 990 }
+const cheddar = Product { code: 2, cents_per_kg: 1450 }
+const olives = Product { code: 3, cents_per_kg: 1200, is_sliced: false }
+
+fn Bench.fill(edit self, tub: i32, product: Product, gross: i32) {
+  @rest([0, tub])
+  @press(:product(product))
+  @rest([gross])
+}
+
+fn Bench.sell(edit self, tub: i32, product: Product, gross: i32) {
+  @fill(tub, product, gross)
+  @press(:print)
+  @rest([0])
+}
+
+fn after_two_sales() -> Bench {
+  var bench = Bench {}
+  bench.sell(12, ham, 112)
+  bench.sell(12, cheddar, 92)
+  expect bench.orders() == ["print 1.1: 100 g, tare 12, 189c", "print 2.1: 80 g, tare 12, 116c"]
+  bench
+}
+
+test "an earlier package comes back, and is then the last to leave" {
+  var bench = after_two_sales()
+  bench.rest([112])
+  bench.press(recall(1))
+  expect bench.shown().package == 1 and bench.weights() == (12, 100)
+  expect bench.orders() == [] and bench.shown().prompt == :take_package
+  bench.rest([92])
+  expect bench.orders() == ["void 1.1"]
+  bench.press(:print)
+  expect bench.orders() == ["print 1.2: 80 g, tare 12, 151c"]
+  bench.rest([0, 92])
+  bench.press(:same_package)
+  expect bench.orders() == [] and bench.shown().package == 1
+}
+
+test "a recall is refused for the first reason that applies" {
+  var bench = after_two_sales()
+  expect bench.try_key(recall(each(1, 7))) == :not_settled
+  bench.rest([9])
+  expect bench.try_key(confirm(1)) == :no_package and bench.try_key(recall(1)) == :no_package
+  bench.rest([112])
+  expect bench.try_key(recall(7)) == :no_package
+  expect bench.try_key(recall(2)) == :not_old_weight(92)
+  bench.press(:product(olives))
+  bench.rest([150])
+  expect bench.try_key(recall(1)) == :sale_under_way
+  expect bench.try_key(confirm(each(Int.min_value(), -1, 0, 3, Int.max_value()))) == :no_package
+  expect bench.orders() == [] and bench.shown().package == 3 and bench.weights() == (112, 38)
+}
+
+test "an unconfirmed recall allows for the wobble, and no more" {
+  var bench = after_two_sales()
+  bench.rest([each(109, 115)])
+  expect bench.try_key(recall(1)) == :not_old_weight(112)
+  bench.rest([0, each(110, 114)])
+  bench.press(recall(1))
+  expect bench.orders() == [] and bench.weights() == (12, 100)
+}
+
+test "only the keys since a load last left count for a recalled package" {
+  var bench = Bench {}
+  bench.sell(12, ham, 112)
+  bench.sell(12, cheap_ham, 62)
+  expect bench.orders() == ["print 1.1: 100 g, tare 12, 189c", "print 2.1: 50 g, tare 12, 50c"]
+  bench.press(:product(cheddar))
+  bench.rest([162])
+  expect bench.try_key(recall(1)) == :not_old_weight(112)
+  bench.press(confirm(1))
+  expect bench.orders() == []
+  bench.press(:print)
+  expect bench.orders() == ["void 1.1", "print 1.2: 100+50 g, tare 12, 262c"]
+}
+
+test "a price that's keyed for one recalled package leaves the others alone" {
+  var bench = Bench {}
+  for _ in 0..2 { bench.sell(12, ham, 112) }
+  _ = bench.orders()
+  bench.press(:product(cheap_ham))
+  bench.rest([112])
+  bench.press(recall(1))
+  expect bench.orders() == ["void 1.1"]
+  bench.rest([0, 112])
+  bench.press(recall(2))
+  expect bench.orders() == [] and bench.shown().prompt == :take_package
+}
+
+test "no package takes the place of a recalled one, even emptied, until that's canceled" {
+  var bench = after_two_sales()
+  bench.rest([112])
+  bench.press(recall(1))
+  bench.rest([each(12, 92)])
+  key = each(confirm(2), :same_package)
+  expect bench.try_key(key) == :sale_under_way and bench.try_key(confirm(1)) == :no_package
+  bench.press(:cancel)
+  bench.press(key)
+  expect bench.shown().package == 2
+}
+
+test "no package is recalled in place of an emptied one that came back as the same package" {
+  var bench = after_two_sales()
+  bench.rest([12])
+  bench.press(:same_package)
+  expect bench.try_key(confirm(1)) == :sale_under_way
+  expect bench.try_key(:same_package) == :no_package
+}
+
+test "the same-package key doesn't move on once the last package is back" {
+  var bench = after_two_sales()
+  bench.rest([92])
+  bench.press(each(recall(2), :same_package))
+  bench.press(:cancel)
+  bench.rest([0, 112])
+  expect bench.shown().prompt == :choose_product and bench.try_key(:same_package) == :no_package
+  expect bench.try_key(confirm(2)) == :no_package
+  bench.press(recall(1))
+}
+
+test "a key that's pressed before a recall can't explain a loss that the package left above" {
+  var bench = Bench {}
+  bench.fill(12, ham, 112)
+  bench.press(:product(cheddar))
+  bench.rest([12, 132])
+  bench.sell(30, olives, 180)
+  bench.press(:product(ham))
+  bench.rest([132])
+  expect bench.try_key(recall(1)) == :not_old_weight(112)
+  bench.press(confirm(1))
+  expect bench.shown().prompt == :too_much_removed(100)
+  bench.press(:product(ham))
+  bench.press(:print)
+  expect bench.orders() == ["print 2.1: 150 g, tare 30, 180c", "print 1.1: 120 g, tare 12, 174c"]
+}
+
+test "the earliest of 51 packages is forgotten, and every label stays valid" {
+  var bench = Bench {}
+  for _ in 0..51 { bench.sell(12, ham, 112) }
+  bench.rest([112])
+  expect bench.try_key(recall(1)) == :no_package
+  bench.press(recall(2))
+  expect bench.orders() == List.filled_by(51, at => "print {at + 1}.1: 100 g, tare 12, 189c")
+}
+
+test "a package that keeps coming back outlasts later ones, and its revisions go on" {
+  var bench = Bench {}
+  bench.sell(12, ham, 112)
+  for revision in 1..=3 {
+    for _ in 0..49 { bench.sell(12, cheddar, 92) }
+    _ = bench.orders()
+    bench.rest([112])
+    bench.press(recall(1))
+    bench.press(:void_label)
+    bench.press(:print)
+    expect bench.orders() == ["void 1.{revision}", "print 1.{revision + 1}: 100 g, tare 12, 189c"]
+  }
+}
+
+test "a label that's stuck in the printer is still voided after its package is forgotten" {
+  var bench = Bench { is_printer_slow: true }
+  for _ in 0..52 { bench.sell(12, ham, 112) }
+  bench.send(:paper_out)
+  expect bench.orders() == ["print 1.1: 100 g, tare 12, 189c", "void 1.1"]
+}
