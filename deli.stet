@@ -144,6 +144,10 @@ export fn Counter.handle(edit self, now_ms: u64, event: Event) -> Reply {
   claim if event is :reading(_) and old @sale.contents.gross == 0 { result.net == 0 }
 
   spec pressed = accepted_key(event, result)
+  spec voided = voided_package(event, result)
+
+  // These two events may void any package's label, so they leave the one on the scale for the next.
+  spec only_voids = event is :paper_out or voided is not none
 
   // The package that this event went on with, as it was beforehand.
   spec prior = (old self).goes_on_with(pressed)
@@ -156,10 +160,26 @@ export fn Counter.handle(edit self, now_ms: u64, event: Event) -> Reply {
     not @has_left(old self) and @lowest == old @lowest
   }
 
-  // A package that's away stays just as it left, and so does its label unless the printer spoils
-  // it.
-  claim @keeps_packages(old self, pressed)
-  claim event is :paper_out or @keeps_labels(old self)
+  // A package that's away stays just as it left, and so does its label, unless it's voided by its
+  // number or the printer spoils it.
+  claim if voided is some(package) {
+    keeping.is_withdrawn(old @kept, package, @kept)
+  } else {
+    @keeps_packages(old self, pressed)
+  }
+
+  claim @keeps_labels(old self, if only_voids { result.orders.void_label?.package } else { none })
+
+  // Voiding by number works whatever the scale and the printer are doing, and touches neither.
+  claim if event is :key(:void_package(package)) {
+    result.refusal == keeping.void_refusal(old @kept, package)
+  }
+
+  claim if voided is some(package) and @kept.sales.get(package) is some(sale) {
+    result.orders.void_label == (old @register).valid_label(sale.package)?.id
+      and @register.valid_label(sale.package) is none
+      and @register.valid_label(@sale.package) == (old @register).valid_label(@sale.package)
+  }
 
   // A new or canceled package has nothing in it but containers. In any other, the product and
   // container keys stay in force until another key ends them.
@@ -167,8 +187,7 @@ export fn Counter.handle(edit self, now_ms: u64, event: Event) -> Reply {
   claim if @is_new(old self, pressed) {
     is_blank(@sale)
   } else {
-    is_approved =
-      event is not :paper_out and printing.approves(prior, pressed, @scale.load(now_ms), @sale)
+    is_approved = not only_voids and printing.approves(prior, pressed, @scale.load(now_ms), @sale)
     sharing.follows_keys(@keys_after(old self, pressed, now_ms), is_approved, @sale.contents)
   }
 
@@ -257,11 +276,9 @@ export fn Counter.handle(edit self, now_ms: u64, event: Event) -> Reply {
     }
   }
 
-  // Once a package has left, only the printer can cost it its label, until it's taken back. No load
-  // that would be a leftover is taken for it, and no other is refused as too light.
-  claim if event is not :paper_out and result.orders.void_label is some(id) {
-    id.package == @sale.package
-  }
+  // Once a package has left, only the printer or its number can cost it its label, until it's taken
+  // back. No load that would be a leftover is taken for it, and no other is refused as too light.
+  claim if not only_voids and result.orders.void_label is some(id) { id.package == @sale.package }
 
   claim if event is :key(:same_package)
       and (old @kept).last() is some(lifted)
@@ -301,7 +318,7 @@ export fn Counter.handle(edit self, now_ms: u64, event: Event) -> Reply {
   }
 
   // The package's valid label never charges for more of a product than the package holds.
-  claim if event is :paper_out {
+  claim if only_voids {
     identical(@sale, old @sale) and result.orders.print_label is none
   } else if @register.valid_label(@sale.package) is some(label) {
     every line in label.lines {
@@ -315,11 +332,11 @@ export fn Counter.handle(edit self, now_ms: u64, event: Event) -> Reply {
   claim if @register.valid_label(@sale.package) is some(label) {
     (result.orders.print_label == label or (old @register).valid_label(@sale.package) == label)
       and adds_up(label)
-      and (event is :paper_out or label.net <= result.net)
+      and (only_voids or label.net <= result.net)
   }
 
   // Whatever the library counts, that label's food and the containers weigh no more than the load.
-  claim if event is not :paper_out and @register.valid_label(@sale.package) is some(label) {
+  claim if not only_voids and @register.valid_label(@sale.package) is some(label) {
     if @scale.load(now_ms) is :settled(_) {
       every reading in @scale.recent {
         label.net + result.tare <= reading.grams + @scale.settings.wobble_grams
@@ -334,7 +351,7 @@ export fn Counter.handle(edit self, now_ms: u64, event: Event) -> Reply {
     @register.valid_label(@sale.package) == label
   }
 
-  claim if event is not :paper_out and @register.valid_label(@sale.package) is some(label) {
+  claim if not only_voids and @register.valid_label(@sale.package) is some(label) {
     every line in label.lines {
       @keyed.on_scale.get(line.item.product.code) == line.item.product
     }
@@ -359,12 +376,12 @@ export fn Counter.handle(edit self, now_ms: u64, event: Event) -> Reply {
   // The print key approves what the package holds at the next settled weight, whatever the printer
   // is doing. Nothing else approves anything, and an approval lasts until it's withdrawn, the
   // package's label has to be voided, or some of the food may have gone.
-  claim if event is not :paper_out and not @is_new(old self, pressed) {
+  claim if not only_voids and not @is_new(old self, pressed) {
     printing.follows_print_key(prior, pressed, @scale.load(now_ms), result.orders, @sale, @register)
   }
 
   // No label waits for food that has gone, since a hand or a lid could make up its weight.
-  claim if event is not :paper_out and @sale.approved is some(items) {
+  claim if not only_voids and @sale.approved is some(items) {
     not printing.may_lack(@sale, items, @scale.load(now_ms))
   }
 
@@ -372,7 +389,9 @@ export fn Counter.handle(edit self, now_ms: u64, event: Event) -> Reply {
 
   // Only what was approved is printed, and it has its label as soon as the printer can take one.
   claim result.orders.print_label is none or printing.holds_approved(@sale, @scale.load(now_ms))
-  claim if @printer is :ready and printing.holds_approved(@sale, @scale.load(now_ms)) {
+  claim if voided is none
+      and @printer is :ready
+      and printing.holds_approved(@sale, @scale.load(now_ms)) {
     @is_label_right()
   }
 
@@ -380,7 +399,7 @@ export fn Counter.handle(edit self, now_ms: u64, event: Event) -> Reply {
   // overcharge, or by a replacement that says something else.
   claim if (old self).are_labels_approved() { @are_labels_approved() }
   claim if (old self).are_labels_approved()
-      and event is not :paper_out
+      and not only_voids
       and result.orders.void_label is not none {
     pressed is some(:void_label | :cancel)
       or ((old @register).valid_label(@sale.package) is some(label)
@@ -417,7 +436,12 @@ export fn Counter.handle(edit self, now_ms: u64, event: Event) -> Reply {
   }
 
   load = @scale.load(now_ms)
-  orders = if event is :paper_out { @run_out_of_paper() } else { @review_label(load) }
+  orders = match event {
+    :paper_out => @run_out_of_paper()
+    :key(:void_package(package)) if refusal is none => @void_kept(package)
+    else => @review_label(load)
+  }
+
   Reply {
     orders,
     prompt: @prompt(load),
@@ -438,8 +462,17 @@ spec fn Counter.are_labels_approved(self) -> Bool {
     }
 }
 
+// Voiding by number doesn't count here, since it's no key for the package on the scale.
 spec fn accepted_key(event: Event, reply: Reply) -> Key? {
-  if event is :key(key) and reply.refusal is none { key } else { none }
+  if event is :key(key) and key is not :void_package(_) and reply.refusal is none {
+    key
+  } else {
+    none
+  }
+}
+
+spec fn voided_package(event: Event, reply: Reply) -> Int? {
+  if event is :key(:void_package(package)) and reply.refusal is none { package } else { none }
 }
 
 // The kept package that this key asks for.
@@ -520,9 +553,10 @@ spec fn Counter.keeps_packages(self, was: Counter, pressed: Key?) -> Bool {
   }
 }
 
-spec fn Counter.keeps_labels(self, was: Counter) -> Bool {
+spec fn Counter.keeps_labels(self, was: Counter, except: Size?) -> Bool {
   every _, sale in @kept.sales {
-    @register.valid_label(sale.package) == was.register.valid_label(sale.package)
+    sale.package == except
+      or @register.valid_label(sale.package) == was.register.valid_label(sale.package)
   }
 }
 
@@ -539,7 +573,7 @@ spec fn Counter.notes_loss(self, prior: Sale, is_new: Bool, load: Load) -> Bool 
 spec fn Counter.is_only_weighed(self, was: Counter) -> Bool {
   keys = sharing.keys_in(was.sale.contents)
   @keeps_packages(was, none)
-    and @keeps_labels(was)
+    and @keeps_labels(was, none)
     and @follows_product_keys(was, none)
     and if @has_left(was) {
       is_blank(@sale)
@@ -664,13 +698,16 @@ fn Counter.press(edit self, key: Key, now_ms: u64) -> Refusal? {
   }
 
   claim if result is none { @follows_product_keys(old self, key) }
-  claim if result is none { @notes_loss(prior, key is :cancel, @scale.load(now_ms)) }
+  claim if result is none and key is not :void_package(_) {
+    @notes_loss(prior, key is :cancel, @scale.load(now_ms))
+  }
+
   claim if result is none and key is not :cancel {
     sharing.hides_no_loss(prior.contents, key, @sale.contents)
       and sharing.notes_lightest_tare(prior.contents, key, @sale.contents)
   }
 
-  claim if result is not none {
+  claim if result is not none or key is :void_package(_) {
     identical(self, old self)
   } else if key is :container_weighs(tare) {
     sharing.changes_only_chosen(prior.contents, @sale.contents)
@@ -702,6 +739,7 @@ fn Counter.press(edit self, key: Key, now_ms: u64) -> Refusal? {
     }
     :recall(recall) => if not @bring_back(recall.package, :by_recall, now_ms) { return :no_package }
     :cancel => @cancel()
+    :void_package(_) => return none  // It's for another package, which `void_kept` deals with.
   }
 
   // The key may explain a weight that couldn't be accounted for.
@@ -719,7 +757,8 @@ fn Counter.explain_hidden_loss(edit self, key: Key, load: Load) -> Bool {
     :product(product) => @sale.contents.explain_loss(product.code, gross)
     :container => @sale.contents.explain_loss(none, gross)
     :container_weighs(_) => false
-    :target(_) | :print | :void_label | :same_package | :recall(_) | :cancel => true
+    :target(_) | :print | :void_label | :same_package | :cancel => true
+    :recall(_) | :void_package(_) => true
   }
 }
 
@@ -774,6 +813,10 @@ fn Counter.refusal(self, key: Key, load: Load) -> Refusal? {
     :same_package if @is_too_light_for_lifted(load) => :no_package
     :same_package if contents.net() > 0 or @sale.came_back is some(:by_recall) => :sale_under_way
     :recall(recall) => @recall_refusal(recall, load)
+    :void_package(package) => match @kept.sales.get(package) {
+      some(sale) => if sale.approved is none { :no_label } else { none }
+      none => :no_package
+    }
     :target(_) | :container_weighs(_) | :print if not has_product => :no_product
     :void_label if @sale.approved is none and not @sale.is_print_asked => :no_label
     else => none
@@ -805,7 +848,7 @@ fn Counter.review_label(edit self, load: Load) -> Orders {
   claim @sale.contents.is_adding_containers
     == (old @sale.contents.is_adding_containers
       and not printing.approves(old @sale, none, load, @sale))
-  claim @keeps_labels(old self)
+  claim @keeps_labels(old self, none)
   claim @sale.contents.items == old @sale.contents.items
   claim @sale.contents.loss == old @sale.contents.loss
   claim @sale.contents.tare == old @sale.contents.tare
@@ -864,6 +907,15 @@ fn Counter.run_out_of_paper(edit self) -> Orders {
 
   spoiled = @printer.run_out() else return Orders {}
   @register.void(spoiled.package)
+}
+
+// Voids a kept package's label, and withdraws any that's waiting.
+fn Counter.void_kept(edit self, number: Int) -> Orders {
+  claim if result.void_label is some(id) { (old @register.till).has(id) }
+
+  package = @kept.sales.get(number)?.package else return Orders {}
+  @kept.stop_waiting(package, none)
+  @register.void(package)
 }
 
 fn Counter.is_label_right(self) -> Bool {

@@ -39,6 +39,8 @@ pub type Key =
   | cancel
   // The load on the scale is this kept package, which comes back just as by `same_package`.
   | recall(Recall)
+  // Void the label of the kept package with this number, and stop waiting to print one.
+  | void_package(Int)
 
 pub data Recall {
   package: Int,

@@ -32,6 +32,10 @@ pub spec fn is_removed(before: Kept, package: Int, after: Kept) -> Bool {
     and keeps_others(before, package, after)
 }
 
+pub spec fn is_withdrawn(before: Kept, package: Int, after: Kept) -> Bool {
+  is_only_approval_changed(before, package, after) and after.sales.get(package)?.approved is none
+}
+
 // Nothing but this package's approval has changed.
 spec fn is_only_approval_changed(before: Kept, package: Int, after: Kept) -> Bool {
   before.sales.get(package) is some(was)
@@ -90,4 +94,10 @@ pub spec fn recall_refusal(
   } else {
     none
   }
+}
+
+// A package that has a label, valid or waiting, has approved items.
+pub spec fn void_refusal(kept: Kept, package: Int) -> Refusal? {
+  sale = kept.sales.get(package) else return :no_package
+  if sale.approved is none { :no_label } else { none }
 }

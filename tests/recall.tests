@@ -145,7 +145,7 @@ test "the earliest of 51 packages is forgotten, and every label stays valid" {
   var bench = Bench {}
   for _ in 0..51 { bench.sell(12, ham, 112) }
   bench.rest([112])
-  expect bench.try_key(recall(1)) == :no_package
+  expect bench.try_key(recall(1)) == :no_package and bench.try_key(:void_package(1)) == :no_package
   bench.press(recall(2))
   expect bench.orders() == List.filled_by(51, at => "print {at + 1}.1: 100 g, tare 12, 189c")
 }
@@ -169,4 +169,69 @@ test "a label that's stuck in the printer is still voided after its package is f
   for _ in 0..52 { bench.sell(12, ham, 112) }
   bench.send(:paper_out)
   expect bench.orders() == ["print 1.1: 100 g, tare 12, 189c", "void 1.1"]
+}
+
+test "a package is voided by its number during another sale, and can still come back" {
+  var bench = after_two_sales()
+  bench.fill(12, olives, 62)
+  bench.press(:void_package(1))
+  expect bench.orders() == ["void 1.1"]
+  expect bench.shown().package == 3 and bench.weights() == (12, 50)
+  expect bench.try_key(:void_package(each(3, 4, 0, -1))) == :no_package
+  bench.press(:print)
+  expect bench.orders() == ["print 3.1: 50 g, tare 12, 60c"]
+  bench.rest([0, 112])
+  bench.press(recall(1))
+  expect bench.orders() == [] and bench.shown().prompt == :press_print
+  bench.press(:print)
+  expect bench.orders() == ["print 1.2: 100 g, tare 12, 189c"]
+}
+
+test "voiding by number works whatever the scale and the printer are doing" {
+  var bench = after_two_sales()
+  bench.send(each(:tick, :paper_out))
+  bench.shake([each(0, 500)])
+  bench.now_ms += each(0, 5000)
+  bench.press(:void_package(2))
+  expect bench.orders() == ["void 2.1"] and bench.try_key(:void_package(2)) == :no_label
+}
+
+test "voiding by number withdraws a waiting replacement too" {
+  var bench = Bench {}
+  bench.fill(12, ham, 112)
+  bench.press(:print)
+  bench.send(:paper_out)
+  bench.rest([132])
+  bench.press(:print)
+  bench.rest([0])
+  bench.press(:void_package(1))
+  bench.send(:paper_loaded)
+  bench.rest([132])
+  bench.press(recall(1))
+  expect bench.orders() == ["print 1.1: 100 g, tare 12, 189c", "void 1.1"]
+}
+
+test "a label that's voided by number in the printer is neither voided again nor replaced" {
+  var bench = Bench { is_printer_slow: true }
+  bench.sell(12, ham, 112)
+  bench.press(:void_package(1))
+  bench.send(:paper_out)
+  bench.send(:paper_loaded)
+  bench.rest([112])
+  bench.press(recall(1))
+  expect bench.orders() == ["print 1.1: 100 g, tare 12, 189c", "void 1.1"]
+}
+
+test "voiding by number loses neither void, if a clock that jumps makes a replacement due" {
+  var bench = after_two_sales()
+  bench.fill(12, olives, 62)
+  bench.press(:print)
+  bench.rest([112])
+  bench.now_ms += 5000
+  bench.press(:print)
+  bench.now_ms -= 5000
+  _ = bench.orders()
+  bench.press(:void_package(1))
+  bench.shake([112])
+  expect bench.orders() == ["void 1.1", "void 3.1", "print 3.2: 100 g, tare 12, 120c"]
 }

@@ -129,6 +129,8 @@ static bool run_with_number(const char *word, int32_t number) {
     press((deli_Key){.kind = deli_Key_container_weighs, .container_weighs = number});
   else if (!strcmp(word, "recall")) recall(number, false);
   else if (!strcmp(word, "confirm")) recall(number, true);
+  else if (!strcmp(word, "void"))
+    press((deli_Key){.kind = deli_Key_void_package, .void_package = number});
   else return false;
   return true;
 }

@@ -109,3 +109,11 @@ print
   [#2, 150 g] Printing
 printed
   [#2, 150 g] Take the package
+
+# The cheddar was left behind.
+void 3
+  VOID 3.1
+  [#2, 150 g] Take the package
+void 3
+  Refused: there's no label
+  [#2, 150 g] Take the package

@@ -52,3 +52,7 @@ recall 2
 confirm 2
 print
 printed
+
+# The cheddar was left behind.
+void 3
+void 3
