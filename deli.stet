@@ -40,6 +40,9 @@ pub type Counter {
   claim every package, _ in @kept.sales {
     @register.is_open(package) and package <= @newest_package and package != @sale.package
   }
+  claim every package, sale in @kept.sales {
+    @kept.waiting.has(package) == keeping.is_owed(sale, @register)
+  }
   claim if @printer is :printing(id) { @register.is_open(id.package) }
   claim if @printer is :printing(id) and @register.valid_label(id.package) is some(label) {
     label.id == id
@@ -169,6 +172,8 @@ export fn Counter.handle(edit self, now_ms: u64, event: Event) -> Reply {
   }
 
   claim @keeps_labels(old self, if only_voids { result.orders.void_label?.package } else { none })
+
+  claim keeping.lists_owed(result.owed, @kept, @register)
 
   // Voiding by number works whatever the scale and the printer are doing, and touches neither.
   claim if event is :key(:void_package(package)) {
@@ -450,6 +455,7 @@ export fn Counter.handle(edit self, now_ms: u64, event: Event) -> Reply {
     package: @sale.package,
     tare: @sale.contents.tare,
     net: @sale.contents.net(),
+    owed: @kept.owed(),
   }
 }
 
@@ -549,7 +555,7 @@ spec fn Counter.keeps_packages(self, was: Counter, pressed: Key?) -> Bool {
   } else if pressed is some(:cancel) and was.sale.contents.gross == 0 {
     keeping.is_last_canceled(was.kept, was.register, @kept)
   } else {
-    pressed is not some(:same_package | :recall(_)) and identical(@kept, was.kept)
+    pressed is not some(:same_package | :recall(_)) and keeping.is_unchanged(was.kept, @kept)
   }
 }
 
@@ -673,7 +679,7 @@ fn Counter.lift_package(edit self) {
   left = replace(edit @sale, Sale { package: @newest_package })
   if left.contents.chosen_item() is none { return }
 
-  @kept.add(Sale { ..left, is_print_asked: false })
+  @kept.add(Sale { ..left, is_print_asked: false }, @register.valid_label(left.package))
 
   // A label that's still in the printer may yet have to be voided.
   var spared = @kept.sales.keys()
@@ -906,6 +912,7 @@ fn Counter.run_out_of_paper(edit self) -> Orders {
   claim if result.void_label is some(id) { (old @register.till).has(id) }
 
   spoiled = @printer.run_out() else return Orders {}
+  @kept.note_spoiled(spoiled.package)
   @register.void(spoiled.package)
 }
 

@@ -1,6 +1,7 @@
 // What the counter program sends, and what it gets back.
 
 import ./contents { Product }
+import ./kept { Owed }
 import ./label { LabelId }
 import ./register { Orders }
 import ./scale { Grams }
@@ -112,4 +113,6 @@ pub data Reply {
   // The package's weights, as of the last settled weight that was accounted for.
   tare: Grams,
   net: Grams,
+  // The kept packages that a label is waiting for, in the order that they left.
+  owed: List<Owed>,
 }

@@ -2,12 +2,16 @@
 // sharing.stet, it's written from NOTES.md and not from the code.
 
 import ./events { Key, Recall, Refusal }
-import ./kept { Kept }
+import ./kept { Kept, Owed }
 import ./printing
 import ./register { Register }
 import ./sale { CameBack, Sale }
 import ./scale { Scale, has_settled }
 import ./sharing
+
+pub spec fn is_unchanged(before: Kept, after: Kept) -> Bool {
+  identical(after.sales, before.sales) and after.last_left == before.last_left
+}
 
 // This package is now the last to leave. The one that left earliest goes only if there were 50.
 pub spec fn is_added(before: Kept, sale: Sale, after: Kept) -> Bool {
@@ -100,4 +104,18 @@ pub spec fn recall_refusal(
 pub spec fn void_refusal(kept: Kept, package: Int) -> Refusal? {
   sale = kept.sales.get(package) else return :no_package
   if sale.approved is none { :no_label } else { none }
+}
+
+// Something is approved, and no valid label lists it.
+pub spec fn is_owed(sale: Sale, register: Register) -> Bool {
+  sale.approved is not none and not printing.waits_for_nothing(sale, register)
+}
+
+pub spec fn lists_owed(owed: [Owed], kept: Kept, register: Register) -> Bool {
+  sales = kept.sales.values().filter(sale => is_owed(sale, register))
+  owed.size == sales.size and every at, sale in sales {
+    owed[at].package == sale.package
+      and owed[at].old_weight == sale.contents.gross
+      and owed[at].items == sale.approved
+  }
 }

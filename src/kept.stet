@@ -2,39 +2,72 @@
 
 must only panic explicitly
 
+import ./contents { Item }
 import ./label { Label }
 import ./sale { Sale }
+import ./scale { Grams }
 
 const max_kept = 50
+
+// A kept package that a label is waiting for.
+pub data Owed {
+  package: Size,
+  // Its tare plus net when it left.
+  old_weight: Grams,
+  // What the label will list.
+  items: List<Item>,
+}
 
 pub type Kept {
   // By their numbers, in the order that they left.
   pub readonly sales: Map<Int, Sale> = Map(),
   // The number of the last to leave, even if that's back or forgotten.
   pub readonly last_left: Int? = none,
+  // The numbers of those that a label is waiting for. Every reply lists them, and asking the
+  // register about each kept package would take longer than all the rest of an event.
+  pub readonly waiting: List<Int> = [],
 }
   claim @sales.size <= max_kept
   claim every package, sale in @sales { sale.package == package }
+  claim every package in @waiting { @sales.get(package)?.approved is not none }
 
 pub fn Kept.new() -> Kept { Kept {} }
 
 // Returns the last package to leave. Once that's back or forgotten, no earlier one takes its place.
 pub fn Kept.last(self) -> read Sale? { @sales.get(try @last_left) }
 
-// Keeps a package that has just left. If there's no room, the one that left earliest is forgotten.
-pub fn Kept.add(edit self, take sale: Sale) {
+pub fn Kept.owed(self) -> List<Owed> {
+  if @waiting.is_empty() { return [] }
+
+  @sales.filter_map((package, sale) => {
+    if not @waiting.has(package) { return none }
+    Owed { package: sale.package, old_weight: sale.contents.gross, items: try sale.approved }
+  })
+}
+
+// Keeps a package that has just left, which has this label. If there's no room, the one that left
+// earliest is forgotten.
+pub fn Kept.add(edit self, take sale: Sale, valid: read Label?) {
   if @sales.size == max_kept { @forget(@sales.key_at(0)) }
 
   package = sale.package
+  if sale.approved is not none and sale.approved != valid?.items() { @waiting.push(package) }
   @last_left = package
   @sales[package] = sale
 }
 
 pub fn Kept.forget(edit self, package: Int) {
   @sales.retain((number, _) => number != package)  // Unlike `swap_remove`, this keeps the order.
+  @waiting.retain(number => number != package)
 }
 
 // Withdraws any label that's waiting for this package. The one that it already has still stands.
 pub fn Kept.stop_waiting(edit self, package: Int, valid: read Label?) {
   if edit @sales.get(package) is some(sale) { sale.stop_waiting(valid) }
+  @waiting.retain(number => number != package)
+}
+
+// Notes that this package's label didn't come out, so that what was approved is waiting again.
+pub fn Kept.note_spoiled(edit self, package: Int) {
+  if @sales.get(package)?.approved is not none { @waiting.push_unique(package) }
 }

@@ -1,6 +1,6 @@
 fn with_packages(count: Size) -> Kept {
   var kept = Kept.new()
-  for package in 1..=count { kept.add(Sale { package }) }
+  for package in 1..=count { kept.add(Sale { package }, none) }
   kept
 }
 
@@ -12,9 +12,9 @@ test "the 51st package to leave takes the place of the earliest" {
 test "a package that leaves again is the latest, whatever its number" {
   var kept = with_packages(50)
   kept.forget(1)
-  kept.add(Sale { package: 1 })
+  kept.add(Sale { package: 1 }, none)
   expect kept.sales.size == 50 and kept.last()?.package == 1
-  kept.add(Sale { package: 51 })
+  kept.add(Sale { package: 51 }, none)
   expect kept.sales.keys() == List.filled_by(48, at => at + 3) + [1, 51]
 }
 

@@ -64,6 +64,14 @@ pub fn Bench.shown(self) -> Reply { @reply else panic("an event was sent") }
 
 pub fn Bench.weights(self) -> (Int, Int) { (@shown().tare, @shown().net) }
 
+// Such as ["1: 100+80 g of 192"].
+pub fn Bench.owed(self) -> List<Text> {
+  @shown().owed.map(owed => {
+    grams = owed.items.map(item => "{item.grams}").join("+")
+    "{owed.package}: {grams} g of {owed.old_weight}"
+  })
+}
+
 // Returns the orders since the last call.
 pub fn Bench.orders(edit self) -> List<Text> { replace(edit @log, []) }
 

@@ -1,6 +1,7 @@
 // Any of the last 50 packages can be named by its number.
 
-import /src/contents { Product }
+import /src/contents { Item, Product }
+import /src/kept { Owed }
 import ./bench { Bench, confirm, recall }
 
 const ham = Product { code: 1, cents_per_kg: 1890 }
@@ -234,4 +235,101 @@ test "voiding by number loses neither void, if a clock that jumps makes a replac
   bench.press(:void_package(1))
   bench.shake([112])
   expect bench.orders() == ["void 1.1", "void 3.1", "print 3.2: 100 g, tare 12, 120c"]
+}
+
+fn with_three_owed() -> Bench {
+  var bench = Bench {}
+  bench.send(:paper_out)
+  bench.sell(12, ham, 112)
+  bench.sell(12, cheddar, 92)
+  bench.sell(30, olives, 180)
+  bench
+}
+
+test "three packages that are weighed with the paper out each get their label" {
+  var bench = with_three_owed()
+  bench.send(:paper_loaded)
+  expect bench.shown().owed == [
+    Owed { package: 1, old_weight: 112, items: [Item { product: ham, grams: 100 }] },
+    Owed { package: 2, old_weight: 92, items: [Item { product: cheddar, grams: 80 }] },
+    Owed { package: 3, old_weight: 180, items: [Item { product: olives, grams: 150 }] },
+  ]
+
+  bench.rest([92])
+  expect bench.orders() == []
+  bench.press(recall(2))
+  expect bench.orders() == ["print 2.1: 80 g, tare 12, 116c"]
+  bench.rest([0])
+  expect bench.owed() == ["1: 100 g of 112", "3: 150 g of 180"]
+  bench.rest([180])
+  bench.press(recall(3))
+  expect bench.orders() == ["print 3.1: 150 g, tare 30, 180c"]
+  bench.rest([0, 113])
+  bench.press(recall(1))
+  expect bench.orders() == ["print 1.1: 100 g, tare 12, 189c"]
+  bench.rest([0])
+  expect bench.owed() == [] and bench.shown().prompt == :place_container
+}
+
+test "a label that's spoiled after its package left is owed, until it's withdrawn" {
+  var bench = Bench { is_printer_slow: true }
+  bench.sell(12, ham, 112)
+  bench.fill(12, cheddar, 92)
+  bench.fill(12, olives, 62)
+  expect bench.orders() == ["print 1.1: 100 g, tare 12, 189c"] and bench.owed() == []
+  bench.send(:paper_out)
+  expect bench.orders() == ["void 1.1"] and bench.owed() == ["1: 100 g of 112"]
+  bench.press(:void_package(1))
+  expect bench.orders() == [] and bench.owed() == []
+  expect bench.try_key(:void_package(each(1, 2))) == :no_label
+}
+
+test "owed packages are listed in the order that they last left" {
+  var bench = Bench { is_printer_slow: true }
+  for _ in 0..3 { bench.sell(12, ham, 112) }
+  bench.rest([112])
+  bench.press(recall(2))
+  expect bench.owed() == ["3: 100 g of 112"]
+  bench.rest([0])
+  bench.send(:paper_out)
+  expect bench.shown().owed.map(owed => owed.package) == [1, 3, 2]
+}
+
+test "an owed replacement lists what was approved, and not what was added since" {
+  var bench = Bench {}
+  bench.fill(12, ham, 112)
+  bench.press(:print)
+  bench.send(:paper_out)
+  bench.press(:product(cheddar))
+  bench.rest([162])
+  bench.press(:print)
+  bench.rest([170, 0])
+  expect bench.owed() == ["1: 100+50 g of 170"]
+  bench.press(:cancel)
+  expect bench.owed() == []
+}
+
+test "an owed package that comes back lighter doesn't get its label" {
+  var bench = with_three_owed()
+  bench.send(:paper_loaded)
+  bench.rest([100])
+  bench.press(confirm(1))
+  expect bench.orders() == [] and bench.shown().prompt == :press_print
+  bench.rest([0])
+  expect bench.shown().owed.map(owed => owed.package) == [2, 3]
+}
+
+test "all 50 kept packages outlast a printer that runs out" {
+  var bench = Bench {}
+  bench.send(:paper_out)
+  for _ in 0..51 { bench.sell(12, ham, 112) }
+  bench.send(:paper_loaded)
+  expect bench.owed() == List.filled_by(50, at => "{at + 2}: 100 g of 112")
+  for package in 2..=51 {
+    bench.rest([0, 112])
+    bench.press(recall(package))
+    expect bench.orders() == ["print {package}.1: 100 g, tare 12, 189c"]
+  }
+
+  expect bench.owed() == []
 }

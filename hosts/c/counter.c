@@ -35,18 +35,25 @@ static const char *const refusals[] = {
 
 static deli_Counter counter;
 static uint64_t now_ms;
-static deli_Prompt prompt;
-static int64_t package, net, tare, last_reading;
+static deli_Reply reply;  // The latest one.
+static int64_t last_reading;
 static deli_LabelId last_label;
+
+static void print_item(const deli_Item *item) {
+  printf(" %s %" PRId64 " g,", products[item->product.code].name, item->grams);
+}
 
 static void print_label(const deli_Label *label) {
   printf("  LABEL %" PRId64 ".%" PRId64 ":", label->id.package, label->id.revision);
-  for (size_t i = 0; i < label->lines.size; i++) {
-    const deli_Item *item = &label->lines.data[i].item;
-    printf(" %s %" PRId64 " g,", products[item->product.code].name, item->grams);
-  }
+  for (size_t i = 0; i < label->lines.size; i++) print_item(&label->lines.data[i].item);
   printf(" net %" PRId64 " g, tare %" PRId64 " g, $%" PRId64 ".%02" PRId64 "\n", label->net,
          label->tare, label->total_cents / 100, label->total_cents % 100);
+}
+
+static void show_owed(const deli_Owed *owed) {
+  printf("  Owed: #%" PRId64 ",", owed->package);
+  for (size_t i = 0; i < owed->items.size; i++) print_item(&owed->items.data[i]);
+  printf(" weighing %" PRId64 " g\n", owed->old_weight);
 }
 
 static void show_refusal(deli_Refusal refusal) {
@@ -58,7 +65,8 @@ static void show_refusal(deli_Refusal refusal) {
 
 // Every event goes through here, since any of them can bring orders.
 static void forward(deli_Event event) {
-  deli_Reply reply = deli_Counter_handle(&counter, now_ms, &event);
+  deli_drop_Reply(&reply);
+  reply = deli_Counter_handle(&counter, now_ms, &event);
 
   if (reply.orders.void_label.is_some) {
     deli_LabelId id = reply.orders.void_label.value;
@@ -69,12 +77,6 @@ static void forward(deli_Event event) {
     last_label = reply.orders.print_label.value.id;
   }
   if (reply.refusal.is_some) show_refusal(reply.refusal.value);
-
-  prompt = reply.prompt;
-  package = reply.package;
-  net = reply.net;
-  tare = reply.tare;
-  deli_drop_Reply(&reply);
 }
 
 static void press(deli_Key key) { forward((deli_Event){.kind = deli_Event_key, .key = key}); }
@@ -93,7 +95,8 @@ static void read_sensor(int32_t grams, int times) {
 }
 
 static void show_prompt(void) {
-  printf("  [#%" PRId64 ", %" PRId64 " g] ", package, net);
+  deli_Prompt prompt = reply.prompt;
+  printf("  [#%" PRId64 ", %" PRId64 " g] ", reply.package, reply.net);
   switch (prompt.kind) {
   case deli_Prompt_check_sensor: puts("Check the sensor"); break;
   case deli_Prompt_wait: puts("Wait"); break;
@@ -105,7 +108,7 @@ static void show_prompt(void) {
   case deli_Prompt_same_package_or_product: puts("Same package? Or choose a product"); break;
   case deli_Prompt_adding_containers: puts("Add containers, then choose a product or print"); break;
   case deli_Prompt_too_much_removed:
-    if (last_reading > tare + net)
+    if (last_reading > reply.tare + reply.net)
       printf("Choose what %" PRId64 " g was removed from\n", prompt.too_much_removed);
     else
       printf("Put back %" PRId64 " g, or choose what was removed\n", prompt.too_much_removed);
@@ -174,6 +177,7 @@ int main(void) {
     return 1;
   }
   counter = made.value;
+  reply = deli_Counter_handle(&counter, now_ms, &(deli_Event){.kind = deli_Event_tick});
 
   int status = 0;
   char *line = NULL;
@@ -185,6 +189,7 @@ int main(void) {
 
     if (run(line)) {
       show_prompt();
+      for (size_t i = 0; i < reply.owed.size; i++) show_owed(&reply.owed.data[i]);
     } else {
       fprintf(stderr, "counter: can't understand \"%s\"\n", line);
       status = 2;
@@ -192,6 +197,7 @@ int main(void) {
   }
 
   free(line);
+  deli_drop_Reply(&reply);
   deli_drop_Counter(&counter);
   return status;
 }

@@ -117,3 +117,54 @@ void 3
 void 3
   Refused: there's no label
   [#2, 150 g] Take the package
+
+# Two packages are weighed with the paper out.
+paper-out
+  [#2, 150 g] Take the package
+hold 0
+  [#5, 0 g] Place a container
+hold 12
+  [#5, 0 g] Choose a product
+ham
+  [#5, 0 g] Add the product
+hold 112
+  [#5, 100 g] Press print
+print
+  [#5, 100 g] Load paper
+hold 0
+  [#6, 0 g] Put the package back for its label
+  Owed: #5, ham 100 g, weighing 112 g
+hold 12
+  [#6, 0 g] Same package? Or choose a product
+  Owed: #5, ham 100 g, weighing 112 g
+cheddar
+  [#6, 0 g] Add the product
+  Owed: #5, ham 100 g, weighing 112 g
+hold 92
+  [#6, 80 g] Press print
+  Owed: #5, ham 100 g, weighing 112 g
+print
+  [#6, 80 g] Load paper
+  Owed: #5, ham 100 g, weighing 112 g
+hold 0
+  [#7, 0 g] Put the package back for its label
+  Owed: #5, ham 100 g, weighing 112 g
+  Owed: #6, cheddar 80 g, weighing 92 g
+paper-loaded
+  [#7, 0 g] Put the package back for its label
+  Owed: #5, ham 100 g, weighing 112 g
+  Owed: #6, cheddar 80 g, weighing 92 g
+hold 112
+  [#7, 0 g] Same package? Or choose a product
+  Owed: #5, ham 100 g, weighing 112 g
+  Owed: #6, cheddar 80 g, weighing 92 g
+recall 5
+  LABEL 5.1: ham 100 g, net 100 g, tare 12 g, $1.89
+  [#5, 100 g] Printing
+  Owed: #6, cheddar 80 g, weighing 92 g
+printed
+  [#5, 100 g] Take the package
+  Owed: #6, cheddar 80 g, weighing 92 g
+hold 0
+  [#8, 0 g] Place a container
+  Owed: #6, cheddar 80 g, weighing 92 g

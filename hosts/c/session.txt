@@ -56,3 +56,22 @@ printed
 # The cheddar was left behind.
 void 3
 void 3
+
+# Two packages are weighed with the paper out.
+paper-out
+hold 0
+hold 12
+ham
+hold 112
+print
+hold 0
+hold 12
+cheddar
+hold 92
+print
+hold 0
+paper-loaded
+hold 112
+recall 5
+printed
+hold 0
