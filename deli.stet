@@ -417,19 +417,19 @@ export fn Counter.handle(edit self, now_ms: u64, event: Event) -> Reply {
   }
 
   // The assistant is told to hand a package over only once a label for just what it holds is out of
-  // the printer, and is asked for one that left without a label, or without the one that's
-  // approved.
+  // the printer, and is asked for the last to leave if it lacks its label, or for any that's owed
+  // one once there's paper.
   claim if result.prompt is :take_package {
     @scale.load(now_ms) is :settled(_) and @is_label_right() and @printer is not :printing(_)
   }
 
-  claim if @scale.load(now_ms) is :empty
-      and @sale.contents.items.is_empty()
-      and @kept.last() is some(lifted) {
+  claim if @scale.load(now_ms) is :empty and @sale.contents.items.is_empty() {
     (result.prompt is :put_package_back)
-      == (@register.valid_label(lifted.package) is none
-        or not printing.waits_for_nothing(lifted, @register))
+      == (keeping.is_last_missing(@kept, @register)
+        or (result.owed.size > 0 and not result.is_out_of_paper))
   }
+
+  claim result.is_out_of_paper == (@printer is :out_of_paper)
 
   var refusal: Refusal? = none
   match event {
@@ -802,6 +802,10 @@ fn Counter.cancel(edit self) {
   @keyed = proof_only(Keyed { left: @keyed.left })
 }
 
+fn Counter.is_package_wanted(self) -> Bool {
+  @is_package_missing() or (not @kept.waiting.is_empty() and @printer is not :out_of_paper)
+}
+
 // Whether the last package to leave has no valid label, or is waiting for a replacement.
 fn Counter.is_package_missing(self) -> Bool {
   lifted = @kept.last() else return false
@@ -946,7 +950,7 @@ fn Counter.prompt(self, load: Load) -> Prompt {
     :moving => :wait
     :overloaded => :overloaded
     :below_zero => :below_zero
-    :empty if @is_package_missing() and @sale.contents.chosen_item() is none => :put_package_back
+    :empty if @is_package_wanted() and @sale.contents.chosen_item() is none => :put_package_back
     :empty => :place_container
     :settled(gross) => @package_prompt(gross)
   }
@@ -958,13 +962,18 @@ fn Counter.package_prompt(self, gross: Grams) -> Prompt {
   if contents.loss is some(loss) { return :too_much_removed(contents.gross - loss.lowest) }
   if contents.is_adding_containers { return :adding_containers }
 
-  item = contents.chosen_item() else {
-    return if @may_be_lifted_package() { :same_package_or_product } else { :choose_product }
-  }
-
+  item = contents.chosen_item() else return @new_load_prompt()
   if @target_prompt(item) is some(prompt) { return prompt }
   if @label_prompt(gross) is some(prompt) { return prompt }
   if item.grams == 0 { :add_product } else { :press_print }
+}
+
+fn Counter.new_load_prompt(self) -> Prompt {
+  match @kept.owed().filter(owed => @scale.could_weigh(owed.old_weight)) {
+    [owed] if owed.package != @kept.last_left => :recall_or_product(owed.package)
+    [_, _, ..] => :recall_or_product(none)
+    else => if @may_be_lifted_package() { :same_package_or_product } else { :choose_product }
+  }
 }
 
 // Returns none if no label has been asked for the package as it is now.

@@ -76,8 +76,8 @@ pub type Prompt =
   | overloaded
   | below_zero
   | place_container
-  // A package left the scale with no valid label, or while a replacement was waiting. Put it back,
-  // cancel it, or go on to the next.
+  // The last package to leave has no valid label or is waiting for a replacement, or there's paper
+  // and one is owed a label. Put it back, or go on to the next.
   | put_package_back
   | choose_product
   // If this is the package that was lifted off, press its key. Otherwise choose a product.
@@ -102,6 +102,9 @@ pub type Prompt =
   | printing
   // The package's label is valid and right, and has been printed.
   | take_package
+  // The load weighs what a package did that's owed a label. This is its number, or none if several
+  // match. Recall it, or choose a product.
+  | recall_or_product(Size?)
 
 pub data Reply {
   orders: Orders,

@@ -119,3 +119,9 @@ pub spec fn lists_owed(owed: [Owed], kept: Kept, register: Register) -> Bool {
       and owed[at].items == sale.approved
   }
 }
+
+pub spec fn is_last_missing(kept: Kept, register: Register) -> Bool {
+  package = kept.last_left else return false
+  last = kept.sales.get(package) else return false
+  register.valid_label(last.package) is none or not printing.waits_for_nothing(last, register)
+}

@@ -256,12 +256,14 @@ test "three packages that are weighed with the paper out each get their label" {
   ]
 
   bench.rest([92])
-  expect bench.orders() == []
+  expect bench.orders() == [] and bench.shown().prompt == :recall_or_product(2)
   bench.press(recall(2))
   expect bench.orders() == ["print 2.1: 80 g, tare 12, 116c"]
   bench.rest([0])
   expect bench.owed() == ["1: 100 g of 112", "3: 150 g of 180"]
+  expect bench.shown().prompt == :put_package_back
   bench.rest([180])
+  expect bench.shown().prompt == :recall_or_product(3)
   bench.press(recall(3))
   expect bench.orders() == ["print 3.1: 150 g, tare 30, 180c"]
   bench.rest([0, 113])
@@ -332,4 +334,68 @@ test "all 50 kept packages outlast a printer that runs out" {
   }
 
   expect bench.owed() == []
+}
+
+test "owed packages of one weight are offered with no number, and cancel forgets only the last" {
+  var bench = Bench {}
+  bench.send(:paper_out)
+  bench.sell(12, ham, 112)
+  bench.sell(12, cheddar, 112)
+  bench.send(:paper_loaded)
+  bench.rest([112])
+  expect bench.shown().prompt == :recall_or_product(none)
+  bench.rest([0])
+  bench.press(:cancel)
+  bench.press(:cancel)
+  expect bench.owed() == ["1: 100 g of 112"]
+  bench.rest([112])
+  expect bench.shown().prompt == :recall_or_product(1)
+  expect bench.try_key(:same_package) == :no_package
+  bench.press(recall(1))
+  expect bench.orders() == ["print 1.1: 100 g, tare 12, 189c"]
+}
+
+test "an earlier package is asked back only with paper, and while no product is chosen" {
+  var bench = with_three_owed()
+  bench.press(:cancel)
+  expect bench.shown().prompt == :place_container
+  bench.send(:paper_loaded)
+  expect bench.shown().prompt == :put_package_back
+  bench.press(:product(ham))
+  expect bench.shown().prompt == :place_container
+}
+
+test "a recall is offered within the wobble, unless the only match is the last to leave" {
+  var bench = with_three_owed()
+  bench.send(each(:tick, :paper_loaded))
+  bench.rest([each(110, 114)])
+  expect bench.shown().prompt == :recall_or_product(1)
+  bench.rest([each(109, 115, 180)])
+  expect bench.shown().prompt == :same_package_or_product
+}
+
+test "a recall isn't offered once a product or container key is in force" {
+  var bench = with_three_owed()
+  bench.rest([112])
+  bench.press(:container)
+  expect bench.shown().prompt == :adding_containers
+  bench.press(:product(ham))
+  expect bench.shown().prompt == :add_product
+}
+
+test "an earlier package that's owed nothing isn't asked about" {
+  var bench = Bench {}
+  bench.fill(12, ham, 112)
+  bench.sell(12, cheddar, 92)
+  expect bench.shown().prompt == :place_container
+  bench.rest([112])
+  expect bench.shown().prompt == :choose_product
+}
+
+test "the last package to leave is asked back once it's voided, until it's canceled" {
+  var bench = after_two_sales()
+  bench.press(:void_package(2))
+  expect bench.shown().prompt == :put_package_back and bench.owed() == []
+  bench.press(:cancel)
+  expect bench.shown().prompt == :place_container
 }

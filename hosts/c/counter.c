@@ -121,6 +121,12 @@ static void show_prompt(void) {
   case deli_Prompt_load_paper: puts("Load paper"); break;
   case deli_Prompt_printing: puts("Printing"); break;
   case deli_Prompt_take_package: puts("Take the package"); break;
+  case deli_Prompt_recall_or_product:
+    if (prompt.recall_or_product.is_some)
+      printf("Recall #%" PRId64 "? Or choose a product\n", prompt.recall_or_product.value);
+    else
+      puts("Recall the number on the tub? Or choose a product");
+    break;
   }
 }
 

@@ -155,7 +155,7 @@ paper-loaded
   Owed: #5, ham 100 g, weighing 112 g
   Owed: #6, cheddar 80 g, weighing 92 g
 hold 112
-  [#7, 0 g] Same package? Or choose a product
+  [#7, 0 g] Recall #5? Or choose a product
   Owed: #5, ham 100 g, weighing 112 g
   Owed: #6, cheddar 80 g, weighing 92 g
 recall 5
@@ -166,5 +166,5 @@ printed
   [#5, 100 g] Take the package
   Owed: #6, cheddar 80 g, weighing 92 g
 hold 0
-  [#8, 0 g] Place a container
+  [#8, 0 g] Put the package back for its label
   Owed: #6, cheddar 80 g, weighing 92 g
