@@ -3,12 +3,13 @@
 
 import /deli { Counter, default_settings }
 import /src/contents { Product }
-import /src/events { Event, Key, Reply }
+import /src/events { Event, Key, Recall, Reply }
 import /src/label { Label, LabelId }
 
 type Code = Int where 0 <= it <= 1
 type Price = Int where 1 <= it <= 2
 type Tens = Int where 0 <= it <= 6
+type Number = Int where 0 <= it <= 4
 type Wobble = Int where -2 <= it <= 2
 
 type Step =
@@ -22,6 +23,8 @@ type Step =
   | void_label
   | same_package
   | cancel
+  | recall(Number, Bool)
+  | void_package(Number)
   | finish_printing
   | run_out
   | reload
@@ -77,6 +80,8 @@ fn Shop.play(edit self, step: Step) {
     :void_label => @press(:void_label)
     :same_package => @press(:same_package)
     :cancel => @press(:cancel)
+    :recall(package, is_confirmed) => @press(:recall(Recall { package, is_confirmed }))
+    :void_package(package) => @press(:void_package(package))
     :finish_printing => if @in_printer.take() is some(id) { _ = @send(:printed(id)) }
     :run_out => {
       _ = @send(:paper_out)
