@@ -1,6 +1,6 @@
 // Sends the built library a long stream of careless and hostile events, and keeps a till of its own
 // to check the orders against. Then it fills one package to the largest weight and price,
-// and takes it through a loss and a change of every price.
+// and takes it through a loss and a change of every price. Last, it has 50 such packages owed at once.
 #include "deli.h"
 #include <stdio.h>
 #include <stdlib.h>
@@ -15,12 +15,13 @@
 
 static deli_Counter counter;
 static uint64_t now_ms;
-static long events, labels, voids;
+static long events, labels, voids, recalls;
 
 // The valid revision of each package, or 0. An event starts at most one package.
 static int32_t *till;
 static deli_LabelId last_label;
-static int64_t last_total;
+static int64_t last_total, package;
+static size_t owed_count, owed_items;
 
 // The latest readings, which should all be near the weight on a label.
 enum { readings_to_settle = 7 };
@@ -57,12 +58,23 @@ static void send(deli_Event event) {
   if (reply.orders.print_label.is_some) {
     const deli_Label *label = &reply.orders.print_label.value;
     check_label(label);
+    CHECK(label->id.package == reply.package);
     CHECK(till[label->id.package] == 0);
     till[label->id.package] = (int32_t)label->id.revision;
     last_label = label->id;
     last_total = label->total_cents;
     labels++;
   }
+  if (event.kind == deli_Event_key && event.key.kind == deli_Key_recall && !reply.refusal.is_some) {
+    CHECK(reply.package == event.key.recall.package);
+    recalls++;
+  }
+
+  package = reply.package;
+  owed_count = reply.owed.size;
+  owed_items = 0;
+  for (size_t i = 0; i < owed_count; i++) owed_items += reply.owed.data[i].items.size;
+  CHECK(owed_count <= 50);
   deli_drop_Reply(&reply);
 }
 
@@ -71,6 +83,11 @@ static void press(deli_Key key) { send((deli_Event){.kind = deli_Event_key, .key
 static void choose(uint64_t code, uint32_t cents_per_kg) {
   deli_Product product = {.code = code, .cents_per_kg = cents_per_kg, .is_sliced = code % 2};
   press((deli_Key){.kind = deli_Key_product, .product = product});
+}
+
+static void recall(int64_t number, bool is_confirmed) {
+  deli_Recall wanted = {.package = number, .is_confirmed = is_confirmed};
+  press((deli_Key){.kind = deli_Key_recall, .recall = wanted});
 }
 
 static void read_sensor(int32_t grams) {
@@ -86,8 +103,9 @@ static void hold(int32_t grams) {
 static void do_something(int32_t *load) {
   static const int64_t odd[] = {INT64_MIN, -1, 0, 12, 200, 1000001, INT64_MAX};
   int64_t number = odd[below(sizeof odd / sizeof *odd)];
+  int64_t recent = below(4) ? package - below(100) : number;
 
-  switch (below(20)) {
+  switch (below(22)) {
   case 0: case 1: case 2: *load += (int32_t)below(60); break;
   case 3: *load -= (int32_t)below(30); break;
   case 4: if (below(3) == 0) *load = 0; break;
@@ -101,6 +119,8 @@ static void do_something(int32_t *load) {
   case 15: case 16: send((deli_Event){.kind = deli_Event_printed, .printed = last_label}); break;
   case 17: send((deli_Event){.kind = below(4) ? deli_Event_paper_loaded : deli_Event_paper_out}); break;
   case 18: now_ms = below(2) ? now_ms + 5000 : UINT64_MAX - below(5000); break;
+  case 19: recall(recent, below(2)); break;
+  case 20: press((deli_Key){.kind = deli_Key_void_package, .void_package = recent}); break;
   default: send((deli_Event){.kind = deli_Event_tick});
   }
 
@@ -122,20 +142,53 @@ static void stop(void) {
   free(till);
 }
 
-int main(int argc, char **argv) {
-  long wanted = argc > 1 ? atol(argv[1]) : 2000000;
-  start(15000, wanted + 100);
-  for (int32_t load = 0; events < wanted;) do_something(&load);
-  CHECK(labels > wanted / 2000 && voids > wanted / 4000);
-  stop();
-  printf("%ld events, %ld labels, %ld voids\n", events, labels, voids);
-
-  start(1000000, 10000);
+static void fill_scale(void) {
   hold(1000);
   for (int product = 1; product <= 999; product++) {
     choose((uint64_t)product, UINT32_MAX);
     hold(1000 + product * 1000);
   }
+}
+
+static void owe_the_most(void) {
+  start(1000000, 10000);
+  for (int number = 0; number < 50; number++) {
+    fill_scale();
+    hold(0);
+  }
+
+  send((deli_Event){.kind = deli_Event_paper_out});
+  for (int number = 0; number < 50; number++) {
+    hold(1000000);
+    recall(number, false);
+    press((deli_Key){.kind = deli_Key_print});
+    hold(0);
+  }
+  CHECK(owed_count == 50 && owed_items == 50 * 999);
+
+  send((deli_Event){.kind = deli_Event_paper_loaded});
+  for (int number = 49; number >= 0; number--) {
+    hold(1000000);
+    recall(number, false);
+    CHECK(till[number] == 1 && last_total == 999 * (int64_t)UINT32_MAX);
+    send((deli_Event){.kind = deli_Event_printed, .printed = last_label});
+    hold(0);
+    press((deli_Key){.kind = deli_Key_void_package, .void_package = number});
+    CHECK(till[number] == 0 && owed_count == (size_t)number);
+  }
+  stop();
+}
+
+int main(int argc, char **argv) {
+  long wanted = argc > 1 ? atol(argv[1]) : 2000000;
+  start(15000, wanted + 100);
+  for (int32_t load = 0; events < wanted;) do_something(&load);
+  CHECK(labels > wanted / 2000 && voids > wanted / 4000 && recalls > wanted / 20000);
+  stop();
+  printf("%ld events, %ld labels, %ld voids, %ld recalls\n", events, labels, voids, recalls);
+
+  start(1000000, 10000);
+  fill_scale();
   press((deli_Key){.kind = deli_Key_print});
   CHECK(last_total == 999 * (int64_t)UINT32_MAX);
   hold(999000);
@@ -154,4 +207,6 @@ int main(int argc, char **argv) {
   send((deli_Event){.kind = deli_Event_printed, .printed = last_label});
   CHECK(till[0] == 2 && last_total == 999000);
   stop();
+
+  owe_the_most();
 }
