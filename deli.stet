@@ -7,7 +7,7 @@ part proofs/harm
 import ./src/contents { Item, Product }
 import ./src/events { Event, Key, Prompt, Recall, Refusal, Reply }
 import ./src/keeping
-import ./src/kept { Kept }
+import ./src/kept { Kept, Owed }
 import ./src/label { adds_up }
 import ./src/printer { Printer }
 import ./src/printing
@@ -173,6 +173,7 @@ export fn Counter.handle(edit self, now_ms: u64, event: Event) -> Reply {
 
   claim @keeps_labels(old self, if only_voids { result.orders.void_label?.package } else { none })
 
+  // Every reply lists just the kept packages that a label is waiting for.
   claim keeping.lists_owed(result.owed, @kept, @register)
 
   // Voiding by number works whatever the scale and the printer are doing, and touches neither.
@@ -302,8 +303,10 @@ export fn Counter.handle(edit self, now_ms: u64, event: Event) -> Reply {
     result.refusal == keeping.recall_refusal(old @kept, old @sale, old @scale, recall, now_ms)
   }
 
+  // A package that comes back is remembered as such until it leaves or is canceled.
   claim @sale.came_back
     == if @is_new(old self, pressed) { none } else { keeping.came_back_after(old @sale, pressed) }
+  claim @is_back_unchanged(old self, pressed, now_ms)
 
   // A till that follows the orders never has two prices for one package.
   claim @register.till == after_orders(old @register.till, result.orders)
@@ -455,7 +458,7 @@ export fn Counter.handle(edit self, now_ms: u64, event: Event) -> Reply {
     package: @sale.package,
     tare: @sale.contents.tare,
     net: @sale.contents.net(),
-    owed: @kept.owed(),
+    owed: @owed(),
   }
 }
 
@@ -463,9 +466,13 @@ export fn Counter.handle(edit self, now_ms: u64, event: Event) -> Reply {
 // before the label is voided.
 spec fn Counter.are_labels_approved(self) -> Bool {
   (@register.valid_label(@sale.package) is none or @sale.approved is not none)
-    and every _, sale in @kept.sales {
-      @register.valid_label(sale.package) is none or sale.approved is not none
-    }
+    and @are_kept_labels_approved()
+}
+
+spec fn Counter.are_kept_labels_approved(self) -> Bool {
+  every _, sale in @kept.sales {
+    @register.valid_label(sale.package) is none or sale.approved is not none
+  }
 }
 
 // Voiding by number doesn't count here, since it's no key for the package on the scale.
@@ -491,6 +498,16 @@ spec fn Counter.called_back(self, key: Key?) -> Sale? {
 }
 
 spec fn Counter.goes_on_with(self, key: Key?) -> Sale { @called_back(key) else @sale }
+
+// A package that comes back at its old weight, with no product keyed, holds just what it left with.
+spec fn Counter.is_back_unchanged(self, was: Counter, pressed: Key?, now_ms: u64) -> Bool {
+  back = was.called_back(pressed) else return true
+  if was.sale.contents.items.is_empty() and back.is_weighed(was.scale.load(now_ms)) {
+    @scale.load(now_ms) == :settled(back.contents.gross)
+      and @sale.contents.gross == back.contents.gross
+      and @sale.contents.items == back.contents.items
+  }
+}
 
 spec fn Counter.keys_after(self, was: Counter, pressed: Key?, now_ms: u64) -> sharing.KeysInForce {
   prior = was.goes_on_with(pressed)
@@ -544,6 +561,7 @@ spec fn is_blank(sale: Sale) -> Bool {
     and not sale.contents.is_adding_containers
     and sale.approved is none
     and not sale.is_print_asked
+    and sale.came_back is none
 }
 
 // A package is kept as it left, until it's taken back or canceled, or is the earliest of 51.
@@ -611,6 +629,11 @@ fn Counter.read(edit self, reading: Reading) {
 
   claim @leaves_only_if_lifted(old self, reading.grams, @scale.load(reading.at_ms))
   claim @is_only_weighed(old self)
+  claim @register.numbers.first == old @register.numbers.first
+  claim if is_handed_over(old @sale, @scale.load(reading.at_ms), @scale.settings) {
+    @has_left(old self)
+  }
+
   claim @notes_loss(old @sale, @has_left(old self), @scale.load(reading.at_ms))
   claim @register.valid_label(@sale.package) == (old @register).valid_label(@sale.package)
   claim if (old self).are_labels_approved() { @are_labels_approved() }
@@ -677,9 +700,13 @@ fn Counter.lift_package(edit self) {
   @newest_package = Size.of(@newest_package + 1) else panic("no counter weighs 2^56 packages")
   @keyed = proof_only(@keyed.after_leaving(@sale.package))
   left = replace(edit @sale, Sale { package: @newest_package })
+  prove is_priced_as_keyed(left, @keyed.when_left(left.package))
+  prove every package, sale in @kept.sales { is_priced_as_keyed(sale, @keyed.when_left(package)) }
   if left.contents.chosen_item() is none { return }
 
   @kept.add(Sale { ..left, is_print_asked: false }, @register.valid_label(left.package))
+
+  prove every package, sale in @kept.sales { is_priced_as_keyed(sale, @keyed.when_left(package)) }
 
   // A label that's still in the printer may yet have to be voided.
   var spared = @kept.sales.keys()
@@ -704,6 +731,22 @@ fn Counter.press(edit self, key: Key, now_ms: u64) -> Refusal? {
   }
 
   claim if result is none { @follows_product_keys(old self, key) }
+  claim if result is none and key is not :cancel {
+    @sale.came_back == keeping.came_back_after(old @sale, key)
+  }
+
+  claim if (old self).are_labels_approved() { @are_kept_labels_approved() }
+  claim if key is :recall(recall) {
+    result == keeping.recall_refusal(old @kept, old @sale, old @scale, recall, now_ms)
+  }
+
+  claim if key is :void_package(package) { result == keeping.void_refusal(old @kept, package) }
+  claim if @scale.load(now_ms) is :settled(gross)
+      and sharing.is_possible(old @sale.contents, key, gross) {
+    result is none
+  }
+
+  claim if result is none { @is_back_unchanged(old self, key, now_ms) }
   claim if result is none and key is not :void_package(_) {
     @notes_loss(prior, key is :cancel, @scale.load(now_ms))
   }
@@ -776,14 +819,49 @@ fn Counter.choose(edit self, product: Product) {
 
 // Makes a kept package the one on the scale. Returns false if none has this number.
 fn Counter.bring_back(edit self, number: Int?, how: CameBack, now_ms: u64) -> Bool {
+  // The sale on the scale has to hold nothing but keys.
+  proved require if number is some(package) and @kept.sales.has(package) { @sale.came_back is none }
+  proved require how is :by_recall or number == @kept.last_left
+  claim result == (number is some(package) and (old @kept).sales.has(package))
+  claim if number is some(package) and (old @kept).sales.get(package) is some(back) {
+    keys = sharing.keys_after(back.contents, old @sale.contents, :same_package, @scale.load(now_ms))
+    keeping.is_removed(old @kept, package, @kept)
+      and identical(@keyed, (old @keyed).after_return(package))
+      and @sale.package == package
+      and @sale.came_back == how
+      and @sale.approved == back.approved
+      and @sale.is_print_asked == back.is_print_asked
+      and sharing.keys_in(@sale.contents) == keys
+      and sharing.weighs_the_same(back.contents, @sale.contents)
+      and (@sale.contents.items == back.contents.items or not old @sale.contents.items.is_empty())
+      and (back.is_weighed(@scale.load(now_ms)) or not back.is_weighed((old @scale).load(now_ms)))
+  } else {
+    identical(self, old self)
+  }
+
   package = number else return false
   sale = @kept.sales.get(package) else return false
   meanwhile = replace(edit @sale, Sale { ..sale, came_back: how })
   @kept.forget(package)
+  prove every other, away in @kept.sales { identical((old @kept).sales.get(other), away) }
+  prove every other, away in @kept.sales { is_priced_as_keyed(away, @keyed.when_left(other)) }
   @keyed = proof_only(@keyed.after_return(package))
+  prove every other, away in @kept.sales { is_priced_as_keyed(away, @keyed.when_left(other)) }
 
   // Until this key the load could have been the next customer's, so it was weighed as it read.
   @scale.prefer(@sale.contents.gross)
+  prove is_priced_as_keyed(@sale, (old @keyed).when_left(package))
+  prove has_every_key(meanwhile, old @keyed.on_scale)
+  prove is_priced_as_keyed(meanwhile, old @keyed.on_scale)
+  prove every code: u64 {
+    @keyed.on_scale.get(code)
+      == if (old @keyed.on_scale).has(code) {
+        (old @keyed.on_scale).get(code)
+      } else {
+        (old @keyed).when_left(package).get(code)
+      }
+  }
+
   @sale.repeat_keys(meanwhile, @scale.load(now_ms))
   true
 }
@@ -800,6 +878,18 @@ fn Counter.cancel(edit self) {
 
   @sale = Sale { package: @sale.package }
   @keyed = proof_only(Keyed { left: @keyed.left })
+}
+
+fn Counter.owed(self) -> List<Owed> {
+  claim keeping.lists_owed(result, @kept, @register)
+  claim result.is_empty() == @kept.waiting.is_empty()
+
+  proof filter_same(
+    @kept.sales.values(),
+    sale => @kept.waiting.has(sale.package),
+    sale => keeping.is_owed(sale, @register),
+  )
+  @kept.owed()
 }
 
 fn Counter.is_package_wanted(self) -> Bool {
@@ -859,6 +949,23 @@ fn Counter.review_label(edit self, load: Load) -> Orders {
     == (old @sale.contents.is_adding_containers
       and not printing.approves(old @sale, none, load, @sale))
   claim @keeps_labels(old self, none)
+  claim if result.print_label is some(label) {
+    @register.valid_label(@sale.package) == label
+      and label.id.package == @sale.package
+      and label.tare == @sale.contents.tare
+      and label.net == @sale.contents.net()
+      and label.lines.map(line => line.item) == printing.food_in(@sale)
+      and adds_up(label)
+  }
+
+  claim if result.print_label is some(label) {
+    old @printer is :ready and @printer == :printing(label.id)
+  } else {
+    @printer == old @printer
+  }
+
+  claim if result.void_label is some(id) { id.package == @sale.package }
+  claim result.void_label is none or (old @register).valid_label(@sale.package) is not none
   claim @sale.contents.items == old @sale.contents.items
   claim @sale.contents.loss == old @sale.contents.loss
   claim @sale.contents.tare == old @sale.contents.tare
@@ -873,7 +980,7 @@ fn Counter.review_label(edit self, load: Load) -> Orders {
     result.print_label == label or (old @register).valid_label(@sale.package) == label
   }
 
-  claim if result.void_label is some(id) { (old @register.till).has(id) }
+  claim @register.follows(old @register, result)
   claim printing.follows_print_key(old @sale, none, load, result, @sale, @register)
   claim if @sale.approved is some(items) { not printing.may_lack(@sale, items, load) }
   claim result.print_label is none or printing.holds_approved(@sale, load)
@@ -913,7 +1020,20 @@ fn Counter.review_label(edit self, load: Load) -> Orders {
 // Half a label may still scan, so it's voided. Its sale stays approved, and so gets another once
 // there's paper.
 fn Counter.run_out_of_paper(edit self) -> Orders {
-  claim if result.void_label is some(id) { (old @register.till).has(id) }
+  claim @register.follows(old @register, result)
+  claim result.print_label is none and @printer is :out_of_paper
+  claim if old @printer is :printing(id) {
+    not @register.till.has(id) and @register.valid_label(id.package) is none
+  }
+
+  claim if result.void_label is some(id) { old @printer == :printing(id) }
+  claim if @register.valid_label(@sale.package) is some(label) {
+    (old @register).valid_label(@sale.package) == label
+  }
+
+  claim keeping.is_unchanged(old @kept, @kept)
+  claim @keeps_labels(old self, result.void_label?.package)
+  claim if (old self).are_labels_approved() { @are_labels_approved() }
 
   spoiled = @printer.run_out() else return Orders {}
   @kept.note_spoiled(spoiled.package)
@@ -922,7 +1042,16 @@ fn Counter.run_out_of_paper(edit self) -> Orders {
 
 // Voids a kept package's label, and withdraws any that's waiting.
 fn Counter.void_kept(edit self, number: Int) -> Orders {
-  claim if result.void_label is some(id) { (old @register.till).has(id) }
+  proved require @kept.sales.has(number)
+  claim @register.follows(old @register, result)
+  claim result.print_label is none and keeping.is_withdrawn(old @kept, number, @kept)
+  claim @keeps_labels(old self, result.void_label?.package)
+  claim @register.valid_label(@sale.package) == (old @register).valid_label(@sale.package)
+  claim if (old self).are_labels_approved() { @are_labels_approved() }
+  claim if @kept.sales.get(number) is some(sale) {
+    result.void_label == (old @register).valid_label(sale.package)?.id
+      and @register.valid_label(sale.package) is none
+  }
 
   package = @kept.sales.get(number)?.package else return Orders {}
   @kept.stop_waiting(package, none)
@@ -943,6 +1072,12 @@ fn Counter.is_label_right(self) -> Bool {
 fn Counter.prompt(self, load: Load) -> Prompt {
   claim if result is :take_package {
     load is :settled(_) and @is_label_right() and @printer is not :printing(_)
+  }
+
+  claim if load is :empty and @sale.contents.items.is_empty() {
+    (result is :put_package_back)
+      == (keeping.is_last_missing(@kept, @register)
+        or (not @kept.waiting.is_empty() and @printer is not :out_of_paper))
   }
 
   match load {
@@ -969,6 +1104,8 @@ fn Counter.package_prompt(self, gross: Grams) -> Prompt {
 }
 
 fn Counter.new_load_prompt(self) -> Prompt {
+  claim result is :recall_or_product(_) | :same_package_or_product | :choose_product
+
   match @kept.owed().filter(owed => @scale.could_weigh(owed.old_weight)) {
     [owed] if owed.package != @kept.last_left => :recall_or_product(owed.package)
     [_, _, ..] => :recall_or_product(none)

@@ -163,3 +163,31 @@ pub fn replaces_a_spoiled_label(edit counter: Counter, now_ms: u64, event: Event
     and label.id != spoiled.id
     and label.lists(spoiled.lines.map(line => line.item))
 }
+
+// If a kept package holds just what was approved and has no label, recalling it at its old weight
+// prints one, provided that the printer is ready and no product has been keyed.
+pub fn prints_an_owed_label(edit counter: Counter, now_ms: u64, package: Size) -> Bool {
+  claim result
+
+  sale = copy counter.kept.sales.get(package) else return true
+  if counter.register.valid_label(package) is not none { return true }
+  if not sale.is_ready_to_print(counter.scale.load(now_ms)) { return true }
+  if counter.printer is not :ready { return true }
+  if not counter.sale.contents.items.is_empty() or counter.sale.came_back is not none {
+    return true
+  }
+
+  reply = counter.handle(now_ms, :key(:recall(Recall { package })))
+  prove reply.refusal is none
+  prove counter.sale.package == package
+  prove counter.sale.contents.items == sale.contents.items
+  prove counter.sale.is_weighed(counter.scale.load(now_ms))
+  prove counter.sale.contents.net() == sale.contents.net()
+  prove reply.orders.void_label is none
+  prove not printing.may_lack(counter.sale, printing.food_in(sale), counter.scale.load(now_ms))
+  prove printing.holds_approved(counter.sale, counter.scale.load(now_ms))
+  prove reply.orders.print_label is not none
+  reply.orders.print_label is some(label)
+    and label.id.package == package
+    and label.items() == sale.approved
+}

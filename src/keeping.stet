@@ -112,7 +112,10 @@ pub spec fn is_owed(sale: Sale, register: Register) -> Bool {
 }
 
 pub spec fn lists_owed(owed: [Owed], kept: Kept, register: Register) -> Bool {
-  sales = kept.sales.values().filter(sale => is_owed(sale, register))
+  lists(owed, kept.sales.values().filter(sale => is_owed(sale, register)))
+}
+
+pub spec fn lists(owed: [Owed], sales: [Sale]) -> Bool {
   owed.size == sales.size and every at, sale in sales {
     owed[at].package == sale.package
       and owed[at].old_weight == sale.contents.gross

@@ -3,6 +3,7 @@
 must only panic explicitly
 
 import ./contents { Item }
+import ./keeping
 import ./label { Label }
 import ./sale { Sale }
 import ./scale { Grams }
@@ -37,17 +38,36 @@ pub fn Kept.new() -> Kept { Kept {} }
 pub fn Kept.last(self) -> read Sale? { @sales.get(try @last_left) }
 
 pub fn Kept.owed(self) -> List<Owed> {
-  if @waiting.is_empty() { return [] }
+  claim keeping.lists(result, @sales.values().filter(sale => @waiting.has(sale.package)))
+  claim result.is_empty() == @waiting.is_empty()
 
-  @sales.filter_map((package, sale) => {
-    if not @waiting.has(package) { return none }
-    Owed { package: sale.package, old_weight: sale.contents.gross, items: try sale.approved }
-  })
+  var owed = List<Owed>()
+  if @waiting.is_empty() { return owed }
+
+  for at in 0..@sales.size {
+    invariant keeping.lists(owed, @sales.values()[..at].filter(sale => @waiting.has(sale.package)))
+    invariant owed.size > 0 or every done in 0..at { not @waiting.has(@sales.key_at(done)) }
+
+    sale = @sales.value_at(at)
+    if @waiting.has(sale.package) and sale.approved is some(items) {
+      owed.push(Owed { package: sale.package, old_weight: sale.contents.gross, items })
+    }
+  }
+
+  owed
 }
 
 // Keeps a package that has just left, which has this label. If there's no room, the one that left
 // earliest is forgotten.
 pub fn Kept.add(edit self, take sale: Sale, valid: read Label?) {
+  proved require not @sales.has(sale.package)
+  claim keeping.is_added(old self, old sale, self)
+  claim @waiting.has(old sale.package)
+    == old (sale.approved is not none and sale.approved != valid?.items())
+  claim every number, _ in @sales {
+    number == old sale.package or @waiting.has(number) == (old @waiting).has(number)
+  }
+
   if @sales.size == max_kept { @forget(@sales.key_at(0)) }
 
   package = sale.package
@@ -57,6 +77,11 @@ pub fn Kept.add(edit self, take sale: Sale, valid: read Label?) {
 }
 
 pub fn Kept.forget(edit self, package: Int) {
+  claim keeping.is_removed(old self, package, self)
+  claim every number: Int {
+    @waiting.has(number) == (number != package and (old @waiting).has(number))
+  }
+
   @sales.retain((number, _) => number != package)  // Unlike `swap_remove`, this keeps the order.
   @waiting.retain(number => number != package)
 }

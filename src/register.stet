@@ -41,6 +41,15 @@ pub spec fn Register.is_open(self, package: Int) -> Bool {
   package >= @numbers.first and (package >= @numbers.newest or @numbers.spared.has(package))
 }
 
+// These orders are all that has happened since `was`. They void a label that the till accepted, or
+// print one with a new id, or both.
+pub spec fn Register.follows(self, was: Register, orders: Orders) -> Bool {
+  @till == after_orders(was.till, orders)
+    and @history == was.history.after(orders)
+    and (if orders.void_label is some(id) { was.till.has(id) })
+    and (if orders.print_label is some(label) { not was.history.printed.has(label.id) })
+}
+
 data Issued { label: Label, is_valid: Bool }
 
 pub type Register {
@@ -123,6 +132,10 @@ pub fn Register.void(edit self, package: Size) -> Orders {
 // Closes the packages with lower numbers, except the spared ones. Their labels stay valid.
 pub fn Register.close_before(edit self, package: Size, spared: [Int]) {
   proved require package >= @numbers.newest, every number in spared { @is_open(number) }
+  claim every number: Size {
+    @valid_label(number)
+      == if number >= package or spared.has(number) { (old self).valid_label(number) } else { none }
+  }
 
   @numbers = proof_only(Numbers { ..@numbers, newest: package, spared })
   @latest.retain((number, _) => number >= package or spared.has(number))

@@ -61,6 +61,12 @@ pub fn Sale.repeat_keys(edit self, meanwhile: Sale, load: Load) {
     grams_of(@contents.items, code) == grams_of(old @contents.items, code)
   }
 
+  claim every item in @contents.items {
+    (any later in meanwhile.contents.items { later.product == item.product })
+      or ((any was in old @contents.items { was.product == item.product })
+        and every later in meanwhile.contents.items { later.product.code != item.product.code })
+  }
+
   @contents.take_prices(meanwhile.contents)
   for code, grams in meanwhile.targets { @targets[code] = grams }
 

@@ -51,6 +51,8 @@ spec fn describes(run: Run, readings: [Reading], settings: Settings) -> Bool {
     and readings[readings.size - 1].at_ms == run.end_ms
     and run.start_ms <= run.end_ms
     and every reading in readings { run.low <= reading.grams <= run.high }
+    and (any reading in readings { reading.grams == run.low })
+    and (any reading in readings { reading.grams == run.high })
     and match run.weight {
       some(weight) => run.end_ms - run.start_ms >= settings.settle_ms
         and run.high - weight <= settings.wobble_grams
@@ -132,6 +134,10 @@ pub fn Scale.read(edit self, reading: Reading, expected: [Grams]) {
 
 // Whether the load has settled, with every reading within the wobble of this weight.
 pub fn Scale.could_weigh(self, weight: Grams) -> Bool {
+  claim if @recent.last() is some(latest) {
+    result == has_settled(@recent, weight, latest.at_ms, @settings)
+  }
+
   @run is some(run) and run.weight is not none and run.fits(weight, @settings.wobble_grams)
 }
 

@@ -152,3 +152,11 @@ pub spec fn changes_only_chosen(before: Contents, after: Contents) -> Bool {
     keys_in(before).product == code or grams_of(after.items, code) == grams_of(before.items, code)
   }
 }
+
+pub spec fn weighs_the_same(before: Contents, after: Contents) -> Bool {
+  after.gross == before.gross
+    and after.tare == before.tare
+    and after.lightest_tare == before.lightest_tare
+    and after.loss == before.loss
+    and every code: u64 { grams_of(after.items, code) == grams_of(before.items, code) }
+}
