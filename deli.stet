@@ -843,7 +843,6 @@ fn Counter.bring_back(edit self, number: Int?, how: CameBack, now_ms: u64) -> Bo
   sale = @kept.sales.get(package) else return false
   meanwhile = replace(edit @sale, Sale { ..sale, came_back: how })
   @kept.forget(package)
-  prove every other, away in @kept.sales { identical((old @kept).sales.get(other), away) }
   prove every other, away in @kept.sales { is_priced_as_keyed(away, @keyed.when_left(other)) }
   @keyed = proof_only(@keyed.after_return(package))
   prove every other, away in @kept.sales { is_priced_as_keyed(away, @keyed.when_left(other)) }

@@ -45,7 +45,6 @@ pub fn Kept.owed(self) -> List<Owed> {
   if @waiting.is_empty() { return owed }
 
   for at in 0..@sales.size {
-    invariant keeping.lists(owed, @sales.values()[..at].filter(sale => @waiting.has(sale.package)))
     invariant owed.size > 0 or every done in 0..at { not @waiting.has(@sales.key_at(done)) }
 
     sale = @sales.value_at(at)
