@@ -19,6 +19,19 @@ That small caller reads its events from a script. Here a slice is removed after 
       LABEL 1.2: ham 101 g, cheddar 25 g, net 126 g, tare 12 g, $2.27
       [#1, 126 g] Printing
 
+And here a package that was weighed with the paper out comes back for its label:
+
+    hold 112
+      [#7, 0 g] Recall #5? Or choose a product
+      Owed: #5, ham 100 g, weighing 112 g
+      Owed: #6, cheddar 80 g, weighing 92 g
+    recall 5
+      LABEL 5.1: ham 100 g, net 100 g, tare 12 g, $1.89
+      [#5, 100 g] Printing
+      Owed: #6, cheddar 80 g, weighing 92 g
+
+In a script, `confirm 5` is a confirmed recall, and `void 5` voids by number.
+
 To ship, build with `release` in place of `build`.
 
 ## Call it
@@ -35,6 +48,7 @@ deli_Reply reply = deli_Counter_handle(counter, now_ms, &event);
 if (reply.orders.void_label.is_some) tell_the_tills(reply.orders.void_label.value);
 if (reply.orders.print_label.is_some) start_printing(&reply.orders.print_label.value);
 show(reply.prompt, reply.refusal, reply.package, reply.net);
+for (size_t i = 0; i < reply.owed.size; i++) show_owed(&reply.owed.data[i]);
 deli_drop_Reply(&reply);
 
 // At the end:
@@ -63,17 +77,27 @@ The generated deli.h describes every event, key, prompt and setting. Your progra
 | Add a lid or a second tub | presses `container` first |
 | Sell a tub that's already full, or bare food | places it, and presses a `product` and `container_weighs` |
 | Go on with a package that was lifted off | puts it back, and presses `same_package` |
-| Add another product or a lid while it's off | presses that `product` or `container` before `same_package` |
-| Correct a price | presses that `product` at the new price, before `same_package` if it's off |
+| Go on with an earlier package | puts it back, and presses `recall` with the number on the tub |
+| Recall one whose weight has changed | checks the number, and presses `recall` with `is_confirmed` |
+| Add another product or a lid while it's off | presses that `product` or `container` before `same_package` or `recall` |
+| Correct a price | presses that `product` at the new price, before `same_package` or `recall` if it's off |
 | Remove a slice after printing | removes it, which voids the label, and presses `print` |
 | Replace a torn label | presses `void_label` and `print` |
+| Void a package that was left behind | presses `void_package` with its number, at any time |
 | Carry on when the paper runs out | loads paper, and the label follows by itself |
+| Label the packages that left meanwhile | recalls each one in the reply's `owed` list |
+
+Every reply gives the current package's number, to write on the tub. The last 50 packages that left with
+a product chosen are kept, until they come back. When a 51st leaves, the earliest is forgotten, and its
+label stays valid. `same_package` and `cancel` speak only of the last to leave. The keys that count for a
+package that comes back are those since a load last left the scale.
 
 A scale sees only weight. A hand that's perfectly still weighs like food until it lets go, which then
 voids a label that charged for it. A slice that's removed as the package is lifted goes unseen, and
-a labelled package that comes back without `same_package` is a new package. If it comes back lighter,
-the prompt doesn't ask about it. A swap while the sensor is silent goes unseen too, so the next tub is
-taken for the same package. NOTES.md has the finer rules.
+a labelled package that comes back without its key is a new package. If it comes back lighter,
+the prompt doesn't ask about it. A mistyped number isn't caught if that package weighs the same. A swap
+while the sensor is silent goes unseen too, so the next tub is taken for the same package.
+NOTES.md has the finer rules.
 
 After too much has been removed, new food of just the missing weight reads as the old food put back,
 and is sold as that. So answer the prompt before adding anything, and before lifting the package.
@@ -116,8 +140,8 @@ that span several calls are in proofs/harm.stet.
 - Every later change of weight goes to the product that was last keyed, and to no other. It goes to
   the containers instead if no product has been keyed, if the container key is in force, or if it's a
   loss from a package with no food. A settled weight is followed unless more went than they weighed, or
-  it would hide an unexplained loss. For a package that's taken back, the keys that were pressed while it
-  was away count too, unless it has such a loss and both left and came back above its old weight.
+  it would hide an unexplained loss. For a package that's taken back, the keys that were pressed since a
+  load last left count too, unless it has such a loss and both left and came back above its old weight.
 - While a loss is unexplained, no weight above the old one is followed or brings a label, and the prompt
   gives the loss down to the lowest settled weight. A product or container key there gives the rise to
   what was in force and takes the loss from what it names. The loss stays with a lifted package.
@@ -132,14 +156,15 @@ that span several calls are in proofs/harm.stet.
 - A lid or a second tub that follows the container key adds nothing to the label that the next print
   key brings. A leftover that was counted as container is in the tare of every label while it stays on
   the pan, to within the wobble. Both hold until a key says otherwise: `container_weighs`,
-  `same_package`, and a product key for the lid or the container key for the leftover.
+  `same_package`, `recall`, and a product key for the lid or the container key for the leftover.
 
 **Prices**
 - A label's item weights add up exactly to its net grams. Each is priced to the nearest cent, and the
   prices add up to the total.
-- A label's price per kilogram is the one that was last keyed for that product, on the scale or off it,
-  both when it's ordered and for as long as it's valid with the package on the scale. Keys that `cancel`
-  has cleared don't count.
+- A label's price per kilogram is the one that was last keyed for that product in that package, both
+  when it's ordered and for as long as it's valid with the package on the scale. For a package that comes
+  back, that includes the keys since a load last left, and no others. Keys that `cancel` has cleared
+  don't count.
 
 **Valid labels**
 - A till that follows the orders never has two valid labels for one package number.
@@ -148,7 +173,7 @@ that span several calls are in proofs/harm.stet.
 - The label of the package on the scale never stays valid while it charges for more of a product than
   was counted, or while a settled weight is unaccounted for. Nor does it while its net grams plus the
   containers are more than the wobble above any reading of a settled load.
-- A label is voided only for one of those reasons or a new price, by the void or cancel key, by a
+- A label is voided only for one of those reasons or a new price, by a void key or `cancel`, by a
   replacement that lists something else, or because the printer ran out on it.
 
 **Handing over**
@@ -159,10 +184,24 @@ that span several calls are in proofs/harm.stet.
 - Otherwise a package is only ever taken to have left if the pan settles empty, or if a reading dips to
   empty and the pan then settles at another weight. So it's never taken for a leftover while the load is
   enough for its food and its lightest containers.
-- Unless the printer runs out, only the package that the library counts as on the scale can have its
-  label voided. The same-package key never takes back a package that holds food for a load that's
-  light enough to be its leftover. It takes a package back at any other settled load, unless another sale
-  has food.
+- Unless the printer runs out or `void_package` names another, only the package that the library counts
+  as on the scale can have its label voided.
+- The same-package key never takes back a package that holds food for a load that's light enough to be
+  its leftover. It takes the last to leave back at any other settled load, unless another sale has food
+  or the scale holds a recalled package.
+
+**Kept packages**
+- A package that leaves with a product chosen is kept until it comes back, is the earliest of 51, or is
+  the last to leave and is canceled on an empty scale with no valid label.
+- Meanwhile its weights, prices and label don't change, and nothing is printed for it. The exceptions
+  are that `void_package` voids its label and withdraws a waiting one, that the printer can spoil its
+  label, and that `cancel` on an empty scale withdraws the waiting replacement of the last to leave.
+- `recall` and `void_package` are refused for just the reasons in NOTES.md, in that order. A recalled
+  package has the number that was keyed. `void_package` changes nothing about the package on the scale.
+- Every reply lists just the kept packages that have approved items and no valid label for those, in the
+  order that they left, with their old weights and those items.
+- If a kept package holds just what was approved and has no label, recalling it at exactly its old weight
+  prints that label. That takes a printer that's ready, and no product keyed or other package brought back.
 
 **The printer**
 - It's given one label at a time, and none while it's out of paper. The label that was in it when it
@@ -172,12 +211,13 @@ that span several calls are in proofs/harm.stet.
   approval outlasts running out, and stays with a lifted package for as long as that can come back.
 - No label waits for food that has gone, for an old price, or while a settled weight is unaccounted for.
 - Whenever the printer is ready, and the package on the scale has settled with just what was approved,
-  it has a valid label for that. So the print key, or new paper, brings the label at once.
+  it has a valid label for that. So the print key, or new paper, brings the label at once. If one is
+  somehow due at a `void_package`, it waits for the next event.
 
 **The rest**
 - The `take_package` prompt comes only when a valid label for what the settled package holds is out of
-  the printer. An empty scale with no product chosen asks for the lifted package if it has no label,
-  or if a replacement is waiting.
+  the printer. An empty scale with no product chosen asks for a package back just when the last to leave
+  has no label or is waiting for a replacement, or when any is owed one and there's paper.
 - The number of slices that's worked out from a slice's weight is the one that comes nearest to the target.
 - No sum overflows and no index is out of range. The counts of packages and revisions are checked at
   run time instead, and abort at 2^56.
@@ -185,18 +225,19 @@ that span several calls are in proofs/harm.stet.
 ### Where the proofs stop
 They speak of readings and keys, and not of what's really on the pan. A lid that goes on without its
 key is food to them, and a package that comes back without its key is another package. "Something left
-on the pan" has the other such cases. Only the last lifted package is kept, so one that's waiting for
-paper has to come back before another leaves with a product chosen. Your program has to carry out the
-orders, and to choose `first_package`.
+on the pan" has the other such cases. Only 50 packages are kept, so one that's waiting for paper has to
+come back before it's the earliest of 51. Your program has to carry out the orders, and to choose
+`first_package`.
 
 ## What's only tested
 - That a load settles while it wobbles, and which weight within the wobble it's given.
 - That a new package's first load is weighed as it reads, whatever the last package weighed.
 - That a quick swap does start a new package, and so does lifting off a tub that has no food.
-- That a package comes back at its old weight.
-- Targets, learning a slice's weight, and the other prompts and refusals.
+- That a package comes back at its old weight from anywhere within the wobble.
+- Targets, learning a slice's weight, the offer to recall, and the other prompts and refusals.
 - The C interface.
 
 tests/shift.tests plays random shifts, with changes of price and an assistant's mistakes, and compares
-them with what's really in each tub. tests/careless.tests presses any key at any time. test/hosts.sh
-runs the C caller, and sends two million careless events from C under the sanitizers.
+them with what's really in each tub. tests/shelf.tests does the same for packages that come back in
+any order. tests/careless.tests presses any key at any time. test/hosts.sh runs the C caller, and sends
+two million careless events from C under the sanitizers.
