@@ -1,14 +1,10 @@
 # Notes
 
 ## Open questions
-The numbers in these are settled weights in grams.
-
-- **Should `cancel` on an empty scale spare an owed package, if a product has been keyed since it left?**
-  Today it doesn't, since `cancel` still speaks of the last package to leave. With the paper out, 12, ham,
-  112, print, 0, cheddar and cancel clears the cheddar key, and also forgets the ham and its waiting label.
-  If the key was meant only for the next customer, that goes against rule 13.
-- **Should the prompt ask for the last package to leave, once it has been voided by number?** Today it
-  does, as for any that has no valid label. `cancel` stops that, and forgets the package.
+- **Should voiding by number ask first, now that numbers come round again?** Today it doesn't. At 400 loads
+  a day, a number is used again after two or three days. Keyed from an older tub, it names any kept
+  package that has it now, and voids that one's label. A recall at least compares the weight. Three digits
+  can't tell the two apart, so rule 13 takes the number to mean the kept package.
 
 ## Rules that must always hold
 1. A label is issued only for a weight that has settled, and never for a bump or a silent sensor.
@@ -24,13 +20,16 @@ The numbers in these are settled weights in grams.
    below both its containers and its food plus its lightest containers.
 8. The next customer is then charged for nothing of that package, or of what it left on the pan. That
    stops at a swap while the sensor is silent, and at a `container_weighs` that leaves the leftover out.
-9. A label's id is never used again, and is voided at most once.
+9. A label's id is never used again, even when its number is, and is voided at most once.
 10. A label's price per kilogram is the one that was last keyed for that product in that package, on
     the scale or off it. Off it, only the keys since a load last left the scale count.
 11. Going above the old weight never hides an unexplained loss.
 12. A package whose food and lightest containers could all still be on the pan is never taken for a
     leftover.
 13. Nothing that's keyed or weighed for another sale changes a kept package, its prices or its label.
+14. The assistant never has to write or key a package number of more than three digits.
+15. A package has the same number for as long as it's on the scale or kept, and no other that's on the
+    scale or kept has it.
 
 ## Other rules
 - By default a weight settles when its readings stay within 2 g for 600 ms. The sensor is silent
@@ -71,7 +70,8 @@ The numbers in these are settled weights in grams.
   last left, even if another product was chosen afterward, and a changed one voids its label then.
 - Canceling voids the label and makes the whole load container. It keeps the package's number.
   On an empty scale, it forgets the last package to leave if that has no label, or withdraws its
-  waiting replacement.
+  waiting replacement. But if a product is chosen or the container key is in force there, it only clears
+  the keys.
 - A package has left once the scale settles empty, or dips to empty and settles at any weight but the
   last that was accounted for. Its label stays valid.
 - The last 50 packages that left with a product chosen and haven't come back are kept, even empty tubs.
@@ -101,7 +101,8 @@ The numbers in these are settled weights in grams.
   can still come back.
 - The recall key is refused, and changes nothing, for the first of these that applies:
   1. There's no settled load: not settled.
-  2. The number isn't a kept package's, or the load is as low as rule 7 says: no package.
+  2. The number isn't a kept package's, as none outside 1 to 999 is, or the load is as low as rule 7
+     says: no package.
   3. The scale holds food for another sale, or a package that either key brought back, even an emptied
      one, that hasn't been canceled: sale under way.
   4. It isn't confirmed, and the load hasn't settled within the wobble of the old weight. The refusal
@@ -114,10 +115,15 @@ The numbers in these are settled weights in grams.
 - A kept package is owed a label if one is waiting for it, which includes one that the printer spoiled
   after it left, but not one that's still in the printer. It's printed only once the package is back.
 - An empty scale with no product chosen asks for a package back whenever one is owed and there's paper.
+  It also asks for the last to leave once that's been voided by number.
 - Where the prompt would ask for a product or for the same package, it offers to recall an owed package
   whose old weight the load is within the wobble of, with or without paper. If several match, it gives
   no number. If the only match is the last to leave, it asks for the same package.
-- Package numbers have gaps, since every load that leaves the scale uses one.
+- Replies, labels, the owed list, the offer to recall and the keys all use a package's number, which is
+  from 1 to 999. A label's id has the package's serial instead, which starts at `first_package` and only
+  grows. The number is the serial with 999 added or taken away until it's in range.
+- Numbers count upward, and start again from 1 after 999. They have gaps, since every load that leaves
+  the scale uses one, and the next package passes over any that's on the scale or kept as the load leaves.
 - A slice's weight is the median of that product's last five rises, in this and earlier sales. Falls
   take back the latest rises, each once all of it has gone. If one more slice would be just as far
   from the target as none, it isn't suggested.
