@@ -570,7 +570,7 @@ spec fn Counter.keeps_packages(self, was: Counter, pressed: Key?) -> Bool {
     keeping.is_added(was.kept, Sale { ..was.sale, is_print_asked: false }, @kept)
   } else if was.called_back(pressed) is some(back) {
     keeping.is_removed(was.kept, back.package, @kept)
-  } else if pressed is some(:cancel) and was.sale.contents.gross == 0 {
+  } else if pressed is some(:cancel) and keeping.is_idle(was.sale) {
     keeping.is_last_canceled(was.kept, was.register, @kept)
   } else {
     pressed is not some(:same_package | :recall(_)) and keeping.is_unchanged(was.kept, @kept)
@@ -866,7 +866,8 @@ fn Counter.bring_back(edit self, number: Int?, how: CameBack, now_ms: u64) -> Bo
 }
 
 fn Counter.cancel(edit self) {
-  if @sale.contents.gross == 0 and @kept.last()?.package is some(last) {
+  has_keys = @sale.contents.chosen_item() is not none or @sale.contents.is_adding_containers
+  if @sale.contents.gross == 0 and not has_keys and @kept.last()?.package is some(last) {
     // A package with a valid label is kept, so that it can come back without getting a second one.
     if @register.valid_label(last) is some(label) {
       @kept.stop_waiting(last, label)

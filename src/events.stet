@@ -36,7 +36,8 @@ pub type Key =
   // The load on the scale is the package that was lifted off last. The product, container and
   // target keys since a load last left count for it, with their prices, so press those first.
   | same_package
-  // Void any label, and start this package again. On an empty scale, stop asking for the last one.
+  // Void any label, and start this package again. On an empty scale, clear the product and
+  // container keys, or if neither is in force, stop asking for the last package.
   | cancel
   // The load on the scale is this kept package, which comes back just as by `same_package`.
   | recall(Recall)

@@ -55,6 +55,13 @@ spec fn keeps_others(before: Kept, package: Int, after: Kept) -> Bool {
   }
 }
 
+// The scale is empty and no key is in force, so the cancel key can only mean the last to leave.
+pub spec fn is_idle(on_scale: Sale) -> Bool {
+  on_scale.contents.gross == 0
+    and on_scale.contents.items.is_empty()
+    and not on_scale.contents.is_adding_containers
+}
+
 // A package with a valid label outlasts the cancel key, or it could only be sold again under a
 // second label.
 pub spec fn is_last_canceled(before: Kept, register: Register, after: Kept) -> Bool {

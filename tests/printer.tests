@@ -170,6 +170,14 @@ test "a package whose replacement is waiting is asked after at any weight" {
   expect bench.shown().prompt == :same_package_or_product
 }
 
+test "canceling a key on an empty scale leaves a replacement waiting" {
+  var bench = with_replacement_left_waiting()
+  owed = bench.owed()
+  bench.press(each(:container, :product(ham)))
+  bench.press(:cancel)
+  expect owed.size == 1 and bench.owed() == owed and bench.shown().prompt == :put_package_back
+}
+
 test "canceling stops asking for a replacement, and the package can still come back" {
   var bench = with_replacement_left_waiting()
   bench.press(:cancel)

@@ -399,3 +399,31 @@ test "the last package to leave is asked back once it's voided, until it's cance
   bench.press(:cancel)
   expect bench.shown().prompt == :place_container
 }
+
+test "canceling the next customer's product leaves an owed package as it is" {
+  var bench = Bench {}
+  bench.send(:paper_out)
+  bench.sell(12, ham, 112)
+  bench.press(:product(each(cheddar, cheap_ham)))
+  bench.press(:cancel)
+  expect bench.owed() == ["1: 100 g of 112"] and bench.shown().prompt == :put_package_back
+  bench.send(:paper_loaded)
+  bench.rest([112])
+  bench.press(recall(1))
+  expect bench.orders() == ["print 1.1: 100 g, tare 12, 189c"]
+}
+
+test "on an empty scale, one cancel clears the keys and a second forgets the last package" {
+  var bench = Bench {}
+  bench.send(:paper_out)
+  bench.sell(12, ham, 112)
+  if each(false, true) { bench.press(:product(cheddar)) }
+  bench.press(:container)
+  if each(false, true) { bench.rest([0]) }
+  bench.press(:cancel)
+  expect bench.owed() == ["1: 100 g of 112"]
+  bench.press(:cancel)
+  expect bench.owed() == []
+  bench.rest([112])
+  expect bench.try_key(recall(1)) == :no_package
+}

@@ -22,6 +22,8 @@ type Step =
   | bring_back(Age, Change?, Bool)
   | void(Age)
   | cancel
+  // The key is a product's, or the container key for none.
+  | cancel_key(Portion?)
   | finish_printing
   | run_out
   | reload
@@ -236,6 +238,10 @@ fn Shelf.play(edit self, step: Step) {
     }
     :void(age) => if @position(age) is some(at) { @void(at) }
     :cancel => @cancel()
+    :cancel_key(portion) => {
+      @press(if portion is some(keyed) { :product(keyed.product()) } else { :container })
+      @press(:cancel)
+    }
     :finish_printing => if @in_printer.take() is some(id) { _ = @send(:printed(id)) }
     :run_out => {
       spoiled = @in_printer.take()
