@@ -35,7 +35,7 @@ pub type Counter {
   lowest: i32? = none,
   keyed: ProofOnly<Keyed> = proof_only(Keyed {}),
 }
-  claim @register.numbers.first <= @register.numbers.newest <= @newest_package
+  claim @register.serials.first <= @register.serials.newest <= @newest_package
   claim @register.is_open(@sale.package) and @sale.package <= @newest_package
   claim every package, _ in @kept.sales {
     @register.is_open(package) and package <= @newest_package and package != @sale.package
@@ -94,7 +94,7 @@ export fn Counter.new(settings: Settings, first_package: u32) -> Counter? {
   claim if result is some(counter) {
     counter.register.till.size == 0
       and counter.register.history == History {}
-      and counter.register.numbers.first == first_package
+      and counter.register.serials.first == first_package
       and counter.kept.sales.is_empty()
       and counter.are_labels_approved()
   }
@@ -315,10 +315,10 @@ export fn Counter.handle(edit self, now_ms: u64, event: Event) -> Reply {
   // No id is printed twice, or is below `first_package`, where an earlier run may have used it.
   // A void is always for a label that the till accepts, and is that label's only one.
   claim @register.history == (old @register.history).after(result.orders)
-  claim @register.numbers.first == old @register.numbers.first
+  claim @register.serials.first == old @register.serials.first
   claim if result.orders.print_label is some(label) {
     not (old @register.history).printed.has(label.id)
-      and label.id.package >= @register.numbers.first
+      and label.id.package >= @register.serials.first
   }
 
   claim if result.orders.void_label is some(id) {
@@ -536,7 +536,7 @@ spec fn Counter.follows_product_keys(self, was: Counter, pressed: Key?) -> Bool 
   })
 }
 
-// Whether the package that was on the scale has left, and another number has been started.
+// Whether the package that was on the scale has left, and another has been started.
 spec fn Counter.has_left(self, was: Counter) -> Bool { @sale.package > was.newest_package }
 
 spec fn Counter.is_new(self, was: Counter, pressed: Key?) -> Bool {
@@ -629,7 +629,7 @@ fn Counter.read(edit self, reading: Reading) {
 
   claim @leaves_only_if_lifted(old self, reading.grams, @scale.load(reading.at_ms))
   claim @is_only_weighed(old self)
-  claim @register.numbers.first == old @register.numbers.first
+  claim @register.serials.first == old @register.serials.first
   claim if is_handed_over(old @sale, @scale.load(reading.at_ms), @scale.settings) {
     @has_left(old self)
   }
@@ -817,13 +817,13 @@ fn Counter.choose(edit self, product: Product) {
     proof_only(Keyed { ..@keyed, on_scale: @keyed.on_scale.with_entry(product.code, product) })
 }
 
-// Makes a kept package the one on the scale. Returns false if none has this number.
-fn Counter.bring_back(edit self, number: Int?, how: CameBack, now_ms: u64) -> Bool {
+// Makes a kept package the one on the scale. Returns false if none has this serial.
+fn Counter.bring_back(edit self, serial: Int?, how: CameBack, now_ms: u64) -> Bool {
   // The sale on the scale has to hold nothing but keys.
-  proved require if number is some(package) and @kept.sales.has(package) { @sale.came_back is none }
-  proved require how is :by_recall or number == @kept.last_left
-  claim result == (number is some(package) and (old @kept).sales.has(package))
-  claim if number is some(package) and (old @kept).sales.get(package) is some(back) {
+  proved require if serial is some(package) and @kept.sales.has(package) { @sale.came_back is none }
+  proved require how is :by_recall or serial == @kept.last_left
+  claim result == (serial is some(package) and (old @kept).sales.has(package))
+  claim if serial is some(package) and (old @kept).sales.get(package) is some(back) {
     keys = sharing.keys_after(back.contents, old @sale.contents, :same_package, @scale.load(now_ms))
     keeping.is_removed(old @kept, package, @kept)
       and identical(@keyed, (old @keyed).after_return(package))
@@ -839,7 +839,7 @@ fn Counter.bring_back(edit self, number: Int?, how: CameBack, now_ms: u64) -> Bo
     identical(self, old self)
   }
 
-  package = number else return false
+  package = serial else return false
   sale = @kept.sales.get(package) else return false
   meanwhile = replace(edit @sale, Sale { ..sale, came_back: how })
   @kept.forget(package)
@@ -1041,19 +1041,19 @@ fn Counter.run_out_of_paper(edit self) -> Orders {
 }
 
 // Voids a kept package's label, and withdraws any that's waiting.
-fn Counter.void_kept(edit self, number: Int) -> Orders {
-  proved require @kept.sales.has(number)
+fn Counter.void_kept(edit self, serial: Int) -> Orders {
+  proved require @kept.sales.has(serial)
   claim @register.follows(old @register, result)
-  claim result.print_label is none and keeping.is_withdrawn(old @kept, number, @kept)
+  claim result.print_label is none and keeping.is_withdrawn(old @kept, serial, @kept)
   claim @keeps_labels(old self, result.void_label?.package)
   claim @register.valid_label(@sale.package) == (old @register).valid_label(@sale.package)
   claim if (old self).are_labels_approved() { @are_labels_approved() }
-  claim if @kept.sales.get(number) is some(sale) {
+  claim if @kept.sales.get(serial) is some(sale) {
     result.void_label == (old @register).valid_label(sale.package)?.id
       and @register.valid_label(sale.package) is none
   }
 
-  package = @kept.sales.get(number)?.package else return Orders {}
+  package = @kept.sales.get(serial)?.package else return Orders {}
   @kept.stop_waiting(package, none)
   @register.void(package)
 }

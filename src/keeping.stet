@@ -15,24 +15,24 @@ pub spec fn is_unchanged(before: Kept, after: Kept) -> Bool {
 
 // This package is now the last to leave. The one that left earliest goes only if there were 50.
 pub spec fn is_added(before: Kept, sale: Sale, after: Kept) -> Bool {
-  numbers = before.sales.keys()
-  forgotten = if numbers.size == 50 { numbers.first() } else { none }
+  serials = before.sales.keys()
+  forgotten = if serials.size == 50 { serials.first() } else { none }
   after.last_left == sale.package
-    and after.sales.keys() == numbers.filter(number => number != forgotten) + [sale.package]
-    and every number: Int {
-      if number == sale.package {
-        identical(after.sales.get(number), sale)
-      } else if number == forgotten {
-        not after.sales.has(number)
+    and after.sales.keys() == serials.filter(serial => serial != forgotten) + [sale.package]
+    and every serial: Int {
+      if serial == sale.package {
+        identical(after.sales.get(serial), sale)
+      } else if serial == forgotten {
+        not after.sales.has(serial)
       } else {
-        identical(after.sales.get(number), before.sales.get(number))
+        identical(after.sales.get(serial), before.sales.get(serial))
       }
     }
 }
 
 pub spec fn is_removed(before: Kept, package: Int, after: Kept) -> Bool {
   not after.sales.has(package)
-    and after.sales.keys() == before.sales.keys().filter(number => number != package)
+    and after.sales.keys() == before.sales.keys().filter(serial => serial != package)
     and keeps_others(before, package, after)
 }
 
@@ -50,8 +50,8 @@ spec fn is_only_approval_changed(before: Kept, package: Int, after: Kept) -> Boo
 }
 
 spec fn keeps_others(before: Kept, package: Int, after: Kept) -> Bool {
-  after.last_left == before.last_left and every number: Int {
-    number == package or identical(after.sales.get(number), before.sales.get(number))
+  after.last_left == before.last_left and every serial: Int {
+    serial == package or identical(after.sales.get(serial), before.sales.get(serial))
   }
 }
 

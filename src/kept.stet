@@ -20,11 +20,11 @@ pub data Owed {
 }
 
 pub type Kept {
-  // By their numbers, in the order that they left.
+  // By their serials, in the order that they left.
   pub readonly sales: Map<Int, Sale> = Map(),
-  // The number of the last to leave, even if that's back or forgotten.
+  // The serial of the last to leave, even if that's back or forgotten.
   pub readonly last_left: Int? = none,
-  // The numbers of those that a label is waiting for. Every reply lists them, and asking the
+  // The serials of those that a label is waiting for. Every reply lists them, and asking the
   // register about each kept package would take longer than all the rest of an event.
   pub readonly waiting: List<Int> = [],
 }
@@ -63,8 +63,8 @@ pub fn Kept.add(edit self, take sale: Sale, valid: read Label?) {
   claim keeping.is_added(old self, old sale, self)
   claim @waiting.has(old sale.package)
     == old (sale.approved is not none and sale.approved != valid?.items())
-  claim every number, _ in @sales {
-    number == old sale.package or @waiting.has(number) == (old @waiting).has(number)
+  claim every serial, _ in @sales {
+    serial == old sale.package or @waiting.has(serial) == (old @waiting).has(serial)
   }
 
   if @sales.size == max_kept { @forget(@sales.key_at(0)) }
@@ -77,18 +77,18 @@ pub fn Kept.add(edit self, take sale: Sale, valid: read Label?) {
 
 pub fn Kept.forget(edit self, package: Int) {
   claim keeping.is_removed(old self, package, self)
-  claim every number: Int {
-    @waiting.has(number) == (number != package and (old @waiting).has(number))
+  claim every serial: Int {
+    @waiting.has(serial) == (serial != package and (old @waiting).has(serial))
   }
 
-  @sales.retain((number, _) => number != package)  // Unlike `swap_remove`, this keeps the order.
-  @waiting.retain(number => number != package)
+  @sales.retain((serial, _) => serial != package)  // Unlike `swap_remove`, this keeps the order.
+  @waiting.retain(serial => serial != package)
 }
 
 // Withdraws any label that's waiting for this package. The one that it already has still stands.
 pub fn Kept.stop_waiting(edit self, package: Int, valid: read Label?) {
   if edit @sales.get(package) is some(sale) { sale.stop_waiting(valid) }
-  @waiting.retain(number => number != package)
+  @waiting.retain(serial => serial != package)
 }
 
 // Notes that this package's label didn't come out, so that what was approved is waiting again.

@@ -9,7 +9,7 @@ test "the 51st package to leave takes the place of the earliest" {
   expect with_packages(51).sales.keys() == List.filled_by(50, at => at + 2)
 }
 
-test "a package that leaves again is the latest, whatever its number" {
+test "a package that leaves again is the latest, whatever its serial" {
   var kept = with_packages(50)
   kept.forget(1)
   kept.add(Sale { package: 1 }, none)

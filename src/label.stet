@@ -5,7 +5,8 @@ must only panic explicitly
 import ./contents { Contents, Item, has_distinct_codes }
 import ./scale { Grams }
 
-// A package's first label is revision 1, and each replacement has the next number.
+// What the tills know a label by. `package` is the package's serial, which is never used again. Its
+// first label is revision 1, and each replacement has the next revision.
 pub data LabelId { package: Size, revision: Size }
 
 pub data Line { item: Item, cents: Int }

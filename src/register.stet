@@ -35,10 +35,10 @@ pub spec fn History.after(self, orders: Orders) -> History {
 
 // Packages below `newest` are closed, unless they were spared. They get no more labels, so they can
 // be forgotten.
-pub spec data Numbers { first: Size, newest: Size, spared: List<Int> = [] }
+pub spec data Serials { first: Size, newest: Size, spared: List<Int> = [] }
 
 pub spec fn Register.is_open(self, package: Int) -> Bool {
-  package >= @numbers.first and (package >= @numbers.newest or @numbers.spared.has(package))
+  package >= @serials.first and (package >= @serials.newest or @serials.spared.has(package))
 }
 
 // These orders are all that has happened since `was`. They void a label that the till accepted, or
@@ -55,7 +55,7 @@ data Issued { label: Label, is_valid: Bool }
 pub type Register {
   // The latest label of each package that's still open.
   latest: Map<Size, Issued> = Map(),
-  pub readonly numbers: ProofOnly<Numbers>,
+  pub readonly serials: ProofOnly<Serials>,
   // Every label that was ever issued and hasn't been voided.
   pub readonly till: ProofOnly<List<LabelId>> = proof_only([]),
   pub readonly history: ProofOnly<History> = proof_only(History {}),
@@ -79,7 +79,7 @@ pub type Register {
   }
 
 pub fn Register.new(first_package: Size) -> Register {
-  Register { numbers: proof_only(Numbers { first: first_package, newest: first_package }) }
+  Register { serials: proof_only(Serials { first: first_package, newest: first_package }) }
 }
 
 pub fn Register.valid_label(self, package: Size) -> read Label? {
@@ -129,14 +129,14 @@ pub fn Register.void(edit self, package: Size) -> Orders {
   Orders { void_label: voided }
 }
 
-// Closes the packages with lower numbers, except the spared ones. Their labels stay valid.
+// Closes the packages with lower serials, except the spared ones. Their labels stay valid.
 pub fn Register.close_before(edit self, package: Size, spared: [Int]) {
-  proved require package >= @numbers.newest, every number in spared { @is_open(number) }
-  claim every number: Size {
-    @valid_label(number)
-      == if number >= package or spared.has(number) { (old self).valid_label(number) } else { none }
+  proved require package >= @serials.newest, every serial in spared { @is_open(serial) }
+  claim every serial: Size {
+    @valid_label(serial)
+      == if serial >= package or spared.has(serial) { (old self).valid_label(serial) } else { none }
   }
 
-  @numbers = proof_only(Numbers { ..@numbers, newest: package, spared })
-  @latest.retain((number, _) => number >= package or spared.has(number))
+  @serials = proof_only(Serials { ..@serials, newest: package, spared })
+  @latest.retain((serial, _) => serial >= package or spared.has(serial))
 }

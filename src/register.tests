@@ -13,7 +13,7 @@ test "a replacement voids the earlier label of its own package" {
   expect register.issue_ids(1) == (id(1, 1), id(1, 2))
 }
 
-test "a label is voided only once, and its number isn't used again" {
+test "a label is voided only once, and its id isn't used again" {
   var register = Register.new(1)
   expect register.void(1) == Orders {}
   _ = register.issue_ids(1)

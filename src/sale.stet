@@ -9,6 +9,7 @@ import ./scale { Grams, Load }
 pub type CameBack = as_same_package | by_recall
 
 pub data Sale {
+  // Its serial, which no other package ever has.
   package: Size,
   contents: Contents = Contents.new(),
   // How much of each product the customer asked for, by its code.
