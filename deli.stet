@@ -9,6 +9,7 @@ import ./src/events { Event, Key, Prompt, Recall, Refusal, Reply }
 import ./src/keeping
 import ./src/kept { Kept, Owed }
 import ./src/label { adds_up }
+import ./src/number { number_of }
 import ./src/printer { Printer }
 import ./src/printing
 import ./src/register { History, Orders, Register, after_orders, has_one_price_each }
@@ -86,8 +87,9 @@ spec fn has_every_key(sale: Sale, keyed: SpecMap<u64, Product>) -> Bool {
 }
 
 // Returns none unless wobble_grams <= empty_grams < capacity_grams <= 1,000,000 and
-// 0 < max_gap_ms < settle_ms. Packages are numbered upward from `first_package`, which has to be
-// higher than that of any label that this counter has printed before.
+// 0 < max_gap_ms < settle_ms. Serials count upward from `first_package`, which has to be higher
+// than the `id.package` of any label that this counter has printed before. The first number is
+// that, with 999 added or taken away until it's from 1 to 999.
 export fn Counter.new(settings: Settings, first_package: u32) -> Counter? {
   claim (result is not none) == settings.is_valid()
   claim if result is some(counter) { counter.scale.settings == settings }
@@ -697,7 +699,7 @@ fn Counter.is_leftover(self, gross: Grams) -> Bool {
 fn Counter.lift_package(edit self) {
   if @sale.contents.gross == 0 { return }
 
-  @newest_package = Size.of(@newest_package + 1) else panic("no counter weighs 2^56 packages")
+  @newest_package = @next_serial()
   @keyed = proof_only(@keyed.after_leaving(@sale.package))
   left = replace(edit @sale, Sale { package: @newest_package })
   prove is_priced_as_keyed(left, @keyed.when_left(left.package))
@@ -712,6 +714,17 @@ fn Counter.lift_package(edit self) {
   var spared = @kept.sales.keys()
   if @printer is :printing(id) { spared.push(id.package) }
   @register.close_before(@newest_package, spared)
+}
+
+// A package can stay kept until its number comes round again, so the numbers in use are passed
+// over. At most 51 of the 999 are.
+fn Counter.next_serial(self) -> Size {
+  var serial = @newest_package
+  loop {
+    serial = Size.of(serial + 1) else panic("no counter weighs 2^56 packages")
+    number = number_of(serial)
+    if number != number_of(@sale.package) and @kept.serial_of(number) is none { return serial }
+  }
 }
 
 fn Counter.press(edit self, key: Key, now_ms: u64) -> Refusal? {

@@ -5,6 +5,7 @@ must only panic explicitly
 import ./contents { Item }
 import ./keeping
 import ./label { Label }
+import ./number { number_of }
 import ./sale { Sale }
 import ./scale { Grams }
 
@@ -36,6 +37,21 @@ pub fn Kept.new() -> Kept { Kept {} }
 
 // Returns the last package to leave. Once that's back or forgotten, no earlier one takes its place.
 pub fn Kept.last(self) -> read Sale? { @sales.get(try @last_left) }
+
+// Returns the serial of the kept package that has this number.
+pub fn Kept.serial_of(self, number: Int) -> Int? {
+  claim if result is some(serial) {
+    @sales.has(serial) and number_of(serial) == number
+  } else {
+    every serial, _ in @sales { number_of(serial) != number }
+  }
+
+  for serial, _ in @sales {
+    if number_of(serial) == number { return serial }
+  }
+
+  none
+}
 
 pub fn Kept.owed(self) -> List<Owed> {
   claim keeping.lists(result, @sales.values().filter(sale => @waiting.has(sale.package)))

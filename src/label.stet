@@ -3,6 +3,7 @@
 must only panic explicitly
 
 import ./contents { Contents, Item, has_distinct_codes }
+import ./number { Number, number_of }
 import ./scale { Grams }
 
 // What the tills know a label by. `package` is the package's serial, which is never used again. Its
@@ -12,7 +13,10 @@ pub data LabelId { package: Size, revision: Size }
 pub data Line { item: Item, cents: Int }
 
 pub data Label {
+  // For the tills, as in a barcode.
   id: LabelId,
+  // The package's number, for the assistant to read. An older package's label may show it too.
+  number: Number,
   // One for each product, in the order that they were first chosen.
   lines: List<Line>,
   // The weight of the containers, which isn't charged for.
@@ -54,7 +58,14 @@ pub fn Label.new(id: LabelId, contents: Contents) -> Label {
     total_cents += line.cents
   }
 
-  Label { id, lines, tare: contents.tare, net: contents.net(), total_cents }
+  Label {
+    id,
+    number: number_of(id.package),
+    lines,
+    tare: contents.tare,
+    net: contents.net(),
+    total_cents,
+  }
 }
 
 fn price(item: Item) -> Int {

@@ -15,7 +15,10 @@ pub data Bench {
   counter: Counter = Counter.new(default_settings(), 1) else panic("the defaults are valid"),
   now_ms: u64 = 0,
   reply: Reply? = none,
+  // The orders, by their labels' ids.
   log: List<Text> = [],
+  // The number that each label showed.
+  label_numbers: List<Int> = [],
   // Otherwise each label is reported as printed at once.
   is_printer_slow: Bool = false,
 }
@@ -23,7 +26,11 @@ pub data Bench {
 pub fn Bench.send(edit self, event: Event) {
   reply = @counter.handle(@now_ms, event)
   if reply.orders.void_label is some(id) { @log.push("void {id.package}.{id.revision}") }
-  if reply.orders.print_label is some(label) { @log.push(describe(label)) }
+  if reply.orders.print_label is some(label) {
+    @log.push(describe(label))
+    @label_numbers.push(label.number)
+  }
+
   @reply = reply
 
   if not @is_printer_slow and reply.orders.print_label is some(label) { @send(:printed(label.id)) }
@@ -58,6 +65,18 @@ pub fn Bench.press(edit self, key: Key) { expect @try_key(key) is none }
 pub fn Bench.try_key(edit self, key: Key) -> Refusal? {
   @send(:key(key))
   @shown().refusal
+}
+
+pub fn Bench.fill(edit self, tub: i32, product: Product, gross: i32) {
+  @rest([0, tub])
+  @press(:product(product))
+  @rest([gross])
+}
+
+pub fn Bench.sell(edit self, tub: i32, product: Product, gross: i32) {
+  @fill(tub, product, gross)
+  @press(:print)
+  @rest([0])
 }
 
 pub fn Bench.shown(self) -> Reply { @reply else panic("an event was sent") }

@@ -9,18 +9,6 @@ const cheap_ham = Product { code: 1, cents_per_kg: 990 }
 const cheddar = Product { code: 2, cents_per_kg: 1450 }
 const olives = Product { code: 3, cents_per_kg: 1200, is_sliced: false }
 
-fn Bench.fill(edit self, tub: i32, product: Product, gross: i32) {
-  @rest([0, tub])
-  @press(:product(product))
-  @rest([gross])
-}
-
-fn Bench.sell(edit self, tub: i32, product: Product, gross: i32) {
-  @fill(tub, product, gross)
-  @press(:print)
-  @rest([0])
-}
-
 fn after_two_sales() -> Bench {
   var bench = Bench {}
   bench.sell(12, ham, 112)
