@@ -119,13 +119,14 @@ export fn Counter.handle(edit self, now_ms: u64, event: Event) -> Reply {
   claim if result.orders.print_label is some(label) {
     has_settled(@scale.recent, label.tare + label.net, now_ms, @scale.settings)
       and label.id.package == @sale.package
+      and label.number == result.number
       and label.tare == @sale.contents.tare
       and label.lines.map(line => line.item) == @sale.contents.items.filter(item => item.grams > 0)
       and label.net > 0
       and adds_up(label)
   }
 
-  claim result.package == @sale.package
+  claim result.number == number_of(@sale.package)
   claim result.tare == @sale.contents.tare and result.net == @sale.contents.gross - result.tare
   claim @scale.settings == old @scale.settings
   claim if event is :reading(grams) {
@@ -149,7 +150,7 @@ export fn Counter.handle(edit self, now_ms: u64, event: Event) -> Reply {
   claim if event is :reading(_) and old @sale.contents.gross == 0 { result.net == 0 }
 
   spec pressed = accepted_key(event, result)
-  spec voided = voided_package(event, result)
+  spec voided = voided_package(old @kept, event, result)
 
   // These two events may void any package's label, so they leave the one on the scale for the next.
   spec only_voids = event is :paper_out or voided is not none
@@ -179,8 +180,8 @@ export fn Counter.handle(edit self, now_ms: u64, event: Event) -> Reply {
   claim keeping.lists_owed(result.owed, @kept, @register)
 
   // Voiding by number works whatever the scale and the printer are doing, and touches neither.
-  claim if event is :key(:void_package(package)) {
-    result.refusal == keeping.void_refusal(old @kept, package)
+  claim if event is :key(:void_package(number)) {
+    result.refusal == keeping.void_refusal(old @kept, number)
   }
 
   claim if voided is some(package) and @kept.sales.get(package) is some(sale) {
@@ -448,7 +449,8 @@ export fn Counter.handle(edit self, now_ms: u64, event: Event) -> Reply {
   load = @scale.load(now_ms)
   orders = match event {
     :paper_out => @run_out_of_paper()
-    :key(:void_package(package)) if refusal is none => @void_kept(package)
+    :key(:void_package(number)) if @kept.serial_of(number) is some(serial) and refusal is none =>
+      @void_kept(serial)
     else => @review_label(load)
   }
 
@@ -457,7 +459,7 @@ export fn Counter.handle(edit self, now_ms: u64, event: Event) -> Reply {
     prompt: @prompt(load),
     refusal,
     is_out_of_paper: @printer is :out_of_paper,
-    package: @sale.package,
+    number: number_of(@sale.package),
     tare: @sale.contents.tare,
     net: @sale.contents.net(),
     owed: @owed(),
@@ -486,15 +488,17 @@ spec fn accepted_key(event: Event, reply: Reply) -> Key? {
   }
 }
 
-spec fn voided_package(event: Event, reply: Reply) -> Int? {
-  if event is :key(:void_package(package)) and reply.refusal is none { package } else { none }
+// The serial of the package that this event voided by its number.
+spec fn voided_package(kept: Kept, event: Event, reply: Reply) -> Int? {
+  :key(:void_package(number)) = event else return none
+  if reply.refusal is none { kept.serial_of(number) } else { none }
 }
 
 // The kept package that this key asks for.
 spec fn Counter.called_back(self, key: Key?) -> Sale? {
   match key {
     some(:same_package) => @kept.sales.get(try @kept.last_left)
-    some(:recall(recall)) => @kept.sales.get(recall.package)
+    some(:recall(recall)) => @kept.with_number(recall.number)
     else => none
   }
 }
@@ -753,7 +757,7 @@ fn Counter.press(edit self, key: Key, now_ms: u64) -> Refusal? {
     result == keeping.recall_refusal(old @kept, old @sale, old @scale, recall, now_ms)
   }
 
-  claim if key is :void_package(package) { result == keeping.void_refusal(old @kept, package) }
+  claim if key is :void_package(number) { result == keeping.void_refusal(old @kept, number) }
   claim if @scale.load(now_ms) is :settled(gross)
       and sharing.is_possible(old @sale.contents, key, gross) {
     result is none
@@ -799,7 +803,9 @@ fn Counter.press(edit self, key: Key, now_ms: u64) -> Refusal? {
     :same_package => if not @bring_back(@kept.last_left, :as_same_package, now_ms) {
       return :no_package
     }
-    :recall(recall) => if not @bring_back(recall.package, :by_recall, now_ms) { return :no_package }
+    :recall(recall) => if not @bring_back(@kept.serial_of(recall.number), :by_recall, now_ms) {
+      return :no_package
+    }
     :cancel => @cancel()
     :void_package(_) => return none  // It's for another package, which `void_kept` deals with.
   }
@@ -926,7 +932,7 @@ fn Counter.refusal(self, key: Key, load: Load) -> Refusal? {
     :same_package if @is_too_light_for_lifted(load) => :no_package
     :same_package if contents.net() > 0 or @sale.came_back is some(:by_recall) => :sale_under_way
     :recall(recall) => @recall_refusal(recall, load)
-    :void_package(package) => match @kept.sales.get(package) {
+    :void_package(number) => match @kept.with_number(number) {
       some(sale) => if sale.approved is none { :no_label } else { none }
       none => :no_package
     }
@@ -938,7 +944,7 @@ fn Counter.refusal(self, key: Key, load: Load) -> Refusal? {
 
 fn Counter.recall_refusal(self, recall: Recall, load: Load) -> Refusal? {
   :settled(gross) = load else return :not_settled
-  sale = @kept.sales.get(recall.package) else return :no_package
+  sale = @kept.with_number(recall.number) else return :no_package
   if sale.contents.is_too_light(gross, @scale.settings.wobble_grams) { return :no_package }
 
   // Even emptied, a package that came back would be lost, and its prices taken for keys.
@@ -1120,7 +1126,7 @@ fn Counter.new_load_prompt(self) -> Prompt {
   claim result is :recall_or_product(_) | :same_package_or_product | :choose_product
 
   match @kept.owed().filter(owed => @scale.could_weigh(owed.old_weight)) {
-    [owed] if owed.package != @kept.last_left => :recall_or_product(owed.package)
+    [owed] if @kept.serial_of(owed.number) != @kept.last_left => :recall_or_product(owed.number)
     [_, _, ..] => :recall_or_product(none)
     else => if @may_be_lifted_package() { :same_package_or_product } else { :choose_product }
   }

@@ -177,7 +177,7 @@ pub fn prints_an_owed_label(edit counter: Counter, now_ms: u64, package: Size) -
     return true
   }
 
-  reply = counter.handle(now_ms, :key(:recall(Recall { package })))
+  reply = counter.handle(now_ms, :key(:recall(Recall { number: number_of(package) })))
   prove reply.refusal is none
   prove counter.sale.package == package
   prove counter.sale.contents.items == sale.contents.items

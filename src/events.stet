@@ -3,6 +3,7 @@
 import ./contents { Product }
 import ./kept { Owed }
 import ./label { LabelId }
+import ./number { Number }
 import ./register { Orders }
 import ./scale { Grams }
 
@@ -45,7 +46,8 @@ pub type Key =
   | void_package(Int)
 
 pub data Recall {
-  package: Int,
+  // The number on the tub.
+  number: Int,
   // The assistant has checked the number, so the package needn't be at its old weight.
   is_confirmed: Bool = false,
 }
@@ -105,7 +107,7 @@ pub type Prompt =
   | take_package
   // The load weighs what a package did that's owed a label. This is its number, or none if several
   // match. Recall it, or choose a product.
-  | recall_or_product(Size?)
+  | recall_or_product(Number?)
 
 pub data Reply {
   orders: Orders,
@@ -113,7 +115,7 @@ pub data Reply {
   refusal: Refusal?,
   is_out_of_paper: Bool,
   // The number of the package that's on the scale, or is about to be. Write it on the tub.
-  package: Size,
+  number: Number,
   // The package's weights, as of the last settled weight that was accounted for.
   tare: Grams,
   net: Grams,

@@ -3,6 +3,7 @@
 
 import ./events { Key, Recall, Refusal }
 import ./kept { Kept, Owed }
+import ./number { number_of }
 import ./printing
 import ./register { Register }
 import ./sale { CameBack, Sale }
@@ -95,7 +96,7 @@ pub spec fn recall_refusal(
   now_ms: u64,
 ) -> Refusal? {
   :settled(gross) = scale.load(now_ms) else return :not_settled
-  sale = kept.sales.get(recall.package) else return :no_package
+  sale = kept.with_number(recall.number) else return :no_package
   if sharing.is_too_light(sale.contents, gross, scale.settings.wobble_grams) {
     :no_package
   } else if on_scale.contents.gross > on_scale.contents.tare or on_scale.came_back is not none {
@@ -108,8 +109,8 @@ pub spec fn recall_refusal(
 }
 
 // A package that has a label, valid or waiting, has approved items.
-pub spec fn void_refusal(kept: Kept, package: Int) -> Refusal? {
-  sale = kept.sales.get(package) else return :no_package
+pub spec fn void_refusal(kept: Kept, number: Int) -> Refusal? {
+  sale = kept.with_number(number) else return :no_package
   if sale.approved is none { :no_label } else { none }
 }
 
@@ -124,7 +125,7 @@ pub spec fn lists_owed(owed: [Owed], kept: Kept, register: Register) -> Bool {
 
 pub spec fn lists(owed: [Owed], sales: [Sale]) -> Bool {
   owed.size == sales.size and every at, sale in sales {
-    owed[at].package == sale.package
+    owed[at].number == number_of(sale.package)
       and owed[at].old_weight == sale.contents.gross
       and owed[at].items == sale.approved
   }

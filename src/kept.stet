@@ -5,7 +5,7 @@ must only panic explicitly
 import ./contents { Item }
 import ./keeping
 import ./label { Label }
-import ./number { number_of }
+import ./number { Number, number_of }
 import ./sale { Sale }
 import ./scale { Grams }
 
@@ -13,7 +13,7 @@ const max_kept = 50
 
 // A kept package that a label is waiting for.
 pub data Owed {
-  package: Size,
+  number: Number,
   // Its tare plus net when it left.
   old_weight: Grams,
   // What the label will list.
@@ -53,6 +53,8 @@ pub fn Kept.serial_of(self, number: Int) -> Int? {
   none
 }
 
+pub fn Kept.with_number(self, number: Int) -> read Sale? { @sales.get(try @serial_of(number)) }
+
 pub fn Kept.owed(self) -> List<Owed> {
   claim keeping.lists(result, @sales.values().filter(sale => @waiting.has(sale.package)))
   claim result.is_empty() == @waiting.is_empty()
@@ -65,7 +67,7 @@ pub fn Kept.owed(self) -> List<Owed> {
 
     sale = @sales.value_at(at)
     if @waiting.has(sale.package) and sale.approved is some(items) {
-      owed.push(Owed { package: sale.package, old_weight: sale.contents.gross, items })
+      owed.push(Owed { number: number_of(sale.package), old_weight: sale.contents.gross, items })
     }
   }
 

@@ -8,8 +8,8 @@ import /src/label { Label }
 pub const ham = Product { code: 1, cents_per_kg: 2000 }
 pub const brie = Product { code: 2, cents_per_kg: 3000 }
 
-pub fn recall(package: Int) -> Key { :recall(Recall { package }) }
-pub fn confirm(package: Int) -> Key { :recall(Recall { package, is_confirmed: true }) }
+pub fn recall(number: Int) -> Key { :recall(Recall { number }) }
+pub fn confirm(number: Int) -> Key { :recall(Recall { number, is_confirmed: true }) }
 
 pub data Bench {
   counter: Counter = Counter.new(default_settings(), 1) else panic("the defaults are valid"),
@@ -87,7 +87,7 @@ pub fn Bench.weights(self) -> (Int, Int) { (@shown().tare, @shown().net) }
 pub fn Bench.owed(self) -> List<Text> {
   @shown().owed.map(owed => {
     grams = owed.items.map(item => "{item.grams}").join("+")
-    "{owed.package}: {grams} g of {owed.old_weight}"
+    "{owed.number}: {grams} g of {owed.old_weight}"
   })
 }
 

@@ -80,8 +80,8 @@ fn Shop.play(edit self, step: Step) {
     :void_label => @press(:void_label)
     :same_package => @press(:same_package)
     :cancel => @press(:cancel)
-    :recall(package, is_confirmed) => @press(:recall(Recall { package, is_confirmed }))
-    :void_package(package) => @press(:void_package(package))
+    :recall(number, is_confirmed) => @press(:recall(Recall { number, is_confirmed }))
+    :void_package(number) => @press(:void_package(number))
     :finish_printing => if @in_printer.take() is some(id) { _ = @send(:printed(id)) }
     :run_out => {
       _ = @send(:paper_out)

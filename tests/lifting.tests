@@ -273,11 +273,11 @@ test "a tub that's swapped in quickly isn't given the weight of the last one" {
 
 test "every reply gives the number of the package on the scale" {
   var bench = with_labelled_ham()
-  expect bench.shown().package == 1
+  expect bench.shown().number == 1
   bench.hold([0, 112])
-  expect bench.shown().package == 2
+  expect bench.shown().number == 2
   bench.press(:same_package)
-  expect bench.shown().package == 1
+  expect bench.shown().number == 1
   bench.hold([0])
-  expect bench.shown().package == 3
+  expect bench.shown().number == 3
 }

@@ -21,7 +21,7 @@ test "an earlier package comes back, and is then the last to leave" {
   var bench = after_two_sales()
   bench.rest([112])
   bench.press(recall(1))
-  expect bench.shown().package == 1 and bench.weights() == (12, 100)
+  expect bench.shown().number == 1 and bench.weights() == (12, 100)
   expect bench.orders() == [] and bench.shown().prompt == :take_package
   bench.rest([92])
   expect bench.orders() == ["void 1.1"]
@@ -29,7 +29,7 @@ test "an earlier package comes back, and is then the last to leave" {
   expect bench.orders() == ["print 1.2: 80 g, tare 12, 151c"]
   bench.rest([0, 92])
   bench.press(:same_package)
-  expect bench.orders() == [] and bench.shown().package == 1
+  expect bench.orders() == [] and bench.shown().number == 1
 }
 
 test "a recall is refused for the first reason that applies" {
@@ -44,7 +44,7 @@ test "a recall is refused for the first reason that applies" {
   bench.rest([150])
   expect bench.try_key(recall(1)) == :sale_under_way
   expect bench.try_key(confirm(each(Int.min_value(), -1, 0, 3, Int.max_value()))) == :no_package
-  expect bench.orders() == [] and bench.shown().package == 3 and bench.weights() == (112, 38)
+  expect bench.orders() == [] and bench.shown().number == 3 and bench.weights() == (112, 38)
 }
 
 test "an unconfirmed recall allows for the wobble, and no more" {
@@ -92,7 +92,7 @@ test "no package takes the place of a recalled one, even emptied, until that's c
   expect bench.try_key(key) == :sale_under_way and bench.try_key(confirm(1)) == :no_package
   bench.press(:cancel)
   bench.press(key)
-  expect bench.shown().package == 2
+  expect bench.shown().number == 2
 }
 
 test "no package is recalled in place of an emptied one that came back as the same package" {
@@ -165,7 +165,7 @@ test "a package is voided by its number during another sale, and can still come 
   bench.fill(12, olives, 62)
   bench.press(:void_package(1))
   expect bench.orders() == ["void 1.1"]
-  expect bench.shown().package == 3 and bench.weights() == (12, 50)
+  expect bench.shown().number == 3 and bench.weights() == (12, 50)
   expect bench.try_key(:void_package(each(3, 4, 0, -1))) == :no_package
   bench.press(:print)
   expect bench.orders() == ["print 3.1: 50 g, tare 12, 60c"]
@@ -238,9 +238,9 @@ test "three packages that are weighed with the paper out each get their label" {
   var bench = with_three_owed()
   bench.send(:paper_loaded)
   expect bench.shown().owed == [
-    Owed { package: 1, old_weight: 112, items: [Item { product: ham, grams: 100 }] },
-    Owed { package: 2, old_weight: 92, items: [Item { product: cheddar, grams: 80 }] },
-    Owed { package: 3, old_weight: 180, items: [Item { product: olives, grams: 150 }] },
+    Owed { number: 1, old_weight: 112, items: [Item { product: ham, grams: 100 }] },
+    Owed { number: 2, old_weight: 92, items: [Item { product: cheddar, grams: 80 }] },
+    Owed { number: 3, old_weight: 180, items: [Item { product: olives, grams: 150 }] },
   ]
 
   bench.rest([92])
@@ -282,7 +282,7 @@ test "owed packages are listed in the order that they last left" {
   expect bench.owed() == ["3: 100 g of 112"]
   bench.rest([0])
   bench.send(:paper_out)
-  expect bench.shown().owed.map(owed => owed.package) == [1, 3, 2]
+  expect bench.shown().owed.map(owed => owed.number) == [1, 3, 2]
 }
 
 test "an owed replacement lists what was approved, and not what was added since" {
@@ -306,7 +306,7 @@ test "an owed package that comes back lighter doesn't get its label" {
   bench.press(confirm(1))
   expect bench.orders() == [] and bench.shown().prompt == :press_print
   bench.rest([0])
-  expect bench.shown().owed.map(owed => owed.package) == [2, 3]
+  expect bench.shown().owed.map(owed => owed.number) == [2, 3]
 }
 
 test "all 50 kept packages outlast a printer that runs out" {

@@ -99,7 +99,7 @@ fn Shelf.label_items(self, number: Size) -> List<Item>? { @valid.get(number)?.it
 fn Shelf.owed(self) -> List<Owed> {
   @tubs[@forgotten..].filter_map(tub => {
     if tub.approved == @label_items(tub.number) { return none }
-    Owed { package: tub.number, old_weight: tub.gross(), items: try tub.approved }
+    Owed { number: tub.number, old_weight: tub.gross(), items: try tub.approved }
   })
 }
 
@@ -115,7 +115,7 @@ fn Shelf.is_last_missing(self) -> Bool {
 fn Shelf.prompt_at(self, gross: Int) -> Prompt {
   matches = @owed().filter(owed => owed.old_weight == gross)
   if matches.size > 1 { return :recall_or_product(none) }
-  if matches is [only] and only.package != @last_left { return :recall_or_product(only.package) }
+  if matches is [only] and only.number != @last_left { return :recall_or_product(only.number) }
   if @is_last_missing() or @last()?.gross() == gross {
     :same_package_or_product
   } else {
@@ -146,7 +146,7 @@ fn Shelf.hand_over(edit self, is_printed: Bool) {
   }
 
   reply = @send(:tick)
-  expect (reply.package, reply.tare, reply.net) == (tub.number, tub_grams, tub.gross() - tub_grams)
+  expect (reply.number, reply.tare, reply.net) == (tub.number, tub_grams, tub.gross() - tub_grams)
   expect reply.owed == @owed() and tub.holds(@label_items(tub.number) else [])
   if tub.approved == tub.food() and @has_paper and @in_printer is none {
     expect @label_items(tub.number) == tub.food()
@@ -160,7 +160,7 @@ fn Shelf.hand_over(edit self, is_printed: Bool) {
 
 fn Shelf.sell(edit self, portion: Portion, is_printed: Bool) {
   @hold(tub_grams)
-  var tub = Tub { number: @send(:tick).package }
+  var tub = Tub { number: @send(:tick).number }
   expect @tubs.all(other => other.number != tub.number)
   tub.add(portion)
   @press(:product(portion.product()))
@@ -177,19 +177,19 @@ fn Shelf.bring_back(edit self, at: Size, change: Change?, is_printed: Bool) {
   @hold(tub.gross())
   expect @send(:tick).prompt == @prompt_at(tub.gross())
   if at < @forgotten {
-    expect @send(:key(:recall(Recall { package: tub.number }))).refusal == :no_package
+    expect @send(:key(:recall(Recall { number: tub.number }))).refusal == :no_package
     return @hold(0)
   }
 
   if change is some(:add_while_away(portion)) {
     @press(:product(portion.product()))
-    refusal = @send(:key(:recall(Recall { package: tub.number }))).refusal
+    refusal = @send(:key(:recall(Recall { number: tub.number }))).refusal
     expect refusal == :not_old_weight(old_weight)
   }
 
   _ = @tubs.remove(at)
   @place(tub)
-  @press(:recall(Recall { package: tub.number, is_confirmed: tub.gross() != old_weight }))
+  @press(:recall(Recall { number: tub.number, is_confirmed: tub.gross() != old_weight }))
 
   tub = @on_scale else panic("a tub is on the scale")
   if change is some(:add(portion)) {
@@ -275,10 +275,10 @@ test "each kept package has its own prices and label, and gets any label that it
 
   for owed in shelf.owed() {
     shelf.play(:finish_printing)
-    at = shelf.tubs.find_where(tub => tub.number == owed.package) else panic("it's kept")
+    at = shelf.tubs.find_where(tub => tub.number == owed.number) else panic("it's kept")
     is_unchanged = shelf.tubs[at].food() == owed.items
     shelf.bring_back(at, none, not is_unchanged)
-    expect shelf.label_items(owed.package) == shelf.last()?.food()
+    expect shelf.label_items(owed.number) == shelf.last()?.food()
   }
 
   expect shelf.send(:tick).owed == []

@@ -44,14 +44,15 @@ static void print_item(const deli_Item *item) {
 }
 
 static void print_label(const deli_Label *label) {
-  printf("  LABEL %" PRId64 ".%" PRId64 ":", label->id.package, label->id.revision);
+  printf("  LABEL #%" PRId64 ", barcode %" PRId64 ".%" PRId64 ":", label->number, label->id.package,
+         label->id.revision);
   for (size_t i = 0; i < label->lines.size; i++) print_item(&label->lines.data[i].item);
   printf(" net %" PRId64 " g, tare %" PRId64 " g, $%" PRId64 ".%02" PRId64 "\n", label->net,
          label->tare, label->total_cents / 100, label->total_cents % 100);
 }
 
 static void show_owed(const deli_Owed *owed) {
-  printf("  Owed: #%" PRId64 ",", owed->package);
+  printf("  Owed: #%" PRId64 ",", owed->number);
   for (size_t i = 0; i < owed->items.size; i++) print_item(&owed->items.data[i]);
   printf(" weighing %" PRId64 " g\n", owed->old_weight);
 }
@@ -70,7 +71,7 @@ static void forward(deli_Event event) {
 
   if (reply.orders.void_label.is_some) {
     deli_LabelId id = reply.orders.void_label.value;
-    printf("  VOID %" PRId64 ".%" PRId64 "\n", id.package, id.revision);
+    printf("  VOID barcode %" PRId64 ".%" PRId64 "\n", id.package, id.revision);
   }
   if (reply.orders.print_label.is_some) {
     print_label(&reply.orders.print_label.value);
@@ -82,7 +83,7 @@ static void forward(deli_Event event) {
 static void press(deli_Key key) { forward((deli_Event){.kind = deli_Event_key, .key = key}); }
 
 static void recall(int64_t number, bool is_confirmed) {
-  deli_Recall wanted = {.package = number, .is_confirmed = is_confirmed};
+  deli_Recall wanted = {.number = number, .is_confirmed = is_confirmed};
   press((deli_Key){.kind = deli_Key_recall, .recall = wanted});
 }
 
@@ -96,7 +97,7 @@ static void read_sensor(int32_t grams, int times) {
 
 static void show_prompt(void) {
   deli_Prompt prompt = reply.prompt;
-  printf("  [#%" PRId64 ", %" PRId64 " g] ", reply.package, reply.net);
+  printf("  [#%" PRId64 ", %" PRId64 " g] ", reply.number, reply.net);
   switch (prompt.kind) {
   case deli_Prompt_check_sensor: puts("Check the sensor"); break;
   case deli_Prompt_wait: puts("Wait"); break;

@@ -27,23 +27,23 @@ cheddar
 hold 163
   [#1, 151 g] Press print
 print
-  LABEL 1.1: ham 101 g, cheddar 50 g, net 151 g, tare 12 g, $2.64
+  LABEL #1, barcode 1.1: ham 101 g, cheddar 50 g, net 151 g, tare 12 g, $2.64
   [#1, 151 g] Printing
 printed
   [#1, 151 g] Take the package
 
 # The customer wants a slice less, and the paper runs out on the new label.
 hold 138
-  VOID 1.1
+  VOID barcode 1.1
   [#1, 126 g] Press print
 print
-  LABEL 1.2: ham 101 g, cheddar 25 g, net 126 g, tare 12 g, $2.27
+  LABEL #1, barcode 1.2: ham 101 g, cheddar 25 g, net 126 g, tare 12 g, $2.27
   [#1, 126 g] Printing
 paper-out
-  VOID 1.2
+  VOID barcode 1.2
   [#1, 126 g] Load paper
 paper-loaded
-  LABEL 1.3: ham 101 g, cheddar 25 g, net 126 g, tare 12 g, $2.27
+  LABEL #1, barcode 1.3: ham 101 g, cheddar 25 g, net 126 g, tare 12 g, $2.27
   [#1, 126 g] Printing
 printed
   [#1, 126 g] Take the package
@@ -62,7 +62,7 @@ bump 900
 print
   [#2, 200 g] Wait
 hold 215
-  LABEL 2.1: olives 200 g, net 200 g, tare 15 g, $2.40
+  LABEL #2, barcode 2.1: olives 200 g, net 200 g, tare 15 g, $2.40
   [#2, 200 g] Printing
 printed
   [#2, 200 g] Take the package
@@ -88,7 +88,7 @@ olives
 ham
   [#3, 120 g] Add the product
 print
-  LABEL 3.1: cheddar 120 g, net 120 g, tare 12 g, $1.74
+  LABEL #3, barcode 3.1: cheddar 120 g, net 120 g, tare 12 g, $1.74
   [#3, 120 g] Printing
 printed
   [#3, 120 g] Take the package
@@ -102,17 +102,17 @@ recall 2
   Refused: check the number and confirm it, since that package weighed 215 g
   [#4, 0 g] Choose a product
 confirm 2
-  VOID 2.1
+  VOID barcode 2.1
   [#2, 150 g] Press print
 print
-  LABEL 2.2: olives 150 g, net 150 g, tare 15 g, $1.80
+  LABEL #2, barcode 2.2: olives 150 g, net 150 g, tare 15 g, $1.80
   [#2, 150 g] Printing
 printed
   [#2, 150 g] Take the package
 
 # The cheddar was left behind.
 void 3
-  VOID 3.1
+  VOID barcode 3.1
   [#2, 150 g] Take the package
 void 3
   Refused: there's no label
@@ -159,7 +159,7 @@ hold 112
   Owed: #5, ham 100 g, weighing 112 g
   Owed: #6, cheddar 80 g, weighing 92 g
 recall 5
-  LABEL 5.1: ham 100 g, net 100 g, tare 12 g, $1.89
+  LABEL #5, barcode 5.1: ham 100 g, net 100 g, tare 12 g, $1.89
   [#5, 100 g] Printing
   Owed: #6, cheddar 80 g, weighing 92 g
 printed

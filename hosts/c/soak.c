@@ -17,10 +17,10 @@ static deli_Counter counter;
 static uint64_t now_ms;
 static long events, labels, voids, recalls;
 
-// The valid revision of each package, or 0. An event starts at most one package.
+// The valid revision for each serial, or 0. Far fewer serials are used than events.
 static int32_t *till;
 static deli_LabelId last_label;
-static int64_t last_total, package;
+static int64_t last_total, shown_number;
 static size_t owed_count, owed_items;
 
 // The latest readings, which should all be near the weight on a label.
@@ -58,7 +58,7 @@ static void send(deli_Event event) {
   if (reply.orders.print_label.is_some) {
     const deli_Label *label = &reply.orders.print_label.value;
     check_label(label);
-    CHECK(label->id.package == reply.package);
+    CHECK(label->number == reply.number && (label->id.package - label->number) % 999 == 0);
     CHECK(till[label->id.package] == 0);
     till[label->id.package] = (int32_t)label->id.revision;
     last_label = label->id;
@@ -66,11 +66,12 @@ static void send(deli_Event event) {
     labels++;
   }
   if (event.kind == deli_Event_key && event.key.kind == deli_Key_recall && !reply.refusal.is_some) {
-    CHECK(reply.package == event.key.recall.package);
+    CHECK(reply.number == event.key.recall.number);
     recalls++;
   }
 
-  package = reply.package;
+  shown_number = reply.number;
+  CHECK(1 <= shown_number && shown_number <= 999);
   owed_count = reply.owed.size;
   owed_items = 0;
   for (size_t i = 0; i < owed_count; i++) owed_items += reply.owed.data[i].items.size;
@@ -86,7 +87,7 @@ static void choose(uint64_t code, uint32_t cents_per_kg) {
 }
 
 static void recall(int64_t number, bool is_confirmed) {
-  deli_Recall wanted = {.package = number, .is_confirmed = is_confirmed};
+  deli_Recall wanted = {.number = number, .is_confirmed = is_confirmed};
   press((deli_Key){.kind = deli_Key_recall, .recall = wanted});
 }
 
@@ -103,7 +104,7 @@ static void hold(int32_t grams) {
 static void do_something(int32_t *load) {
   static const int64_t odd[] = {INT64_MIN, -1, 0, 12, 200, 1000001, INT64_MAX};
   int64_t number = odd[below(sizeof odd / sizeof *odd)];
-  int64_t recent = below(4) ? package - below(100) : number;
+  int64_t recent = below(4) ? shown_number - below(100) : number;
 
   switch (below(22)) {
   case 0: case 1: case 2: *load += (int32_t)below(60); break;
@@ -127,10 +128,10 @@ static void do_something(int32_t *load) {
   for (uint32_t left = below(20); left > 0; left--) read_sensor(*load + (int32_t)below(3) - 1);
 }
 
-static void start(uint32_t capacity_grams, long max_events) {
+static void start(uint32_t capacity_grams, uint32_t first_package, long max_events) {
   deli_Settings settings = deli_default_settings();
   settings.capacity_grams = capacity_grams;
-  deli_CounterOrNone made = deli_Counter_new(&settings, 0);
+  deli_CounterOrNone made = deli_Counter_new(&settings, first_package);
   till = calloc((size_t)max_events, sizeof *till);
   CHECK(made.is_some && till);
   counter = made.value;
@@ -151,14 +152,14 @@ static void fill_scale(void) {
 }
 
 static void owe_the_most(void) {
-  start(1000000, 10000);
-  for (int number = 0; number < 50; number++) {
+  start(1000000, 1, 10000);
+  for (int number = 1; number <= 50; number++) {
     fill_scale();
     hold(0);
   }
 
   send((deli_Event){.kind = deli_Event_paper_out});
-  for (int number = 0; number < 50; number++) {
+  for (int number = 1; number <= 50; number++) {
     hold(1000000);
     recall(number, false);
     press((deli_Key){.kind = deli_Key_print});
@@ -167,27 +168,27 @@ static void owe_the_most(void) {
   CHECK(owed_count == 50 && owed_items == 50 * 999);
 
   send((deli_Event){.kind = deli_Event_paper_loaded});
-  for (int number = 49; number >= 0; number--) {
+  for (int number = 50; number >= 1; number--) {
     hold(1000000);
     recall(number, false);
     CHECK(till[number] == 1 && last_total == 999 * (int64_t)UINT32_MAX);
     send((deli_Event){.kind = deli_Event_printed, .printed = last_label});
     hold(0);
     press((deli_Key){.kind = deli_Key_void_package, .void_package = number});
-    CHECK(till[number] == 0 && owed_count == (size_t)number);
+    CHECK(till[number] == 0 && owed_count == (size_t)number - 1);
   }
   stop();
 }
 
 int main(int argc, char **argv) {
   long wanted = argc > 1 ? atol(argv[1]) : 2000000;
-  start(15000, wanted + 100);
+  start(15000, 0, wanted + 100);
   for (int32_t load = 0; events < wanted;) do_something(&load);
   CHECK(labels > wanted / 2000 && voids > wanted / 4000 && recalls > wanted / 20000);
   stop();
   printf("%ld events, %ld labels, %ld voids, %ld recalls\n", events, labels, voids, recalls);
 
-  start(1000000, 10000);
+  start(1000000, 0, 10000);
   fill_scale();
   press((deli_Key){.kind = deli_Key_print});
   CHECK(last_total == 999 * (int64_t)UINT32_MAX);
