@@ -5,6 +5,7 @@ import /src/contents { Item, Product }
 import /src/events { Event, Key, Prompt, Recall, Refusal, Reply }
 import /src/kept { Owed }
 import /src/label { Label, LabelId }
+import /src/number { Number }
 
 type Code = Int where 0 <= it <= 1
 type Price = Int where 1 <= it <= 2
@@ -24,11 +25,19 @@ type Step =
   | cancel
   // The key is a product's, or the container key for none.
   | cancel_key(Portion?)
+  // Leans on the scale until the numbers have come round to about this package's.
+  | come_round(Age)
   | finish_printing
   | run_out
   | reload
 
-data Tub { number: Size, items: List<Item> = [], chosen: Size = 0, approved: List<Item>? = none }
+data Tub {
+  serial: Size,
+  number: Number,
+  items: List<Item> = [],
+  chosen: Size = 0,
+  approved: List<Item>? = none,
+}
 
 const tub_grams = 12
 
@@ -52,13 +61,15 @@ fn Tub.holds(self, items: [Item]) -> Bool {
 }
 
 data Shelf {
-  counter: Counter = Counter.new(default_settings(), 1) else panic("the defaults are valid"),
+  counter: Counter = Counter.new(default_settings(), 1995) else panic("the defaults are valid"),
   now_ms: u64 = 0,
+  next: Tub = Tub { serial: 1995, number: 996 },
   // Every tub that has left, with the latest last. The first `forgotten` can't come back.
   tubs: List<Tub> = [],
   forgotten: Size = 0,
-  last_left: Size? = none,
+  last_left: Int? = none,
   on_scale: Tub? = none,
+  // By their serials.
   valid: Map<Size, Label> = Map(),
   ever_printed: Set<LabelId> = Set(),
   in_printer: LabelId? = none,
@@ -69,17 +80,17 @@ data Shelf {
 fn Shelf.send(edit self, event: Event, named: Size? = none) -> Reply {
   reply = @counter.handle(@now_ms, event)
   if reply.orders.void_label is some(id) {
-    expect id.package == (named else @on_scale?.number)
+    expect id.package == (named else @on_scale?.serial)
     expect @valid.swap_remove(id.package)?.id == id
   }
 
   if reply.orders.print_label is some(label) {
     tub = @on_scale else panic("a label was printed for a package that's away")
-    expect label.id.package == tub.number and label.tare == tub_grams
+    expect label.id.package == tub.serial and label.number == tub.number and label.tare == tub_grams
     expect label.items() == tub.food() and label.items() == tub.approved
-    expect @has_paper and @in_printer is none and not @valid.has(tub.number)
+    expect @has_paper and @in_printer is none and not @valid.has(tub.serial)
     expect @ever_printed.add(label.id)
-    (@valid[tub.number], @in_printer) = (label, label.id)
+    (@valid[tub.serial], @in_printer) = (label, label.id)
   }
 
   reply
@@ -94,11 +105,31 @@ fn Shelf.hold(edit self, grams: Int) {
   }
 }
 
-fn Shelf.label_items(self, number: Size) -> List<Item>? { @valid.get(number)?.items() }
+// Empties the scale of the load that has this number.
+fn Shelf.lift(edit self, number: Int) {
+  loop {
+    @next.serial += 1
+    @next.number = if @next.number == 999 { 1 } else { @next.number + 1 }
+    if @next.number != number and @tubs[@forgotten..].all(tub => tub.number != @next.number) {
+      break
+    }
+  }
+
+  @hold(0)
+}
+
+fn Shelf.come_round(edit self, number: Int) {
+  for _ in 1..(number - @next.number).floor_mod(999) {
+    @hold(800)
+    @lift(@next.number)
+  }
+}
+
+fn Shelf.label_items(self, serial: Size) -> List<Item>? { @valid.get(serial)?.items() }
 
 fn Shelf.owed(self) -> List<Owed> {
   @tubs[@forgotten..].filter_map(tub => {
-    if tub.approved == @label_items(tub.number) { return none }
+    if tub.approved == @label_items(tub.serial) { return none }
     Owed { number: tub.number, old_weight: tub.gross(), items: try tub.approved }
   })
 }
@@ -109,7 +140,7 @@ fn Shelf.last(self) -> Tub? {
 
 fn Shelf.is_last_missing(self) -> Bool {
   last = @last() else return false
-  last.approved is none or last.approved != @label_items(last.number)
+  last.approved is none or last.approved != @label_items(last.serial)
 }
 
 fn Shelf.prompt_at(self, gross: Int) -> Prompt {
@@ -123,14 +154,16 @@ fn Shelf.prompt_at(self, gross: Int) -> Prompt {
   }
 }
 
+// A forgotten tub's number means the latest tub that has had it.
 fn Shelf.position(self, age: Age) -> Size? {
-  Size.of(@tubs.size - 1 - if age < 4 { age } else { age + 45 })
+  aged = try @tubs.get(@tubs.size - 1 - if age < 4 { age } else { age + 45 })
+  @tubs.find_last_where(tub => tub.number == aged.number)
 }
 
 // Whatever leaves a label charging too much voids it, and withdraws one that's waiting.
 fn Shelf.place(edit self, take tub: Tub) {
   if tub.approved is some(items) and not tub.holds(items) {
-    label = @label_items(tub.number)
+    label = @label_items(tub.serial)
     tub.approved = if label is some(listed) and tub.holds(listed) { label } else { none }
   }
 
@@ -147,21 +180,23 @@ fn Shelf.hand_over(edit self, is_printed: Bool) {
 
   reply = @send(:tick)
   expect (reply.number, reply.tare, reply.net) == (tub.number, tub_grams, tub.gross() - tub_grams)
-  expect reply.owed == @owed() and tub.holds(@label_items(tub.number) else [])
+  expect reply.owed == @owed() and tub.holds(@label_items(tub.serial) else [])
   if tub.approved == tub.food() and @has_paper and @in_printer is none {
-    expect @label_items(tub.number) == tub.food()
+    expect @label_items(tub.serial) == tub.food()
   }
 
   (@on_scale, @last_left) = (none, tub.number)
+  @lift(tub.number)
   @tubs.push(tub)
   @forgotten = max(@forgotten, @tubs.size - 50)
-  @hold(0)
 }
 
 fn Shelf.sell(edit self, portion: Portion, is_printed: Bool) {
   @hold(tub_grams)
-  var tub = Tub { number: @send(:tick).number }
-  expect @tubs.all(other => other.number != tub.number)
+  var tub = copy @next
+  expect @send(:tick).number == tub.number
+  expect @tubs.all(other => other.serial != tub.serial)
+  expect @tubs[@forgotten..].all(other => other.number != tub.number)
   tub.add(portion)
   @press(:product(portion.product()))
   @hold(tub.gross())
@@ -178,7 +213,7 @@ fn Shelf.bring_back(edit self, at: Size, change: Change?, is_printed: Bool) {
   expect @send(:tick).prompt == @prompt_at(tub.gross())
   if at < @forgotten {
     expect @send(:key(:recall(Recall { number: tub.number }))).refusal == :no_package
-    return @hold(0)
+    return @lift(@next.number)
   }
 
   if change is some(:add_while_away(portion)) {
@@ -206,19 +241,19 @@ fn Shelf.bring_back(edit self, at: Size, change: Change?, is_printed: Bool) {
 }
 
 fn Shelf.void(edit self, at: Size) {
-  number = @tubs[at].number
+  (serial, number) = (@tubs[at].serial, @tubs[at].number)
   expected: Refusal? = if at < @forgotten {
     :no_package
-  } else if not @valid.has(number) and @tubs[at].approved is none {
+  } else if not @valid.has(serial) and @tubs[at].approved is none {
     :no_label
   } else {
     none
   }
 
-  expect @send(:key(:void_package(number)), if expected is none { number } else { none }).refusal
+  expect @send(:key(:void_package(number)), if expected is none { serial } else { none }).refusal
     == expected
   if expected is none {
-    expect not @valid.has(number)
+    expect not @valid.has(serial)
     @tubs[at].approved = none
   }
 }
@@ -227,7 +262,7 @@ fn Shelf.cancel(edit self) {
   @press(:cancel)
   last = @last() else return
   _ = @tubs.pop()
-  if @label_items(last.number) is some(items) { @tubs.push(Tub { ..last, approved: items }) }
+  if @label_items(last.serial) is some(items) { @tubs.push(Tub { ..last, approved: items }) }
 }
 
 fn Shelf.play(edit self, step: Step) {
@@ -242,6 +277,7 @@ fn Shelf.play(edit self, step: Step) {
       @press(if portion is some(keyed) { :product(keyed.product()) } else { :container })
       @press(:cancel)
     }
+    :come_round(age) => if @position(age) is some(at) { @come_round(@tubs[at].number) }
     :finish_printing => if @in_printer.take() is some(id) { _ = @send(:printed(id)) }
     :run_out => {
       spoiled = @in_printer.take()
@@ -257,7 +293,7 @@ fn Shelf.play(edit self, step: Step) {
 
   reply = @send(:tick)
   is_wanted = @is_last_missing() or (@has_paper and not @owed().is_empty())
-  expect reply.owed == @owed()
+  expect reply.owed == @owed() and reply.number == @next.number
   expect reply.prompt == if is_wanted { :put_package_back } else { :place_container }
 }
 
@@ -275,10 +311,11 @@ test "each kept package has its own prices and label, and gets any label that it
 
   for owed in shelf.owed() {
     shelf.play(:finish_printing)
-    at = shelf.tubs.find_where(tub => tub.number == owed.number) else panic("it's kept")
+    at = shelf.tubs.find_last_where(tub => tub.number == owed.number) else panic("it's kept")
+    serial = shelf.tubs[at].serial
     is_unchanged = shelf.tubs[at].food() == owed.items
     shelf.bring_back(at, none, not is_unchanged)
-    expect shelf.label_items(owed.number) == shelf.last()?.food()
+    expect shelf.label_items(serial) == shelf.last()?.food()
   }
 
   expect shelf.send(:tick).owed == []
