@@ -12,6 +12,12 @@ compile() {
 compile counter
 dist/counter < hosts/c/session.txt > dist/session.out
 diff -u hosts/c/session.expected dist/session.out
+dist/counter 250748 < hosts/c/numbers.txt > dist/numbers.out
+diff -u hosts/c/numbers.expected dist/numbers.out
+
+status=0
+dist/counter 4294967296 < /dev/null 2> /dev/null || status=$?
+test "$status" = 2
 
 status=0
 echo "hold heavy" | dist/counter > /dev/null 2>&1 || status=$?

@@ -1,5 +1,6 @@
 // A small counter program. In place of a sensor, keys and a printer, it reads a script from
 // standard input, and shows what the library answers to each line. session.txt is such a script.
+// Its one argument is the first package, which is 1 if it's left out.
 #include "deli.h"
 #include <inttypes.h>
 #include <stdio.h>
@@ -176,9 +177,23 @@ static bool run(const char *line) {
   return sscanf(line, "%15s %c", word, &extra) == 1 && run_word(word);
 }
 
-int main(void) {
+static bool parse_first_package(const char *text, uint32_t *first_package) {
+  char *end;
+  long long value = strtoll(text, &end, 10);
+  if (end == text || *end || value < 0 || value > UINT32_MAX) return false;
+  *first_package = (uint32_t)value;
+  return true;
+}
+
+int main(int argc, char **argv) {
+  uint32_t first_package = 1;
+  if (argc > 2 || (argc == 2 && !parse_first_package(argv[1], &first_package))) {
+    fputs("usage: counter [FIRST_PACKAGE] < SCRIPT\n", stderr);
+    return 2;
+  }
+
   deli_Settings settings = deli_default_settings();
-  deli_CounterOrNone made = deli_Counter_new(&settings, 1);
+  deli_CounterOrNone made = deli_Counter_new(&settings, first_package);
   if (!made.is_some) {
     fputs("counter: bad settings\n", stderr);
     return 1;

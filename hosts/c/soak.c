@@ -1,6 +1,7 @@
 // Sends the built library a long stream of careless and hostile events, and keeps a till of its own
 // to check the orders against. Then it fills one package to the largest weight and price,
-// and takes it through a loss and a change of every price. Last, it has 50 such packages owed at once.
+// and takes it through a loss and a change of every price. Last, it keeps 50 such packages while the
+// numbers go round, and has them all owed at once.
 #include "deli.h"
 #include <stdio.h>
 #include <stdlib.h>
@@ -74,7 +75,10 @@ static void send(deli_Event event) {
   CHECK(1 <= shown_number && shown_number <= 999);
   owed_count = reply.owed.size;
   owed_items = 0;
-  for (size_t i = 0; i < owed_count; i++) owed_items += reply.owed.data[i].items.size;
+  for (size_t i = 0; i < owed_count; i++) {
+    owed_items += reply.owed.data[i].items.size;
+    CHECK(reply.owed.data[i].number != shown_number);
+  }
   CHECK(owed_count <= 50);
   deli_drop_Reply(&reply);
 }
@@ -157,6 +161,14 @@ static void owe_the_most(void) {
     fill_scale();
     hold(0);
   }
+
+  // Loads with no product use up the other numbers. Then all 50 are passed over at once.
+  for (int number = 51; number <= 999; number++) {
+    CHECK(shown_number == number);
+    hold(800);
+    hold(0);
+  }
+  CHECK(shown_number == 51);
 
   send((deli_Event){.kind = deli_Event_paper_out});
   for (int number = 1; number <= 50; number++) {
