@@ -41,6 +41,7 @@ pub type Counter {
   claim every package, _ in @kept.sales {
     @register.is_open(package) and package <= @newest_package and package != @sale.package
   }
+  claim every package, _ in @kept.sales { number_of(package) != number_of(@sale.package) }
   claim every package, sale in @kept.sales {
     @kept.waiting.has(package) == keeping.is_owed(sale, @register)
   }
@@ -97,6 +98,8 @@ export fn Counter.new(settings: Settings, first_package: u32) -> Counter? {
     counter.register.till.size == 0
       and counter.register.history == History {}
       and counter.register.serials.first == first_package
+      and counter.sale.package == first_package
+      and counter.newest_package == first_package
       and counter.kept.sales.is_empty()
       and counter.are_labels_approved()
   }
@@ -165,6 +168,9 @@ export fn Counter.handle(edit self, now_ms: u64, event: Event) -> Reply {
   } else {
     not @has_left(old self) and @lowest == old @lowest
   }
+
+  // Numbers count upward, and pass over just those that are in use.
+  claim @counts_upward(old self)
 
   // A package that's away stays just as it left, and so does its label, unless it's voided by its
   // number or the printer spoils it.
@@ -310,6 +316,7 @@ export fn Counter.handle(edit self, now_ms: u64, event: Event) -> Reply {
   claim @sale.came_back
     == if @is_new(old self, pressed) { none } else { keeping.came_back_after(old @sale, pressed) }
   claim @is_back_unchanged(old self, pressed, now_ms)
+  claim if pressed is some(:recall(recall)) { result.number == recall.number }
 
   // A till that follows the orders never has two prices for one package.
   claim @register.till == after_orders(old @register.till, result.orders)
@@ -545,6 +552,12 @@ spec fn Counter.follows_product_keys(self, was: Counter, pressed: Key?) -> Bool 
 // Whether the package that was on the scale has left, and another has been started.
 spec fn Counter.has_left(self, was: Counter) -> Bool { @sale.package > was.newest_package }
 
+spec fn Counter.counts_upward(self, was: Counter) -> Bool {
+  if not @has_left(was) { return @newest_package == was.newest_package }
+  @newest_package == @sale.package
+    and keeping.is_next(@sale.package, was.newest_package, was.sale, was.kept)
+}
+
 spec fn Counter.is_new(self, was: Counter, pressed: Key?) -> Bool {
   @has_left(was) or pressed is some(:cancel)
 }
@@ -605,6 +618,7 @@ spec fn Counter.is_only_weighed(self, was: Counter) -> Bool {
   @keeps_packages(was, none)
     and @keeps_labels(was, none)
     and @follows_product_keys(was, none)
+    and @counts_upward(was)
     and if @has_left(was) {
       is_blank(@sale)
     } else {
@@ -723,8 +737,15 @@ fn Counter.lift_package(edit self) {
 // A package can stay kept until its number comes round again, so the numbers in use are passed
 // over. At most 51 of the 999 are.
 fn Counter.next_serial(self) -> Size {
+  claim keeping.is_next(result, @newest_package, @sale, @kept)
+
   var serial = @newest_package
   loop {
+    invariant serial >= @newest_package
+    invariant every passed in @newest_package + 1..=serial {
+      keeping.is_in_use(number_of(passed), @sale, @kept)
+    }
+
     serial = Size.of(serial + 1) else panic("no counter weighs 2^56 packages")
     number = number_of(serial)
     if number != number_of(@sale.package) and @kept.serial_of(number) is none { return serial }
@@ -971,6 +992,7 @@ fn Counter.review_label(edit self, load: Load) -> Orders {
   claim if result.print_label is some(label) {
     @register.valid_label(@sale.package) == label
       and label.id.package == @sale.package
+      and label.number == number_of(@sale.package)
       and label.tare == @sale.contents.tare
       and label.net == @sale.contents.net()
       and label.lines.map(line => line.item) == printing.food_in(@sale)

@@ -191,3 +191,29 @@ pub fn prints_an_owed_label(edit counter: Counter, now_ms: u64, package: Size) -
     and label.id.package == package
     and label.items() == sale.approved
 }
+
+// The number that's written on a tub is its package's for as long as that's on the scale or kept.
+// It's shown and printed for no other meanwhile, and the keys find no other by it.
+pub fn never_mixes_up_two_tubs(edit counter: Counter, now_ms: u64, later: [TimedEvent]) -> Bool {
+  claim result
+
+  written = counter.handle(now_ms, :tick).number
+  if not 1 <= written <= 999 { return false }
+
+  package = counter.sale.package
+  for next in later {
+    reply = counter.handle(next.now_ms, next.event)
+    is_on_scale = counter.sale.package == package
+    if not is_on_scale and not counter.kept.sales.has(package) { break }
+
+    if (reply.number == written) != is_on_scale { return false }
+    if reply.orders.print_label is some(label)
+        and (label.number == written) != (label.id.package == package) {
+      return false
+    }
+
+    if counter.kept.serial_of(written) != if is_on_scale { none } else { package } { return false }
+  }
+
+  true
+}

@@ -56,6 +56,19 @@ spec fn keeps_others(before: Kept, package: Int, after: Kept) -> Bool {
   }
 }
 
+// Whether the package on the scale, or a kept one, has this number.
+pub spec fn is_in_use(number: Int, on_scale: Sale, kept: Kept) -> Bool {
+  number_of(on_scale.package) == number
+    or any serial, _ in kept.sales { number_of(serial) == number }
+}
+
+// This is the first serial after `newest` whose number isn't in use.
+pub spec fn is_next(serial: Size, newest: Size, on_scale: Sale, kept: Kept) -> Bool {
+  serial > newest
+    and not is_in_use(number_of(serial), on_scale, kept)
+    and every passed in newest + 1..serial { is_in_use(number_of(passed), on_scale, kept) }
+}
+
 // The scale is empty and no key is in force, so the cancel key can only mean the last to leave.
 pub spec fn is_idle(on_scale: Sale) -> Bool {
   on_scale.contents.gross == 0

@@ -31,6 +31,10 @@ pub type Kept {
 }
   claim @sales.size <= max_kept
   claim every package, sale in @sales { sale.package == package }
+  // A number names one package.
+  claim every package, _ in @sales {
+    every other, _ in @sales { other == package or number_of(other) != number_of(package) }
+  }
   claim every package in @waiting { @sales.get(package)?.approved is not none }
 
 pub fn Kept.new() -> Kept { Kept {} }
@@ -77,7 +81,7 @@ pub fn Kept.owed(self) -> List<Owed> {
 // Keeps a package that has just left, which has this label. If there's no room, the one that left
 // earliest is forgotten.
 pub fn Kept.add(edit self, take sale: Sale, valid: read Label?) {
-  proved require not @sales.has(sale.package)
+  proved require every serial, _ in @sales { number_of(serial) != number_of(sale.package) }
   claim keeping.is_added(old self, old sale, self)
   claim @waiting.has(old sale.package)
     == old (sale.approved is not none and sale.approved != valid?.items())

@@ -45,6 +45,7 @@ const max_cents_per_gram = 5_000_000
 pub fn Label.new(id: LabelId, contents: Contents) -> Label {
   claim adds_up(result) and lists_each_product_once(result)
   claim result.id == id and result.tare == contents.tare and result.net == contents.net()
+  claim result.number == number_of(id.package)
   claim result.lines.map(line => line.item) == contents.sold_items()
 
   items = contents.sold_items()
