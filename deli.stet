@@ -684,6 +684,7 @@ fn Counter.read(edit self, reading: Reading) {
 
 fn Counter.follow_weight(edit self, gross: Grams) {
   claim @is_only_weighed(old self)
+  claim @register.serials.first == old @register.serials.first
   claim @notes_loss(old @sale, @has_left(old self), :settled(gross))
   claim if (old self).are_labels_approved() { @are_labels_approved() }
 
@@ -738,10 +739,11 @@ fn Counter.lift_package(edit self) {
 // over. At most 51 of the 999 are.
 fn Counter.next_serial(self) -> Size {
   claim keeping.is_next(result, @newest_package, @sale, @kept)
+  claim result <= @newest_package + 52
 
   var serial = @newest_package
   loop {
-    invariant serial >= @newest_package
+    invariant @newest_package <= serial <= @newest_package + 51
     invariant every passed in @newest_package + 1..=serial {
       keeping.is_in_use(number_of(passed), @sale, @kept)
     }
@@ -749,6 +751,7 @@ fn Counter.next_serial(self) -> Size {
     serial = Size.of(serial + 1) else panic("no counter weighs 2^56 packages")
     number = number_of(serial)
     if number != number_of(@sale.package) and @kept.serial_of(number) is none { return serial }
+    proof keeping.passes_few(@newest_package, serial, @sale, @kept)
   }
 }
 

@@ -69,6 +69,17 @@ pub spec fn is_next(serial: Size, newest: Size, on_scale: Sale, kept: Kept) -> B
     and every passed in newest + 1..serial { is_in_use(number_of(passed), on_scale, kept) }
 }
 
+// Serials in a row have different numbers, and at most 51 numbers are in use.
+pub proof fn passes_few(newest: Size, serial: Size, on_scale: Sale, kept: Kept) {
+  require newest <= serial <= newest + 52
+  require every passed in newest + 1..=serial { is_in_use(number_of(passed), on_scale, kept) }
+  claim serial <= newest + 51
+
+  in_use =
+    kept.sales.keys().map(package => Int(number_of(package))) + [Int(number_of(on_scale.package))]
+  pigeonhole(range_list(newest + 1, serial + 1), passed => Int(number_of(passed)), in_use)
+}
+
 // The scale is empty and no key is in force, so the cancel key can only mean the last to leave.
 pub spec fn is_idle(on_scale: Sale) -> Bool {
   on_scale.contents.gross == 0
