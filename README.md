@@ -13,10 +13,10 @@ sensor, the keys, the printer and the clock, and forwards their events.
 That small caller reads its events from a script. Here a slice is removed after printing:
 
     hold 138
-      VOID 1.1
+      VOID barcode 1.1
       [#1, 126 g] Press print
     print
-      LABEL 1.2: ham 101 g, cheddar 25 g, net 126 g, tare 12 g, $2.27
+      LABEL #1, barcode 1.2: ham 101 g, cheddar 25 g, net 126 g, tare 12 g, $2.27
       [#1, 126 g] Printing
 
 And here a package that was weighed with the paper out comes back for its label:
@@ -26,11 +26,16 @@ And here a package that was weighed with the paper out comes back for its label:
       Owed: #5, ham 100 g, weighing 112 g
       Owed: #6, cheddar 80 g, weighing 92 g
     recall 5
-      LABEL 5.1: ham 100 g, net 100 g, tare 12 g, $1.89
+      LABEL #5, barcode 5.1: ham 100 g, net 100 g, tare 12 g, $1.89
       [#5, 100 g] Printing
       Owed: #6, cheddar 80 g, weighing 92 g
 
-In a script, `confirm 5` is a confirmed recall, and `void 5` voids by number.
+In a script, `confirm 5` is a confirmed recall, and `void 5` voids by number. The caller's argument is
+the first package, so `dist/counter 250748 < hosts/c/numbers.txt` shows the numbers going round:
+
+    recall 1
+      LABEL #1, barcode 250750.1: olives 150 g, net 150 g, tare 30 g, $1.80
+      [#1, 150 g] Printing
 
 To ship, build with `release` in place of `build`.
 
@@ -47,7 +52,7 @@ deli_Event event = {.kind = deli_Event_reading, .reading = grams};
 deli_Reply reply = deli_Counter_handle(counter, now_ms, &event);
 if (reply.orders.void_label.is_some) tell_the_tills(reply.orders.void_label.value);
 if (reply.orders.print_label.is_some) start_printing(&reply.orders.print_label.value);
-show(reply.prompt, reply.refusal, reply.package, reply.net);
+show(reply.prompt, reply.refusal, reply.number, reply.net);
 for (size_t i = 0; i < reply.owed.size; i++) show_owed(&reply.owed.data[i]);
 deli_drop_Reply(&reply);
 
@@ -59,12 +64,29 @@ The generated deli.h describes every event, key, prompt and setting. Your progra
 
 - **Send readings all the time,** in grams from the sensor's zero, even when they don't change.
 - **Carry out the orders of every reply,** the void first. A label is valid from its order until
-  it's voided, and its id is a package number and a revision.
+  it's voided, and its id is the package's serial and a revision.
+- **Show and print the `number`,** which is from 1 to 999, and give the tills the label's `id`. Numbers
+  are used again, so two valid labels can show the same one. Ids never are.
 - **Answer each label** with `printed`, or with `paper_out` and later `paper_loaded`.
-- **Keep package numbers apart across restarts.** The library saves nothing, so pass a
-  `first_package` above that of every label so far. A package from before a restart can't be reopened.
+- **Keep serials apart across restarts.** The library saves nothing, so pass a `first_package` above
+  the `id.package` of every label so far. A package from before a restart can't be reopened.
 - **Use a counter from one thread at a time.** An event with an unknown `kind`, or a label id that's
   out of range, aborts the process.
+
+### If your program was written for the long numbers
+Rebuild it against the new deli.h, and change these:
+
+| Where | What to change |
+|-|-|
+| `deli_Reply`, `deli_Owed` | `package` is now `number`, from 1 to 999 |
+| `deli_Recall` | `package` is now `number`. Pass the number on the tub |
+| The printed label | Print the new `label.number` for people to read, in place of `label.id.package` |
+| The `void_package` key | Pass the number on the tub, and not a label's `id.package` |
+| The `recall_or_product` prompt | It holds a number, so don't compare it with an `id.package` |
+| Restarts | Work out `first_package` from labels' `id.package`, and never from a `number` |
+
+The compiler catches only the first two. Label ids are as they were, in the orders and in `printed`. So a
+till needs no change if it gets the whole id, as from a barcode. It mustn't look a label up by its number.
 
 ## At the counter
 
@@ -84,6 +106,7 @@ The generated deli.h describes every event, key, prompt and setting. Your progra
 | Remove a slice after printing | removes it, which voids the label, and presses `print` |
 | Replace a torn label | presses `void_label` and `print` |
 | Void a package that was left behind | presses `void_package` with its number, at any time |
+| Take back a key on an empty scale | presses `cancel` once. A second press gives up on the last package to leave |
 | Carry on when the paper runs out | loads paper, and the label follows by itself |
 | Label the packages that left meanwhile | recalls each one in the reply's `owed` list |
 
@@ -91,6 +114,10 @@ Every reply gives the current package's number, to write on the tub. The last 50
 a product chosen are kept, until they come back. When a 51st leaves, the earliest is forgotten, and its
 label stays valid. `same_package` and `cancel` speak only of the last to leave. The keys that count for a
 package that comes back are those since a load last left the scale.
+
+Numbers go up to 999 and start again from 1, passing over any that's still in use. Once a package is
+forgotten, a later one can have its number. The keys then mean the later one, so don't void by the
+number on a tub from an earlier day.
 
 A scale sees only weight. A hand that's perfectly still weighs like food until it lets go, which then
 voids a label that charged for it. A slice that's removed as the package is lifted goes unseen, and
@@ -166,9 +193,17 @@ that span several calls are in proofs/harm.stet.
   back, that includes the keys since a load last left, and no others. Keys that `cancel` has cleared
   don't count.
 
+**Numbers**
+- Every number in a reply, on a label, in the owed list or in an offer to recall is from 1 to 999. The keys
+  find no package by any other.
+- A package has the same number for as long as it's on the scale or kept, and no other that's on the scale
+  or kept has it. A label shows its own package's number.
+- The first number is `first_package`, brought into range by 999s. Each new package takes the next after
+  the newest that wasn't on the scale or kept as the load left. One is always free.
+
 **Valid labels**
-- A till that follows the orders never has two valid labels for one package number.
-- No label id is printed twice, or has a package number below `first_package`. A void is always for a
+- A till that follows the orders never has two valid labels for one package's serial.
+- No label id is printed twice, or has a serial below `first_package`. A void is always for a
   label that's valid at the till, so none is voided twice.
 - The label of the package on the scale never stays valid while it charges for more of a product than
   was counted, or while a settled weight is unaccounted for. Nor does it while its net grams plus the
@@ -192,14 +227,15 @@ that span several calls are in proofs/harm.stet.
 
 **Kept packages**
 - A package that leaves with a product chosen is kept until it comes back, is the earliest of 51, or is
-  the last to leave and is canceled on an empty scale with no valid label.
+  the last to leave and is canceled on an empty scale with no valid label. A `cancel` with a product
+  chosen or the container key in force changes no kept package.
 - Meanwhile its weights, prices and label don't change, and nothing is printed for it. The exceptions
   are that `void_package` voids its label and withdraws a waiting one, that the printer can spoil its
   label, and that `cancel` on an empty scale withdraws the waiting replacement of the last to leave.
 - `recall` and `void_package` are refused for just the reasons in NOTES.md, in that order. A recalled
   package has the number that was keyed. `void_package` changes nothing about the package on the scale.
 - Every reply lists just the kept packages that have approved items and no valid label for those, in the
-  order that they left, with their old weights and those items.
+  order that they left, with their numbers, their old weights and those items.
 - If a kept package holds just what was approved and has no label, recalling it at exactly its old weight
   prints that label. That takes a printer that's ready, and no product keyed or other package brought back.
 
@@ -226,8 +262,8 @@ that span several calls are in proofs/harm.stet.
 They speak of readings and keys, and not of what's really on the pan. A lid that goes on without its
 key is food to them, and a package that comes back without its key is another package. "Something left
 on the pan" has the other such cases. Only 50 packages are kept, so one that's waiting for paper has to
-come back before it's the earliest of 51. Your program has to carry out the orders, and to choose
-`first_package`.
+come back before it's the earliest of 51. A keyed number means the kept package that has it now, whatever
+tub it was read from. Your program has to carry out the orders, and to choose `first_package`.
 
 ## What's only tested
 - That a load settles while it wobbles, and which weight within the wobble it's given.
@@ -239,5 +275,5 @@ come back before it's the earliest of 51. Your program has to carry out the orde
 
 tests/shift.tests plays random shifts, with changes of price and an assistant's mistakes, and compares
 them with what's really in each tub. tests/shelf.tests does the same for packages that come back in
-any order. tests/careless.tests presses any key at any time. test/hosts.sh runs the C caller, and sends
-two million careless events from C under the sanitizers.
+any order, while the numbers go round. tests/careless.tests presses any key at any time. test/hosts.sh
+runs the C caller, and sends two million careless events from C under the sanitizers.
