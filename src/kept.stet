@@ -57,7 +57,18 @@ pub fn Kept.serial_of(self, number: Int) -> Int? {
   none
 }
 
-pub fn Kept.with_number(self, number: Int) -> read Sale? { @sales.get(try @serial_of(number)) }
+pub fn Kept.with_number(self, number: Int) -> read Sale? {
+  // The claims about the keys call this too, so they'd miss a package that it failed to find.
+  claim every serial, sale in @sales {
+    if number_of(serial) == number { identical(result, sale) }
+  }
+
+  claim if result is some(sale) {
+    @sales.has(sale.package) and number_of(sale.package) == number
+  }
+
+  @sales.get(try @serial_of(number))
+}
 
 pub fn Kept.owed(self) -> List<Owed> {
   claim keeping.lists(result, @sales.values().filter(sale => @waiting.has(sale.package)))
