@@ -153,8 +153,13 @@ stays valid, and the leftover counts as container for the next one. Weight can't
   printing, or put it right with `container_weighs`, or with `container` if too much was removed.
 
 ## What's proved
-These hold for any sequence of events. They're claimed on `Counter.handle` in deli.stet, and the ones
-that span several calls are in proofs/harm.stet.
+These hold for any sequence of events, within the limits under "Where the proofs stop". They're claimed on
+`Counter.handle` in deli.stet, and the ones that span several calls are in proofs/harm.stet.
+
+The *wobble* is how far the readings of a load at rest may differ, 2 g by default. A package's *old weight*
+is its tare plus net, as last counted. A *loss* is a fall that's more than the chosen product or the
+containers could give, which brings the "too much removed" prompt. Food is *approved* once the print key
+has been pressed and the weight has settled, and its label is *waiting* until it's ordered.
 
 **Weighing**
 - A label's net grams plus its tare are within the wobble of every one of the latest readings, which
@@ -166,24 +171,26 @@ that span several calls are in proofs/harm.stet.
 - The first load on an empty scale counts as container.
 - Every later change of weight goes to the product that was last keyed, and to no other. It goes to
   the containers instead if no product has been keyed, if the container key is in force, or if it's a
-  loss from a package with no food. A settled weight is followed unless more went than they weighed, or
-  it would hide an unexplained loss. For a package that's taken back, the keys that were pressed since a
-  load last left count too, unless it has such a loss and both left and came back above its old weight.
-- While a loss is unexplained, no weight above the old one is followed or brings a label, and the prompt
-  gives the loss down to the lowest settled weight. A product or container key there gives the rise to
-  what was in force and takes the loss from what it names. The loss stays with a lifted package.
+  fall in a package with no food.
+- Every settled weight is counted in that way, unless it's a loss or would hide one.
+- Adding weight can't hide a loss. Above the old weight, nothing is counted or printed until a product
+  or container key says what was removed. The prompt gives the loss down to the lowest settled weight,
+  and what was added since then goes where the earlier keys said. A loss stays with a lifted package.
+- For a package that's taken back, the product and container keys since a load last left count too. The
+  exception is one with a loss, which both left and came back above its old weight.
 - The container key stays in force for its package until a product key, `container_weighs` or
   `cancel`, or until the print key approves a weight.
 - `container_weighs` sets the tare of a package whose weight is accounted for, and changes no product
   but the chosen one.
-- On a settled load, the product and container keys are refused only above an unexplained loss, when
-  what they name weighs too little. `container_weighs` is always refused there, and elsewhere never is
-  if a product is chosen and the weight is possible.
+- On a settled load, the product and container keys are accepted, and so is a possible `container_weighs`
+  once a product is chosen. But above the old weight of a package with a loss, `container_weighs` is
+  refused, and so is a key that names something too light to explain the loss.
 - A label has just the tare and the products that were counted in that way, gram for gram.
 - A lid or a second tub that follows the container key adds nothing to the label that the next print
-  key brings. A leftover that was counted as container is in the tare of every label while it stays on
-  the pan, to within the wobble. Both hold until a key says otherwise: `container_weighs`,
-  `same_package`, `recall`, and a product key for the lid or the container key for the leftover.
+  key brings. That holds until a product key, `container_weighs`, `same_package` or `recall`.
+- A leftover that was counted as container is in the tare of every label while it stays on the pan, to
+  within the wobble. That holds until the container key, `container_weighs`, `same_package` or `recall`.
+  So a package that's taken back on top of another's leftover can be charged for it.
 
 **Prices**
 - A label's item weights add up exactly to its net grams. Each is priced to the nearest cent, and the
@@ -227,11 +234,13 @@ that span several calls are in proofs/harm.stet.
 
 **Kept packages**
 - A package that leaves with a product chosen is kept until it comes back, is the earliest of 51, or is
-  the last to leave and is canceled on an empty scale with no valid label. A `cancel` with a product
-  chosen or the container key in force changes no kept package.
+  canceled.
 - Meanwhile its weights, prices and label don't change, and nothing is printed for it. The exceptions
   are that `void_package` voids its label and withdraws a waiting one, that the printer can spoil its
-  label, and that `cancel` on an empty scale withdraws the waiting replacement of the last to leave.
+  label, and `cancel`.
+- Of the kept packages, `cancel` reaches only the last to leave. It forgets that if it has no valid label,
+  and otherwise withdraws any waiting replacement. It should do so only on an empty scale with no product
+  or container key in force. The keys are proved, but "empty" only as "no weight counted yet": see below.
 - `recall` and `void_package` are refused for just the reasons in NOTES.md, in that order. A recalled
   package has the number that was keyed. `void_package` changes nothing about the package on the scale.
 - Every reply lists just the kept packages that have approved items and no valid label for those, in the
@@ -247,8 +256,8 @@ that span several calls are in proofs/harm.stet.
   approval outlasts running out, and stays with a lifted package for as long as that can come back.
 - No label waits for food that has gone, for an old price, or while a settled weight is unaccounted for.
 - Whenever the printer is ready, and the package on the scale has settled with just what was approved,
-  it has a valid label for that. So the print key, or new paper, brings the label at once. If one is
-  somehow due at a `void_package`, it waits for the next event.
+  it has a valid label for that. So the print key, or new paper, brings the label at once. Only the
+  reply to an accepted `void_package` is left out, since that never prints.
 
 **The rest**
 - The `take_package` prompt comes only when a valid label for what the settled package holds is out of
@@ -259,11 +268,18 @@ that span several calls are in proofs/harm.stet.
   run time instead, and abort at 2^56.
 
 ### Where the proofs stop
-They speak of readings and keys, and not of what's really on the pan. A lid that goes on without its
-key is food to them, and a package that comes back without its key is another package. "Something left
-on the pan" has the other such cases. Only 50 packages are kept, so one that's waiting for paper has to
-come back before it's the earliest of 51. A keyed number means the kept package that has it now, whatever
-tub it was read from. Your program has to carry out the orders, and to choose `first_package`.
+- They speak of readings and keys, and not of what's really on the pan. A lid that goes on without its
+  key is food to them. A slice that's removed under the container key counts as container, so a label
+  that charges for it can stay valid. A package that comes back without its key is another package, and a
+  tub that's swapped in with no dip to empty can pass for the same one. "Something left on the pan" has
+  more such cases.
+- They let `cancel` treat a load that hasn't been counted as no load, which is a bug (REVIEWS.md). While
+  the weight is moving or too heavy, or the sensor is silent, `cancel` can forget the last package to leave,
+  with the label that it's owed. And a package that's canceled as it's lifted passes its number and serial
+  to the next. So let the scale settle before pressing it.
+- Only 50 packages are kept, so one that's waiting for paper has to come back before it's the earliest of 51.
+- A keyed number means the kept package that has it now, whatever tub it was read from.
+- Your program has to carry out the orders, and to choose `first_package`.
 
 ## What's only tested
 - That a load settles while it wobbles, and which weight within the wobble it's given.
