@@ -79,6 +79,35 @@ pub fn Bench.sell(edit self, tub: i32, product: Product, gross: i32) {
   @rest([0])
 }
 
+// Plays a script such as "0, 12, ham, 112, bump 140, print". A bare number is held for two seconds,
+// and a bump is a single reading. Ham is 1890 cents a kilogram here, and cheddar 1450.
+pub fn Bench.play(edit self, script: Str) {
+  for part in script.split(',') {
+    step = part.trim()
+    if step.to_int() is some(grams) {
+      @shake([i32(grams); 20])
+    } else if step.strip_prefix("bump ")?.to_int() is some(grams) {
+      @shake([i32(grams)])
+    } else {
+      @send(event_named(step))
+      expect @shown().refusal is none
+    }
+  }
+}
+
+table event_named(name: Str) -> Event {
+  "ham"          => :key(:product(Product { code: 1, cents_per_kg: 1890 }))
+  "cheddar"      => :key(:product(Product { code: 2, cents_per_kg: 1450 }))
+  "olives"       => :key(:product(Product { code: 3, cents_per_kg: 1200 }))
+  "container"    => :key(:container)
+  "print"        => :key(:print)
+  "cancel"       => :key(:cancel)
+  "same package" => :key(:same_package)
+  "paper out"    => :paper_out
+  "paper loaded" => :paper_loaded
+  else           => panic("a script has an unknown step")
+}
+
 pub fn Bench.shown(self) -> Reply { @reply else panic("an event was sent") }
 
 pub fn Bench.weights(self) -> (Int, Int) { (@shown().tare, @shown().net) }
@@ -107,5 +136,17 @@ pub fn with_labelled_ham() -> Bench {
   var bench = with_ham()
   bench.press(:print)
   expect bench.orders() == ["print 1.1: 100 g, tare 12, 200c"]
+  bench
+}
+
+pub fn after(script: Str) -> Bench {
+  var bench = Bench {}
+  bench.play(script)
+  bench
+}
+
+pub fn sold() -> Bench {
+  var bench = after("0, 12, ham, 112, print")
+  expect bench.orders() == ["print 1.1: 100 g, tare 12, 189c"]
   bench
 }
