@@ -177,10 +177,15 @@ export fn Counter.handle(edit self, now_ms: u64, event: Event) -> Reply {
   claim if voided is some(package) {
     keeping.is_withdrawn(old @kept, package, @kept)
   } else {
-    @keeps_packages(old self, pressed)
+    @keeps_packages(old self, pressed, @scale.load(now_ms))
   }
 
   claim @keeps_labels(old self, if only_voids { result.orders.void_label?.package } else { none })
+
+  // Only a load at rest can be canceled, since nobody could say whose any other is.
+  claim if event is :key(:cancel) {
+    result.refusal == if @scale.load(now_ms) is :settled(_) | :empty { none } else { :not_settled }
+  }
 
   // Every reply lists just the kept packages that a label is waiting for.
   claim keeping.lists_owed(result.owed, @kept, @register)
@@ -584,12 +589,12 @@ spec fn is_blank(sale: Sale) -> Bool {
 }
 
 // A package is kept as it left, until it's taken back or canceled, or is the earliest of 51.
-spec fn Counter.keeps_packages(self, was: Counter, pressed: Key?) -> Bool {
+spec fn Counter.keeps_packages(self, was: Counter, pressed: Key?, load: Load) -> Bool {
   if @has_left(was) and was.sale.contents.chosen_item() is not none {
     keeping.is_added(was.kept, Sale { ..was.sale, is_print_asked: false }, @kept)
   } else if was.called_back(pressed) is some(back) {
     keeping.is_removed(was.kept, back.package, @kept)
-  } else if pressed is some(:cancel) and keeping.is_idle(was.sale) {
+  } else if pressed is some(:cancel) and keeping.is_idle(was.sale, load) {
     keeping.is_last_canceled(was.kept, was.register, @kept)
   } else {
     pressed is not some(:same_package | :recall(_)) and keeping.is_unchanged(was.kept, @kept)
@@ -613,9 +618,9 @@ spec fn Counter.notes_loss(self, prior: Sale, is_new: Bool, load: Load) -> Bool 
 }
 
 // Whether the package on the scale is a blank new one, or differs in nothing but its weight.
-spec fn Counter.is_only_weighed(self, was: Counter) -> Bool {
+spec fn Counter.is_only_weighed(self, was: Counter, load: Load) -> Bool {
   keys = sharing.keys_in(was.sale.contents)
-  @keeps_packages(was, none)
+  @keeps_packages(was, none, load)
     and @keeps_labels(was, none)
     and @follows_product_keys(was, none)
     and @counts_upward(was)
@@ -648,7 +653,7 @@ fn Counter.read(edit self, reading: Reading) {
   spec keys = sharing.keys_in(old @sale.contents)
 
   claim @leaves_only_if_lifted(old self, reading.grams, @scale.load(reading.at_ms))
-  claim @is_only_weighed(old self)
+  claim @is_only_weighed(old self, @scale.load(reading.at_ms))
   claim @register.serials.first == old @register.serials.first
   claim if is_handed_over(old @sale, @scale.load(reading.at_ms), @scale.settings) {
     @has_left(old self)
@@ -683,7 +688,7 @@ fn Counter.read(edit self, reading: Reading) {
 }
 
 fn Counter.follow_weight(edit self, gross: Grams) {
-  claim @is_only_weighed(old self)
+  claim @is_only_weighed(old self, :settled(gross))
   claim @register.serials.first == old @register.serials.first
   claim @notes_loss(old @sale, @has_left(old self), :settled(gross))
   claim if (old self).are_labels_approved() { @are_labels_approved() }
@@ -759,7 +764,7 @@ fn Counter.press(edit self, key: Key, now_ms: u64) -> Refusal? {
   spec prior = (old self).goes_on_with(key)
 
   claim if result is none {
-    @keeps_packages(old self, key)
+    @keeps_packages(old self, key, @scale.load(now_ms))
       and @sale.package == prior.package
       and if key is :cancel {
         is_blank(@sale)

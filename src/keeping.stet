@@ -7,7 +7,7 @@ import ./number { number_of }
 import ./printing
 import ./register { Register }
 import ./sale { CameBack, Sale }
-import ./scale { Scale, has_settled }
+import ./scale { Load, Scale, has_settled }
 import ./sharing
 
 pub spec fn is_unchanged(before: Kept, after: Kept) -> Bool {
@@ -80,9 +80,9 @@ pub proof fn passes_few(newest: Size, serial: Size, on_scale: Sale, kept: Kept) 
   pigeonhole(range_list(newest + 1, serial + 1), passed => Int(number_of(passed)), in_use)
 }
 
-// The scale is empty and no key is in force, so the cancel key can only mean the last to leave.
-pub spec fn is_idle(on_scale: Sale) -> Bool {
-  on_scale.contents.gross == 0
+// The scale has settled empty and no key is in force, so cancel can only mean the last to leave.
+pub spec fn is_idle(on_scale: Sale, load: Load) -> Bool {
+  load is :empty
     and on_scale.contents.items.is_empty()
     and not on_scale.contents.is_adding_containers
 }

@@ -116,5 +116,5 @@ test "whatever went before, the next customer gets the right label and costs nob
 
   label = shop.valid.last() else panic("the sale has no label")
   expect (label.tare, label.net, label.total_cents) == (tub, 250, 500)
-  expect shop.valid == earlier + [label]
+  expect shop.valid == earlier + [label] and label.id.revision == 1
 }
