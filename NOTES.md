@@ -1,10 +1,7 @@
 # Notes
 
 ## Open questions
-- **Should voiding by number ask first, now that numbers come round again?** Today it doesn't. At 400 loads
-  a day, a number is used again after two or three days. Keyed from an older tub, it names any kept
-  package that has it now, and voids that one's label. A recall at least compares the weight. Three digits
-  can't tell the two apart, so rule 13 takes the number to mean the kept package.
+None.
 
 ## Rules that must always hold
 1. A label is issued only for a weight that has settled, and never for a bump or a silent sensor.
@@ -30,6 +27,7 @@
 14. The assistant never has to write or key a package number of more than three digits.
 15. A package has the same number for as long as it's on the scale or kept, and no other that's on the
     scale or kept has it.
+16. `cancel` reaches a package that has left only on a settled, empty scale.
 
 ## Other rules
 - By default a weight settles when its readings stay within 2 g for 600 ms. The sensor is silent
@@ -68,6 +66,8 @@
 - Choosing a product again at another price changes the price of all of it, and voids its label.
   A package that comes back takes the last price that was keyed for each of its products since a load
   last left, even if another product was chosen afterward, and a changed one voids its label then.
+- `cancel` is refused as not settled, and changes nothing, while the weight is moving, too heavy or below
+  zero, or the sensor is silent.
 - Canceling voids the label and makes the whole load container. It keeps the package's number.
   On an empty scale, it forgets the last package to leave if that has no label, or withdraws its
   waiting replacement. But if a product is chosen or the container key is in force there, it only clears
@@ -111,7 +111,8 @@
 - A tub so light that it comes back reading as an empty scale is noticed only if it was the last to leave.
 - Voiding by number voids a kept package's valid label and withdraws any that's waiting, whatever the
   scale and printer are doing. The package stays kept. It's refused as no package for any other number,
-  even the one on the scale, and as no label if there's nothing to void or withdraw.
+  even the one on the scale, and as no label if there's nothing to void or withdraw. It doesn't ask first,
+  though a number that's keyed from an older tub names whichever kept package has it now.
 - A kept package is owed a label if one is waiting for it, which includes one that the printer spoiled
   after it left, but not one that's still in the printer. It's printed only once the package is back.
 - An empty scale with no product chosen asks for a package back whenever one is owed and there's paper.

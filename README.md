@@ -239,8 +239,9 @@ has been pressed and the weight has settled, and its label is *waiting* until it
   are that `void_package` voids its label and withdraws a waiting one, that the printer can spoil its
   label, and `cancel`.
 - Of the kept packages, `cancel` reaches only the last to leave. It forgets that if it has no valid label,
-  and otherwise withdraws any waiting replacement. It should do so only on an empty scale with no product
-  or container key in force. The keys are proved, but "empty" only as "no weight counted yet": see below.
+  and otherwise withdraws any waiting replacement. It does so only on a settled, empty scale with no
+  product or container key in force.
+- `cancel` is refused, as not settled, just when the scale hasn't settled, either empty or with a load in range.
 - `recall` and `void_package` are refused for just the reasons in NOTES.md, in that order. A recalled
   package has the number that was keyed. `void_package` changes nothing about the package on the scale.
 - Every reply lists just the kept packages that have approved items and no valid label for those, in the
@@ -273,10 +274,6 @@ has been pressed and the weight has settled, and its label is *waiting* until it
   that charges for it can stay valid. A package that comes back without its key is another package, and a
   tub that's swapped in with no dip to empty can pass for the same one. "Something left on the pan" has
   more such cases.
-- They let `cancel` treat a load that hasn't been counted as no load, which is a bug (REVIEWS.md). While
-  the weight is moving or too heavy, or the sensor is silent, `cancel` can forget the last package to leave,
-  with the label that it's owed. And a package that's canceled as it's lifted passes its number and serial
-  to the next. So let the scale settle before pressing it.
 - Only 50 packages are kept, so one that's waiting for paper has to come back before it's the earliest of 51.
 - A keyed number means the kept package that has it now, whatever tub it was read from.
 - Your program has to carry out the orders, and to choose `first_package`.

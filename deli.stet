@@ -835,7 +835,7 @@ fn Counter.press(edit self, key: Key, now_ms: u64) -> Refusal? {
     :recall(recall) => if not @bring_back(@kept.serial_of(recall.number), :by_recall, now_ms) {
       return :no_package
     }
-    :cancel => @cancel()
+    :cancel => @cancel(load)
     :void_package(_) => return none  // It's for another package, which `void_kept` deals with.
   }
 
@@ -913,9 +913,9 @@ fn Counter.bring_back(edit self, serial: Int?, how: CameBack, now_ms: u64) -> Bo
   true
 }
 
-fn Counter.cancel(edit self) {
+fn Counter.cancel(edit self, load: Load) {
   has_keys = @sale.contents.chosen_item() is not none or @sale.contents.is_adding_containers
-  if @sale.contents.gross == 0 and not has_keys and @kept.last()?.package is some(last) {
+  if load is :empty and not has_keys and @kept.last()?.package is some(last) {
     // A package with a valid label is kept, so that it can come back without getting a second one.
     if @register.valid_label(last) is some(label) {
       @kept.stop_waiting(last, label)
@@ -958,6 +958,7 @@ fn Counter.refusal(self, key: Key, load: Load) -> Refusal? {
     // Nobody could say which side of the key a moving weight belongs to.
     :product(_) | :container if contents.gross > 0 and load is not :settled(_) => :not_settled
     :container_weighs(_) | :same_package if load is not :settled(_) => :not_settled
+    :cancel if load is not :settled(_) | :empty => :not_settled
     :same_package if @is_too_light_for_lifted(load) => :no_package
     :same_package if contents.net() > 0 or @sale.came_back is some(:by_recall) => :sale_under_way
     :recall(recall) => @recall_refusal(recall, load)

@@ -38,7 +38,8 @@ pub type Key =
   // target keys since a load last left count for it, with their prices, so press those first.
   | same_package
   // Void any label, and start this package again. On an empty scale, clear the product and
-  // container keys, or if neither is in force, stop asking for the last package.
+  // container keys, or if neither is in force, stop asking for the last package. It's refused until
+  // the scale has settled, with a load or empty.
   | cancel
   // The load on the scale is this kept package, which comes back just as by `same_package`.
   | recall(Recall)
