@@ -49,6 +49,43 @@ spec fn sells_at_most(sale: Sale, net: Int, has_pressed_print: Bool) -> Bool {
     and if sale.approved is some(items) { items.sum(item => item.grams) <= net }
 }
 
+// Once a lid has gone on under the container key, no label is ordered or stays valid at a settled
+// load that's too light for its food and the containers that the package had before. That holds
+// until another key ends the container key, or starts it afresh.
+pub fn never_takes_a_slice_for_a_lid(
+  edit counter: Counter,
+  lid: Reading,
+  later: [TimedEvent],
+) -> Bool {
+  claim result
+
+  before = copy counter.sale
+  if not before.contents.is_adding_containers or before.contents.net() == 0 { return true }
+
+  lidded = counter.handle(lid.at_ms, :reading(lid.grams))
+  if counter.sale.package != before.package or lidded.tare <= before.contents.tare { return true }
+
+  least = Int(before.contents.tare) - counter.scale.settings.wobble_grams
+  for next in later {
+    if not counter.sale.contents.is_adding_containers { break }
+    if next.event is :key(:product(_) | :container_weighs(_) | :cancel) { break }
+    if next.event is :key(:container | :same_package | :recall(_)) { break }
+
+    _ = counter.handle(next.now_ms, next.event)
+    if counter.sale.package != before.package { break }
+
+    // These two neither weigh nor print anything.
+    if next.event is :paper_out | :key(:void_package(_)) { continue }
+    if counter.scale.load(next.now_ms) is :settled(gross)
+        and counter.register.valid_label(before.package) is some(label)
+        and gross < label.net + least {
+      return false
+    }
+  }
+
+  true
+}
+
 // A leftover that has been counted as container is subtracted from every label, in this sale and
 // the next ones, while it stays on the pan. Only a key that says what the containers are can change
 // that.

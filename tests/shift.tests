@@ -38,6 +38,7 @@ type Step =
   | add_lid_without_key(Food, Tub, Bool)
   | print_with_hand_on_lid(u8, Bool)
   | remove_without_key(Food)
+  | remove_after_lid(Food, Tub, Bool)
   | replace_without_key(Food, Food?, Slice, Bool)
 
 data Shift {
@@ -243,6 +244,7 @@ fn Shift.play(edit self, step: Step) {
     :print_with_hand_on_lid(force, is_lifted) =>
       @print_with_hand_on_lid(@weight(@net() + 5 + force), is_lifted)
     :remove_without_key(food) => @remove_without_key(food)
+    :remove_after_lid(food, lid, is_lifted) => @remove_after_lid(food, @weight(lid), is_lifted)
     :replace_without_key(food, added, extra, is_lifted) =>
       @replace_without_key(food, added, @weight(extra), is_lifted)
   }
@@ -350,6 +352,25 @@ fn Shift.remove_without_key(edit self, food: Food) {
     @remove(food)
     @press_for(food)
   }
+}
+
+// A slice comes out with the container key still in force. It goes unseen unless it outweighs the
+// lid (README.md), so only that case is played.
+fn Shift.remove_after_lid(edit self, food: Food, lid: Int, is_lifted: Bool) {
+  slice = @slices[Int(food)].last() else return
+  if slice <= lid { return }
+
+  @press_for(none)
+  @tare += lid
+  @settle()
+  if is_lifted { @read(0, 7) }
+  @remove(food)
+  @settle()
+  if is_lifted { @press(:same_package) }
+
+  @press(:print)
+  expect @valid.is_empty()
+  @press_for(food)
 }
 
 // All of a food comes out, and more than its weight of another goes in, or of lids for none. Only
