@@ -10,7 +10,8 @@ None.
 3. A package's item weights add up exactly to its net grams.
 4. A replacement label always voids the earlier one, so one package never has two valid prices,
    however often and in whatever order packages come back.
-5. No label stays valid that charges for more than the package on the scale holds.
+5. No label stays valid that charges for more than the package on the scale holds. That stops at a slice
+   that's removed under the container key, and is no heavier than what was added, or comes before it.
 6. A printer that runs out loses no sale, and leaves no half-printed label valid. That stops at the 50
    kept packages: one that's forgotten loses the label that it was waiting for.
 7. Handing a package over never voids its label, when the pan then settles empty, or more than the wobble
@@ -54,6 +55,9 @@ None.
   sum of those.
 - If more is removed than the chosen product weighs, any label is voided, and nothing is printed until
   enough weight is back, up to the package's old weight, or a key explains it.
+- Once weight has been added under the container key to a package with food, its containers may fall back
+  only to what they weighed before that first rise, less the wobble. A greater fall is too much removed
+  too. Each press of the key starts afresh, even one that counts for a package that comes back.
 - Above the old weight the loss stands, and the prompt gives it from the old weight down to the lowest
   that has settled since. A product or container key then gives the rise since that lowest weight to
   what was in force before the key, and takes the loss from what it names. If that weighs too little,
@@ -88,7 +92,7 @@ None.
   begun or canceled. A hand that rests long enough to count as food is food for this too.
 - A package that holds food has also left when the weight settles as low as rule 7 says. What remains on
   the pan is the first load of the next package, so it counts as container. Any lesser fall is a removal.
-- Under the container key, a load is no leftover if the containers can account for the fall and the
+- Under the container key, a load is no leftover if the containers weigh as much as the fall and the
   package has no label, valid or waiting. A print key that's waiting for a settled weight isn't a label.
 - A package comes back at its old weight, which is its tare plus net, if the load has settled with every
   reading within the wobble of that, whatever was on the pan in between. It keeps its number, and its

@@ -129,6 +129,11 @@ NOTES.md has the finer rules.
 After too much has been removed, new food of just the missing weight reads as the old food put back,
 and is sold as that. So answer the prompt before adding anything, and before lifting the package.
 
+Weight can't tell a slice from a lid. Once something has been added under the `container` key, the containers
+can fall back only to what they weighed before it, less the wobble, and a greater fall is "too much removed".
+A slice still goes unseen if it's no heavier than what was added, or comes out before any rise has settled.
+So press its `product` first. Each press of `container` starts afresh, so press it again to take off a tray.
+
 ### Something left on the pan
 A sheet or a scrap can stay behind when a package is handed over. It's a leftover if the pan settles
 more than the wobble below the package's containers, and also more than the wobble below its food plus
@@ -173,6 +178,9 @@ has been pressed and the weight has settled, and its label is *waiting* until it
   the containers instead if no product has been keyed, if the container key is in force, or if it's a
   fall in a package with no food.
 - Every settled weight is counted in that way, unless it's a loss or would hide one.
+- Once weight has been added under the container key to a package with food, it's a loss if the containers
+  would fall more than the wobble below what they weighed before that first rise. So no label is ordered or
+  stays valid at such a load, until the container key ends or is pressed again.
 - Adding weight can't hide a loss. Above the old weight, nothing is counted or printed until a product
   or container key says what was removed. The prompt gives the loss down to the lowest settled weight,
   and what was added since then goes where the earlier keys said. A loss stays with a lifted package.
@@ -221,7 +229,7 @@ has been pressed and the weight has settled, and its label is *waiting* until it
 **Handing over**
 - When a package holds food, and the pan settles empty or light enough to be a leftover, nothing is
   voided, and a new package starts with no product and with what remains as its container. The exception
-  is a loss under the container key that the containers can account for, from a package with no label,
+  is a fall under the container key that's no more than the containers weigh, from a package with no label,
   valid or waiting.
 - Otherwise a package is only ever taken to have left if the pan settles empty, or if a reading dips to
   empty and the pan then settles at another weight. So it's never taken for a leftover while the load is
@@ -270,7 +278,7 @@ has been pressed and the weight has settled, and its label is *waiting* until it
 
 ### Where the proofs stop
 - They speak of readings and keys, and not of what's really on the pan. A lid that goes on without its
-  key is food to them. A slice that's removed under the container key counts as container, so a label
+  key is food to them. A slice that goes unseen under the container key counts as container, so a label
   that charges for it can stay valid. A package that comes back without its key is another package, and a
   tub that's swapped in with no dip to empty can pass for the same one. "Something left on the pan" has
   more such cases.

@@ -152,6 +152,7 @@ export fn Counter.handle(edit self, now_ms: u64, event: Event) -> Reply {
   // The first load on an empty scale is all container.
   claim if event is :reading(_) and old @sale.contents.gross == 0 { result.net == 0 }
 
+  spec wobble = (old @scale).settings.wobble_grams
   spec pressed = accepted_key(event, result)
   spec voided = voided_package(old @kept, event, result)
 
@@ -208,7 +209,9 @@ export fn Counter.handle(edit self, now_ms: u64, event: Event) -> Reply {
     is_blank(@sale)
   } else {
     is_approved = not only_voids and printing.approves(prior, pressed, @scale.load(now_ms), @sale)
-    sharing.follows_keys(@keys_after(old self, pressed, now_ms), is_approved, @sale.contents)
+    keys = @keys_after(old self, pressed, now_ms)
+    sharing.follows_keys(keys, is_approved, @sale.contents)
+      and sharing.notes_first_rise(prior.contents, keys, @sale.contents)
   }
 
   // Every change of weight goes to the containers or to one product, as those keys say. Above a
@@ -236,7 +239,8 @@ export fn Counter.handle(edit self, now_ms: u64, event: Event) -> Reply {
     keys = @keys_after(old self, pressed, now_ms)
     @sale.contents.gross == gross
       or pressed is some(:container_weighs(_))
-      or not (@is_new(old self, pressed) or sharing.can_account_for(prior.contents, keys, gross))
+      or not (@is_new(old self, pressed)
+        or sharing.can_account_for(prior.contents, keys, gross, wobble))
   }
 
   // Going above the old weight never makes up a loss, unless a key explains it.
@@ -631,6 +635,7 @@ spec fn Counter.is_only_weighed(self, was: Counter, load: Load) -> Bool {
         and @sale.contents.chosen_item()?.product == was.sale.contents.chosen_item()?.product
         and @sale.contents.is_adding_containers == was.sale.contents.is_adding_containers
         and sharing.is_shared_out(was.sale.contents, keys, @sale.contents)
+        and sharing.notes_first_rise(was.sale.contents, keys, @sale.contents)
         and sharing.hides_no_loss(was.sale.contents, none, @sale.contents)
         and sharing.notes_lightest_tare(was.sale.contents, none, @sale.contents)
     }
@@ -663,7 +668,8 @@ fn Counter.read(edit self, reading: Reading) {
   claim @register.valid_label(@sale.package) == (old @register).valid_label(@sale.package)
   claim if (old self).are_labels_approved() { @are_labels_approved() }
   claim if @scale.load(reading.at_ms) is :settled(gross) and @sale.contents.gross != gross {
-    not @has_left(old self) and not sharing.can_account_for(old @sale.contents, keys, gross)
+    not @has_left(old self)
+      and not sharing.can_account_for(old @sale.contents, keys, gross, @scale.settings.wobble_grams)
   }
 
   @lowest = min(@lowest else reading.grams, reading.grams)
@@ -697,7 +703,7 @@ fn Counter.follow_weight(edit self, gross: Grams) {
   @lowest = none
 
   before = @sale.contents.chosen_item()
-  @sale.contents.weigh(gross)
+  @sale.contents.weigh(gross, @scale.settings.wobble_grams)
   if before is some(from) and @sale.contents.chosen_item() is some(to) and to.product.is_sliced {
     @slices.learn(to.product.code, from.grams, to.grams, @scale.settings.wobble_grams)
   }
@@ -762,6 +768,7 @@ fn Counter.next_serial(self) -> Size {
 
 fn Counter.press(edit self, key: Key, now_ms: u64) -> Refusal? {
   spec prior = (old self).goes_on_with(key)
+  spec wobble = (old @scale).settings.wobble_grams
 
   claim if result is none {
     @keeps_packages(old self, key, @scale.load(now_ms))
@@ -769,7 +776,10 @@ fn Counter.press(edit self, key: Key, now_ms: u64) -> Refusal? {
       and if key is :cancel {
         is_blank(@sale)
       } else {
-        sharing.follows_keys(@keys_after(old self, key, now_ms), false, @sale.contents)
+        keys = @keys_after(old self, key, now_ms)
+        sharing.follows_keys(keys, false, @sale.contents)
+          and (key is :void_package(_)
+            or sharing.notes_first_rise(prior.contents, keys, @sale.contents))
           and @sale.approved == (if key is :void_label { none } else { prior.approved })
           and @sale.is_print_asked
             == (key is :print or (prior.is_print_asked and key is not :void_label))
@@ -814,7 +824,7 @@ fn Counter.press(edit self, key: Key, now_ms: u64) -> Refusal? {
     keys = @keys_after(old self, key, now_ms)
     sharing.is_shared_out(prior.contents, keys, @sale.contents)
       and if @scale.load(now_ms) is :settled(gross) and @sale.contents.gross != gross {
-        not sharing.can_account_for(prior.contents, keys, gross)
+        not sharing.can_account_for(prior.contents, keys, gross, wobble)
       }
   }
 
@@ -840,7 +850,10 @@ fn Counter.press(edit self, key: Key, now_ms: u64) -> Refusal? {
   }
 
   // The key may explain a weight that couldn't be accounted for.
-  if @scale.load(now_ms) is :settled(gross) { @sale.contents.weigh(gross) }
+  if @scale.load(now_ms) is :settled(gross) {
+    @sale.contents.weigh(gross, @scale.settings.wobble_grams)
+  }
+
   none
 }
 
@@ -997,6 +1010,8 @@ fn Counter.review_label(edit self, load: Load) -> Orders {
   claim @sale.contents.is_adding_containers
     == (old @sale.contents.is_adding_containers
       and not printing.approves(old @sale, none, load, @sale))
+  claim @sale.contents.tare_before_rise
+    == if @sale.contents.is_adding_containers { old @sale.contents.tare_before_rise } else { none }
   claim @keeps_labels(old self, none)
   claim if result.print_label is some(label) {
     @register.valid_label(@sale.package) == label

@@ -54,31 +54,40 @@ spec fn sells_at_most(sale: Sale, net: Int, has_pressed_print: Bool) -> Bool {
 // until another key ends the container key, or starts it afresh.
 pub fn never_takes_a_slice_for_a_lid(
   edit counter: Counter,
-  lid: Reading,
+  now_ms: u64,
   later: [TimedEvent],
 ) -> Bool {
   claim result
 
-  before = copy counter.sale
-  if not before.contents.is_adding_containers or before.contents.net() == 0 { return true }
+  keyed = counter.handle(now_ms, :key(:container))
+  if keyed.refusal is not none or keyed.net == 0 { return true }
 
-  lidded = counter.handle(lid.at_ms, :reading(lid.grams))
-  if counter.sale.package != before.package or lidded.tare <= before.contents.tare { return true }
-
-  least = Int(before.contents.tare) - counter.scale.settings.wobble_grams
+  (package, wobble) = (counter.sale.package, counter.scale.settings.wobble_grams)
+  var before_lid = counter.sale.contents.tare_before_rise
   for next in later {
+    invariant wobble == counter.scale.settings.wobble_grams and counter.sale.package == package
+    invariant if counter.sale.contents.is_adding_containers {
+      counter.sale.contents.net() > 0
+        and counter.sale.contents.tare_before_rise == before_lid
+        and if before_lid is some(tare) { counter.sale.contents.tare >= tare - wobble }
+    }
+
     if not counter.sale.contents.is_adding_containers { break }
-    if next.event is :key(:product(_) | :container_weighs(_) | :cancel) { break }
-    if next.event is :key(:container | :same_package | :recall(_)) { break }
+    if next.event is :key(:product(_) | :container | :container_weighs(_)) { break }
+    if next.event is :key(:same_package | :recall(_) | :cancel) { break }
 
-    _ = counter.handle(next.now_ms, next.event)
-    if counter.sale.package != before.package { break }
+    tare_before = counter.sale.contents.tare
+    reply = counter.handle(next.now_ms, next.event)
+    if counter.sale.package != package { break }
+    if before_lid is none and reply.tare > tare_before { before_lid = tare_before }
 
-    // These two neither weigh nor print anything.
+    // These two leave the label on the scale for the next event.
     if next.event is :paper_out | :key(:void_package(_)) { continue }
-    if counter.scale.load(next.now_ms) is :settled(gross)
-        and counter.register.valid_label(before.package) is some(label)
-        and gross < label.net + least {
+
+    if before_lid is some(tare)
+        and counter.scale.load(next.now_ms) is :settled(gross)
+        and counter.register.valid_label(package) is some(label)
+        and gross + wobble < label.net + tare {
       return false
     }
   }

@@ -35,6 +35,8 @@ pub type Contents {
   // The position in `items` of the product that was chosen last.
   chosen: Size? = none,
   pub readonly is_adding_containers: Bool = false,
+  // What the containers weighed before their first rise under that key, if there was food then.
+  pub readonly tare_before_rise: Grams? = none,
   pub readonly loss: Loss? = none,
 }
   // Every gram on the scale belongs to the containers or to exactly one product.
@@ -44,6 +46,7 @@ pub type Contents {
   claim if @chosen is some(at) { at < @items.size } else { @items.is_empty() }
   claim has_distinct_codes(@items)
   claim if @loss is some(loss) { loss.lowest < @gross }
+  claim @tare_before_rise is none or @is_adding_containers
 
 pub spec fn has_distinct_codes(items: [Item]) -> Bool {
   every i in 0..items.size {
@@ -82,7 +85,7 @@ pub fn Contents.is_too_light(self, gross: Grams, wobble: u32) -> Bool {
   @net() > 0 and gross < min(@tare, @net() + @lightest_tare) - wobble
 }
 
-// Whether the container key is in force, and the containers can account for a fall to this weight.
+// Whether the container key is in force, and the containers weigh as much as a fall to this weight.
 pub fn Contents.is_container_loss(self, gross: Grams) -> Bool {
   @is_adding_containers and @gross - gross <= @tare
 }
@@ -104,7 +107,7 @@ pub fn Contents.choose(edit self, product: Product) {
     @items.push(Item { product, grams: 0 })
   }
 
-  @is_adding_containers = false
+  @set_adding_containers(false)
 }
 
 // Gives each product the price that it has in `later`, if it's there.
@@ -119,14 +122,15 @@ pub fn Contents.take_prices(edit self, later: Contents) {
   })
 }
 
-// Later changes of weight belong to the containers, or to the chosen product again.
+// Later changes of weight belong to the containers, or to the chosen product again. Either way, no
+// earlier rise limits them.
 pub fn Contents.set_adding_containers(edit self, is_adding: Bool) {
-  @is_adding_containers = is_adding
+  (@is_adding_containers, @tare_before_rise) = (is_adding, none)
 }
 
-// Follows the scale to a new weight. If more was removed than the chosen product weighed, the loss
-// is only noted, since a guess at what else went could charge for the wrong product.
-pub fn Contents.weigh(edit self, gross: Grams) {
+// Follows the scale to a new weight. If more was removed than the keys account for, the loss is
+// only noted, since a guess at what else went could charge for the wrong product.
+pub fn Contents.weigh(edit self, gross: Grams, wobble: u32) {
   claim @gross == gross or identical(self, Contents { ..old self, loss: @loss })
   claim sharing.notes_loss(old self, gross, self)
   claim sharing.notes_lightest_tare(old self, none, self)
@@ -134,7 +138,9 @@ pub fn Contents.weigh(edit self, gross: Grams) {
   claim @chosen == old @chosen
   claim @chosen_item()?.product == (old self).chosen_item()?.product
   claim sharing.is_shared_out(old self, sharing.keys_in(old self), self)
-  claim (@gross == gross) == sharing.can_account_for(old self, sharing.keys_in(old self), gross)
+  claim sharing.notes_first_rise(old self, sharing.keys_in(old self), self)
+  claim (@gross == gross)
+    == sharing.can_account_for(old self, sharing.keys_in(old self), gross, wobble)
 
   // The first load is never charged for, and nor is one that's added as a container.
   claim if old @gross == 0 { @tare == gross }
@@ -143,10 +149,19 @@ pub fn Contents.weigh(edit self, gross: Grams) {
   // Food never changes what the containers weigh.
   claim if old (@net() > 0 and not @is_adding_containers) { @tare == old @tare }
 
+  tare = @tare
   owner = if @is_container_change(gross - @gross) { none } else { @chosen }
-  if @would_hide_loss(gross) or not @give_change(owner, gross) {
+  if @would_hide_loss(gross) or @is_more_than_lid(gross, wobble) or not @give_change(owner, gross) {
     @loss = Loss { lowest: min(@loss?.lowest else gross, gross), latest: gross }
+  } else if @is_adding_containers and @tare > tare and @net() > 0 and @tare_before_rise is none {
+    @tare_before_rise = tare
   }
+}
+
+// Whether a fall to this weight is clearly more than what has been added under the container key.
+// Weight can't tell a slice from a lid, so that may be food.
+fn Contents.is_more_than_lid(self, gross: Grams, wobble: u32) -> Bool {
+  gross < @gross and @tare_before_rise is some(tare) and gross < @net() + tare - wobble
 }
 
 // Follows the scale to a weight that would hide a loss, by taking the loss from the product with
@@ -207,6 +222,6 @@ pub fn Contents.set_tare(edit self, tare: Int) -> Bool {
   @items[at].grams += @tare - tare
   @tare = tare
   if @tare < @gross { @lightest_tare = min(@lightest_tare, @tare) }
-  @is_adding_containers = false
+  @set_adding_containers(false)
   true
 }

@@ -1,14 +1,15 @@
 const ham = Product { code: 1, cents_per_kg: 2000 }
 const brie = Product { code: 2, cents_per_kg: 3000 }
+const wobble = 2
 
 // Returns a tub of 12 g that holds 100 g of ham and 80 g of brie, with brie chosen.
 fn ham_and_brie() -> Contents {
   var contents = Contents.new()
-  contents.weigh(12)
+  contents.weigh(12, wobble)
   contents.choose(ham)
-  contents.weigh(112)
+  contents.weigh(112, wobble)
   contents.choose(brie)
-  contents.weigh(192)
+  contents.weigh(192, wobble)
   contents
 }
 
@@ -22,14 +23,16 @@ test "weight goes to the container, and then to the product that's chosen" {
 
 test "all that's placed before a product is chosen is container" {
   var contents = Contents.new()
-  for gross in [12, 24] { contents.weigh(gross) }
+  for gross in [12, 24] { contents.weigh(gross, wobble) }
   expect contents.weights() == (24, [])
 }
 
 test "the first load is the container even if a product was chosen first" {
   var contents = Contents.new()
   contents.choose(ham)
-  for gross in [512, 12, 112] { contents.weigh(gross) }  // A hand rests on the tub at first.
+
+  // A hand rests on the tub at first.
+  for gross in [512, 12, 112] { contents.weigh(gross, wobble) }
   expect contents.weights() == (12, [100])
 }
 
@@ -37,7 +40,7 @@ test "going back to a product changes its one item, at the latest price" {
   var contents = ham_and_brie()
   cheaper = Product { ..ham, cents_per_kg: 1500 }
   contents.choose(cheaper)
-  contents.weigh(172)
+  contents.weigh(172, wobble)
   expect contents.sold_items()
     == [Item { product: cheaper, grams: 80 }, Item { product: brie, grams: 80 }]
 }
@@ -45,23 +48,23 @@ test "going back to a product changes its one item, at the latest price" {
 test "a lid is subtracted, and a lean on it is undone" {
   var contents = ham_and_brie()
   contents.set_adding_containers(true)
-  for gross in [900, 197] { contents.weigh(gross) }
+  for gross in [900, 197] { contents.weigh(gross, wobble) }
   expect contents.weights() == (17, [100, 80])
 }
 
 test "removing more than the chosen product waits to be explained" {
   var contents = ham_and_brie()
-  contents.weigh(111)
+  contents.weigh(111, wobble)
   expect contents == Contents { ..ham_and_brie(), loss: Loss { lowest: 111, latest: 111 } }
 
   contents.choose(ham)
-  contents.weigh(111)
+  contents.weigh(111, wobble)
   expect contents.weights() == (12, [19, 80])
 }
 
 test "a product that's all removed isn't sold" {
   var contents = ham_and_brie()
-  contents.weigh(112)
+  contents.weigh(112, wobble)
   expect contents.weights() == (12, [100])
 }
 

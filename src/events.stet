@@ -25,7 +25,8 @@ pub type Key =
   | product(Product)
   // The customer wants this many grams of the chosen product. 0 takes that back.
   | target(Int)
-  // What's added or removed from now on is a container, such as a lid or a second tub.
+  // What's added or removed from now on is a container, such as a lid or a second tub. Once one
+  // has been added to food, a fall that's clearly more than what was added is too much removed.
   | container
   // The containers on the scale weigh this many grams in all. Use it for a tub that was filled
   // before it was weighed, or with 0 for food that has no container.
@@ -88,7 +89,7 @@ pub type Prompt =
   | same_package_or_product
   // The container key is in force, until a product is chosen or the print key is answered.
   | adding_containers
-  // This many grams have gone, which the chosen product can't account for. Put them back, or
+  // This many grams have gone, which the keys in force can't account for. Put them back, or
   // choose what they came from. If the load is now above the reply's tare plus net, something else
   // has been added, so only choose.
   | too_much_removed(Grams)

@@ -9,10 +9,10 @@ fn item(code: u64, grams: Grams, cents_per_kg: u32 = 2000) -> Item {
 // Returns the label for these items in a container of 12 g.
 fn label_for(items: [Item]) -> Label {
   var contents = Contents.new()
-  contents.weigh(12)
+  contents.weigh(12, 2)
   for each_item in items {
     contents.choose(each_item.product)
-    contents.weigh(contents.gross + each_item.grams)
+    contents.weigh(contents.gross + each_item.grams, 2)
   }
 
   Label.new(first, contents)

@@ -6,13 +6,15 @@ import ./contents { Contents, grams_of }
 import ./events { Key }
 import ./scale { Load }
 
-// The code of the product that was keyed last, and whether the container key has come since.
-pub spec data KeysInForce { product: u64?, is_container_on: Bool }
+// The code of the product that was keyed last, and whether the container key has come since. If
+// weight has been added since its latest press, `tare_before_rise` is the tare before the first.
+pub spec data KeysInForce { product: u64?, is_container_on: Bool, tare_before_rise: Int? = none }
 
 pub spec fn keys_in(contents: Contents) -> KeysInForce {
   KeysInForce {
     product: contents.chosen_item()?.product.code,
     is_container_on: contents.is_adding_containers,
+    tare_before_rise: contents.tare_before_rise,
   }
 }
 
@@ -22,13 +24,16 @@ pub spec fn keys_after(before: Contents, on_scale: Contents, key: Key?, load: Lo
   keys = keys_in(before)
   match key {
     some(:product(product)) => KeysInForce { product: product.code, is_container_on: false }
-    some(:container) => KeysInForce { ..keys, is_container_on: true }
-    some(:container_weighs(_)) => KeysInForce { ..keys, is_container_on: false }
+    some(:container) => KeysInForce { product: keys.product, is_container_on: true }
+    some(:container_weighs(_)) => KeysInForce { product: keys.product, is_container_on: false }
     some(:same_package | :recall(_)) if is_above_loss(before, load) and left_above_loss(before) =>
       keys
-    some(:same_package | :recall(_)) if on_scale.chosen_item() is not none => keys_in(on_scale)
+    some(:same_package | :recall(_)) if on_scale.chosen_item() is not none => KeysInForce {
+      ..keys_in(on_scale),
+      tare_before_rise: none,
+    }
     some(:same_package | :recall(_)) if on_scale.is_adding_containers => KeysInForce {
-      ..keys,
+      product: keys.product,
       is_container_on: true,
     }
     else => keys
@@ -39,6 +44,14 @@ pub spec fn keys_after(before: Contents, on_scale: Contents, key: Key?, load: Lo
 pub spec fn follows_keys(keys: KeysInForce, is_approved: Bool, after: Contents) -> Bool {
   after.chosen_item()?.product.code == keys.product
     and after.is_adding_containers == (keys.is_container_on and not is_approved)
+}
+
+// Only the first rise under the container key counts, and only in a package with food.
+pub spec fn notes_first_rise(before: Contents, keys: KeysInForce, after: Contents) -> Bool {
+  is_rise = before.gross > before.tare and after.gross > before.gross and before.loss is none
+  if not after.is_adding_containers { return after.tare_before_rise is none }
+  if keys.tare_before_rise is some(tare) { return after.tare_before_rise == tare }
+  after.tare_before_rise == if is_rise { before.tare } else { none }
 }
 
 // A loss is unexplained, and the load has settled above the package's old weight.
@@ -94,8 +107,13 @@ spec fn weight_of(contents: Contents, part: u64?) -> Int {
 }
 
 // Whether the owner of a change to this weight has enough to lose, and no loss would be hidden.
-pub spec fn can_account_for(before: Contents, keys: KeysInForce, gross: Int) -> Bool {
-  before.gross - gross <= weight_of(before, owner(before, keys, gross))
+// After a rise, the containers may fall back only to what they weighed before it, less the wobble.
+pub spec fn can_account_for(before: Contents, keys: KeysInForce, gross: Int, wobble: Int) -> Bool {
+  fall = before.gross - gross
+  fall <= weight_of(before, owner(before, keys, gross))
+    and (if fall > 0 and keys.tare_before_rise is some(tare) {
+      before.tare - fall >= tare - wobble
+    })
     and (before.loss is none or gross <= before.gross)
 }
 
