@@ -2,7 +2,7 @@
 
 import /src/contents { Product }
 import /src/events { Key }
-import ./bench { Bench }
+import ./bench { Bench, after }
 
 const ham = Product { code: 1, cents_per_kg: 1890 }
 const cheddar = Product { code: 2, cents_per_kg: 1450 }
@@ -150,4 +150,21 @@ test "a price that's keyed off the scale counts for a package that left above a 
   bench.press(:product(ham))
   bench.press(:print)
   expect bench.orders() == ["print 1.1: 80+50 g, tare 12, 201c"]
+}
+
+test "a gram of wobble in the emptied tub sells none of the food that was taken out" {
+  var bench = after("0, 12, ham, 112, cheddar, {each(10, 11, 13, 14)}, 132, ham, print")
+  expect bench.orders() == ["print 1.1: 120 g, tare 12, 174c"]
+}
+
+test "nor does it if the loss is explained before the refill" {
+  var bench = after("0, 12, ham, 112, cheddar, {each(11, 13)}, ham")
+  expect bench.weights() == (12, 0) and bench.shown().prompt == :add_product
+  bench.play("cheddar, 132, print")
+  expect bench.orders() == ["print 1.1: 120 g, tare 12, 174c"]
+}
+
+test "more than the wobble in the emptied tub is food" {
+  var bench = after("0, 12, ham, 112, cheddar, 15, 132, ham, print")
+  expect bench.orders() == ["print 1.1: 3+117 g, tare 12, 176c"]
 }
