@@ -4,7 +4,7 @@ must only panic explicitly
 
 part proofs/harm
 
-import ./src/contents { Item, Product }
+import ./src/contents { Item, Product, grams_of }
 import ./src/events { Event, Key, Prompt, Recall, Refusal, Reply }
 import ./src/keeping
 import ./src/kept { Kept, Owed }
@@ -241,6 +241,17 @@ export fn Counter.handle(edit self, now_ms: u64, event: Event) -> Reply {
       or pressed is some(:container_weighs(_))
       or not (@is_new(old self, pressed)
         or sharing.can_account_for(prior.contents, keys, gross, wobble))
+  }
+
+  // A product key for a loss that's within the wobble of all of that product is accepted, and
+  // leaves none of it, unless more of it has been added since.
+  claim if event is :key(:product(product))
+      and (old @scale).load(now_ms) is :settled(gross)
+      and sharing.is_all_lost(prior.contents, product.code, gross, wobble) {
+    result.refusal is none
+      and (grams_of(@sale.contents.items, product.code) == 0
+        or (gross > prior.contents.gross
+          and sharing.keys_in(prior.contents).product == product.code))
   }
 
   // Going above the old weight never makes up a loss, unless a key explains it.

@@ -72,6 +72,18 @@ pub spec fn named_by(key: Key?) -> u64? {
   if key is some(:product(product)) { product.code } else { none }
 }
 
+// The loss that the prompt gives at this weight.
+spec fn loss_at(before: Contents, gross: Int) -> Int? {
+  loss = try before.loss
+  before.gross - if gross > before.gross { loss.lowest } else { gross }
+}
+
+// Whether the package holds this product, and has a loss that's within the wobble of all of it.
+pub spec fn is_all_lost(before: Contents, code: u64, gross: Int, wobble: Int) -> Bool {
+  held = grams_of(before.items, code)
+  held > 0 and loss_at(before, gross) is some(lost) and lost > 0 and (lost - held).abs() <= wobble
+}
+
 // Whether this is a key that says where weight goes, and says something that could be true.
 pub spec fn is_possible(before: Contents, key: Key, gross: Int) -> Bool {
   is_above = before.loss is not none and gross > before.gross
