@@ -63,6 +63,10 @@ None.
   what was in force before the key, and takes the loss from what it names. If that weighs too little,
   counting any rise that it has just had, the key is refused as an impossible weight.
   `container_weighs` is always refused that way there.
+- When a product key explains a loss that's within the wobble of all of that product, exactly all of it has
+  gone. Above the old weight, the difference goes with what was added since. Below it, the load counts as the
+  package's weight without that product. If a reading is more than the wobble from that, or it would be an
+  empty scale, the difference is container instead, or is still a loss if the load is lighter and has other food.
 - An unexplained loss stays with a lifted package. If it comes back above its old weight, only a key
   that's pressed after the same-package or recall key explains the loss. If it also left above that
   weight, a product or container key that was pressed while it was away isn't put in force, though

@@ -184,6 +184,9 @@ has been pressed and the weight has settled, and its label is *waiting* until it
 - Adding weight can't hide a loss. Above the old weight, nothing is counted or printed until a product
   or container key says what was removed. The prompt gives the loss down to the lowest settled weight,
   and what was added since then goes where the earlier keys said. A loss stays with a lifted package.
+- A product key for a loss that's within the wobble of all of that product takes out exactly all of it. The
+  difference goes with what was added since. If nothing was, the load counts as the package's weight without
+  that product, provided that the readings are within the wobble of that. NOTES.md has the rule if they aren't.
 - For a package that's taken back, the product and container keys since a load last left count too. The
   exception is one with a loss, which both left and came back above its old weight.
 - The container key stays in force for its package until a product key, `container_weighs` or

@@ -14,7 +14,9 @@ import ./src/printer { Printer }
 import ./src/printing
 import ./src/register { History, Orders, Register, after_orders, has_one_price_each }
 import ./src/sale { CameBack, Sale }
-import ./src/scale { Grams, Load, Reading, Scale, Settings, has_settled, is_load_of, is_steady }
+import ./src/scale {
+  Grams, Load, Reading, Scale, Settings, has_settled, is_load_of, is_steady, prefers,
+}
 import ./src/sharing
 import ./src/slices { Slices, slices_to_add }
 
@@ -139,8 +141,6 @@ export fn Counter.handle(edit self, now_ms: u64, event: Event) -> Reply {
     @scale.recent == old @scale.recent
   }
 
-  claim event is :reading(_) | :key(:same_package | :recall(_)) or identical(@scale, old @scale)
-
   // A steady load settles, and the load that the other claims speak of is what the readings show.
   claim if event is :reading(grams)
       and is_steady(old @scale.recent, Reading { at_ms: now_ms, grams }, @scale.settings) {
@@ -161,6 +161,17 @@ export fn Counter.handle(edit self, now_ms: u64, event: Event) -> Reply {
 
   // The package that this event went on with, as it was beforehand.
   spec prior = (old self).goes_on_with(pressed)
+
+  // The product that this key takes all of out of the package, with nothing added since.
+  spec emptied = sharing.emptied_by(prior.contents, pressed, (old @scale).load(now_ms), wobble)
+
+  // The load then counts as the package's weight without it, if the readings allow that.
+  claim if emptied is some(code) {
+    without = prior.contents.gross - grams_of(prior.contents.items, code)
+    prefers(old @scale, [without], now_ms, @scale)
+  } else {
+    event is :reading(_) | :key(:same_package | :recall(_)) or identical(@scale, old @scale)
+  }
 
   // A package that's taken to have left keeps its label, so a mere removal must never pass for
   // that.
@@ -219,9 +230,16 @@ export fn Counter.handle(edit self, now_ms: u64, event: Event) -> Reply {
   claim if pressed is some(:container_weighs(tare)) {
     sharing.changes_only_chosen(prior.contents, @sale.contents)
       and (result.tare == tare or not prior.is_weighed(@scale.load(now_ms)))
+  } else if emptied is some(code) {
+    sharing.is_emptied(prior.contents, code, @scale.load(now_ms), @sale.contents)
   } else if sharing.explains_loss(prior.contents, pressed, @scale.load(now_ms)) {
     @sale.is_weighed(@scale.load(now_ms))
-      and sharing.is_loss_explained(prior.contents, sharing.named_by(pressed), @sale.contents)
+      and sharing.is_loss_explained(
+        prior.contents,
+        sharing.named_by(pressed),
+        @sale.contents,
+        wobble,
+      )
   } else {
     @is_new(old self, pressed)
       or sharing.is_shared_out(
@@ -234,6 +252,7 @@ export fn Counter.handle(edit self, now_ms: u64, event: Event) -> Reply {
   // A package's weight changes only to a settled one, and does whenever the keys account for it.
   claim @sale.contents.gross == (if @is_new(old self, pressed) { 0 } else { prior.contents.gross })
     or @sale.is_weighed(@scale.load(now_ms))
+    or emptied is not none
   claim if (event is :reading(_) or pressed is not none)
       and @scale.load(now_ms) is :settled(gross) {
     keys = @keys_after(old self, pressed, now_ms)
@@ -260,7 +279,7 @@ export fn Counter.handle(edit self, now_ms: u64, event: Event) -> Reply {
   // A settled weight that isn't followed is a loss. That's remembered, and the prompt gives its
   // size.
   claim if event is :reading(_) or pressed is not none {
-    @notes_loss(prior, @is_new(old self, pressed), @scale.load(now_ms))
+    emptied is not none or @notes_loss(prior, @is_new(old self, pressed), @scale.load(now_ms))
   } else {
     @sale.contents.loss == prior.contents.loss
   }
@@ -276,14 +295,15 @@ export fn Counter.handle(edit self, now_ms: u64, event: Event) -> Reply {
   // The keys that say where weight goes are accepted on a settled load, if they're possible. Above
   // a loss, any other is refused as an impossible weight.
   claim if event is :key(key) and @scale.load(now_ms) is :settled(gross) {
-    not sharing.is_possible(old @sale.contents, key, gross) or result.refusal is none
+    not sharing.is_possible(old @sale.contents, key, gross, wobble) or result.refusal is none
   }
 
   claim if event is :key(key)
       and key is :product(_) | :container | :container_weighs(_)
       and @scale.load(now_ms) is :settled(gross)
       and sharing.is_above_loss(old @sale.contents, :settled(gross)) {
-    sharing.is_possible(old @sale.contents, key, gross) or result.refusal == :impossible_weight
+    sharing.is_possible(old @sale.contents, key, gross, wobble)
+      or result.refusal == :impossible_weight
   }
 
   // The test for a leftover uses the least that the containers have weighed with food in them.
@@ -780,6 +800,7 @@ fn Counter.next_serial(self) -> Size {
 fn Counter.press(edit self, key: Key, now_ms: u64) -> Refusal? {
   spec prior = (old self).goes_on_with(key)
   spec wobble = (old @scale).settings.wobble_grams
+  spec emptied = sharing.emptied_by(prior.contents, key, (old @scale).load(now_ms), wobble)
 
   claim if result is none {
     @keeps_packages(old self, key, @scale.load(now_ms))
@@ -809,12 +830,12 @@ fn Counter.press(edit self, key: Key, now_ms: u64) -> Refusal? {
 
   claim if key is :void_package(number) { result == keeping.void_refusal(old @kept, number) }
   claim if @scale.load(now_ms) is :settled(gross)
-      and sharing.is_possible(old @sale.contents, key, gross) {
+      and sharing.is_possible(old @sale.contents, key, gross, wobble) {
     result is none
   }
 
   claim if result is none { @is_back_unchanged(old self, key, now_ms) }
-  claim if result is none and key is not :void_package(_) {
+  claim if result is none and key is not :void_package(_) and emptied is none {
     @notes_loss(prior, key is :cancel, @scale.load(now_ms))
   }
 
@@ -828,9 +849,13 @@ fn Counter.press(edit self, key: Key, now_ms: u64) -> Refusal? {
   } else if key is :container_weighs(tare) {
     sharing.changes_only_chosen(prior.contents, @sale.contents)
       and (@sale.contents.tare == tare or not prior.is_weighed(@scale.load(now_ms)))
+  } else if emptied is some(code) {
+    without = prior.contents.gross - grams_of(prior.contents.items, code)
+    prefers(old @scale, [without], now_ms, @scale)
+      and sharing.is_emptied(prior.contents, code, @scale.load(now_ms), @sale.contents)
   } else if sharing.explains_loss(prior.contents, key, @scale.load(now_ms)) {
     @sale.is_weighed(@scale.load(now_ms))
-      and sharing.is_loss_explained(prior.contents, sharing.named_by(key), @sale.contents)
+      and sharing.is_loss_explained(prior.contents, sharing.named_by(key), @sale.contents, wobble)
   } else if key is not :cancel {
     keys = @keys_after(old self, key, now_ms)
     sharing.is_shared_out(prior.contents, keys, @sale.contents)
@@ -844,7 +869,10 @@ fn Counter.press(edit self, key: Key, now_ms: u64) -> Refusal? {
   if @refusal(key, load) is some(refusal) { return refusal }
 
   match key {
-    :product(product) => @choose(product)
+    :product(product) => {
+      @explain_whole_loss(product.code, now_ms)
+      @choose(product)
+    }
     :target(grams) => if not @sale.set_target(grams) { return :impossible_weight }
     :container => @sale.contents.set_adding_containers(true)
     :container_weighs(tare) => if not @sale.contents.set_tare(tare) { return :impossible_weight }
@@ -874,13 +902,22 @@ fn Counter.explain_hidden_loss(edit self, key: Key, load: Load) -> Bool {
   :settled(gross) = load else return true
   if not @sale.contents.would_hide_loss(gross) { return true }
 
+  wobble = @scale.settings.wobble_grams
   match key {
-    :product(product) => @sale.contents.explain_loss(product.code, gross)
-    :container => @sale.contents.explain_loss(none, gross)
+    :product(product) => @sale.contents.explain_loss(product.code, gross, wobble)
+    :container => @sale.contents.explain_loss(none, gross, wobble)
     :container_weighs(_) => false
     :target(_) | :print | :void_label | :same_package | :cancel => true
     :recall(_) | :void_package(_) => true
   }
+}
+
+// Below the old weight, a loss that's within the wobble of all of this product is just that.
+fn Counter.explain_whole_loss(edit self, code: u64, now_ms: u64) {
+  :settled(gross) = @scale.load(now_ms) else return
+  without = @sale.contents.gross_without_lost(code, gross, @scale.settings.wobble_grams) else return
+  @scale.prefer(without)
+  if @scale.load(now_ms) is :settled(counted) { @sale.contents.take_out_all(code, counted) }
 }
 
 fn Counter.choose(edit self, product: Product) {

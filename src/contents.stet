@@ -79,6 +79,16 @@ fn Contents.product_with(self, code: u64) -> Product? {
 
 pub fn Contents.gross_without_chosen(self) -> Grams? { @gross - (try @chosen_item()).grams }
 
+// Returns the package's weight without this product, if it has a loss, and a fall to `lowest` is
+// within the wobble of all of that product.
+pub fn Contents.gross_without_lost(self, code: u64?, lowest: Grams, wobble: u32) -> Grams? {
+  if @loss is none or lowest >= @gross { return none }
+
+  item = try @items.first_where(held => held.product.code == code)
+  without = @gross - item.grams
+  if item.grams > 0 and (lowest - without).abs() <= wobble { without } else { none }
+}
+
 // Whether the package holds food, and this load is too light to be either its emptied containers,
 // or its food without a lid or a hand that was counted as container.
 pub fn Contents.is_too_light(self, gross: Grams, wobble: u32) -> Bool {
@@ -167,11 +177,11 @@ fn Contents.is_more_than_lid(self, gross: Grams, wobble: u32) -> Bool {
 // Follows the scale to a weight that would hide a loss, by taking the loss from the product with
 // this code, or from the containers for none. The rise since then goes where the keys in force say.
 // Returns false if what's named weighs too little.
-pub fn Contents.explain_loss(edit self, code: u64?, gross: Grams) -> Bool {
+pub fn Contents.explain_loss(edit self, code: u64?, gross: Grams, wobble: u32) -> Bool {
   proved require @would_hide_loss(gross)
-  claim result == sharing.can_explain_loss(old self, code, gross)
+  claim result == sharing.can_explain_loss(old self, code, gross, wobble)
   claim if result {
-    @gross == gross and @loss is none and sharing.is_loss_explained(old self, code, self)
+    @gross == gross and @loss is none and sharing.is_loss_explained(old self, code, self, wobble)
   } else {
     identical(self, old self)
   }
@@ -180,10 +190,20 @@ pub fn Contents.explain_loss(edit self, code: u64?, gross: Grams) -> Bool {
   source = @items.find_where(item => item.product.code == code)
   if code is not none and source is none { return false }
 
+  lowest = @gross_without_lost(code, loss.lowest, wobble) else loss.lowest
+
   // What had the rise can always afford the loss, which is smaller.
   owner = if @is_adding_containers { none } else { @chosen }
-  if source != owner and not @give_change(source, loss.lowest) { return false }
+  if source != owner and not @give_change(source, lowest) { return false }
   @give_change(owner, gross)
+}
+
+// Takes out all of this product, to explain a loss at this weight. Anything more than the rest of
+// the package weighs is container, since it's only wobble, and mustn't be sold.
+pub fn Contents.take_out_all(edit self, code: u64, gross: Grams) {
+  at = @items.find_where(item => item.product.code == code) else return
+  _ = @give_change(at, @gross - @items[at].grams)
+  if gross > @gross { _ = @give_change(none, gross) }
 }
 
 // Gives the whole change to the item at this position, or to the containers for none. Returns false

@@ -85,10 +85,11 @@ pub spec fn is_all_lost(before: Contents, code: u64, gross: Int, wobble: Int) ->
 }
 
 // Whether this is a key that says where weight goes, and says something that could be true.
-pub spec fn is_possible(before: Contents, key: Key, gross: Int) -> Bool {
+pub spec fn is_possible(before: Contents, key: Key, gross: Int, wobble: Int) -> Bool {
   is_above = before.loss is not none and gross > before.gross
   match key {
-    :product(_) | :container => not is_above or can_explain_loss(before, named_by(key), gross)
+    :product(_) | :container =>
+      not is_above or can_explain_loss(before, named_by(key), gross, wobble)
     :container_weighs(tare) =>
       not is_above and before.chosen_item() is some(item) and 0 <= tare <= before.tare + item.grams
     else => false
@@ -158,23 +159,55 @@ pub spec fn is_too_light(contents: Contents, gross: Int, wobble: Int) -> Bool {
 }
 
 // What a part weighs once the rise since the lowest weight has gone to what was in force, and the
-// loss has been taken from `named`.
-spec fn explained_weight(before: Contents, named: u64?, gross: Int, part: u64?) -> Int {
-  lowest = before.loss?.lowest else before.gross
+// loss has been taken from `named`. A loss that's within the wobble of all of that is all of it.
+spec fn explained_weight(
+  before: Contents,
+  named: u64?,
+  gross: Int,
+  part: u64?,
+  wobble: Int,
+) -> Int {
+  lowest = if named is some(code) and is_all_lost(before, code, gross, wobble) {
+    before.gross - grams_of(before.items, code)
+  } else {
+    before.loss?.lowest else before.gross
+  }
+
   in_force = if before.is_adding_containers { none } else { keys_in(before).product }
   weight_of(before, part)
     + (if part == in_force { gross - lowest } else { 0 })
     - (if part == named { before.gross - lowest } else { 0 })
 }
 
-pub spec fn can_explain_loss(before: Contents, named: u64?, gross: Int) -> Bool {
-  explained_weight(before, named, gross, named) >= 0
+pub spec fn can_explain_loss(before: Contents, named: u64?, gross: Int, wobble: Int) -> Bool {
+  explained_weight(before, named, gross, named, wobble) >= 0
 }
 
-pub spec fn is_loss_explained(before: Contents, named: u64?, after: Contents) -> Bool {
-  after.tare == explained_weight(before, named, after.gross, none) and every code: u64 {
-    grams_of(after.items, code) == explained_weight(before, named, after.gross, code)
+pub spec fn is_loss_explained(before: Contents, named: u64?, after: Contents, wobble: Int) -> Bool {
+  after.tare == explained_weight(before, named, after.gross, none, wobble) and every code: u64 {
+    grams_of(after.items, code) == explained_weight(before, named, after.gross, code, wobble)
   }
+}
+
+// The product that this key says has all gone, if nothing has been added since.
+pub spec fn emptied_by(before: Contents, key: Key?, load: Load, wobble: Int) -> u64? {
+  :settled(gross) = load else return none
+  code = try named_by(key)
+  if gross <= before.gross and is_all_lost(before, code, gross, wobble) { code } else { none }
+}
+
+// Just that product has gone. If the load doesn't count as the weight without it, the difference is
+// container, except that it's still a loss if it could have come from other food.
+pub spec fn is_emptied(before: Contents, code: u64, load: Load, after: Contents) -> Bool {
+  :settled(gross) = load else return false
+  without = before.gross - grams_of(before.items, code)
+  is_short = gross < without and without > before.tare
+  after.gross == (if is_short { without } else { gross })
+    and after.tare == before.tare + after.gross - without
+    and after.loss?.lowest == (if is_short { gross } else { none })
+    and every other: u64 {
+      grams_of(after.items, other) == if other == code { 0 } else { grams_of(before.items, other) }
+    }
 }
 
 pub spec fn changes_only_chosen(before: Contents, after: Contents) -> Bool {

@@ -1,7 +1,7 @@
 // More is removed than the keys account for, and then something else is added.
 
 import /src/contents { Product }
-import /src/events { Key }
+import /src/events { Key, Prompt }
 import ./bench { Bench, after }
 
 const ham = Product { code: 1, cents_per_kg: 1890 }
@@ -167,4 +167,37 @@ test "nor does it if the loss is explained before the refill" {
 test "more than the wobble in the emptied tub is food" {
   var bench = after("0, 12, ham, 112, cheddar, 15, 132, ham, print")
   expect bench.orders() == ["print 1.1: 3+117 g, tare 12, 176c"]
+}
+
+test "a loss is all of a product only within the wobble, and only of one that's in the package" {
+  (gross, net) = each((29, 120), (30, 20), (34, 20), (35, 23))
+  var bench = after("0, 12, ham, 112, cheddar, 132, olives, {gross}, ham")
+  expect bench.weights() == (12, net)
+
+  bench = after("0, 12, ham, 112, cheddar")
+  for _ in 0..5 { bench.shake([109, 111]) }
+  bench.play("142")
+  expect bench.shown().prompt == :too_much_removed(2)
+  expect bench.try_key(:product(olives)) == :impossible_weight
+}
+
+test "the difference goes to a lid, if that's what was added since" {
+  var bench = after("0, 12, ham, 112, cheddar, 132, container, {each(31, 33)}, 142, ham, print")
+  expect bench.orders() == ["print 1.1: 20 g, tare 122, 29c"]
+}
+
+test "a product has all gone even if the readings stray too far to count as the rest" {
+  (readings, weights, prompt): ([i32; 2], (Int, Int), Prompt) =
+    each(([33, 35], (14, 20), :add_product), ([29, 31], (12, 20), :too_much_removed(2)))
+  var bench = after("0, 12, ham, 112, cheddar, 132, olives")
+  for _ in 0..5 { bench.shake(readings) }
+  bench.play("ham")
+  expect bench.weights() == weights and bench.shown().prompt == prompt
+}
+
+test "a light sheet that has lost all its food isn't taken for an empty scale" {
+  var bench = after("0, 103, ham")
+  bench.press(:container_weighs(3))
+  bench.play("cheddar, 5, ham")
+  expect bench.weights() == (5, 0) and bench.shown().prompt == :add_product
 }
