@@ -2,11 +2,12 @@
 // that a perfect scale would give.
 
 import /src/contents { Product }
-import ./bench { Bench, brie, ham }
+import ./bench { Bench, brie, ham, recall }
 
 type Tub = Int where 10 <= it <= 40
 type Food = Int where 5 <= it <= 200
 type Wobble = Int where -2 <= it <= 2
+type Stray = Int where -5 <= it <= 5
 
 const olives = Product { code: 3, cents_per_kg: 1000 }
 
@@ -38,4 +39,44 @@ test "a product that's all taken out is never on the label" (
   bench.press(:print)
   grams = if held > 0 { "{held}+{added}" } else { "{added}" }
   expect bench.orders() == ["print 1.1: {grams} g, tare {tub}, {held * 3 + added}c"]
+}
+
+// Sends readings that stray around this weight for up to the settling time, and then rests within
+// the wobble of it for twice that time.
+fn Bench.come_to_rest(edit self, gross: Int, strays: [Stray], wobble: Wobble) {
+  for stray in strays.first_items(6) { @shake([i32(gross + stray)]) }
+  @shake([i32(gross + wobble); 13])
+}
+
+test "however a bump or a lean dies away, the package is as it was" (
+  tub: Tub,
+  food: Food,
+  strays: List<Stray>,
+  wobble: Wobble,
+) {
+  var bench = Bench {}
+  bench.fill(i32(tub), ham, i32(tub + food))
+  is_printed = each(true, false)
+  bench.press(if is_printed { :print } else { :product(brie) })
+  _ = bench.orders()
+
+  (force, readings): (i32, Int) = each((900, 1), (0, 1), (900, 10))
+  bench.shake(List.filled(readings, force))
+  bench.come_to_rest(tub + food, strays, wobble)
+  expect bench.orders() == [] and bench.shown().number == 1 and bench.weights() == (tub, food)
+  expect bench.shown().prompt == if is_printed { :take_package } else { :add_product }
+}
+
+test "however a package is put back, it's recalled as it left" (
+  tub: Tub,
+  food: Food,
+  strays: List<Stray>,
+  wobble: Wobble,
+) {
+  var bench = Bench {}
+  bench.sell(i32(tub), ham, i32(tub + food))
+  _ = bench.orders()
+  bench.come_to_rest(tub + food, strays, wobble)
+  bench.press(recall(1))
+  expect bench.orders() == [] and bench.weights() == (tub, food)
 }
