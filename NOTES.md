@@ -4,7 +4,8 @@
 None.
 
 ## Rules that must always hold
-1. A label is issued only for a weight that has settled, and never for a bump or a silent sensor.
+1. A label is issued only for a weight that has settled, and never for a bump or a silent sensor. Its weight
+   is within the wobble of every reading for a whole settling time.
 2. The container is subtracted from every label. That stops at a tub with no food that's lifted off
    while something stays on the pan, which comes back as food until `container_weighs` corrects it.
 3. A package's item weights add up exactly to its net grams.
@@ -33,9 +34,12 @@ None.
 ## Other rules
 - By default a weight settles when its readings stay within 2 g for 600 ms. The sensor is silent
   after 250 ms, or if the clock goes backward, and a weight within 4 g of zero is an empty scale.
-- A weight that settles within the wobble of the package's last weight, its approved weight or its
-  weight without the chosen product counts as that weight. So a label can be off by up to the wobble.
-  A new package's first load is weighed as it reads, whatever the last package weighed.
+- A load that has come to rest by the time that the settling time is up, and stays within the wobble of the
+  package's last weight, its approved weight or its weight without the chosen product, counts as that weight,
+  whatever readings led up to it. So a label can be off by up to the wobble. Such a load may take up to twice
+  the settling time. If it strays meanwhile, it's weighed as it reads. Under the container key, or after a dip
+  to empty, only the last weight counts in this way.
+- A new package's first load is weighed as it reads, whatever the last package weighed.
 - Weight can't tell a container from food, so the first load on an empty scale is always the
   container, and the assistant uses a key to say anything else.
 - Everything that's placed before a product is chosen is container. So is any loss from a package
@@ -99,8 +103,8 @@ None.
 - Under the container key, a load is no leftover if the containers weigh as much as the fall and the
   package has no label, valid or waiting. A print key that's waiting for a settled weight isn't a label.
 - A package comes back at its old weight, which is its tare plus net, if the load has settled with every
-  reading within the wobble of that, whatever was on the pan in between. It keeps its number, and its
-  revisions go on.
+  reading of the last settling time within the wobble of that, whatever was on the pan in between. The offer
+  to recall goes by the same readings. The package keeps its number, and its revisions go on.
 - The product, container and target keys that were pressed since a load last left the scale count for a
   package that comes back, as if they came before its change of weight, except as above for a loss.
   `cancel` clears them.

@@ -164,13 +164,18 @@ These hold for any sequence of events, within the limits under "Where the proofs
 The *wobble* is how far the readings of a load at rest may differ, 2 g by default. A package's *old weight*
 is its tare plus net, as last counted. A *loss* is a fall that's more than the chosen product or the
 containers could give, which brings the "too much removed" prompt. Food is *approved* once the print key
-has been pressed and the weight has settled, and its label is *waiting* until it's ordered.
+has been pressed and the weight has settled, and its label is *waiting* until it's ordered. A package's *own
+weights* are its old weight, its containers with the approved food, and its weight without the chosen product.
 
 **Weighing**
 - A label's net grams plus its tare are within the wobble of every one of the latest readings, which
-  ran without a gap for the settling time and up to the moment of the order.
-- A reading that repeats one of the latest ones without a gap never starts the settling time again.
-  Once that time is up, the load has settled, or is empty or out of range.
+  ran without a gap for a whole settling time and up to the moment of the order.
+- A reading that repeats one of the last settling time without a gap never starts that time again, unless the
+  load is still moving and has spread by more than the wobble. Once that time is up, the load has settled, or
+  is empty or out of range, unless it has come to rest near one of the package's own weights. Then it takes
+  at most twice that time.
+- A load that rests near one of those weights settles at one of them, whatever readings led up to it. Under the
+  container key, or after a dip to empty, that goes only for the old weight.
 
 **Containers**
 - The first load on an empty scale counts as container.
@@ -225,7 +230,7 @@ has been pressed and the weight has settled, and its label is *waiting* until it
   label that's valid at the till, so none is voided twice.
 - The label of the package on the scale never stays valid while it charges for more of a product than
   was counted, or while a settled weight is unaccounted for. Nor does it while its net grams plus the
-  containers are more than the wobble above any reading of a settled load.
+  containers are more than the wobble above any reading of a settled load's last settling time.
 - A label is voided only for one of those reasons or a new price, by a void key or `cancel`, by a
   replacement that lists something else, or because the printer ran out on it.
 
@@ -290,7 +295,8 @@ has been pressed and the weight has settled, and its label is *waiting* until it
 - Your program has to carry out the orders, and to choose `first_package`.
 
 ## What's only tested
-- That a load settles while it wobbles, and which weight within the wobble it's given.
+- That a load settles while it wobbles, and which weight it's given if it's near none of the package's own, or
+  near several.
 - That a new package's first load is weighed as it reads, whatever the last package weighed.
 - That a quick swap does start a new package, and so does lifting off a tub that has no food.
 - That a package comes back at its old weight from anywhere within the wobble.

@@ -13,9 +13,11 @@ import ./src/number { number_of }
 import ./src/printer { Printer }
 import ./src/printing
 import ./src/register { History, Orders, Register, after_orders, has_one_price_each }
+import ./src/resting
 import ./src/sale { CameBack, Sale }
 import ./src/scale {
-  Grams, Load, Reading, Scale, Settings, has_settled, is_load_of, is_steady, prefers,
+  Grams, Load, Reading, Scale, Settings, has_settled, is_load_of, is_since, is_steady, prefers,
+  settling_since,
 }
 import ./src/sharing
 import ./src/slices { Slices, slices_to_add }
@@ -142,12 +144,16 @@ export fn Counter.handle(edit self, now_ms: u64, event: Event) -> Reply {
   }
 
   // A steady load settles, and the load that the other claims speak of is what the readings show.
-  claim if event is :reading(grams)
-      and is_steady(old @scale.recent, Reading { at_ms: now_ms, grams }, @scale.settings) {
+  claim if event is :reading(grams) and is_steady(old @scale, Reading { at_ms: now_ms, grams }) {
     @scale.recent.size > old @scale.recent.size
   }
 
   claim is_load_of(@scale.load(now_ms), @scale.recent, now_ms, @scale.settings)
+
+  // The end of a bump doesn't move a package off one of its own weights.
+  claim if event is :reading(grams) and (old @scale).load(now_ms) is :moving {
+    resting.counts_as_own_weight(old @sale, (old self).has_dipped(grams), @scale, now_ms)
+  }
 
   // The first load on an empty scale is all container.
   claim if event is :reading(_) and old @sale.contents.gross == 0 { result.net == 0 }
@@ -396,8 +402,9 @@ export fn Counter.handle(edit self, now_ms: u64, event: Event) -> Reply {
   // Whatever the library counts, that label's food and the containers weigh no more than the load.
   claim if not only_voids and @register.valid_label(@sale.package) is some(label) {
     if @scale.load(now_ms) is :settled(_) {
-      every reading in @scale.recent {
-        label.net + result.tare <= reading.grams + @scale.settings.wobble_grams
+      every at, reading in @scale.recent {
+        label.net + result.tare <= reading.grams + wobble
+          or not is_since(@scale.recent, at, settling_since(@scale.recent, @scale.settings))
       }
     }
   }
@@ -615,6 +622,11 @@ spec fn Counter.leaves_only_if_lifted(self, was: Counter, grams: i32, load: Load
     }
 }
 
+// Whether this reading, or one since the last settled weight, is as low as an empty scale.
+spec fn Counter.has_dipped(self, grams: i32) -> Bool {
+  min(@lowest else grams, grams) <= @scale.settings.empty_grams
+}
+
 spec fn is_blank(sale: Sale) -> Bool {
   sale.contents.items.is_empty()
     and not sale.contents.is_adding_containers
@@ -693,6 +705,15 @@ fn Counter.read(edit self, reading: Reading) {
   claim @register.serials.first == old @register.serials.first
   claim if is_handed_over(old @sale, @scale.load(reading.at_ms), @scale.settings) {
     @has_left(old self)
+  }
+
+  claim if (old @scale).load(reading.at_ms) is :moving {
+    resting.counts_as_own_weight(
+      old @sale,
+      (old self).has_dipped(reading.grams),
+      @scale,
+      reading.at_ms,
+    )
   }
 
   claim @notes_loss(old @sale, @has_left(old self), @scale.load(reading.at_ms))

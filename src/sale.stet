@@ -4,7 +4,8 @@ must only panic explicitly
 
 import ./contents { Contents, Item, grams_of }
 import ./label { Label }
-import ./scale { Grams, Load }
+import ./resting
+import ./scale { Grams, Load, max_grams }
 
 pub type CameBack = as_same_package | by_recall
 
@@ -29,6 +30,11 @@ pub fn Sale.is_weighed(self, load: Load) -> Bool { load == :settled(@contents.gr
 // Returns the weights at which a gram of wobble would make a difference, by voiding a label, adding
 // a product to it or changing its price.
 pub fn Sale.expected_weights(self) -> List<Grams> {
+  claim every weight in result { resting.own_weights(self).has(weight) }
+  claim every weight in resting.own_weights(self) {
+    weight > max_grams or any expected in result { expected == weight }
+  }
+
   if @contents.is_adding_containers { return [@contents.gross] }  // The food isn't changing.
 
   var weights = List<Grams>()
@@ -43,6 +49,9 @@ pub fn Sale.expected_weights(self) -> List<Grams> {
 
 // Returns none if containers that were added since would make that too heavy for any scale.
 fn gross_of(items: [Item], tare: Grams) -> Grams? {
+  spec total = tare + items.sum(item => item.grams)
+  claim if result is some(gross) { gross == total } else { total > max_grams }
+
   var gross = tare
   for item in items { gross = try Grams.of(gross + item.grams) }
   gross

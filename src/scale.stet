@@ -15,7 +15,8 @@ pub data Settings {
   wobble_grams: u32 = 2,
   // A weight this close to zero, such as that of crumbs, counts as an empty scale.
   empty_grams: u32 = 4,
-  // How long the readings have to stay together before they count.
+  // How long the readings have to stay together before they count. After a bump, a load that's near
+  // what the package weighed may take up to twice as long.
   settle_ms: u32 = 600,
   // The sensor counts as silent after this long without a reading.
   max_gap_ms: u32 = 250,
@@ -33,9 +34,21 @@ pub data Reading { at_ms: u64, grams: i32 }
 
 pub type Load = silent | moving | overloaded | below_zero | empty | settled(Grams)
 
-// The latest readings that came without a gap and stayed together. `weight` is chosen once they
-// have lasted long enough, and is then kept, so that wobble doesn't change a price.
-data Run { start_ms: u64, end_ms: u64, low: i32, high: i32, weight: i32? = none }
+// The latest readings that came without a gap and stayed together.
+data Run {
+  start_ms: u64,
+  end_ms: u64,
+  // The range of the readings until the settling time was up.
+  low: i32,
+  high: i32,
+  latest: i32,
+  // When each earlier reading last gave way to another, by its grams. Unlike a list of the
+  // readings, this doesn't grow with the sensor's rate.
+  replaced_ms: Map<i32, u64> = Map(),
+  // This is chosen once the run has lasted long enough, and is then kept, so that wobble doesn't
+  // change a price.
+  weight: i32? = none,
+}
 
 pub type Scale {
   pub readonly settings: ValidSettings,
@@ -46,19 +59,37 @@ pub type Scale {
   claim if @run is some(run) { describes(run, @recent, @settings) } else { @recent.size == 0 }
 
 spec fn describes(run: Run, readings: [Reading], settings: Settings) -> Bool {
+  lasted = run.end_ms - run.start_ms
   is_unbroken(readings, settings)
     and readings[0].at_ms == run.start_ms
-    and readings[readings.size - 1].at_ms == run.end_ms
+    and remembers(run, readings)
     and run.start_ms <= run.end_ms
-    and every reading in readings { run.low <= reading.grams <= run.high }
+    and 0 <= run.high - run.low <= settings.wobble_grams
     and (any reading in readings { reading.grams == run.low })
     and (any reading in readings { reading.grams == run.high })
+    and (if lasted < settings.settle_ms {
+      every reading in readings { run.low <= reading.grams <= run.high }
+    })
     and match run.weight {
-      some(weight) => run.end_ms - run.start_ms >= settings.settle_ms
-        and run.high - weight <= settings.wobble_grams
-        and weight - run.low <= settings.wobble_grams
-      none => run.end_ms - run.start_ms < settings.settle_ms
-        and run.high - run.low <= settings.wobble_grams
+      some(weight) => lasted >= settings.settle_ms
+        and is_near_since(readings, weight, run.end_ms - settings.settle_ms, settings)
+      none => lasted < 2 * settings.settle_ms
+    }
+}
+
+spec fn remembers(run: Run, readings: [Reading]) -> Bool {
+  readings.size > 0
+    and readings[readings.size - 1] == Reading { at_ms: run.end_ms, grams: run.latest }
+    and (every reading in readings { reading.at_ms <= run.end_ms })
+    and (every i in 1..readings.size {
+      readings[i - 1].grams == run.latest
+        or (run.replaced_ms.get(readings[i - 1].grams) is some(at_ms)
+          and at_ms >= readings[i].at_ms)
+    })
+    and every grams, at_ms in run.replaced_ms {
+      any i in 1..readings.size {
+        readings[i - 1].grams == grams and readings[i].at_ms == at_ms
+      }
     }
 }
 
@@ -68,42 +99,79 @@ spec fn is_unbroken(readings: [Reading], settings: Settings) -> Bool {
   }
 }
 
-// What "settled" means: the readings ran without a gap for the settling time and up to now, and
-// all of them were within the wobble of `weight`.
-pub spec fn has_settled(readings: [Reading], weight: Int, now_ms: Int, settings: Settings) -> Bool {
-  is_unbroken(readings, settings)
-    and readings[readings.size - 1].at_ms - readings[0].at_ms >= settings.settle_ms
-    and 0 <= now_ms - readings[readings.size - 1].at_ms <= settings.max_gap_ms
-    and every reading in readings { (reading.grams - weight).abs() <= settings.wobble_grams }
+// Whether the reading at this position came after that time, or was still the latest then.
+pub spec fn is_since(readings: [Reading], at: Int, since_ms: Int) -> Bool {
+  not 0 < at + 1 < readings.size or readings[at + 1].at_ms > since_ms
 }
 
-// Whether the next reading comes without a gap, and repeats one of those before it.
-pub spec fn is_steady(readings: [Reading], next: Reading, settings: Settings) -> Bool {
+spec fn is_near_since(readings: [Reading], weight: Int, since_ms: Int, settings: Settings) -> Bool {
+  every at, reading in readings {
+    if is_since(readings, at, since_ms) { (reading.grams - weight).abs() <= settings.wobble_grams }
+  }
+}
+
+// When the last settling time began. The readings since then span at least all of it.
+pub spec fn settling_since(readings: [Reading], settings: Settings) -> Int {
+  (readings.last()?.at_ms else 0) - settings.settle_ms
+}
+
+pub spec fn lasted_ms(readings: [Reading]) -> Int {
+  if readings.size == 0 { 0 } else { readings[readings.size - 1].at_ms - readings[0].at_ms }
+}
+
+// What "settled" means: the readings ran without a gap for the settling time and up to now, and
+// all of those of the last settling time were within the wobble of `weight`.
+pub spec fn has_settled(readings: [Reading], weight: Int, now_ms: Int, settings: Settings) -> Bool {
+  is_unbroken(readings, settings)
+    and lasted_ms(readings) >= settings.settle_ms
+    and is_current(readings, now_ms, settings)
+    and is_near_since(readings, weight, settling_since(readings, settings), settings)
+}
+
+// The readings came within the wobble of this weight by the time that the settling time was up, and
+// have stayed there.
+pub spec fn rests_near(readings: [Reading], weight: Int, settings: Settings) -> Bool {
+  readings.size > 0
+    and is_near_since(readings, weight, readings[0].at_ms + settings.settle_ms, settings)
+}
+
+// Whether the next reading comes without a gap, and repeats one of the last settling time. A load
+// that's still moving has to have stayed within the wobble too.
+pub spec fn is_steady(scale: Scale, next: Reading) -> Bool {
+  (readings, settings) = (scale.recent, scale.settings)
   is_current(readings, next.at_ms, settings)
-    and any reading in readings { reading.grams == next.grams }
+    and (any at, reading in readings {
+      reading.grams == next.grams and is_since(readings, at, settling_since(readings, settings))
+    })
+    and (scale.load(next.at_ms) is not :moving or every reading in readings {
+      every other in readings { reading.grams - other.grams <= settings.wobble_grams }
+    })
 }
 
 spec fn is_current(readings: [Reading], now_ms: Int, settings: Settings) -> Bool {
   readings.size > 0 and 0 <= now_ms - readings[readings.size - 1].at_ms <= settings.max_gap_ms
 }
 
-// What each kind of load says about the latest readings. Once they have lasted for the settling
-// time, the load can't be called moving or silent.
+// What each kind of load says about the latest readings. Once they have lasted for twice the
+// settling time, the load can't be called moving or silent.
 pub spec fn is_load_of(load: Load, readings: [Reading], now_ms: Int, settings: Settings) -> Bool {
   empty = Int(settings.empty_grams)
   wobble = Int(settings.wobble_grams)
   if not is_current(readings, now_ms, settings) { return load is :silent }
-  if readings[readings.size - 1].at_ms - readings[0].at_ms < settings.settle_ms {
-    return load is :moving
-  }
+  if lasted_ms(readings) < settings.settle_ms { return load is :moving }
 
   match load {
-    :silent | :moving => false
+    :silent => false
+    :moving => lasted_ms(readings) < 2 * settings.settle_ms
     :settled(weight) =>
       has_settled(readings, weight, now_ms, settings) and empty < weight <= settings.capacity_grams
-    :empty => every reading in readings { -empty - wobble <= reading.grams <= empty + wobble }
-    :overloaded => every reading in readings { reading.grams + wobble > settings.capacity_grams }
-    :below_zero => every reading in readings { reading.grams - wobble < -empty }
+    :empty | :overloaded | :below_zero => every at, reading in readings {
+      not is_since(readings, at, settling_since(readings, settings)) or match load {
+        :overloaded => reading.grams + wobble > settings.capacity_grams
+        :below_zero => reading.grams - wobble < -empty
+        else => -empty - wobble <= reading.grams <= empty + wobble
+      }
+    }
   }
 }
 
@@ -124,43 +192,55 @@ pub spec fn prefers(before: Scale, weights: [Int], now_ms: u64, after: Scale) ->
 
 pub fn Scale.new(settings: ValidSettings) -> Scale { Scale { settings } }
 
-// Takes in a reading. If the load settles within the wobble of one of the `expected` weights, it's
-// given the first such weight, so that a package weighs just the same after a bump as before it.
+// Takes in a reading. If the load comes to rest within the wobble of one of the `expected` weights,
+// it's given the first such weight, so that a package weighs just the same after a bump as before
+// it.
 pub fn Scale.read(edit self, reading: Reading, expected: [Grams]) {
   // `recent` always holds the latest readings, with none left out.
   claim @recent == old @recent + [reading] or @recent == [reading]
-  claim if is_steady(old @recent, reading, @settings) { @recent == old @recent + [reading] }
+  claim if is_steady(old self, reading) { @recent == old @recent + [reading] }
   claim @settings == old @settings
 
-  Reading { at_ms, grams } = reading
-  if @run is some(run) and run.is_continued_by(reading, @settings) {
-    var longer = Run { ..run, end_ms: at_ms, low: min(run.low, grams), high: max(run.high, grams) }
-    if longer.weight is none and at_ms - run.start_ms >= @settings.settle_ms {
-      longer.weight = longer.choose_weight(expected, @settings.wobble_grams)
-    }
+  // Only an expected weight is waited for.
+  claim if @load(reading.at_ms) is :moving and lasted_ms(@recent) >= @settings.settle_ms {
+    any weight in expected { rests_near(@recent, weight, @settings) }
+  }
 
-    @run = longer
+  // A load settles at no other weight while it rests near an expected one.
+  claim if (old self).load(reading.at_ms) is :moving and @load(reading.at_ms) is :settled(gross) {
+    every at, weight in expected {
+      is_near = rests_near(@recent, weight, @settings)
+        or has_settled(@recent, weight, reading.at_ms, @settings)
+      if is_near and weight > @settings.empty_grams { expected[..=at].has(gross) }
+    }
+  }
+
+  Reading { at_ms, grams } = reading
+  if edit @run is some(run) and run.add(reading, @settings) and run.settle(expected, @settings) {
     @recent = proof_only(@recent + [reading])
   } else {
-    @run = Run { start_ms: at_ms, end_ms: at_ms, low: grams, high: grams }
+    @run = Run { start_ms: at_ms, end_ms: at_ms, low: grams, high: grams, latest: grams }
     @recent = proof_only([reading])
   }
 }
 
-// Whether the load has settled, with every reading within the wobble of this weight.
+// Whether the load has settled, with every reading of the last settling time within the wobble of
+// this weight.
 pub fn Scale.could_weigh(self, weight: Grams) -> Bool {
   claim if @recent.last() is some(latest) {
-    result == has_settled(@recent, weight, latest.at_ms, @settings)
+    result
+      == (@load(latest.at_ms) is not :moving
+        and has_settled(@recent, weight, latest.at_ms, @settings))
   }
 
-  @run is some(run) and run.weight is not none and run.fits(weight, @settings.wobble_grams)
+  @run is some(run) and run.weight is not none and run.fits(i32(weight), @settings)
 }
 
 // Gives the load this weight if it could have it, for one that's only known after it has settled.
 // That never empties or overloads the scale, since only a reading can take a package away.
 pub fn Scale.prefer(edit self, weight: Grams) {
   if not @settings.empty_grams < weight <= @settings.capacity_grams { return }
-  if @could_weigh(weight) and @run is some(run) { @run = Run { ..run, weight: i32(weight) } }
+  if @could_weigh(weight) and edit @run is some(run) { run.weight = i32(weight) }
 }
 
 pub fn Scale.load(self, now_ms: u64) -> Load {
@@ -185,24 +265,61 @@ fn Run.is_fresh(self, now_ms: u64, settings: Settings) -> Bool {
   now_ms >= @end_ms and now_ms - @end_ms <= settings.max_gap_ms
 }
 
-fn Run.is_continued_by(self, reading: Reading, settings: Settings) -> Bool {
-  grams = Int(reading.grams)
-  spread = match @weight {
-    some(weight) => (grams - weight).abs()
-    none => max(grams, @high) - min(grams, @low)
+fn Run.is_time_up(self, settings: Settings) -> Bool {
+  @end_ms >= @start_ms and @end_ms - @start_ms >= settings.settle_ms
+}
+
+// Returns false if the reading can't be part of this run.
+fn Run.add(edit self, reading: Reading, settings: Settings) -> Bool {
+  Reading { at_ms, grams } = reading
+  if not @is_fresh(at_ms, settings) { return false }
+
+  if @weight is some(weight) {
+    if (Int(grams) - weight).abs() > settings.wobble_grams { return false }
+  } else if not @is_time_up(settings) {
+    (@low, @high) = (min(@low, grams), max(@high, grams))
+    if Int(@high) - @low > settings.wobble_grams { return false }
   }
 
-  @is_fresh(reading.at_ms, settings) and spread <= settings.wobble_grams
+  if grams != @latest { @replaced_ms[@latest] = at_ms }
+  (@latest, @end_ms) = (grams, at_ms)
+  true
 }
 
-fn Run.fits(self, weight: Grams, wobble: u32) -> Bool {
-  @high - weight <= wobble and weight - @low <= wobble
-}
+// Chooses the weight once the settling time is up. The run may have begun with the end of a bump,
+// so an expected weight that the readings had come to by then is given a settling time of its own.
+// Returns false if the readings have strayed meanwhile, and fit no weight.
+fn Run.settle(edit self, expected: [Grams], settings: Settings) -> Bool {
+  if @weight is not none or not @is_time_up(settings) { return true }
 
-fn Run.choose_weight(self, expected: [Grams], wobble: u32) -> i32 {
+  middle = i32((Int(@low) + @high).floor_div(2))
   for weight in expected {
-    if @fits(weight, wobble) { return i32(weight) }
+    if @fits(i32(weight), settings) {
+      @weight = i32(weight)
+      return true
+    }
+
+    // An empty scale is empty at either weight, so it needn't wait.
+    is_empty = max(weight, Int(middle).abs()) <= settings.empty_grams
+    if not is_empty and @is_near_since(i32(weight), @start_ms + settings.settle_ms, settings) {
+      return true
+    }
   }
 
-  i32((Int(@low) + @high).floor_div(2))
+  @weight = middle
+  @fits(middle, settings)
+}
+
+// Whether every reading of the last settling time is within the wobble of this weight.
+fn Run.fits(self, weight: i32, settings: Settings) -> Bool {
+  proved require @is_time_up(settings)
+
+  @is_near_since(weight, @end_ms - settings.settle_ms, settings)
+}
+
+fn Run.is_near_since(self, weight: i32, since_ms: u64, settings: Settings) -> Bool {
+  (Int(@latest) - weight).abs() <= settings.wobble_grams
+    and @replaced_ms.all(
+      (grams, at_ms) => at_ms <= since_ms or (Int(grams) - weight).abs() <= settings.wobble_grams
+    )
 }

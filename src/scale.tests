@@ -38,7 +38,44 @@ test "a trembling hand or a slow pour never settles" {
 test "an expected weight is kept only if every reading is near it" {
   expect load_after(steady(202), [150, 200, 201]) == :settled(200)
   expect load_after(steady(203), [200]) == :settled(203)
-  expect load_after([203] + steady(202)[..6], [200]) == :settled(202)
+  expect load_after(steady(202)[..6] + [203], [200]) == :settled(202)
+}
+
+test "an expected weight that a load comes to in time gets a whole settling time of its own" {
+  lead_in = List.filled(each(1..=6), i32(203))
+  expect load_after(lead_in + steady(202)[..6], [200]) == :moving
+  expect load_after(lead_in + steady(202), [200]) == :settled(200)
+  expect load_after(steady(203) + steady(202), [200]) == :settled(203)
+}
+
+test "a load that's waited for may wobble anywhere near the expected weight" {
+  expect load_after(steady(197)[..6] + [199, 201, 201, 199, 201, 199, 201], [200]) == :settled(200)
+}
+
+test "a load that doesn't stay near an expected weight settles where it would have" {
+  waiting = [203] + steady(202)[..6]
+  expect load_after(waiting + [each(203, 204)], [200]) == :settled(202)
+  expect load_after(waiting + [205], [200]) == :moving
+  expect load_after(waiting + steady(205), [200]) == :settled(205)
+}
+
+test "the first expected weight that a load rests near wins, whatever led up to it" {
+  expect load_after([199] + steady(201), [203, 200]) == :settled(203)
+  expect load_after([199, 201] + steady(200), [203, 198, 202]) == :settled(198)
+  expect load_after([199, 201] + steady(200)[..5] + [201], [198, 202]) == :settled(202)
+}
+
+test "an empty scale doesn't wait for zero" {
+  expect load_after([3] + steady(1)[..6], [0]) == :empty
+}
+
+test "a stray reading counts until the next one comes" {
+  var scale = Scale.new(Settings {})
+  scale.read(Reading { at_ms: 0, grams: 203 }, [])
+  for at_ms in [250, 500, 750, 849] { scale.read(Reading { at_ms: u64(at_ms), grams: 202 }, []) }
+  expect scale.load(849) == :settled(202) and not scale.could_weigh(200)
+  scale.read(Reading { at_ms: 850, grams: 202 }, [])
+  expect scale.could_weigh(200)
 }
 
 test "the ends of the scale's range" {

@@ -1,0 +1,38 @@
+// Says which weight a load at rest counts as, for the claims on `Counter.handle`. Like
+// sharing.stet, it's written from NOTES.md and not from the code.
+
+import ./sale { Sale }
+import ./scale { Scale, lasted_ms, rests_near }
+
+// The package's last weight, its approved weight and its weight without the chosen product. The
+// food isn't changing under the container key, so only the first counts there.
+pub spec fn own_weights(sale: Sale) -> [Int] {
+  contents = sale.contents
+  last = Int(contents.gross)
+  if contents.is_adding_containers { return [last] }
+
+  approved = if sale.approved is some(items) {
+    contents.tare + items.sum(item => item.grams)
+  } else {
+    last
+  }
+
+  [last, approved, last - (contents.chosen_item()?.grams else 0)]
+}
+
+// A load that was moving takes longer than the settling time only while it rests near one of the
+// package's own weights. If it settles near one, it counts as one, whatever readings led up to it.
+// After a dip to empty, only the last weight is sure to be the same package's.
+pub spec fn counts_as_own_weight(sale: Sale, has_dipped: Bool, scale: Scale, now_ms: u64) -> Bool {
+  (readings, settings) = (scale.recent, scale.settings)
+  match scale.load(now_ms) {
+    :moving => lasted_ms(readings) < settings.settle_ms
+      or any weight in own_weights(sale) { rests_near(readings, weight, settings) }
+    :settled(gross) => own_weights(sale).has(gross) or every weight in own_weights(sale) {
+      not rests_near(readings, weight, settings)
+        or not settings.empty_grams < weight <= settings.capacity_grams
+        or (has_dipped and weight != sale.contents.gross)
+    }
+    else => true
+  }
+}
