@@ -36,3 +36,12 @@ test "a package that's put back with a bump is offered, and gets its owed label"
   bench.press(recall(1))
   expect bench.orders() == ["print 1.1: 99 g, tare 12, 187c"]
 }
+
+test "a bump doesn't void the label of a package with only a few grams of something" {
+  var bench = after(
+    each("0, 12, ham, 112, print, cheddar, 115, ham", "0, 12, ham, 15, print, cheddar, 115, ham")
+  )
+  expect bench.orders().size == 1
+  bench.play("bump 140, {each(113, 114)}")
+  expect bench.orders() == [] and bench.weights() == (12, 103)
+}
