@@ -155,6 +155,12 @@ export fn Counter.handle(edit self, now_ms: u64, event: Event) -> Reply {
     resting.counts_as_own_weight(old @sale, (old self).has_dipped(grams), @scale, now_ms)
   }
 
+  // A bumped package that rests within the wobble of its weight stays, and loses nothing that was
+  // approved. So its label stands, whether that's valid or waiting.
+  claim if event is :reading(_) and resting.is_only_bumped(old @sale, old @scale, @scale, now_ms) {
+    not @has_left(old self) and resting.holds_all_approved(old @sale, @sale, @scale.load(now_ms))
+  }
+
   // The first load on an empty scale is all container.
   claim if event is :reading(_) and old @sale.contents.gross == 0 { result.net == 0 }
 

@@ -1,8 +1,9 @@
 // Says which weight a load at rest counts as, for the claims on `Counter.handle`. Like
 // sharing.stet, it's written from NOTES.md and not from the code.
 
+import ./printing
 import ./sale { Sale }
-import ./scale { Scale, lasted_ms, rests_near }
+import ./scale { Scale, Load, has_settled, lasted_ms, rests_near }
 
 // The package's last weight, its approved weight and its weight without the chosen product. The
 // food isn't changing under the container key, so only the first counts there.
@@ -35,4 +36,20 @@ pub spec fn counts_as_own_weight(sale: Sale, has_dipped: Bool, scale: Scale, now
     }
     else => true
   }
+}
+
+// The load was moving, and has just settled within the wobble of the package's last weight. The
+// package held all that was approved.
+pub spec fn is_only_bumped(sale: Sale, before: Scale, after: Scale, now_ms: u64) -> Bool {
+  last = sale.contents.gross
+  before.load(now_ms) is :moving
+    and after.load(now_ms) is :settled(_)
+    and after.settings.empty_grams < last
+    and has_settled(after.recent, last, now_ms, after.settings)
+    and sale.approved is some(items)
+    and not printing.may_lack(sale, items, :moving)
+}
+
+pub spec fn holds_all_approved(before: Sale, after: Sale, load: Load) -> Bool {
+  before.approved is some(items) and not printing.may_lack(after, items, load)
 }

@@ -7,6 +7,7 @@ import ./bench { Bench, brie, ham, recall }
 type Tub = Int where 10 <= it <= 40
 type Food = Int where 5 <= it <= 200
 type Wobble = Int where -2 <= it <= 2
+type Few = Int where 3 <= it <= 6
 type Stray = Int where -5 <= it <= 5
 
 const olives = Product { code: 3, cents_per_kg: 1000 }
@@ -79,4 +80,30 @@ test "however a package is put back, it's recalled as it left" (
   bench.come_to_rest(tub + food, strays, wobble)
   bench.press(recall(1))
   expect bench.orders() == [] and bench.weights() == (tub, food)
+}
+
+test "a bumped package keeps its label, however little it holds of anything" (
+  labelled: List<(Bool, Few)>,
+  later: List<(Bool, Few)>,
+  strays: List<Stray>,
+  wobble: Wobble,
+) {
+  var bench = Bench {}
+  bench.fill(12, ham, 15)
+  var gross = 15
+  for (portions, is_printed) in [(labelled, true), (later, false)] {
+    for (is_ham, grams) in portions.first_items(2) {
+      bench.press(:product(if is_ham { ham } else { brie }))
+      gross += grams
+      bench.rest([i32(gross)])
+    }
+
+    if is_printed { bench.press(:print) }
+  }
+
+  expect bench.orders().size == 1
+  bench.press(:product(each(ham, brie, olives)))
+  bench.shake([900])
+  bench.come_to_rest(gross, strays, wobble)
+  expect bench.orders() == [] and bench.shown().prompt is not :too_much_removed(_)
 }
