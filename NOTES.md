@@ -30,6 +30,7 @@ None.
 15. A package has the same number for as long as it's on the scale or kept, and no other that's on the
     scale or kept has it.
 16. `cancel` reaches a package that has left only on a settled, empty scale.
+17. A bumped package that rests within the wobble of its weight keeps its label.
 
 ## Other rules
 - By default a weight settles when its readings stay within 2 g for 600 ms. The sensor is silent
@@ -39,6 +40,8 @@ None.
   whatever readings led up to it. So a label can be off by up to the wobble. Such a load may take up to twice
   the settling time. If it strays meanwhile, it's weighed as it reads. Under the container key, or after a dip
   to empty, only the last weight counts in this way.
+- A load that's near several of those weights counts as the approved one, or else the one without the chosen
+  product, or else the last. But one that would take away approved food comes after the last.
 - A new package's first load is weighed as it reads, whatever the last package weighed.
 - Weight can't tell a container from food, so the first load on an empty scale is always the
   container, and the assistant uses a key to say anything else.

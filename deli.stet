@@ -732,8 +732,10 @@ fn Counter.read(edit self, reading: Reading) {
 
   @lowest = min(@lowest else reading.grams, reading.grams)
 
-  // After a swap the load is the next customer's, and mustn't be pulled toward this one's weights.
-  expected = @sale.expected_weights().filter(gross => not @was_swapped(gross))
+  // Only a moving load is given a weight. After a swap it's the next customer's, and mustn't be
+  // pulled toward this one's weights.
+  var expected = if @scale.load(reading.at_ms) is :moving { @sale.expected_weights() } else { [] }
+  expected.retain(gross => not @was_swapped(gross))
   @scale.read(reading, expected)
 
   // A very light tub can read as an empty scale when it comes back, and then couldn't be taken

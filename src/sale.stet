@@ -28,7 +28,8 @@ pub data Sale {
 pub fn Sale.is_weighed(self, load: Load) -> Bool { load == :settled(@contents.gross) }
 
 // Returns the weights at which a gram of wobble would make a difference, by voiding a label, adding
-// a product to it or changing its price.
+// a product to it or changing its price. One that would take away approved food comes after the
+// last weight, so that a bump can't cost the package its label.
 pub fn Sale.expected_weights(self) -> List<Grams> {
   claim every weight in result { resting.own_weights(self).has(weight) }
   claim every weight in resting.own_weights(self) {
@@ -43,8 +44,19 @@ pub fn Sale.expected_weights(self) -> List<Grams> {
   }
 
   if @contents.gross_without_chosen() is some(without) { weights.push(without) }
-  weights.push(@contents.gross)
-  weights
+
+  least = @least_with_approved()
+  last = @contents.gross
+  weights.filter(weight => least <= weight <= last)
+    + [last]
+    + weights.filter(weight => not least <= weight <= last)
+}
+
+// Returns the least that the package can weigh before the chosen product loses any that's approved.
+fn Sale.least_with_approved(self) -> Int {
+  chosen = @contents.chosen_item() else return @contents.gross
+  approved = @approved?.first_where(item => item.product.code == chosen.product.code)?.grams else 0
+  @contents.gross - chosen.grams + approved
 }
 
 // Returns none if containers that were added since would make that too heavy for any scale.
