@@ -1,5 +1,5 @@
 import /src/contents { Product }
-import ./bench { Bench, brie, ham, with_ham, with_labelled_ham }
+import ./bench { Bench, after, brie, confirm, ham, recall, sold, with_ham, with_labelled_ham }
 
 test "a tub is weighed, filled at the counter and put back" {
   var bench = Bench {}
@@ -280,4 +280,22 @@ test "every reply gives the number of the package on the scale" {
   expect bench.shown().number == 1
   bench.hold([0])
   expect bench.shown().number == 3
+}
+
+test "a product that all came out while the package was away isn't on its label" {
+  (gross, label) = each(
+    (111, "100 g, tare 12, 189c"),
+    (113, "100 g, tare 12, 189c"),
+    (115, "100+3 g, tare 12, 193c"),
+  )
+  var bench = after("0, 12, ham, 112, cheddar, 132, 0, {gross}, same package, print")
+  expect bench.orders() == ["print 1.1: {label}"]
+}
+
+test "a package that comes back within the wobble of its approved weight keeps its label" {
+  var bench = sold()
+  bench.play("300, 0, 111")
+  expect bench.try_key(recall(1)) == :not_old_weight(300)
+  bench.press(confirm(1))
+  expect bench.orders() == [] and bench.shown().net == 100 and bench.shown().prompt == :take_package
 }
