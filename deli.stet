@@ -368,6 +368,7 @@ export fn Counter.handle(edit self, now_ms: u64, event: Event) -> Reply {
   claim @sale.came_back
     == if @is_new(old self, pressed) { none } else { keeping.came_back_after(old @sale, pressed) }
   claim @is_back_unchanged(old self, pressed, now_ms)
+  claim @is_back_at_own_weight(old self, pressed, now_ms)
   claim if pressed is some(:recall(recall)) { result.number == recall.number }
 
   // A till that follows the orders never has two prices for one package.
@@ -573,6 +574,12 @@ spec fn Counter.is_back_unchanged(self, was: Counter, pressed: Key?, now_ms: u64
       and @sale.contents.gross == back.contents.gross
       and @sale.contents.items == back.contents.items
   }
+}
+
+spec fn Counter.is_back_at_own_weight(self, was: Counter, pressed: Key?, now_ms: u64) -> Bool {
+  back = was.called_back(pressed) else return true
+  keys = @keys_after(was, pressed, now_ms)
+  resting.comes_back_at_own_weight(back, keys, was.scale, @scale, now_ms)
 }
 
 spec fn Counter.keys_after(self, was: Counter, pressed: Key?, now_ms: u64) -> sharing.KeysInForce {
@@ -864,6 +871,7 @@ fn Counter.press(edit self, key: Key, now_ms: u64) -> Refusal? {
   }
 
   claim if result is none { @is_back_unchanged(old self, key, now_ms) }
+  claim if result is none { @is_back_at_own_weight(old self, key, now_ms) }
   claim if result is none and key is not :void_package(_) and emptied is none {
     @notes_loss(prior, key is :cancel, @scale.load(now_ms))
   }

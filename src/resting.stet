@@ -1,9 +1,11 @@
 // Says which weight a load at rest counts as, for the claims on `Counter.handle`. Like
 // sharing.stet, it's written from NOTES.md and not from the code.
 
+import ./contents { grams_of }
 import ./printing
 import ./sale { Sale }
 import ./scale { Scale, Load, has_settled, lasted_ms, rests_near }
+import ./sharing { KeysInForce }
 
 // The package's last weight, its approved weight and its weight without the chosen product. The
 // food isn't changing under the container key, so only the first counts there.
@@ -12,13 +14,13 @@ pub spec fn own_weights(sale: Sale) -> [Int] {
   last = Int(contents.gross)
   if contents.is_adding_containers { return [last] }
 
-  approved = if sale.approved is some(items) {
-    contents.tare + items.sum(item => item.grams)
-  } else {
-    last
-  }
+  [last, approved_weight(sale), last - (contents.chosen_item()?.grams else 0)]
+}
 
-  [last, approved, last - (contents.chosen_item()?.grams else 0)]
+// This is the last weight if nothing is approved.
+spec fn approved_weight(sale: Sale) -> Int {
+  items = sale.approved else return sale.contents.gross
+  sale.contents.tare + items.sum(item => item.grams)
 }
 
 // A load that was moving takes longer than the settling time only while it rests near one of the
@@ -52,4 +54,34 @@ pub spec fn is_only_bumped(sale: Sale, before: Scale, after: Scale, now_ms: u64)
 
 pub spec fn holds_all_approved(before: Sale, after: Sale, load: Load) -> Bool {
   before.approved is some(items) and not printing.may_lack(after, items, load)
+}
+
+// A package that comes back counts as its old weight if the readings allow that, and otherwise as a
+// lighter one of its own if they allow one. `keys` includes those that were pressed meanwhile.
+pub spec fn comes_back_at_own_weight(
+  back: Sale,
+  keys: KeysInForce,
+  before: Scale,
+  after: Scale,
+  now_ms: u64,
+) -> Bool {
+  contents = back.contents
+  if allows(before, contents.gross, now_ms) {
+    return after.load(now_ms) == :settled(contents.gross)
+  }
+
+  without = contents.gross
+    - if keys.product is some(code) { grams_of(contents.items, code) } else { 0 }
+  lighter = if keys.is_container_on { [] } else { [approved_weight(back), without] }
+  if any weight in lighter { weight < contents.gross and allows(before, weight, now_ms) } {
+    after.load(now_ms) is :settled(gross) and lighter.has(gross)
+  } else {
+    after.load(now_ms) == before.load(now_ms)
+  }
+}
+
+// The load is settled and could have this weight, which is in the scale's range.
+pub spec fn allows(scale: Scale, weight: Int, now_ms: u64) -> Bool {
+  scale.settings.empty_grams < weight <= scale.settings.capacity_grams
+    and has_settled(scale.recent, weight, now_ms, scale.settings)
 }

@@ -1,8 +1,9 @@
-// A load can settle a gram or two from what it weighs. These draw such loads, and expect the labels
-// that a perfect scale would give.
+// A load can settle a gram or two from what it weighs. These draw such loads, and expect that to
+// change no label.
 
 import /src/contents { Product }
-import ./bench { Bench, brie, ham, recall }
+import /src/events { Key }
+import ./bench { Bench, brie, confirm, ham, recall }
 
 type Tub = Int where 10 <= it <= 40
 type Food = Int where 5 <= it <= 200
@@ -106,4 +107,36 @@ test "a bumped package keeps its label, however little it holds of anything" (
   bench.shake([900])
   bench.come_to_rest(gross, strays, wobble)
   expect bench.orders() == [] and bench.shown().prompt is not :too_much_removed(_)
+}
+
+test "food that comes out off the scale is counted just as it would be on it" (
+  tub: Tub,
+  food: Food,
+  added: Food,
+  strays: List<Stray>,
+  wobble: Wobble,
+) {
+  var on_scale = Bench {}
+  on_scale.fill(i32(tub), ham, i32(tub + food))
+  if each(false, true) { on_scale.press(:print) }
+  on_scale.press(:product(each(ham, brie)))
+  on_scale.rest([i32(tub + food + added)])
+
+  var lifted = copy on_scale
+  lifted.rest([0])
+  keyed: Key? = each(none, :product(ham), :product(brie), :container)
+  if keyed is some(key) {
+    on_scale.press(key)
+    lifted.press(key)
+  }
+
+  gross = tub + each(food, added)
+  on_scale.shake([900])
+  on_scale.come_to_rest(gross, strays, wobble)
+  lifted.shake([900])
+  lifted.come_to_rest(gross, strays, wobble)
+  lifted.press(each(:same_package, confirm(1)))
+
+  expect lifted.weights() == on_scale.weights() and lifted.orders() == on_scale.orders()
+  expect lifted.shown().prompt == on_scale.shown().prompt
 }
