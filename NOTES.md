@@ -108,6 +108,9 @@ None.
 - A package comes back at its old weight, which is its tare plus net, if the load has settled with every
   reading of the last settling time within the wobble of that, whatever was on the pan in between. The offer
   to recall goes by the same readings. The package keeps its number, and its revisions go on.
+- If it isn't at its old weight, it counts as its approved weight or its weight without the chosen product
+  wherever it would on the scale, given the keys below. Whether it's too light to be taken back at all is
+  judged first, by the weight that the load settled at.
 - The product, container and target keys that were pressed since a load last left the scale count for a
   package that comes back, as if they came before its change of weight, except as above for a loss.
   `cancel` clears them.

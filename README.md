@@ -260,6 +260,9 @@ weights* are its old weight, its containers with the approved food, and its weig
   and otherwise withdraws any waiting replacement. It does so only on a settled, empty scale with no
   product or container key in force.
 - `cancel` is refused, as not settled, just when the scale hasn't settled, either empty or with a load in range.
+- A package that's taken back counts as its old weight if the last settling time's readings are within the wobble
+  of that. If not, it counts as a lighter one of its own weights that they're within the wobble of, unless the
+  container key is in force, or that would be an empty scale. Any other load is weighed as it settled.
 - `recall` and `void_package` are refused for just the reasons in NOTES.md, in that order. A recalled
   package has the number that was keyed. `void_package` changes nothing about the package on the scale.
 - Every reply lists just the kept packages that have approved items and no valid label for those, in the
@@ -301,7 +304,6 @@ weights* are its old weight, its containers with the approved food, and its weig
   near several.
 - That a new package's first load is weighed as it reads, whatever the last package weighed.
 - That a quick swap does start a new package, and so does lifting off a tub that has no food.
-- That a package comes back at its old weight from anywhere within the wobble.
 - Targets, learning a slice's weight, the offer to recall, and the other prompts and refusals.
 - The C interface.
 

@@ -16,7 +16,7 @@ import ./src/register { History, Orders, Register, after_orders, has_one_price_e
 import ./src/resting
 import ./src/sale { CameBack, Sale }
 import ./src/scale {
-  Grams, Load, Reading, Scale, Settings, has_settled, is_load_of, is_since, is_steady, prefers,
+  Grams, Load, Reading, Scale, Settings, has_settled, is_load_of, is_since, is_steady,
   settling_since,
 }
 import ./src/sharing
@@ -180,7 +180,7 @@ export fn Counter.handle(edit self, now_ms: u64, event: Event) -> Reply {
   // The load then counts as the package's weight without it, if the readings allow that.
   claim if emptied is some(code) {
     without = prior.contents.gross - grams_of(prior.contents.items, code)
-    prefers(old @scale, [without], now_ms, @scale)
+    resting.prefers(old @scale, without, now_ms, @scale)
   } else {
     event is :reading(_) | :key(:same_package | :recall(_)) or identical(@scale, old @scale)
   }
@@ -750,7 +750,7 @@ fn Counter.read(edit self, reading: Reading) {
   if @scale.load(reading.at_ms) is :empty
       and @sale.contents.gross == 0
       and @kept.last() is some(lifted) {
-    @scale.prefer(lifted.contents.gross)
+    _ = @scale.prefer(lifted.contents.gross)
   }
 
   match @scale.load(reading.at_ms) {
@@ -888,7 +888,7 @@ fn Counter.press(edit self, key: Key, now_ms: u64) -> Refusal? {
       and (@sale.contents.tare == tare or not prior.is_weighed(@scale.load(now_ms)))
   } else if emptied is some(code) {
     without = prior.contents.gross - grams_of(prior.contents.items, code)
-    prefers(old @scale, [without], now_ms, @scale)
+    resting.prefers(old @scale, without, now_ms, @scale)
       and sharing.is_emptied(prior.contents, code, @scale.load(now_ms), @sale.contents)
   } else if sharing.explains_loss(prior.contents, key, @scale.load(now_ms)) {
     @sale.is_weighed(@scale.load(now_ms))
@@ -953,7 +953,7 @@ fn Counter.explain_hidden_loss(edit self, key: Key, load: Load) -> Bool {
 fn Counter.explain_whole_loss(edit self, code: u64, now_ms: u64) {
   :settled(gross) = @scale.load(now_ms) else return
   without = @sale.contents.gross_without_lost(code, gross, @scale.settings.wobble_grams) else return
-  @scale.prefer(without)
+  _ = @scale.prefer(without)
   if @scale.load(now_ms) is :settled(counted) { @sale.contents.take_out_all(code, counted) }
 }
 
@@ -994,7 +994,7 @@ fn Counter.bring_back(edit self, serial: Int?, how: CameBack, now_ms: u64) -> Bo
   prove every other, away in @kept.sales { is_priced_as_keyed(away, @keyed.when_left(other)) }
 
   // Until this key the load could have been the next customer's, so it was weighed as it read.
-  @scale.prefer(@sale.contents.gross)
+  is_at_old_weight = @scale.prefer(@sale.contents.gross)
   prove is_priced_as_keyed(@sale, (old @keyed).when_left(package))
   prove has_every_key(meanwhile, old @keyed.on_scale)
   prove is_priced_as_keyed(meanwhile, old @keyed.on_scale)
@@ -1008,7 +1008,16 @@ fn Counter.bring_back(edit self, serial: Int?, how: CameBack, now_ms: u64) -> Bo
   }
 
   @sale.repeat_keys(meanwhile, @scale.load(now_ms))
+  if not is_at_old_weight { @prefer_lighter_weight() }
   true
+}
+
+// A package that has come back lighter is allowed its wobble, just as it would be on the scale.
+// That depends on the keys that were pressed while it was away.
+fn Counter.prefer_lighter_weight(edit self) {
+  for weight in @sale.expected_weights() {
+    if weight < @sale.contents.gross and @scale.prefer(weight) { return }
+  }
 }
 
 fn Counter.cancel(edit self, load: Load) {

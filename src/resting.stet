@@ -81,7 +81,13 @@ pub spec fn comes_back_at_own_weight(
 }
 
 // The load is settled and could have this weight, which is in the scale's range.
-pub spec fn allows(scale: Scale, weight: Int, now_ms: u64) -> Bool {
+spec fn allows(scale: Scale, weight: Int, now_ms: u64) -> Bool {
   scale.settings.empty_grams < weight <= scale.settings.capacity_grams
     and has_settled(scale.recent, weight, now_ms, scale.settings)
+}
+
+// The load now counts as this weight if the readings allow that, and is otherwise as it was.
+pub spec fn prefers(before: Scale, weight: Int, now_ms: u64, after: Scale) -> Bool {
+  if not allows(before, weight, now_ms) { return after.load(now_ms) == before.load(now_ms) }
+  after.load(now_ms) is :settled(gross) and gross == weight
 }

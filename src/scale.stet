@@ -175,21 +175,6 @@ pub spec fn is_load_of(load: Load, readings: [Reading], now_ms: Int, settings: S
   }
 }
 
-// The settled load now has the first of these weights that's in range and that the readings allow.
-// If there's none, it's as it was.
-pub spec fn prefers(before: Scale, weights: [Int], now_ms: u64, after: Scale) -> Bool {
-  settings = before.settings
-  allowed = weights.first_where(
-    weight => settings.empty_grams < weight <= settings.capacity_grams
-      and has_settled(before.recent, weight, now_ms, settings)
-  )
-  if allowed is some(weight) {
-    after.load(now_ms) is :settled(counted) and counted == weight
-  } else {
-    after.load(now_ms) == before.load(now_ms)
-  }
-}
-
 pub fn Scale.new(settings: ValidSettings) -> Scale { Scale { settings } }
 
 // Takes in a reading. If the load comes to rest within the wobble of one of the `expected` weights,
@@ -237,10 +222,14 @@ pub fn Scale.could_weigh(self, weight: Grams) -> Bool {
 }
 
 // Gives the load this weight if it could have it, for one that's only known after it has settled.
-// That never empties or overloads the scale, since only a reading can take a package away.
-pub fn Scale.prefer(edit self, weight: Grams) {
-  if not @settings.empty_grams < weight <= @settings.capacity_grams { return }
-  if @could_weigh(weight) and edit @run is some(run) { run.weight = i32(weight) }
+// Returns false if it couldn't. That includes a weight that's out of range, since only a reading
+// can take a package away.
+pub fn Scale.prefer(edit self, weight: Grams) -> Bool {
+  is_in_range = @settings.empty_grams < weight <= @settings.capacity_grams
+  if not (is_in_range and @could_weigh(weight)) { return false }
+
+  if edit @run is some(run) { run.weight = i32(weight) }
+  true
 }
 
 pub fn Scale.load(self, now_ms: u64) -> Load {

@@ -299,3 +299,11 @@ test "a package that comes back within the wobble of its approved weight keeps i
   bench.press(confirm(1))
   expect bench.orders() == [] and bench.shown().net == 100 and bench.shown().prompt == :take_package
 }
+
+test "a package's old weight comes first when it's back, and the container key allows no other" {
+  var bench = after("0, 12, ham, 112, cheddar, 115, 0, 113, same package")
+  expect bench.weights() == (12, 103)
+
+  bench = after("0, 40, ham, 140, cheddar, 160, 0, container, 141, same package")
+  expect bench.weights() == (21, 120)
+}
