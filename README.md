@@ -177,7 +177,8 @@ weights* are its old weight, its containers with the approved food, and its weig
 - A load that rests near one of those weights settles at one of them, whatever readings led up to it. Under the
   container key, or after a dip to empty, that goes only for the old weight.
 - A moving load that settles with its readings within the wobble of the package's old weight is still that
-  package, and loses no food that was approved. So a bump doesn't cost it its label, valid or waiting.
+  package, and loses no food that was approved. So a label for that food is voided only by a replacement, and
+  one that's waiting isn't withdrawn.
 
 **Containers**
 - The first load on an empty scale counts as container.

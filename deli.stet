@@ -16,8 +16,8 @@ import ./src/register { History, Orders, Register, after_orders, has_one_price_e
 import ./src/resting
 import ./src/sale { CameBack, Sale }
 import ./src/scale {
-  Grams, Load, Reading, Scale, Settings, has_settled, is_load_of, is_since, is_steady,
-  settling_since,
+  Grams, Load, Reading, Scale, Settings, allows, has_settled, is_load_of, is_since, is_steady,
+  max_grams, prefers, settling_since,
 }
 import ./src/sharing
 import ./src/slices { Slices, slices_to_add }
@@ -156,9 +156,15 @@ export fn Counter.handle(edit self, now_ms: u64, event: Event) -> Reply {
   }
 
   // A bumped package that rests within the wobble of its weight stays, and loses nothing that was
-  // approved. So its label stands, whether that's valid or waiting.
+  // approved. So a label for that food stands, unless it's replaced, and one that's waiting waits
+  // on.
   claim if event is :reading(_) and resting.is_only_bumped(old @sale, old @scale, @scale, now_ms) {
-    not @has_left(old self) and resting.holds_all_approved(old @sale, @sale, @scale.load(now_ms))
+    not @has_left(old self)
+      and resting.holds_all_approved(old @sale, @sale, @scale.load(now_ms))
+      and if resting.is_within_approved((old @register).valid_label(@sale.package), old @sale) {
+        (result.orders.void_label is none or result.orders.print_label is not none)
+          and (old @sale.is_print_asked or @sale.approved == old @sale.approved)
+      }
   }
 
   // The first load on an empty scale is all container.
@@ -180,7 +186,7 @@ export fn Counter.handle(edit self, now_ms: u64, event: Event) -> Reply {
   // The load then counts as the package's weight without it, if the readings allow that.
   claim if emptied is some(code) {
     without = prior.contents.gross - grams_of(prior.contents.items, code)
-    resting.prefers(old @scale, without, now_ms, @scale)
+    prefers(old @scale, without, now_ms, @scale)
   } else {
     event is :reading(_) | :key(:same_package | :recall(_)) or identical(@scale, old @scale)
   }
@@ -234,7 +240,7 @@ export fn Counter.handle(edit self, now_ms: u64, event: Event) -> Reply {
     is_approved = not only_voids and printing.approves(prior, pressed, @scale.load(now_ms), @sale)
     keys = @keys_after(old self, pressed, now_ms)
     sharing.follows_keys(keys, is_approved, @sale.contents)
-      and sharing.notes_first_rise(prior.contents, keys, @sale.contents)
+      and sharing.follows_first_rise(prior.contents, keys, @sale.contents, wobble)
   }
 
   // Every change of weight goes to the containers or to one product, as those keys say. Above a
@@ -679,7 +685,7 @@ spec fn Counter.notes_loss(self, prior: Sale, is_new: Bool, load: Load) -> Bool 
 
 // Whether the package on the scale is a blank new one, or differs in nothing but its weight.
 spec fn Counter.is_only_weighed(self, was: Counter, load: Load) -> Bool {
-  keys = sharing.keys_in(was.sale.contents)
+  (keys, wobble) = (sharing.keys_in(was.sale.contents), was.scale.settings.wobble_grams)
   @keeps_packages(was, none, load)
     and @keeps_labels(was, none)
     and @follows_product_keys(was, none)
@@ -691,7 +697,7 @@ spec fn Counter.is_only_weighed(self, was: Counter, load: Load) -> Bool {
         and @sale.contents.chosen_item()?.product == was.sale.contents.chosen_item()?.product
         and @sale.contents.is_adding_containers == was.sale.contents.is_adding_containers
         and sharing.is_shared_out(was.sale.contents, keys, @sale.contents)
-        and sharing.notes_first_rise(was.sale.contents, keys, @sale.contents)
+        and sharing.follows_first_rise(was.sale.contents, keys, @sale.contents, wobble)
         and sharing.hides_no_loss(was.sale.contents, none, @sale.contents)
         and sharing.notes_lightest_tare(was.sale.contents, none, @sale.contents)
     }
@@ -729,6 +735,11 @@ fn Counter.read(edit self, reading: Reading) {
     )
   }
 
+  claim if resting.is_only_bumped(old @sale, old @scale, @scale, reading.at_ms) {
+    not @has_left(old self)
+      and resting.holds_all_approved(old @sale, @sale, @scale.load(reading.at_ms))
+  }
+
   claim @notes_loss(old @sale, @has_left(old self), @scale.load(reading.at_ms))
   claim @register.valid_label(@sale.package) == (old @register).valid_label(@sale.package)
   claim if (old self).are_labels_approved() { @are_labels_approved() }
@@ -738,11 +749,55 @@ fn Counter.read(edit self, reading: Reading) {
   }
 
   @lowest = min(@lowest else reading.grams, reading.grams)
+  @read_scale(reading)
+  match @scale.load(reading.at_ms) {
+    :empty => @lift_package()
+    :settled(gross) => @follow_weight(gross)
+    :silent | :moving | :overloaded | :below_zero => {}
+  }
+}
+
+fn Counter.read_scale(edit self, reading: Reading) {
+  spec now_ms = reading.at_ms
+
+  claim @scale.settings == old @scale.settings
+  claim @scale.recent == old @scale.recent + [reading] or @scale.recent == [reading]
+  claim if is_steady(old @scale, reading) { @scale.recent == old @scale.recent + [reading] }
+  claim if (old @scale).load(now_ms) is :moving {
+    has_dipped = @lowest is some(lowest) and lowest <= @scale.settings.empty_grams
+    resting.counts_as_own_weight(@sale, has_dipped, @scale, now_ms)
+  }
+
+  claim if resting.is_only_bumped(@sale, old @scale, @scale, now_ms)
+      and @scale.load(now_ms) is :settled(gross) {
+    @is_harmless(gross)
+  }
 
   // Only a moving load is given a weight. After a swap it's the next customer's, and mustn't be
   // pulled toward this one's weights.
   var expected = if @scale.load(reading.at_ms) is :moving { @sale.expected_weights() } else { [] }
   expected.retain(gross => not @was_swapped(gross))
+  spec was_moving = @scale.load(reading.at_ms) is :moving
+  prove every weight in expected {
+    resting.own_weights(@sale).has(weight) and not @was_swapped(weight)
+  }
+
+  prove if was_moving {
+    every weight in resting.own_weights(@sale) {
+      if 0 <= weight <= max_grams and not @was_swapped(weight) {
+        any kept in expected { kept == weight }
+      }
+    }
+  }
+
+  prove if was_moving {
+    any at, last in expected {
+      last == @sale.contents.gross and every earlier in 0..at {
+        @sale.spares_approved(expected[earlier]) and not @sale.contents.is_adding_containers
+      }
+    }
+  }
+
   @scale.read(reading, expected)
 
   // A very light tub can read as an empty scale when it comes back, and then couldn't be taken
@@ -752,18 +807,24 @@ fn Counter.read(edit self, reading: Reading) {
       and @kept.last() is some(lifted) {
     _ = @scale.prefer(lifted.contents.gross)
   }
+}
 
-  match @scale.load(reading.at_ms) {
-    :empty => @lift_package()
-    :settled(gross) => @follow_weight(gross)
-    :silent | :moving | :overloaded | :below_zero => {}
-  }
+// Whether following the scale to this weight would take nothing but food that isn't approved.
+spec fn Counter.is_harmless(self, gross: Grams) -> Bool {
+  gross == @sale.contents.gross
+    or (@sale.spares_approved(gross)
+      and not @sale.contents.is_adding_containers
+      and not @was_swapped(gross))
 }
 
 fn Counter.follow_weight(edit self, gross: Grams) {
   claim @is_only_weighed(old self, :settled(gross))
   claim @register.serials.first == old @register.serials.first
   claim @notes_loss(old @sale, @has_left(old self), :settled(gross))
+  claim if (old self).is_harmless(gross) and resting.has_all_approved(old @sale) {
+    not @has_left(old self) and resting.holds_all_approved(old @sale, @sale, :settled(gross))
+  }
+
   claim if (old self).are_labels_approved() { @are_labels_approved() }
 
   if @was_swapped(gross) or @is_leftover(gross) { @lift_package() }
@@ -847,7 +908,7 @@ fn Counter.press(edit self, key: Key, now_ms: u64) -> Refusal? {
         keys = @keys_after(old self, key, now_ms)
         sharing.follows_keys(keys, false, @sale.contents)
           and (key is :void_package(_)
-            or sharing.notes_first_rise(prior.contents, keys, @sale.contents))
+            or sharing.follows_first_rise(prior.contents, keys, @sale.contents, wobble))
           and @sale.approved == (if key is :void_label { none } else { prior.approved })
           and @sale.is_print_asked
             == (key is :print or (prior.is_print_asked and key is not :void_label))
@@ -888,7 +949,7 @@ fn Counter.press(edit self, key: Key, now_ms: u64) -> Refusal? {
       and (@sale.contents.tare == tare or not prior.is_weighed(@scale.load(now_ms)))
   } else if emptied is some(code) {
     without = prior.contents.gross - grams_of(prior.contents.items, code)
-    resting.prefers(old @scale, without, now_ms, @scale)
+    prefers(old @scale, without, now_ms, @scale)
       and sharing.is_emptied(prior.contents, code, @scale.load(now_ms), @sale.contents)
   } else if sharing.explains_loss(prior.contents, key, @scale.load(now_ms)) {
     @sale.is_weighed(@scale.load(now_ms))
@@ -951,9 +1012,31 @@ fn Counter.explain_hidden_loss(edit self, key: Key, load: Load) -> Bool {
 
 // Below the old weight, a loss that's within the wobble of all of this product is just that.
 fn Counter.explain_whole_loss(edit self, code: u64, now_ms: u64) {
+  spec before = old @sale.contents
+  spec without = before.gross - grams_of(before.items, code)
+
+  claim if (old @scale).load(now_ms) is :settled(gross)
+      and gross <= before.gross
+      and sharing.is_all_lost(before, code, gross, @scale.settings.wobble_grams) {
+    prefers(old @scale, without, now_ms, @scale)
+      and @scale.load(now_ms) is :settled(counted)
+      and @sale.contents.gross == max(without, counted)
+      and @sale.contents.tare == before.tare + @sale.contents.gross - without
+      and @sale.contents.loss is none
+      and @sale.contents.lightest_tare == before.lightest_tare
+      and every other: u64 {
+        grams_of(@sale.contents.items, other)
+          == if other == code { 0 } else { grams_of(before.items, other) }
+      }
+  } else {
+    identical(self, old self)
+  }
+
+  claim @scale.recent == old @scale.recent and @scale.settings == old @scale.settings
+
   :settled(gross) = @scale.load(now_ms) else return
-  without = @sale.contents.gross_without_lost(code, gross, @scale.settings.wobble_grams) else return
-  _ = @scale.prefer(without)
+  rest = @sale.contents.gross_without_lost(code, gross, @scale.settings.wobble_grams) else return
+  _ = @scale.prefer(rest)
   if @scale.load(now_ms) is :settled(counted) { @sale.contents.take_out_all(code, counted) }
 }
 
@@ -968,6 +1051,7 @@ fn Counter.bring_back(edit self, serial: Int?, how: CameBack, now_ms: u64) -> Bo
   // The sale on the scale has to hold nothing but keys.
   proved require if serial is some(package) and @kept.sales.has(package) { @sale.came_back is none }
   proved require how is :by_recall or serial == @kept.last_left
+  proved require @scale.load(now_ms) is :settled(_)
   claim result == (serial is some(package) and (old @kept).sales.has(package))
   claim if serial is some(package) and (old @kept).sales.get(package) is some(back) {
     keys = sharing.keys_after(back.contents, old @sale.contents, :same_package, @scale.load(now_ms))
@@ -983,6 +1067,16 @@ fn Counter.bring_back(edit self, serial: Int?, how: CameBack, now_ms: u64) -> Bo
       and (back.is_weighed(@scale.load(now_ms)) or not back.is_weighed((old @scale).load(now_ms)))
   } else {
     identical(self, old self)
+  }
+
+  claim if serial is some(package) and (old @kept).sales.get(package) is some(back) {
+    resting.comes_back_at_own_weight(
+      back,
+      sharing.keys_in(@sale.contents),
+      old @scale,
+      @scale,
+      now_ms,
+    )
   }
 
   package = serial else return false
@@ -1008,14 +1102,30 @@ fn Counter.bring_back(edit self, serial: Int?, how: CameBack, now_ms: u64) -> Bo
   }
 
   @sale.repeat_keys(meanwhile, @scale.load(now_ms))
-  if not is_at_old_weight { @prefer_lighter_weight() }
+  prove if @sale.contents.chosen_item() is some(item) {
+    item.grams == grams_of(@sale.contents.items, item.product.code)
+  }
+
+  if not is_at_old_weight { @prefer_lighter_weight(proof_only(now_ms)) }
   true
 }
 
 // A package that has come back lighter is allowed its wobble, just as it would be on the scale.
 // That depends on the keys that were pressed while it was away.
-fn Counter.prefer_lighter_weight(edit self) {
-  for weight in @sale.expected_weights() {
+fn Counter.prefer_lighter_weight(edit self, now_ms: ProofOnly<u64>) {
+  proved require @scale.load(now_ms) is :settled(_)
+  spec own = resting.own_weights(old @sale)
+
+  claim @scale.recent == old @scale.recent and @scale.settings == old @scale.settings
+  claim resting.prefers_lighter(own, @sale.contents.gross, old @scale, @scale, now_ms)
+
+  weights = @sale.expected_weights()
+  for at, weight in weights {
+    invariant identical(self, old self)
+    invariant every earlier in weights[..at] {
+      earlier >= @sale.contents.gross or not allows(@scale, earlier, now_ms)
+    }
+
     if weight < @sale.contents.gross and @scale.prefer(weight) { return }
   }
 }
@@ -1107,6 +1217,12 @@ fn Counter.review_label(edit self, load: Load) -> Orders {
   claim @sale.contents.tare_before_rise
     == if @sale.contents.is_adding_containers { old @sale.contents.tare_before_rise } else { none }
   claim @keeps_labels(old self, none)
+  claim if resting.holds_all_approved(old @sale, old @sale, load)
+      and resting.is_within_approved((old @register).valid_label(@sale.package), old @sale) {
+    (result.void_label is none or result.print_label is not none)
+      and (old @sale.is_print_asked or @sale.approved == old @sale.approved)
+  }
+
   claim if result.print_label is some(label) {
     @register.valid_label(@sale.package) == label
       and label.id.package == @sale.package

@@ -82,6 +82,17 @@ pub fn Contents.gross_without_chosen(self) -> Grams? { @gross - (try @chosen_ite
 // Returns the package's weight without this product, if it has a loss, and a fall to `lowest` is
 // within the wobble of all of that product.
 pub fn Contents.gross_without_lost(self, code: u64?, lowest: Grams, wobble: u32) -> Grams? {
+  claim if code is some(named) and @loss is not none and lowest < @gross {
+    held = grams_of(@items, named)
+    if held > 0 and (@gross - lowest - held).abs() <= wobble {
+      result is some(without) and without == @gross - held
+    } else {
+      result is none
+    }
+  } else {
+    result is none
+  }
+
   if @loss is none or lowest >= @gross { return none }
 
   item = try @items.first_where(held => held.product.code == code)
@@ -106,7 +117,9 @@ pub fn Contents.would_hide_loss(self, gross: Grams) -> Bool { @loss is not none 
 // Later changes of weight belong to this product. Choosing it again can correct its price.
 pub fn Contents.choose(edit self, product: Product) {
   claim @gross == old @gross and @tare == old @tare
+  claim @lightest_tare == old @lightest_tare and @loss == old @loss
   claim @chosen_item() is some(item) and item.product == product
+  claim not @is_adding_containers and @tare_before_rise is none
   claim every code: u64 { grams_of(@items, code) == grams_of(old @items, code) }
 
   if @items.find_where(item => item.product.code == product.code) is some(at) {
@@ -145,10 +158,11 @@ pub fn Contents.weigh(edit self, gross: Grams, wobble: u32) {
   claim sharing.notes_loss(old self, gross, self)
   claim sharing.notes_lightest_tare(old self, none, self)
   claim if gross >= old @gross and old @loss is none { @gross == gross }
-  claim @chosen == old @chosen
+  claim @chosen == old @chosen and @is_adding_containers == old @is_adding_containers
+  claim if gross == old @gross { @items == old @items }
   claim @chosen_item()?.product == (old self).chosen_item()?.product
   claim sharing.is_shared_out(old self, sharing.keys_in(old self), self)
-  claim sharing.notes_first_rise(old self, sharing.keys_in(old self), self)
+  claim sharing.follows_first_rise(old self, sharing.keys_in(old self), self, wobble)
   claim (@gross == gross)
     == sharing.can_account_for(old self, sharing.keys_in(old self), gross, wobble)
 
@@ -201,6 +215,17 @@ pub fn Contents.explain_loss(edit self, code: u64?, gross: Grams, wobble: u32) -
 // Takes out all of this product, to explain a loss at this weight. Anything more than the rest of
 // the package weighs is container, since it's only wobble, and mustn't be sold.
 pub fn Contents.take_out_all(edit self, code: u64, gross: Grams) {
+  proved require grams_of(@items, code) > 0
+  spec without = old @gross - grams_of(old @items, code)
+
+  claim @gross == max(without, gross) and @tare == old @tare + @gross - without and @loss is none
+  claim every other: u64 {
+    grams_of(@items, other) == if other == code { 0 } else { grams_of(old @items, other) }
+  }
+
+  claim @items.map(item => item.product) == (old @items).map(item => item.product)
+  claim @chosen == old @chosen and @lightest_tare == old @lightest_tare
+
   at = @items.find_where(item => item.product.code == code) else return
   _ = @give_change(at, @gross - @items[at].grams)
   if gross > @gross { _ = @give_change(none, gross) }

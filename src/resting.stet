@@ -2,9 +2,10 @@
 // sharing.stet, it's written from NOTES.md and not from the code.
 
 import ./contents { grams_of }
+import ./label { Label }
 import ./printing
 import ./sale { Sale }
-import ./scale { Scale, Load, has_settled, lasted_ms, rests_near }
+import ./scale { Load, Scale, allows, has_settled, lasted_ms, rests_near }
 import ./sharing { KeysInForce }
 
 // The package's last weight, its approved weight and its weight without the chosen product. The
@@ -31,11 +32,13 @@ pub spec fn counts_as_own_weight(sale: Sale, has_dipped: Bool, scale: Scale, now
   match scale.load(now_ms) {
     :moving => lasted_ms(readings) < settings.settle_ms
       or any weight in own_weights(sale) { rests_near(readings, weight, settings) }
-    :settled(gross) => own_weights(sale).has(gross) or every weight in own_weights(sale) {
-      not rests_near(readings, weight, settings)
-        or not settings.empty_grams < weight <= settings.capacity_grams
-        or (has_dipped and weight != sale.contents.gross)
-    }
+    :settled(gross) => sale.contents.gross == 0
+      or own_weights(sale).has(gross)
+      or every weight in own_weights(sale) {
+        not rests_near(readings, weight, settings)
+          or not settings.empty_grams < weight <= settings.capacity_grams
+          or (has_dipped and weight != sale.contents.gross)
+      }
     else => true
   }
 }
@@ -48,12 +51,27 @@ pub spec fn is_only_bumped(sale: Sale, before: Scale, after: Scale, now_ms: u64)
     and after.load(now_ms) is :settled(_)
     and after.settings.empty_grams < last
     and has_settled(after.recent, last, now_ms, after.settings)
-    and sale.approved is some(items)
+    and has_all_approved(sale)
+}
+
+pub spec fn has_all_approved(sale: Sale) -> Bool {
+  sale.approved is some(items)
+    and (every item in items { item.grams > 0 })
     and not printing.may_lack(sale, items, :moving)
 }
 
 pub spec fn holds_all_approved(before: Sale, after: Sale, load: Load) -> Bool {
   before.approved is some(items) and not printing.may_lack(after, items, load)
+}
+
+// The label, if there is one, charges for nothing that isn't approved now.
+pub spec fn is_within_approved(valid: read Label?, sale: Sale) -> Bool {
+  label = valid else return true
+  sale.approved is some(items) and every line in label.lines {
+    any item in items {
+      item.product == line.item.product and item.grams >= line.item.grams
+    }
+  }
 }
 
 // A package that comes back counts as its old weight if the readings allow that, and otherwise as a
@@ -73,21 +91,20 @@ pub spec fn comes_back_at_own_weight(
   without = contents.gross
     - if keys.product is some(code) { grams_of(contents.items, code) } else { 0 }
   lighter = if keys.is_container_on { [] } else { [approved_weight(back), without] }
-  if any weight in lighter { weight < contents.gross and allows(before, weight, now_ms) } {
-    after.load(now_ms) is :settled(gross) and lighter.has(gross)
+  prefers_lighter(lighter, contents.gross, before, after, now_ms)
+}
+
+// The load now counts as one of these weights that's below the old one, if the readings allow any.
+pub spec fn prefers_lighter(
+  weights: [Int],
+  old_weight: Int,
+  before: Scale,
+  after: Scale,
+  now_ms: u64,
+) -> Bool {
+  if any weight in weights { weight < old_weight and allows(before, weight, now_ms) } {
+    after.load(now_ms) is :settled(gross) and gross < old_weight and weights.has(gross)
   } else {
     after.load(now_ms) == before.load(now_ms)
   }
-}
-
-// The load is settled and could have this weight, which is in the scale's range.
-spec fn allows(scale: Scale, weight: Int, now_ms: u64) -> Bool {
-  scale.settings.empty_grams < weight <= scale.settings.capacity_grams
-    and has_settled(scale.recent, weight, now_ms, scale.settings)
-}
-
-// The load now counts as this weight if the readings allow that, and is otherwise as it was.
-pub spec fn prefers(before: Scale, weight: Int, now_ms: u64, after: Scale) -> Bool {
-  if not allows(before, weight, now_ms) { return after.load(now_ms) == before.load(now_ms) }
-  after.load(now_ms) is :settled(gross) and gross == weight
 }

@@ -36,6 +36,12 @@ pub fn Sale.expected_weights(self) -> List<Grams> {
     weight > max_grams or any expected in result { expected == weight }
   }
 
+  claim any at, last in result {
+    last == @contents.gross and every earlier in 0..at {
+      @spares_approved(result[earlier]) and not @contents.is_adding_containers
+    }
+  }
+
   if @contents.is_adding_containers { return [@contents.gross] }  // The food isn't changing.
 
   var weights = List<Grams>()
@@ -45,18 +51,19 @@ pub fn Sale.expected_weights(self) -> List<Grams> {
 
   if @contents.gross_without_chosen() is some(without) { weights.push(without) }
 
-  least = @least_with_approved()
-  last = @contents.gross
-  weights.filter(weight => least <= weight <= last)
-    + [last]
-    + weights.filter(weight => not least <= weight <= last)
+  weights.filter(weight => @spares_approved(weight))
+    + [@contents.gross]
+    + weights.filter(weight => not @spares_approved(weight))
 }
 
-// Returns the least that the package can weigh before the chosen product loses any that's approved.
-fn Sale.least_with_approved(self) -> Int {
-  chosen = @contents.chosen_item() else return @contents.gross
-  approved = @approved?.first_where(item => item.product.code == chosen.product.code)?.grams else 0
-  @contents.gross - chosen.grams + approved
+// Whether the chosen product could give a fall to this weight, and lose none that's approved.
+pub fn Sale.spares_approved(self, gross: Grams) -> Bool {
+  chosen = @contents.chosen_item() else return false
+  left = chosen.grams - (@contents.gross - gross)
+  if not 0 <= left <= chosen.grams { return false }
+
+  approved = @approved else return true
+  approved.all(item => item.product.code != chosen.product.code or item.grams <= left)
 }
 
 // Returns none if containers that were added since would make that too heavy for any scale.

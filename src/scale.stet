@@ -59,6 +59,8 @@ pub type Scale {
   claim if @run is some(run) { describes(run, @recent, @settings) } else { @recent.size == 0 }
 
 spec fn describes(run: Run, readings: [Reading], settings: Settings) -> Bool {
+  opaque
+
   lasted = run.end_ms - run.start_ms
   is_unbroken(readings, settings)
     and readings[0].at_ms == run.start_ms
@@ -94,6 +96,8 @@ spec fn remembers(run: Run, readings: [Reading]) -> Bool {
 }
 
 spec fn is_unbroken(readings: [Reading], settings: Settings) -> Bool {
+  opaque
+
   readings.size > 0 and every i in 1..readings.size {
     0 <= readings[i].at_ms - readings[i - 1].at_ms <= settings.max_gap_ms
   }
@@ -105,6 +109,8 @@ pub spec fn is_since(readings: [Reading], at: Int, since_ms: Int) -> Bool {
 }
 
 spec fn is_near_since(readings: [Reading], weight: Int, since_ms: Int, settings: Settings) -> Bool {
+  opaque
+
   every at, reading in readings {
     if is_since(readings, at, since_ms) { (reading.grams - weight).abs() <= settings.wobble_grams }
   }
@@ -155,6 +161,8 @@ spec fn is_current(readings: [Reading], now_ms: Int, settings: Settings) -> Bool
 // What each kind of load says about the latest readings. Once they have lasted for twice the
 // settling time, the load can't be called moving or silent.
 pub spec fn is_load_of(load: Load, readings: [Reading], now_ms: Int, settings: Settings) -> Bool {
+  opaque
+
   empty = Int(settings.empty_grams)
   wobble = Int(settings.wobble_grams)
   if not is_current(readings, now_ms, settings) { return load is :silent }
@@ -173,6 +181,18 @@ pub spec fn is_load_of(load: Load, readings: [Reading], now_ms: Int, settings: S
       }
     }
   }
+}
+
+// The load is settled and could have this weight, which is in the scale's range.
+pub spec fn allows(scale: Scale, weight: Int, now_ms: u64) -> Bool {
+  scale.settings.empty_grams < weight <= scale.settings.capacity_grams
+    and has_settled(scale.recent, weight, now_ms, scale.settings)
+}
+
+// The load now counts as this weight if the readings allow that, and is otherwise as it was.
+pub spec fn prefers(before: Scale, weight: Int, now_ms: u64, after: Scale) -> Bool {
+  if not allows(before, weight, now_ms) { return after.load(now_ms) == before.load(now_ms) }
+  after.load(now_ms) is :settled(gross) and gross == weight
 }
 
 pub fn Scale.new(settings: ValidSettings) -> Scale { Scale { settings } }
@@ -196,7 +216,9 @@ pub fn Scale.read(edit self, reading: Reading, expected: [Grams]) {
     every at, weight in expected {
       is_near = rests_near(@recent, weight, @settings)
         or has_settled(@recent, weight, reading.at_ms, @settings)
-      if is_near and weight > @settings.empty_grams { expected[..=at].has(gross) }
+      if is_near and weight > @settings.empty_grams {
+        any chosen in 0..=at { expected[chosen] == gross }
+      }
     }
   }
 
@@ -225,6 +247,14 @@ pub fn Scale.could_weigh(self, weight: Grams) -> Bool {
 // Returns false if it couldn't. That includes a weight that's out of range, since only a reading
 // can take a package away.
 pub fn Scale.prefer(edit self, weight: Grams) -> Bool {
+  claim @recent == old @recent and @settings == old @settings
+  claim result or identical(self, old self)
+  claim every now_ms: u64 {
+    if (old self).load(now_ms) is :settled(_) {
+      result == allows(old self, weight, now_ms) and prefers(old self, weight, now_ms, self)
+    }
+  }
+
   is_in_range = @settings.empty_grams < weight <= @settings.capacity_grams
   if not (is_in_range and @could_weigh(weight)) { return false }
 
@@ -282,7 +312,13 @@ fn Run.settle(edit self, expected: [Grams], settings: Settings) -> Bool {
   if @weight is not none or not @is_time_up(settings) { return true }
 
   middle = i32((Int(@low) + @high).floor_div(2))
-  for weight in expected {
+  for at, weight in expected {
+    invariant every earlier in expected[..at] {
+      not @fits(i32(earlier), settings)
+        and (earlier <= settings.empty_grams
+          or not @is_near_since(i32(earlier), @start_ms + settings.settle_ms, settings))
+    }
+
     if @fits(i32(weight), settings) {
       @weight = i32(weight)
       return true

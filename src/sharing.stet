@@ -46,12 +46,20 @@ pub spec fn follows_keys(keys: KeysInForce, is_approved: Bool, after: Contents) 
     and after.is_adding_containers == (keys.is_container_on and not is_approved)
 }
 
-// Only the first rise under the container key counts, and only in a package with food.
-pub spec fn notes_first_rise(before: Contents, keys: KeysInForce, after: Contents) -> Bool {
+// Only the first rise under the container key counts, and only in a package with food. The
+// containers then fall no further than the wobble below what they weighed before it.
+pub spec fn follows_first_rise(
+  before: Contents,
+  keys: KeysInForce,
+  after: Contents,
+  wobble: Int,
+) -> Bool {
   is_rise = before.gross > before.tare and after.gross > before.gross and before.loss is none
-  if not after.is_adding_containers { return after.tare_before_rise is none }
-  if keys.tare_before_rise is some(tare) { return after.tare_before_rise == tare }
-  after.tare_before_rise == if is_rise { before.tare } else { none }
+  noted = keys.tare_before_rise else if is_rise { Int(before.tare) } else { none }
+  after.tare_before_rise == (if after.is_adding_containers { noted } else { none })
+    and if keys.tare_before_rise is some(tare) and after.tare < before.tare {
+      after.tare >= tare - wobble
+    }
 }
 
 // A loss is unexplained, and the load has settled above the package's old weight.
