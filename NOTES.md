@@ -12,7 +12,8 @@ None.
 4. A replacement label always voids the earlier one, so one package never has two valid prices,
    however often and in whatever order packages come back.
 5. No label stays valid that charges for more than the package on the scale holds. That stops at a slice
-   that's removed under the container key, and is no heavier than what was added, or comes before it.
+   that's removed under the container key before any rise has settled, or that's no heavier than what was
+   added, give or take the wobble.
 6. A printer that runs out loses no sale, and leaves no half-printed label valid. That stops at the 50
    kept packages: one that's forgotten loses the label that it was waiting for.
 7. Handing a package over never voids its label, when the pan then settles empty, or more than the wobble
@@ -72,8 +73,9 @@ None.
   `container_weighs` is always refused that way there.
 - When a product key explains a loss that's within the wobble of all of that product, exactly all of it has
   gone. Above the old weight, the difference goes with what was added since. Below it, the load counts as the
-  package's weight without that product. If a reading is more than the wobble from that, or it would be an
-  empty scale, the difference is container instead, or is still a loss if the load is lighter and has other food.
+  package's weight without that product. If a reading is more than the wobble from that, rule 1 wins: the
+  difference is container instead, or is still a loss if the load is lighter and has other food. The same
+  goes where that weight would be an empty scale.
 - An unexplained loss stays with a lifted package. If it comes back above its old weight, only a key
   that's pressed after the same-package or recall key explains the loss. If it also left above that
   weight, a product or container key that was pressed while it was away isn't put in force, though

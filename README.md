@@ -96,6 +96,7 @@ till needs no change if it gets the whole id, as from a barcode. It mustn't look
 | Be told when to stop | presses `target`. After three slices, the prompts count in slices |
 | Add or remove another product | presses that `product` first |
 | Answer "too much removed" | puts it back, or presses the `product` that it was, or `container` |
+| Start a package again | lets the weight settle, and presses `cancel` |
 | Add a lid or a second tub | presses `container` first |
 | Sell a tub that's already full, or bare food | places it, and presses a `product` and `container_weighs` |
 | Go on with a package that was lifted off | puts it back, and presses `same_package` |
@@ -129,10 +130,11 @@ NOTES.md has the finer rules.
 After too much has been removed, new food of just the missing weight reads as the old food put back,
 and is sold as that. So answer the prompt before adding anything, and before lifting the package.
 
-Weight can't tell a slice from a lid. Once something has been added under the `container` key, the containers
-can fall back only to what they weighed before it, less the wobble, and a greater fall is "too much removed".
-A slice still goes unseen if it's no heavier than what was added, or comes out before any rise has settled.
-So press its `product` first. Each press of `container` starts afresh, so press it again to take off a tray.
+Weight can't tell a slice from a lid. Once something has been added to food under the `container` key, the
+containers can fall back only to what they weighed before it, less the wobble. A greater fall is "too much
+removed". A slice still goes unseen if it's no heavier than what was added, give or take the wobble, or
+comes out before any rise has settled. So press its `product` first. Each press of `container` starts
+afresh, so press it again to take off a tray.
 
 ### Something left on the pan
 A sheet or a scrap can stay behind when a package is handed over. It's a leftover if the pan settles
@@ -174,8 +176,9 @@ weights* are its old weight, its containers with the approved food, and its weig
   load is still moving and has spread by more than the wobble. Once that time is up, the load has settled, or
   is empty or out of range, unless it has come to rest near one of the package's own weights. Then it takes
   at most twice that time.
-- A load that rests near one of those weights settles at one of them, whatever readings led up to it. Under the
-  container key, or after a dip to empty, that goes only for the old weight.
+- A load that's within the wobble of one of those weights by then, and stays there, is never counted as
+  any weight but one of them, whatever readings led up to it. Under the container key, or after a dip to
+  empty, that goes only for the old weight.
 - A moving load that settles with its readings within the wobble of the package's old weight is still that
   package, and loses no food that was approved. So a label for that food is voided only by a replacement, and
   one that's waiting isn't withdrawn.
@@ -194,7 +197,8 @@ weights* are its old weight, its containers with the approved food, and its weig
   and what was added since then goes where the earlier keys said. A loss stays with a lifted package.
 - A product key for a loss that's within the wobble of all of that product takes out exactly all of it. The
   difference goes with what was added since. If nothing was, the load counts as the package's weight without
-  that product, provided that the readings are within the wobble of that. NOTES.md has the rule if they aren't.
+  that product. If a reading is more than the wobble from that, or it would be an empty scale, the
+  difference is container instead, or is still a loss if the load is lighter and has other food.
 - For a package that's taken back, the product and container keys since a load last left count too. The
   exception is one with a loss, which both left and came back above its old weight.
 - The container key stays in force for its package until a product key, `container_weighs` or
@@ -235,7 +239,8 @@ weights* are its old weight, its containers with the approved food, and its weig
   was counted, or while a settled weight is unaccounted for. Nor does it while its net grams plus the
   containers are more than the wobble above any reading of a settled load's last settling time.
 - A label is voided only for one of those reasons or a new price, by a void key or `cancel`, by a
-  replacement that lists something else, or because the printer ran out on it.
+  replacement that lists something else, or because the printer ran out on it. Keying a product with
+  another `is_sliced` counts as a new price here, which is a bug (REVIEWS.md).
 
 **Handing over**
 - When a package holds food, and the pan settles empty or light enough to be a leftover, nothing is
@@ -260,10 +265,11 @@ weights* are its old weight, its containers with the approved food, and its weig
 - Of the kept packages, `cancel` reaches only the last to leave. It forgets that if it has no valid label,
   and otherwise withdraws any waiting replacement. It does so only on a settled, empty scale with no
   product or container key in force.
-- `cancel` is refused, as not settled, just when the scale hasn't settled, either empty or with a load in range.
-- A package that's taken back counts as its old weight if the last settling time's readings are within the wobble
-  of that. If not, it counts as a lighter one of its own weights that they're within the wobble of, unless the
-  container key is in force, or that would be an empty scale. Any other load is weighed as it settled.
+- `cancel` is refused just while the weight is moving, too heavy or below zero, or the sensor is silent.
+- A package that's taken back counts as its old weight if the readings of the last settling time are within
+  the wobble of that. If not, it counts as a lighter one of its own weights that they're within the wobble
+  of, unless the container key is in force, or that would be an empty scale. Any other load is weighed as
+  it settled.
 - `recall` and `void_package` are refused for just the reasons in NOTES.md, in that order. A recalled
   package has the number that was keyed. `void_package` changes nothing about the package on the scale.
 - Every reply lists just the kept packages that have approved items and no valid label for those, in the
@@ -310,5 +316,6 @@ weights* are its old weight, its containers with the approved food, and its weig
 
 tests/shift.tests plays random shifts, with changes of price and an assistant's mistakes, and compares
 them with what's really in each tub. tests/shelf.tests does the same for packages that come back in
-any order, while the numbers go round. tests/careless.tests presses any key at any time. test/hosts.sh
-runs the C caller, and sends two million careless events from C under the sanitizers.
+any order, while the numbers go round. tests/careless.tests presses any key at any time.
+tests/wobble.tests draws loads that settle a gram or two off, and bumps that die away in any shape.
+test/hosts.sh runs the C caller, and sends two million careless events from C under the sanitizers.

@@ -1,5 +1,8 @@
 # Reviews
 
+Of the bugs below, only 4 and 7 are still open. The gaps stand, except for Sold, `container, 117, 102, print`
+and Sold, `bump 0, cancel`.
+
 ## 2027-01-09, at 59d81ba
 I read the code and its claims, and sent about 50 scripts through the built C library. They tried numbers
 going round, 51 packages leaving, owed packages of the same weight, the paper running out on a package

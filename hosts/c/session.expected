@@ -168,3 +168,54 @@ printed
 hold 0
   [#8, 0 g] Put the package back for its label
   Owed: #6, cheddar 80 g, weighing 92 g
+
+# A slice comes out after the lid has gone on, and cancel is pressed as the scale is bumped.
+hold 12
+  [#8, 0 g] Choose a product
+  Owed: #6, cheddar 80 g, weighing 92 g
+ham
+  [#8, 0 g] Add the product
+  Owed: #6, cheddar 80 g, weighing 92 g
+hold 112
+  [#8, 100 g] Press print
+  Owed: #6, cheddar 80 g, weighing 92 g
+print
+  LABEL #8, barcode 8.1: ham 100 g, net 100 g, tare 12 g, $1.89
+  [#8, 100 g] Printing
+  Owed: #6, cheddar 80 g, weighing 92 g
+printed
+  [#8, 100 g] Take the package
+  Owed: #6, cheddar 80 g, weighing 92 g
+container
+  [#8, 100 g] Add containers, then choose a product or print
+  Owed: #6, cheddar 80 g, weighing 92 g
+hold 117
+  [#8, 100 g] Add containers, then choose a product or print
+  Owed: #6, cheddar 80 g, weighing 92 g
+hold 102
+  VOID barcode 8.1
+  [#8, 100 g] Put back 15 g, or choose what was removed
+  Owed: #6, cheddar 80 g, weighing 92 g
+ham
+  [#8, 85 g] Press print
+  Owed: #6, cheddar 80 g, weighing 92 g
+print
+  LABEL #8, barcode 8.2: ham 85 g, net 85 g, tare 17 g, $1.61
+  [#8, 85 g] Printing
+  Owed: #6, cheddar 80 g, weighing 92 g
+printed
+  [#8, 85 g] Take the package
+  Owed: #6, cheddar 80 g, weighing 92 g
+bump 140
+  [#8, 85 g] Wait
+  Owed: #6, cheddar 80 g, weighing 92 g
+cancel
+  Refused: wait for the weight to settle
+  [#8, 85 g] Wait
+  Owed: #6, cheddar 80 g, weighing 92 g
+bump 105
+  [#8, 85 g] Wait
+  Owed: #6, cheddar 80 g, weighing 92 g
+hold 103
+  [#8, 85 g] Take the package
+  Owed: #6, cheddar 80 g, weighing 92 g

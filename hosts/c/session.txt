@@ -75,3 +75,20 @@ hold 112
 recall 5
 printed
 hold 0
+
+# A slice comes out after the lid has gone on, and cancel is pressed as the scale is bumped.
+hold 12
+ham
+hold 112
+print
+printed
+container
+hold 117
+hold 102
+ham
+print
+printed
+bump 140
+cancel
+bump 105
+hold 103

@@ -219,6 +219,18 @@ int main(int argc, char **argv) {
   press((deli_Key){.kind = deli_Key_print});
   send((deli_Event){.kind = deli_Event_printed, .printed = last_label});
   CHECK(till[0] == 2 && last_total == 999000);
+
+  // A bump dies away gradually. Then the second product comes out under the first one's key, and the
+  // scale reads a gram heavy.
+  send((deli_Event){.kind = deli_Event_printed, .printed = last_label});
+  read_sensor(999997);
+  hold(999999);
+  hold(999999);
+  CHECK(till[0] == 2);
+  hold(999001);
+  choose(2, 1000);
+  press((deli_Key){.kind = deli_Key_print});
+  CHECK(till[0] == 3 && last_total == 998000);
   stop();
 
   owe_the_most();
