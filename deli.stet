@@ -1118,6 +1118,9 @@ fn Counter.prefer_lighter_weight(edit self, now_ms: ProofOnly<u64>) {
 
   claim @scale.recent == old @scale.recent and @scale.settings == old @scale.settings
   claim resting.prefers_lighter(own, @sale.contents.gross, old @scale, @scale, now_ms)
+  claim if (old @scale).load(now_ms) is :settled(gross) and gross > @sale.contents.gross {
+    @scale.load(now_ms) == :settled(gross) or allows(old @scale, @sale.contents.gross, now_ms)
+  }
 
   weights = @sale.expected_weights()
   for at, weight in weights {

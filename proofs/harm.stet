@@ -121,6 +121,7 @@ pub fn never_charges_for_a_leftover(
     if next.event is :reading(grams) and grams < leftover { break }
 
     reply = counter.handle(next.now_ms, next.event)
+    prove if counter.scale.load(next.now_ms) is :settled(gross) { gross >= least }
     if reply.orders.print_label is some(label) and label.tare < least { return false }
   }
 

@@ -6,6 +6,7 @@ import ./contents { Contents, Item, grams_of }
 import ./label { Label }
 import ./resting
 import ./scale { Grams, Load, max_grams }
+import ./sharing
 
 pub type CameBack = as_same_package | by_recall
 
@@ -86,9 +87,10 @@ pub fn Sale.set_target(edit self, grams: Int) -> Bool {
 // Gives a package that has come back the keys that were pressed while it was away, since they say
 // what was added or removed there, and may correct a price.
 pub fn Sale.repeat_keys(edit self, meanwhile: Sale, load: Load) {
-  claim every code: u64 {
-    grams_of(@contents.items, code) == grams_of(old @contents.items, code)
-  }
+  claim sharing.weighs_the_same(old @contents, @contents)
+  claim @contents.items == old @contents.items or not meanwhile.contents.items.is_empty()
+  claim sharing.keys_in(@contents)
+    == sharing.keys_after(old @contents, meanwhile.contents, :same_package, load)
 
   claim every item in @contents.items {
     (any later in meanwhile.contents.items { later.product == item.product })
