@@ -4,6 +4,7 @@ import /deli { Counter, default_settings }
 import /src/contents { Product }
 import /src/events { Event, Key, Recall, Refusal, Reply }
 import /src/label { Label }
+import /src/scale { Settings }
 
 pub const ham = Product { code: 1, cents_per_kg: 2000 }
 pub const brie = Product { code: 2, cents_per_kg: 3000 }
@@ -12,8 +13,11 @@ pub fn recall(number: Int) -> Key { :recall(Recall { number }) }
 pub fn confirm(number: Int) -> Key { :recall(Recall { number, is_confirmed: true }) }
 
 pub data Bench {
+  settings: Settings = default_settings(),
   counter: Counter = Counter.new(default_settings(), 1) else panic("the defaults are valid"),
   now_ms: u64 = 0,
+  latest_grams: i32? = none,
+  latest_label: Label? = none,
   reply: Reply? = none,
   // The orders, by their labels' ids.
   log: List<Text> = [],
@@ -23,12 +27,17 @@ pub data Bench {
   is_printer_slow: Bool = false,
 }
 
+pub fn Bench.new(settings: Settings = default_settings(), first_package: u32 = 1) -> Bench {
+  Bench { settings, counter: Counter.new(settings, first_package) else panic("they're valid") }
+}
+
 pub fn Bench.send(edit self, event: Event) {
   reply = @counter.handle(@now_ms, event)
   if reply.orders.void_label is some(id) { @log.push("void {id.package}.{id.revision}") }
   if reply.orders.print_label is some(label) {
     @log.push(describe(label))
     @label_numbers.push(label.number)
+    @latest_label = label
   }
 
   @reply = reply
@@ -44,10 +53,7 @@ fn describe(label: Label) -> Text {
 
 // Sends one reading of each weight, 100 ms apart.
 pub fn Bench.shake(edit self, readings: [i32]) {
-  for grams in readings {
-    @now_ms += 100
-    @send(:reading(grams))
-  }
+  for grams in readings { @read(grams) }
 }
 
 // Holds each weight for long enough to settle.
@@ -79,33 +85,81 @@ pub fn Bench.sell(edit self, tub: i32, product: Product, gross: i32) {
   @rest([0])
 }
 
-// Plays a script such as "0, 12, ham, 112, bump 140, print". A bare number is held for two seconds,
-// and a bump is a single reading. Ham is 1890 cents a kilogram here, and cheddar 1450.
+// Plays a script such as "0, 12, ham, 112, bump 140, print", and expects no key to be refused.
+// Readings are 100 ms apart. A bare number is held for two seconds, each number after "bump" is a
+// single reading, and `event_for` has the other steps.
 pub fn Bench.play(edit self, script: Str) {
   for part in script.split(',') {
     step = part.trim()
     if step.to_int() is some(grams) {
-      @shake([i32(grams); 20])
-    } else if step.strip_prefix("bump ")?.to_int() is some(grams) {
-      @shake([i32(grams)])
+      @hold_steady(i32(grams))
+    } else if step.strip_prefix("bump ") is some(readings) {
+      for grams in readings.words() { @read(i32(number_in(grams))) }
     } else {
-      @send(event_named(step))
-      expect @shown().refusal is none
+      expect @refusal(step) is none
     }
   }
 }
 
-table event_named(name: Str) -> Event {
-  "ham"          => :key(:product(Product { code: 1, cents_per_kg: 1890 }))
-  "cheddar"      => :key(:product(Product { code: 2, cents_per_kg: 1450 }))
-  "olives"       => :key(:product(Product { code: 3, cents_per_kg: 1200 }))
-  "container"    => :key(:container)
-  "print"        => :key(:print)
-  "cancel"       => :key(:cancel)
-  "same package" => :key(:same_package)
-  "paper out"    => :paper_out
-  "paper loaded" => :paper_loaded
-  else           => panic("a script has an unknown step")
+// Sends one step of a script, and returns why it was refused, if it was.
+pub fn Bench.refusal(edit self, step: Str) -> Refusal? {
+  @send(@event_for(step))
+  @shown().refusal
+}
+
+fn Bench.event_for(self, step: Str) -> Event {
+  match step.words().list() {
+    ["container"] => :key(:container)
+    ["container", "weighs", grams] => :key(:container_weighs(number_in(grams)))
+    ["target", grams] => :key(:target(number_in(grams)))
+    ["print"] => :key(:print)
+    ["void", "label"] => :key(:void_label)
+    ["void", number] => :key(:void_package(number_in(number)))
+    ["same", "package"] => :key(:same_package)
+    ["recall", number] => :key(:recall(Recall { number: number_in(number) }))
+    ["confirm", number] => :key(:recall(Recall { number: number_in(number), is_confirmed: true }))
+    ["cancel"] => :key(:cancel)
+    ["printed"] => :printed(@latest_label?.id else panic("a label was ordered"))
+    ["paper", "out"] => :paper_out
+    ["paper", "loaded"] => :paper_loaded
+    ["tick"] => :tick
+    [name] => :key(:product(product_named(name)))
+    [name, "at", cents] =>
+      :key(:product(Product { ..product_named(name), cents_per_kg: u32(number_in(cents)) }))
+    else => panic("a script has an unknown step")
+  }
+}
+
+pub table Food | product: Product {
+  ham          | Product { code: 1, cents_per_kg: 1890 }
+  cheddar      | Product { code: 2, cents_per_kg: 1450 }
+  olives       | Product { code: 3, cents_per_kg: 1200, is_sliced: false }
+}
+
+fn product_named(name: Str) -> Product {
+  Food.from_name(name)?.product else panic("a script has an unknown step")
+}
+
+fn number_in(word: Str) -> Int { word.to_int() else panic("a script has a bad number") }
+
+// A load that jumps to its weight has to settle in exactly the settling time, and bring any orders
+// just then. So holding it for longer than that can't hide a late answer.
+fn Bench.hold_steady(edit self, grams: i32) {
+  is_jump = @latest_grams is none
+    or (@latest_grams is some(latest) and (Int(grams) - latest).abs() > 2 * @settings.wobble_grams)
+  for held_ms in 0..2000 by 100 {
+    ordered = @log.size
+    @read(grams)
+    if is_jump {
+      expect (@shown().prompt is :wait) == (held_ms < @settings.settle_ms)
+      expect @log.size == ordered or held_ms == @settings.settle_ms
+    }
+  }
+}
+
+fn Bench.read(edit self, grams: i32) {
+  (@now_ms, @latest_grams) = (@now_ms + 100, grams)
+  @send(:reading(grams))
 }
 
 pub fn Bench.shown(self) -> Reply { @reply else panic("an event was sent") }
@@ -117,6 +171,15 @@ pub fn Bench.owed(self) -> List<Text> {
   @shown().owed.map(owed => {
     grams = owed.items.map(item => "{item.grams}").join("+")
     "{owed.number}: {grams} g of {owed.old_weight}"
+  })
+}
+
+// The lines of the latest label, such as ["ham 100 g, 189c"].
+pub fn Bench.label_lines(self) -> List<Text> {
+  label = @latest_label else return []
+  label.lines.map(line => {
+    food = Food.all.first_where(food => food.product.code == line.item.product.code)
+    "{food?.name else "?"} {line.item.grams} g, {line.cents}c"
   })
 }
 

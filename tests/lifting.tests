@@ -307,3 +307,19 @@ test "a package's old weight comes first when it's back, and the container key a
   bench = after("0, 40, ham, 140, cheddar, 160, 0, container, 141, same package")
   expect bench.weights() == (21, 120)
 }
+
+test "a label outlasts loads that are out of range" {
+  var bench = Bench { is_printer_slow: true }
+  bench.play("0, 12, ham, 112, print, printed")
+  expect bench.orders() == ["print 1.1: 100 g, tare 12, 189c"]
+  for grams in [16_000, -20] {
+    bench.play("{grams}, 112")
+    expect bench.shown().number == 1 and bench.shown().prompt == :take_package
+  }
+
+  bench.play("600, bump -20, 112")
+  expect bench.shown().number == 2 and bench.weights() == (112, 0)
+  bench.play("same package")
+  expect bench.shown().number == 1 and bench.shown().net == 100
+  expect bench.orders() == [] and bench.shown().prompt == :take_package
+}

@@ -201,3 +201,11 @@ test "a light sheet that has lost all its food isn't taken for an empty scale" {
   bench.play("cheddar, 5, ham")
   expect bench.weights() == (5, 0) and bench.shown().prompt == :add_product
 }
+
+test "a loss of a whole product outlasts another sale" {
+  var bench = after("0, 12, ham, 112, cheddar, 13, 0, 30, olives, 180, 0, 132, confirm 1")
+  expect bench.shown().prompt == :too_much_removed(99)
+  bench.play("ham, print")
+  expect bench.orders() == ["print 1.1: 120 g, tare 12, 174c"]
+  expect bench.label_lines() == ["cheddar 120 g, 174c"]
+}

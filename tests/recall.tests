@@ -2,7 +2,7 @@
 
 import /src/contents { Item, Product }
 import /src/kept { Owed }
-import ./bench { Bench, confirm, recall }
+import ./bench { after, Bench, confirm, recall }
 
 const ham = Product { code: 1, cents_per_kg: 1890 }
 const cheap_ham = Product { code: 1, cents_per_kg: 990 }
@@ -414,4 +414,15 @@ test "on an empty scale, one cancel clears the keys and a second forgets the las
   expect bench.owed() == []
   bench.rest([112])
   expect bench.try_key(recall(1)) == :no_package
+}
+
+test "lifting the tub undoes a wrong recall while the paper is out" {
+  var bench = after("paper out, 0, 12, ham, 112, print, 0, 12, cheddar, 112, print, 0")
+  bench.play("112, recall 1")
+  expect bench.refusal("recall 2") == :sale_under_way
+  bench.play("0")
+  expect bench.orders() == [] and bench.owed() == ["2: 100 g of 112", "1: 100 g of 112"]
+  bench.play("paper loaded, 112, recall 2")
+  expect bench.orders() == ["print 2.1: 100 g, tare 12, 145c"]
+  expect bench.owed() == ["1: 100 g of 112"]
 }

@@ -1,7 +1,7 @@
 import /deli { Counter }
 import /src/contents { Product }
 import /src/scale { Settings }
-import ./bench { Bench, brie, ham, with_ham, with_labelled_ham }
+import ./bench { after, Bench, brie, ham, with_ham, with_labelled_ham }
 
 test "the prompts lead through a sale, and on to the next" {
   var bench = Bench {}
@@ -142,4 +142,56 @@ test "settings that contradict each other are refused" {
   )
 
   expect Counter.new(settings, 1) is none
+}
+
+test "the void key withdraws a print key that's waiting for the weight" {
+  var bench = after("0, 12, ham, bump 112, print, void label, 112")
+  expect bench.shown().prompt == :press_print
+  expect bench.refusal("void label") == :no_label and bench.orders() == []
+  bench.play("print")
+  expect bench.orders() == ["print 1.1: 100 g, tare 12, 189c"]
+}
+
+test "a label lists products in the order that they were first chosen" {
+  var bench = after("0, 12, cheddar, ham, 112, cheddar, 192, print")
+  expect bench.orders() == ["print 1.1: 80+100 g, tare 12, 305c"]
+  expect bench.label_lines() == ["cheddar 80 g, 116c", "ham 100 g, 189c"]
+}
+
+test "a very light sheet can be put right" {
+  var bench = after("0, 4, ham, 24, 104")
+  expect bench.weights() == (24, 80)
+  bench.play("container weighs 4, print")
+  expect bench.orders() == ["print 1.1: 100 g, tare 4, 189c"]
+}
+
+test "other settings are followed" {
+  var bench = Bench.new(Settings {
+    capacity_grams: 400,
+    wobble_grams: 5,
+    empty_grams: 9,
+    settle_ms: 400,
+    max_gap_ms: 200,
+  })
+
+  bench.is_printer_slow = true
+  bench.play("9")
+  expect bench.shown().prompt == :place_container
+  bench.play("bump 300, 10, ham, 110, print, printed")
+  expect bench.orders() == ["print 1.1: 100 g, tare 10, 189c"]
+  bench.play("bump 300, 105")
+  expect bench.orders() == [] and bench.shown().net == 100
+  bench.play("bump 300, 104")
+  expect bench.orders() == ["void 1.1"] and bench.shown().net == 94
+  bench.play("401")
+  expect bench.orders() == [] and bench.shown().prompt == :overloaded
+}
+
+test "a weight counts after exactly the settling time, and keys are taken at once" {
+  var bench = after("0, bump 12 12 12 12 12 12")
+  expect bench.weights() == (0, 0) and bench.shown().prompt == :wait
+  bench.play("bump 12, ham, bump 112 112 112 112 112 112")
+  expect bench.weights() == (12, 0) and bench.refusal("cheddar") == :not_settled
+  bench.play("bump 112, cheddar, print")
+  expect bench.orders() == ["print 1.1: 100 g, tare 12, 189c"]
 }

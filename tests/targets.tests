@@ -1,6 +1,6 @@
 import /src/contents { Product }
 import /src/events { Prompt }
-import ./bench { Bench, brie, ham, with_ham, with_labelled_ham }
+import ./bench { after, Bench, brie, ham, with_ham, with_labelled_ham }
 
 // Starts a sale in a tub of 12 g, and returns the prompt at each of these net weights.
 fn Bench.serve(edit self, product: Product, target: Int, nets: [i32]) -> List<Prompt> {
@@ -76,4 +76,12 @@ test "a lean that eases off in stages doesn't teach a slice" {
   expect bench.serve(ham, 200, [20, 40, 60, 80, 100]).last() == :add_slices(5)
   for _ in 0..3 { bench.hold([612, 400, 112]) }
   expect bench.shown().prompt == :add_slices(5)
+}
+
+test "a target stays with its package" {
+  var bench = after("0, 12, ham, target 150, 112, 0, 12, cheddar, 92, 0, 112, recall 1")
+  expect bench.shown().number == 1 and bench.shown().net == 100
+  expect bench.shown().prompt == :add_grams(50)
+  bench.play("162")
+  expect bench.orders() == [] and bench.shown().prompt == :press_print
 }
