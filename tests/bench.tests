@@ -186,30 +186,19 @@ pub fn Bench.label_lines(self) -> List<Text> {
 // Returns the orders since the last call.
 pub fn Bench.orders(edit self) -> List<Text> { replace(edit @log, []) }
 
-// Returns a counter with 100 g of ham in a tub of 12 g.
-pub fn with_ham() -> Bench {
-  var bench = Bench {}
-  bench.hold([0, 12])
-  bench.press(:product(ham))
-  bench.hold([112])
-  bench
-}
-
-pub fn with_labelled_ham() -> Bench {
-  var bench = with_ham()
-  bench.press(:print)
-  expect bench.orders() == ["print 1.1: 100 g, tare 12, 200c"]
-  bench
-}
-
+// Returns a new counter that has played this script.
 pub fn after(script: Str) -> Bench {
   var bench = Bench {}
   bench.play(script)
   bench
 }
 
-pub fn sold() -> Bench {
-  var bench = after("0, 12, ham, 112, print")
-  expect bench.orders() == ["print 1.1: 100 g, tare 12, 189c"]
+// Returns a counter with 100 g of ham in a tub of 12 g, which stands on a sheet of this weight.
+pub fn with_ham(sheet: Int = 0) -> Bench { after("{sheet}, {sheet + 12}, ham, {sheet + 112}") }
+
+pub fn with_labelled_ham(sheet: Int = 0) -> Bench {
+  var bench = with_ham(sheet)
+  bench.play("print")
+  expect bench.orders() == ["print 1.1: 100 g, tare {sheet + 12}, 189c"]
   bench
 }

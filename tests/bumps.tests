@@ -1,6 +1,6 @@
 // A bump or a lean dies away gradually, so that its last reading is near the weight at rest.
 
-import ./bench { Bench, after, recall }
+import ./bench { Bench, after }
 
 fn Bench.is_still_sold(edit self, net: Int) -> Bool {
   shown = @shown()
@@ -33,7 +33,7 @@ test "a package that's put back with a bump is offered, and gets its owed label"
   var bench = after("paper out, 0, 12, ham, bump 110, 112, print, 0, paper loaded")
   bench.play("12, cheddar, 0, bump 114, 112")
   expect bench.shown().prompt == :recall_or_product(1)
-  bench.press(recall(1))
+  bench.play("recall 1")
   expect bench.orders() == ["print 1.1: 99 g, tare 12, 187c"]
 }
 

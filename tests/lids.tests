@@ -1,9 +1,9 @@
 // Something comes off after a lid has gone on under the container key.
 
-import ./bench { after, sold }
+import ./bench { after, with_labelled_ham }
 
 test "a slice that's removed after the lid goes on isn't charged for" {
-  var bench = sold()
+  var bench = with_labelled_ham()
   bench.play("container, 117, 102")
   expect bench.orders() == ["void 1.1"] and bench.shown().prompt == :too_much_removed(15)
   bench.play("print")
@@ -41,7 +41,7 @@ test "each press of the container key starts afresh, on the scale or off it" {
 }
 
 test "a lid that went on stays with a lifted package, even one that got it off the scale" {
-  var bench = sold()
+  var bench = with_labelled_ham()
   bench.play(each("container, 117, 0, 102, same package", "0, container, 117, same package, 102"))
   expect bench.orders() == ["void 1.1"] and bench.shown().prompt == :too_much_removed(15)
 }

@@ -1,189 +1,143 @@
 import /src/label { LabelId }
-import ./bench { Bench, brie, ham, with_ham, with_labelled_ham }
-
-const first_label = LabelId { package: 1, revision: 1 }
+import ./bench { Bench, with_ham, with_labelled_ham }
 
 fn with_label_in_printer() -> Bench {
   var bench = with_ham()
   bench.is_printer_slow = true
-  bench.press(:print)
-  expect bench.orders() == ["print 1.1: 100 g, tare 12, 200c"] and bench.shown().prompt == :printing
+  bench.play("print")
+  expect bench.orders() == ["print 1.1: 100 g, tare 12, 189c"] and bench.shown().prompt == :printing
   bench
 }
 
 test "a half-printed label is voided once, and replaced when there's paper" {
   var bench = with_label_in_printer()
-  bench.send(:paper_out)
-  bench.send(:paper_out)
-  bench.send(:printed(first_label))
+  bench.play("paper out, paper out, printed")
   expect bench.orders() == ["void 1.1"] and bench.shown().prompt == :load_paper
-  bench.send(:paper_loaded)
-  expect bench.orders() == ["print 1.2: 100 g, tare 12, 200c"]
+  bench.play("paper loaded")
+  expect bench.orders() == ["print 1.2: 100 g, tare 12, 189c"]
 }
 
 test "running out after a whole label voids nothing" {
   var bench = with_labelled_ham()
-  bench.send(:paper_out)
+  bench.play("paper out")
   expect bench.shown().is_out_of_paper and bench.shown().prompt == :take_package
-  bench.send(:paper_loaded)
+  bench.play("paper loaded")
   expect bench.orders() == [] and not bench.shown().is_out_of_paper
 }
 
 test "leaning on the scale to change the roll isn't charged for" {
   var bench = with_ham()
-  bench.send(:paper_out)
-  bench.press(:print)
-  bench.hold([2000])
-  bench.send(:paper_loaded)
+  bench.play("paper out, print, 2000, paper loaded")
   expect bench.orders() == []
-  bench.hold([113])
-  expect bench.orders() == ["print 1.1: 100 g, tare 12, 200c"]
+  bench.play("113")
+  expect bench.orders() == ["print 1.1: 100 g, tare 12, 189c"]
 }
 
 test "a label that waited doesn't end a container key that was pressed after the print key" {
   var bench = with_ham()
-  bench.send(:paper_out)
-  bench.press(:print)
-  bench.press(:container)
-  bench.send(:paper_loaded)
-  bench.hold([117])
-  bench.press(:print)
-  expect bench.orders() == ["print 1.1: 100 g, tare 12, 200c"] and bench.shown().tare == 17
+  bench.play("paper out, print, container, paper loaded, 117, print")
+  expect bench.orders() == ["print 1.1: 100 g, tare 12, 189c"] and bench.shown().tare == 17
 }
 
 test "voiding needs no paper" {
   var bench = with_labelled_ham()
-  bench.send(:paper_out)
-  bench.hold([92])
+  bench.play("paper out, 92")
   expect bench.orders() == ["void 1.1"]
 }
 
 test "the void key withdraws a label that's waiting for paper" {
   var bench = with_ham()
-  bench.send(:paper_out)
-  bench.press(:print)
-  bench.press(:void_label)
-  bench.send(:paper_loaded)
+  bench.play("paper out, print, void label, paper loaded")
   expect bench.orders() == [] and bench.shown().prompt == :press_print
 }
 
 test "a package that left before its label failed is asked back" {
   var bench = with_label_in_printer()
-  bench.hold([0])
-  bench.send(:paper_out)
-  bench.send(:paper_loaded)
+  bench.play("0, paper out, paper loaded")
   expect bench.orders() == ["void 1.1"] and bench.shown().prompt == :put_package_back
-  bench.hold([112])
-  bench.press(:same_package)
-  expect bench.orders() == ["print 1.2: 100 g, tare 12, 200c"]
+  bench.play("112, same package")
+  expect bench.orders() == ["print 1.2: 100 g, tare 12, 189c"]
 }
 
 test "a label that's stuck for several sales is still voided" {
   var bench = with_label_in_printer()
-  for _ in 0..3 {
-    bench.hold([0, 12])
-    bench.press(:product(ham))
-  }
+  for _ in 0..3 { bench.play("0, 12, ham") }
 
-  bench.send(:paper_out)
+  bench.play("paper out")
   expect bench.orders() == ["void 1.1"]
 }
 
 test "a replacement waits for the label that's in the printer" {
   var bench = with_label_in_printer()
-  bench.hold([92])
-  bench.press(:print)
+  bench.play("92, print")
   bench.send(each(:paper_loaded, :printed(LabelId { package: 1, revision: 2 })))
   expect bench.orders() == ["void 1.1"] and bench.shown().prompt == :printing
-  bench.send(:printed(first_label))
-  expect bench.orders() == ["print 1.2: 80 g, tare 12, 160c"]
+  bench.play("printed")
+  expect bench.orders() == ["print 1.2: 80 g, tare 12, 151c"]
 }
 
 test "a waiting label is printed for a weight that's within the wobble of the approved one" {
   var bench = with_ham()
-  bench.send(:paper_out)
-  bench.press(:print)
-  bench.hold([800, 111])
-  bench.send(:paper_loaded)
-  expect bench.orders() == ["print 1.1: 100 g, tare 12, 200c"]
+  bench.play("paper out, print, 800, 111, paper loaded")
+  expect bench.orders() == ["print 1.1: 100 g, tare 12, 189c"]
 }
 
 test "a hand that weighs as much as a removed slice doesn't bring the label that was waiting" {
   var bench = with_ham()
-  bench.send(:paper_out)
-  bench.press(:print)
-  bench.hold([92])
-  bench.send(:paper_loaded)
-  bench.hold([each(110, 112)])
+  bench.play("paper out, print, 92, paper loaded, {each(110, 112)}")
   expect bench.orders() == [] and bench.shown().prompt == :press_print
 }
 
 test "a lid that weighs as much as a removed slice doesn't bring the replacement that was waiting" {
   var bench = with_labelled_ham()
-  bench.send(:paper_out)
-  bench.hold([122])
-  bench.press(:print)
-  bench.hold([112])
-  bench.send(:paper_loaded)
+  bench.play("paper out, 122, print, 112, paper loaded")
   expect bench.shown().prompt == :take_package
-  bench.hold([122])
+  bench.play("122")
   expect bench.orders() == []
 }
 
 test "a loss that isn't accounted for withdraws the label that was waiting" {
   var bench = with_ham()
-  bench.send(:paper_out)
-  bench.press(:print)
-  bench.press(:product(brie))
-  bench.hold([92])
-  bench.send(:paper_loaded)
-  bench.hold([112])
+  bench.play("paper out, print, cheddar, 92, paper loaded, 112")
   expect bench.orders() == []
 }
 
 // Returns a counter with an empty scale. The package that left has a label for its ham, and the one
-// that lists its brie too is waiting for paper.
+// that lists its cheddar too is waiting for paper.
 fn with_replacement_left_waiting() -> Bench {
   var bench = with_labelled_ham()
-  bench.send(:paper_out)
-  bench.press(:product(brie))
-  bench.hold([312])
-  bench.press(:print)
-  bench.hold([0])
+  bench.play("paper out, cheddar, 312, print, 0")
   bench
 }
 
 test "a package that left while its replacement was waiting is asked back" {
   var bench = with_replacement_left_waiting()
-  bench.send(:paper_loaded)
+  bench.play("paper loaded")
   expect bench.shown().prompt == :put_package_back
-  bench.hold([312])
-  bench.press(:same_package)
-  expect bench.orders() == ["void 1.1", "print 1.2: 100+200 g, tare 12, 800c"]
-  bench.hold([0])
+  bench.play("312, same package")
+  expect bench.orders() == ["void 1.1", "print 1.2: 100+200 g, tare 12, 479c"]
+  bench.play("0")
   expect bench.shown().prompt == :place_container
 }
 
 test "a package whose replacement is waiting is asked after at any weight" {
   var bench = with_replacement_left_waiting()
-  bench.hold([292])
+  bench.play("292")
   expect bench.shown().prompt == :same_package_or_product
 }
 
 test "canceling a key on an empty scale leaves a replacement waiting" {
   var bench = with_replacement_left_waiting()
   owed = bench.owed()
-  bench.press(each(:container, :product(ham)))
-  bench.press(:cancel)
+  bench.play(each("container", "ham"))
+  bench.play("cancel")
   expect owed.size == 1 and bench.owed() == owed and bench.shown().prompt == :put_package_back
 }
 
 test "canceling stops asking for a replacement, and the package can still come back" {
   var bench = with_replacement_left_waiting()
-  bench.press(:cancel)
+  bench.play("cancel")
   expect bench.shown().prompt == :place_container
-  bench.send(:paper_loaded)
-  bench.hold([312])
-  bench.press(:same_package)
+  bench.play("paper loaded, 312, same package")
   expect bench.orders() == [] and bench.shown().prompt == :press_print
 }

@@ -1,135 +1,117 @@
 import /deli { Counter }
-import /src/contents { Product }
 import /src/scale { Settings }
-import ./bench { after, Bench, brie, ham, with_ham, with_labelled_ham }
+import ./bench { Bench, after, with_ham, with_labelled_ham }
 
 test "the prompts lead through a sale, and on to the next" {
   var bench = Bench {}
-  for package in 1..=2 {
-    bench.hold([0])
+  for serial in 1..=2 {
+    bench.play("0")
     expect bench.shown().prompt == :place_container
-    bench.hold([12])
+    bench.play("12")
     expect bench.shown().prompt == :choose_product
-    bench.press(:product(ham))
+    bench.play("ham")
     expect bench.shown().prompt == :add_product
-    bench.hold([112])
+    bench.play("112")
     expect bench.shown().prompt == :press_print
-    bench.press(:print)
+    bench.play("print")
     expect bench.shown().prompt == :take_package
-    expect bench.orders() == ["print {package}.1: 100 g, tare 12, 200c"]
+    expect bench.orders() == ["print {serial}.1: 100 g, tare 12, 189c"]
   }
 }
 
 test "two products, a second tub and a lid" {
   var bench = with_ham()
-  bench.press(:container)
-  bench.hold([124])
+  bench.play("container, 124")
   expect bench.shown().prompt == :adding_containers
-  bench.press(:product(brie))
-  bench.hold([204])
-  bench.press(:container)
-  bench.hold([209])
-  bench.press(:print)
-  bench.hold([199])  // Some brie is removed, and isn't mistaken for the lid.
-  bench.press(:print)
+  bench.play("cheddar, 204, container, 209, print")
+  bench.play("199")  // Some cheddar is removed, and isn't mistaken for the lid.
+  bench.play("print")
   expect bench.orders()
-    == ["print 1.1: 100+80 g, tare 29, 440c", "void 1.1", "print 1.2: 100+70 g, tare 29, 410c"]
+    == ["print 1.1: 100+80 g, tare 29, 305c", "void 1.1", "print 1.2: 100+70 g, tare 29, 291c"]
 }
 
 test "a tub that's already full is sold only once its weight is given" {
-  var bench = Bench {}
-  bench.hold([212])
-  expect bench.try_key(:print) == :no_product
-  bench.press(:product(ham))
-  bench.press(:print)
-  expect bench.try_key(:container_weighs(213)) == :impossible_weight
-  bench.press(:container_weighs(12))
+  var bench = after("212")
+  expect bench.refusal("print") == :no_product
+  bench.play("ham, print")
+  expect bench.refusal("container weighs 213") == :impossible_weight
+  bench.play("container weighs 12")
   expect bench.orders() == []
-  bench.press(:print)
-  expect bench.orders() == ["print 1.1: 200 g, tare 12, 400c"]
+  bench.play("print")
+  expect bench.orders() == ["print 1.1: 200 g, tare 12, 378c"]
 }
 
 test "printing waits for a lean to end, and a product key doesn't" {
   var bench = with_ham()
-  bench.shake([700, 760, 720])
-  expect bench.try_key(:product(brie)) == :not_settled
-  bench.press(:print)
-  bench.shake([740, 690, 750, 710, 730, 700, 400])
+  bench.play("bump 700 760 720")
+  expect bench.refusal("cheddar") == :not_settled
+  bench.play("print, bump 740 690 750 710 730 700 400")
   expect bench.shown().prompt == :wait and bench.orders() == []
-  bench.hold([113])
-  expect bench.orders() == ["print 1.1: 100 g, tare 12, 200c"]
+  bench.play("113")
+  expect bench.orders() == ["print 1.1: 100 g, tare 12, 189c"]
 }
 
 test "printing waits for a sensor that's silent or out of range" {
   var bench = with_ham()
   bench.now_ms += 251
-  bench.press(:print)
+  bench.play("print")
   expect bench.shown().prompt == :check_sensor
-  bench.hold([15_001])
+  bench.play("15001")
   expect bench.shown().prompt == :overloaded
-  bench.hold([-300])
+  bench.play("-300")
   expect bench.shown().prompt == :below_zero and bench.orders() == []
-  bench.hold([112])
-  expect bench.orders() == ["print 1.1: 100 g, tare 12, 200c"]
+  bench.play("112")
+  expect bench.orders() == ["print 1.1: 100 g, tare 12, 189c"]
 }
 
 test "removing a slice voids the label at once" {
   var bench = with_labelled_ham()
-  bench.hold([92])
+  bench.play("92")
   expect bench.orders() == ["void 1.1"] and bench.shown().prompt == :press_print
-  bench.hold([112, 92])
-  bench.press(:print)
-  expect bench.orders() == ["print 1.2: 80 g, tare 12, 160c"]
+  bench.play("112, 92, print")
+  expect bench.orders() == ["print 1.2: 80 g, tare 12, 151c"]
 }
 
 test "adding a slice leaves the label until its replacement voids it" {
   var bench = with_labelled_ham()
-  bench.hold([132])
+  bench.play("132")
   expect bench.orders() == [] and bench.shown().prompt == :press_print
-  bench.press(:print)
-  expect bench.orders() == ["void 1.1", "print 1.2: 120 g, tare 12, 240c"]
+  bench.play("print")
+  expect bench.orders() == ["void 1.1", "print 1.2: 120 g, tare 12, 227c"]
 }
 
 test "a steady lean or a second press after printing changes nothing" {
   var bench = with_labelled_ham()
-  bench.hold([800, 830, each(110, 114)])
-  bench.press(:print)
+  bench.play("800, 830, {each(110, 114)}, print")
   expect bench.orders() == [] and bench.shown().prompt == :take_package
 }
 
 test "wobble after a lean doesn't become a gram of the next product" {
   var bench = with_ham()
-  bench.press(:product(brie))
-  bench.hold([800, each(111, 113)])
-  bench.press(:print)
-  expect bench.orders() == ["print 1.1: 100 g, tare 12, 200c"]
+  bench.play("cheddar, 800, {each(111, 113)}, print")
+  expect bench.orders() == ["print 1.1: 100 g, tare 12, 189c"]
 }
 
 test "a lean that weighs about as much as the food doesn't change the containers" {
   var bench = with_ham()
-  bench.press(:container)
-  bench.hold([213, 112])
+  bench.play("container, 213, 112")
   expect bench.shown().tare == 12
 }
 
 test "a removal that can't be accounted for voids the label, and stops another" {
   var bench = with_labelled_ham()
-  bench.press(:product(brie))
-  bench.hold([92])
-  bench.press(:print)
+  bench.play("cheddar, 92, print")
   expect bench.orders() == ["void 1.1"] and bench.shown().prompt == :too_much_removed(20)
-  bench.press(:product(ham))
-  bench.press(:print)
-  expect bench.orders() == ["print 1.2: 80 g, tare 12, 160c"]
+  bench.play("ham, print")
+  expect bench.orders() == ["print 1.2: 80 g, tare 12, 151c"]
 }
 
 test "the void key, canceling, a new price and a heavier container each void the label" {
   var bench = with_labelled_ham()
-  cheaper = Product { ..ham, cents_per_kg: 1500 }
-  bench.press(each(:void_label, :cancel, :product(cheaper), :container_weighs(17)))
-  bench.hold([112])
+  bench.play(each("void label", "cancel", "ham at 1500", "container weighs 17"))
+  bench.play("112")
   expect bench.orders() == ["void 1.1"]
-  expect bench.try_key(:void_label) == :no_label
+  expect bench.refusal("void label") == :no_label
 }
 
 test "settings that contradict each other are refused" {
