@@ -1,154 +1,108 @@
 // More is removed than the keys account for, and then something else is added.
 
-import /src/contents { Product }
-import /src/events { Key, Prompt }
-import ./bench { Bench, after }
-
-const ham = Product { code: 1, cents_per_kg: 1890 }
-const cheddar = Product { code: 2, cents_per_kg: 1450 }
-const olives = Product { code: 3, cents_per_kg: 1200 }
-
-// Returns a counter that had 100 g of ham in a tub of 12 g, and then the cheddar key and these
-// weights.
-fn with_cheddar_keyed(weights: [i32]) -> Bench {
-  var bench = Bench {}
-  bench.rest([0, 12])
-  bench.press(:product(ham))
-  bench.rest([112])
-  bench.press(:product(cheddar))
-  bench.rest(weights)
-  bench
-}
+import /src/events { Prompt }
+import ./bench { after }
 
 test "cheddar that takes the ham's place isn't sold as ham" {
-  var bench = with_cheddar_keyed([])
+  var bench = after("0, 12, ham, 112, cheddar")
   for (gross, missing) in [(12, 100), (42, 70), (72, 40), (102, 10), (132, 100)] {
-    bench.rest([i32(gross)])
+    bench.play("{gross}")
     expect bench.shown().prompt == :too_much_removed(missing)
   }
 
-  bench.press(:print)
+  bench.play("print")
   expect bench.orders() == []
-  expect bench.try_key(:product(olives)) == :impossible_weight
-  bench.press(:product(ham))
+  expect bench.refusal("olives") == :impossible_weight
+  bench.play("ham")
   expect bench.weights() == (12, 120) and bench.orders() == []
-  bench.press(:print)
+  bench.play("print")
   expect bench.orders() == ["print 1.1: 120 g, tare 12, 174c"]
 }
 
 test "the rise goes to the product that was in force, and the loss to the one that's keyed" {
-  (product, label) = each(
-    (ham, "print 1.1: 80+50 g, tare 12, 224c"),
-    (cheddar, "print 1.1: 100+30 g, tare 12, 233c"),
+  (food, label) = each(
+    ("ham", "print 1.1: 80+50 g, tare 12, 224c"),
+    ("cheddar", "print 1.1: 100+30 g, tare 12, 233c"),
   )
-  var bench = with_cheddar_keyed([92, 142])
+  var bench = after("0, 12, ham, 112, cheddar, 92, 142")
   expect bench.shown().prompt == :too_much_removed(20) and bench.weights() == (12, 100)
-  bench.press(:product(product))
-  bench.press(:print)
+  bench.play("{food}, print")
   expect bench.orders() == [label]
 }
 
 test "a slice that's put back needs no key" {
-  var bench = with_cheddar_keyed([92, 112, 142])
-  bench.press(:print)
+  var bench = after("0, 12, ham, 112, cheddar, 92, 112, 142, print")
   expect bench.orders() == ["print 1.1: 100+30 g, tare 12, 233c"]
 }
 
 test "the loss reaches down to the lowest weight that has settled, and not to a bump" {
-  var bench = with_cheddar_keyed([92, 142, 72, 102])
-  bench.shake([30])
-  bench.rest([152])
+  var bench = after("0, 12, ham, 112, cheddar, 92, 142, 72, 102, bump 30, 152")
   expect bench.shown().prompt == :too_much_removed(40)
-  bench.press(:product(ham))
-  bench.press(:print)
+  bench.play("ham, print")
   expect bench.orders() == ["print 1.1: 60+80 g, tare 12, 229c"]
 }
 
 test "wobble above the old weight is still the slice put back" {
-  var bench = with_cheddar_keyed([92, each(113, 114)])
-  bench.press(:print)
+  var bench = after("0, 12, ham, 112, cheddar, 92, {each(113, 114)}, print")
   expect bench.orders() == ["print 1.1: 100 g, tare 12, 189c"]
 }
 
 test "a hand above the old weight leaves the loss as it was" {
-  var bench = with_cheddar_keyed([92, 800, 92])
-  bench.press(:product(ham))
-  bench.press(:print)
+  var bench = after("0, 12, ham, 112, cheddar, 92, 800, 92, ham, print")
   expect bench.orders() == ["print 1.1: 80 g, tare 12, 151c"]
 }
 
 test "the container key takes a loss from the containers, if they weigh enough" {
-  var bench = with_cheddar_keyed([100, 142])
-  bench.press(:container)
+  var bench = after("0, 12, ham, 112, cheddar, 100, 142, container")
   expect bench.weights() == (0, 142) and bench.shown().prompt == :adding_containers
 
-  bench = with_cheddar_keyed([99, 142])
-  expect bench.try_key(:container) == :impossible_weight
+  bench = after("0, 12, ham, 112, cheddar, 99, 142")
+  expect bench.refusal("container") == :impossible_weight
 }
 
 test "a lid that goes on above a loss is container" {
-  var bench = with_cheddar_keyed([])
-  bench.press(:container)
-  bench.rest([92, 122])
-  bench.press(:product(ham))
-  bench.press(:print)
+  var bench = after("0, 12, ham, 112, cheddar, container, 92, 122, ham, print")
   expect bench.orders() == ["print 1.1: 80 g, tare 42, 151c"]
 }
 
 test "a key that's refused above a loss changes nothing" {
-  var bench = with_cheddar_keyed([92, 142])
-  key: Key = each(:container_weighs(12), :container_weighs(0), :container, :product(olives))
-  expect bench.try_key(key) == :impossible_weight
+  var bench = after("0, 12, ham, 112, cheddar, 92, 142")
+  key = each("container weighs 12", "container weighs 0", "container", "olives")
+  expect bench.refusal(key) == :impossible_weight
   expect bench.shown().prompt == :too_much_removed(20)
-  bench.press(:product(ham))
-  bench.press(:print)
+  bench.play("ham, print")
   expect bench.orders() == ["print 1.1: 80+50 g, tare 12, 224c"]
 }
 
 test "canceling ends a loss" {
-  var bench = with_cheddar_keyed([92, 142])
-  bench.press(:cancel)
+  var bench = after("0, 12, ham, 112, cheddar, 92, 142, cancel")
   expect bench.weights() == (142, 0) and bench.shown().prompt == :choose_product
 }
 
 test "a loss stays with a lifted package, and what's added meanwhile follows its key" {
-  var bench = with_cheddar_keyed([92, 0])
-  bench.press(:product(olives))
-  bench.rest([142])
-  bench.press(:same_package)
-  bench.press(:print)
+  var bench = after("0, 12, ham, 112, cheddar, 92, 0, olives, 142, same package, print")
   expect bench.orders() == [] and bench.shown().prompt == :too_much_removed(20)
-  bench.press(:product(ham))
-  bench.press(:print)
+  bench.play("ham, print")
   expect bench.orders() == ["print 1.1: 80+50 g, tare 12, 211c"]
 }
 
 test "a key that's pressed while the package is away can't turn its cheddar into ham" {
-  var bench = with_cheddar_keyed([12, 132, 0])
-  bench.press(each(:product(ham), :product(cheddar), :container))
-  bench.rest([132])
-  bench.press(:same_package)
+  var bench = after("0, 12, ham, 112, cheddar, 12, 132, 0")
+  bench.play(each("ham", "cheddar", "container"))
+  bench.play("132, same package")
   expect bench.shown().prompt == :too_much_removed(100)
-  bench.press(:product(ham))
-  bench.press(:print)
+  bench.play("ham, print")
   expect bench.orders() == ["print 1.1: 120 g, tare 12, 174c"]
 }
 
 test "a package that comes back below its old weight follows the keys, whatever it left at" {
-  var bench = with_cheddar_keyed([92, 142, 0])
-  bench.press(:product(ham))
-  bench.rest([92])
-  bench.press(:same_package)
+  var bench = after("0, 12, ham, 112, cheddar, 92, 142, 0, ham, 92, same package")
   expect bench.weights() == (12, 80) and bench.shown().prompt == :press_print
 }
 
 test "a price that's keyed off the scale counts for a package that left above a loss" {
-  var bench = with_cheddar_keyed([92, 142, 0])
-  bench.press(:product(Product { ..cheddar, cents_per_kg: 1000 }))
-  bench.rest([142])
-  bench.press(:same_package)
-  bench.press(:product(ham))
-  bench.press(:print)
+  var bench = after("0, 12, ham, 112, cheddar, 92, 142, 0")
+  bench.play("cheddar at 1000, 142, same package, ham, print")
   expect bench.orders() == ["print 1.1: 80+50 g, tare 12, 201c"]
 }
 
@@ -175,10 +129,10 @@ test "a loss is all of a product only within the wobble, and only of one that's 
   expect bench.weights() == (12, net)
 
   bench = after("0, 12, ham, 112, cheddar")
-  for _ in 0..5 { bench.shake([109, 111]) }
+  for _ in 0..5 { bench.play("bump 109 111") }
   bench.play("142")
   expect bench.shown().prompt == :too_much_removed(2)
-  expect bench.try_key(:product(olives)) == :impossible_weight
+  expect bench.refusal("olives") == :impossible_weight
 }
 
 test "the difference goes to a lid, if that's what was added since" {
@@ -187,18 +141,16 @@ test "the difference goes to a lid, if that's what was added since" {
 }
 
 test "a product has all gone even if the readings stray too far to count as the rest" {
-  (readings, weights, prompt): ([i32; 2], (Int, Int), Prompt) =
-    each(([33, 35], (14, 20), :add_product), ([29, 31], (12, 20), :too_much_removed(2)))
+  (readings, weights, prompt): (Str, (Int, Int), Prompt) =
+    each(("33 35", (14, 20), :add_product), ("29 31", (12, 20), :too_much_removed(2)))
   var bench = after("0, 12, ham, 112, cheddar, 132, olives")
-  for _ in 0..5 { bench.shake(readings) }
+  for _ in 0..5 { bench.play("bump {readings}") }
   bench.play("ham")
   expect bench.weights() == weights and bench.shown().prompt == prompt
 }
 
 test "a light sheet that has lost all its food isn't taken for an empty scale" {
-  var bench = after("0, 103, ham")
-  bench.press(:container_weighs(3))
-  bench.play("cheddar, 5, ham")
+  var bench = after("0, 103, ham, container weighs 3, cheddar, 5, ham")
   expect bench.weights() == (5, 0) and bench.shown().prompt == :add_product
 }
 
