@@ -1,100 +1,70 @@
-// Stands in for the counter program in the other tests.
+// Stands in for the counter program in the example tests, which play scripts such as
+// "0, 12, ham, 112, bump 140, print".
+//
+// Readings are 100 ms apart. A bare number is a reading that's held for two seconds, and each
+// number after "bump" is a single reading. `Bench.event_for` has the other steps.
 
 import /deli { Counter, default_settings }
 import /src/contents { Product }
-import /src/events { Event, Key, Recall, Refusal, Reply }
+import /src/events { Event, Recall, Refusal, Reply }
 import /src/label { Label }
 import /src/scale { Settings }
 
-pub const ham = Product { code: 1, cents_per_kg: 2000 }
-pub const brie = Product { code: 2, cents_per_kg: 3000 }
-
-pub fn recall(number: Int) -> Key { :recall(Recall { number }) }
-pub fn confirm(number: Int) -> Key { :recall(Recall { number, is_confirmed: true }) }
+pub table Food | product: Product {
+  ham          | Product { code: 1, cents_per_kg: 1890 }
+  cheddar      | Product { code: 2, cents_per_kg: 1450 }
+  olives       | Product { code: 3, cents_per_kg: 1200, is_sliced: false }
+}
 
 pub data Bench {
-  settings: Settings = default_settings(),
-  counter: Counter = Counter.new(default_settings(), 1) else panic("the defaults are valid"),
+  settings: Settings,
+  counter: Counter,
+  // Otherwise each label is reported as printed at once.
+  is_printer_slow: Bool,
   now_ms: u64 = 0,
-  latest_grams: i32? = none,
+  latest_grams: Int? = none,
   latest_label: Label? = none,
   reply: Reply? = none,
   // The orders, by their labels' ids.
   log: List<Text> = [],
   // The number that each label showed.
   label_numbers: List<Int> = [],
-  // Otherwise each label is reported as printed at once.
+}
+
+pub fn Bench.new(
+  settings: Settings = default_settings(),
+  first_package: u32 = 1,
   is_printer_slow: Bool = false,
+) -> Bench {
+  counter = Counter.new(settings, first_package) else panic("the settings are valid")
+  Bench { settings, counter, is_printer_slow }
 }
 
-pub fn Bench.new(settings: Settings = default_settings(), first_package: u32 = 1) -> Bench {
-  Bench { settings, counter: Counter.new(settings, first_package) else panic("they're valid") }
+// Returns a new counter that has played this script.
+pub fn after(script: Str) -> Bench {
+  var bench = Bench()
+  bench.play(script)
+  bench
 }
 
-pub fn Bench.send(edit self, event: Event) {
-  reply = @counter.handle(@now_ms, event)
-  if reply.orders.void_label is some(id) { @log.push("void {id.package}.{id.revision}") }
-  if reply.orders.print_label is some(label) {
-    @log.push(describe(label))
-    @label_numbers.push(label.number)
-    @latest_label = label
-  }
+// Returns a counter with 100 g of ham in a tub of 12 g, which stands on a sheet of this weight.
+pub fn with_ham(sheet: Int = 0) -> Bench { after("{sheet}, {sheet + 12}, ham, {sheet + 112}") }
 
-  @reply = reply
-
-  if not @is_printer_slow and reply.orders.print_label is some(label) { @send(:printed(label.id)) }
+pub fn with_labelled_ham(sheet: Int = 0) -> Bench {
+  var bench = with_ham(sheet)
+  bench.play("print")
+  expect bench.orders() == ["print 1.1: 100 g, tare {sheet + 12}, 189c"]
+  bench
 }
 
-// Such as "print 1.2: 100+80 g, tare 12, 440c".
-fn describe(label: Label) -> Text {
-  grams = label.lines.map(line => "{line.item.grams}").join("+")
-  "print {label.id.package}.{label.id.revision}: {grams} g, tare {label.tare}, {label.total_cents}c"
-}
-
-// Sends one reading of each weight, 100 ms apart.
-pub fn Bench.shake(edit self, readings: [i32]) {
-  for grams in readings { @read(grams) }
-}
-
-// Holds each weight for long enough to settle.
-pub fn Bench.hold(edit self, weights: [i32]) {
-  for grams in weights { @shake([grams; 7]) }
-}
-
-// Holds each weight for a second, so that the readings go on after it has settled.
-pub fn Bench.rest(edit self, weights: [i32]) {
-  for grams in weights { @shake([grams; 10]) }
-}
-
-pub fn Bench.press(edit self, key: Key) { expect @try_key(key) is none }
-
-pub fn Bench.try_key(edit self, key: Key) -> Refusal? {
-  @send(:key(key))
-  @shown().refusal
-}
-
-pub fn Bench.fill(edit self, tub: i32, product: Product, gross: i32) {
-  @rest([0, tub])
-  @press(:product(product))
-  @rest([gross])
-}
-
-pub fn Bench.sell(edit self, tub: i32, product: Product, gross: i32) {
-  @fill(tub, product, gross)
-  @press(:print)
-  @rest([0])
-}
-
-// Plays a script such as "0, 12, ham, 112, bump 140, print", and expects no key to be refused.
-// Readings are 100 ms apart. A bare number is held for two seconds, each number after "bump" is a
-// single reading, and `event_for` has the other steps.
+// Plays a script, and expects no key to be refused.
 pub fn Bench.play(edit self, script: Str) {
   for part in script.split(',') {
     step = part.trim()
     if step.to_int() is some(grams) {
-      @hold_steady(i32(grams))
+      @hold(grams)
     } else if step.strip_prefix("bump ") is some(readings) {
-      for grams in readings.words() { @read(i32(number_in(grams))) }
+      for grams in readings.words() { @read(number_in(grams)) }
     } else {
       expect @refusal(step) is none
     }
@@ -130,12 +100,6 @@ fn Bench.event_for(self, step: Str) -> Event {
   }
 }
 
-pub table Food | product: Product {
-  ham          | Product { code: 1, cents_per_kg: 1890 }
-  cheddar      | Product { code: 2, cents_per_kg: 1450 }
-  olives       | Product { code: 3, cents_per_kg: 1200, is_sliced: false }
-}
-
 fn product_named(name: Str) -> Product {
   Food.from_name(name)?.product else panic("a script has an unknown step")
 }
@@ -144,22 +108,41 @@ fn number_in(word: Str) -> Int { word.to_int() else panic("a script has a bad nu
 
 // A load that jumps to its weight has to settle in exactly the settling time, and bring any orders
 // just then. So holding it for longer than that can't hide a late answer.
-fn Bench.hold_steady(edit self, grams: i32) {
-  is_jump = @latest_grams is none
-    or (@latest_grams is some(latest) and (Int(grams) - latest).abs() > 2 * @settings.wobble_grams)
+fn Bench.hold(edit self, grams: Int) {
+  jump = @latest_grams.map(latest => (grams - latest).abs())
   for held_ms in 0..2000 by 100 {
     ordered = @log.size
     @read(grams)
-    if is_jump {
-      expect (@shown().prompt is :wait) == (held_ms < @settings.settle_ms)
-      expect @log.size == ordered or held_ms == @settings.settle_ms
-    }
+    if jump is some(size) and size <= 2 * @settings.wobble_grams { continue }
+
+    expect (@shown().prompt is :wait) == (held_ms < @settings.settle_ms)
+    expect @log.size == ordered or held_ms == @settings.settle_ms
   }
 }
 
-fn Bench.read(edit self, grams: i32) {
+fn Bench.read(edit self, grams: Int) {
   (@now_ms, @latest_grams) = (@now_ms + 100, grams)
-  @send(:reading(grams))
+  @send(:reading(i32(grams)))
+}
+
+pub fn Bench.send(edit self, event: Event) {
+  reply = @counter.handle(@now_ms, event)
+  if reply.orders.void_label is some(id) { @log.push("void {id.package}.{id.revision}") }
+  if reply.orders.print_label is some(label) {
+    @log.push(describe(label))
+    @label_numbers.push(label.number)
+    @latest_label = label
+  }
+
+  @reply = reply
+
+  if not @is_printer_slow and reply.orders.print_label is some(label) { @send(:printed(label.id)) }
+}
+
+// Such as "print 1.2: 100+80 g, tare 12, 305c".
+fn describe(label: Label) -> Text {
+  grams = label.lines.map(line => "{line.item.grams}").join("+")
+  "print {label.id.package}.{label.id.revision}: {grams} g, tare {label.tare}, {label.total_cents}c"
 }
 
 pub fn Bench.shown(self) -> Reply { @reply else panic("an event was sent") }
@@ -185,20 +168,3 @@ pub fn Bench.label_lines(self) -> List<Text> {
 
 // Returns the orders since the last call.
 pub fn Bench.orders(edit self) -> List<Text> { replace(edit @log, []) }
-
-// Returns a new counter that has played this script.
-pub fn after(script: Str) -> Bench {
-  var bench = Bench {}
-  bench.play(script)
-  bench
-}
-
-// Returns a counter with 100 g of ham in a tub of 12 g, which stands on a sheet of this weight.
-pub fn with_ham(sheet: Int = 0) -> Bench { after("{sheet}, {sheet + 12}, ham, {sheet + 112}") }
-
-pub fn with_labelled_ham(sheet: Int = 0) -> Bench {
-  var bench = with_ham(sheet)
-  bench.play("print")
-  expect bench.orders() == ["print 1.1: 100 g, tare {sheet + 12}, 189c"]
-  bench
-}

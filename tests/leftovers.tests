@@ -44,7 +44,7 @@ test "the container key explains only a loss that the containers can account for
 }
 
 test "a package with no food hasn't left when it gets lighter" {
-  var bench = Bench {}
+  var bench = Bench()
   bench.play("512")  // A hand rests on the tub at first.
   bench.play("ham, 12, 112, print")
   expect bench.orders() == ["print 1.1: 100 g, tare 12, 189c"]
@@ -224,7 +224,7 @@ test "the container key after printing doesn't join the next customer's sale to 
 
 // Returns a counter with 20 g of ham in a tub of 40 g, and the print key pressed.
 fn with_light_ham_approved(has_paper: Bool) -> Bench {
-  var bench = Bench {}
+  var bench = Bench()
   if not has_paper { bench.play("paper out") }
   bench.play("40, ham, 60, print")
   expect bench.orders() == if has_paper { ["print 1.1: 20 g, tare 40, 38c"] } else { [] }

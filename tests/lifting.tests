@@ -223,7 +223,7 @@ test "a package's old weight comes first when it's back, and the container key a
 }
 
 test "a label outlasts loads that are out of range" {
-  var bench = Bench { is_printer_slow: true }
+  var bench = Bench(is_printer_slow: true)
   bench.play("0, 12, ham, 112, print, printed")
   expect bench.orders() == ["print 1.1: 100 g, tare 12, 189c"]
   for grams in [16_000, -20] {

@@ -3,7 +3,7 @@ import /src/scale { Settings }
 import ./bench { Bench, after, with_ham, with_labelled_ham }
 
 test "the prompts lead through a sale, and on to the next" {
-  var bench = Bench {}
+  var bench = Bench()
   for serial in 1..=2 {
     bench.play("0")
     expect bench.shown().prompt == :place_container
@@ -148,7 +148,7 @@ test "a very light sheet can be put right" {
 }
 
 test "other settings are followed" {
-  var bench = Bench.new(Settings {
+  var bench = Bench(Settings {
     capacity_grams: 400,
     wobble_grams: 5,
     empty_grams: 9,

@@ -15,7 +15,7 @@ fn Bench.serve(edit self, food: Str, target: Int, nets: [Int]) -> List<Prompt> {
 }
 
 test "slices are suggested once one is learned, and in later sales of that product alone" {
-  var bench = Bench {}
+  var bench = Bench()
   expect bench.serve("ham", 105, [20, 40, 60, 80, 100])
     == [:add_grams(85), :add_grams(65), :add_slices(2), :one_more_slice, :press_print]
   expect bench.serve("ham", 60, [0]) == [:add_slices(3)]
@@ -23,14 +23,14 @@ test "slices are suggested once one is learned, and in later sales of that produ
 }
 
 test "steady leans and bumps don't teach a slice" {
-  var bench = Bench {}
+  var bench = Bench()
   expect bench.serve("ham", 100, [500, 0, 600, 0, 700, 0]).last() == :add_grams(100)
   for net in 1..=3 { bench.play("bump 300 40 {12 + net * 20}") }
   expect bench.serve("ham", 100, [0]) == [:add_grams(100)]
 }
 
 test "a loose product is never counted in slices" {
-  var bench = Bench {}
+  var bench = Bench()
   expect bench.serve("olives", 200, [50, 100, 150, 200])
     == [:add_grams(150), :add_grams(100), :add_grams(50), :press_print]
 }
@@ -46,7 +46,7 @@ test "each product in a package keeps its own target" {
 }
 
 test "a slice that's removed after printing isn't asked for again" {
-  var bench = Bench {}
+  var bench = Bench()
   _ = bench.serve("ham", 80, [20, 40, 60, 80])
   bench.play("print, 72")
   expect bench.shown().prompt == :press_print
@@ -59,14 +59,14 @@ test "a new target after printing is followed" {
 }
 
 test "a target needs a product and a possible weight" {
-  var bench = Bench {}
+  var bench = Bench()
   expect bench.refusal("target 100") == :no_product
   bench.play("ham")
   expect bench.refusal("target {each(-1, 1_000_001)}") == :impossible_weight
 }
 
 test "a lean that eases off in stages doesn't teach a slice" {
-  var bench = Bench {}
+  var bench = Bench()
   expect bench.serve("ham", 200, [20, 40, 60, 80, 100]).last() == :add_slices(5)
   for _ in 0..3 { bench.play("612, 400, 112") }
   expect bench.shown().prompt == :add_slices(5)
