@@ -57,6 +57,21 @@ pub fn with_labelled_ham(sheet: Int = 0) -> Bench {
   bench
 }
 
+// Returns a counter with an empty scale. The package that left has a label for its ham, and the one
+// that lists its cheddar too is waiting for paper.
+pub fn with_replacement_left_waiting() -> Bench {
+  var bench = with_labelled_ham()
+  bench.play("paper out, cheddar, 312, print, 0")
+  bench
+}
+
+// Returns a counter with an empty scale, after labelled sales of ham and then cheddar.
+pub fn after_two_sales() -> Bench {
+  var bench = after("0, 12, ham, 112, print, 0, 12, cheddar, 92, print, 0")
+  expect bench.orders() == ["print 1.1: 100 g, tare 12, 189c", "print 2.1: 80 g, tare 12, 116c"]
+  bench
+}
+
 // Plays a script, and expects no key to be refused.
 pub fn Bench.play(edit self, script: Str) {
   for part in script.split(',') {

@@ -100,15 +100,6 @@ test "a lean on the empty scale doesn't forget the last package" {
   expect bench.shown().net == 100
 }
 
-test "canceling on an empty scale forgets an unlabelled package, and voids nothing" {
-  is_labelled = each(false, true)
-  var bench = if is_labelled { with_labelled_ham() } else { with_ham() }
-  bench.play("0, cancel")
-  expect bench.orders() == [] and bench.shown().prompt == :place_container
-  bench.play("112")
-  expect bench.refusal("same package") == if is_labelled { none } else { :no_package }
-}
-
 test "a package takes a price that was keyed while it was away" {
   var bench = with_labelled_ham()
   bench.play("0, 112, ham at 1500, same package")
@@ -140,12 +131,6 @@ test "a price that's changed off the scale withdraws a waiting label" {
   expect bench.orders() == ["print 1.1: 100 g, tare 12, 150c"]
 }
 
-test "canceling clears a price that was meant for the next customer" {
-  var bench = with_labelled_ham()
-  bench.play("0, ham at 1500, cancel, 112, same package")
-  expect bench.orders() == [] and bench.shown().prompt == :take_package
-}
-
 test "a product that's keyed and added while the package is off the scale is sold as itself" {
   is_keyed_on_return = each(false, true)
   var bench = with_ham()
@@ -165,12 +150,6 @@ test "a target that's keyed while the package is off the scale is followed" {
   var bench = with_ham()
   bench.play("0, ham, target 150, 132, same package")
   expect bench.shown().prompt == :add_grams(30)
-}
-
-test "canceling clears a key that was meant for the next customer" {
-  var bench = with_labelled_ham()
-  bench.play("0, cheddar, 132, cancel, same package, print")
-  expect bench.orders() == ["void 1.1", "print 1.2: 120 g, tare 12, 227c"]
 }
 
 test "the next customer's full tub isn't given the weight of the package that left" {

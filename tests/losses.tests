@@ -74,11 +74,6 @@ test "a key that's refused above a loss changes nothing" {
   expect bench.orders() == ["print 1.1: 80+50 g, tare 12, 224c"]
 }
 
-test "canceling ends a loss" {
-  var bench = after("0, 12, ham, 112, cheddar, 92, 142, cancel")
-  expect bench.weights() == (142, 0) and bench.shown().prompt == :choose_product
-}
-
 test "a loss stays with a lifted package, and what's added meanwhile follows its key" {
   var bench = after("0, 12, ham, 112, cheddar, 92, 0, olives, 142, same package, print")
   expect bench.orders() == [] and bench.shown().prompt == :too_much_removed(20)

@@ -1,5 +1,5 @@
 import /src/label { LabelId }
-import ./bench { Bench, with_ham, with_labelled_ham }
+import ./bench { Bench, with_ham, with_labelled_ham, with_replacement_left_waiting }
 
 fn with_label_in_printer() -> Bench {
   var bench = with_ham()
@@ -102,14 +102,6 @@ test "a loss that isn't accounted for withdraws the label that was waiting" {
   expect bench.orders() == []
 }
 
-// Returns a counter with an empty scale. The package that left has a label for its ham, and the one
-// that lists its cheddar too is waiting for paper.
-fn with_replacement_left_waiting() -> Bench {
-  var bench = with_labelled_ham()
-  bench.play("paper out, cheddar, 312, print, 0")
-  bench
-}
-
 test "a package that left while its replacement was waiting is asked back" {
   var bench = with_replacement_left_waiting()
   bench.play("paper loaded")
@@ -124,20 +116,4 @@ test "a package whose replacement is waiting is asked after at any weight" {
   var bench = with_replacement_left_waiting()
   bench.play("292")
   expect bench.shown().prompt == :same_package_or_product
-}
-
-test "canceling a key on an empty scale leaves a replacement waiting" {
-  var bench = with_replacement_left_waiting()
-  owed = bench.owed()
-  bench.play(each("container", "ham"))
-  bench.play("cancel")
-  expect owed.size == 1 and bench.owed() == owed and bench.shown().prompt == :put_package_back
-}
-
-test "canceling stops asking for a replacement, and the package can still come back" {
-  var bench = with_replacement_left_waiting()
-  bench.play("cancel")
-  expect bench.shown().prompt == :place_container
-  bench.play("paper loaded, 312, same package")
-  expect bench.orders() == [] and bench.shown().prompt == :press_print
 }

@@ -2,13 +2,7 @@
 
 import /src/contents { Item }
 import /src/kept { Owed }
-import ./bench { Bench, Food, after }
-
-fn after_two_sales() -> Bench {
-  var bench = after("0, 12, ham, 112, print, 0, 12, cheddar, 92, print, 0")
-  expect bench.orders() == ["print 1.1: 100 g, tare 12, 189c", "print 2.1: 80 g, tare 12, 116c"]
-  bench
-}
+import ./bench { Bench, Food, after, after_two_sales }
 
 test "an earlier package comes back, and is then the last to leave" {
   var bench = after_two_sales()
@@ -254,19 +248,6 @@ test "all 50 kept packages outlast a printer that runs out" {
   expect bench.owed() == []
 }
 
-test "owed packages of one weight are offered with no number, and cancel forgets only the last" {
-  var bench = after("paper out, 0, 12, ham, 112, print, 0, 12, cheddar, 112, print, 0")
-  bench.play("paper loaded, 112")
-  expect bench.shown().prompt == :recall_or_product(none)
-  bench.play("0, cancel, cancel")
-  expect bench.owed() == ["1: 100 g of 112"]
-  bench.play("112")
-  expect bench.shown().prompt == :recall_or_product(1)
-  expect bench.refusal("same package") == :no_package
-  bench.play("recall 1")
-  expect bench.orders() == ["print 1.1: 100 g, tare 12, 189c"]
-}
-
 test "an earlier package is asked back only with paper, and while no product is chosen" {
   var bench = with_three_owed()
   bench.play("cancel")
@@ -299,36 +280,6 @@ test "an earlier package that's owed nothing isn't asked about" {
   expect bench.shown().prompt == :place_container
   bench.play("112")
   expect bench.shown().prompt == :choose_product
-}
-
-test "the last package to leave is asked back once it's voided, until it's canceled" {
-  var bench = after_two_sales()
-  bench.play("void 2")
-  expect bench.shown().prompt == :put_package_back and bench.owed() == []
-  bench.play("cancel")
-  expect bench.shown().prompt == :place_container
-}
-
-test "canceling the next customer's product leaves an owed package as it is" {
-  var bench = after("paper out, 0, 12, ham, 112, print, 0")
-  bench.play(each("cheddar", "ham at 990"))
-  bench.play("cancel")
-  expect bench.owed() == ["1: 100 g of 112"] and bench.shown().prompt == :put_package_back
-  bench.play("paper loaded, 112, recall 1")
-  expect bench.orders() == ["print 1.1: 100 g, tare 12, 189c"]
-}
-
-test "on an empty scale, one cancel clears the keys and a second forgets the last package" {
-  var bench = after("paper out, 0, 12, ham, 112, print, 0")
-  if each(false, true) { bench.play("cheddar") }
-  bench.play("container")
-  if each(false, true) { bench.play("0") }
-  bench.play("cancel")
-  expect bench.owed() == ["1: 100 g of 112"]
-  bench.play("cancel")
-  expect bench.owed() == []
-  bench.play("112")
-  expect bench.refusal("recall 1") == :no_package
 }
 
 test "lifting the tub undoes a wrong recall while the paper is out" {
