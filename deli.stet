@@ -35,29 +35,29 @@ pub type Counter {
   sale: Sale,
   // The latest packages that left the scale with a product chosen, in case they come back.
   kept: Kept = Kept.new(),
-  newest_package: Size,
+  newest_serial: Size,
   // The lowest reading since the last settled weight.
   lowest: i32? = none,
   keyed: ProofOnly<Keyed> = proof_only(Keyed {}),
 }
-  claim @register.serials.first <= @register.serials.newest <= @newest_package
-  claim @register.is_open(@sale.package) and @sale.package <= @newest_package
-  claim every package, _ in @kept.sales {
-    @register.is_open(package) and package <= @newest_package and package != @sale.package
+  claim @register.serials.first <= @register.serials.newest <= @newest_serial
+  claim @register.is_open(@sale.serial) and @sale.serial <= @newest_serial
+  claim every serial, _ in @kept.sales {
+    @register.is_open(serial) and serial <= @newest_serial and serial != @sale.serial
   }
-  claim every package, _ in @kept.sales { number_of(package) != number_of(@sale.package) }
-  claim every package, sale in @kept.sales {
-    @kept.waiting.has(package) == keeping.is_owed(sale, @register)
+  claim every serial, _ in @kept.sales { number_of(serial) != number_of(@sale.serial) }
+  claim every serial, sale in @kept.sales {
+    @kept.waiting.has(serial) == keeping.is_owed(sale, @register)
   }
   claim if @printer is :printing(id) { @register.is_open(id.package) }
   claim if @printer is :printing(id) and @register.valid_label(id.package) is some(label) {
     label.id == id
   }
-  claim every package: Size {
-    if package > @newest_package { @register.valid_label(package) is none }
+  claim every serial: Size {
+    if serial > @newest_serial { @register.valid_label(serial) is none }
   }
   claim is_priced_as_keyed(@sale, @keyed.on_scale)
-  claim every package, sale in @kept.sales { is_priced_as_keyed(sale, @keyed.when_left(package)) }
+  claim every serial, sale in @kept.sales { is_priced_as_keyed(sale, @keyed.when_left(serial)) }
   claim @sale.came_back is not none or has_every_key(@sale, @keyed.on_scale)
   claim @sale.came_back is not some(:as_same_package) or @kept.last() is none
 
@@ -68,17 +68,17 @@ spec data Keyed {
   left: SpecMap<Int, SpecMap<u64, Product>> = SpecMap(),
 }
 
-spec fn Keyed.when_left(self, package: Int) -> SpecMap<u64, Product> {
-  @left.get(package) else SpecMap()
+spec fn Keyed.when_left(self, serial: Int) -> SpecMap<u64, Product> {
+  @left.get(serial) else SpecMap()
 }
 
-spec fn Keyed.after_leaving(self, package: Int) -> Keyed {
-  Keyed { left: @left.with_entry(package, @on_scale) }
+spec fn Keyed.after_leaving(self, serial: Int) -> Keyed {
+  Keyed { left: @left.with_entry(serial, @on_scale) }
 }
 
 // The keys since a load last left come after those that the package left with.
-spec fn Keyed.after_return(self, package: Int) -> Keyed {
-  Keyed { ..self, on_scale: @when_left(package).union(@on_scale) }
+spec fn Keyed.after_return(self, serial: Int) -> Keyed {
+  Keyed { ..self, on_scale: @when_left(serial).union(@on_scale) }
 }
 
 spec fn is_priced_as_keyed(sale: Sale, keyed: SpecMap<u64, Product>) -> Bool {
@@ -102,8 +102,8 @@ export fn Counter.new(settings: Settings, first_package: u32) -> Counter? {
     counter.register.till.size == 0
       and counter.register.history == History {}
       and counter.register.serials.first == first_package
-      and counter.sale.package == first_package
-      and counter.newest_package == first_package
+      and counter.sale.serial == first_package
+      and counter.newest_serial == first_package
       and counter.kept.sales.is_empty()
       and counter.are_labels_approved()
   }
@@ -113,8 +113,8 @@ export fn Counter.new(settings: Settings, first_package: u32) -> Counter? {
   Counter {
     scale: Scale.new(settings),
     register: Register.new(first_package),
-    sale: Sale { package: first_package },
-    newest_package: first_package,
+    sale: Sale { serial: first_package },
+    newest_serial: first_package,
   }
 }
 
@@ -125,7 +125,7 @@ export fn Counter.handle(edit self, now_ms: u64, event: Event) -> Reply {
   // Its items add up to its net grams, and its prices to its total.
   claim if result.orders.print_label is some(label) {
     has_settled(@scale.recent, label.tare + label.net, now_ms, @scale.settings)
-      and label.id.package == @sale.package
+      and label.id.package == @sale.serial
       and label.number == result.number
       and label.tare == @sale.contents.tare
       and label.lines.map(line => line.item) == @sale.contents.items.filter(item => item.grams > 0)
@@ -133,7 +133,7 @@ export fn Counter.handle(edit self, now_ms: u64, event: Event) -> Reply {
       and adds_up(label)
   }
 
-  claim result.number == number_of(@sale.package)
+  claim result.number == number_of(@sale.serial)
   claim result.tare == @sale.contents.tare and result.net == @sale.contents.gross - result.tare
   claim @scale.settings == old @scale.settings
   claim if event is :reading(grams) {
@@ -161,7 +161,7 @@ export fn Counter.handle(edit self, now_ms: u64, event: Event) -> Reply {
   claim if event is :reading(_) and resting.is_only_bumped(old @sale, old @scale, @scale, now_ms) {
     not @has_left(old self)
       and resting.holds_all_approved(old @sale, @sale, @scale.load(now_ms))
-      and if resting.is_within_approved((old @register).valid_label(@sale.package), old @sale) {
+      and if resting.is_within_approved((old @register).valid_label(@sale.serial), old @sale) {
         (result.orders.void_label is none or result.orders.print_label is not none)
           and (old @sale.is_print_asked or @sale.approved == old @sale.approved)
       }
@@ -172,7 +172,7 @@ export fn Counter.handle(edit self, now_ms: u64, event: Event) -> Reply {
 
   spec wobble = (old @scale).settings.wobble_grams
   spec pressed = accepted_key(event, result)
-  spec voided = voided_package(old @kept, event, result)
+  spec voided = voided_serial(old @kept, event, result)
 
   // These two events may void any package's label, so they leave the one on the scale for the next.
   spec only_voids = event is :paper_out or voided is not none
@@ -204,8 +204,8 @@ export fn Counter.handle(edit self, now_ms: u64, event: Event) -> Reply {
 
   // A package that's away stays just as it left, and so does its label, unless it's voided by its
   // number or the printer spoils it.
-  claim if voided is some(package) {
-    keeping.is_withdrawn(old @kept, package, @kept)
+  claim if voided is some(serial) {
+    keeping.is_withdrawn(old @kept, serial, @kept)
   } else {
     @keeps_packages(old self, pressed, @scale.load(now_ms))
   }
@@ -225,15 +225,15 @@ export fn Counter.handle(edit self, now_ms: u64, event: Event) -> Reply {
     result.refusal == keeping.void_refusal(old @kept, number)
   }
 
-  claim if voided is some(package) and @kept.sales.get(package) is some(sale) {
-    result.orders.void_label == (old @register).valid_label(sale.package)?.id
-      and @register.valid_label(sale.package) is none
-      and @register.valid_label(@sale.package) == (old @register).valid_label(@sale.package)
+  claim if voided is some(serial) and @kept.sales.get(serial) is some(sale) {
+    result.orders.void_label == (old @register).valid_label(sale.serial)?.id
+      and @register.valid_label(sale.serial) is none
+      and @register.valid_label(@sale.serial) == (old @register).valid_label(@sale.serial)
   }
 
   // A new or canceled package has nothing in it but containers. In any other, the product and
   // container keys stay in force until another key ends them.
-  claim @has_left(old self) or @sale.package == prior.package
+  claim @has_left(old self) or @sale.serial == prior.serial
   claim if @is_new(old self, pressed) {
     is_blank(@sale)
   } else {
@@ -332,7 +332,7 @@ export fn Counter.handle(edit self, now_ms: u64, event: Event) -> Reply {
   claim if event is :reading(_)
       and is_handed_over(old @sale, @scale.load(now_ms), @scale.settings) {
     result.orders.void_label is none
-      and @sale.package > old @sale.package
+      and @sale.serial > old @sale.serial
       and @sale.contents.chosen_item() is none
       and result.net == 0
       and (@scale.load(now_ms) is :empty or @scale.load(now_ms) == :settled(result.tare))
@@ -343,7 +343,7 @@ export fn Counter.handle(edit self, now_ms: u64, event: Event) -> Reply {
   claim if event is :reading(_)
       and @scale.load(now_ms) is :settled(gross)
       and sharing.is_too_light(old @sale.contents, gross, @scale.settings.wobble_grams) {
-    has_label = (old @register).valid_label(old @sale.package) is not none
+    has_label = (old @register).valid_label(old @sale.serial) is not none
     if old @sale.approved is not none or (has_label and (old self).are_labels_approved()) {
       @has_left(old self) and result.orders.void_label is none
     }
@@ -351,14 +351,14 @@ export fn Counter.handle(edit self, now_ms: u64, event: Event) -> Reply {
 
   // Once a package has left, only the printer or its number can cost it its label, until it's taken
   // back. No load that would be a leftover is taken for it, and no other is refused as too light.
-  claim if not only_voids and result.orders.void_label is some(id) { id.package == @sale.package }
+  claim if not only_voids and result.orders.void_label is some(id) { id.package == @sale.serial }
 
   claim if event is :key(:same_package)
       and (old @kept).last() is some(lifted)
       and (old @scale).load(now_ms) is :settled(gross) {
     if sharing.is_too_light(lifted.contents, gross, @scale.settings.wobble_grams) {
       result.refusal == :no_package
-        and @sale.package == old @sale.package
+        and @sale.serial == old @sale.serial
         and identical(@kept, old @kept)
     } else {
       (result.refusal is none)
@@ -397,7 +397,7 @@ export fn Counter.handle(edit self, now_ms: u64, event: Event) -> Reply {
   // The package's valid label never charges for more of a product than the package holds.
   claim if only_voids {
     identical(@sale, old @sale) and result.orders.print_label is none
-  } else if @register.valid_label(@sale.package) is some(label) {
+  } else if @register.valid_label(@sale.serial) is some(label) {
     every line in label.lines {
       any item in @sale.contents.sold_items() {
         item.product == line.item.product and item.grams >= line.item.grams
@@ -406,14 +406,14 @@ export fn Counter.handle(edit self, now_ms: u64, event: Event) -> Reply {
   }
 
   // It's the one that the package already had, unless it has just been ordered.
-  claim if @register.valid_label(@sale.package) is some(label) {
-    (result.orders.print_label == label or (old @register).valid_label(@sale.package) == label)
+  claim if @register.valid_label(@sale.serial) is some(label) {
+    (result.orders.print_label == label or (old @register).valid_label(@sale.serial) == label)
       and adds_up(label)
       and (only_voids or label.net <= result.net)
   }
 
   // Whatever the library counts, that label's food and the containers weigh no more than the load.
-  claim if not only_voids and @register.valid_label(@sale.package) is some(label) {
+  claim if not only_voids and @register.valid_label(@sale.serial) is some(label) {
     if @scale.load(now_ms) is :settled(_) {
       every at, reading in @scale.recent {
         label.net + result.tare <= reading.grams + wobble
@@ -425,11 +425,9 @@ export fn Counter.handle(edit self, now_ms: u64, event: Event) -> Reply {
   // A new label, and any that stays valid for the package on the scale, has the price that was
   // last keyed for each product, on the scale or off it.
   claim @follows_product_keys(old self, pressed)
-  claim if result.orders.print_label is some(label) {
-    @register.valid_label(@sale.package) == label
-  }
+  claim if result.orders.print_label is some(label) { @register.valid_label(@sale.serial) == label }
 
-  claim if not only_voids and @register.valid_label(@sale.package) is some(label) {
+  claim if not only_voids and @register.valid_label(@sale.serial) is some(label) {
     every line in label.lines {
       @keyed.on_scale.get(line.item.product.code) == line.item.product
     }
@@ -480,7 +478,7 @@ export fn Counter.handle(edit self, now_ms: u64, event: Event) -> Reply {
       and not only_voids
       and result.orders.void_label is not none {
     pressed is some(:void_label | :cancel)
-      or ((old @register).valid_label(@sale.package) is some(label)
+      or ((old @register).valid_label(@sale.serial) is some(label)
         and printing.is_outdated(label, @sale, @scale.load(now_ms), result.orders))
   }
 
@@ -498,7 +496,7 @@ export fn Counter.handle(edit self, now_ms: u64, event: Event) -> Reply {
 
   claim if @scale.load(now_ms) is :empty and @sale.contents.items.is_empty() {
     (result.prompt is :put_package_back)
-      == (keeping.is_last_missing(@kept, @register)
+      == (keeping.last_to_leave_needs_label(@kept, @register)
         or (result.owed.size > 0 and not result.is_out_of_paper))
   }
 
@@ -526,7 +524,7 @@ export fn Counter.handle(edit self, now_ms: u64, event: Event) -> Reply {
     prompt: @prompt(load),
     refusal,
     is_out_of_paper: @printer is :out_of_paper,
-    number: number_of(@sale.package),
+    number: number_of(@sale.serial),
     tare: @sale.contents.tare,
     net: @sale.contents.net(),
     owed: @owed(),
@@ -536,13 +534,13 @@ export fn Counter.handle(edit self, now_ms: u64, event: Event) -> Reply {
 // This holds between events. It can't be a claim on the type, since a key withdraws an approval
 // before the label is voided.
 spec fn Counter.are_labels_approved(self) -> Bool {
-  (@register.valid_label(@sale.package) is none or @sale.approved is not none)
+  (@register.valid_label(@sale.serial) is none or @sale.approved is not none)
     and @are_kept_labels_approved()
 }
 
 spec fn Counter.are_kept_labels_approved(self) -> Bool {
   every _, sale in @kept.sales {
-    @register.valid_label(sale.package) is none or sale.approved is not none
+    @register.valid_label(sale.serial) is none or sale.approved is not none
   }
 }
 
@@ -556,7 +554,7 @@ spec fn accepted_key(event: Event, reply: Reply) -> Key? {
 }
 
 // The serial of the package that this event voided by its number.
-spec fn voided_package(kept: Kept, event: Event, reply: Reply) -> Int? {
+spec fn voided_serial(kept: Kept, event: Event, reply: Reply) -> Int? {
   :key(:void_package(number)) = event else return none
   if reply.refusal is none { kept.serial_of(number) } else { none }
 }
@@ -598,11 +596,11 @@ spec fn Counter.keys_after(self, was: Counter, pressed: Key?, now_ms: u64) -> sh
 spec fn Counter.follows_product_keys(self, was: Counter, pressed: Key?) -> Bool {
   keyed = was.keyed
   if @has_left(was) {
-    return identical(@keyed, keyed.after_leaving(was.sale.package))
+    return identical(@keyed, keyed.after_leaving(was.sale.serial))
   }
 
   if was.called_back(pressed) is some(back) {
-    return identical(@keyed, keyed.after_return(back.package))
+    return identical(@keyed, keyed.after_return(back.serial))
   }
 
   identical(@keyed, match pressed {
@@ -616,12 +614,12 @@ spec fn Counter.follows_product_keys(self, was: Counter, pressed: Key?) -> Bool 
 }
 
 // Whether the package that was on the scale has left, and another has been started.
-spec fn Counter.has_left(self, was: Counter) -> Bool { @sale.package > was.newest_package }
+spec fn Counter.has_left(self, was: Counter) -> Bool { @sale.serial > was.newest_serial }
 
 spec fn Counter.counts_upward(self, was: Counter) -> Bool {
-  if not @has_left(was) { return @newest_package == was.newest_package }
-  @newest_package == @sale.package
-    and keeping.is_next(@sale.package, was.newest_package, was.sale, was.kept)
+  if not @has_left(was) { return @newest_serial == was.newest_serial }
+  @newest_serial == @sale.serial
+    and keeping.is_next(@sale.serial, was.newest_serial, was.sale, was.kept)
 }
 
 spec fn Counter.is_new(self, was: Counter, pressed: Key?) -> Bool {
@@ -659,7 +657,7 @@ spec fn Counter.keeps_packages(self, was: Counter, pressed: Key?, load: Load) ->
   if @has_left(was) and was.sale.contents.chosen_item() is not none {
     keeping.is_added(was.kept, Sale { ..was.sale, is_print_asked: false }, @kept)
   } else if was.called_back(pressed) is some(back) {
-    keeping.is_removed(was.kept, back.package, @kept)
+    keeping.is_removed(was.kept, back.serial, @kept)
   } else if pressed is some(:cancel) and keeping.is_idle(was.sale, load) {
     keeping.is_last_canceled(was.kept, was.register, @kept)
   } else {
@@ -669,8 +667,8 @@ spec fn Counter.keeps_packages(self, was: Counter, pressed: Key?, load: Load) ->
 
 spec fn Counter.keeps_labels(self, was: Counter, except: Size?) -> Bool {
   every _, sale in @kept.sales {
-    sale.package == except
-      or @register.valid_label(sale.package) == was.register.valid_label(sale.package)
+    sale.serial == except
+      or @register.valid_label(sale.serial) == was.register.valid_label(sale.serial)
   }
 }
 
@@ -741,7 +739,7 @@ fn Counter.read(edit self, reading: Reading) {
   }
 
   claim @notes_loss(old @sale, @has_left(old self), @scale.load(reading.at_ms))
-  claim @register.valid_label(@sale.package) == (old @register).valid_label(@sale.package)
+  claim @register.valid_label(@sale.serial) == (old @register).valid_label(@sale.serial)
   claim if (old self).are_labels_approved() { @are_labels_approved() }
   claim if @scale.load(reading.at_ms) is :settled(gross) and @sale.contents.gross != gross {
     not @has_left(old self)
@@ -857,40 +855,40 @@ fn Counter.is_leftover(self, gross: Grams) -> Bool {
 fn Counter.lift_package(edit self) {
   if @sale.contents.gross == 0 { return }
 
-  @newest_package = @next_serial()
-  @keyed = proof_only(@keyed.after_leaving(@sale.package))
-  left = replace(edit @sale, Sale { package: @newest_package })
-  prove is_priced_as_keyed(left, @keyed.when_left(left.package))
-  prove every package, sale in @kept.sales { is_priced_as_keyed(sale, @keyed.when_left(package)) }
+  @newest_serial = @next_serial()
+  @keyed = proof_only(@keyed.after_leaving(@sale.serial))
+  left = replace(edit @sale, Sale { serial: @newest_serial })
+  prove is_priced_as_keyed(left, @keyed.when_left(left.serial))
+  prove every serial, sale in @kept.sales { is_priced_as_keyed(sale, @keyed.when_left(serial)) }
   if left.contents.chosen_item() is none { return }
 
-  @kept.add(Sale { ..left, is_print_asked: false }, @register.valid_label(left.package))
+  @kept.add(Sale { ..left, is_print_asked: false }, @register.valid_label(left.serial))
 
-  prove every package, sale in @kept.sales { is_priced_as_keyed(sale, @keyed.when_left(package)) }
+  prove every serial, sale in @kept.sales { is_priced_as_keyed(sale, @keyed.when_left(serial)) }
 
   // A label that's still in the printer may yet have to be voided.
   var spared = @kept.sales.keys()
   if @printer is :printing(id) { spared.push(id.package) }
-  @register.close_before(@newest_package, spared)
+  @register.close_before(@newest_serial, spared)
 }
 
 // A package can stay kept until its number comes round again, so the numbers in use are passed
 // over. At most 51 of the 999 are.
 fn Counter.next_serial(self) -> Size {
-  claim keeping.is_next(result, @newest_package, @sale, @kept)
-  claim result <= @newest_package + 52
+  claim keeping.is_next(result, @newest_serial, @sale, @kept)
+  claim result <= @newest_serial + 52
 
-  var serial = @newest_package
+  var serial = @newest_serial
   loop {
-    invariant @newest_package <= serial <= @newest_package + 51
-    invariant every passed in @newest_package + 1..=serial {
+    invariant @newest_serial <= serial <= @newest_serial + 51
+    invariant every passed in @newest_serial + 1..=serial {
       keeping.is_in_use(number_of(passed), @sale, @kept)
     }
 
     serial = Size.of(serial + 1) else panic("no counter weighs 2^56 packages")
     number = number_of(serial)
-    if number != number_of(@sale.package) and @kept.serial_of(number) is none { return serial }
-    proof keeping.passes_few(@newest_package, serial, @sale, @kept)
+    if number != number_of(@sale.serial) and @kept.serial_of(number) is none { return serial }
+    proof keeping.passes_few(@newest_serial, serial, @sale, @kept)
   }
 }
 
@@ -901,7 +899,7 @@ fn Counter.press(edit self, key: Key, now_ms: u64) -> Refusal? {
 
   claim if result is none {
     @keeps_packages(old self, key, @scale.load(now_ms))
-      and @sale.package == prior.package
+      and @sale.serial == prior.serial
       and if key is :cancel {
         is_blank(@sale)
       } else {
@@ -1047,17 +1045,17 @@ fn Counter.choose(edit self, product: Product) {
 }
 
 // Makes a kept package the one on the scale. Returns false if none has this serial.
-fn Counter.bring_back(edit self, serial: Int?, how: CameBack, now_ms: u64) -> Bool {
+fn Counter.bring_back(edit self, wanted: Int?, how: CameBack, now_ms: u64) -> Bool {
   // The sale on the scale has to hold nothing but keys.
-  proved require if serial is some(package) and @kept.sales.has(package) { @sale.came_back is none }
-  proved require how is :by_recall or serial == @kept.last_left
+  proved require if wanted is some(serial) and @kept.sales.has(serial) { @sale.came_back is none }
+  proved require how is :by_recall or wanted == @kept.last_left
   proved require @scale.load(now_ms) is :settled(_)
-  claim result == (serial is some(package) and (old @kept).sales.has(package))
-  claim if serial is some(package) and (old @kept).sales.get(package) is some(back) {
+  claim result == (wanted is some(serial) and (old @kept).sales.has(serial))
+  claim if wanted is some(serial) and (old @kept).sales.get(serial) is some(back) {
     keys = sharing.keys_after(back.contents, old @sale.contents, :same_package, @scale.load(now_ms))
-    keeping.is_removed(old @kept, package, @kept)
-      and identical(@keyed, (old @keyed).after_return(package))
-      and @sale.package == package
+    keeping.is_removed(old @kept, serial, @kept)
+      and identical(@keyed, (old @keyed).after_return(serial))
+      and @sale.serial == serial
       and @sale.came_back == how
       and @sale.approved == back.approved
       and @sale.is_print_asked == back.is_print_asked
@@ -1069,7 +1067,7 @@ fn Counter.bring_back(edit self, serial: Int?, how: CameBack, now_ms: u64) -> Bo
     identical(self, old self)
   }
 
-  claim if serial is some(package) and (old @kept).sales.get(package) is some(back) {
+  claim if wanted is some(serial) and (old @kept).sales.get(serial) is some(back) {
     resting.comes_back_at_own_weight(
       back,
       sharing.keys_in(@sale.contents),
@@ -1079,17 +1077,17 @@ fn Counter.bring_back(edit self, serial: Int?, how: CameBack, now_ms: u64) -> Bo
     )
   }
 
-  package = serial else return false
-  sale = @kept.sales.get(package) else return false
+  serial = wanted else return false
+  sale = @kept.sales.get(serial) else return false
   meanwhile = replace(edit @sale, Sale { ..sale, came_back: how })
-  @kept.forget(package)
+  @kept.forget(serial)
   prove every other, away in @kept.sales { is_priced_as_keyed(away, @keyed.when_left(other)) }
-  @keyed = proof_only(@keyed.after_return(package))
+  @keyed = proof_only(@keyed.after_return(serial))
   prove every other, away in @kept.sales { is_priced_as_keyed(away, @keyed.when_left(other)) }
 
   // Until this key the load could have been the next customer's, so it was weighed as it read.
   is_at_old_weight = @scale.prefer(@sale.contents.gross)
-  prove is_priced_as_keyed(@sale, (old @keyed).when_left(package))
+  prove is_priced_as_keyed(@sale, (old @keyed).when_left(serial))
   prove has_every_key(meanwhile, old @keyed.on_scale)
   prove is_priced_as_keyed(meanwhile, old @keyed.on_scale)
   prove every code: u64 {
@@ -1097,7 +1095,7 @@ fn Counter.bring_back(edit self, serial: Int?, how: CameBack, now_ms: u64) -> Bo
       == if (old @keyed.on_scale).has(code) {
         (old @keyed.on_scale).get(code)
       } else {
-        (old @keyed).when_left(package).get(code)
+        (old @keyed).when_left(serial).get(code)
       }
   }
 
@@ -1135,7 +1133,7 @@ fn Counter.prefer_lighter_weight(edit self, now_ms: ProofOnly<u64>) {
 
 fn Counter.cancel(edit self, load: Load) {
   has_keys = @sale.contents.chosen_item() is not none or @sale.contents.is_adding_containers
-  if load is :empty and not has_keys and @kept.last()?.package is some(last) {
+  if load is :empty and not has_keys and @kept.last()?.serial is some(last) {
     // A package with a valid label is kept, so that it can come back without getting a second one.
     if @register.valid_label(last) is some(label) {
       @kept.stop_waiting(last, label)
@@ -1144,7 +1142,7 @@ fn Counter.cancel(edit self, load: Load) {
     }
   }
 
-  @sale = Sale { package: @sale.package }
+  @sale = Sale { serial: @sale.serial }
   @keyed = proof_only(Keyed { left: @keyed.left })
 }
 
@@ -1154,20 +1152,20 @@ fn Counter.owed(self) -> List<Owed> {
 
   proof filter_same(
     @kept.sales.values(),
-    sale => @kept.waiting.has(sale.package),
+    sale => @kept.waiting.has(sale.serial),
     sale => keeping.is_owed(sale, @register),
   )
   @kept.owed()
 }
 
-fn Counter.is_package_wanted(self) -> Bool {
-  @is_package_missing() or (not @kept.waiting.is_empty() and @printer is not :out_of_paper)
+fn Counter.is_any_kept_package_wanted(self) -> Bool {
+  @last_to_leave_needs_label() or (not @kept.waiting.is_empty() and @printer is not :out_of_paper)
 }
 
 // Whether the last package to leave has no valid label, or is waiting for a replacement.
-fn Counter.is_package_missing(self) -> Bool {
+fn Counter.last_to_leave_needs_label(self) -> Bool {
   lifted = @kept.last() else return false
-  label = @register.valid_label(lifted.package) else return true
+  label = @register.valid_label(lifted.serial) else return true
   lifted.approved != label.items()
 }
 
@@ -1212,7 +1210,7 @@ fn Counter.is_too_light_for_lifted(self, load: Load) -> Bool {
 
 // Voids the package's label if it has become wrong, and issues one if one is due.
 fn Counter.review_label(edit self, load: Load) -> Orders {
-  claim @sale.package == old @sale.package
+  claim @sale.serial == old @sale.serial
   claim @sale.contents.chosen_item() == old @sale.contents.chosen_item()
   claim @sale.contents.is_adding_containers
     == (old @sale.contents.is_adding_containers
@@ -1221,15 +1219,15 @@ fn Counter.review_label(edit self, load: Load) -> Orders {
     == if @sale.contents.is_adding_containers { old @sale.contents.tare_before_rise } else { none }
   claim @keeps_labels(old self, none)
   claim if resting.holds_all_approved(old @sale, old @sale, load)
-      and resting.is_within_approved((old @register).valid_label(@sale.package), old @sale) {
+      and resting.is_within_approved((old @register).valid_label(@sale.serial), old @sale) {
     (result.void_label is none or result.print_label is not none)
       and (old @sale.is_print_asked or @sale.approved == old @sale.approved)
   }
 
   claim if result.print_label is some(label) {
-    @register.valid_label(@sale.package) == label
-      and label.id.package == @sale.package
-      and label.number == number_of(@sale.package)
+    @register.valid_label(@sale.serial) == label
+      and label.id.package == @sale.serial
+      and label.number == number_of(@sale.serial)
       and label.tare == @sale.contents.tare
       and label.net == @sale.contents.net()
       and label.lines.map(line => line.item) == printing.food_in(@sale)
@@ -1242,20 +1240,20 @@ fn Counter.review_label(edit self, load: Load) -> Orders {
     @printer == old @printer
   }
 
-  claim if result.void_label is some(id) { id.package == @sale.package }
-  claim result.void_label is none or (old @register).valid_label(@sale.package) is not none
+  claim if result.void_label is some(id) { id.package == @sale.serial }
+  claim result.void_label is none or (old @register).valid_label(@sale.serial) is not none
   claim @sale.contents.items == old @sale.contents.items
   claim @sale.contents.loss == old @sale.contents.loss
   claim @sale.contents.tare == old @sale.contents.tare
     and @sale.contents.gross == old @sale.contents.gross
-  claim if @register.valid_label(@sale.package) is some(label) {
+  claim if @register.valid_label(@sale.serial) is some(label) {
     label.is_covered_by(@sale.contents.sold_items())
       and label.net <= @sale.contents.net()
       and (load is not :settled(_) or @sale.is_weighed(load))
   }
 
-  claim if @register.valid_label(@sale.package) is some(label) {
-    result.print_label == label or (old @register).valid_label(@sale.package) == label
+  claim if @register.valid_label(@sale.serial) is some(label) {
+    result.print_label == label or (old @register).valid_label(@sale.serial) == label
   }
 
   claim @register.follows(old @register, result)
@@ -1263,9 +1261,9 @@ fn Counter.review_label(edit self, load: Load) -> Orders {
   claim if @sale.approved is some(items) { not printing.may_lack(@sale, items, load) }
   claim result.print_label is none or printing.holds_approved(@sale, load)
 
-  claim @register.valid_label(@sale.package) is none or @sale.approved is not none
+  claim @register.valid_label(@sale.serial) is none or @sale.approved is not none
   claim if old @sale.approved is not none and result.void_label is not none {
-    (old @register).valid_label(@sale.package) is some(label)
+    (old @register).valid_label(@sale.serial) is some(label)
       and printing.is_outdated(label, @sale, load, result)
   }
 
@@ -1274,22 +1272,22 @@ fn Counter.review_label(edit self, load: Load) -> Orders {
     if old @sale.is_weighed(load) { @is_label_right() }
   }
 
-  must_void = @register.valid_label(@sale.package) is some(label) and @sale.must_void(label, load)
+  must_void = @register.valid_label(@sale.serial) is some(label) and @sale.must_void(label, load)
   if must_void {
     @sale.approved = none
   } else if @sale.may_lack_approved(load) {
-    @sale.stop_waiting(@register.valid_label(@sale.package))
+    @sale.stop_waiting(@register.valid_label(@sale.serial))
   }
 
   @sale.approve_if_asked(load)
 
   is_due = @sale.is_ready_to_print(load) and (must_void or not @is_label_right())
   if is_due and @printer is :ready {
-    orders = @register.issue(@sale.package, @sale.contents)
+    orders = @register.issue(@sale.serial, @sale.contents)
     if orders.print_label is some(label) { @printer = :printing(label.id) }
     orders
   } else if must_void {
-    @register.void(@sale.package)
+    @register.void(@sale.serial)
   } else {
     Orders {}
   }
@@ -1305,8 +1303,8 @@ fn Counter.run_out_of_paper(edit self) -> Orders {
   }
 
   claim if result.void_label is some(id) { old @printer == :printing(id) }
-  claim if @register.valid_label(@sale.package) is some(label) {
-    (old @register).valid_label(@sale.package) == label
+  claim if @register.valid_label(@sale.serial) is some(label) {
+    (old @register).valid_label(@sale.serial) == label
   }
 
   claim keeping.is_unchanged(old @kept, @kept)
@@ -1324,27 +1322,27 @@ fn Counter.void_kept(edit self, serial: Int) -> Orders {
   claim @register.follows(old @register, result)
   claim result.print_label is none and keeping.is_withdrawn(old @kept, serial, @kept)
   claim @keeps_labels(old self, result.void_label?.package)
-  claim @register.valid_label(@sale.package) == (old @register).valid_label(@sale.package)
+  claim @register.valid_label(@sale.serial) == (old @register).valid_label(@sale.serial)
   claim if (old self).are_labels_approved() { @are_labels_approved() }
   claim if @kept.sales.get(serial) is some(sale) {
-    result.void_label == (old @register).valid_label(sale.package)?.id
-      and @register.valid_label(sale.package) is none
+    result.void_label == (old @register).valid_label(sale.serial)?.id
+      and @register.valid_label(sale.serial) is none
   }
 
-  package = @kept.sales.get(serial)?.package else return Orders {}
-  @kept.stop_waiting(package, none)
-  @register.void(package)
+  kept_serial = @kept.sales.get(serial)?.serial else return Orders {}
+  @kept.stop_waiting(kept_serial, none)
+  @register.void(kept_serial)
 }
 
 fn Counter.is_label_right(self) -> Bool {
   // The claims about an owed label call this too, so they'd be empty if it said yes too easily.
   claim if result {
-    @register.valid_label(@sale.package) is some(label)
+    @register.valid_label(@sale.serial) is some(label)
       and @register.till.has(label.id)
       and label.lines.map(line => line.item) == printing.food_in(@sale)
   }
 
-  @register.valid_label(@sale.package) is some(label) and label.lists(@sale.contents.sold_items())
+  @register.valid_label(@sale.serial) is some(label) and label.lists(@sale.contents.sold_items())
 }
 
 fn Counter.prompt(self, load: Load) -> Prompt {
@@ -1354,7 +1352,7 @@ fn Counter.prompt(self, load: Load) -> Prompt {
 
   claim if load is :empty and @sale.contents.items.is_empty() {
     (result is :put_package_back)
-      == (keeping.is_last_missing(@kept, @register)
+      == (keeping.last_to_leave_needs_label(@kept, @register)
         or (not @kept.waiting.is_empty() and @printer is not :out_of_paper))
   }
 
@@ -1363,7 +1361,8 @@ fn Counter.prompt(self, load: Load) -> Prompt {
     :moving => :wait
     :overloaded => :overloaded
     :below_zero => :below_zero
-    :empty if @is_package_wanted() and @sale.contents.chosen_item() is none => :put_package_back
+    :empty if @is_any_kept_package_wanted() and @sale.contents.chosen_item() is none =>
+      :put_package_back
     :empty => :place_container
     :settled(gross) => @package_prompt(gross)
   }
@@ -1419,6 +1418,6 @@ fn Counter.target_prompt(self, item: Item) -> Prompt? {
 
 // Two packages can weigh the same, so this is only grounds for asking.
 fn Counter.may_be_lifted_package(self) -> Bool {
-  @is_package_missing()
+  @last_to_leave_needs_label()
     or (@kept.last() is some(lifted) and @scale.could_weigh(lifted.contents.gross))
 }

@@ -19,7 +19,7 @@ pub fn never_charges_for_a_lid(edit counter: Counter, now_ms: u64, later: [Timed
   for next in later {
     invariant has_pressed_print or not counter.sale.is_print_asked
     invariant sells_at_most(counter.sale, keyed.net, has_pressed_print)
-    invariant if counter.register.valid_label(counter.sale.package) is some(label) {
+    invariant if counter.register.valid_label(counter.sale.serial) is some(label) {
       label.net <= keyed.net
     }
 
@@ -29,7 +29,7 @@ pub fn never_charges_for_a_lid(edit counter: Counter, now_ms: u64, later: [Timed
     reply = counter.handle(next.now_ms, next.event)
 
     // This covers a withdrawn replacement, whose approval falls back to the valid label.
-    prove if counter.register.valid_label(counter.sale.package) is some(label) {
+    prove if counter.register.valid_label(counter.sale.serial) is some(label) {
       label.lines.map(line => line.item).sum(item => item.grams) == label.net
     }
 
@@ -62,10 +62,10 @@ pub fn never_takes_a_slice_for_a_lid(
   keyed = counter.handle(now_ms, :key(:container))
   if keyed.refusal is not none or keyed.net == 0 { return true }
 
-  (package, wobble) = (counter.sale.package, counter.scale.settings.wobble_grams)
+  (serial, wobble) = (counter.sale.serial, counter.scale.settings.wobble_grams)
   var before_lid = counter.sale.contents.tare_before_rise
   for next in later {
-    invariant wobble == counter.scale.settings.wobble_grams and counter.sale.package == package
+    invariant wobble == counter.scale.settings.wobble_grams and counter.sale.serial == serial
     invariant if counter.sale.contents.is_adding_containers {
       counter.sale.contents.net() > 0
         and counter.sale.contents.tare_before_rise == before_lid
@@ -78,7 +78,7 @@ pub fn never_takes_a_slice_for_a_lid(
 
     tare_before = counter.sale.contents.tare
     reply = counter.handle(next.now_ms, next.event)
-    if counter.sale.package != package { break }
+    if counter.sale.serial != serial { break }
     if before_lid is none and reply.tare > tare_before { before_lid = tare_before }
 
     // These two leave the label on the scale for the next event.
@@ -86,7 +86,7 @@ pub fn never_takes_a_slice_for_a_lid(
 
     if before_lid is some(tare)
         and counter.scale.load(next.now_ms) is :settled(gross)
-        and counter.register.valid_label(package) is some(label)
+        and counter.register.valid_label(serial) is some(label)
         and gross + wobble < label.net + tare {
       return false
     }
@@ -135,9 +135,9 @@ pub fn never_takes_a_package_for_a_leftover(edit counter: Counter, later: [Timed
 
   if counter.sale.contents.net() == 0 { return true }
 
-  (package, containers) = (counter.sale.package, counter.sale.contents.tare)
+  (serial, containers) = (counter.sale.serial, counter.sale.contents.tare)
   for next in later {
-    invariant counter.sale.package == package and counter.sale.contents.lightest_tare <= containers
+    invariant counter.sale.serial == serial and counter.sale.contents.lightest_tare <= containers
 
     settings = counter.scale.settings
     if next.event is :key(:same_package | :recall(_) | :cancel) { break }
@@ -148,7 +148,7 @@ pub fn never_takes_a_package_for_a_leftover(edit counter: Counter, later: [Timed
 
     food = counter.sale.contents.net()
     _ = counter.handle(next.now_ms, next.event)
-    if counter.sale.package != package {
+    if counter.sale.serial != serial {
       :settled(gross) = counter.scale.load(next.now_ms) else break
       return gross + settings.wobble_grams < food + containers
     }
@@ -165,16 +165,16 @@ pub fn never_hides_a_loss(edit counter: Counter, first: Reading, later: [TimedEv
   short = counter.handle(first.at_ms, :reading(first.grams))
   if short.prompt is not :too_much_removed(_) { return true }
 
-  package = counter.sale.package
+  serial = counter.sale.serial
   for next in later {
-    invariant counter.sale.package == package and counter.sale.contents.loss is not none
+    invariant counter.sale.serial == serial and counter.sale.contents.loss is not none
     invariant counter.sale.contents.tare == short.tare and counter.sale.contents.net() == short.net
 
     if next.event is :key(:product(_) | :container | :container_weighs(_)) { break }
     if next.event is :key(:same_package | :recall(_) | :cancel) { break }
 
     reply = counter.handle(next.now_ms, next.event)
-    if counter.sale.package != package { break }
+    if counter.sale.serial != serial { break }
 
     load = counter.scale.load(next.now_ms)
     if load is :settled(gross)
@@ -201,7 +201,7 @@ pub fn replaces_a_spoiled_label(edit counter: Counter, now_ms: u64, event: Event
   prove printing.holds_approved(counter.sale, counter.scale.load(now_ms))
 
   // It has no label, so one is owed.
-  prove counter.register.valid_label(counter.sale.package) is none
+  prove counter.register.valid_label(counter.sale.serial) is none
 
   loaded = counter.handle(now_ms, :paper_loaded)
 
@@ -213,20 +213,20 @@ pub fn replaces_a_spoiled_label(edit counter: Counter, now_ms: u64, event: Event
 
 // If a kept package holds just what was approved and has no label, recalling it at its old weight
 // prints one, provided that the printer is ready and no product has been keyed.
-pub fn prints_an_owed_label(edit counter: Counter, now_ms: u64, package: Size) -> Bool {
+pub fn prints_an_owed_label(edit counter: Counter, now_ms: u64, serial: Size) -> Bool {
   claim result
 
-  sale = copy counter.kept.sales.get(package) else return true
-  if counter.register.valid_label(package) is not none { return true }
+  sale = copy counter.kept.sales.get(serial) else return true
+  if counter.register.valid_label(serial) is not none { return true }
   if not sale.is_ready_to_print(counter.scale.load(now_ms)) { return true }
   if counter.printer is not :ready { return true }
   if not counter.sale.contents.items.is_empty() or counter.sale.came_back is not none {
     return true
   }
 
-  reply = counter.handle(now_ms, :key(:recall(Recall { number: number_of(package) })))
+  reply = counter.handle(now_ms, :key(:recall(Recall { number: number_of(serial) })))
   prove reply.refusal is none
-  prove counter.sale.package == package
+  prove counter.sale.serial == serial
   prove counter.sale.contents.items == sale.contents.items
   prove counter.sale.is_weighed(counter.scale.load(now_ms))
   prove counter.sale.contents.net() == sale.contents.net()
@@ -235,7 +235,7 @@ pub fn prints_an_owed_label(edit counter: Counter, now_ms: u64, package: Size) -
   prove printing.holds_approved(counter.sale, counter.scale.load(now_ms))
   prove reply.orders.print_label is not none
   reply.orders.print_label is some(label)
-    and label.id.package == package
+    and label.id.package == serial
     and label.items() == sale.approved
 }
 
@@ -247,19 +247,19 @@ pub fn never_mixes_up_two_tubs(edit counter: Counter, now_ms: u64, later: [Timed
   written = counter.handle(now_ms, :tick).number
   if not 1 <= written <= 999 { return false }
 
-  package = counter.sale.package
+  serial = counter.sale.serial
   for next in later {
     reply = counter.handle(next.now_ms, next.event)
-    is_on_scale = counter.sale.package == package
-    if not is_on_scale and not counter.kept.sales.has(package) { break }
+    is_on_scale = counter.sale.serial == serial
+    if not is_on_scale and not counter.kept.sales.has(serial) { break }
 
     if (reply.number == written) != is_on_scale { return false }
     if reply.orders.print_label is some(label)
-        and (label.number == written) != (label.id.package == package) {
+        and (label.number == written) != (label.id.package == serial) {
       return false
     }
 
-    if counter.kept.serial_of(written) != if is_on_scale { none } else { package } { return false }
+    if counter.kept.serial_of(written) != if is_on_scale { none } else { serial } { return false }
   }
 
   true

@@ -18,10 +18,10 @@ pub spec fn is_unchanged(before: Kept, after: Kept) -> Bool {
 pub spec fn is_added(before: Kept, sale: Sale, after: Kept) -> Bool {
   serials = before.sales.keys()
   forgotten = if serials.size == 50 { serials.first() } else { none }
-  after.last_left == sale.package
-    and after.sales.keys() == serials.filter(serial => serial != forgotten) + [sale.package]
+  after.last_left == sale.serial
+    and after.sales.keys() == serials.filter(serial => serial != forgotten) + [sale.serial]
     and every serial: Int {
-      if serial == sale.package {
+      if serial == sale.serial {
         identical(after.sales.get(serial), sale)
       } else if serial == forgotten {
         not after.sales.has(serial)
@@ -31,34 +31,34 @@ pub spec fn is_added(before: Kept, sale: Sale, after: Kept) -> Bool {
     }
 }
 
-pub spec fn is_removed(before: Kept, package: Int, after: Kept) -> Bool {
-  not after.sales.has(package)
-    and after.sales.keys() == before.sales.keys().filter(serial => serial != package)
-    and keeps_others(before, package, after)
+pub spec fn is_removed(before: Kept, serial: Int, after: Kept) -> Bool {
+  not after.sales.has(serial)
+    and after.sales.keys() == before.sales.keys().filter(other => other != serial)
+    and keeps_others(before, serial, after)
 }
 
-pub spec fn is_withdrawn(before: Kept, package: Int, after: Kept) -> Bool {
-  is_only_approval_changed(before, package, after) and after.sales.get(package)?.approved is none
+pub spec fn is_withdrawn(before: Kept, serial: Int, after: Kept) -> Bool {
+  is_only_approval_changed(before, serial, after) and after.sales.get(serial)?.approved is none
 }
 
 // Nothing but this package's approval has changed.
-spec fn is_only_approval_changed(before: Kept, package: Int, after: Kept) -> Bool {
-  before.sales.get(package) is some(was)
-    and after.sales.get(package) is some(sale)
+spec fn is_only_approval_changed(before: Kept, serial: Int, after: Kept) -> Bool {
+  before.sales.get(serial) is some(was)
+    and after.sales.get(serial) is some(sale)
     and identical(sale, Sale { ..was, approved: sale.approved })
     and after.sales.keys() == before.sales.keys()
-    and keeps_others(before, package, after)
+    and keeps_others(before, serial, after)
 }
 
-spec fn keeps_others(before: Kept, package: Int, after: Kept) -> Bool {
-  after.last_left == before.last_left and every serial: Int {
-    serial == package or identical(after.sales.get(serial), before.sales.get(serial))
+spec fn keeps_others(before: Kept, serial: Int, after: Kept) -> Bool {
+  after.last_left == before.last_left and every other: Int {
+    other == serial or identical(after.sales.get(other), before.sales.get(other))
   }
 }
 
 // Whether the package on the scale, or a kept one, has this number.
 pub spec fn is_in_use(number: Int, on_scale: Sale, kept: Kept) -> Bool {
-  number_of(on_scale.package) == number
+  number_of(on_scale.serial) == number
     or any serial, _ in kept.sales { number_of(serial) == number }
 }
 
@@ -75,8 +75,7 @@ pub proof fn passes_few(newest: Size, serial: Size, on_scale: Sale, kept: Kept) 
   require every passed in newest + 1..=serial { is_in_use(number_of(passed), on_scale, kept) }
   claim serial <= newest + 51
 
-  in_use =
-    kept.sales.keys().map(package => Int(number_of(package))) + [Int(number_of(on_scale.package))]
+  in_use = kept.sales.keys().map(other => Int(number_of(other))) + [Int(number_of(on_scale.serial))]
   pigeonhole(range_list(newest + 1, serial + 1), passed => Int(number_of(passed)), in_use)
 }
 
@@ -90,12 +89,12 @@ pub spec fn is_idle(on_scale: Sale, load: Load) -> Bool {
 // A package with a valid label outlasts the cancel key, or it could only be sold again under a
 // second label.
 pub spec fn is_last_canceled(before: Kept, register: Register, after: Kept) -> Bool {
-  package = before.last_left else return identical(after, before)
-  last = before.sales.get(package) else return identical(after, before)
-  if register.valid_label(last.package) is none { return is_removed(before, package, after) }
+  serial = before.last_left else return identical(after, before)
+  last = before.sales.get(serial) else return identical(after, before)
+  if register.valid_label(last.serial) is none { return is_removed(before, serial, after) }
 
-  is_only_approval_changed(before, package, after)
-    and after.sales.get(package) is some(sale)
+  is_only_approval_changed(before, serial, after)
+    and after.sales.get(serial) is some(sale)
     and printing.waits_for_nothing(sale, register)
 }
 
@@ -149,14 +148,14 @@ pub spec fn lists_owed(owed: [Owed], kept: Kept, register: Register) -> Bool {
 
 pub spec fn lists(owed: [Owed], sales: [Sale]) -> Bool {
   owed.size == sales.size and every at, sale in sales {
-    owed[at].number == number_of(sale.package)
+    owed[at].number == number_of(sale.serial)
       and owed[at].old_weight == sale.contents.gross
       and owed[at].items == sale.approved
   }
 }
 
-pub spec fn is_last_missing(kept: Kept, register: Register) -> Bool {
-  package = kept.last_left else return false
-  last = kept.sales.get(package) else return false
-  register.valid_label(last.package) is none or not printing.waits_for_nothing(last, register)
+pub spec fn last_to_leave_needs_label(kept: Kept, register: Register) -> Bool {
+  serial = kept.last_left else return false
+  last = kept.sales.get(serial) else return false
+  register.valid_label(last.serial) is none or not printing.waits_for_nothing(last, register)
 }

@@ -30,12 +30,12 @@ pub type Kept {
   pub readonly waiting: List<Int> = [],
 }
   claim @sales.size <= max_kept
-  claim every package, sale in @sales { sale.package == package }
+  claim every serial, sale in @sales { sale.serial == serial }
   // A number names one package.
-  claim every package, _ in @sales {
-    every other, _ in @sales { other == package or number_of(other) != number_of(package) }
+  claim every serial, _ in @sales {
+    every other, _ in @sales { other == serial or number_of(other) != number_of(serial) }
   }
-  claim every package in @waiting { @sales.get(package)?.approved is not none }
+  claim every serial in @waiting { @sales.get(serial)?.approved is not none }
 
 pub fn Kept.new() -> Kept { Kept {} }
 
@@ -63,15 +63,13 @@ pub fn Kept.with_number(self, number: Int) -> read Sale? {
     if number_of(serial) == number { identical(result, sale) }
   }
 
-  claim if result is some(sale) {
-    @sales.has(sale.package) and number_of(sale.package) == number
-  }
+  claim if result is some(sale) { @sales.has(sale.serial) and number_of(sale.serial) == number }
 
   @sales.get(try @serial_of(number))
 }
 
 pub fn Kept.owed(self) -> List<Owed> {
-  claim keeping.lists(result, @sales.values().filter(sale => @waiting.has(sale.package)))
+  claim keeping.lists(result, @sales.values().filter(sale => @waiting.has(sale.serial)))
   claim result.is_empty() == @waiting.is_empty()
 
   var owed = List<Owed>()
@@ -81,8 +79,8 @@ pub fn Kept.owed(self) -> List<Owed> {
     invariant owed.size > 0 or every done in 0..at { not @waiting.has(@sales.key_at(done)) }
 
     sale = @sales.value_at(at)
-    if @waiting.has(sale.package) and sale.approved is some(items) {
-      owed.push(Owed { number: number_of(sale.package), old_weight: sale.contents.gross, items })
+    if @waiting.has(sale.serial) and sale.approved is some(items) {
+      owed.push(Owed { number: number_of(sale.serial), old_weight: sale.contents.gross, items })
     }
   }
 
@@ -92,39 +90,39 @@ pub fn Kept.owed(self) -> List<Owed> {
 // Keeps a package that has just left, which has this label. If there's no room, the one that left
 // earliest is forgotten.
 pub fn Kept.add(edit self, take sale: Sale, valid: read Label?) {
-  proved require every serial, _ in @sales { number_of(serial) != number_of(sale.package) }
+  proved require every serial, _ in @sales { number_of(serial) != number_of(sale.serial) }
   claim keeping.is_added(old self, old sale, self)
-  claim @waiting.has(old sale.package)
+  claim @waiting.has(old sale.serial)
     == old (sale.approved is not none and sale.approved != valid?.items())
   claim every serial, _ in @sales {
-    serial == old sale.package or @waiting.has(serial) == (old @waiting).has(serial)
+    serial == old sale.serial or @waiting.has(serial) == (old @waiting).has(serial)
   }
 
   if @sales.size == max_kept { @forget(@sales.key_at(0)) }
 
-  package = sale.package
-  if sale.approved is not none and sale.approved != valid?.items() { @waiting.push(package) }
-  @last_left = package
-  @sales[package] = sale
+  serial = sale.serial
+  if sale.approved is not none and sale.approved != valid?.items() { @waiting.push(serial) }
+  @last_left = serial
+  @sales[serial] = sale
 }
 
-pub fn Kept.forget(edit self, package: Int) {
-  claim keeping.is_removed(old self, package, self)
-  claim every serial: Int {
-    @waiting.has(serial) == (serial != package and (old @waiting).has(serial))
+pub fn Kept.forget(edit self, serial: Int) {
+  claim keeping.is_removed(old self, serial, self)
+  claim every other: Int {
+    @waiting.has(other) == (other != serial and (old @waiting).has(other))
   }
 
-  @sales.retain((serial, _) => serial != package)  // Unlike `swap_remove`, this keeps the order.
-  @waiting.retain(serial => serial != package)
+  @sales.retain((other, _) => other != serial)  // Unlike `swap_remove`, this keeps the order.
+  @waiting.retain(other => other != serial)
 }
 
 // Withdraws any label that's waiting for this package. The one that it already has still stands.
-pub fn Kept.stop_waiting(edit self, package: Int, valid: read Label?) {
-  if edit @sales.get(package) is some(sale) { sale.stop_waiting(valid) }
-  @waiting.retain(serial => serial != package)
+pub fn Kept.stop_waiting(edit self, serial: Int, valid: read Label?) {
+  if edit @sales.get(serial) is some(sale) { sale.stop_waiting(valid) }
+  @waiting.retain(other => other != serial)
 }
 
 // Notes that this package's label didn't come out, so that what was approved is waiting again.
-pub fn Kept.note_spoiled(edit self, package: Int) {
-  if @sales.get(package)?.approved is not none { @waiting.push_unique(package) }
+pub fn Kept.note_spoiled(edit self, serial: Int) {
+  if @sales.get(serial)?.approved is not none { @waiting.push_unique(serial) }
 }

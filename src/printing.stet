@@ -63,7 +63,7 @@ pub spec fn follows_print_key(
 
 // Nothing is approved but what the package's valid label already lists.
 pub spec fn waits_for_nothing(sale: Sale, register: Register) -> Bool {
-  if register.valid_label(sale.package) is some(label) {
+  if register.valid_label(sale.serial) is some(label) {
     sale.approved is some(items) and items == label.lines.map(line => line.item)
   } else {
     sale.approved is none

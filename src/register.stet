@@ -37,8 +37,8 @@ pub spec fn History.after(self, orders: Orders) -> History {
 // be forgotten.
 pub spec data Serials { first: Size, newest: Size, spared: List<Int> = [] }
 
-pub spec fn Register.is_open(self, package: Int) -> Bool {
-  package >= @serials.first and (package >= @serials.newest or @serials.spared.has(package))
+pub spec fn Register.is_open(self, serial: Int) -> Bool {
+  serial >= @serials.first and (serial >= @serials.newest or @serials.spared.has(serial))
 }
 
 // These orders are all that has happened since `was`. They void a label that the till accepted, or
@@ -61,7 +61,7 @@ pub type Register {
   pub readonly history: ProofOnly<History> = proof_only(History {}),
 }
   claim has_one_price_each(@till)
-  claim every package, issued in @latest { issued.label.id.package == package }
+  claim every serial, issued in @latest { issued.label.id.package == serial }
   claim every _, issued in @latest {
     adds_up(issued.label) and lists_each_product_once(issued.label)
   }
@@ -78,48 +78,48 @@ pub type Register {
       or (@latest.get(id.package) is some(issued) and id.revision <= issued.label.id.revision)
   }
 
-pub fn Register.new(first_package: Size) -> Register {
-  Register { serials: proof_only(Serials { first: first_package, newest: first_package }) }
+pub fn Register.new(first_serial: Size) -> Register {
+  Register { serials: proof_only(Serials { first: first_serial, newest: first_serial }) }
 }
 
-pub fn Register.valid_label(self, package: Size) -> read Label? {
+pub fn Register.valid_label(self, serial: Size) -> read Label? {
   // An open package has no label at the till but this one.
   claim every id in @till {
-    if id.package == package and @is_open(package) { result is some(label) and label.id == id }
+    if id.package == serial and @is_open(serial) { result is some(label) and label.id == id }
   }
 
-  issued = try @latest.get(package)
+  issued = try @latest.get(serial)
   if issued.is_valid { issued.label } else { none }
 }
 
 // Issues a label, and voids the one that it replaces.
-pub fn Register.issue(edit self, package: Size, contents: Contents) -> Orders {
-  proved require @is_open(package)
+pub fn Register.issue(edit self, serial: Size, contents: Contents) -> Orders {
+  proved require @is_open(serial)
   claim @till == after_orders(old @till, result)
   claim @history == (old @history).after(result)
   claim if result.void_label is some(id) { (old @till).has(id) }
   claim result.print_label is some(label) and not (old @history).printed.has(label.id)
-  claim @valid_label(package) is some(label) and label.lists(contents.sold_items())
+  claim @valid_label(serial) is some(label) and label.lists(contents.sold_items())
 
-  void_label = @void(package).void_label
-  earlier = @latest.get(package)?.label.id.revision else 0
+  void_label = @void(serial).void_label
+  earlier = @latest.get(serial)?.label.id.revision else 0
   revision = Size.of(earlier + 1) else panic("no package gets 2^56 labels")
-  label = Label.new(LabelId { package, revision }, contents)
+  label = Label.new(LabelId { package: serial, revision }, contents)
 
-  @latest[package] = Issued { label, is_valid: true }
+  @latest[serial] = Issued { label, is_valid: true }
   @till = proof_only(@till + [label.id])
   @history = proof_only(History { ..@history, printed: @history.printed + [label.id] })
   Orders { void_label, print_label: label }
 }
 
 // Voids the package's label, if it has a valid one.
-pub fn Register.void(edit self, package: Size) -> Orders {
+pub fn Register.void(edit self, serial: Size) -> Orders {
   claim @till == after_orders(old @till, result)
   claim @history == (old @history).after(result)
   claim if result.void_label is some(id) { (old @till).has(id) }
-  claim result.print_label is none and @valid_label(package) is none
+  claim result.print_label is none and @valid_label(serial) is none
 
-  edit issued = @latest.get(package) else return Orders {}
+  edit issued = @latest.get(serial) else return Orders {}
   if not issued.is_valid { return Orders {} }
 
   issued.is_valid = false
@@ -129,14 +129,14 @@ pub fn Register.void(edit self, package: Size) -> Orders {
   Orders { void_label: voided }
 }
 
-// Closes the packages with lower serials, except the spared ones. Their labels stay valid.
-pub fn Register.close_before(edit self, package: Size, spared: [Int]) {
-  proved require package >= @serials.newest, every serial in spared { @is_open(serial) }
+// Closes the packages with serials below `newest`, except the spared ones. Their labels stay valid.
+pub fn Register.close_before(edit self, newest: Size, spared: [Int]) {
+  proved require newest >= @serials.newest, every serial in spared { @is_open(serial) }
   claim every serial: Size {
     @valid_label(serial)
-      == if serial >= package or spared.has(serial) { (old self).valid_label(serial) } else { none }
+      == if serial >= newest or spared.has(serial) { (old self).valid_label(serial) } else { none }
   }
 
-  @serials = proof_only(Serials { ..@serials, newest: package, spared })
-  @latest.retain((serial, _) => serial >= package or spared.has(serial))
+  @serials = proof_only(Serials { ..@serials, newest, spared })
+  @latest.retain((serial, _) => serial >= newest or spared.has(serial))
 }

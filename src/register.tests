@@ -1,8 +1,8 @@
-fn id(package: Size, revision: Size) -> LabelId { LabelId { package, revision } }
+fn id(serial: Size, revision: Size) -> LabelId { LabelId { package: serial, revision } }
 
 // Issues a label, and returns the one that was voided and the one that was printed.
-fn Register.issue_ids(edit self, package: Size) -> (LabelId?, LabelId?) {
-  orders = @issue(package, Contents.new())
+fn Register.issue_ids(edit self, serial: Size) -> (LabelId?, LabelId?) {
+  orders = @issue(serial, Contents.new())
   (orders.void_label, orders.print_label?.id)
 }
 
@@ -24,7 +24,7 @@ test "a label is voided only once, and its id isn't used again" {
 
 test "closed packages are forgotten" {
   var register = Register.new(1)
-  for package in 1..=4 { _ = register.issue_ids(package) }
+  for serial in 1..=4 { _ = register.issue_ids(serial) }
   register.close_before(4, [2])
   expect register.latest.keys() == [2, 4]
   expect register.issue_ids(2) == (id(2, 1), id(2, 2))

@@ -12,7 +12,7 @@ pub type CameBack = as_same_package | by_recall
 
 pub data Sale {
   // Its serial, which no other package ever has.
-  package: Size,
+  serial: Size,
   contents: Contents = Contents.new(),
   // How much of each product the customer asked for, by its code.
   targets: Map<u64, Grams> = Map(),
