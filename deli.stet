@@ -4,22 +4,22 @@ must only panic explicitly
 
 part proofs/harm
 
+import ./claims/terms/keeping
+import ./claims/terms/printing
+import ./claims/terms/resting
+import ./claims/terms/sharing
 import ./src/contents { Item, Product, grams_of }
 import ./src/events { Event, Key, Prompt, Recall, Refusal, Reply }
-import ./src/keeping
 import ./src/kept { Kept, Owed }
 import ./src/label { adds_up }
 import ./src/number { number_of }
 import ./src/printer { Printer }
-import ./src/printing
 import ./src/register { History, Orders, Register, after_orders, has_one_price_each }
-import ./src/resting
 import ./src/sale { CameBack, Sale }
 import ./src/scale {
   Grams, Load, Reading, Scale, Settings, allows, has_settled, is_load_of, is_since, is_steady,
   max_grams, prefers, settling_since,
 }
-import ./src/sharing
 import ./src/slices { Slices, slices_to_add }
 
 // Returns settings that suit a 15 kg scale that's read ten times a second.

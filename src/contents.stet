@@ -2,8 +2,8 @@
 
 must only panic explicitly
 
+import /claims/terms/sharing
 import ./scale { Grams, max_grams }
-import ./sharing
 
 // Products with the same code are the same product.
 pub data Product {

@@ -2,8 +2,8 @@
 
 must only panic explicitly
 
+import /claims/terms/keeping
 import ./contents { Item }
-import ./keeping
 import ./label { Label }
 import ./number { Number, number_of }
 import ./sale { Sale }

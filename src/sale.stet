@@ -2,11 +2,11 @@
 
 must only panic explicitly
 
+import /claims/terms/resting
+import /claims/terms/sharing
 import ./contents { Contents, Item, grams_of }
 import ./label { Label }
-import ./resting
 import ./scale { Grams, Load, max_grams }
-import ./sharing
 
 pub type CameBack = as_same_package | by_recall
 

@@ -1,13 +1,13 @@
 // Says when a label is owed and when it may be voided, for the claims on `Counter.handle`. Like
-// sharing.stet, it's written from NOTES.md and not from the code.
+// sharing.stet, it's written from the rules and not from the code.
 
-import ./contents { Item }
-import ./events { Event, Key }
-import ./label { Label }
-import ./printer { Printer }
-import ./register { Orders, Register }
-import ./sale { Sale }
-import ./scale { Load }
+import /src/contents { Item }
+import /src/events { Event, Key }
+import /src/label { Label }
+import /src/printer { Printer }
+import /src/register { Orders, Register }
+import /src/sale { Sale }
+import /src/scale { Load }
 
 // What the printer is doing after this event, unless it's given a label.
 pub spec fn printer_after(printer: Printer, event: Event) -> Printer {

@@ -1,10 +1,10 @@
 // Says where each change of weight has to go, for the claims on `Counter.handle`. It's written from
-// NOTES.md, and only reads a package's contents, so that a slip in the code isn't also a slip here.
-// Below, `key` is none for a refused key and for any other event.
+// the rules in README.md and NOTES.md, and only reads a package's contents, so that a slip in the
+// code isn't also a slip here. Below, `key` is none for a refused key and for any other event.
 
-import ./contents { Contents, grams_of }
-import ./events { Key }
-import ./scale { Load }
+import /src/contents { Contents, grams_of }
+import /src/events { Key }
+import /src/scale { Load }
 
 // The code of the product that was keyed last, and whether the container key has come since. If
 // weight has been added since its latest press, `tare_before_rise` is the tare before the first.

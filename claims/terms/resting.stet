@@ -1,11 +1,11 @@
 // Says which weight a load at rest counts as, for the claims on `Counter.handle`. Like
-// sharing.stet, it's written from NOTES.md and not from the code.
+// sharing.stet, it's written from the rules and not from the code.
 
-import ./contents { grams_of }
-import ./label { Label }
+import /src/contents { grams_of }
+import /src/label { Label }
+import /src/sale { Sale }
+import /src/scale { Load, Scale, allows, has_settled, lasted_ms, rests_near }
 import ./printing
-import ./sale { Sale }
-import ./scale { Load, Scale, allows, has_settled, lasted_ms, rests_near }
 import ./sharing { KeysInForce }
 
 // The package's last weight, its approved weight and its weight without the chosen product. The

@@ -1,13 +1,13 @@
 // Says which packages are kept and when they come back, for the claims on `Counter.handle`. Like
-// sharing.stet, it's written from NOTES.md and not from the code.
+// sharing.stet, it's written from the rules and not from the code.
 
-import ./events { Key, Recall, Refusal }
-import ./kept { Kept, Owed }
-import ./number { number_of }
+import /src/events { Key, Recall, Refusal }
+import /src/kept { Kept, Owed }
+import /src/number { number_of }
+import /src/register { Register }
+import /src/sale { CameBack, Sale }
+import /src/scale { Load, Scale, has_settled }
 import ./printing
-import ./register { Register }
-import ./sale { CameBack, Sale }
-import ./scale { Load, Scale, has_settled }
 import ./sharing
 
 pub spec fn is_unchanged(before: Kept, after: Kept) -> Bool {
