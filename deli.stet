@@ -2,6 +2,9 @@
 
 must only panic explicitly
 
+part src/counter/readings, src/counter/keys, src/counter/labels, src/counter/prompts
+part claims/call, claims/weighing, claims/containers, claims/prices, claims/numbers
+part claims/valid_labels, claims/handing_over, claims/kept_packages
 part proofs/harm
 
 import ./claims/terms/keeping
@@ -60,36 +63,6 @@ pub type Counter {
   claim every serial, sale in @kept.sales { is_priced_as_keyed(sale, @keyed.when_left(serial)) }
   claim @sale.came_back is not none or has_every_key(@sale, @keyed.on_scale)
   claim @sale.came_back is not some(:as_same_package) or @kept.last() is none
-
-// What the latest accepted product key said for each code, for the package on the scale and for
-// each one that has left.
-spec data Keyed {
-  on_scale: SpecMap<u64, Product> = SpecMap(),
-  left: SpecMap<Int, SpecMap<u64, Product>> = SpecMap(),
-}
-
-spec fn Keyed.when_left(self, serial: Int) -> SpecMap<u64, Product> {
-  @left.get(serial) else SpecMap()
-}
-
-spec fn Keyed.after_leaving(self, serial: Int) -> Keyed {
-  Keyed { left: @left.with_entry(serial, @on_scale) }
-}
-
-// The keys since a load last left come after those that the package left with.
-spec fn Keyed.after_return(self, serial: Int) -> Keyed {
-  Keyed { ..self, on_scale: @when_left(serial).union(@on_scale) }
-}
-
-spec fn is_priced_as_keyed(sale: Sale, keyed: SpecMap<u64, Product>) -> Bool {
-  every item in sale.contents.items { keyed.get(item.product.code) == item.product }
-}
-
-spec fn has_every_key(sale: Sale, keyed: SpecMap<u64, Product>) -> Bool {
-  every code: u64 {
-    not keyed.has(code) or any item in sale.contents.items { item.product.code == code }
-  }
-}
 
 // Returns none unless wobble_grams <= empty_grams < capacity_grams <= 1,000,000 and
 // 0 < max_gap_ms < settle_ms. Serials count upward from `first_package`, which has to be higher
@@ -529,895 +502,4 @@ export fn Counter.handle(edit self, now_ms: u64, event: Event) -> Reply {
     net: @sale.contents.net(),
     owed: @owed(),
   }
-}
-
-// This holds between events. It can't be a claim on the type, since a key withdraws an approval
-// before the label is voided.
-spec fn Counter.are_labels_approved(self) -> Bool {
-  (@register.valid_label(@sale.serial) is none or @sale.approved is not none)
-    and @are_kept_labels_approved()
-}
-
-spec fn Counter.are_kept_labels_approved(self) -> Bool {
-  every _, sale in @kept.sales {
-    @register.valid_label(sale.serial) is none or sale.approved is not none
-  }
-}
-
-// Voiding by number doesn't count here, since it's no key for the package on the scale.
-spec fn accepted_key(event: Event, reply: Reply) -> Key? {
-  if event is :key(key) and key is not :void_package(_) and reply.refusal is none {
-    key
-  } else {
-    none
-  }
-}
-
-// The serial of the package that this event voided by its number.
-spec fn voided_serial(kept: Kept, event: Event, reply: Reply) -> Int? {
-  :key(:void_package(number)) = event else return none
-  if reply.refusal is none { kept.serial_of(number) } else { none }
-}
-
-// The kept package that this key asks for.
-spec fn Counter.called_back(self, key: Key?) -> Sale? {
-  match key {
-    some(:same_package) => @kept.sales.get(try @kept.last_left)
-    some(:recall(recall)) => @kept.with_number(recall.number)
-    else => none
-  }
-}
-
-spec fn Counter.goes_on_with(self, key: Key?) -> Sale { @called_back(key) else @sale }
-
-// A package that comes back at its old weight, with no product keyed, holds just what it left with.
-spec fn Counter.is_back_unchanged(self, was: Counter, pressed: Key?, now_ms: u64) -> Bool {
-  back = was.called_back(pressed) else return true
-  if was.sale.contents.items.is_empty() and back.is_weighed(was.scale.load(now_ms)) {
-    @scale.load(now_ms) == :settled(back.contents.gross)
-      and @sale.contents.gross == back.contents.gross
-      and @sale.contents.items == back.contents.items
-  }
-}
-
-spec fn Counter.is_back_at_own_weight(self, was: Counter, pressed: Key?, now_ms: u64) -> Bool {
-  back = was.called_back(pressed) else return true
-  keys = @keys_after(was, pressed, now_ms)
-  resting.comes_back_at_own_weight(back, keys, was.scale, @scale, now_ms)
-}
-
-spec fn Counter.keys_after(self, was: Counter, pressed: Key?, now_ms: u64) -> sharing.KeysInForce {
-  prior = was.goes_on_with(pressed)
-  sharing.keys_after(prior.contents, was.sale.contents, pressed, @scale.load(now_ms))
-}
-
-// A product key counts for the package on the scale, and for one that comes back before another
-// load leaves, until `cancel` clears it. It counts for no other.
-spec fn Counter.follows_product_keys(self, was: Counter, pressed: Key?) -> Bool {
-  keyed = was.keyed
-  if @has_left(was) {
-    return identical(@keyed, keyed.after_leaving(was.sale.serial))
-  }
-
-  if was.called_back(pressed) is some(back) {
-    return identical(@keyed, keyed.after_return(back.serial))
-  }
-
-  identical(@keyed, match pressed {
-    some(:product(product)) => Keyed {
-      ..keyed,
-      on_scale: keyed.on_scale.with_entry(product.code, product),
-    }
-    some(:cancel) => Keyed { left: keyed.left }
-    else => keyed
-  })
-}
-
-// Whether the package that was on the scale has left, and another has been started.
-spec fn Counter.has_left(self, was: Counter) -> Bool { @sale.serial > was.newest_serial }
-
-spec fn Counter.counts_upward(self, was: Counter) -> Bool {
-  if not @has_left(was) { return @newest_serial == was.newest_serial }
-  @newest_serial == @sale.serial
-    and keeping.is_next(@sale.serial, was.newest_serial, was.sale, was.kept)
-}
-
-spec fn Counter.is_new(self, was: Counter, pressed: Key?) -> Bool {
-  @has_left(was) or pressed is some(:cancel)
-}
-
-// A package leaves only by a handover, on an empty scale, or for another weight after a reading
-// that dipped to empty since the last settled one.
-spec fn Counter.leaves_only_if_lifted(self, was: Counter, grams: i32, load: Load) -> Bool {
-  lowest = min(was.lowest else grams, grams)
-  is_swapped = load is :settled(gross)
-    and gross != was.sale.contents.gross
-    and lowest <= @scale.settings.empty_grams
-  (if load is :settled(_) { @lowest is none } else { @lowest == lowest })
-    and if @has_left(was) {
-      load is :empty or is_swapped or is_handed_over(was.sale, load, @scale.settings)
-    }
-}
-
-// Whether this reading, or one since the last settled weight, is as low as an empty scale.
-spec fn Counter.has_dipped(self, grams: i32) -> Bool {
-  min(@lowest else grams, grams) <= @scale.settings.empty_grams
-}
-
-spec fn is_blank(sale: Sale) -> Bool {
-  sale.contents.items.is_empty()
-    and not sale.contents.is_adding_containers
-    and sale.approved is none
-    and not sale.is_print_asked
-    and sale.came_back is none
-}
-
-// A package is kept as it left, until it's taken back or canceled, or is the earliest of 51.
-spec fn Counter.keeps_packages(self, was: Counter, pressed: Key?, load: Load) -> Bool {
-  if @has_left(was) and was.sale.contents.chosen_item() is not none {
-    keeping.is_added(was.kept, Sale { ..was.sale, is_print_asked: false }, @kept)
-  } else if was.called_back(pressed) is some(back) {
-    keeping.is_removed(was.kept, back.serial, @kept)
-  } else if pressed is some(:cancel) and keeping.is_idle(was.sale, load) {
-    keeping.is_last_canceled(was.kept, was.register, @kept)
-  } else {
-    pressed is not some(:same_package | :recall(_)) and keeping.is_unchanged(was.kept, @kept)
-  }
-}
-
-spec fn Counter.keeps_labels(self, was: Counter, except: Size?) -> Bool {
-  every _, sale in @kept.sales {
-    sale.serial == except
-      or @register.valid_label(sale.serial) == was.register.valid_label(sale.serial)
-  }
-}
-
-spec fn Counter.notes_loss(self, prior: Sale, is_new: Bool, load: Load) -> Bool {
-  if is_new { return @sale.contents.loss is none }
-  if load is :settled(gross) {
-    sharing.notes_loss(prior.contents, gross, @sale.contents)
-  } else {
-    @sale.contents.loss == prior.contents.loss
-  }
-}
-
-// Whether the package on the scale is a blank new one, or differs in nothing but its weight.
-spec fn Counter.is_only_weighed(self, was: Counter, load: Load) -> Bool {
-  (keys, wobble) = (sharing.keys_in(was.sale.contents), was.scale.settings.wobble_grams)
-  @keeps_packages(was, none, load)
-    and @keeps_labels(was, none)
-    and @follows_product_keys(was, none)
-    and @counts_upward(was)
-    and if @has_left(was) {
-      is_blank(@sale)
-    } else {
-      identical(@sale, Sale { ..was.sale, contents: @sale.contents })
-        and @sale.contents.chosen_item()?.product == was.sale.contents.chosen_item()?.product
-        and @sale.contents.is_adding_containers == was.sale.contents.is_adding_containers
-        and sharing.is_shared_out(was.sale.contents, keys, @sale.contents)
-        and sharing.follows_first_rise(was.sale.contents, keys, @sale.contents, wobble)
-        and sharing.hides_no_loss(was.sale.contents, none, @sale.contents)
-        and sharing.notes_lightest_tare(was.sale.contents, none, @sale.contents)
-    }
-}
-
-// The package holds food, and the pan has settled empty or too light to be the package.
-// Until it has a label, valid or waiting, a load that's enough for the food may be the package
-// without a lid that came off under the container key.
-spec fn is_handed_over(sale: Sale, load: Load, settings: Settings) -> Bool {
-  contents = sale.contents
-  contents.net() > 0 and match load {
-    :empty => true
-    :settled(gross) => sharing.is_too_light(contents, gross, settings.wobble_grams)
-      and not (sale.approved is none and contents.is_adding_containers and gross >= contents.net())
-    else => false
-  }
-}
-
-fn Counter.read(edit self, reading: Reading) {
-  spec keys = sharing.keys_in(old @sale.contents)
-
-  claim @leaves_only_if_lifted(old self, reading.grams, @scale.load(reading.at_ms))
-  claim @is_only_weighed(old self, @scale.load(reading.at_ms))
-  claim @register.serials.first == old @register.serials.first
-  claim if is_handed_over(old @sale, @scale.load(reading.at_ms), @scale.settings) {
-    @has_left(old self)
-  }
-
-  claim if (old @scale).load(reading.at_ms) is :moving {
-    resting.counts_as_own_weight(
-      old @sale,
-      (old self).has_dipped(reading.grams),
-      @scale,
-      reading.at_ms,
-    )
-  }
-
-  claim if resting.is_only_bumped(old @sale, old @scale, @scale, reading.at_ms) {
-    not @has_left(old self)
-      and resting.holds_all_approved(old @sale, @sale, @scale.load(reading.at_ms))
-  }
-
-  claim @notes_loss(old @sale, @has_left(old self), @scale.load(reading.at_ms))
-  claim @register.valid_label(@sale.serial) == (old @register).valid_label(@sale.serial)
-  claim if (old self).are_labels_approved() { @are_labels_approved() }
-  claim if @scale.load(reading.at_ms) is :settled(gross) and @sale.contents.gross != gross {
-    not @has_left(old self)
-      and not sharing.can_account_for(old @sale.contents, keys, gross, @scale.settings.wobble_grams)
-  }
-
-  @lowest = min(@lowest else reading.grams, reading.grams)
-  @read_scale(reading)
-  match @scale.load(reading.at_ms) {
-    :empty => @lift_package()
-    :settled(gross) => @follow_weight(gross)
-    :silent | :moving | :overloaded | :below_zero => {}
-  }
-}
-
-fn Counter.read_scale(edit self, reading: Reading) {
-  spec now_ms = reading.at_ms
-
-  claim @scale.settings == old @scale.settings
-  claim @scale.recent == old @scale.recent + [reading] or @scale.recent == [reading]
-  claim if is_steady(old @scale, reading) { @scale.recent == old @scale.recent + [reading] }
-  claim if (old @scale).load(now_ms) is :moving {
-    has_dipped = @lowest is some(lowest) and lowest <= @scale.settings.empty_grams
-    resting.counts_as_own_weight(@sale, has_dipped, @scale, now_ms)
-  }
-
-  claim if resting.is_only_bumped(@sale, old @scale, @scale, now_ms)
-      and @scale.load(now_ms) is :settled(gross) {
-    @is_harmless(gross)
-  }
-
-  // Only a moving load is given a weight. After a swap it's the next customer's, and mustn't be
-  // pulled toward this one's weights.
-  var expected = if @scale.load(reading.at_ms) is :moving { @sale.expected_weights() } else { [] }
-  expected.retain(gross => not @was_swapped(gross))
-  spec was_moving = @scale.load(reading.at_ms) is :moving
-  prove every weight in expected {
-    resting.own_weights(@sale).has(weight) and not @was_swapped(weight)
-  }
-
-  prove if was_moving {
-    every weight in resting.own_weights(@sale) {
-      if 0 <= weight <= max_grams and not @was_swapped(weight) {
-        any kept in expected { kept == weight }
-      }
-    }
-  }
-
-  prove if was_moving {
-    any at, last in expected {
-      last == @sale.contents.gross and every earlier in 0..at {
-        @sale.spares_approved(expected[earlier]) and not @sale.contents.is_adding_containers
-      }
-    }
-  }
-
-  @scale.read(reading, expected)
-
-  // A very light tub can read as an empty scale when it comes back, and then couldn't be taken
-  // back.
-  if @scale.load(reading.at_ms) is :empty
-      and @sale.contents.gross == 0
-      and @kept.last() is some(lifted) {
-    _ = @scale.prefer(lifted.contents.gross)
-  }
-}
-
-// Whether following the scale to this weight would take nothing but food that isn't approved.
-spec fn Counter.is_harmless(self, gross: Grams) -> Bool {
-  gross == @sale.contents.gross
-    or (@sale.spares_approved(gross)
-      and not @sale.contents.is_adding_containers
-      and not @was_swapped(gross))
-}
-
-fn Counter.follow_weight(edit self, gross: Grams) {
-  claim @is_only_weighed(old self, :settled(gross))
-  claim @register.serials.first == old @register.serials.first
-  claim @notes_loss(old @sale, @has_left(old self), :settled(gross))
-  claim if (old self).is_harmless(gross) and resting.has_all_approved(old @sale) {
-    not @has_left(old self) and resting.holds_all_approved(old @sale, @sale, :settled(gross))
-  }
-
-  claim if (old self).are_labels_approved() { @are_labels_approved() }
-
-  if @was_swapped(gross) or @is_leftover(gross) { @lift_package() }
-  @lowest = none
-
-  before = @sale.contents.chosen_item()
-  @sale.contents.weigh(gross, @scale.settings.wobble_grams)
-  if before is some(from) and @sale.contents.chosen_item() is some(to) and to.product.is_sliced {
-    @slices.learn(to.product.code, from.grams, to.grams, @scale.settings.wobble_grams)
-  }
-}
-
-// A package can be swapped for the next tub too quickly for the empty scale to settle. Taking that
-// for a removal would void the label of a customer who has left. But a bump that comes back to the
-// same weight isn't a swap, and nor is a light container that wobbles into the empty range.
-fn Counter.was_swapped(self, gross: Grams) -> Bool {
-  lowest = Int(@lowest else return false)
-  gross != @sale.contents.gross
-    and lowest <= @scale.settings.empty_grams
-    and lowest < min(gross, @sale.contents.gross) - @scale.settings.wobble_grams
-}
-
-// Whether the load is something that the package left on the pan, such as a sheet or a scrap. The
-// container key can explain it only until the package has a label, valid or waiting.
-fn Counter.is_leftover(self, gross: Grams) -> Bool {
-  @sale.contents.is_too_light(gross, @scale.settings.wobble_grams)
-    and not (@sale.approved is none and @sale.contents.is_container_loss(gross))
-}
-
-fn Counter.lift_package(edit self) {
-  if @sale.contents.gross == 0 { return }
-
-  @newest_serial = @next_serial()
-  @keyed = proof_only(@keyed.after_leaving(@sale.serial))
-  left = replace(edit @sale, Sale { serial: @newest_serial })
-  prove is_priced_as_keyed(left, @keyed.when_left(left.serial))
-  prove every serial, sale in @kept.sales { is_priced_as_keyed(sale, @keyed.when_left(serial)) }
-  if left.contents.chosen_item() is none { return }
-
-  @kept.add(Sale { ..left, is_print_asked: false }, @register.valid_label(left.serial))
-
-  prove every serial, sale in @kept.sales { is_priced_as_keyed(sale, @keyed.when_left(serial)) }
-
-  // A label that's still in the printer may yet have to be voided.
-  var spared = @kept.sales.keys()
-  if @printer is :printing(id) { spared.push(id.package) }
-  @register.close_before(@newest_serial, spared)
-}
-
-// A package can stay kept until its number comes round again, so the numbers in use are passed
-// over. At most 51 of the 999 are.
-fn Counter.next_serial(self) -> Size {
-  claim keeping.is_next(result, @newest_serial, @sale, @kept)
-  claim result <= @newest_serial + 52
-
-  var serial = @newest_serial
-  loop {
-    invariant @newest_serial <= serial <= @newest_serial + 51
-    invariant every passed in @newest_serial + 1..=serial {
-      keeping.is_in_use(number_of(passed), @sale, @kept)
-    }
-
-    serial = Size.of(serial + 1) else panic("no counter weighs 2^56 packages")
-    number = number_of(serial)
-    if number != number_of(@sale.serial) and @kept.serial_of(number) is none { return serial }
-    proof keeping.passes_few(@newest_serial, serial, @sale, @kept)
-  }
-}
-
-fn Counter.press(edit self, key: Key, now_ms: u64) -> Refusal? {
-  spec prior = (old self).goes_on_with(key)
-  spec wobble = (old @scale).settings.wobble_grams
-  spec emptied = sharing.emptied_by(prior.contents, key, (old @scale).load(now_ms), wobble)
-
-  claim if result is none {
-    @keeps_packages(old self, key, @scale.load(now_ms))
-      and @sale.serial == prior.serial
-      and if key is :cancel {
-        is_blank(@sale)
-      } else {
-        keys = @keys_after(old self, key, now_ms)
-        sharing.follows_keys(keys, false, @sale.contents)
-          and (key is :void_package(_)
-            or sharing.follows_first_rise(prior.contents, keys, @sale.contents, wobble))
-          and @sale.approved == (if key is :void_label { none } else { prior.approved })
-          and @sale.is_print_asked
-            == (key is :print or (prior.is_print_asked and key is not :void_label))
-      }
-  }
-
-  claim if result is none { @follows_product_keys(old self, key) }
-  claim if result is none and key is not :cancel {
-    @sale.came_back == keeping.came_back_after(old @sale, key)
-  }
-
-  claim if (old self).are_labels_approved() { @are_kept_labels_approved() }
-  claim if key is :recall(recall) {
-    result == keeping.recall_refusal(old @kept, old @sale, old @scale, recall, now_ms)
-  }
-
-  claim if key is :void_package(number) { result == keeping.void_refusal(old @kept, number) }
-  claim if @scale.load(now_ms) is :settled(gross)
-      and sharing.is_possible(old @sale.contents, key, gross, wobble) {
-    result is none
-  }
-
-  claim if result is none { @is_back_unchanged(old self, key, now_ms) }
-  claim if result is none { @is_back_at_own_weight(old self, key, now_ms) }
-  claim if result is none and key is not :void_package(_) and emptied is none {
-    @notes_loss(prior, key is :cancel, @scale.load(now_ms))
-  }
-
-  claim if result is none and key is not :cancel {
-    sharing.hides_no_loss(prior.contents, key, @sale.contents)
-      and sharing.notes_lightest_tare(prior.contents, key, @sale.contents)
-  }
-
-  claim if result is not none or key is :void_package(_) {
-    identical(self, old self)
-  } else if key is :container_weighs(tare) {
-    sharing.changes_only_chosen(prior.contents, @sale.contents)
-      and (@sale.contents.tare == tare or not prior.is_weighed(@scale.load(now_ms)))
-  } else if emptied is some(code) {
-    without = prior.contents.gross - grams_of(prior.contents.items, code)
-    prefers(old @scale, without, now_ms, @scale)
-      and sharing.is_emptied(prior.contents, code, @scale.load(now_ms), @sale.contents)
-  } else if sharing.explains_loss(prior.contents, key, @scale.load(now_ms)) {
-    @sale.is_weighed(@scale.load(now_ms))
-      and sharing.is_loss_explained(prior.contents, sharing.named_by(key), @sale.contents, wobble)
-  } else if key is not :cancel {
-    keys = @keys_after(old self, key, now_ms)
-    sharing.is_shared_out(prior.contents, keys, @sale.contents)
-      and if @scale.load(now_ms) is :settled(gross) and @sale.contents.gross != gross {
-        not sharing.can_account_for(prior.contents, keys, gross, wobble)
-      }
-  }
-
-  load = @scale.load(now_ms)
-  if not @explain_hidden_loss(key, load) { return :impossible_weight }
-  if @refusal(key, load) is some(refusal) { return refusal }
-
-  match key {
-    :product(product) => {
-      @explain_whole_loss(product.code, now_ms)
-      @choose(product)
-    }
-    :target(grams) => if not @sale.set_target(grams) { return :impossible_weight }
-    :container => @sale.contents.set_adding_containers(true)
-    :container_weighs(tare) => if not @sale.contents.set_tare(tare) { return :impossible_weight }
-    :print => @sale.is_print_asked = true
-    :void_label => (@sale.approved, @sale.is_print_asked) = (none, false)
-    :same_package => if not @bring_back(@kept.last_left, :as_same_package, now_ms) {
-      return :no_package
-    }
-    :recall(recall) => if not @bring_back(@kept.serial_of(recall.number), :by_recall, now_ms) {
-      return :no_package
-    }
-    :cancel => @cancel(load)
-    :void_package(_) => return none  // It's for another package, which `void_kept` deals with.
-  }
-
-  // The key may explain a weight that couldn't be accounted for.
-  if @scale.load(now_ms) is :settled(gross) {
-    @sale.contents.weigh(gross, @scale.settings.wobble_grams)
-  }
-
-  none
-}
-
-// Above the package's old weight, a key that says where weight goes has to explain any loss first.
-// Returns false if it can't.
-fn Counter.explain_hidden_loss(edit self, key: Key, load: Load) -> Bool {
-  :settled(gross) = load else return true
-  if not @sale.contents.would_hide_loss(gross) { return true }
-
-  wobble = @scale.settings.wobble_grams
-  match key {
-    :product(product) => @sale.contents.explain_loss(product.code, gross, wobble)
-    :container => @sale.contents.explain_loss(none, gross, wobble)
-    :container_weighs(_) => false
-    :target(_) | :print | :void_label | :same_package | :cancel => true
-    :recall(_) | :void_package(_) => true
-  }
-}
-
-// Below the old weight, a loss that's within the wobble of all of this product is just that.
-fn Counter.explain_whole_loss(edit self, code: u64, now_ms: u64) {
-  spec before = old @sale.contents
-  spec without = before.gross - grams_of(before.items, code)
-
-  claim if (old @scale).load(now_ms) is :settled(gross)
-      and gross <= before.gross
-      and sharing.is_all_lost(before, code, gross, @scale.settings.wobble_grams) {
-    prefers(old @scale, without, now_ms, @scale)
-      and @scale.load(now_ms) is :settled(counted)
-      and @sale.contents.gross == max(without, counted)
-      and @sale.contents.tare == before.tare + @sale.contents.gross - without
-      and @sale.contents.loss is none
-      and @sale.contents.lightest_tare == before.lightest_tare
-      and every other: u64 {
-        grams_of(@sale.contents.items, other)
-          == if other == code { 0 } else { grams_of(before.items, other) }
-      }
-  } else {
-    identical(self, old self)
-  }
-
-  claim @scale.recent == old @scale.recent and @scale.settings == old @scale.settings
-
-  :settled(gross) = @scale.load(now_ms) else return
-  rest = @sale.contents.gross_without_lost(code, gross, @scale.settings.wobble_grams) else return
-  _ = @scale.prefer(rest)
-  if @scale.load(now_ms) is :settled(counted) { @sale.contents.take_out_all(code, counted) }
-}
-
-fn Counter.choose(edit self, product: Product) {
-  @sale.contents.choose(product)
-  @keyed =
-    proof_only(Keyed { ..@keyed, on_scale: @keyed.on_scale.with_entry(product.code, product) })
-}
-
-// Makes a kept package the one on the scale. Returns false if none has this serial.
-fn Counter.bring_back(edit self, wanted: Int?, how: CameBack, now_ms: u64) -> Bool {
-  // The sale on the scale has to hold nothing but keys.
-  proved require if wanted is some(serial) and @kept.sales.has(serial) { @sale.came_back is none }
-  proved require how is :by_recall or wanted == @kept.last_left
-  proved require @scale.load(now_ms) is :settled(_)
-  claim result == (wanted is some(serial) and (old @kept).sales.has(serial))
-  claim if wanted is some(serial) and (old @kept).sales.get(serial) is some(back) {
-    keys = sharing.keys_after(back.contents, old @sale.contents, :same_package, @scale.load(now_ms))
-    keeping.is_removed(old @kept, serial, @kept)
-      and identical(@keyed, (old @keyed).after_return(serial))
-      and @sale.serial == serial
-      and @sale.came_back == how
-      and @sale.approved == back.approved
-      and @sale.is_print_asked == back.is_print_asked
-      and sharing.keys_in(@sale.contents) == keys
-      and sharing.weighs_the_same(back.contents, @sale.contents)
-      and (@sale.contents.items == back.contents.items or not old @sale.contents.items.is_empty())
-      and (back.is_weighed(@scale.load(now_ms)) or not back.is_weighed((old @scale).load(now_ms)))
-  } else {
-    identical(self, old self)
-  }
-
-  claim if wanted is some(serial) and (old @kept).sales.get(serial) is some(back) {
-    resting.comes_back_at_own_weight(
-      back,
-      sharing.keys_in(@sale.contents),
-      old @scale,
-      @scale,
-      now_ms,
-    )
-  }
-
-  serial = wanted else return false
-  sale = @kept.sales.get(serial) else return false
-  meanwhile = replace(edit @sale, Sale { ..sale, came_back: how })
-  @kept.forget(serial)
-  prove every other, away in @kept.sales { is_priced_as_keyed(away, @keyed.when_left(other)) }
-  @keyed = proof_only(@keyed.after_return(serial))
-  prove every other, away in @kept.sales { is_priced_as_keyed(away, @keyed.when_left(other)) }
-
-  // Until this key the load could have been the next customer's, so it was weighed as it read.
-  is_at_old_weight = @scale.prefer(@sale.contents.gross)
-  prove is_priced_as_keyed(@sale, (old @keyed).when_left(serial))
-  prove has_every_key(meanwhile, old @keyed.on_scale)
-  prove is_priced_as_keyed(meanwhile, old @keyed.on_scale)
-  prove every code: u64 {
-    @keyed.on_scale.get(code)
-      == if (old @keyed.on_scale).has(code) {
-        (old @keyed.on_scale).get(code)
-      } else {
-        (old @keyed).when_left(serial).get(code)
-      }
-  }
-
-  @sale.repeat_keys(meanwhile, @scale.load(now_ms))
-  prove if @sale.contents.chosen_item() is some(item) {
-    item.grams == grams_of(@sale.contents.items, item.product.code)
-  }
-
-  if not is_at_old_weight { @prefer_lighter_weight(proof_only(now_ms)) }
-  true
-}
-
-// A package that has come back lighter is allowed its wobble, just as it would be on the scale.
-// That depends on the keys that were pressed while it was away.
-fn Counter.prefer_lighter_weight(edit self, now_ms: ProofOnly<u64>) {
-  proved require @scale.load(now_ms) is :settled(_)
-  spec own = resting.own_weights(old @sale)
-
-  claim @scale.recent == old @scale.recent and @scale.settings == old @scale.settings
-  claim resting.prefers_lighter(own, @sale.contents.gross, old @scale, @scale, now_ms)
-  claim if (old @scale).load(now_ms) is :settled(gross) and gross > @sale.contents.gross {
-    @scale.load(now_ms) == :settled(gross) or allows(old @scale, @sale.contents.gross, now_ms)
-  }
-
-  weights = @sale.expected_weights()
-  for at, weight in weights {
-    invariant identical(self, old self)
-    invariant every earlier in weights[..at] {
-      earlier >= @sale.contents.gross or not allows(@scale, earlier, now_ms)
-    }
-
-    if weight < @sale.contents.gross and @scale.prefer(weight) { return }
-  }
-}
-
-fn Counter.cancel(edit self, load: Load) {
-  has_keys = @sale.contents.chosen_item() is not none or @sale.contents.is_adding_containers
-  if load is :empty and not has_keys and @kept.last()?.serial is some(last) {
-    // A package with a valid label is kept, so that it can come back without getting a second one.
-    if @register.valid_label(last) is some(label) {
-      @kept.stop_waiting(last, label)
-    } else {
-      @kept.forget(last)
-    }
-  }
-
-  @sale = Sale { serial: @sale.serial }
-  @keyed = proof_only(Keyed { left: @keyed.left })
-}
-
-fn Counter.owed(self) -> List<Owed> {
-  claim keeping.lists_owed(result, @kept, @register)
-  claim result.is_empty() == @kept.waiting.is_empty()
-
-  proof filter_same(
-    @kept.sales.values(),
-    sale => @kept.waiting.has(sale.serial),
-    sale => keeping.is_owed(sale, @register),
-  )
-  @kept.owed()
-}
-
-fn Counter.is_any_kept_package_wanted(self) -> Bool {
-  @last_to_leave_needs_label() or (not @kept.waiting.is_empty() and @printer is not :out_of_paper)
-}
-
-// Whether the last package to leave has no valid label, or is waiting for a replacement.
-fn Counter.last_to_leave_needs_label(self) -> Bool {
-  lifted = @kept.last() else return false
-  label = @register.valid_label(lifted.serial) else return true
-  lifted.approved != label.items()
-}
-
-fn Counter.refusal(self, key: Key, load: Load) -> Refusal? {
-  contents = @sale.contents
-  has_product = contents.chosen_item() is not none
-  match key {
-    // Nobody could say which side of the key a moving weight belongs to.
-    :product(_) | :container if contents.gross > 0 and load is not :settled(_) => :not_settled
-    :container_weighs(_) | :same_package if load is not :settled(_) => :not_settled
-    :cancel if load is not :settled(_) | :empty => :not_settled
-    :same_package if @is_too_light_for_lifted(load) => :no_package
-    :same_package if contents.net() > 0 or @sale.came_back is some(:by_recall) => :sale_under_way
-    :recall(recall) => @recall_refusal(recall, load)
-    :void_package(number) => match @kept.with_number(number) {
-      some(sale) => if sale.approved is none { :no_label } else { none }
-      none => :no_package
-    }
-    :target(_) | :container_weighs(_) | :print if not has_product => :no_product
-    :void_label if @sale.approved is none and not @sale.is_print_asked => :no_label
-    else => none
-  }
-}
-
-fn Counter.recall_refusal(self, recall: Recall, load: Load) -> Refusal? {
-  :settled(gross) = load else return :not_settled
-  sale = @kept.with_number(recall.number) else return :no_package
-  if sale.contents.is_too_light(gross, @scale.settings.wobble_grams) { return :no_package }
-
-  // Even emptied, a package that came back would be lost, and its prices taken for keys.
-  if @sale.contents.net() > 0 or @sale.came_back is not none { return :sale_under_way }
-  if recall.is_confirmed or @scale.could_weigh(sale.contents.gross) { return none }
-  :not_old_weight(sale.contents.gross)
-}
-
-// Taking a leftover for the lifted package would void the label of a customer who has gone.
-fn Counter.is_too_light_for_lifted(self, load: Load) -> Bool {
-  load is :settled(gross)
-    and @kept.last() is some(lifted)
-    and lifted.contents.is_too_light(gross, @scale.settings.wobble_grams)
-}
-
-// Voids the package's label if it has become wrong, and issues one if one is due.
-fn Counter.review_label(edit self, load: Load) -> Orders {
-  claim @sale.serial == old @sale.serial
-  claim @sale.contents.chosen_item() == old @sale.contents.chosen_item()
-  claim @sale.contents.is_adding_containers
-    == (old @sale.contents.is_adding_containers
-      and not printing.approves(old @sale, none, load, @sale))
-  claim @sale.contents.tare_before_rise
-    == if @sale.contents.is_adding_containers { old @sale.contents.tare_before_rise } else { none }
-  claim @keeps_labels(old self, none)
-  claim if resting.holds_all_approved(old @sale, old @sale, load)
-      and resting.is_within_approved((old @register).valid_label(@sale.serial), old @sale) {
-    (result.void_label is none or result.print_label is not none)
-      and (old @sale.is_print_asked or @sale.approved == old @sale.approved)
-  }
-
-  claim if result.print_label is some(label) {
-    @register.valid_label(@sale.serial) == label
-      and label.id.package == @sale.serial
-      and label.number == number_of(@sale.serial)
-      and label.tare == @sale.contents.tare
-      and label.net == @sale.contents.net()
-      and label.lines.map(line => line.item) == printing.food_in(@sale)
-      and adds_up(label)
-  }
-
-  claim if result.print_label is some(label) {
-    old @printer is :ready and @printer == :printing(label.id)
-  } else {
-    @printer == old @printer
-  }
-
-  claim if result.void_label is some(id) { id.package == @sale.serial }
-  claim result.void_label is none or (old @register).valid_label(@sale.serial) is not none
-  claim @sale.contents.items == old @sale.contents.items
-  claim @sale.contents.loss == old @sale.contents.loss
-  claim @sale.contents.tare == old @sale.contents.tare
-    and @sale.contents.gross == old @sale.contents.gross
-  claim if @register.valid_label(@sale.serial) is some(label) {
-    label.is_covered_by(@sale.contents.sold_items())
-      and label.net <= @sale.contents.net()
-      and (load is not :settled(_) or @sale.is_weighed(load))
-  }
-
-  claim if @register.valid_label(@sale.serial) is some(label) {
-    result.print_label == label or (old @register).valid_label(@sale.serial) == label
-  }
-
-  claim @register.follows(old @register, result)
-  claim printing.follows_print_key(old @sale, none, load, result, @sale, @register)
-  claim if @sale.approved is some(items) { not printing.may_lack(@sale, items, load) }
-  claim result.print_label is none or printing.holds_approved(@sale, load)
-
-  claim @register.valid_label(@sale.serial) is none or @sale.approved is not none
-  claim if old @sale.approved is not none and result.void_label is not none {
-    (old @register).valid_label(@sale.serial) is some(label)
-      and printing.is_outdated(label, @sale, load, result)
-  }
-
-  claim if @printer is :ready and printing.holds_approved(@sale, load) { @is_label_right() }
-  claim if old (@sale.is_print_asked and @printer is :ready and @sale.contents.net() > 0) {
-    if old @sale.is_weighed(load) { @is_label_right() }
-  }
-
-  must_void = @register.valid_label(@sale.serial) is some(label) and @sale.must_void(label, load)
-  if must_void {
-    @sale.approved = none
-  } else if @sale.may_lack_approved(load) {
-    @sale.stop_waiting(@register.valid_label(@sale.serial))
-  }
-
-  @sale.approve_if_asked(load)
-
-  is_due = @sale.is_ready_to_print(load) and (must_void or not @is_label_right())
-  if is_due and @printer is :ready {
-    orders = @register.issue(@sale.serial, @sale.contents)
-    if orders.print_label is some(label) { @printer = :printing(label.id) }
-    orders
-  } else if must_void {
-    @register.void(@sale.serial)
-  } else {
-    Orders {}
-  }
-}
-
-// Half a label may still scan, so it's voided. Its sale stays approved, and so gets another once
-// there's paper.
-fn Counter.run_out_of_paper(edit self) -> Orders {
-  claim @register.follows(old @register, result)
-  claim result.print_label is none and @printer is :out_of_paper
-  claim if old @printer is :printing(id) {
-    not @register.till.has(id) and @register.valid_label(id.package) is none
-  }
-
-  claim if result.void_label is some(id) { old @printer == :printing(id) }
-  claim if @register.valid_label(@sale.serial) is some(label) {
-    (old @register).valid_label(@sale.serial) == label
-  }
-
-  claim keeping.is_unchanged(old @kept, @kept)
-  claim @keeps_labels(old self, result.void_label?.package)
-  claim if (old self).are_labels_approved() { @are_labels_approved() }
-
-  spoiled = @printer.run_out() else return Orders {}
-  @kept.note_spoiled(spoiled.package)
-  @register.void(spoiled.package)
-}
-
-// Voids a kept package's label, and withdraws any that's waiting.
-fn Counter.void_kept(edit self, serial: Int) -> Orders {
-  proved require @kept.sales.has(serial)
-  claim @register.follows(old @register, result)
-  claim result.print_label is none and keeping.is_withdrawn(old @kept, serial, @kept)
-  claim @keeps_labels(old self, result.void_label?.package)
-  claim @register.valid_label(@sale.serial) == (old @register).valid_label(@sale.serial)
-  claim if (old self).are_labels_approved() { @are_labels_approved() }
-  claim if @kept.sales.get(serial) is some(sale) {
-    result.void_label == (old @register).valid_label(sale.serial)?.id
-      and @register.valid_label(sale.serial) is none
-  }
-
-  kept_serial = @kept.sales.get(serial)?.serial else return Orders {}
-  @kept.stop_waiting(kept_serial, none)
-  @register.void(kept_serial)
-}
-
-fn Counter.is_label_right(self) -> Bool {
-  // The claims about an owed label call this too, so they'd be empty if it said yes too easily.
-  claim if result {
-    @register.valid_label(@sale.serial) is some(label)
-      and @register.till.has(label.id)
-      and label.lines.map(line => line.item) == printing.food_in(@sale)
-  }
-
-  @register.valid_label(@sale.serial) is some(label) and label.lists(@sale.contents.sold_items())
-}
-
-fn Counter.prompt(self, load: Load) -> Prompt {
-  claim if result is :take_package {
-    load is :settled(_) and @is_label_right() and @printer is not :printing(_)
-  }
-
-  claim if load is :empty and @sale.contents.items.is_empty() {
-    (result is :put_package_back)
-      == (keeping.last_to_leave_needs_label(@kept, @register)
-        or (not @kept.waiting.is_empty() and @printer is not :out_of_paper))
-  }
-
-  match load {
-    :silent => :check_sensor
-    :moving => :wait
-    :overloaded => :overloaded
-    :below_zero => :below_zero
-    :empty if @is_any_kept_package_wanted() and @sale.contents.chosen_item() is none =>
-      :put_package_back
-    :empty => :place_container
-    :settled(gross) => @package_prompt(gross)
-  }
-}
-
-fn Counter.package_prompt(self, gross: Grams) -> Prompt {
-  contents = @sale.contents
-  if gross < contents.gross { return :too_much_removed(contents.gross - gross) }
-  if contents.loss is some(loss) { return :too_much_removed(contents.gross - loss.lowest) }
-  if contents.is_adding_containers { return :adding_containers }
-
-  item = contents.chosen_item() else return @new_load_prompt()
-  if @target_prompt(item) is some(prompt) { return prompt }
-  if @label_prompt(gross) is some(prompt) { return prompt }
-  if item.grams == 0 { :add_product } else { :press_print }
-}
-
-fn Counter.new_load_prompt(self) -> Prompt {
-  claim result is :recall_or_product(_) | :same_package_or_product | :choose_product
-
-  match @kept.owed().filter(owed => @scale.could_weigh(owed.old_weight)) {
-    [owed] if @kept.serial_of(owed.number) != @kept.last_left => :recall_or_product(owed.number)
-    [_, _, ..] => :recall_or_product(none)
-    else => if @may_be_lifted_package() { :same_package_or_product } else { :choose_product }
-  }
-}
-
-// Returns none if no label has been asked for the package as it is now.
-fn Counter.label_prompt(self, gross: Grams) -> Prompt? {
-  if @is_label_right() {
-    return if @printer is :printing(_) { :printing } else { :take_package }
-  }
-
-  if not @sale.is_ready_to_print(:settled(gross)) { return none }
-  if @printer is :out_of_paper { :load_paper } else { :printing }
-}
-
-// Returns none if the product has no target, or is as near to it as slices can come.
-fn Counter.target_prompt(self, item: Item) -> Prompt? {
-  target = try @sale.targets.get(item.product.code)
-  if item.grams >= target { return none }
-
-  short = target - item.grams
-  if not item.product.is_sliced { return :add_grams(short) }
-
-  slice = @slices.slice_grams(item.product.code) else return :add_grams(short)
-  match slices_to_add(short, slice) {
-    0 => none
-    1 => :one_more_slice
-    count => :add_slices(count)
-  }
-}
-
-// Two packages can weigh the same, so this is only grounds for asking.
-fn Counter.may_be_lifted_package(self) -> Bool {
-  @last_to_leave_needs_label()
-    or (@kept.last() is some(lifted) and @scale.could_weigh(lifted.contents.gross))
 }

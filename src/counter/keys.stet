@@ -1,0 +1,296 @@
+// Refuses or carries out the assistant's keys.
+
+part of deli
+
+fn Counter.press(edit self, key: Key, now_ms: u64) -> Refusal? {
+  spec prior = (old self).goes_on_with(key)
+  spec wobble = (old @scale).settings.wobble_grams
+  spec emptied = sharing.emptied_by(prior.contents, key, (old @scale).load(now_ms), wobble)
+
+  claim if result is none {
+    @keeps_packages(old self, key, @scale.load(now_ms))
+      and @sale.serial == prior.serial
+      and if key is :cancel {
+        is_blank(@sale)
+      } else {
+        keys = @keys_after(old self, key, now_ms)
+        sharing.follows_keys(keys, false, @sale.contents)
+          and (key is :void_package(_)
+            or sharing.follows_first_rise(prior.contents, keys, @sale.contents, wobble))
+          and @sale.approved == (if key is :void_label { none } else { prior.approved })
+          and @sale.is_print_asked
+            == (key is :print or (prior.is_print_asked and key is not :void_label))
+      }
+  }
+
+  claim if result is none { @follows_product_keys(old self, key) }
+  claim if result is none and key is not :cancel {
+    @sale.came_back == keeping.came_back_after(old @sale, key)
+  }
+
+  claim if (old self).are_labels_approved() { @are_kept_labels_approved() }
+  claim if key is :recall(recall) {
+    result == keeping.recall_refusal(old @kept, old @sale, old @scale, recall, now_ms)
+  }
+
+  claim if key is :void_package(number) { result == keeping.void_refusal(old @kept, number) }
+  claim if @scale.load(now_ms) is :settled(gross)
+      and sharing.is_possible(old @sale.contents, key, gross, wobble) {
+    result is none
+  }
+
+  claim if result is none { @is_back_unchanged(old self, key, now_ms) }
+  claim if result is none { @is_back_at_own_weight(old self, key, now_ms) }
+  claim if result is none and key is not :void_package(_) and emptied is none {
+    @notes_loss(prior, key is :cancel, @scale.load(now_ms))
+  }
+
+  claim if result is none and key is not :cancel {
+    sharing.hides_no_loss(prior.contents, key, @sale.contents)
+      and sharing.notes_lightest_tare(prior.contents, key, @sale.contents)
+  }
+
+  claim if result is not none or key is :void_package(_) {
+    identical(self, old self)
+  } else if key is :container_weighs(tare) {
+    sharing.changes_only_chosen(prior.contents, @sale.contents)
+      and (@sale.contents.tare == tare or not prior.is_weighed(@scale.load(now_ms)))
+  } else if emptied is some(code) {
+    without = prior.contents.gross - grams_of(prior.contents.items, code)
+    prefers(old @scale, without, now_ms, @scale)
+      and sharing.is_emptied(prior.contents, code, @scale.load(now_ms), @sale.contents)
+  } else if sharing.explains_loss(prior.contents, key, @scale.load(now_ms)) {
+    @sale.is_weighed(@scale.load(now_ms))
+      and sharing.is_loss_explained(prior.contents, sharing.named_by(key), @sale.contents, wobble)
+  } else if key is not :cancel {
+    keys = @keys_after(old self, key, now_ms)
+    sharing.is_shared_out(prior.contents, keys, @sale.contents)
+      and if @scale.load(now_ms) is :settled(gross) and @sale.contents.gross != gross {
+        not sharing.can_account_for(prior.contents, keys, gross, wobble)
+      }
+  }
+
+  load = @scale.load(now_ms)
+  if not @explain_hidden_loss(key, load) { return :impossible_weight }
+  if @refusal(key, load) is some(refusal) { return refusal }
+
+  match key {
+    :product(product) => {
+      @explain_whole_loss(product.code, now_ms)
+      @choose(product)
+    }
+    :target(grams) => if not @sale.set_target(grams) { return :impossible_weight }
+    :container => @sale.contents.set_adding_containers(true)
+    :container_weighs(tare) => if not @sale.contents.set_tare(tare) { return :impossible_weight }
+    :print => @sale.is_print_asked = true
+    :void_label => (@sale.approved, @sale.is_print_asked) = (none, false)
+    :same_package => if not @bring_back(@kept.last_left, :as_same_package, now_ms) {
+      return :no_package
+    }
+    :recall(recall) => if not @bring_back(@kept.serial_of(recall.number), :by_recall, now_ms) {
+      return :no_package
+    }
+    :cancel => @cancel(load)
+    :void_package(_) => return none  // It's for another package, which `void_kept` deals with.
+  }
+
+  // The key may explain a weight that couldn't be accounted for.
+  if @scale.load(now_ms) is :settled(gross) {
+    @sale.contents.weigh(gross, @scale.settings.wobble_grams)
+  }
+
+  none
+}
+
+// Above the package's old weight, a key that says where weight goes has to explain any loss first.
+// Returns false if it can't.
+fn Counter.explain_hidden_loss(edit self, key: Key, load: Load) -> Bool {
+  :settled(gross) = load else return true
+  if not @sale.contents.would_hide_loss(gross) { return true }
+
+  wobble = @scale.settings.wobble_grams
+  match key {
+    :product(product) => @sale.contents.explain_loss(product.code, gross, wobble)
+    :container => @sale.contents.explain_loss(none, gross, wobble)
+    :container_weighs(_) => false
+    :target(_) | :print | :void_label | :same_package | :cancel => true
+    :recall(_) | :void_package(_) => true
+  }
+}
+
+// Below the old weight, a loss that's within the wobble of all of this product is just that.
+fn Counter.explain_whole_loss(edit self, code: u64, now_ms: u64) {
+  spec before = old @sale.contents
+  spec without = before.gross - grams_of(before.items, code)
+
+  claim if (old @scale).load(now_ms) is :settled(gross)
+      and gross <= before.gross
+      and sharing.is_all_lost(before, code, gross, @scale.settings.wobble_grams) {
+    prefers(old @scale, without, now_ms, @scale)
+      and @scale.load(now_ms) is :settled(counted)
+      and @sale.contents.gross == max(without, counted)
+      and @sale.contents.tare == before.tare + @sale.contents.gross - without
+      and @sale.contents.loss is none
+      and @sale.contents.lightest_tare == before.lightest_tare
+      and every other: u64 {
+        grams_of(@sale.contents.items, other)
+          == if other == code { 0 } else { grams_of(before.items, other) }
+      }
+  } else {
+    identical(self, old self)
+  }
+
+  claim @scale.recent == old @scale.recent and @scale.settings == old @scale.settings
+
+  :settled(gross) = @scale.load(now_ms) else return
+  rest = @sale.contents.gross_without_lost(code, gross, @scale.settings.wobble_grams) else return
+  _ = @scale.prefer(rest)
+  if @scale.load(now_ms) is :settled(counted) { @sale.contents.take_out_all(code, counted) }
+}
+
+fn Counter.choose(edit self, product: Product) {
+  @sale.contents.choose(product)
+  @keyed =
+    proof_only(Keyed { ..@keyed, on_scale: @keyed.on_scale.with_entry(product.code, product) })
+}
+
+// Makes a kept package the one on the scale. Returns false if none has this serial.
+fn Counter.bring_back(edit self, wanted: Int?, how: CameBack, now_ms: u64) -> Bool {
+  // The sale on the scale has to hold nothing but keys.
+  proved require if wanted is some(serial) and @kept.sales.has(serial) { @sale.came_back is none }
+  proved require how is :by_recall or wanted == @kept.last_left
+  proved require @scale.load(now_ms) is :settled(_)
+  claim result == (wanted is some(serial) and (old @kept).sales.has(serial))
+  claim if wanted is some(serial) and (old @kept).sales.get(serial) is some(back) {
+    keys = sharing.keys_after(back.contents, old @sale.contents, :same_package, @scale.load(now_ms))
+    keeping.is_removed(old @kept, serial, @kept)
+      and identical(@keyed, (old @keyed).after_return(serial))
+      and @sale.serial == serial
+      and @sale.came_back == how
+      and @sale.approved == back.approved
+      and @sale.is_print_asked == back.is_print_asked
+      and sharing.keys_in(@sale.contents) == keys
+      and sharing.weighs_the_same(back.contents, @sale.contents)
+      and (@sale.contents.items == back.contents.items or not old @sale.contents.items.is_empty())
+      and (back.is_weighed(@scale.load(now_ms)) or not back.is_weighed((old @scale).load(now_ms)))
+  } else {
+    identical(self, old self)
+  }
+
+  claim if wanted is some(serial) and (old @kept).sales.get(serial) is some(back) {
+    resting.comes_back_at_own_weight(
+      back,
+      sharing.keys_in(@sale.contents),
+      old @scale,
+      @scale,
+      now_ms,
+    )
+  }
+
+  serial = wanted else return false
+  sale = @kept.sales.get(serial) else return false
+  meanwhile = replace(edit @sale, Sale { ..sale, came_back: how })
+  @kept.forget(serial)
+  prove every other, away in @kept.sales { is_priced_as_keyed(away, @keyed.when_left(other)) }
+  @keyed = proof_only(@keyed.after_return(serial))
+  prove every other, away in @kept.sales { is_priced_as_keyed(away, @keyed.when_left(other)) }
+
+  // Until this key the load could have been the next customer's, so it was weighed as it read.
+  is_at_old_weight = @scale.prefer(@sale.contents.gross)
+  prove is_priced_as_keyed(@sale, (old @keyed).when_left(serial))
+  prove has_every_key(meanwhile, old @keyed.on_scale)
+  prove is_priced_as_keyed(meanwhile, old @keyed.on_scale)
+  prove every code: u64 {
+    @keyed.on_scale.get(code)
+      == if (old @keyed.on_scale).has(code) {
+        (old @keyed.on_scale).get(code)
+      } else {
+        (old @keyed).when_left(serial).get(code)
+      }
+  }
+
+  @sale.repeat_keys(meanwhile, @scale.load(now_ms))
+  prove if @sale.contents.chosen_item() is some(item) {
+    item.grams == grams_of(@sale.contents.items, item.product.code)
+  }
+
+  if not is_at_old_weight { @prefer_lighter_weight(proof_only(now_ms)) }
+  true
+}
+
+// A package that has come back lighter is allowed its wobble, just as it would be on the scale.
+// That depends on the keys that were pressed while it was away.
+fn Counter.prefer_lighter_weight(edit self, now_ms: ProofOnly<u64>) {
+  proved require @scale.load(now_ms) is :settled(_)
+  spec own = resting.own_weights(old @sale)
+
+  claim @scale.recent == old @scale.recent and @scale.settings == old @scale.settings
+  claim resting.prefers_lighter(own, @sale.contents.gross, old @scale, @scale, now_ms)
+  claim if (old @scale).load(now_ms) is :settled(gross) and gross > @sale.contents.gross {
+    @scale.load(now_ms) == :settled(gross) or allows(old @scale, @sale.contents.gross, now_ms)
+  }
+
+  weights = @sale.expected_weights()
+  for at, weight in weights {
+    invariant identical(self, old self)
+    invariant every earlier in weights[..at] {
+      earlier >= @sale.contents.gross or not allows(@scale, earlier, now_ms)
+    }
+
+    if weight < @sale.contents.gross and @scale.prefer(weight) { return }
+  }
+}
+
+fn Counter.cancel(edit self, load: Load) {
+  has_keys = @sale.contents.chosen_item() is not none or @sale.contents.is_adding_containers
+  if load is :empty and not has_keys and @kept.last()?.serial is some(last) {
+    // A package with a valid label is kept, so that it can come back without getting a second one.
+    if @register.valid_label(last) is some(label) {
+      @kept.stop_waiting(last, label)
+    } else {
+      @kept.forget(last)
+    }
+  }
+
+  @sale = Sale { serial: @sale.serial }
+  @keyed = proof_only(Keyed { left: @keyed.left })
+}
+
+fn Counter.refusal(self, key: Key, load: Load) -> Refusal? {
+  contents = @sale.contents
+  has_product = contents.chosen_item() is not none
+  match key {
+    // Nobody could say which side of the key a moving weight belongs to.
+    :product(_) | :container if contents.gross > 0 and load is not :settled(_) => :not_settled
+    :container_weighs(_) | :same_package if load is not :settled(_) => :not_settled
+    :cancel if load is not :settled(_) | :empty => :not_settled
+    :same_package if @is_too_light_for_lifted(load) => :no_package
+    :same_package if contents.net() > 0 or @sale.came_back is some(:by_recall) => :sale_under_way
+    :recall(recall) => @recall_refusal(recall, load)
+    :void_package(number) => match @kept.with_number(number) {
+      some(sale) => if sale.approved is none { :no_label } else { none }
+      none => :no_package
+    }
+    :target(_) | :container_weighs(_) | :print if not has_product => :no_product
+    :void_label if @sale.approved is none and not @sale.is_print_asked => :no_label
+    else => none
+  }
+}
+
+fn Counter.recall_refusal(self, recall: Recall, load: Load) -> Refusal? {
+  :settled(gross) = load else return :not_settled
+  sale = @kept.with_number(recall.number) else return :no_package
+  if sale.contents.is_too_light(gross, @scale.settings.wobble_grams) { return :no_package }
+
+  // Even emptied, a package that came back would be lost, and its prices taken for keys.
+  if @sale.contents.net() > 0 or @sale.came_back is not none { return :sale_under_way }
+  if recall.is_confirmed or @scale.could_weigh(sale.contents.gross) { return none }
+  :not_old_weight(sale.contents.gross)
+}
+
+// Taking a leftover for the lifted package would void the label of a customer who has gone.
+fn Counter.is_too_light_for_lifted(self, load: Load) -> Bool {
+  load is :settled(gross)
+    and @kept.last() is some(lifted)
+    and lifted.contents.is_too_light(gross, @scale.settings.wobble_grams)
+}

@@ -1,0 +1,173 @@
+// Follows the scale's readings, and notices when a package leaves.
+
+part of deli
+
+fn Counter.read(edit self, reading: Reading) {
+  spec keys = sharing.keys_in(old @sale.contents)
+
+  claim @leaves_only_if_lifted(old self, reading.grams, @scale.load(reading.at_ms))
+  claim @is_only_weighed(old self, @scale.load(reading.at_ms))
+  claim @register.serials.first == old @register.serials.first
+  claim if is_handed_over(old @sale, @scale.load(reading.at_ms), @scale.settings) {
+    @has_left(old self)
+  }
+
+  claim if (old @scale).load(reading.at_ms) is :moving {
+    resting.counts_as_own_weight(
+      old @sale,
+      (old self).has_dipped(reading.grams),
+      @scale,
+      reading.at_ms,
+    )
+  }
+
+  claim if resting.is_only_bumped(old @sale, old @scale, @scale, reading.at_ms) {
+    not @has_left(old self)
+      and resting.holds_all_approved(old @sale, @sale, @scale.load(reading.at_ms))
+  }
+
+  claim @notes_loss(old @sale, @has_left(old self), @scale.load(reading.at_ms))
+  claim @register.valid_label(@sale.serial) == (old @register).valid_label(@sale.serial)
+  claim if (old self).are_labels_approved() { @are_labels_approved() }
+  claim if @scale.load(reading.at_ms) is :settled(gross) and @sale.contents.gross != gross {
+    not @has_left(old self)
+      and not sharing.can_account_for(old @sale.contents, keys, gross, @scale.settings.wobble_grams)
+  }
+
+  @lowest = min(@lowest else reading.grams, reading.grams)
+  @read_scale(reading)
+  match @scale.load(reading.at_ms) {
+    :empty => @lift_package()
+    :settled(gross) => @follow_weight(gross)
+    :silent | :moving | :overloaded | :below_zero => {}
+  }
+}
+
+fn Counter.read_scale(edit self, reading: Reading) {
+  spec now_ms = reading.at_ms
+
+  claim @scale.settings == old @scale.settings
+  claim @scale.recent == old @scale.recent + [reading] or @scale.recent == [reading]
+  claim if is_steady(old @scale, reading) { @scale.recent == old @scale.recent + [reading] }
+  claim if (old @scale).load(now_ms) is :moving {
+    has_dipped = @lowest is some(lowest) and lowest <= @scale.settings.empty_grams
+    resting.counts_as_own_weight(@sale, has_dipped, @scale, now_ms)
+  }
+
+  claim if resting.is_only_bumped(@sale, old @scale, @scale, now_ms)
+      and @scale.load(now_ms) is :settled(gross) {
+    @is_harmless(gross)
+  }
+
+  // Only a moving load is given a weight. After a swap it's the next customer's, and mustn't be
+  // pulled toward this one's weights.
+  var expected = if @scale.load(reading.at_ms) is :moving { @sale.expected_weights() } else { [] }
+  expected.retain(gross => not @was_swapped(gross))
+  spec was_moving = @scale.load(reading.at_ms) is :moving
+  prove every weight in expected {
+    resting.own_weights(@sale).has(weight) and not @was_swapped(weight)
+  }
+
+  prove if was_moving {
+    every weight in resting.own_weights(@sale) {
+      if 0 <= weight <= max_grams and not @was_swapped(weight) {
+        any kept in expected { kept == weight }
+      }
+    }
+  }
+
+  prove if was_moving {
+    any at, last in expected {
+      last == @sale.contents.gross and every earlier in 0..at {
+        @sale.spares_approved(expected[earlier]) and not @sale.contents.is_adding_containers
+      }
+    }
+  }
+
+  @scale.read(reading, expected)
+
+  // A very light tub can read as an empty scale when it comes back, and then couldn't be taken
+  // back.
+  if @scale.load(reading.at_ms) is :empty
+      and @sale.contents.gross == 0
+      and @kept.last() is some(lifted) {
+    _ = @scale.prefer(lifted.contents.gross)
+  }
+}
+
+fn Counter.follow_weight(edit self, gross: Grams) {
+  claim @is_only_weighed(old self, :settled(gross))
+  claim @register.serials.first == old @register.serials.first
+  claim @notes_loss(old @sale, @has_left(old self), :settled(gross))
+  claim if (old self).is_harmless(gross) and resting.has_all_approved(old @sale) {
+    not @has_left(old self) and resting.holds_all_approved(old @sale, @sale, :settled(gross))
+  }
+
+  claim if (old self).are_labels_approved() { @are_labels_approved() }
+
+  if @was_swapped(gross) or @is_leftover(gross) { @lift_package() }
+  @lowest = none
+
+  before = @sale.contents.chosen_item()
+  @sale.contents.weigh(gross, @scale.settings.wobble_grams)
+  if before is some(from) and @sale.contents.chosen_item() is some(to) and to.product.is_sliced {
+    @slices.learn(to.product.code, from.grams, to.grams, @scale.settings.wobble_grams)
+  }
+}
+
+// A package can be swapped for the next tub too quickly for the empty scale to settle. Taking that
+// for a removal would void the label of a customer who has left. But a bump that comes back to the
+// same weight isn't a swap, and nor is a light container that wobbles into the empty range.
+fn Counter.was_swapped(self, gross: Grams) -> Bool {
+  lowest = Int(@lowest else return false)
+  gross != @sale.contents.gross
+    and lowest <= @scale.settings.empty_grams
+    and lowest < min(gross, @sale.contents.gross) - @scale.settings.wobble_grams
+}
+
+// Whether the load is something that the package left on the pan, such as a sheet or a scrap. The
+// container key can explain it only until the package has a label, valid or waiting.
+fn Counter.is_leftover(self, gross: Grams) -> Bool {
+  @sale.contents.is_too_light(gross, @scale.settings.wobble_grams)
+    and not (@sale.approved is none and @sale.contents.is_container_loss(gross))
+}
+
+fn Counter.lift_package(edit self) {
+  if @sale.contents.gross == 0 { return }
+
+  @newest_serial = @next_serial()
+  @keyed = proof_only(@keyed.after_leaving(@sale.serial))
+  left = replace(edit @sale, Sale { serial: @newest_serial })
+  prove is_priced_as_keyed(left, @keyed.when_left(left.serial))
+  prove every serial, sale in @kept.sales { is_priced_as_keyed(sale, @keyed.when_left(serial)) }
+  if left.contents.chosen_item() is none { return }
+
+  @kept.add(Sale { ..left, is_print_asked: false }, @register.valid_label(left.serial))
+
+  prove every serial, sale in @kept.sales { is_priced_as_keyed(sale, @keyed.when_left(serial)) }
+
+  // A label that's still in the printer may yet have to be voided.
+  var spared = @kept.sales.keys()
+  if @printer is :printing(id) { spared.push(id.package) }
+  @register.close_before(@newest_serial, spared)
+}
+
+// A package can stay kept until its number comes round again, so the numbers in use are passed
+// over. At most 51 of the 999 are.
+fn Counter.next_serial(self) -> Size {
+  claim keeping.is_next(result, @newest_serial, @sale, @kept)
+  claim result <= @newest_serial + 52
+
+  var serial = @newest_serial
+  loop {
+    invariant @newest_serial <= serial <= @newest_serial + 51
+    invariant every passed in @newest_serial + 1..=serial {
+      keeping.is_in_use(number_of(passed), @sale, @kept)
+    }
+
+    serial = Size.of(serial + 1) else panic("no counter weighs 2^56 packages")
+    number = number_of(serial)
+    if number != number_of(@sale.serial) and @kept.serial_of(number) is none { return serial }
+    proof keeping.passes_few(@newest_serial, serial, @sale, @kept)
+  }
+}
