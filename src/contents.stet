@@ -188,28 +188,37 @@ fn Contents.is_more_than_lid(self, gross: Grams, wobble: u32) -> Bool {
   gross < @gross and @tare_before_rise is some(tare) and gross < @net() + tare - wobble
 }
 
-// Follows the scale to a weight that would hide a loss, by taking the loss from the product with
-// this code, or from the containers for none. The rise since then goes where the keys in force say.
-// Returns false if what's named weighs too little.
-pub fn Contents.explain_loss(edit self, code: u64?, gross: Grams, wobble: u32) -> Bool {
+// Whether the product with this code, or the containers for none, could have had the loss that this
+// weight would hide.
+pub fn Contents.can_explain_loss(self, code: u64?, gross: Grams, wobble: u32) -> Bool {
   proved require @would_hide_loss(gross)
-  claim result == sharing.can_explain_loss(old self, code, gross, wobble)
-  claim if result {
-    @gross == gross and @loss is none and sharing.is_loss_explained(old self, code, self, wobble)
-  } else {
-    identical(self, old self)
-  }
+  claim result == sharing.can_explain_loss(self, code, gross, wobble)
 
-  loss = @loss else return false
+  loss = @loss else never
   source = @items.find_where(item => item.product.code == code)
   if code is not none and source is none { return false }
 
-  lowest = @gross_without_lost(code, loss.lowest, wobble) else loss.lowest
-
   // What had the rise can always afford the loss, which is smaller.
+  if source == (if @is_adding_containers { none } else { @chosen }) { return true }
+
+  held = if source is some(at) { @items[at].grams } else { @tare }
+  held >= @gross - (@gross_without_lost(code, loss.lowest, wobble) else loss.lowest)
+}
+
+// Follows the scale to a weight that would hide a loss, by taking the loss from the product with
+// this code, or from the containers for none. The rise since then goes where the keys in force say.
+pub fn Contents.explain_loss(edit self, code: u64?, gross: Grams, wobble: u32) {
+  proved require @would_hide_loss(gross) and @can_explain_loss(code, gross, wobble)
+  claim @gross == gross
+    and @loss is none
+    and sharing.is_loss_explained(old self, code, self, wobble)
+
+  loss = @loss else never
+  source = @items.find_where(item => item.product.code == code)
+  lowest = @gross_without_lost(code, loss.lowest, wobble) else loss.lowest
   owner = if @is_adding_containers { none } else { @chosen }
-  if source != owner and not @give_change(source, lowest) { return false }
-  @give_change(owner, gross)
+  if source != owner { _ = @give_change(source, lowest) }
+  _ = @give_change(owner, gross)
 }
 
 // Takes out all of this product, to explain a loss at this weight. Anything more than the rest of
@@ -254,19 +263,21 @@ fn Contents.is_container_change(self, change: Int) -> Bool {
   @is_adding_containers or @gross == 0 or (change < 0 and @net() == 0)
 }
 
+// Whether the containers could weigh this, if the chosen product made up the difference.
+pub fn Contents.could_have_tare(self, tare: Int) -> Bool {
+  @chosen_item() is some(item) and 0 <= tare <= @tare + item.grams
+}
+
 // Corrects the containers' weight, and gives the difference to the chosen product or takes it from
-// there. Returns false if that's impossible.
-pub fn Contents.set_tare(edit self, tare: Int) -> Bool {
-  claim @gross == old @gross
-  claim if result { @tare == tare } else { identical(self, old self) }
+// there.
+pub fn Contents.set_tare(edit self, tare: Int) {
+  proved require @could_have_tare(tare)
+  claim @gross == old @gross and @tare == tare
   claim sharing.changes_only_chosen(old self, self)
 
-  at = @chosen else return false
-  if not 0 <= tare <= @tare + @items[at].grams { return false }
-
+  at = @chosen else never
   @items[at].grams += @tare - tare
   @tare = tare
   if @tare < @gross { @lightest_tare = min(@lightest_tare, @tare) }
   @set_adding_containers(false)
-  true
 }

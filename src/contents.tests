@@ -72,7 +72,10 @@ test "a product that's all removed isn't sold" {
 
 test "a corrected container moves grams to or from the chosen product alone" {
   var contents = ham_and_cheddar()
-  expect contents.set_tare(0) and contents.weights() == (0, [100, 92])
-  expect contents.set_tare(92) and contents.weights() == (92, [100])
-  expect not contents.set_tare(each(-1, 93, Int.min_value(), Int.max_value()))
+  expect contents.could_have_tare(0)
+  contents.set_tare(0)
+  expect contents.weights() == (0, [100, 92]) and contents.could_have_tare(92)
+  contents.set_tare(92)
+  expect contents.weights() == (92, [100])
+  expect not contents.could_have_tare(each(-1, 93, Int.min_value(), Int.max_value()))
 }

@@ -77,11 +77,12 @@ fn gross_of(items: [Item], tare: Grams) -> Grams? {
   gross
 }
 
-// Sets how much of the chosen product is wanted. Returns false if no scale could weigh that.
-pub fn Sale.set_target(edit self, grams: Int) -> Bool {
-  item = @contents.chosen_item() else return false
-  @targets[item.product.code] = Grams.of(grams) else return false
-  true
+// Sets how much of the chosen product is wanted.
+pub fn Sale.set_target(edit self, grams: Grams) {
+  proved require @contents.chosen_item() is not none
+
+  item = @contents.chosen_item() else never
+  @targets[item.product.code] = grams
 }
 
 // Gives a package that has come back the keys that were pressed while it was away, since they say

@@ -1,7 +1,8 @@
-// Refuses or carries out the assistant's keys.
+// Carries out the assistant's keys.
 
 part of deli
 
+// Carries out a key, or returns why it's refused, and then changes nothing.
 fn Counter.press(edit self, key: Key, now_ms: u64) -> Refusal? {
   spec prior = (old self).goes_on_with(key)
   spec wobble = (old @scale).settings.wobble_grams
@@ -71,25 +72,24 @@ fn Counter.press(edit self, key: Key, now_ms: u64) -> Refusal? {
   }
 
   load = @scale.load(now_ms)
-  if not @explain_hidden_loss(key, load) { return :impossible_weight }
   if @refusal(key, load) is some(refusal) { return refusal }
 
   match key {
     :product(product) => {
+      @explain_hidden_loss(product.code, load)
       @explain_whole_loss(product.code, now_ms)
       @choose(product)
     }
-    :target(grams) => if not @sale.set_target(grams) { return :impossible_weight }
-    :container => @sale.contents.set_adding_containers(true)
-    :container_weighs(tare) => if not @sale.contents.set_tare(tare) { return :impossible_weight }
+    :container => {
+      @explain_hidden_loss(none, load)
+      @sale.contents.set_adding_containers(true)
+    }
+    :container_weighs(tare) => @sale.contents.set_tare(tare)
+    :target(grams) => @sale.set_target(Grams(grams))
     :print => @sale.is_print_asked = true
     :void_label => (@sale.approved, @sale.is_print_asked) = (none, false)
-    :same_package => if not @bring_back(@kept.last_left, :as_same_package, now_ms) {
-      return :no_package
-    }
-    :recall(recall) => if not @bring_back(@kept.serial_of(recall.number), :by_recall, now_ms) {
-      return :no_package
-    }
+    :same_package => @bring_back(@kept.last_left else never, :as_same_package, now_ms)
+    :recall(recall) => @bring_back(@kept.serial_of(recall.number) else never, :by_recall, now_ms)
     :cancel => @cancel(load)
     :void_package(_) => return none  // It's for another package, which `void_kept` deals with.
   }
@@ -103,18 +103,9 @@ fn Counter.press(edit self, key: Key, now_ms: u64) -> Refusal? {
 }
 
 // Above the package's old weight, a key that says where weight goes has to explain any loss first.
-// Returns false if it can't.
-fn Counter.explain_hidden_loss(edit self, key: Key, load: Load) -> Bool {
-  :settled(gross) = load else return true
-  if not @sale.contents.would_hide_loss(gross) { return true }
-
-  wobble = @scale.settings.wobble_grams
-  match key {
-    :product(product) => @sale.contents.explain_loss(product.code, gross, wobble)
-    :container => @sale.contents.explain_loss(none, gross, wobble)
-    :container_weighs(_) => false
-    :target(_) | :print | :void_label | :same_package | :cancel => true
-    :recall(_) | :void_package(_) => true
+fn Counter.explain_hidden_loss(edit self, named: u64?, load: Load) {
+  if load is :settled(gross) and @sale.contents.would_hide_loss(gross) {
+    @sale.contents.explain_loss(named, gross, @scale.settings.wobble_grams)
   }
 }
 
@@ -154,14 +145,12 @@ fn Counter.choose(edit self, product: Product) {
     proof_only(Keyed { ..@keyed, on_scale: @keyed.on_scale.with_entry(product.code, product) })
 }
 
-// Makes a kept package the one on the scale. Returns false if none has this serial.
-fn Counter.bring_back(edit self, wanted: Int?, how: CameBack, now_ms: u64) -> Bool {
-  // The sale on the scale has to hold nothing but keys.
-  proved require if wanted is some(serial) and @kept.sales.has(serial) { @sale.came_back is none }
-  proved require how is :by_recall or wanted == @kept.last_left
+// Makes a kept package the one on the scale.
+fn Counter.bring_back(edit self, serial: Int, how: CameBack, now_ms: u64) {
+  proved require @kept.sales.has(serial) and (how is :by_recall or serial == @kept.last_left)
+  proved require @sale.came_back is none  // The sale on the scale has to hold nothing but keys.
   proved require @scale.load(now_ms) is :settled(_)
-  claim result == (wanted is some(serial) and (old @kept).sales.has(serial))
-  claim if wanted is some(serial) and (old @kept).sales.get(serial) is some(back) {
+  claim if (old @kept).sales.get(serial) is some(back) {
     keys = sharing.keys_after(back.contents, old @sale.contents, :same_package, @scale.load(now_ms))
     keeping.is_removed(old @kept, serial, @kept)
       and identical(@keyed, (old @keyed).after_return(serial))
@@ -173,22 +162,10 @@ fn Counter.bring_back(edit self, wanted: Int?, how: CameBack, now_ms: u64) -> Bo
       and sharing.weighs_the_same(back.contents, @sale.contents)
       and (@sale.contents.items == back.contents.items or not old @sale.contents.items.is_empty())
       and (back.is_weighed(@scale.load(now_ms)) or not back.is_weighed((old @scale).load(now_ms)))
-  } else {
-    identical(self, old self)
+      and resting.comes_back_at_own_weight(back, keys, old @scale, @scale, now_ms)
   }
 
-  claim if wanted is some(serial) and (old @kept).sales.get(serial) is some(back) {
-    resting.comes_back_at_own_weight(
-      back,
-      sharing.keys_in(@sale.contents),
-      old @scale,
-      @scale,
-      now_ms,
-    )
-  }
-
-  serial = wanted else return false
-  sale = @kept.sales.get(serial) else return false
+  sale = @kept.sales.get(serial) else never
   meanwhile = replace(edit @sale, Sale { ..sale, came_back: how })
   @kept.forget(serial)
   prove every other, away in @kept.sales { is_priced_as_keyed(away, @keyed.when_left(other)) }
@@ -215,7 +192,6 @@ fn Counter.bring_back(edit self, wanted: Int?, how: CameBack, now_ms: u64) -> Bo
   }
 
   if not is_at_old_weight { @prefer_lighter_weight(proof_only(now_ms)) }
-  true
 }
 
 // A package that has come back lighter is allowed its wobble, just as it would be on the scale.
@@ -254,43 +230,4 @@ fn Counter.cancel(edit self, load: Load) {
 
   @sale = Sale { serial: @sale.serial }
   @keyed = proof_only(Keyed { left: @keyed.left })
-}
-
-fn Counter.refusal(self, key: Key, load: Load) -> Refusal? {
-  contents = @sale.contents
-  has_product = contents.chosen_item() is not none
-  match key {
-    // Nobody could say which side of the key a moving weight belongs to.
-    :product(_) | :container if contents.gross > 0 and load is not :settled(_) => :not_settled
-    :container_weighs(_) | :same_package if load is not :settled(_) => :not_settled
-    :cancel if load is not :settled(_) | :empty => :not_settled
-    :same_package if @is_too_light_for_lifted(load) => :no_package
-    :same_package if contents.net() > 0 or @sale.came_back is some(:by_recall) => :sale_under_way
-    :recall(recall) => @recall_refusal(recall, load)
-    :void_package(number) => match @kept.with_number(number) {
-      some(sale) => if sale.approved is none { :no_label } else { none }
-      none => :no_package
-    }
-    :target(_) | :container_weighs(_) | :print if not has_product => :no_product
-    :void_label if @sale.approved is none and not @sale.is_print_asked => :no_label
-    else => none
-  }
-}
-
-fn Counter.recall_refusal(self, recall: Recall, load: Load) -> Refusal? {
-  :settled(gross) = load else return :not_settled
-  sale = @kept.with_number(recall.number) else return :no_package
-  if sale.contents.is_too_light(gross, @scale.settings.wobble_grams) { return :no_package }
-
-  // Even emptied, a package that came back would be lost, and its prices taken for keys.
-  if @sale.contents.net() > 0 or @sale.came_back is not none { return :sale_under_way }
-  if recall.is_confirmed or @scale.could_weigh(sale.contents.gross) { return none }
-  :not_old_weight(sale.contents.gross)
-}
-
-// Taking a leftover for the lifted package would void the label of a customer who has gone.
-fn Counter.is_too_light_for_lifted(self, load: Load) -> Bool {
-  load is :settled(gross)
-    and @kept.last() is some(lifted)
-    and lifted.contents.is_too_light(gross, @scale.settings.wobble_grams)
 }
