@@ -79,27 +79,6 @@ fn Contents.product_with(self, code: u64) -> Product? {
 
 pub fn Contents.gross_without_chosen(self) -> Grams? { @gross - (try @chosen_item()).grams }
 
-// Returns the package's weight without this product, if it has a loss, and a fall to `lowest` is
-// within the wobble of all of that product.
-pub fn Contents.gross_without_lost(self, code: u64?, lowest: Grams, wobble: u32) -> Grams? {
-  claim if code is some(named) and @loss is not none and lowest < @gross {
-    held = grams_of(@items, named)
-    if held > 0 and (@gross - lowest - held).abs() <= wobble {
-      result is some(without) and without == @gross - held
-    } else {
-      result is none
-    }
-  } else {
-    result is none
-  }
-
-  if @loss is none or lowest >= @gross { return none }
-
-  item = try @items.first_where(held => held.product.code == code)
-  without = @gross - item.grams
-  if item.grams > 0 and (lowest - without).abs() <= wobble { without } else { none }
-}
-
 // Whether the package holds food, and this load is too light to be either its emptied containers,
 // or its food without a lid or a hand that was counted as container.
 pub fn Contents.is_too_light(self, gross: Grams, wobble: u32) -> Bool {
@@ -188,56 +167,73 @@ fn Contents.is_more_than_lid(self, gross: Grams, wobble: u32) -> Bool {
   gross < @gross and @tare_before_rise is some(tare) and gross < @net() + tare - wobble
 }
 
-// Whether the product with this code, or the containers for none, could have had the loss that this
-// weight would hide.
-pub fn Contents.can_explain_loss(self, code: u64?, gross: Grams, wobble: u32) -> Bool {
-  proved require @would_hide_loss(gross)
-  claim result == sharing.can_explain_loss(self, code, gross, wobble)
+// A key explains a loss by naming the product with this code, or the containers for none. This
+// returns the weight that the loss took the package down to, if the load is now at `gross`. A loss
+// that's within the wobble of all of the named product is just that product.
+pub fn Contents.gross_after_loss(self, named: u64?, gross: Grams, wobble: u32) -> Grams {
+  claim result == sharing.gross_after_loss(self, named, gross, wobble)
 
-  loss = @loss else never
-  source = @items.find_where(item => item.product.code == code)
-  if code is not none and source is none { return false }
+  loss = @loss else return gross
+  lowest = if gross > @gross { loss.lowest } else { gross }
+  item = @items.first_where(held => held.product.code == named) else return lowest
+  without = @gross - item.grams
+  if max(lowest, without) < @gross and (lowest - without).abs() <= wobble {
+    without
+  } else {
+    lowest
+  }
+}
+
+// Whether what's named could have had the loss that this weight would hide.
+pub fn Contents.can_explain_loss(self, named: u64?, gross: Grams, wobble: u32) -> Bool {
+  proved require @would_hide_loss(gross)
+  claim result == sharing.can_explain_loss(self, named, gross, wobble)
+
+  source = @position_of(named)
+  if named is not none and source is none { return false }
 
   // What had the rise can always afford the loss, which is smaller.
-  if source == (if @is_adding_containers { none } else { @chosen }) { return true }
+  if source == @owner_after_loss(gross) { return true }
 
   held = if source is some(at) { @items[at].grams } else { @tare }
-  held >= @gross - (@gross_without_lost(code, loss.lowest, wobble) else loss.lowest)
+  held >= @gross - @gross_after_loss(named, gross, wobble)
 }
 
-// Follows the scale to a weight that would hide a loss, by taking the loss from the product with
-// this code, or from the containers for none. The rise since then goes where the keys in force say.
-pub fn Contents.explain_loss(edit self, code: u64?, gross: Grams, wobble: u32) {
-  proved require @would_hide_loss(gross) and @can_explain_loss(code, gross, wobble)
-  claim @gross == gross
-    and @loss is none
-    and sharing.is_loss_explained(old self, code, self, wobble)
-
-  loss = @loss else never
-  source = @items.find_where(item => item.product.code == code)
-  lowest = @gross_without_lost(code, loss.lowest, wobble) else loss.lowest
-  owner = if @is_adding_containers { none } else { @chosen }
-  if source != owner { _ = @give_change(source, lowest) }
-  _ = @give_change(owner, gross)
-}
-
-// Takes out all of this product, to explain a loss at this weight. Anything more than the rest of
-// the package weighs is container, since it's only wobble, and mustn't be sold.
-pub fn Contents.take_out_all(edit self, code: u64, gross: Grams) {
-  proved require grams_of(@items, code) > 0
-  spec without = old @gross - grams_of(old @items, code)
-
-  claim @gross == max(without, gross) and @tare == old @tare + @gross - without and @loss is none
-  claim every other: u64 {
-    grams_of(@items, other) == if other == code { 0 } else { grams_of(old @items, other) }
+// Takes the loss from what's named, and then follows any rise from there to this weight. Below the
+// old weight, what's named may weigh too little, and then the loss stays.
+pub fn Contents.explain_loss(edit self, named: u64?, gross: Grams, wobble: u32) {
+  proved require @loss is not none
+  proved require if gross > @gross { @can_explain_loss(named, gross, wobble) }
+  claim if gross > old @gross {
+    @gross == gross and @loss is none and sharing.is_loss_explained(old self, named, self, wobble)
+  } else if named is some(code) and not identical(self, old self) {
+    fallen = sharing.gross_after_loss(old self, named, gross, wobble)
+    sharing.is_taken_from(old self, code, fallen, self) and @gross == max(fallen, gross)
+  } else {
+    identical(self, old self)
+      and not (named is some(code) and sharing.is_all_lost(old self, code, gross, wobble))
   }
 
   claim @items.map(item => item.product) == (old @items).map(item => item.product)
-  claim @chosen == old @chosen and @lightest_tare == old @lightest_tare
+  claim @chosen == old @chosen
 
-  at = @items.find_where(item => item.product.code == code) else return
-  _ = @give_change(at, @gross - @items[at].grams)
-  if gross > @gross { _ = @give_change(none, gross) }
+  (source, owner) = (@position_of(named), @owner_after_loss(gross))
+  if named is not none and source is none { return }
+
+  fallen = @gross_after_loss(named, gross, wobble)
+  if source != owner and not @give_change(source, fallen) { return }
+  if gross > @gross { _ = @give_change(owner, gross) }
+}
+
+// Returns the position of the item that a rise from a loss to this weight belongs to, or none for
+// the containers. Above the old weight, that goes by the keys in force. Any lesser rise is only
+// wobble, which mustn't be sold.
+fn Contents.owner_after_loss(self, gross: Grams) -> Size? {
+  if gross > @gross and not @is_adding_containers { @chosen } else { none }
+}
+
+fn Contents.position_of(self, code: u64?) -> Size? {
+  @items.find_where(item => item.product.code == code)
 }
 
 // Gives the whole change to the item at this position, or to the containers for none. Returns false

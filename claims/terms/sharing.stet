@@ -92,6 +92,26 @@ pub spec fn is_all_lost(before: Contents, code: u64, gross: Int, wobble: Int) ->
   held > 0 and loss_at(before, gross) is some(lost) and lost > 0 and (lost - held).abs() <= wobble
 }
 
+// The weight that a loss took the package down to, once a key has named what it came from.
+pub spec fn gross_after_loss(before: Contents, named: u64?, gross: Int, wobble: Int) -> Int {
+  if named is some(code) and is_all_lost(before, code, gross, wobble) {
+    before.gross - grams_of(before.items, code)
+  } else {
+    before.gross - (loss_at(before, gross) else before.gross - gross)
+  }
+}
+
+// The fall to `fallen` came from this product alone, and anything above that is container.
+pub spec fn is_taken_from(before: Contents, code: u64, fallen: Int, after: Contents) -> Bool {
+  after.tare == before.tare + after.gross - fallen
+    and after.loss is none
+    and after.lightest_tare == before.lightest_tare
+    and every other: u64 {
+      grams_of(after.items, other)
+        == grams_of(before.items, other) - (if other == code { before.gross - fallen } else { 0 })
+    }
+}
+
 // Whether this is a key that says where weight goes, and says something that could be true.
 pub spec fn is_possible(before: Contents, key: Key, gross: Int, wobble: Int) -> Bool {
   is_above = before.loss is not none and gross > before.gross

@@ -76,12 +76,11 @@ fn Counter.press(edit self, key: Key, now_ms: u64) -> Refusal? {
 
   match key {
     :product(product) => {
-      @explain_hidden_loss(product.code, load)
-      @explain_whole_loss(product.code, now_ms)
+      @explain_loss(product.code, now_ms)
       @choose(product)
     }
     :container => {
-      @explain_hidden_loss(none, load)
+      @explain_loss(none, now_ms)
       @sale.contents.set_adding_containers(true)
     }
     :container_weighs(tare) => @sale.contents.set_tare(tare)
@@ -94,7 +93,7 @@ fn Counter.press(edit self, key: Key, now_ms: u64) -> Refusal? {
     :void_package(_) => return none  // It's for another package, which `void_kept` deals with.
   }
 
-  // The key may explain a weight that couldn't be accounted for.
+  // The keys that are now in force may account for a weight that the earlier ones couldn't.
   if @scale.load(now_ms) is :settled(gross) {
     @sale.contents.weigh(gross, @scale.settings.wobble_grams)
   }
@@ -102,41 +101,22 @@ fn Counter.press(edit self, key: Key, now_ms: u64) -> Refusal? {
   none
 }
 
-// Above the package's old weight, a key that says where weight goes has to explain any loss first.
-fn Counter.explain_hidden_loss(edit self, named: u64?, load: Load) {
-  if load is :settled(gross) and @sale.contents.would_hide_loss(gross) {
-    @sale.contents.explain_loss(named, gross, @scale.settings.wobble_grams)
-  }
-}
+// Takes the package's loss, if it has one, from the product with this code, or from the containers
+// for none.
+fn Counter.explain_loss(edit self, named: u64?, now_ms: u64) {
+  proved require @choice_refusal(named, @scale.load(now_ms)) is none
 
-// Below the old weight, a loss that's within the wobble of all of this product is just that.
-fn Counter.explain_whole_loss(edit self, code: u64, now_ms: u64) {
-  spec before = old @sale.contents
-  spec without = before.gross - grams_of(before.items, code)
-
-  claim if (old @scale).load(now_ms) is :settled(gross)
-      and gross <= before.gross
-      and sharing.is_all_lost(before, code, gross, @scale.settings.wobble_grams) {
-    prefers(old @scale, without, now_ms, @scale)
-      and @scale.load(now_ms) is :settled(counted)
-      and @sale.contents.gross == max(without, counted)
-      and @sale.contents.tare == before.tare + @sale.contents.gross - without
-      and @sale.contents.loss is none
-      and @sale.contents.lightest_tare == before.lightest_tare
-      and every other: u64 {
-        grams_of(@sale.contents.items, other)
-          == if other == code { 0 } else { grams_of(before.items, other) }
-      }
-  } else {
-    identical(self, old self)
-  }
-
-  claim @scale.recent == old @scale.recent and @scale.settings == old @scale.settings
+  if @sale.contents.loss is none { return }
 
   :settled(gross) = @scale.load(now_ms) else return
-  rest = @sale.contents.gross_without_lost(code, gross, @scale.settings.wobble_grams) else return
-  _ = @scale.prefer(rest)
-  if @scale.load(now_ms) is :settled(counted) { @sale.contents.take_out_all(code, counted) }
+  wobble = @scale.settings.wobble_grams
+  if gross < @sale.contents.gross {
+    _ = @scale.prefer(@sale.contents.gross_after_loss(named, gross, wobble))
+  }
+
+  if @scale.load(now_ms) is :settled(counted) {
+    @sale.contents.explain_loss(named, counted, wobble)
+  }
 }
 
 fn Counter.choose(edit self, product: Product) {
