@@ -2,7 +2,7 @@
 
 must only panic explicitly
 
-part src/counter/readings, src/counter/keys, src/counter/refusals
+part src/counter/readings, src/counter/own_weights, src/counter/keys, src/counter/refusals
 part src/counter/labels, src/counter/prompts
 part claims/call, claims/weighing, claims/containers, claims/prices, claims/numbers
 part claims/valid_labels, claims/handing_over, claims/kept_packages

@@ -10,7 +10,7 @@ spec fn Counter.has_dipped(self, grams: i32) -> Bool {
 // Whether following the scale to this weight would take nothing but food that isn't approved.
 spec fn Counter.is_harmless(self, gross: Grams) -> Bool {
   gross == @sale.contents.gross
-    or (@sale.spares_approved(gross)
+    or (spares_approved(@sale, gross)
       and not @sale.contents.is_adding_containers
       and not @was_swapped(gross))
 }

@@ -24,7 +24,7 @@ pub fn Item.is_covered_by(self, items: [Item]) -> Bool {
 pub data Loss { lowest: Grams, latest: Grams }
 
 pub type Contents {
-  // The last weight that was accounted for.
+  // The latest weight that was accounted for, which is called the old weight.
   pub readonly gross: Grams = 0,
   // The weight of all of the containers.
   pub readonly tare: Grams = 0,

@@ -2,11 +2,10 @@
 
 must only panic explicitly
 
-import /claims/terms/resting
 import /claims/terms/sharing
-import ./contents { Contents, Item, grams_of }
+import ./contents { Contents, Item }
 import ./label { Label }
-import ./scale { Grams, Load, max_grams }
+import ./scale { Grams, Load }
 
 pub type CameBack = as_same_package | by_recall
 
@@ -28,55 +27,6 @@ pub data Sale {
 // Whether the load has settled, and the contents account for all of it.
 pub fn Sale.is_weighed(self, load: Load) -> Bool { load == :settled(@contents.gross) }
 
-// Returns the weights at which a gram of wobble would make a difference, by voiding a label, adding
-// a product to it or changing its price. One that would take away approved food comes after the
-// last weight, so that a bump can't cost the package its label.
-pub fn Sale.expected_weights(self) -> List<Grams> {
-  claim every weight in result { resting.own_weights(self).has(weight) }
-  claim every weight in resting.own_weights(self) {
-    weight > max_grams or any expected in result { expected == weight }
-  }
-
-  claim any at, last in result {
-    last == @contents.gross and every earlier in 0..at {
-      @spares_approved(result[earlier]) and not @contents.is_adding_containers
-    }
-  }
-
-  if @contents.is_adding_containers { return [@contents.gross] }  // The food isn't changing.
-
-  var weights = List<Grams>()
-  if @approved is some(items) and gross_of(items, @contents.tare) is some(approved) {
-    weights.push(approved)
-  }
-
-  if @contents.gross_without_chosen() is some(without) { weights.push(without) }
-
-  weights.filter(weight => @spares_approved(weight))
-    + [@contents.gross]
-    + weights.filter(weight => not @spares_approved(weight))
-}
-
-// Whether the chosen product could give a fall to this weight, and lose none that's approved.
-pub fn Sale.spares_approved(self, gross: Grams) -> Bool {
-  chosen = @contents.chosen_item() else return false
-  left = chosen.grams - (@contents.gross - gross)
-  if not 0 <= left <= chosen.grams { return false }
-
-  approved = @approved else return true
-  approved.all(item => item.product.code != chosen.product.code or item.grams <= left)
-}
-
-// Returns none if containers that were added since would make that too heavy for any scale.
-fn gross_of(items: [Item], tare: Grams) -> Grams? {
-  spec total = tare + items.sum(item => item.grams)
-  claim if result is some(gross) { gross == total } else { total > max_grams }
-
-  var gross = tare
-  for item in items { gross = try Grams.of(gross + item.grams) }
-  gross
-}
-
 // Sets how much of the chosen product is wanted.
 pub fn Sale.set_target(edit self, grams: Grams) {
   proved require @contents.chosen_item() is not none
@@ -86,12 +36,13 @@ pub fn Sale.set_target(edit self, grams: Grams) {
 }
 
 // Gives a package that has come back the keys that were pressed while it was away, since they say
-// what was added or removed there, and may correct a price.
-pub fn Sale.repeat_keys(edit self, meanwhile: Sale, load: Load) {
+// what was added or removed there, and may correct a price. `is_heavier` says that the load is
+// above its old weight.
+pub fn Sale.repeat_keys(edit self, meanwhile: Sale, is_heavier: Bool) {
   claim sharing.weighs_the_same(old @contents, @contents)
   claim @contents.items == old @contents.items or not meanwhile.contents.items.is_empty()
   claim sharing.keys_in(@contents)
-    == sharing.keys_after(old @contents, meanwhile.contents, :same_package, load)
+    == sharing.keys_on_return(old @contents, meanwhile.contents, is_heavier)
 
   claim every item in @contents.items {
     (any later in meanwhile.contents.items { later.product == item.product })
@@ -103,10 +54,7 @@ pub fn Sale.repeat_keys(edit self, meanwhile: Sale, load: Load) {
   for code, grams in meanwhile.targets { @targets[code] = grams }
 
   // What was added after a loss, and before the package left, belongs to the keys in force then.
-  if @contents.loss is some(loss)
-      and @contents.would_hide_loss(loss.latest)
-      and load is :settled(gross)
-      and @contents.would_hide_loss(gross) {
+  if is_heavier and @contents.loss is some(loss) and @contents.would_hide_loss(loss.latest) {
     return
   }
 

@@ -50,6 +50,9 @@ data Run {
   weight: i32? = none,
 }
 
+// How far a run has come. It has strayed if it was waited for, and its readings now fit no weight.
+type Settling = waiting | settled | strayed
+
 pub type Scale {
   pub readonly settings: ValidSettings,
   run: Run? = none,
@@ -197,33 +200,35 @@ pub spec fn prefers(before: Scale, weight: Int, now_ms: u64, after: Scale) -> Bo
 
 pub fn Scale.new(settings: ValidSettings) -> Scale { Scale { settings } }
 
-// Takes in a reading. If the load comes to rest within the wobble of one of the `expected` weights,
+// Takes in a reading. If the load comes to rest within the wobble of one of `own_weights`,
 // it's given the first such weight, so that a package weighs just the same after a bump as before
 // it.
-pub fn Scale.read(edit self, reading: Reading, expected: [Grams]) {
+pub fn Scale.read(edit self, reading: Reading, own_weights: [Grams]) {
   // `recent` always holds the latest readings, with none left out.
   claim @recent == old @recent + [reading] or @recent == [reading]
   claim if is_steady(old self, reading) { @recent == old @recent + [reading] }
   claim @settings == old @settings
 
-  // Only an expected weight is waited for.
+  // Only one of those weights is waited for.
   claim if @load(reading.at_ms) is :moving and lasted_ms(@recent) >= @settings.settle_ms {
-    any weight in expected { rests_near(@recent, weight, @settings) }
+    any weight in own_weights { rests_near(@recent, weight, @settings) }
   }
 
-  // A load settles at no other weight while it rests near an expected one.
+  // A load settles at no other weight while it rests near one of those.
   claim if (old self).load(reading.at_ms) is :moving and @load(reading.at_ms) is :settled(gross) {
-    every at, weight in expected {
+    every at, weight in own_weights {
       is_near = rests_near(@recent, weight, @settings)
         or has_settled(@recent, weight, reading.at_ms, @settings)
       if is_near and weight > @settings.empty_grams {
-        any chosen in 0..=at { expected[chosen] == gross }
+        any chosen in 0..=at { own_weights[chosen] == gross }
       }
     }
   }
 
   Reading { at_ms, grams } = reading
-  if edit @run is some(run) and run.add(reading, @settings) and run.settle(expected, @settings) {
+  if edit @run is some(run)
+      and run.add(reading, @settings)
+      and run.settle(own_weights, @settings) is not :strayed {
     @recent = proof_only(@recent + [reading])
   } else {
     @run = Run { start_ms: at_ms, end_ms: at_ms, low: grams, high: grams, latest: grams }
@@ -243,23 +248,31 @@ pub fn Scale.could_weigh(self, weight: Grams) -> Bool {
   @run is some(run) and run.weight is not none and run.fits(i32(weight), @settings)
 }
 
-// Gives the load this weight if it could have it, for one that's only known after it has settled.
-// Returns false if it couldn't. That includes a weight that's out of range, since only a reading
-// can take a package away.
-pub fn Scale.prefer(edit self, weight: Grams) -> Bool {
+// Whether the load could be given this weight. It can't have one that's out of range, since only a
+// reading can take a package away.
+pub fn Scale.can_count_as(self, weight: Grams) -> Bool {
+  claim every now_ms: u64 {
+    if @load(now_ms) is :settled(_) { result == allows(self, weight, now_ms) }
+  }
+
+  @settings.empty_grams < weight <= @settings.capacity_grams and @could_weigh(weight)
+}
+
+// Gives a load that has already settled the first of these weights that it can count as, if any.
+pub fn Scale.prefer(edit self, own_weights: [Grams]) {
   claim @recent == old @recent and @settings == old @settings
-  claim result or identical(self, old self)
   claim every now_ms: u64 {
     if (old self).load(now_ms) is :settled(_) {
-      result == allows(old self, weight, now_ms) and prefers(old self, weight, now_ms, self)
+      if own_weights.first_where(weight => allows(old self, weight, now_ms)) is some(first) {
+        @load(now_ms) == :settled(first)
+      } else {
+        identical(self, old self)
+      }
     }
   }
 
-  is_in_range = @settings.empty_grams < weight <= @settings.capacity_grams
-  if not (is_in_range and @could_weigh(weight)) { return false }
-
+  weight = own_weights.first_where(own => @can_count_as(own)) else return
   if edit @run is some(run) { run.weight = i32(weight) }
-  true
 }
 
 pub fn Scale.load(self, now_ms: u64) -> Load {
@@ -306,14 +319,15 @@ fn Run.add(edit self, reading: Reading, settings: Settings) -> Bool {
 }
 
 // Chooses the weight once the settling time is up. The run may have begun with the end of a bump,
-// so an expected weight that the readings had come to by then is given a settling time of its own.
-// Returns false if the readings have strayed meanwhile, and fit no weight.
-fn Run.settle(edit self, expected: [Grams], settings: Settings) -> Bool {
-  if @weight is not none or not @is_time_up(settings) { return true }
+// so one of the package's own weights that the readings had come to by then is given a settling
+// time of its own.
+fn Run.settle(edit self, own_weights: [Grams], settings: Settings) -> Settling {
+  if @weight is not none { return :settled }
+  if not @is_time_up(settings) { return :waiting }
 
   middle = i32((Int(@low) + @high).floor_div(2))
-  for at, weight in expected {
-    invariant every earlier in expected[..at] {
+  for at, weight in own_weights {
+    invariant every earlier in own_weights[..at] {
       not @fits(i32(earlier), settings)
         and (earlier <= settings.empty_grams
           or not @is_near_since(i32(earlier), @start_ms + settings.settle_ms, settings))
@@ -321,18 +335,20 @@ fn Run.settle(edit self, expected: [Grams], settings: Settings) -> Bool {
 
     if @fits(i32(weight), settings) {
       @weight = i32(weight)
-      return true
+      return :settled
     }
 
     // An empty scale is empty at either weight, so it needn't wait.
     is_empty = max(weight, Int(middle).abs()) <= settings.empty_grams
     if not is_empty and @is_near_since(i32(weight), @start_ms + settings.settle_ms, settings) {
-      return true
+      return :waiting
     }
   }
 
+  if not @fits(middle, settings) { return :strayed }
+
   @weight = middle
-  @fits(middle, settings)
+  :settled
 }
 
 // Whether every reading of the last settling time is within the wobble of this weight.

@@ -1,9 +1,9 @@
 // Returns the load after readings that are 100 ms apart.
-fn load_after(readings: [i32], expected: [Grams] = []) -> Load {
+fn load_after(readings: [i32], own_weights: [Grams] = []) -> Load {
   var scale = Scale.new(Settings {}), at_ms: u64 = 0
   for grams in readings {
     at_ms += 100
-    scale.read(Reading { at_ms, grams }, expected)
+    scale.read(Reading { at_ms, grams }, own_weights)
   }
 
   scale.load(at_ms)
@@ -35,31 +35,31 @@ test "a trembling hand or a slow pour never settles" {
   expect load_after(List.filled_by(50, i => i32(100 + i))) == :moving
 }
 
-test "an expected weight is kept only if every reading is near it" {
+test "an own weight counts only if every reading of the last settling time is near it" {
   expect load_after(steady(202), [150, 200, 201]) == :settled(200)
   expect load_after(steady(203), [200]) == :settled(203)
   expect load_after(steady(202)[..6] + [203], [200]) == :settled(202)
 }
 
-test "an expected weight that a load comes to in time gets a whole settling time of its own" {
+test "an own weight that a load comes to in time gets a whole settling time of its own" {
   lead_in = List.filled(each(1..=6), i32(203))
   expect load_after(lead_in + steady(202)[..6], [200]) == :moving
   expect load_after(lead_in + steady(202), [200]) == :settled(200)
   expect load_after(steady(203) + steady(202), [200]) == :settled(203)
 }
 
-test "a load that's waited for may wobble anywhere near the expected weight" {
+test "a load that's waited for may wobble anywhere near an own weight" {
   expect load_after(steady(197)[..6] + [199, 201, 201, 199, 201, 199, 201], [200]) == :settled(200)
 }
 
-test "a load that doesn't stay near an expected weight settles where it would have" {
+test "a load that doesn't stay near an own weight settles where it would have" {
   waiting = [203] + steady(202)[..6]
   expect load_after(waiting + [each(203, 204)], [200]) == :settled(202)
   expect load_after(waiting + [205], [200]) == :moving
   expect load_after(waiting + steady(205), [200]) == :settled(205)
 }
 
-test "the first expected weight that a load rests near wins, whatever led up to it" {
+test "the first own weight that a load rests near wins, whatever led up to it" {
   expect load_after([199] + steady(201), [203, 200]) == :settled(203)
   expect load_after([199, 201] + steady(200), [203, 198, 202]) == :settled(198)
   expect load_after([199, 201] + steady(200)[..5] + [201], [198, 202]) == :settled(202)

@@ -8,17 +8,17 @@ import /src/scale { Load, Scale, allows, has_settled, lasted_ms, rests_near }
 import ./printing
 import ./sharing { KeysInForce }
 
-// The package's last weight, its approved weight and its weight without the chosen product. The
+// The package's old weight, its approved weight and its weight without the chosen product. The
 // food isn't changing under the container key, so only the first counts there.
 pub spec fn own_weights(sale: Sale) -> [Int] {
   contents = sale.contents
-  last = Int(contents.gross)
-  if contents.is_adding_containers { return [last] }
+  old_weight = Int(contents.gross)
+  if contents.is_adding_containers { return [old_weight] }
 
-  [last, approved_weight(sale), last - (contents.chosen_item()?.grams else 0)]
+  [old_weight, approved_weight(sale), old_weight - (contents.chosen_item()?.grams else 0)]
 }
 
-// This is the last weight if nothing is approved.
+// This is the old weight if nothing is approved.
 spec fn approved_weight(sale: Sale) -> Int {
   items = sale.approved else return sale.contents.gross
   sale.contents.tare + items.sum(item => item.grams)
@@ -26,7 +26,7 @@ spec fn approved_weight(sale: Sale) -> Int {
 
 // A load that was moving takes longer than the settling time only while it rests near one of the
 // package's own weights. If it settles near one, it counts as one, whatever readings led up to it.
-// After a dip to empty, only the last weight is sure to be the same package's.
+// After a dip to empty, only the old weight is sure to be the same package's.
 pub spec fn counts_as_own_weight(sale: Sale, has_dipped: Bool, scale: Scale, now_ms: u64) -> Bool {
   (readings, settings) = (scale.recent, scale.settings)
   match scale.load(now_ms) {
@@ -43,14 +43,14 @@ pub spec fn counts_as_own_weight(sale: Sale, has_dipped: Bool, scale: Scale, now
   }
 }
 
-// The load was moving, and has just settled within the wobble of the package's last weight. The
+// The load was moving, and has just settled within the wobble of the package's old weight. The
 // package held all that was approved.
 pub spec fn is_only_bumped(sale: Sale, before: Scale, after: Scale, now_ms: u64) -> Bool {
-  last = sale.contents.gross
+  old_weight = sale.contents.gross
   before.load(now_ms) is :moving
     and after.load(now_ms) is :settled(_)
-    and after.settings.empty_grams < last
-    and has_settled(after.recent, last, now_ms, after.settings)
+    and after.settings.empty_grams < old_weight
+    and has_settled(after.recent, old_weight, now_ms, after.settings)
     and has_all_approved(sale)
 }
 
@@ -95,7 +95,7 @@ pub spec fn comes_back_at_own_weight(
 }
 
 // The load now counts as one of these weights that's below the old one, if the readings allow any.
-pub spec fn prefers_lighter(
+spec fn prefers_lighter(
   weights: [Int],
   old_weight: Int,
   before: Scale,

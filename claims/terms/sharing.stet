@@ -26,17 +26,23 @@ pub spec fn keys_after(before: Contents, on_scale: Contents, key: Key?, load: Lo
     some(:product(product)) => KeysInForce { product: product.code, is_container_on: false }
     some(:container) => KeysInForce { product: keys.product, is_container_on: true }
     some(:container_weighs(_)) => KeysInForce { product: keys.product, is_container_on: false }
-    some(:same_package | :recall(_)) if is_above_loss(before, load) and left_above_loss(before) =>
-      keys
-    some(:same_package | :recall(_)) if on_scale.chosen_item() is not none => KeysInForce {
-      ..keys_in(on_scale),
-      tare_before_rise: none,
-    }
-    some(:same_package | :recall(_)) if on_scale.is_adding_containers => KeysInForce {
-      product: keys.product,
-      is_container_on: true,
-    }
+    some(:same_package | :recall(_)) =>
+      keys_on_return(before, on_scale, load is :settled(gross) and gross > before.gross)
     else => keys
+  }
+}
+
+// `is_heavier` says that the package has come back above its old weight.
+pub spec fn keys_on_return(back: Contents, on_scale: Contents, is_heavier: Bool) -> KeysInForce {
+  keys = keys_in(back)
+  if is_heavier and left_above_loss(back) {
+    keys
+  } else if on_scale.chosen_item() is not none {
+    KeysInForce { ..keys_in(on_scale), tare_before_rise: none }
+  } else if on_scale.is_adding_containers {
+    KeysInForce { product: keys.product, is_container_on: true }
+  } else {
+    keys
   }
 }
 

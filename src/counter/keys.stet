@@ -109,14 +109,9 @@ fn Counter.explain_loss(edit self, named: u64?, now_ms: u64) {
   if @sale.contents.loss is none { return }
 
   :settled(gross) = @scale.load(now_ms) else return
-  wobble = @scale.settings.wobble_grams
-  if gross < @sale.contents.gross {
-    _ = @scale.prefer(@sale.contents.gross_after_loss(named, gross, wobble))
-  }
-
-  if @scale.load(now_ms) is :settled(counted) {
-    @sale.contents.explain_loss(named, counted, wobble)
-  }
+  @scale.prefer(@weights_to_prefer(:loss_explained(named, gross)))
+  :settled(counted) = @scale.load(now_ms) else never
+  @sale.contents.explain_loss(named, counted, @scale.settings.wobble_grams)
 }
 
 fn Counter.choose(edit self, product: Product) {
@@ -152,49 +147,12 @@ fn Counter.bring_back(edit self, serial: Int, how: CameBack, now_ms: u64) {
   @keyed = proof_only(@keyed.after_return(serial))
   prove every other, away in @kept.sales { is_priced_as_keyed(away, @keyed.when_left(other)) }
 
-  // Until this key the load could have been the next customer's, so it was weighed as it read.
-  is_at_old_weight = @scale.prefer(@sale.contents.gross)
-  prove is_priced_as_keyed(@sale, (old @keyed).when_left(serial))
-  prove has_every_key(meanwhile, old @keyed.on_scale)
-  prove is_priced_as_keyed(meanwhile, old @keyed.on_scale)
-  prove every code: u64 {
-    @keyed.on_scale.get(code)
-      == if (old @keyed.on_scale).has(code) {
-        (old @keyed.on_scale).get(code)
-      } else {
-        (old @keyed).when_left(serial).get(code)
-      }
-  }
-
-  @sale.repeat_keys(meanwhile, @scale.load(now_ms))
-  prove if @sale.contents.chosen_item() is some(item) {
-    item.grams == grams_of(@sale.contents.items, item.product.code)
-  }
-
-  if not is_at_old_weight { @prefer_lighter_weight(proof_only(now_ms)) }
-}
-
-// A package that has come back lighter is allowed its wobble, just as it would be on the scale.
-// That depends on the keys that were pressed while it was away.
-fn Counter.prefer_lighter_weight(edit self, now_ms: ProofOnly<u64>) {
-  proved require @scale.load(now_ms) is :settled(_)
-  spec own = resting.own_weights(old @sale)
-
-  claim @scale.recent == old @scale.recent and @scale.settings == old @scale.settings
-  claim resting.prefers_lighter(own, @sale.contents.gross, old @scale, @scale, now_ms)
-  claim if (old @scale).load(now_ms) is :settled(gross) and gross > @sale.contents.gross {
-    @scale.load(now_ms) == :settled(gross) or allows(old @scale, @sale.contents.gross, now_ms)
-  }
-
-  weights = @sale.expected_weights()
-  for at, weight in weights {
-    invariant identical(self, old self)
-    invariant every earlier in weights[..at] {
-      earlier >= @sale.contents.gross or not allows(@scale, earlier, now_ms)
-    }
-
-    if weight < @sale.contents.gross and @scale.prefer(weight) { return }
-  }
+  old_weight = @sale.contents.gross
+  is_heavier = @scale.load(now_ms) is :settled(gross)
+    and gross > old_weight
+    and not @scale.can_count_as(old_weight)
+  @sale.repeat_keys(meanwhile, is_heavier)
+  @scale.prefer(@weights_to_prefer(:came_back))
 }
 
 fn Counter.cancel(edit self, load: Load) {

@@ -59,40 +59,9 @@ fn Counter.read_scale(edit self, reading: Reading) {
     @is_harmless(gross)
   }
 
-  // Only a moving load is given a weight. After a swap it's the next customer's, and mustn't be
-  // pulled toward this one's weights.
-  var expected = if @scale.load(reading.at_ms) is :moving { @sale.expected_weights() } else { [] }
-  expected.retain(gross => not @was_swapped(gross))
-  spec was_moving = @scale.load(reading.at_ms) is :moving
-  prove every weight in expected {
-    resting.own_weights(@sale).has(weight) and not @was_swapped(weight)
-  }
-
-  prove if was_moving {
-    every weight in resting.own_weights(@sale) {
-      if 0 <= weight <= max_grams and not @was_swapped(weight) {
-        any kept in expected { kept == weight }
-      }
-    }
-  }
-
-  prove if was_moving {
-    any at, last in expected {
-      last == @sale.contents.gross and every earlier in 0..at {
-        @sale.spares_approved(expected[earlier]) and not @sale.contents.is_adding_containers
-      }
-    }
-  }
-
-  @scale.read(reading, expected)
-
-  // A very light tub can read as an empty scale when it comes back, and then couldn't be taken
-  // back.
-  if @scale.load(reading.at_ms) is :empty
-      and @sale.contents.gross == 0
-      and @kept.last() is some(lifted) {
-    _ = @scale.prefer(lifted.contents.gross)
-  }
+  is_moving = @scale.load(reading.at_ms) is :moving
+  @scale.read(reading, if is_moving { @weights_to_prefer(:settling) } else { [] })
+  if @scale.load(reading.at_ms) is :empty { @scale.prefer(@weights_to_prefer(:reads_empty)) }
 }
 
 fn Counter.follow_weight(edit self, gross: Grams) {
