@@ -263,8 +263,11 @@ pub fn Scale.prefer(edit self, own_weights: [Grams]) {
   claim @recent == old @recent and @settings == old @settings
   claim every now_ms: u64 {
     if (old self).load(now_ms) is :settled(_) {
-      if own_weights.first_where(weight => allows(old self, weight, now_ms)) is some(first) {
-        @load(now_ms) == :settled(first)
+      if any weight in own_weights { allows(old self, weight, now_ms) } {
+        @load(now_ms) is :settled(gross)
+          and own_weights.has(gross)
+          and allows(old self, gross, now_ms)
+          and (gross == own_weights[0] or not allows(old self, own_weights[0], now_ms))
       } else {
         identical(self, old self)
       }

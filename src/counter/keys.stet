@@ -4,72 +4,35 @@ part of deli
 
 // Carries out a key, or returns why it's refused, and then changes nothing.
 fn Counter.press(edit self, key: Key, now_ms: u64) -> Refusal? {
-  spec prior = (old self).goes_on_with(key)
-  spec wobble = (old @scale).settings.wobble_grams
-  spec emptied = sharing.emptied_by(prior.contents, key, (old @scale).load(now_ms), wobble)
+  spec call = Call { was: old self, now_ms, event: :key(key), refusal: result }
 
-  claim if result is none {
-    @keeps_packages(old self, key, @scale.load(now_ms))
-      and @sale.serial == prior.serial
-      and if key is :cancel {
-        is_blank(@sale)
-      } else {
-        keys = @keys_after(old self, key, now_ms)
-        sharing.follows_keys(keys, false, @sale.contents)
-          and (key is :void_package(_)
-            or sharing.follows_first_rise(prior.contents, keys, @sale.contents, wobble))
-          and @sale.approved == (if key is :void_label { none } else { prior.approved })
-          and @sale.is_print_asked
-            == (key is :print or (prior.is_print_asked and key is not :void_label))
-      }
-  }
-
-  claim if result is none { @follows_product_keys(old self, key) }
-  claim if result is none and key is not :cancel {
-    @sale.came_back == keeping.came_back_after(old @sale, key)
-  }
-
+  claim if call.pressed() is none { identical(self, old self) }
+  claim if call.pressed() is not none { @keeps_packages(call) }
   claim if (old self).are_labels_approved() { @are_kept_labels_approved() }
-  claim if key is :recall(recall) {
-    result == keeping.recall_refusal(old @kept, old @sale, old @scale, recall, now_ms)
+
+  // A key only asks for a label or withdraws one. `review_label` does the rest.
+  claim if result is none and key is not :cancel | :void_package(_) {
+    @sale.approved == (if key is :void_label { none } else { call.prior().approved })
+      and @sale.is_print_asked
+        == (key is :print or (call.prior().is_print_asked and key is not :void_label))
   }
 
-  claim if key is :void_package(number) { result == keeping.void_refusal(old @kept, number) }
-  claim if @scale.load(now_ms) is :settled(gross)
-      and sharing.is_possible(old @sale.contents, key, gross, wobble) {
-    result is none
-  }
-
-  claim if result is none { @is_back_unchanged(old self, key, now_ms) }
-  claim if result is none { @is_back_at_own_weight(old self, key, now_ms) }
-  claim if result is none and key is not :void_package(_) and emptied is none {
-    @notes_loss(prior, key is :cancel, @scale.load(now_ms))
-  }
-
-  claim if result is none and key is not :cancel {
-    sharing.hides_no_loss(prior.contents, key, @sale.contents)
-      and sharing.notes_lightest_tare(prior.contents, key, @sale.contents)
-  }
-
-  claim if result is not none or key is :void_package(_) {
-    identical(self, old self)
-  } else if key is :container_weighs(tare) {
-    sharing.changes_only_chosen(prior.contents, @sale.contents)
-      and (@sale.contents.tare == tare or not prior.is_weighed(@scale.load(now_ms)))
-  } else if emptied is some(code) {
-    without = prior.contents.gross - grams_of(prior.contents.items, code)
-    prefers(old @scale, without, now_ms, @scale)
-      and sharing.is_emptied(prior.contents, code, @scale.load(now_ms), @sale.contents)
-  } else if sharing.explains_loss(prior.contents, key, @scale.load(now_ms)) {
-    @sale.is_weighed(@scale.load(now_ms))
-      and sharing.is_loss_explained(prior.contents, sharing.named_by(key), @sale.contents, wobble)
-  } else if key is not :cancel {
-    keys = @keys_after(old self, key, now_ms)
-    sharing.is_shared_out(prior.contents, keys, @sale.contents)
-      and if @scale.load(now_ms) is :settled(gross) and @sale.contents.gross != gross {
-        not sharing.can_account_for(prior.contents, keys, gross, wobble)
-      }
-  }
+  claim @recounts_load_only_for_a_reason(call)
+  claim @keeps_keys_in_force(call, false)
+  claim @shares_out_every_change(call)
+  claim @counts_only_settled_weights(call)
+  claim @counts_every_settled_weight(call)
+  claim @accepts_possible_keys(call)
+  claim @hides_no_loss(call)
+  claim @remembers_every_loss(call)
+  claim @takes_out_a_lost_product(call)
+  claim @follows_product_keys(call)
+  claim @notes_lightest_tare(call)
+  claim @takes_back_no_leftover(call)
+  claim @refuses_for_just_the_reasons(call)
+  claim @remembers_coming_back(call)
+  claim @comes_back_at_own_weight(call)
+  claim @comes_back_unchanged(call)
 
   load = @scale.load(now_ms)
   if @refusal(key, load) is some(refusal) { return refusal }
@@ -152,7 +115,13 @@ fn Counter.bring_back(edit self, serial: Int, how: CameBack, now_ms: u64) {
     and gross > old_weight
     and not @scale.can_count_as(old_weight)
   @sale.repeat_keys(meanwhile, is_heavier)
+  prove if @sale.contents.chosen_item() is some(item) {
+    item.grams == grams_of(@sale.contents.items, item.product.code)
+  }
+
   @scale.prefer(@weights_to_prefer(:came_back))
+  prove if allows(old @scale, old_weight, now_ms) { @scale.load(now_ms) == :settled(old_weight) }
+  prove is_heavier == (@scale.load(now_ms) is :settled(gross) and gross > old_weight)
 }
 
 fn Counter.cancel(edit self, load: Load) {

@@ -3,68 +3,37 @@
 part of deli
 
 // Voids the package's label if it has become wrong, and issues one if one is due.
-fn Counter.review_label(edit self, load: Load) -> Orders {
+fn Counter.review_label(edit self, load: Load, now_ms: ProofOnly<u64>) -> Orders {
+  proved require load == @scale.load(now_ms)
+
+  // This is all that a tick does.
+  spec call = Call { was: old self, now_ms, event: :tick, orders: result }
+
+  // Of the package's contents, only the container key can change.
   claim @sale.serial == old @sale.serial
   claim @sale.contents.chosen_item() == old @sale.contents.chosen_item()
-  claim @sale.contents.is_adding_containers
-    == (old @sale.contents.is_adding_containers
-      and not printing.approves(old @sale, none, load, @sale))
-  claim @sale.contents.tare_before_rise
-    == if @sale.contents.is_adding_containers { old @sale.contents.tare_before_rise } else { none }
-  claim @keeps_labels(old self, none)
-  claim if resting.holds_all_approved(old @sale, old @sale, load)
-      and resting.is_within_approved((old @register).valid_label(@sale.serial), old @sale) {
-    (result.void_label is none or result.print_label is not none)
-      and (old @sale.is_print_asked or @sale.approved == old @sale.approved)
-  }
-
-  claim if result.print_label is some(label) {
-    @register.valid_label(@sale.serial) == label
-      and label.id.package == @sale.serial
-      and label.number == number_of(@sale.serial)
-      and label.tare == @sale.contents.tare
-      and label.net == @sale.contents.net()
-      and label.lines.map(line => line.item) == printing.food_in(@sale)
-      and adds_up(label)
-  }
-
-  claim if result.print_label is some(label) {
-    old @printer is :ready and @printer == :printing(label.id)
-  } else {
-    @printer == old @printer
-  }
-
-  claim if result.void_label is some(id) { id.package == @sale.serial }
-  claim result.void_label is none or (old @register).valid_label(@sale.serial) is not none
   claim @sale.contents.items == old @sale.contents.items
-  claim @sale.contents.loss == old @sale.contents.loss
-  claim @sale.contents.tare == old @sale.contents.tare
-    and @sale.contents.gross == old @sale.contents.gross
-  claim if @register.valid_label(@sale.serial) is some(label) {
-    label.is_covered_by(@sale.contents.sold_items())
-      and label.net <= @sale.contents.net()
-      and (load is not :settled(_) or @sale.is_weighed(load))
-  }
-
-  claim if @register.valid_label(@sale.serial) is some(label) {
-    result.print_label == label or (old @register).valid_label(@sale.serial) == label
-  }
+  claim sharing.weighs_the_same(old @sale.contents, @sale.contents)
+  claim @keeps_keys_in_force(call, @approves(call))
 
   claim @register.follows(old @register, result)
-  claim printing.follows_print_key(old @sale, none, load, result, @sale, @register)
-  claim if @sale.approved is some(items) { not printing.may_lack(@sale, items, load) }
-  claim result.print_label is none or printing.holds_approved(@sale, load)
+  claim @label() is none or @sale.approved is not none
+  claim result.void_label is none or (old self).label() is not none
+  claim if resting.holds_all_approved(old @sale, old @sale, load) { @keeps_approved_label(call) }
 
-  claim @register.valid_label(@sale.serial) is none or @sale.approved is not none
-  claim if old @sale.approved is not none and result.void_label is not none {
-    (old @register).valid_label(@sale.serial) is some(label)
-      and printing.is_outdated(label, @sale, load, result)
-  }
-
-  claim if @printer is :ready and printing.holds_approved(@sale, load) { @is_label_right() }
-  claim if old (@sale.is_print_asked and @printer is :ready and @sale.contents.net() > 0) {
-    if old @sale.is_weighed(load) { @is_label_right() }
-  }
+  claim @labels_what_was_counted(call)
+  claim @labels_its_own_package(call)
+  claim @has_only_ordered_labels(call)
+  claim @never_overcharges(call)
+  claim @never_outweighs_the_load(call)
+  claim @labels_keyed_prices(call)
+  claim @voids_only_for_a_reason(call)
+  claim @voids_only_on_the_scale(call)
+  claim @keeps_their_labels(call)
+  claim @prints_one_at_a_time(call)
+  claim @follows_print_key(call)
+  claim @waits_for_no_missing_food(call)
+  claim @prints_what_was_approved(call)
 
   must_void = @register.valid_label(@sale.serial) is some(label) and @sale.must_void(label, load)
   if must_void {

@@ -21,6 +21,15 @@ type Occasion =
 // Returns the weights that the load may count as. The scale gives it the first that its readings
 // allow, and otherwise weighs it as it reads.
 inline fn Counter.weights_to_prefer(self, occasion: Occasion) -> List<Grams> {
+  claim if occasion is :came_back {
+    (own, old_weight) = (resting.own_weights(@sale), @sale.contents.gross)
+    result.first() == old_weight
+      and (every weight in result { weight <= old_weight and own.has(weight) })
+      and every weight in own {
+        weight > old_weight or any listed in result { listed == weight }
+      }
+  }
+
   contents = @sale.contents
   match occasion {
     // After a swap the load is the next customer's, and mustn't be pulled toward this one's

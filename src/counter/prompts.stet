@@ -3,15 +3,8 @@
 part of deli
 
 fn Counter.prompt(self, load: Load) -> Prompt {
-  claim if result is :take_package {
-    load is :settled(_) and @is_label_right() and @printer is not :printing(_)
-  }
-
-  claim if load is :empty and @sale.contents.items.is_empty() {
-    (result is :put_package_back)
-      == (keeping.last_to_leave_needs_label(@kept, @register)
-        or (not @kept.waiting.is_empty() and @printer is not :out_of_paper))
-  }
+  claim @lets_go_only_if_labelled(load, result)
+  claim @asks_for_packages_back(load, result, not @kept.waiting.is_empty())
 
   match load {
     :silent => :check_sensor

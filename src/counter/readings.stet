@@ -3,36 +3,22 @@
 part of deli
 
 fn Counter.read(edit self, reading: Reading) {
-  spec keys = sharing.keys_in(old @sale.contents)
+  spec call = Call { was: old self, now_ms: reading.at_ms, event: :reading(reading.grams) }
 
-  claim @leaves_only_if_lifted(old self, reading.grams, @scale.load(reading.at_ms))
-  claim @is_only_weighed(old self, @scale.load(reading.at_ms))
+  claim @is_only_weighed(old self)
   claim @register.serials.first == old @register.serials.first
+  claim @label() == (old @register).valid_label(@sale.serial)
+  claim if (old self).are_labels_approved() { @are_labels_approved() }
   claim if is_handed_over(old @sale, @scale.load(reading.at_ms), @scale.settings) {
     @has_left(old self)
   }
 
-  claim if (old @scale).load(reading.at_ms) is :moving {
-    resting.counts_as_own_weight(
-      old @sale,
-      (old self).has_dipped(reading.grams),
-      @scale,
-      reading.at_ms,
-    )
-  }
-
-  claim if resting.is_only_bumped(old @sale, old @scale, @scale, reading.at_ms) {
-    not @has_left(old self)
-      and resting.holds_all_approved(old @sale, @sale, @scale.load(reading.at_ms))
-  }
-
-  claim @notes_loss(old @sale, @has_left(old self), @scale.load(reading.at_ms))
-  claim @register.valid_label(@sale.serial) == (old @register).valid_label(@sale.serial)
-  claim if (old self).are_labels_approved() { @are_labels_approved() }
-  claim if @scale.load(reading.at_ms) is :settled(gross) and @sale.contents.gross != gross {
-    not @has_left(old self)
-      and not sharing.can_account_for(old @sale.contents, keys, gross, @scale.settings.wobble_grams)
-  }
+  claim @settles_at_own_weight(call)
+  claim @survives_a_bump(call)
+  claim @counts_only_settled_weights(call)
+  claim @counts_every_settled_weight(call)
+  claim @remembers_every_loss(call)
+  claim @leaves_only_if_lifted(call)
 
   @lowest = min(@lowest else reading.grams, reading.grams)
   @read_scale(reading)
@@ -65,7 +51,7 @@ fn Counter.read_scale(edit self, reading: Reading) {
 }
 
 fn Counter.follow_weight(edit self, gross: Grams) {
-  claim @is_only_weighed(old self, :settled(gross))
+  claim @is_only_weighed(old self)
   claim @register.serials.first == old @register.serials.first
   claim @notes_loss(old @sale, @has_left(old self), :settled(gross))
   claim if (old self).is_harmless(gross) and resting.has_all_approved(old @sale) {
