@@ -50,6 +50,10 @@ spec fn Keyed.when_left(self, serial: Int) -> SpecMap<u64, Product> {
 }
 
 spec fn Keyed.after_leaving(self, serial: Int) -> Keyed {
+  claim every other: Int {
+    identical(result.when_left(other), if other == serial { @on_scale } else { @when_left(other) })
+  }
+
   Keyed { left: @left.with_entry(serial, @on_scale) }
 }
 

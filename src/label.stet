@@ -78,7 +78,16 @@ fn price(item: Item) -> Int {
 pub fn Label.items(self) -> List<Item> { @lines.map(line => line.item) }
 
 // Whether the label lists exactly these items.
-pub fn Label.lists(self, items: [Item]) -> Bool { @items() == items }
+pub fn Label.lists(self, items: [Item]) -> Bool {
+  claim result == (@items() == items)
+
+  if @lines.size != items.size { return false }
+  for at, line in @lines {
+    if line.item != items[at] { return false }
+  }
+
+  true
+}
 
 // Whether these items have at least as much of each product as the label charges for, at its price.
 pub fn Label.is_covered_by(self, items: [Item]) -> Bool {

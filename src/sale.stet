@@ -94,5 +94,6 @@ pub fn Sale.approve_if_asked(edit self, load: Load) {
 }
 
 pub fn Sale.is_ready_to_print(self, load: Load) -> Bool {
-  @is_weighed(load) and @contents.net() > 0 and @approved == @contents.sold_items()
+  approved = @approved else return false
+  @is_weighed(load) and @contents.net() > 0 and approved == @contents.sold_items()
 }

@@ -267,7 +267,6 @@ pub fn Scale.prefer(edit self, own_weights: [Grams]) {
         @load(now_ms) is :settled(gross)
           and own_weights.has(gross)
           and allows(old self, gross, now_ms)
-          and (gross == own_weights[0] or not allows(old self, own_weights[0], now_ms))
       } else {
         identical(self, old self)
       }

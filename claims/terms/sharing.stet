@@ -98,7 +98,8 @@ pub spec fn is_all_lost(before: Contents, code: u64, gross: Int, wobble: Int) ->
   held > 0 and loss_at(before, gross) is some(lost) and lost > 0 and (lost - held).abs() <= wobble
 }
 
-// The weight that a loss took the package down to, once a key has named what it came from.
+// The weight that a loss took the package down to, once a key has named what it came from. A loss
+// that's within the wobble of all of a product is all of it.
 pub spec fn gross_after_loss(before: Contents, named: u64?, gross: Int, wobble: Int) -> Int {
   if named is some(code) and is_all_lost(before, code, gross, wobble) {
     before.gross - grams_of(before.items, code)
@@ -193,7 +194,7 @@ pub spec fn is_too_light(contents: Contents, gross: Int, wobble: Int) -> Bool {
 }
 
 // What a part weighs once the rise since the lowest weight has gone to what was in force, and the
-// loss has been taken from `named`. A loss that's within the wobble of all of that is all of it.
+// loss has been taken from `named`.
 spec fn explained_weight(
   before: Contents,
   named: u64?,
@@ -201,12 +202,7 @@ spec fn explained_weight(
   part: u64?,
   wobble: Int,
 ) -> Int {
-  lowest = if named is some(code) and is_all_lost(before, code, gross, wobble) {
-    before.gross - grams_of(before.items, code)
-  } else {
-    before.loss?.lowest else before.gross
-  }
-
+  lowest = gross_after_loss(before, named, gross, wobble)
   in_force = if before.is_adding_containers { none } else { keys_in(before).product }
   weight_of(before, part)
     + (if part == in_force { gross - lowest } else { 0 })

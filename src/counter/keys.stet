@@ -101,27 +101,30 @@ fn Counter.bring_back(edit self, serial: Int, how: CameBack, now_ms: u64) {
       and (@sale.contents.items == back.contents.items or not old @sale.contents.items.is_empty())
       and (back.is_weighed(@scale.load(now_ms)) or not back.is_weighed((old @scale).load(now_ms)))
       and resting.comes_back_at_own_weight(back, keys, old @scale, @scale, now_ms)
+  } by {
+    // The code and the rule find the chosen product's weight in different ways.
+    prove if @sale.contents.chosen_item() is some(item) {
+      item.grams == grams_of(@sale.contents.items, item.product.code)
+    }
+
+    // The old weight is tried first, and a load above it can't be near a lighter one without being
+    // near that too. So it's known beforehand whether the load will count as heavier.
+    left_at = @sale.contents.gross
+    prove if allows(old @scale, left_at, now_ms) { @scale.load(now_ms) == :settled(left_at) }
+    prove (@scale.load(now_ms) is :settled(gross) and gross > left_at)
+      == ((old @scale).load(now_ms) is :settled(reads)
+        and reads > left_at
+        and not allows(old @scale, left_at, now_ms))
   }
 
   sale = @kept.sales.get(serial) else never
   meanwhile = replace(edit @sale, Sale { ..sale, came_back: how })
   @kept.forget(serial)
-  prove every other, away in @kept.sales { is_priced_as_keyed(away, @keyed.when_left(other)) }
   @keyed = proof_only(@keyed.after_return(serial))
-  prove every other, away in @kept.sales { is_priced_as_keyed(away, @keyed.when_left(other)) }
 
-  old_weight = @sale.contents.gross
-  is_heavier = @scale.load(now_ms) is :settled(gross)
-    and gross > old_weight
-    and not @scale.can_count_as(old_weight)
-  @sale.repeat_keys(meanwhile, is_heavier)
-  prove if @sale.contents.chosen_item() is some(item) {
-    item.grams == grams_of(@sale.contents.items, item.product.code)
-  }
-
+  // The package's own weights depend on the keys that were pressed while it was away.
+  @sale.repeat_keys(meanwhile, is_back_heavier(@scale, now_ms, @sale.contents.gross))
   @scale.prefer(@weights_to_prefer(:came_back))
-  prove if allows(old @scale, old_weight, now_ms) { @scale.load(now_ms) == :settled(old_weight) }
-  prove is_heavier == (@scale.load(now_ms) is :settled(gross) and gross > old_weight)
 }
 
 fn Counter.cancel(edit self, load: Load) {

@@ -23,11 +23,13 @@ type Occasion =
 inline fn Counter.weights_to_prefer(self, occasion: Occasion) -> List<Grams> {
   claim if occasion is :came_back {
     (own, old_weight) = (resting.own_weights(@sale), @sale.contents.gross)
-    result.first() == old_weight
-      and (every weight in result { weight <= old_weight and own.has(weight) })
-      and every weight in own {
-        weight > old_weight or any listed in result { listed == weight }
+    if @scale.can_count_as(old_weight) {
+      result == [old_weight]
+    } else {
+      (every weight in result { weight < old_weight and own.has(weight) }) and every weight in own {
+        weight >= old_weight or any listed in result { listed == weight }
       }
+    }
   }
 
   contents = @sale.contents
@@ -45,13 +47,22 @@ inline fn Counter.weights_to_prefer(self, occasion: Occasion) -> List<Grams> {
     :reads_empty => []
 
     // Until the key, the load could have been the next customer's, so it was weighed as it read.
-    :came_back => [contents.gross] + own_weights(@sale).filter(weight => weight < contents.gross)
+    :came_back if @scale.can_count_as(contents.gross) => [contents.gross]
+    :came_back => own_weights(@sale).filter(weight => weight < contents.gross)
 
-    :loss_explained(named, gross) if gross < contents.gross => [
-      contents.gross_after_loss(named, gross, @scale.settings.wobble_grams),
-    ]
+    // Below the old weight, the load is what the loss has left.
+    :loss_explained(named, gross) if gross < contents.gross => {
+      [contents.gross_after_loss(named, gross, @scale.settings.wobble_grams)]
+    }
     :loss_explained(_, _) => []
   }
+}
+
+// Whether a package that has come back will count as more than its old weight.
+fn is_back_heavier(scale: Scale, now_ms: u64, old_weight: Grams) -> Bool {
+  scale.load(now_ms) is :settled(gross)
+    and gross > old_weight
+    and not scale.can_count_as(old_weight)
 }
 
 // Returns the package's approved weight, its weight without the chosen product and its old weight.

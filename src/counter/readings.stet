@@ -87,19 +87,16 @@ fn Counter.is_leftover(self, gross: Grams) -> Bool {
     and not (@sale.approved is none and @sale.contents.is_container_loss(gross))
 }
 
+// Starts the next package, and keeps the one that has left if it had a product chosen.
 fn Counter.lift_package(edit self) {
   if @sale.contents.gross == 0 { return }
 
   @newest_serial = @next_serial()
   @keyed = proof_only(@keyed.after_leaving(@sale.serial))
   left = replace(edit @sale, Sale { serial: @newest_serial })
-  prove is_priced_as_keyed(left, @keyed.when_left(left.serial))
-  prove every serial, sale in @kept.sales { is_priced_as_keyed(sale, @keyed.when_left(serial)) }
   if left.contents.chosen_item() is none { return }
 
   @kept.add(Sale { ..left, is_print_asked: false }, @register.valid_label(left.serial))
-
-  prove every serial, sale in @kept.sales { is_priced_as_keyed(sale, @keyed.when_left(serial)) }
 
   // A label that's still in the printer may yet have to be voided.
   var spared = @kept.sales.keys()
