@@ -1,45 +1,57 @@
 # Deli Scale Sequencer
 
-A library for a C counter program. It works out from a scale's readings and an assistant's keys when
-to subtract a container, suggest one more slice, print a label or void one. Your program keeps the
-sensor, the keys, the printer and the clock, and forwards their events.
+This is a library for a supermarket's counter program, which is written in C. Your program keeps the
+scale's sensor, the keys, the printer and the clock, and passes on their events. The library works out
+when to subtract a container, suggest one more slice, print a label or void one.
 
-## Try it
+## Run a sale
 
-    stet build --lib c deli.stet -o dist/c
-    cc -O2 -iquote dist/c hosts/c/counter.c dist/c/deli_rt.c dist/c/libdeli.a -pthread -o dist/counter
-    dist/counter < hosts/c/session.txt
+hosts/c/counter.c is a small counter program that reads its events from a script. Build it from this folder:
 
-That small caller reads its events from a script. Here a slice is removed after printing:
+```sh
+stet build --lib c deli.stet -o dist/c
+cc -O2 -iquote dist/c hosts/c/counter.c dist/c/deli_rt.c dist/c/libdeli.a -pthread -o dist/counter
+```
 
-    hold 138
-      VOID barcode 1.1
-      [#1, 126 g] Press print
-    print
-      LABEL #1, barcode 1.2: ham 101 g, cheddar 25 g, net 126 g, tare 12 g, $2.27
-      [#1, 126 g] Printing
+In this sale, the assistant places a tub of 12 g, presses the ham key, adds 100 g of ham and presses
+print. The printer reports that the label is out, and the tub is handed over. Each `hold` sends that
+reading for a second.
 
-And here a package that was weighed with the paper out comes back for its label:
+```sh
+dist/counter << END
+hold 0
+hold 12
+ham
+hold 112
+print
+printed
+hold 0
+END
+```
 
-    hold 112
-      [#7, 0 g] Recall #5? Or choose a product
-      Owed: #5, ham 100 g, weighing 112 g
-      Owed: #6, cheddar 80 g, weighing 92 g
-    recall 5
-      LABEL #5, barcode 5.1: ham 100 g, net 100 g, tare 12 g, $1.89
-      [#5, 100 g] Printing
-      Owed: #6, cheddar 80 g, weighing 92 g
+The program repeats each line, and then shows any label, the package's number, its net weight and the prompt:
 
-In a script, `confirm 5` is a confirmed recall, and `void 5` voids by number. The caller's argument is
-the first package, so `dist/counter 250748 < hosts/c/numbers.txt` shows the numbers going round:
+```text
+hold 0
+  [#1, 0 g] Place a container
+hold 12
+  [#1, 0 g] Choose a product
+ham
+  [#1, 0 g] Add the product
+hold 112
+  [#1, 100 g] Press print
+print
+  LABEL #1, barcode 1.1: ham 100 g, net 100 g, tare 12 g, $1.89
+  [#1, 100 g] Printing
+printed
+  [#1, 100 g] Take the package
+hold 0
+  [#2, 0 g] Place a container
+```
 
-    recall 1
-      LABEL #1, barcode 250750.1: olives 150 g, net 150 g, tare 30 g, $1.80
-      [#1, 150 g] Printing
+hosts/c/session.txt is a longer script. To ship the library, build it with `release` in place of `build`.
 
-To ship, build with `release` in place of `build`.
-
-## Call it
+## Call it from C
 
 ```c
 deli_Settings settings = deli_default_settings();
@@ -60,262 +72,156 @@ deli_drop_Reply(&reply);
 deli_drop_Counter(counter);
 ```
 
-The generated deli.h describes every event, key, prompt and setting. Your program has to:
+The generated dist/c/deli.h describes every event, key, prompt and setting. Your program has these duties:
 
-- **Send readings all the time,** in grams from the sensor's zero, even when they don't change.
-- **Carry out the orders of every reply,** the void first. A label is valid from its order until
-  it's voided, and its id is the package's serial and a revision.
-- **Show and print the `number`,** which is from 1 to 999, and give the tills the label's `id`. Numbers
-  are used again, so two valid labels can show the same one. Ids never are.
-- **Answer each label** with `printed`, or with `paper_out` and later `paper_loaded`.
-- **Keep serials apart across restarts.** The library saves nothing, so pass a `first_package` above
-  the `id.package` of every label so far. A package from before a restart can't be reopened.
-- **Use a counter from one thread at a time.** An event with an unknown `kind`, or a label id that's
-  out of range, aborts the process.
+- Send readings all the time, in grams from the sensor's zero, even when they don't change.
+- Carry out the orders of every reply, with the void first. A label is valid from its order until it's voided.
+- Answer each label with `printed`, or with `paper_out` and later `paper_loaded`.
+- Use a counter from one thread at a time. An event with an unknown `kind`, or a label id that's out of
+  range, aborts the process.
 
-### If your program was written for the long numbers
-Rebuild it against the new deli.h, and change these:
+**A number is for people.** Each package has a `number` from 1 to 999, which you show, print on the label
+and pass to `recall` and `void_package`. Numbers are used again, so two valid labels can show the same one.
 
-| Where | What to change |
-|-|-|
-| `deli_Reply`, `deli_Owed` | `package` is now `number`, from 1 to 999 |
-| `deli_Recall` | `package` is now `number`. Pass the number on the tub |
-| The printed label | Print the new `label.number` for people to read, in place of `label.id.package` |
-| The `void_package` key | Pass the number on the tub, and not a label's `id.package` |
-| The `recall_or_product` prompt | It holds a number, so don't compare it with an `id.package` |
-| Restarts | Work out `first_package` from labels' `id.package`, and never from a `number` |
-
-The compiler catches only the first two. Label ids are as they were, in the orders and in `printed`. So a
-till needs no change if it gets the whole id, as from a barcode. It mustn't look a label up by its number.
+**An id is for the tills.** A label's `id` is a revision and its package's serial, `id.package`. It's never
+used again, so give the tills the whole id, and never look a label up by its number. The library saves
+nothing, so after a restart, pass a `first_package` that's above the `id.package` of every label so far.
 
 ## At the counter
 
-| To | The assistant |
+These words are used below, with the default settings:
+
+- The *wobble* is how far the readings of a load at rest may differ, which is 2 g. A load has *settled* once
+  they have stayed that close for the *settling time* of 600 ms.
+- A package's *tare* is the weight of its containers, and its *net* is that of its food. Its *old weight*
+  is their sum, as it was last counted.
+- The print key *approves* the food at the next settled weight. Its label is *waiting* until it's ordered.
+- A *loss* is a fall in weight that the chosen product, or the containers under their key, can't account for.
+  The prompt then says that too much was removed.
+- The last 50 packages that left with a product chosen are *kept*, so that they can come back. One is *owed*
+  a label if that's waiting for it.
+- A *leftover* is a sheet or a scrap that stays on the pan after a package has left.
+
+| To do this | The assistant |
 |-|-|
-| Sell something | places the tub, presses a `product`, adds the food and presses `print` |
-| Be told when to stop | presses `target`. After three slices, the prompts count in slices |
-| Add or remove another product | presses that `product` first |
-| Answer "too much removed" | puts it back, or presses the `product` that it was, or `container` |
-| Start a package again | lets the weight settle, and presses `cancel` |
-| Add a lid or a second tub | presses `container` first |
-| Sell a tub that's already full, or bare food | places it, and presses a `product` and `container_weighs` |
-| Go on with a package that was lifted off | puts it back, and presses `same_package` |
-| Go on with an earlier package | puts it back, and presses `recall` with the number on the tub |
-| Recall one whose weight has changed | checks the number, and presses `recall` with `is_confirmed` |
-| Add another product or a lid while it's off | presses that `product` or `container` before `same_package` or `recall` |
-| Correct a price | presses that `product` at the new price, before `same_package` or `recall` if it's off |
-| Remove a slice after printing | removes it, which voids the label, and presses `print` |
-| Replace a torn label | presses `void_label` and `print` |
-| Void a package that was left behind | presses `void_package` with its number, at any time |
-| Take back a key on an empty scale | presses `cancel` once. A second press gives up on the last package to leave |
-| Carry on when the paper runs out | loads paper, and the label follows by itself |
-| Label the packages that left meanwhile | recalls each one in the reply's `owed` list |
+| Sell something | places the tub, presses a `product`, adds the food and presses `print`. |
+| Be told when to stop | presses `target`. After three slices, the prompts count in slices. |
+| Add or remove another product | presses that `product` first. |
+| Add a lid or a second tub, or take off a tray | presses `container` first. |
+| Sell a tub that's already full, or bare food | places it, and presses a `product` and `container_weighs`. |
+| Answer "too much removed" | puts it back, or presses the `product` that it was, or `container`. |
+| Correct a price | presses that `product` at the new price. |
+| Remove a slice after printing | removes it, which voids the label, and presses `print`. |
+| Replace a torn label | presses `void_label` and `print`. |
+| Start a package again | lets the weight settle, and presses `cancel`. |
+| Take back a key on an empty scale | presses `cancel` once. A second press gives up on the last package to leave. |
+| Go on with the last package to leave | puts it back, and presses `same_package`. |
+| Go on with an earlier one | puts it back, and presses `recall` with its number, confirmed if its weight has changed. |
+| Change a package while it's off the scale | presses that `product` or `container` before `same_package` or `recall`. |
+| Void a package that was left behind | presses `void_package` with its number, at any time. |
+| Carry on when the paper runs out | writes each number on its tub, loads paper, and recalls each package in the `owed` list. |
 
-Every reply gives the current package's number, to write on the tub. The last 50 packages that left with
-a product chosen are kept, until they come back. When a 51st leaves, the earliest is forgotten, and its
-label stays valid. `same_package` and `cancel` speak only of the last to leave. The keys that count for a
-package that comes back are those since a load last left the scale.
-
-Numbers go up to 999 and start again from 1, passing over any that's still in use. Once a package is
-forgotten, a later one can have its number. The keys then mean the later one, so don't void by the
-number on a tub from an earlier day.
-
-A scale sees only weight. A hand that's perfectly still weighs like food until it lets go, which then
-voids a label that charged for it. A slice that's removed as the package is lifted goes unseen, and
-a labelled package that comes back without its key is a new package. If it comes back lighter,
-the prompt doesn't ask about it. A mistyped number isn't caught if that package weighs the same. A swap
-while the sensor is silent goes unseen too, so the next tub is taken for the same package.
 NOTES.md has the finer rules.
 
-After too much has been removed, new food of just the missing weight reads as the old food put back,
-and is sold as that. So answer the prompt before adding anything, and before lifting the package.
+## Limits
 
-Weight can't tell a slice from a lid. Once something has been added to food under the `container` key, the
-containers can fall back only to what they weighed before it, less the wobble. A greater fall is "too much
-removed". A slice still goes unseen if it's no heavier than what was added, give or take the wobble, or
-comes out before any rise has settled. So press its `product` first. Each press of `container` starts
-afresh, so press it again to take off a tray.
+A scale sees only weight, so the library can be misled.
 
-### Something left on the pan
-A sheet or a scrap can stay behind when a package is handed over. It's a leftover if the pan settles
-more than the wobble below the package's containers, and also more than the wobble below its food plus
-the least that its containers have weighed while it held food. Then the package has left, its label
-stays valid, and the leftover counts as container for the next one. Weight can't settle every case:
-
-- Anything heavier than that reads as a removal, which can void the label. Under a container of 5 or 6 g,
-  so can crumbs that would otherwise count as an empty scale.
-- A swap over a leftover needs a pause to settle, or the next tub is taken for the same package.
-- With a leftover on the pan, the tub goes on before the product key, or it's charged for as food.
-- So is a tub that's lifted off a leftover after the product key, while it's still empty, and put back.
-  `same_package` is refused then, so press `container_weighs`.
-- A package that comes back onto a leftover goes on before the product key too.
-- The weight that's given to `container_weighs` has to include the leftover.
-- While the `container` key is in force and the package has no label, valid or waiting, a leftover that
-  weighs at least as much as the food reads as a lid coming off, so the package hasn't left.
-- Taking off a heavy container reads as a handover if what remains is light enough, as when food goes
-  with it, or it was there before the food. The `container` key prevents that only until there's a label.
-  The label stays valid, so put the container back and press `same_package`.
-- A steady hand counts as container under the `container` key. If it lets go after printing, that can
-  read as food removed. The label is voided, and the next one would charge too little. So let go before
-  printing, or put it right with `container_weighs`, or with `container` if too much was removed.
+| What happens | What the assistant should do |
+|-|-|
+| A sheet of 4 g or less reads as an empty scale, so the first slice is taken for the container. | Give the sheet's weight with `container_weighs`. |
+| A lid that goes on without its key is charged for as food. | Give the weight of all the containers with `container_weighs`. |
+| A perfectly still hand weighs like food, or like a lid under the `container` key. Letting go after printing voids the label, and after that key the next one can charge too little. | Let go before printing. Afterward, use `container_weighs`, or `container` if too much was removed. |
+| Under the `container` key, a slice that comes out goes unseen if nothing has been added yet, or if it's no heavier than what was added, give or take the wobble. | Press its `product` first. |
+| After too much is removed, any new food up to the missing weight reads as the old food put back. | Answer the prompt before adding anything or lifting the tub. |
+| A lean can push a real slice out of the last five rises, and so change the advice. | Go by the net weight until three more slices have been added. |
+| Keying a product again with another `is_sliced` voids its label, as a new price does. | Press `print` again. |
+| A dip to empty, as when a steady lean rebounds, can read as a swap for the next tub. | Press `same_package`. |
+| A real swap goes unseen if no reading dips to empty, or the next load weighs the same, or the sensor is silent. Over a leftover, it needs a pause. | Let the scale settle between customers. |
+| A slice that's removed as the package is lifted goes unseen. A package that comes back without its key is a new one, and the prompt may not ask about it. | Put it back, and press `same_package` or `recall`. |
+| A tub that's lifted before any product key isn't kept, so `same_package` means the last customer's. | Press the `product` before lifting it, or sell it as a tub that's already full. |
+| A wrong number isn't caught if that package weighs the same. After a wrong recall, `cancel` loses that other package's label. | Lift the tub off, put it back and recall the right number. |
+| When a 51st package leaves, the earliest is forgotten, with any label that it's owed. A later package can then have its number. | Recall owed packages soon, and don't key a number from an earlier day. |
+| A restart loses the owed list, and no earlier package can come back. | Label the owed packages first, or sell each again as a tub that's already full. |
+| A leftover that's about as heavy as the tub reads as a removal, which voids the label. So can crumbs under a container of 5 or 6 g. | Clear the pan, bring the package back and press `print`. |
+| On a leftover, a tub that goes on after the product key is charged for as food, even if it was only lifted and put back empty. So is a leftover that a package comes back onto. | Place the tub before the key, or use `container_weighs` and include the leftover. |
+| Under the `container` key, a leftover that's as heavy as the food reads as a lid coming off, so the package hasn't left. | Press `print` before lifting the package. |
+| Taking off a heavy container reads as handing the package over, if what remains is light enough. | Put it back, and press `same_package`. |
 
 ## What's proved
-These hold for any sequence of events, within the limits under "Where the proofs stop". They're claimed on
-`Counter.handle` in deli.stet, and the ones that span several calls are in proofs/harm.stet.
 
-The *wobble* is how far the readings of a load at rest may differ, 2 g by default. A package's *old weight*
-is its tare plus net, as last counted. A *loss* is a fall that's more than the chosen product or the
-containers could give, which brings the "too much removed" prompt. Food is *approved* once the print key
-has been pressed and the weight has settled, and its label is *waiting* until it's ordered. A package's *own
-weights* are its old weight, its containers with the approved food, and its weight without the chosen product.
+These rules are proved for any sequence of events. They speak of readings and keys, and not of what's really
+on the pan, so the limits above still apply, and your program has to do its duties. `Counter.handle` in
+deli.stet claims them under the same headings, and proofs/harm.stet has the ones that span several calls.
 
-**Weighing**
-- A label's net grams plus its tare are within the wobble of every one of the latest readings, which
-  ran without a gap for a whole settling time and up to the moment of the order.
-- A reading that repeats one of the last settling time without a gap never starts that time again, unless the
-  load is still moving and has spread by more than the wobble. Once that time is up, the load has settled, or
-  is empty or out of range, unless it has come to rest near one of the package's own weights. Then it takes
-  at most twice that time.
-- A load that's within the wobble of one of those weights by then, and stays there, is never counted as
-  any weight but one of them, whatever readings led up to it. Under the container key, or after a dip to
-  empty, that goes only for the old weight.
-- A moving load that settles with its readings within the wobble of the package's old weight is still that
-  package, and loses no food that was approved. So a label for that food is voided only by a replacement, and
-  one that's waiting isn't withdrawn.
+**Weighing.** A label's net plus its tare is within the wobble of every reading for a whole settling time,
+with no gap up to the moment of the order. Repeating a recent reading never starts that time again, unless
+the load is still moving and has spread by more than the wobble. A load takes longer, and at most twice as
+long, only near one of the package's *own weights*. Those are its old weight, its approved weight and its
+weight without the chosen product. A load that rests near one counts as one of them, in the cases that
+NOTES.md gives. A bumped package that settles within the wobble of its old weight loses no approved food, so
+the label for that food stands until it's replaced.
 
-**Containers**
-- The first load on an empty scale counts as container.
-- Every later change of weight goes to the product that was last keyed, and to no other. It goes to
-  the containers instead if no product has been keyed, if the container key is in force, or if it's a
-  fall in a package with no food.
-- Every settled weight is counted in that way, unless it's a loss or would hide one.
-- Once weight has been added under the container key to a package with food, it's a loss if the containers
-  would fall more than the wobble below what they weighed before that first rise. So no label is ordered or
-  stays valid at such a load, until the container key ends or is pressed again.
-- Adding weight can't hide a loss. Above the old weight, nothing is counted or printed until a product
-  or container key says what was removed. The prompt gives the loss down to the lowest settled weight,
-  and what was added since then goes where the earlier keys said. A loss stays with a lifted package.
-- A product key for a loss that's within the wobble of all of that product takes out exactly all of it. The
-  difference goes with what was added since. If nothing was, the load counts as the package's weight without
-  that product. If a reading is more than the wobble from that, or it would be an empty scale, the
-  difference is container instead, or is still a loss if the load is lighter and has other food.
-- For a package that's taken back, the product and container keys since a load last left count too. The
-  exception is one with a loss, which both left and came back above its old weight.
-- The container key stays in force for its package until a product key, `container_weighs` or
-  `cancel`, or until the print key approves a weight.
-- `container_weighs` sets the tare of a package whose weight is accounted for, and changes no product
-  but the chosen one.
-- On a settled load, the product and container keys are accepted, and so is a possible `container_weighs`
-  once a product is chosen. But above the old weight of a package with a loss, `container_weighs` is
-  refused, and so is a key that names something too light to explain the loss.
-- A label has just the tare and the products that were counted in that way, gram for gram.
-- A lid or a second tub that follows the container key adds nothing to the label that the next print
-  key brings. That holds until a product key, `container_weighs`, `same_package` or `recall`.
-- A leftover that was counted as container is in the tare of every label while it stays on the pan, to
-  within the wobble. That holds until the container key, `container_weighs`, `same_package` or `recall`.
-  So a package that's taken back on top of another's leftover can be charged for it.
+**Containers.** The first load on an empty scale is container. Every later change of settled weight goes to
+the containers or to one product, as the keys say, unless it's a loss or would hide one. A label has exactly
+the tare and the products that were counted in that way. A lid that follows the container key adds nothing
+to the next label, and a leftover that was counted as container stays in the tare, to within the wobble.
+Both hold until another key says where the weight goes, or brings a package back.
 
-**Prices**
-- A label's item weights add up exactly to its net grams. Each is priced to the nearest cent, and the
-  prices add up to the total.
-- A label's price per kilogram is the one that was last keyed for that product in that package, both
-  when it's ordered and for as long as it's valid with the package on the scale. For a package that comes
-  back, that includes the keys since a load last left, and no others. Keys that `cancel` has cleared
-  don't count.
+**Losses.** No label is ordered or stays valid while a settled load has a loss, and the prompt gives its
+size. Going above the old weight never hides one. A product key for a loss that's within the wobble of all
+of that product takes out exactly what there was of it.
 
-**Numbers**
-- Every number in a reply, on a label, in the owed list or in an offer to recall is from 1 to 999. The keys
-  find no package by any other.
-- A package has the same number for as long as it's on the scale or kept, and no other that's on the scale
-  or kept has it. A label shows its own package's number.
-- The first number is `first_package`, brought into range by 999s. Each new package takes the next after
-  the newest that wasn't on the scale or kept as the load left. One is always free.
+**Prices.** A label's item weights add up exactly to its net. Each is priced to the nearest cent, at the
+price that was last keyed for that product in that package, and the prices add up to the total.
 
-**Valid labels**
-- A till that follows the orders never has two valid labels for one package's serial.
-- No label id is printed twice, or has a serial below `first_package`. A void is always for a
-  label that's valid at the till, so none is voided twice.
-- The label of the package on the scale never stays valid while it charges for more of a product than
-  was counted, or while a settled weight is unaccounted for. Nor does it while its net grams plus the
-  containers are more than the wobble above any reading of a settled load's last settling time.
-- A label is voided only for one of those reasons or a new price, by a void key or `cancel`, by a
-  replacement that lists something else, or because the printer ran out on it. Keying a product with
-  another `is_sliced` counts as a new price here, which is a bug (REVIEWS.md).
+**Numbers.** Every number is from 1 to 999. A package keeps its number while it's on the scale or kept, and no
+other such package has it. Each new package takes the next one that's free.
 
-**Handing over**
-- When a package holds food, and the pan settles empty or light enough to be a leftover, nothing is
-  voided, and a new package starts with no product and with what remains as its container. The exception
-  is a fall under the container key that's no more than the containers weigh, from a package with no label,
-  valid or waiting.
-- Otherwise a package is only ever taken to have left if the pan settles empty, or if a reading dips to
-  empty and the pan then settles at another weight. So it's never taken for a leftover while the load is
-  enough for its food and its lightest containers.
-- Unless the printer runs out or `void_package` names another, only the package that the library counts
-  as on the scale can have its label voided.
-- The same-package key never takes back a package that holds food for a load that's light enough to be
-  its leftover. It takes the last to leave back at any other settled load, unless another sale has food
-  or the scale holds a recalled package.
+**Valid labels.** A till that follows the orders never has two valid labels for one serial. No id is printed
+twice or voided twice. The label of the package on the scale never stays valid while it charges for more of a
+product than was counted. A label is voided only because it may overcharge, by a new price or `is_sliced`, by
+a void key or `cancel`, by a replacement that lists something else, or because the printer ran out on it.
 
-**Kept packages**
-- A package that leaves with a product chosen is kept until it comes back, is the earliest of 51, or is
-  canceled.
-- Meanwhile its weights, prices and label don't change, and nothing is printed for it. The exceptions
-  are that `void_package` voids its label and withdraws a waiting one, that the printer can spoil its
-  label, and `cancel`.
-- Of the kept packages, `cancel` reaches only the last to leave. It forgets that if it has no valid label,
-  and otherwise withdraws any waiting replacement. It does so only on a settled, empty scale with no
-  product or container key in force.
-- `cancel` is refused just while the weight is moving, too heavy or below zero, or the sensor is silent.
-- A package that's taken back counts as its old weight if the readings of the last settling time are within
-  the wobble of that. If not, it counts as a lighter one of its own weights that they're within the wobble
-  of, unless the container key is in force, or that would be an empty scale. Any other load is weighed as
-  it settled.
-- `recall` and `void_package` are refused for just the reasons in NOTES.md, in that order. A recalled
-  package has the number that was keyed. `void_package` changes nothing about the package on the scale.
-- Every reply lists just the kept packages that have approved items and no valid label for those, in the
-  order that they left, with their numbers, their old weights and those items.
-- If a kept package holds just what was approved and has no label, recalling it at exactly its old weight
-  prints that label. That takes a printer that's ready, and no product keyed or other package brought back.
+**Handing over.** When a package with food leaves an empty pan or a leftover, nothing is voided, and the next
+package starts with no food. A package is never taken for a leftover while the load is enough for its food and
+the lightest containers that it has had.
 
-**The printer**
-- It's given one label at a time, and none while it's out of paper. The label that was in it when it
-  ran out isn't valid afterward, and no other is voided.
-- Running out loses no sale. The print key approves the food that the package holds at the next settled
-  weight, if that's accounted for, whatever the printer is doing. Nothing else is ever printed. The
-  approval outlasts running out, and stays with a lifted package for as long as that can come back.
-- No label waits for food that has gone, for an old price, or while a settled weight is unaccounted for.
-- Whenever the printer is ready, and the package on the scale has settled with just what was approved,
-  it has a valid label for that. So the print key, or new paper, brings the label at once. Only the
-  reply to an accepted `void_package` is left out, since that never prints.
+**Kept packages.** A package is kept until it comes back, is canceled or is the earliest of 51. Meanwhile it
+and its label don't change, except by `void_package`, by `cancel` or because the printer ran out on that
+label. Those two keys and `recall` are refused for just the reasons in NOTES.md. Every reply lists exactly
+the packages that are owed a label.
 
-**The rest**
-- The `take_package` prompt comes only when a valid label for what the settled package holds is out of
-  the printer. An empty scale with no product chosen asks for a package back just when the last to leave
-  has no label or is waiting for a replacement, or when any is owed one and there's paper.
-- The number of slices that's worked out from a slice's weight is the one that comes nearest to the target.
-- No sum overflows and no index is out of range. The counts of packages and revisions are checked at
-  run time instead, and abort at 2^56.
+**The printer.** It gets one label at a time, and none while it's out of paper. A label that it didn't finish
+is voided. Only approved food is printed, and an approval outlasts running out. A settled package that holds
+just what was approved has its label as soon as the printer is ready, or at the next event after `void_package`.
 
-### Where the proofs stop
-- They speak of readings and keys, and not of what's really on the pan. A lid that goes on without its
-  key is food to them. A slice that goes unseen under the container key counts as container, so a label
-  that charges for it can stay valid. A package that comes back without its key is another package, and a
-  tub that's swapped in with no dip to empty can pass for the same one. "Something left on the pan" has
-  more such cases.
-- Only 50 packages are kept, so one that's waiting for paper has to come back before it's the earliest of 51.
-- A keyed number means the kept package that has it now, whatever tub it was read from.
-- Your program has to carry out the orders, and to choose `first_package`.
+**Replies.** The assistant is told to take a package only when a valid label for what it holds is out of the
+printer. An empty scale with no product chosen asks for a package back just when the last to leave has no
+label or is waiting for a replacement, or when any is owed one and there's paper. The count of slices that's
+worked out from a slice's weight comes nearest to the target.
+
+No sum overflows and no index is out of range. The counts of packages and revisions are checked as the program
+runs instead, and abort it at 2^56.
 
 ## What's only tested
-- That a load settles while it wobbles, and which weight it's given if it's near none of the package's own, or
-  near several.
-- That a new package's first load is weighed as it reads, whatever the last package weighed.
-- That a quick swap does start a new package, and so does lifting off a tub that has no food.
-- Targets, learning a slice's weight, the offer to recall, and the other prompts and refusals.
-- The C interface.
 
-tests/shift.tests plays random shifts, with changes of price and an assistant's mistakes, and compares
-them with what's really in each tub. tests/shelf.tests does the same for packages that come back in
-any order, while the numbers go round. tests/careless.tests presses any key at any time.
-tests/wobble.tests draws loads that settle a gram or two off, and bumps that die away in any shape.
-test/hosts.sh runs the C caller, and sends two million careless events from C under the sanitizers.
+These have tests, but no proof:
+
+- A load settles while it wobbles, and gets the right weight if it's near none of the package's own, or near several.
+- A new package's first load is weighed as it reads, whatever the last package weighed.
+- A quick swap starts a new package, and so does lifting off a tub that has no food.
+- Targets are followed, a slice's weight is learned, and the other prompts and refusals are right.
+- The C interface does what it says. test/hosts.sh runs the sale above and the longer scripts, and sends two
+  million careless events from C under the sanitizers.
+
+## Work on it
+
+Run `stet prove --thorough`, and then `stet test --thorough --scripts`.
+
+| Where | What's there |
+|-|-|
+| deli.stet | It has the counter's state and the functions that C calls. |
+| src/ | This is the working code. The counter's readings, keys, labels and prompts are in src/counter/. |
+| claims/, proofs/ | These state the proved rules, apart from the code that they check. |
+| tests/ | The examples are scripts that bench.tests plays. shift, shelf, careless and wobble draw random events. |

@@ -15,6 +15,11 @@ diff -u hosts/c/session.expected dist/session.out
 dist/counter 250748 < hosts/c/numbers.txt > dist/numbers.out
 diff -u hosts/c/numbers.expected dist/numbers.out
 
+# The sale in README.md runs as it's shown.
+sed -n '/^dist\/counter << END$/,/^END$/p' README.md | sh > dist/sale.out
+test -s dist/sale.out
+sed -n '/^```text$/,/^```$/p' README.md | grep -v '^```' | diff -u - dist/sale.out
+
 status=0
 dist/counter 4294967296 < /dev/null 2> /dev/null || status=$?
 test "$status" = 2

@@ -272,7 +272,7 @@ fn Shift.remove(edit self, food: Food) {
 fn Shift.lift(edit self) {
   @choose(@chosen else :ham)
 
-  // A scrap that the tub can't be seen to leave (NOTES.md) goes with it.
+  // A scrap that the tub can't be seen to leave (README.md) goes with it.
   @read(if @could_leave(@scrap) { i32(@scrap) } else { 0 }, 7)
 }
 
